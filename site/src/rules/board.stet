@@ -1,0 +1,95 @@
+// A slab and the pieces that have been cut from it. Only this file can make or change either one,
+// so its claims hold whatever the page does.
+import colors { Color }
+
+import ./clay { Pigment, Tally }
+import ./cutter { Cutter }
+import ./grid { Cell }
+import ./shapes { Shape }
+import ./slab { Slab }
+
+pub type Piece {
+  pub readonly cutter: Cutter,
+  pub readonly cells: Set<Cell>,
+  pub readonly tally: Tally,
+}
+  // A piece is all of the cells inside a cutter that fits on the slab.
+  claim identical(@cutter.cells(), some(@cells))
+
+pub fn Piece.color(self) -> Color { @tally.kneaded() }
+
+pub spec fn are_apart(first: Set<Cell>, second: Set<Cell>) -> Bool {
+  every cell: Cell { not (first.has(cell) and second.has(cell)) }
+}
+
+// There's one cutter of each shape, so the shape names its piece.
+pub type Board { pub readonly slab: Slab, pub readonly pieces: Map<Shape, Piece> }
+  // No cell goes into two pieces.
+  claim every shape, piece in @pieces {
+    every other_shape, other in @pieces {
+      shape == other_shape or are_apart(piece.cells, other.cells)
+    }
+  }
+  // Each piece is made of the clay that was under its cutter.
+  claim every shape, piece in @pieces {
+    piece.cutter.shape == shape and piece.tally == @slab.tally(piece.cells)
+  }
+
+pub fn Board.new(take slab: Slab) -> Board { Board { slab, pieces: Map() } }
+
+// Whether a cutter is still unused, and would come down on nothing but uncut clay.
+pub spec fn Board.has_room_for(self, cutter: Cutter) -> Bool {
+  cells = cutter.cells() else return false
+  not @pieces.has(cutter.shape) and (every _, piece in @pieces { are_apart(piece.cells, cells) })
+}
+
+// The piece that a cutter would give, if it may be pressed there.
+pub fn Board.piece_under(self, cutter: Cutter) -> Piece? {
+  claim (result is not none) == @has_room_for(cutter)
+  claim if result is some(piece) {
+    piece.cutter == cutter and piece.tally == @slab.tally(piece.cells)
+  }
+
+  cells = try cutter.cells()
+  if @pieces.has(cutter.shape) { return none }
+  if @pieces.any((_, piece) => piece.cells.has_any(cells)) { return none }
+  tally = @slab.tally(cells)
+  Piece { cutter, cells, tally }
+}
+
+// Returns false, and cuts nothing, if there's no room for the cutter.
+pub fn Board.press(edit self, cutter: Cutter) -> Bool {
+  claim result == (old self).has_room_for(cutter)
+  claim if result { @pieces.get(cutter.shape)?.cutter == cutter } else { identical(self, old self) }
+  claim @is_same_except(old self, cutter.shape)
+
+  @pieces[cutter.shape] = @piece_under(cutter) else return false
+  true
+}
+
+// Takes a cut back, so that the piece's cells are part of the slab again.
+pub fn Board.put_back(edit self, shape: Shape) {
+  claim not @pieces.has(shape)
+  claim @is_same_except(old self, shape)
+
+  _ = @pieces.swap_remove(shape)
+}
+
+pub spec fn Board.is_same_except(self, earlier: Board, changed: Shape) -> Bool {
+  identical(@slab, earlier.slab)
+    and (every shape: Shape {
+      shape == changed or identical(@pieces.get(shape), earlier.pieces.get(shape))
+    })
+}
+
+// Two pieces that hold as many cells of each pigment knead into the same color, whatever their
+// slabs, their shapes, their places and the pattern of their streaks.
+pub proof fn color_depends_only_on_counts(first: Board, a: Shape, second: Board, b: Shape) {
+  require first.pieces.has(a), second.pieces.has(b)
+  require every pigment: Pigment {
+    first.slab.count(pigment, first.pieces[a].cells)
+      == second.slab.count(pigment, second.pieces[b].cells)
+  }
+
+  claim first.pieces[a].color() == second.pieces[b].color()
+}
