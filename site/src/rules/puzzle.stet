@@ -1,0 +1,79 @@
+// A set of orders, and the player's attempt to fill them.
+import ./board { Board, Piece }
+import ./cutter { Cutter }
+import ./judging { Grade, Percent }
+import ./shapes { Shape }
+
+// The orders are the pieces of `model`, a twin of the player's slab that has really been cut up. So
+// they come from cutters that fit on the slab together, as the pieces of any Board do.
+pub type Puzzle { pub readonly model: Board, pub readonly board: Board }
+  claim identical(@model.slab, @board.slab)
+  claim every shape, _ in @board.pieces { @model.pieces.has(shape) }
+
+pub fn Puzzle.new(take model: Board) -> Puzzle {
+  claim identical(result.model, model) and result.board.pieces.is_empty()
+
+  Puzzle { board: Board(model.slab), model }
+}
+
+// The shapes that have been ordered.
+pub fn Puzzle.shapes(self) -> List<Shape> { @model.pieces.keys() }
+
+// The piece that an order's swatch was taken from.
+pub fn Puzzle.order(self, shape: Shape) -> read Piece {
+  @model.pieces.get(shape) else panic("nobody ordered that shape")
+}
+
+// Returns false, and cuts nothing, if the shape wasn't ordered or there's no room for it.
+pub fn Puzzle.press(edit self, cutter: Cutter) -> Bool {
+  claim result == (@model.pieces.has(cutter.shape) and (old @board).has_room_for(cutter))
+  claim if result { @board.pieces.get(cutter.shape)?.cutter == cutter }
+  claim if not result { identical(self, old self) }
+  claim identical(@model, old @model) and @board.is_same_except(old @board, cutter.shape)
+
+  @model.pieces.has(cutter.shape) and @board.press(cutter)
+}
+
+pub fn Puzzle.put_back(edit self, shape: Shape) {
+  claim not @board.pieces.has(shape)
+  claim identical(@model, old @model) and @board.is_same_except(old @board, shape)
+
+  @board.put_back(shape)
+}
+
+// How near an order's piece is to its swatch, or none if it hasn't been cut.
+pub fn Puzzle.match_percent(self, shape: Shape) -> Percent? {
+  piece = try @board.pieces.get(shape)
+  judging.match_percent(piece.color(), @order(shape).color())
+}
+
+pub fn Puzzle.grade(self, shape: Shape) -> Grade? { judging.grade(try @match_percent(shape)) }
+
+pub fn Puzzle.stars_for(self, shape: Shape) -> Int { @grade(shape)?.stars else 0 }
+pub fn Puzzle.stars(self) -> Int { @shapes().sum(shape => @stars_for(shape)) }
+pub fn Puzzle.most_stars(self) -> Int { @model.pieces.size * Grade.spot_on.stars }
+
+pub fn Puzzle.is_filled(self, shape: Shape) -> Bool { @stars_for(shape) > 0 }
+pub fn Puzzle.is_finished(self) -> Bool { @shapes().all(shape => @is_filled(shape)) }
+
+// The pieces that have taken some of the clay that an order's swatch came from.
+pub fn Puzzle.pieces_in_the_way(self, shape: Shape) -> List<Shape> {
+  wanted = @order(shape).cells
+  @board.pieces.values()
+    .filter(piece => piece.cutter.shape != shape and piece.cells.has_any(wanted))
+    .map(piece => piece.cutter.shape)
+}
+
+// These two lemmas say that nobody is handed an impossible puzzle. A player who presses each cutter
+// where its order came from, in any sequence, is never refused, and matches every swatch exactly.
+pub proof fn the_next_order_still_fits(puzzle: Puzzle, next: Shape) {
+  require puzzle.model.pieces.has(next), not puzzle.board.pieces.has(next)
+  require every shape, piece in puzzle.board.pieces { piece.cutter == puzzle.order(shape).cutter }
+  claim puzzle.board.has_room_for(puzzle.order(next).cutter)
+}
+
+pub proof fn the_same_cut_matches_exactly(puzzle: Puzzle, shape: Shape) {
+  require puzzle.board.pieces.has(shape)
+  require puzzle.board.pieces[shape].cutter == puzzle.order(shape).cutter
+  claim puzzle.match_percent(shape) == 100
+}
