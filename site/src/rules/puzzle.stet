@@ -16,8 +16,8 @@ pub fn Puzzle.new(take model: Board) -> Puzzle {
   Puzzle { board: Board(model.slab), model }
 }
 
-// The shapes that have been ordered.
-pub fn Puzzle.shapes(self) -> List<Shape> { @model.pieces.keys() }
+// The shapes that have been ordered, as their cards are laid out.
+pub fn Puzzle.shapes(self) -> List<Shape> { Shape.all.filter(shape => @model.pieces.has(shape)) }
 
 // The piece that an order's swatch was taken from.
 pub fn Puzzle.order(self, shape: Shape) -> read Piece {
