@@ -29,9 +29,7 @@ data Lump { center: Point, pigment: Pigment }
 pub fn marble(edit rng: Rng, plenty: [Pigment], scarce: Pigment?, swirl_count: Int) -> Slab {
   lumps = lay_lumps(edit rng, plenty, scarce)
   var swirls = List<Swirl>()
-  for i in 0..swirl_count {
-    swirls.push(random_swirl(edit rng, is_clockwise: i % 2 == 0))
-  }
+  for i in 0..swirl_count { swirls.push(random_swirl(edit rng, i)) }
 
   grain = perlin.Noise { grid_spacing: 1.0, seed: rng.next(), octaves: 2 }
 
@@ -39,8 +37,8 @@ pub fn marble(edit rng: Rng, plenty: [Pigment], scarce: Pigment?, swirl_count: I
   Slab.of(cell => {
     var point = grid.center_of(cell)
     for swirl in swirls { point = swirl.apply(point) }
-    streak = grain.sample(point.x / 170.0, point.y / 17.0)
-    nearest_pigment(lumps, point + vec2(streak * 52.0, streak * 9.0))
+    streak = grain.sample(point.x / 260.0, point.y / 19.0)
+    nearest_pigment(lumps, point + vec2(streak * 68.0, streak * 10.0))
   })
 }
 
@@ -63,12 +61,14 @@ fn lay_lumps(edit rng: Rng, plenty: [Pigment], scarce: Pigment?) -> List<Lump> {
   lumps
 }
 
-fn random_swirl(edit rng: Rng, is_clockwise: Bool) -> Swirl {
-  x = between(edit rng, 0.08, 0.92) * F64(grid.width)
-  y = between(edit rng, 0.1, 0.9) * F64(grid.height)
-  radius = between(edit rng, 50.0, 95.0)
-  angle = between(edit rng, 1.2, 2.4)
-  Swirl { center: vec2(x, y), radius, angle: if is_clockwise { angle } else { -angle } }
+// Swirls visit the slab's four quarters and its middle in turn, so that no part is left plain.
+fn random_swirl(edit rng: Rng, index: Int) -> Swirl {
+  (across, down) = [(0.2, 0.25), (0.8, 0.75), (0.8, 0.25), (0.2, 0.75), (0.5, 0.5)][index % 5]
+  x = (across + between(edit rng, -0.14, 0.14)) * F64(grid.width)
+  y = (down + between(edit rng, -0.18, 0.18)) * F64(grid.height)
+  radius = between(edit rng, 65.0, 105.0)
+  angle = between(edit rng, 1.0, 2.0)
+  Swirl { center: vec2(x, y), radius, angle: if rng.chance(0.5) { angle } else { -angle } }
 }
 
 fn nearest_pigment(lumps: [Lump], point: Point) -> Pigment {

@@ -6,16 +6,16 @@ pub type Point = Vec2<F64>
 
 // A sketch is a shape's corners, at any size. `rounding` is how much of each corner is taken off.
 pub table Shape | rounding: F64 | sketch: Str {
-  star          | 4.0           | "50,0 65,30 98,35 74,58 79,90 50,75 21,90 26,58 2,35 35,30"
-  moon          | 6.0           | moon_sketch
-  cat           | 7.0           | cat_sketch
-  fish          | 7.0           | fish_sketch
-  rabbit        | 6.0           | rabbit_sketch
-  duck          | 7.0           | duck_sketch
-  turtle        | 6.0           | turtle_sketch
-  elephant      | 5.0           | elephant_sketch
-  whale         | 7.0           | whale_sketch
-  butterfly     | 7.0           | butterfly_sketch
+  star          | 6.0           | "50,0 65,30 98,35 74,58 79,90 50,75 21,90 26,58 2,35 35,30"
+  moon          | 11.0          | moon_sketch
+  cat           | 13.0          | cat_sketch
+  fish          | 13.0          | fish_sketch
+  rabbit        | 11.0          | rabbit_sketch
+  duck          | 13.0          | duck_sketch
+  turtle        | 11.0          | turtle_sketch
+  elephant      | 8.0           | elephant_sketch
+  whale         | 13.0          | whale_sketch
+  butterfly     | 13.0          | butterfly_sketch
 }
 
 Shape is Json
@@ -60,9 +60,8 @@ const butterfly_sketch = """
 // Every cutter holds about this many cells, so no order is easier for its size.
 pub const cutter_area = 1900.0
 
-const outlines: List<List<Point>> = Shape.all.map(
-  shape => centered(rounded(rounded(corners_of(shape.sketch), shape.rounding), shape.rounding))
-)
+const outlines: List<List<Point>> =
+  Shape.all.map(shape => centered(rounded(corners_of(shape.sketch), shape.rounding)))
 
 // The outline in cells, clockwise around the point that the cutter turns on.
 pub fn Shape.outline(self) -> [Point] { outlines[Int(self)] }
@@ -78,17 +77,19 @@ fn corners_of(sketch: Str) -> List<Point> {
 
 fn to_number(text: Str) -> F64 { text.to_float() else panic("a corner is made of numbers") }
 
-// Chaikin's method, which swaps each edge for its middle part.
-fn rounded(points: [Point], rounding: F64) -> List<Point> {
-  var result = List<Point>()
-  for i, from in points {
-    to = points[(i + 1) % points.size]
-    cut = min(0.25, rounding / (to - from).length())
-    result.push(from.mix(to, cut))
-    result.push(to.mix(from, cut))
+// Swaps each corner for a short curve, which begins and ends at most halfway along an edge.
+fn rounded(corners: [Point], rounding: F64) -> List<Point> {
+  var points = List<Point>()
+  for i, before in corners {
+    (corner, after) = (corners[(i + 1) % corners.size], corners[(i + 2) % corners.size])
+    start = corner.mix(before, min(0.5, rounding / (before - corner).length()))
+    end = corner.mix(after, min(0.5, rounding / (after - corner).length()))
+    for t in [0.05, 0.275, 0.5, 0.725, 0.95] {
+      points.push(start.mix(corner, t).mix(corner.mix(end, t), t))
+    }
   }
 
-  result
+  points
 }
 
 // It's negative if the points go counterclockwise.

@@ -1,0 +1,29 @@
+// What the page tests share. Places are given in the slab's cells.
+import colors { Color }
+import test_tabs { BrowserTab, TestColor, css, open_tab, wait }
+
+import ./rules/catalog { SlabNumber }
+import ./rules/puzzle { Puzzle }
+
+// A fresh copy of a slab and its orders, to work out answers from.
+pub fn dealt(number: SlabNumber) -> Puzzle { catalog.level(number).design.deal() }
+
+pub fn open_game() -> BrowserTab {
+  tab = open_tab("/")
+  tab.set_frame_rate(10)
+  wait(200ms)
+  tab
+}
+
+// The canvases are 256 cells wide, of which 8 on each side are the mat.
+pub fn to_pixels(tab: BrowserTab, x: F64, y: F64) -> (F64, F64) {
+  scale = tab.bounding_box(css("#slab")).width / 256.0
+  ((x + 8.0) * scale, (y + 8.0) * scale)
+}
+
+pub fn color_on(tab: BrowserTab, canvas: Str, x: Int, y: Int) -> TestColor {
+  (across, down) = to_pixels(tab, F64(x) + 0.5, F64(y) + 0.5)
+  tab.color_at(css(canvas), across, down)
+}
+
+pub fn to_color(pixel: TestColor) -> Color { colors.rgb(u8(pixel.r), u8(pixel.g), u8(pixel.b)) }

@@ -1,0 +1,12 @@
+.figure { display: block; width: 100%; height: 100%; overflow: visible }
+
+.side { translate: 0 2.5px; filter: brightness(0.68) drop-shadow(0.5px 1px 1px rgb(0 0 0 / 0.4)) }
+.top { stroke: rgb(255 255 255 / 0.22); stroke-width: 0.8 }
+
+.outline {
+  fill: var(--paper);
+  stroke: var(--muted-foreground);
+  stroke-width: 1.3;
+  stroke-dasharray: 3 3;
+  stroke-linecap: round;
+}

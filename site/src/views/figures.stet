@@ -1,0 +1,18 @@
+// Small pictures that several views share.
+import colors { Color }
+
+import ../rules/shapes { Shape }
+
+// A piece of clay in one shade. With no color, it's just the outline of one that's still to cut.
+pub view Figure(shape: Shape, color: Color?) {
+  live points = shape.outline().map(it => "{it.x.to_fixed(1)},{it.y.to_fixed(1)}").join(" ")
+
+  <svg class="figure" viewBox="-41 -41 82 82" aria-hidden="true">
+    if color is some(shade) {
+      <polygon class="side" points={@points} fill="{shade}"/>
+      <polygon class="top" points={@points} fill="{shade}"/>
+    } else {
+      <polygon class="outline" points={@points}/>
+    }
+  </svg>
+}

@@ -1,0 +1,29 @@
+.orders {
+  display: grid;
+  grid-auto-rows: minmax(84px, 138px);
+  align-content: start;
+  gap: 10px;
+  margin: -6px;
+  padding: 6px;
+  overflow-y: auto;
+  list-style: none;
+}
+
+.order {
+  position: relative;
+  display: grid;
+  grid-template-columns: 72px 76px minmax(0, 1fr);
+  align-items: center;
+  margin: 0;
+  overflow: hidden;
+  border-radius: 12px;
+  background: var(--paper);
+  box-shadow: var(--lift);
+}
+
+.swatch { align-self: stretch }
+
+/* The piece lies partly over the swatch, since colors are easiest to compare where they meet. */
+.slot { width: 96px; height: 96px; margin: -12px 0 -12px -24px }
+
+.words { display: grid; gap: 2px; padding: 4px 10px 4px 2px; line-height: 1.25 }

@@ -1,0 +1,21 @@
+// The order cards.
+import ../game
+import ../rules/shades
+import ../rules/shapes { Shape }
+import ./figures { Figure }
+
+pub view Orders() {
+  <ol class="orders" aria-label="Orders">
+    for shape in game.puzzle.shapes() { <Card shape={shape}/> }
+  </ol>
+}
+
+view Card(shape: Shape) {
+  live swatch = game.puzzle.order(shape).color()
+
+  <li class="order">
+    <div class="swatch" style.background-color="{@swatch}"></div>
+    <div class="slot"><Figure shape={shape} color={none}/></div>
+    <div class="words"><strong>"{shades.name_of(@swatch)} {shape.name}"</strong></div>
+  </li>
+}
