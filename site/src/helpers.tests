@@ -3,7 +3,9 @@ import colors { Color }
 import test_tabs { BrowserTab, TestColor, css, open_tab, wait }
 
 import ./rules/catalog { SlabNumber }
+import ./rules/cutter { Cutter }
 import ./rules/puzzle { Puzzle }
+import ./rules/shapes { Shape }
 
 // A fresh copy of a slab and its orders, to work out answers from.
 pub fn dealt(number: SlabNumber) -> Puzzle { catalog.level(number).design.deal() }
@@ -27,3 +29,30 @@ pub fn color_on(tab: BrowserTab, canvas: Str, x: Int, y: Int) -> TestColor {
 }
 
 pub fn to_color(pixel: TestColor) -> Color { colors.rgb(u8(pixel.r), u8(pixel.g), u8(pixel.b)) }
+
+pub fn point_to(tab: BrowserTab, x: F64, y: F64) {
+  (across, down) = to_pixels(tab, x, y)
+  tab.point_at(css("#cutters"), across, down)
+}
+
+pub fn drag(tab: BrowserTab, from: (F64, F64), to: (F64, F64)) {
+  point_to(tab, from.0, from.1)
+  tab.pointer_down()
+  point_to(tab, to.0, to.1)
+  tab.pointer_up()
+}
+
+// The cutter that's in hand, as the canvas describes it to a screen reader.
+pub fn held(tab: BrowserTab) -> Cutter? {
+  label = tab.name_of(css("#cutters")).replace(",", "").replace("°", "")
+  ["The", name, "cutter", "is", "at", x, y, "turned", turn] =
+    label.split(' ').list() else return none
+  Cutter {
+    shape: try Shape.from_name(name),
+    x: try x.to_int(),
+    y: try y.to_int(),
+    turn: try turn.to_int(),
+  }
+}
+
+pub fn choose(tab: BrowserTab, shape: Shape) { tab.click(css(".name", showing: shape.name)) }

@@ -57,6 +57,20 @@ pub fn Cutter.turned_to(self, degrees: Int) -> Cutter {
   Cutter { ..self, turn: degrees.floor_mod(360) }.moved_to(@x, @y)
 }
 
+// Finds somewhere to set down a new cutter, near the middle but clear of the others.
+pub fn set_down(shape: Shape, others: [Cutter]) -> Cutter {
+  middle = Cutter { shape, x: grid.width / 2, y: grid.height / 2 }
+  places = List.filled_by(9 * 7, i => middle.moved_to(40 + i % 9 * 20, 20 + i / 9 * 20))
+  best = places.max_by(place => {
+    room = others.map(other => place.distance_to(other)).min() else 0.0
+    min(room, 76.0) - 0.1 * place.distance_to(middle)
+  })
+
+  best else middle
+}
+
+fn Cutter.distance_to(self, other: Cutter) -> F64 { (@center() - other.center()).length() }
+
 // Where a horizontal line meets an outline.
 fn crossings(outline: [Point], y: F64) -> List<F64> {
   var xs = List<F64>()

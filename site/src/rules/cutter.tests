@@ -49,3 +49,9 @@ test "a cutter goes where it's put if there's room, and turns clockwise" {
   expect not star.turned_to(90).contains(vec2(72.0, 70.0))
   expect star.turned_to(-15).turn == 345
 }
+
+test "a new cutter is set down in the middle, or else clear of the others" {
+  star = set_down(:star, [])
+  expect star == Cutter { shape: :star, x: 120, y: 80 }
+  expect not cells_of(set_down(each(Shape.all), [star])).has_any(cells_of(star))
+}

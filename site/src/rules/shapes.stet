@@ -66,6 +66,9 @@ const outlines: List<List<Point>> =
 // The outline in cells, clockwise around the point that the cutter turns on.
 pub fn Shape.outline(self) -> [Point] { outlines[Int(self)] }
 
+// A cutter is turned by a ring around it, which just clears its farthest point.
+pub fn Shape.ring_radius(self) -> F64 { (@outline().map(it => it.length()).max() else 0.0) + 6.0 }
+
 fn corners_of(sketch: Str) -> List<Point> {
   corners = sketch.replace("\n", " ").split(' ').list().map(pair => {
     (x, some(y)) = pair.cut(',') else panic("a corner has two numbers")

@@ -14,3 +14,8 @@
 }
 
 canvas { grid-area: 1 / 1; width: min(100cqw, 100cqh * 256 / 176) }
+
+#cutters { touch-action: none; cursor: crosshair; outline: none }
+#cutters.over-cutter { cursor: move }
+#cutters.over-ring { cursor: grab }
+#cutters.dragging { cursor: grabbing }

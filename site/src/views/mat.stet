@@ -1,9 +1,23 @@
-// The cutting mat, with the slab on it.
+// The cutting mat. The slab and the cutters have a canvas each, so a drag repaints only the
+// cutters.
 import browser
 
+import ../dragging
 import ../game
+import ../paint/cutter_picture { Pose, Scene }
 import ../paint/drawing
 import ../paint/slab_picture
+
+live scene = Scene {
+  held: game.held,
+  swatch: game.puzzle.order(game.chosen).color(),
+  resting: game.cutters.values().filter(cutter => cutter.shape != game.chosen),
+}
+
+live description = match game.held {
+  some(held) => "The {held.shape.name} cutter is at {held.x}, {held.y}, turned {held.turn}°"
+  none => "No cutter is in hand"
+}
 
 pub view Mat() {
   <div class="mat">
@@ -12,8 +26,25 @@ pub view Mat() {
       width={drawing.canvas_width}
       height={drawing.canvas_height}
       role="img"
-      aria-label="The slab"
+      aria-label="A slab of marbled clay"
       on.mount={paint_slab(element)}
+    ></canvas>
+    <canvas
+      id="cutters"
+      width={drawing.canvas_width}
+      height={drawing.canvas_height}
+      tabindex="0"
+      role="application"
+      aria-label={@description}
+      class.over-ring={dragging.hovered == :ring}
+      class.over-cutter={dragging.hovered is :cutter(_)}
+      class.dragging={dragging.is_dragging}
+      on.mount={await paint_cutters(element)}
+      on.pointerdown={dragging.pointer_down(event)}
+      on.pointermove={dragging.pointer_move(event)}
+      on.pointerup={dragging.pointer_up(event)}
+      on.pointercancel={dragging.pointer_up(event)}
+      on.wheel={dragging.wheel(event)}
     ></canvas>
   </div>
 }
@@ -21,4 +52,22 @@ pub view Mat() {
 fn paint_slab(canvas: HTMLCanvasElement) {
   clay = slab_picture.clay_image(game.puzzle.board.slab)
   slab_picture.paint(drawing.pen_of(canvas), clay, game.puzzle.board)
+}
+
+// This asks for frames only while something is moving.
+fn paint_cutters(canvas: HTMLCanvasElement) {
+  pen = drawing.pen_of(canvas)
+  var pose: Pose? = none, last_frame: F64? = none
+  loop {
+    now = await Window.next_frame()
+    painted = @scene
+    goal = painted.held.map(Pose.of)
+    pose = goal.map(it => (pose else it).toward(it, now - (last_frame else now - 16.0)))
+    cutter_picture.paint(pen, painted, pose)
+    last_frame = now
+    if pose == goal {
+      await until @scene != painted
+      last_frame = none
+    }
+  }
 }

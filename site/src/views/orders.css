@@ -27,3 +27,11 @@
 .slot { width: 96px; height: 96px; margin: -12px 0 -12px -24px }
 
 .words { display: grid; gap: 2px; padding: 4px 10px 4px 2px; line-height: 1.25 }
+
+.order.chosen { box-shadow: 0 0 0 3px var(--foreground), var(--lift) }
+.order:has(.name:focus-visible) { outline: 3px solid var(--ring); outline-offset: 2px }
+
+.name { padding: 0; background: none; font-weight: 700; text-align: start; outline: none }
+
+/* The name is the button that chooses an order, and it's stretched over the whole card. */
+.name::after { content: ""; position: absolute; inset: 0; cursor: pointer }

@@ -1,0 +1,121 @@
+// Slides and turns cutters with a mouse, a wheel or fingers.
+import vectors { vec2 }
+
+import ./game
+import ./paint/drawing
+import ./rules/grid
+import ./rules/shapes { Point, Shape }
+
+// How far from the ring a press still catches it, in cells.
+const ring_reach = 6.0
+
+// A wheel's notch is about 100 pixels, and turns the cutter by 6 degrees.
+const pixels_per_degree = 100.0 / 6.0
+
+// Each case holds the gap between the cutter and the pointer, which the drag keeps up.
+type Grip = sliding(Point) | turning(F64) | twisting(F64)
+data Finger { id: Int, at: Point }
+data Drag { shape: Shape, grip: Grip, fingers: List<Finger> }
+
+pub type Target = ring | cutter(Shape) | clay
+
+var drag: Drag? = none
+var unused_scroll = 0.0
+pub var hovered = Target.clay
+pub live is_dragging = @drag is not none
+
+pub fn pointer_down(event: PointerEvent) {
+  if event.button != 0 { return }
+  finger = Finger { id: event.id, at: place_of(event) }
+  match @drag {
+    some(drag) if drag.fingers[0].id != finger.id => add_finger(drag.fingers[0], finger)
+    else => grab(finger)
+  }
+}
+
+fn grab(finger: Finger) {
+  target = target_at(finger.at)
+  match target {
+    :cutter(shape) => game.choose(shape)
+    :clay => slide_to(finger.at)
+    :ring => {}
+  }
+
+  held = game.held else return
+  grip: Grip = match target {
+    :ring => :turning(F64(held.turn) - bearing(held.center(), finger.at))
+    else => :sliding(held.center() - finger.at)
+  }
+
+  @drag = Drag { shape: held.shape, grip, fingers: [finger] }
+}
+
+fn add_finger(first: Finger, second: Finger) {
+  held = game.held else return
+  grip = Grip.twisting(F64(held.turn) - bearing(first.at, second.at))
+  @drag = Drag { shape: held.shape, grip, fingers: [first, second] }
+}
+
+pub fn pointer_move(event: PointerEvent) {
+  point = place_of(event)
+  if edit @drag is some(drag) {
+    index = drag.fingers.find_where(finger => finger.id == event.id) else return
+    drag.fingers[index].at = point
+  }
+
+  if @drag is some(drag) { follow(drag) } else { @hovered = target_at(point) }
+}
+
+fn follow(drag: Drag) {
+  // A key may have pressed this cutter, or chosen another, since the drag began.
+  held = game.held else return
+  if held.shape != drag.shape { return }
+
+  at = drag.fingers[0].at
+  match drag.grip {
+    :sliding(gap) => slide_to(at + gap)
+    :turning(gap) => game.turn_to(rounded(bearing(held.center(), at) + gap))
+    :twisting(gap) => game.turn_to(rounded(bearing(at, drag.fingers[1].at) + gap))
+  }
+}
+
+pub fn pointer_up(event: PointerEvent) {
+  if @drag is some(drag) and drag.fingers.any(finger => finger.id == event.id) { @drag = none }
+}
+
+pub fn wheel(event: PointerEvent) {
+  // With Ctrl, the wheel zooms the page.
+  if event.ctrl or game.held is none { return }
+  event.prevent_default()
+
+  // A trackpad sends many small amounts, which would each round to nothing.
+  @unused_scroll += event.dy
+  degrees = rounded(@unused_scroll / pixels_per_degree)
+  @unused_scroll -= F64(degrees) * pixels_per_degree
+  game.turn_by(degrees)
+}
+
+fn target_at(point: Point) -> Target {
+  if game.held is some(held) {
+    if held.contains(point) { return :cutter(held.shape) }
+    past_ring = (point - held.center()).length() - held.shape.ring_radius()
+    if past_ring.abs() <= ring_reach { return :ring }
+    if past_ring < 0.0 { return :cutter(cutter_at(point) else held.shape) }
+  }
+
+  if cutter_at(point) is some(shape) { :cutter(shape) } else { :clay }
+}
+
+fn cutter_at(point: Point) -> Shape? {
+  game.cutters.values().last_where(cutter => cutter.contains(point))?.shape
+}
+
+fn place_of(event: PointerEvent) -> Point {
+  margin = F64(drawing.margin)
+  scale = (F64(grid.width) + 2.0 * margin) / event.width
+  vec2(event.x * scale - margin, event.y * scale - margin)
+}
+
+fn slide_to(point: Point) { game.move_to(rounded(point.x), rounded(point.y)) }
+fn bearing(from: Point, to: Point) -> F64 { (to.y - from.y).atan2(to.x - from.x).to_degrees() }
+fn rounded(amount: F64) -> Int { amount.round().to_int_clamped() }

@@ -1,0 +1,77 @@
+import test_tabs { BrowserTab, css, wait }
+
+import ./helpers { choose, color_on, drag, held, open_game, point_to, to_pixels }
+import ./rules/cutter { Cutter }
+
+with test_tabs
+
+fn star_at(x: Int, y: Int, turn: Int = 0) -> Cutter { Cutter { shape: :star, x, y, turn } }
+
+fn touch(tab: BrowserTab, finger: Int, x: F64, y: F64) {
+  (across, down) = to_pixels(tab, x, y)
+  tab.finger_down(css("#cutters"), across, down, finger: finger)
+}
+
+fn slide(tab: BrowserTab, finger: Int, x: F64, y: F64) {
+  (across, down) = to_pixels(tab, x, y)
+  tab.finger_move(css("#cutters"), across, down, finger: finger)
+}
+
+test "a cutter follows a drag without jumping, and comes to a press on open clay" {
+  tab = open_game()
+  expect held(tab) == star_at(120, 80)
+  drag(tab, (125.0, 85.0), (65.0, 55.0))
+  expect held(tab) == star_at(60, 50)
+  point_to(tab, 100.0, 100.0)
+  expect held(tab) == star_at(60, 50)
+  drag(tab, (180.0, 100.0), (182.0, 100.0))
+  expect held(tab) == star_at(182, 100)
+}
+
+test "a cutter that's dragged off the slab stops at the edge" {
+  tab = open_game()
+  drag(tab, (120.0, 80.0), (280.0, 80.0))
+  expect held(tab) == star_at(120, 80).moved_to(999, 80)
+}
+
+test "the ring and the wheel turn a cutter, and it's drawn as it lies" {
+  tab = open_game()
+  radius = Shape.star.ring_radius()
+  drag(tab, (120.0 + radius, 80.0), (120.0, 150.0))
+  expect held(tab) == star_at(120, 80, turn: 90)
+  tab.scroll_by(css("#cutters"), 0.0, -100.0)
+  expect held(tab) == star_at(120, 80, turn: 84)
+
+  wait(500ms)
+  for i, point in star_at(120, 80, turn: 84).outline() {
+    if i % 5 == 2 {
+      expect color_on(tab, "#cutters", rounded(point.x - 0.5), rounded(point.y - 1.5)).a > 200
+    }
+  }
+
+  expect color_on(tab, "#cutters", 120, 80).a == 0
+}
+
+test "one finger slides a cutter, two twist it, and an interruption lets go" {
+  tab = open_game()
+  touch(tab, 1, 120.0, 80.0)
+  slide(tab, 1, 100.0, 70.0)
+  touch(tab, 2, 160.0, 70.0)
+  slide(tab, 2, 160.0, 130.0)
+  expect held(tab) == star_at(100, 70, turn: 45)
+  tab.cancel_touch()
+
+  touch(tab, 3, 100.0, 70.0)
+  slide(tab, 3, 90.0, 70.0)
+  expect held(tab) == star_at(90, 70, turn: 45)
+}
+
+test "cutters stay where they were left, and a press on one picks it up" {
+  tab = open_game()
+  drag(tab, (120.0, 80.0), (50.0, 50.0))
+  choose(tab, :moon)
+  expect held(tab)?.shape == Shape.moon
+  drag(tab, (50.0, 50.0), (52.0, 50.0))
+  expect held(tab) == star_at(52, 50)
+  expect tab.has_text(css(".order.chosen"), "star")
+}
