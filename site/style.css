@@ -13,12 +13,30 @@
 
 body { background: var(--table) }
 
+/* The mat is as large as it can be while the header and the bench still fit in the window. */
 .game {
+  --mat-width: max(520px, (100dvh - 212px) * 256 / 176);
+  --orders-width: 330px;
   display: grid;
-  grid-template-rows: auto minmax(0, 1fr);
   gap: 12px;
-  height: 100dvh;
-  padding: 14px 24px 18px;
+  box-sizing: content-box;
+  max-width: calc(var(--mat-width) + var(--orders-width) + 20px);
+  margin: 0 auto;
+  padding: 12px 20px 16px;
 }
 
-.game > main { display: grid; grid-template-columns: minmax(0, 1fr) 320px; gap: 20px }
+.game > main {
+  display: grid;
+  grid-template-columns: minmax(0, 1fr) var(--orders-width);
+  grid-template-rows: auto 1fr;
+  align-items: start;
+  gap: 12px 20px;
+}
+
+.game > main > ol { grid-area: 1 / 2 / 3; align-self: stretch }
+
+.game > header hgroup { flex: 1; min-width: 0; margin: 0 }
+.game > header h2 { margin: 0; font-size: 1.25em }
+.game > header p { margin: 0 }
+
+.game > header { display: flex; align-items: center; gap: 20px; min-height: 58px }

@@ -1,6 +1,7 @@
 import site
 
 import ./game
+import ./views/bench { Bench }
 import ./views/mat { Mat }
 import ./views/orders { Orders }
 
@@ -17,6 +18,7 @@ view Page() {
     </header>
     <main>
       <Mat/>
+      <Bench/>
       <Orders/>
     </main>
   </div>

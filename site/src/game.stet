@@ -1,6 +1,8 @@
 // The slab that's being played, and the cutters on it.
+import ./rules/board { Piece }
 import ./rules/catalog { SlabNumber }
 import ./rules/cutter { Cutter }
+import ./rules/judging { Grade }
 import ./rules/shapes { Shape }
 
 pub var number: SlabNumber = 1
@@ -15,11 +17,23 @@ pub var chosen = Shape.star
 pub var cutters = Map<Shape, Cutter>()
 pub live held: Cutter? = @cutters.get(@chosen)
 
+// What a press would cut now. It's none if the cutter is over a hole.
+pub live preview: Piece? = if @held is some(held) { @puzzle.board.piece_under(held) } else { none }
+pub live is_blocked = @held is not none and @preview is none
+
+// The pieces that were put back, which tell the player what to change.
+pub var last_tries = Map<Shape, Piece>()
+
 task begin { choose(@puzzle.shapes()[0]) }
 
 pub fn choose(shape: Shape) {
   @chosen = shape
-  if not @cutters.has(shape) { @cutters[shape] = cutter.set_down(shape, @cutters.values()) }
+  if @cutters.has(shape) or @puzzle.board.pieces.has(shape) { return }
+  @cutters[shape] = cutter.set_down(shape, @cutters.values() + @puzzle.board.cuts())
+}
+
+pub fn choose_next() {
+  if @puzzle.next_unfilled(@chosen) is some(shape) { choose(shape) }
 }
 
 pub fn move_to(x: Int, y: Int) {
@@ -32,4 +46,19 @@ pub fn turn_to(degrees: Int) {
 
 pub fn turn_by(degrees: Int) {
   if @held is some(held) { turn_to(held.turn + degrees) }
+}
+
+pub fn press() {
+  pressed = @held else return
+  if not @puzzle.press(pressed) { return }
+  _ = @cutters.swap_remove(pressed.shape)
+  if @puzzle.grade(pressed.shape) == Grade.spot_on { choose_next() }
+}
+
+// The cutter comes back to where it was pressed, ready to be nudged.
+pub fn put_back() {
+  piece = @puzzle.board.pieces.get(@chosen) else return
+  @cutters[@chosen] = piece.cutter
+  @last_tries[@chosen] = piece
+  @puzzle.put_back(@chosen)
 }

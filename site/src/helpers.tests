@@ -56,3 +56,23 @@ pub fn held(tab: BrowserTab) -> Cutter? {
 }
 
 pub fn choose(tab: BrowserTab, shape: Shape) { tab.click(css(".name", showing: shape.name)) }
+
+// Picks up a cutter, and turns it and slides it to lie exactly so.
+pub fn lay(tab: BrowserTab, goal: Cutter) {
+  choose(tab, goal.shape)
+  turn = held(tab)?.turn else panic("no cutter is in hand")
+  if turn != goal.turn {
+    tab.scroll_by(css("#cutters"), 0.0, F64(goal.turn - turn) * 100.0 / 6.0)
+  }
+
+  start = held(tab) else panic("no cutter is in hand")
+  drag(tab, (F64(start.x), F64(start.y)), (F64(goal.x), F64(goal.y)))
+  expect held(tab) == goal
+}
+
+pub fn cut(tab: BrowserTab, cutter: Cutter) {
+  lay(tab, cutter)
+  tab.click("Press")
+}
+
+pub fn status(tab: BrowserTab) -> Text { tab.texts(css(".bench [role=status]")).join("") }

@@ -8,7 +8,8 @@ import ../rules/cutter { Cutter }
 import ../rules/shapes { Point, Shape }
 import ./drawing { Pen, path_of }
 
-pub data Scene { held: Cutter?, swatch: Color, resting: List<Cutter> }
+// `holes` is empty unless the cutter that's held is over one of them.
+pub data Scene { held: Cutter?, swatch: Color, resting: List<Cutter>, holes: List<Cutter> }
 
 // Where a cutter is drawn. That trails a little behind where it is, so it glides from cell to cell.
 pub data Pose { shape: Shape, center: Point, degrees: F64 }
@@ -39,7 +40,16 @@ pub fn paint(pen: Pen, scene: Scene, held: Pose?) {
   for cutter in scene.resting { paint_steel(pen, Pose.of(cutter).path(), 1.2, "#aeb6bd") }
   pose = held else return
   paint_ring(pen, pose, scene.swatch)
-  paint_steel(pen, pose.path(), 2.6, "#ffffff")
+  paint_overlaps(pen, pose, scene.holes)
+  paint_steel(pen, pose.path(), 2.6, if scene.holes.is_empty() { "white" } else { "#ff8d80" })
+}
+
+fn paint_overlaps(pen: Pen, pose: Pose, holes: [Cutter]) {
+  pen.save()
+  pen.clip(pose.path())
+  pen.fill_style = "rgb(255 110 95 / 0.75)"
+  for hole in holes { pen.fill(Pose.of(hole).path()) }
+  pen.restore()
 }
 
 // A cutter is a wall of steel, which is drawn as its outline at one height after another.

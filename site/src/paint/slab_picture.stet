@@ -4,7 +4,7 @@ import math { tau }
 import random
 import vectors { vec2 }
 
-import ../rules/board { Board }
+import ../rules/cutter { Cutter }
 import ../rules/grid
 import ../rules/shapes { Point }
 import ../rules/slab { Slab }
@@ -20,10 +20,10 @@ pub fn clay_image(slab: Slab) -> OffscreenCanvas {
   drawing.image_of(texture.clay_pixels(slab, scale), grid.width * scale)
 }
 
-pub fn paint(pen: Pen, clay: OffscreenCanvas, board: Board) {
+pub fn paint(pen: Pen, clay: OffscreenCanvas, cuts: [Cutter]) {
   drawing.start_over(pen)
   surface = path_of(slab_edge())
-  for _, piece in board.pieces { surface.add_path(path_of(piece.cutter.outline())) }
+  for cut in cuts { surface.add_path(path_of(cut.outline())) }
 
   paint_sides(pen, clay, surface)
   pen.clip(surface, :evenodd)

@@ -37,6 +37,9 @@ pub type Board { pub readonly slab: Slab, pub readonly pieces: Map<Shape, Piece>
 
 pub fn Board.new(take slab: Slab) -> Board { Board { slab, pieces: Map() } }
 
+// Where the holes are.
+pub fn Board.cuts(self) -> List<Cutter> { @pieces.map((_, piece) => piece.cutter) }
+
 // Whether a cutter is still unused, and would come down on nothing but uncut clay.
 pub spec fn Board.has_room_for(self, cutter: Cutter) -> Bool {
   cells = cutter.cells() else return false

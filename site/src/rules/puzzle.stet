@@ -56,6 +56,12 @@ pub fn Puzzle.most_stars(self) -> Int { @model.pieces.size * Grade.spot_on.stars
 pub fn Puzzle.is_filled(self, shape: Shape) -> Bool { @stars_for(shape) > 0 }
 pub fn Puzzle.is_finished(self) -> Bool { @shapes().all(shape => @is_filled(shape)) }
 
+// The first order after this one that still needs work, going round to the top if need be.
+pub fn Puzzle.next_unfilled(self, after: Shape) -> Shape? {
+  unfilled = @shapes().filter(shape => not @is_filled(shape))
+  unfilled.first_where(shape => Int(shape) > Int(after)) else try unfilled.first()
+}
+
 // The pieces that have taken some of the clay that an order's swatch came from.
 pub fn Puzzle.pieces_in_the_way(self, shape: Shape) -> List<Shape> {
   wanted = @order(shape).cells

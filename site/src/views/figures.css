@@ -10,3 +10,8 @@
   stroke-dasharray: 3 3;
   stroke-linecap: round;
 }
+
+.stars { display: inline-flex; color: var(--muted-foreground); font-size: 1.1em }
+.stars > span { display: flex; opacity: 0.45 }
+.stars > .earned { color: #d9900a; opacity: 1 }
+.earned :global(svg) { fill: #fcc526 }

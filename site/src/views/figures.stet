@@ -1,5 +1,6 @@
 // Small pictures that several views share.
 import colors { Color }
+import icons { Icon }
 
 import ../rules/shapes { Shape }
 
@@ -15,4 +16,12 @@ pub view Figure(shape: Shape, color: Color?) {
       <polygon class="outline" points={@points}/>
     }
   </svg>
+}
+
+pub view Stars(count: Int) {
+  <span class="stars" role="img" aria-label="{count} of 3 stars">
+    for place in 0..3 {
+      <span class.earned={place < count}><Icon name={icons.star}/></span>
+    }
+  </span>
 }

@@ -12,6 +12,7 @@ live scene = Scene {
   held: game.held,
   swatch: game.puzzle.order(game.chosen).color(),
   resting: game.cutters.values().filter(cutter => cutter.shape != game.chosen),
+  holes: if game.is_blocked { game.puzzle.board.cuts() } else { [] },
 }
 
 live description = match game.held {
@@ -27,7 +28,7 @@ pub view Mat() {
       height={drawing.canvas_height}
       role="img"
       aria-label="A slab of marbled clay"
-      on.mount={paint_slab(element)}
+      on.mount={await paint_slab(element)}
     ></canvas>
     <canvas
       id="cutters"
@@ -44,6 +45,7 @@ pub view Mat() {
       on.pointermove={dragging.pointer_move(event)}
       on.pointerup={dragging.pointer_up(event)}
       on.pointercancel={dragging.pointer_up(event)}
+      on.dblclick={game.press()}
       on.wheel={dragging.wheel(event)}
     ></canvas>
   </div>
@@ -51,7 +53,11 @@ pub view Mat() {
 
 fn paint_slab(canvas: HTMLCanvasElement) {
   clay = slab_picture.clay_image(game.puzzle.board.slab)
-  slab_picture.paint(drawing.pen_of(canvas), clay, game.puzzle.board)
+  loop {
+    cuts = game.puzzle.board.cuts()
+    slab_picture.paint(drawing.pen_of(canvas), clay, cuts)
+    await until game.puzzle.board.cuts() != cuts
+  }
 }
 
 // This asks for frames only while something is moving.

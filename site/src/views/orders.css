@@ -1,11 +1,13 @@
+/* The cards share out the height of the mat and the bench, and don't add to it. */
 .orders {
   display: grid;
   grid-auto-rows: minmax(84px, 138px);
   align-content: start;
   gap: 10px;
-  margin: -6px;
-  padding: 6px;
-  overflow-y: auto;
+  margin: 0;
+  padding: 0;
+  height: 0;
+  min-height: 100%;
   list-style: none;
 }
 
@@ -35,3 +37,6 @@
 
 /* The name is the button that chooses an order, and it's stretched over the whole card. */
 .name::after { content: ""; position: absolute; inset: 0; cursor: pointer }
+
+.score { display: flex; align-items: center; gap: 6px; font-weight: 700 }
+small:not(.danger) { color: var(--muted-foreground) }

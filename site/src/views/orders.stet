@@ -1,8 +1,9 @@
 // The order cards.
 import ../game
+import ../rules/judging
 import ../rules/shades
 import ../rules/shapes { Shape }
-import ./figures { Figure }
+import ./figures { Figure, Stars }
 
 pub view Orders() {
   <ol class="orders" aria-label="Orders">
@@ -12,10 +13,11 @@ pub view Orders() {
 
 view Card(shape: Shape) {
   live swatch = game.puzzle.order(shape).color()
+  live piece = game.puzzle.board.pieces.get(shape)
 
   <li class="order" class.chosen={shape == game.chosen}>
     <div class="swatch" style.background-color="{@swatch}"></div>
-    <div class="slot"><Figure shape={shape} color={none}/></div>
+    <div class="slot"><Figure shape={shape} color={@piece?.color()}/></div>
     <div class="words">
       <button
         class="plain name"
@@ -27,6 +29,15 @@ view Card(shape: Shape) {
       >
         "{shades.name_of(@swatch)} {shape.name}"
       </button>
+      if game.puzzle.match_percent(shape) is some(percent) {
+        grade = judging.grade(percent)
+        <span class="score"><Stars count={grade.stars}/>"{percent}%"</span>
+        <small class.danger={grade == :miss}>{grade.label}</small>
+      } else {
+        <small>
+          if shape == game.chosen { "In hand" } else { "To cut" }
+        </small>
+      }
     </div>
   </li>
 }

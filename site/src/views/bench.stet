@@ -1,0 +1,85 @@
+// The strip below the mat, which shows the mix in the cutter and has the buttons to work it.
+import icons { Icon }
+
+import ../game
+import ../rules/clay { Tally }
+import ../wording
+
+const degrees_per_click = 15
+
+live order = game.puzzle.order(game.chosen)
+live piece = game.puzzle.board.pieces.get(game.chosen)
+live last_try = game.last_tries.get(game.chosen)
+
+live message: Text = {
+  name = game.chosen.name
+  if @piece is some(piece) {
+    wording.verdict(piece, @order)
+  } else if game.is_blocked {
+    "The {name} is over a hole. Move it onto uncut clay."
+  } else if @last_try is some(earlier) {
+    wording.reminder(earlier, @order)
+  } else {
+    "Drag the {name} to slide it, or its ring to turn it. Then press."
+  }
+}
+
+pub view Bench() {
+  <section class="bench" aria-label="Workbench">
+    <div class="mixes">
+      if @piece is some(piece) {
+        <Mix id="mix" label="Your piece" tally={piece.tally}/>
+      } else {
+        <Mix id="mix" label="In the cutter" tally={game.preview?.tally}/>
+      }
+      if game.level.shows_recipes {
+        <Mix id="guide" label="Recipe" tally={@order.tally}/>
+      } else if @last_try is some(earlier) {
+        <Mix id="guide" label="Last try" tally={earlier.tally}/>
+      }
+    </div>
+    <p role="status" class.danger={game.is_blocked}>{@message}</p>
+    <div class="tools">
+      if @piece is none { <CutterTools/> } else { <PieceTools/> }
+    </div>
+  </section>
+}
+
+view Mix(id: Literal, label: Str, tally: Tally?) {
+  <span class="label">{label}</span>
+  <div id={id} class="mix" role="group" aria-label={label}>
+    for portion in tally?.portions() else [] {
+      <span
+        class="portion {portion.pigment.name}"
+        style.width="{portion.percent}%"
+        style.background-color="{portion.pigment.color}"
+      >
+        <span class.sr-only={portion.percent < 9}>"{portion.percent}%"</span>
+        <span class="pigment" class.sr-only={portion.percent < 24}>" {portion.pigment.name}"</span>
+      </span>
+    }
+  </div>
+}
+
+view CutterTools() {
+  <button class="icon" aria-label="Turn left" on.click={game.turn_by(-degrees_per_click)}>
+    <Icon name={icons.rotate_ccw}/>
+  </button>
+  <button class="icon" aria-label="Turn right" on.click={game.turn_by(degrees_per_click)}>
+    <Icon name={icons.rotate_cw}/>
+  </button>
+  <button class="primary" disabled={game.is_blocked} on.click={game.press()}>
+    <Icon name={icons.arrow_down_to_line}/>"Press"
+  </button>
+}
+
+view PieceTools() {
+  live is_filled = game.puzzle.is_filled(game.chosen)
+
+  <button class.primary={not @is_filled} on.click={game.put_back()}>
+    <Icon name={icons.undo_2}/>"Put back"
+  </button>
+  if @is_filled and not game.puzzle.is_finished() {
+    <button class="primary" on.click={game.choose_next()}>"Next order"</button>
+  }
+}

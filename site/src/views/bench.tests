@@ -1,0 +1,71 @@
+import test_tabs { css, wait }
+
+import ../helpers { choose, color_on, cut, dealt, held, lay, open_game, point_to, status }
+import ../rules/clay { Pigment }
+import ../rules/cutter { Cutter }
+import ../rules/grid
+import ../rules/shapes { Shape }
+
+with test_tabs
+
+// What the gauge should say of a cutter on the first slab, which has only yellow and blue.
+fn counted_by_hand(cutter: Cutter) -> List<Text> {
+  var yellow = 0.0, all = 0.0
+  for cell, pigment in dealt(1).board.slab.pigments {
+    if not cutter.contains(grid.center_of(cell)) { continue }
+    all += 1.0
+    if pigment == Pigment.yellow { yellow += 1.0 }
+  }
+
+  percent = (100.0 * yellow / all).round().to_int_clamped()
+  ["{percent}% yellow", "{100 - percent}% blue"]
+}
+
+test "the gauge shows what's in the cutter, above the order's recipe" {
+  tab = open_game()
+  star = Cutter { shape: :star, x: 150, y: 100, turn: 30 }
+  lay(tab, star)
+  expect tab.texts(css("#mix .portion")) == counted_by_hand(star)
+  expect tab.texts(css("#guide .portion")) == counted_by_hand(dealt(1).order(:star).cutter)
+  choose(tab, :moon)
+  expect tab.texts(css("#guide .portion")) == counted_by_hand(dealt(1).order(:moon).cutter)
+}
+
+test "the buttons turn the cutter both ways" {
+  tab = open_game()
+  tab.click("Turn left")
+  expect held(tab)?.turn == 345
+  tab.click("Turn right")
+  tab.click("Turn right")
+  expect held(tab)?.turn == 15
+}
+
+test "a perfect cut leaves a hole, earns three stars, and moves on to the next order" {
+  tab = open_game()
+  wanted = dealt(1).order(:star)
+  expect color_on(tab, "#slab", wanted.cutter.x, wanted.cutter.y).a == 255
+  cut(tab, wanted.cutter)
+  expect color_on(tab, "#slab", wanted.cutter.x, wanted.cutter.y).a == 0
+  expect tab.texts(css(".order .score")) == ["100%"]
+  expect tab.name_of(css(".order .stars")) == "3 of 3 stars"
+  expect tab.attribute(css(".order .top"), "fill") == "{wanted.color()}ff"
+  expect held(tab)?.shape == Shape.moon
+}
+
+test "a cutter can't be pressed over a hole, until that piece is put back" {
+  tab = open_game()
+  cut(tab, Cutter { shape: :star, x: 120, y: 80 })
+  lay(tab, Cutter { shape: :moon, x: 140, y: 80 })
+  expect tab.is_disabled("Press")
+  expect status(tab) == "The moon is over a hole. Move it onto uncut clay."
+  point_to(tab, 140.0, 80.0)
+  tab.double_click(css("#cutters"))
+  expect tab.count(css(".order .score")) == 1
+
+  choose(tab, :star)
+  tab.click("Put back")
+  expect held(tab) == Cutter { shape: :star, x: 120, y: 80 }
+  expect color_on(tab, "#slab", 120, 80).a == 255 and tab.count(css(".order .score")) == 0
+  choose(tab, :moon)
+  expect tab.is_enabled("Press")
+}

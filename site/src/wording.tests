@@ -1,0 +1,20 @@
+import ./rules/board { Board }
+import ./rules/cutter { Cutter }
+import ./rules/grid
+import ./rules/slab { Slab }
+
+// A star on a slab whose left half is yellow, and whose right half is blue.
+fn star_at(x: Int) -> Piece {
+  board = Board(Slab.of(cell => if cell % grid.width < 120 { :yellow } else { :blue }))
+  board.piece_under(Cutter { shape: :star, x, y: 80 }) else panic("it's off the slab")
+}
+
+test "a piece that falls short is told what it lacked" {
+  order = star_at(120)
+  expect verdict(order, order) == "Spot on, at 100%!"
+  expect verdict(star_at(123), order) == "Very close, at 91%. It needed more yellow and less blue."
+  expect verdict(star_at(60), order) == "Not yet, at 31%. It needed more blue and less yellow."
+  expect reminder(order, order) == "Your last star scored 100%."
+  expect reminder(star_at(60), order)
+    == "Your last star scored 31%. It needed more blue and less yellow."
+}
