@@ -11,7 +11,7 @@
   --lift: 0 1px 2px rgb(40 25 10 / 0.18), 0 4px 10px rgb(40 25 10 / 0.08);
 }
 
-body { background: var(--table) }
+html, body { background: var(--table) }
 
 /* The mat is as large as it can be while the header and the bench still fit in the window. */
 .game {

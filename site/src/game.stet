@@ -21,6 +21,9 @@ pub live held: Cutter? = @cutters.get(@chosen)
 pub live preview: Piece? = if @held is some(held) { @puzzle.board.piece_under(held) } else { none }
 pub live is_blocked = @held is not none and @preview is none
 
+// A piece is cut as soon as it's pressed, but its color isn't given away until it has been kneaded.
+pub var kneading: Shape? = none
+
 // The pieces that were put back, which tell the player what to change.
 pub var last_tries = Map<Shape, Piece>()
 
@@ -52,12 +55,24 @@ pub fn press() {
   pressed = @held else return
   if not @puzzle.press(pressed) { return }
   _ = @cutters.swap_remove(pressed.shape)
-  if @puzzle.grade(pressed.shape) == Grade.spot_on { choose_next() }
+  @kneading = pressed.shape
+  if Window.matches_media("(prefers-reduced-motion: reduce)") { serve() }
+}
+
+// Sets the piece that was being kneaded beside its swatch.
+pub fn serve() {
+  shape = @kneading.take() else return
+  if shape == @chosen and @puzzle.grade(shape) == Grade.spot_on { choose_next() }
+}
+
+// The piece that's on an order's card.
+pub fn served(shape: Shape) -> Piece? {
+  if @kneading == shape { none } else { @puzzle.board.pieces.get(shape) }
 }
 
 // The cutter comes back to where it was pressed, ready to be nudged.
 pub fn put_back() {
-  piece = @puzzle.board.pieces.get(@chosen) else return
+  piece = served(@chosen) else return
   @cutters[@chosen] = piece.cutter
   @last_tries[@chosen] = piece
   @puzzle.put_back(@chosen)

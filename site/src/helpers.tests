@@ -73,6 +73,7 @@ pub fn lay(tab: BrowserTab, goal: Cutter) {
 pub fn cut(tab: BrowserTab, cutter: Cutter) {
   lay(tab, cutter)
   tab.click("Press")
+  wait(3s)
 }
 
 pub fn status(tab: BrowserTab) -> Text { tab.texts(css(".bench [role=status]")).join("") }

@@ -8,6 +8,8 @@ import ../rules/cutter { Cutter }
 import ../rules/shapes { Point, Shape }
 import ./drawing { Pen, path_of }
 
+const warning_color = "#ff8d80"
+
 // `holes` is empty unless the cutter that's held is over one of them.
 pub data Scene { held: Cutter?, swatch: Color, resting: List<Cutter>, holes: List<Cutter> }
 
@@ -41,14 +43,24 @@ pub fn paint(pen: Pen, scene: Scene, held: Pose?) {
   pose = held else return
   paint_ring(pen, pose, scene.swatch)
   paint_overlaps(pen, pose, scene.holes)
-  paint_steel(pen, pose.path(), 2.6, if scene.holes.is_empty() { "white" } else { "#ff8d80" })
+  paint_steel(pen, pose.path(), 2.6, if scene.holes.is_empty() { "white" } else { warning_color })
 }
 
 fn paint_overlaps(pen: Pen, pose: Pose, holes: [Cutter]) {
   pen.save()
   pen.clip(pose.path())
-  pen.fill_style = "rgb(255 110 95 / 0.75)"
-  for hole in holes { pen.fill(Pose.of(hole).path()) }
+  openings = Path2D()
+  for hole in holes { openings.add_path(Pose.of(hole).path()) }
+  pen.clip(openings)
+
+  // Plain red would look like more clay, so the overlap is hatched.
+  hatching = Path2D()
+  for offset in -80..=80 by 3 {
+    hatching.move_to(pose.center.x + F64(offset) - 45.0, pose.center.y + 45.0)
+    hatching.line_to(pose.center.x + F64(offset) + 45.0, pose.center.y - 45.0)
+  }
+
+  stroke(pen, hatching, 1.0, warning_color)
   pen.restore()
 }
 

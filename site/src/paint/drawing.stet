@@ -17,10 +17,11 @@ pub fn pen_of(canvas: HTMLCanvasElement) -> Pen {
   canvas.get_context("2d") else panic("a canvas has a 2D context")
 }
 
-pub fn start_over(pen: Pen) {
+// Wipes the canvas. `origin` is how many cells in from its top left corner the drawing starts.
+pub fn start_over(pen: Pen, origin: Int = margin) {
   pen.reset()
   pen.scale(pixels_per_cell, pixels_per_cell)
-  pen.translate(margin, margin)
+  pen.translate(origin, origin)
   pen.line_join = :round
   pen.line_cap = :round
 }

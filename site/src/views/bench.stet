@@ -9,11 +9,14 @@ const degrees_per_click = 15
 
 live order = game.puzzle.order(game.chosen)
 live piece = game.puzzle.board.pieces.get(game.chosen)
+live is_kneading = game.kneading == game.chosen
 live last_try = game.last_tries.get(game.chosen)
 
 live message: Text = {
   name = game.chosen.name
-  if @piece is some(piece) {
+  if @is_kneading {
+    "Kneading the {name}…"
+  } else if @piece is some(piece) {
     wording.verdict(piece, @order)
   } else if game.is_blocked {
     "The {name} is over a hole. Move it onto uncut clay."
@@ -40,7 +43,7 @@ pub view Bench() {
     </div>
     <p role="status" class.danger={game.is_blocked}>{@message}</p>
     <div class="tools">
-      if @piece is none { <CutterTools/> } else { <PieceTools/> }
+      if @piece is none or @is_kneading { <CutterTools/> } else { <PieceTools/> }
     </div>
   </section>
 }
@@ -68,7 +71,7 @@ view CutterTools() {
   <button class="icon" aria-label="Turn right" on.click={game.turn_by(degrees_per_click)}>
     <Icon name={icons.rotate_cw}/>
   </button>
-  <button class="primary" disabled={game.is_blocked} on.click={game.press()}>
+  <button class="primary" disabled={game.preview is none} on.click={game.press()}>
     <Icon name={icons.arrow_down_to_line}/>"Press"
   </button>
 }

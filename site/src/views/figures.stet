@@ -4,11 +4,17 @@ import icons { Icon }
 
 import ../rules/shapes { Shape }
 
+pub const cells_across = 82.0
+
 // A piece of clay in one shade. With no color, it's just the outline of one that's still to cut.
 pub view Figure(shape: Shape, color: Color?) {
   live points = shape.outline().map(it => "{it.x.to_fixed(1)},{it.y.to_fixed(1)}").join(" ")
 
-  <svg class="figure" viewBox="-41 -41 82 82" aria-hidden="true">
+  <svg
+    class="figure"
+    viewBox="{-cells_across / 2.0} {-cells_across / 2.0} {cells_across} {cells_across}"
+    aria-hidden="true"
+  >
     if color is some(shade) {
       <polygon class="side" points={@points} fill="{shade}"/>
       <polygon class="top" points={@points} fill="{shade}"/>

@@ -1,4 +1,5 @@
 .mat {
+  position: relative;
   display: grid;
   overflow: hidden;
   border-radius: 18px;
@@ -16,3 +17,16 @@ canvas { grid-area: 1 / 1; width: 100% }
 #cutters.over-cutter { cursor: move }
 #cutters.over-ring { cursor: grab }
 #cutters.dragging { cursor: grabbing }
+
+/* The slab dims behind a piece that's being kneaded, which would be hard to see against it. */
+.mat::after {
+  content: "";
+  position: absolute;
+  inset: 0;
+  background: rgb(12 26 24 / 0.5);
+  opacity: 0;
+  transition: opacity 0.3s;
+  pointer-events: none;
+}
+
+.mat.dimmed::after { opacity: 1; transition-delay: 0.15s }

@@ -7,6 +7,9 @@ import ../game
 import ../paint/cutter_picture { Pose, Scene }
 import ../paint/drawing
 import ../paint/slab_picture
+import ./lump { Lump }
+
+var clay: OffscreenCanvas? = none
 
 live scene = Scene {
   held: game.held,
@@ -21,7 +24,7 @@ live description = match game.held {
 }
 
 pub view Mat() {
-  <div class="mat">
+  <div class="mat" class.dimmed={game.kneading == game.chosen}>
     <canvas
       id="slab"
       width={drawing.canvas_width}
@@ -48,14 +51,18 @@ pub view Mat() {
       on.dblclick={game.press()}
       on.wheel={dragging.wheel(event)}
     ></canvas>
+    if game.kneading is some(shape) and @clay is some(image) {
+      <Lump key={shape.name} shape={shape} clay={image}/>
+    }
   </div>
 }
 
 fn paint_slab(canvas: HTMLCanvasElement) {
-  clay = slab_picture.clay_image(game.puzzle.board.slab)
+  image = slab_picture.clay_image(game.puzzle.board.slab)
+  @clay = image
   loop {
     cuts = game.puzzle.board.cuts()
-    slab_picture.paint(drawing.pen_of(canvas), clay, cuts)
+    slab_picture.paint(drawing.pen_of(canvas), image, cuts)
     await until game.puzzle.board.cuts() != cuts
   }
 }

@@ -13,11 +13,11 @@ pub view Orders() {
 
 view Card(shape: Shape) {
   live swatch = game.puzzle.order(shape).color()
-  live piece = game.puzzle.board.pieces.get(shape)
+  live piece = game.served(shape)
 
   <li class="order" class.chosen={shape == game.chosen}>
     <div class="swatch" style.background-color="{@swatch}"></div>
-    <div class="slot"><Figure shape={shape} color={@piece?.color()}/></div>
+    <div class="slot" id="slot-{shape.name}"><Figure shape={shape} color={@piece?.color()}/></div>
     <div class="words">
       <button
         class="plain name"
@@ -29,7 +29,9 @@ view Card(shape: Shape) {
       >
         "{shades.name_of(@swatch)} {shape.name}"
       </button>
-      if game.puzzle.match_percent(shape) is some(percent) {
+      if game.kneading == shape {
+        <small>"Kneading…"</small>
+      } else if game.puzzle.match_percent(shape) is some(percent) {
         grade = judging.grade(percent)
         <span class="score"><Stars count={grade.stars}/>"{percent}%"</span>
         <small class.danger={grade == :miss}>{grade.label}</small>

@@ -1,0 +1,34 @@
+import ../rules/board { Board }
+import ../rules/cutter { Cutter }
+
+fn colors_in(pixels: [u8]) -> Set<Color> {
+  Set.of(
+    List.filled_by(
+      pixels.size / 4,
+      i => colors.rgb(pixels[i * 4], pixels[i * 4 + 1], pixels[i * 4 + 2]),
+    )
+  )
+}
+
+test "dough starts with just the piece's pigments, and ends as its one color" {
+  // The star is cut from yellow and blue stripes, and everything around it is red.
+  star = Cutter { shape: :star, x: 40, y: 40 }
+  inside = star.cells() else panic("it's off the slab")
+  slab = Slab.of(cell => if not inside.has(cell) {
+    :red
+  } else if cell % 8 < 4 {
+    :yellow
+  } else {
+    :blue
+  })
+
+  piece = Board(slab).piece_under(star) else panic("there's room")
+
+  dough = Dough(piece, slab)
+  streaks = colors_in(dough.pixels(0.0))
+  expect streaks.has(Pigment.yellow.color) and streaks.has(Pigment.blue.color)
+
+  // Any red would bring a pixel's green down below blue's.
+  expect streaks.all(color => color.green() >= Pigment.blue.color.green())
+  expect colors_in(dough.pixels(1.0)) == Set.of([piece.color()])
+}
