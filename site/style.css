@@ -34,9 +34,3 @@ html, body { background: var(--table) }
 }
 
 .game > main > ol { grid-area: 1 / 2 / 3; align-self: stretch }
-
-.game > header hgroup { flex: 1; min-width: 0; margin: 0 }
-.game > header h2 { margin: 0; font-size: 1.25em }
-.game > header p { margin: 0 }
-
-.game > header { display: flex; align-items: center; gap: 20px; min-height: 58px }

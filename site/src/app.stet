@@ -1,25 +1,22 @@
 import site
+import widgets/dialog
 
 import ./game
 import ./views/bench { Bench }
 import ./views/mat { Mat }
 import ./views/orders { Orders }
+import ./views/top_bar { TopBar }
 
 const config = site.Config { base: "./" }
 
 view Page() {
   <div class="game">
-    <header>
-      <h1>"Cut and Knead"</h1>
-      <hgroup>
-        <h2>{game.level.title}</h2>
-        <p>{game.level.blurb}</p>
-      </hgroup>
-    </header>
+    <TopBar/>
     <main>
-      <Mat/>
+      <Mat key={game.number}/>
       <Bench/>
       <Orders/>
     </main>
+    <dialog.ConfirmDialog/>
   </div>
 }

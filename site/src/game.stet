@@ -1,16 +1,21 @@
 // The slab that's being played, and the cutters on it.
+import router
+
+import ./progress { Attempt }
 import ./rules/board { Piece }
 import ./rules/catalog { SlabNumber }
 import ./rules/cutter { Cutter }
 import ./rules/judging { Grade }
+import ./rules/puzzle { Puzzle }
 import ./rules/shapes { Shape }
 
-pub var number: SlabNumber = 1
+pub var number = number_in_address()
 pub live level = catalog.level(@number)
-pub var puzzle = catalog.level(1).design.deal()
+pub var puzzle = @level.design.deal()
+pub var presses: u16 = 0
 
 // The order that's being worked on.
-pub var chosen = Shape.star
+pub var chosen = @puzzle.shapes()[0]
 
 // The cutters that are lying on the slab. Each stays where it was left, so a player can lay them
 // all out before pressing any.
@@ -27,7 +32,52 @@ pub var kneading: Shape? = none
 // The pieces that were put back, which tell the player what to change.
 pub var last_tries = Map<Shape, Piece>()
 
-task begin { choose(@puzzle.shapes()[0]) }
+// The address says which slab is open, so that links and the Back button work.
+task follow_address {
+  restart on router.url
+
+  wanted = number_in_address()
+  if wanted != @number {
+    @number = wanted
+    @puzzle = @level.design.deal()
+  }
+
+  resume(progress.attempt_at(wanted))
+}
+
+fn number_in_address() -> SlabNumber {
+  named = router.query("slab")?.to_int() else 0
+  SlabNumber.of(named) else progress.first_unfinished()
+}
+
+pub fn go_to(slab: SlabNumber) {
+  if slab == @number { return }
+
+  // The bare address means the first unfinished slab, which may be another by the time of a Back.
+  router.replace("?slab={@number}")
+  router.push("?slab={slab}")
+}
+
+fn resume(attempt: Attempt) {
+  @puzzle = Puzzle(@puzzle.model)
+  for cut in attempt.cuts { _ = @puzzle.press(cut) }
+  @presses = attempt.presses
+  @cutters.clear()
+  @last_tries.clear()
+  @kneading = none
+  shapes = @puzzle.shapes()
+  choose(shapes.first_where(shape => not @puzzle.is_filled(shape)) else shapes[0])
+}
+
+pub fn start_over() {
+  resume(Attempt {})
+  save()
+}
+
+fn save() {
+  stars = if @puzzle.is_finished() { @puzzle.stars() } else { 0 }
+  progress.save(@number, Attempt { cuts: @puzzle.board.cuts(), presses: @presses }, u8(stars))
+}
 
 pub fn choose(shape: Shape) {
   @chosen = shape
@@ -55,6 +105,8 @@ pub fn press() {
   pressed = @held else return
   if not @puzzle.press(pressed) { return }
   _ = @cutters.swap_remove(pressed.shape)
+  @presses = @presses.saturating_add(1)
+  save()
   @kneading = pressed.shape
   if Window.matches_media("(prefers-reduced-motion: reduce)") { serve() }
 }
@@ -76,4 +128,5 @@ pub fn put_back() {
   @cutters[@chosen] = piece.cutter
   @last_tries[@chosen] = piece
   @puzzle.put_back(@chosen)
+  save()
 }

@@ -10,8 +10,8 @@ import ./rules/shapes { Shape }
 // A fresh copy of a slab and its orders, to work out answers from.
 pub fn dealt(number: SlabNumber) -> Puzzle { catalog.level(number).design.deal() }
 
-pub fn open_game() -> BrowserTab {
-  tab = open_tab("/")
+pub fn open_game(address: Str = "/") -> BrowserTab {
+  tab = open_tab(address)
   tab.set_frame_rate(10)
   wait(200ms)
   tab
@@ -77,3 +77,11 @@ pub fn cut(tab: BrowserTab, cutter: Cutter) {
 }
 
 pub fn status(tab: BrowserTab) -> Text { tab.texts(css(".bench [role=status]")).join("") }
+
+pub fn title(tab: BrowserTab) -> Text { tab.texts(css("hgroup h2")).join("") }
+pub fn scores(tab: BrowserTab) -> List<Text> { tab.texts(css(".order .score")) }
+
+pub fn solve(tab: BrowserTab, number: SlabNumber) {
+  puzzle = dealt(number)
+  for shape in puzzle.shapes() { cut(tab, puzzle.order(shape).cutter) }
+}

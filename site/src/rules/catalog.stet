@@ -105,7 +105,7 @@ pub const course: List<Level> = [
     },
   },
   Level {
-    title: "The Last of the Blue",
+    title: "Out of the Blue",
     blurb: "Work out who needs the blue most, and serve them first.",
     design: Design {
       seed: 10,
@@ -126,7 +126,7 @@ pub const course: List<Level> = [
     },
   },
   Level {
-    title: "Not a Scrap to Spare",
+    title: "A Tight Fit",
     blurb: "Six orders do fit on this slab. That's a promise.",
     design: Design {
       seed: 12,

@@ -1,6 +1,6 @@
 import test_tabs { css, wait }
 
-import ../helpers { choose, color_on, cut, dealt, held, lay, open_game, point_to, status }
+import ../helpers { choose, color_on, cut, dealt, held, lay, open_game, scores, point_to, status }
 import ../rules/clay { Pigment }
 import ../rules/cutter { Cutter }
 import ../rules/grid
@@ -46,7 +46,7 @@ test "a perfect cut leaves a hole, earns three stars, and moves on to the next o
   expect color_on(tab, "#slab", wanted.cutter.x, wanted.cutter.y).a == 255
   cut(tab, wanted.cutter)
   expect color_on(tab, "#slab", wanted.cutter.x, wanted.cutter.y).a == 0
-  expect tab.texts(css(".order .score")) == ["100%"]
+  expect scores(tab) == ["100%"]
   expect tab.name_of(css(".order .stars")) == "3 of 3 stars"
   expect tab.attribute(css(".order .top"), "fill") == "{wanted.color()}ff"
   expect held(tab)?.shape == Shape.moon

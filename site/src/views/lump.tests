@@ -1,6 +1,6 @@
 import test_tabs { css, wait }
 
-import ../helpers { choose, dealt, held, lay, open_game, status, to_color }
+import ../helpers { choose, dealt, held, lay, open_game, scores, status, to_color }
 
 with test_tabs
 
@@ -15,7 +15,7 @@ test "a piece is kneaded to one shade before its card shows the result" {
   expect to_color(tab.color_at(css("#lump"), middle, middle)) == wanted.color()
 
   wait(1s)
-  expect tab.count(css("#lump")) == 0 and tab.texts(css(".order .score")) == ["100%"]
+  expect tab.count(css("#lump")) == 0 and scores(tab) == ["100%"]
 }
 
 test "a double click on Press cuts one piece" {
@@ -23,7 +23,7 @@ test "a double click on Press cuts one piece" {
   lay(tab, dealt(1).order(:star).cutter)
   tab.double_click("Press")
   wait(6s)
-  expect tab.texts(css(".order .score")) == ["100%"] and held(tab)?.shape == Shape.moon
+  expect scores(tab) == ["100%"] and held(tab)?.shape == Shape.moon
 }
 
 test "a second piece can be pressed while the first is still being kneaded" {
@@ -34,9 +34,9 @@ test "a second piece can be pressed while the first is still being kneaded" {
   tab.click("Press")
   choose(tab, :moon)
   tab.click("Press")
-  expect tab.texts(css(".order .score")) == ["100%"]
+  expect scores(tab) == ["100%"]
   wait(3s)
-  expect tab.texts(css(".order .score")) == ["100%", "100%"]
+  expect scores(tab) == ["100%", "100%"]
 }
 
 test "someone who asks for less motion gets the result at once" {

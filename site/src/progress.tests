@@ -1,0 +1,55 @@
+import test_tabs { css, wait }
+
+import ./helpers { cut, dealt, held, open_game, scores, solve, title }
+import ./rules/shapes { Shape }
+
+with test_tabs
+
+test "a reload keeps the pieces that were cut, and not those that were put back" {
+  tab = open_game()
+  cut(tab, dealt(1).order(:star).cutter)
+  tab.reload()
+  expect scores(tab) == ["100%"] and held(tab)?.shape == Shape.moon
+  tab.click(css(".name", showing: "star"))
+  tab.click("Put back")
+  tab.reload()
+  expect scores(tab) == []
+}
+
+test "a finished slab keeps its stars through starting over, and the next visit moves on" {
+  tab = open_game()
+  solve(tab, 1)
+  tab.click("Start over")
+  tab.click("Cancel")
+  expect scores(tab) == ["100%", "100%"]
+  tab.click("Start over")
+  tab.click("Put them all back")
+  expect scores(tab) == [] and tab.is_disabled("Start over")
+
+  tab.visit("/")
+  expect title(tab) == "2. Sunset"
+  tab.click("Slabs")
+  expect tab.texts(css(".tile small"))[..2] == ["★ 6 of 6", "3 orders"]
+}
+
+test "two tabs on different slabs keep each other's work" {
+  (first, second) = (open_game("/?slab=1"), open_game("/?slab=2"))
+  first.click("Press")
+  second.click("Press")
+  first.reload()
+  second.reload()
+  expect scores(first).size == 1 and scores(second).size == 1
+}
+
+test "saved cuts that overlap, hang off the slab or weren't ordered are dropped" {
+  tab = open_game()
+  cuts = [
+    `{"shape":"moon","x":0,"y":0,"turn":0}`,
+    `{"shape":"cat","x":50,"y":50,"turn":0}`,
+    `{"shape":"star","x":120,"y":80,"turn":0}`,
+    `{"shape":"moon","x":125,"y":80,"turn":0}`,
+  ].join(",")
+  tab.store(:local, "cut-and-knead", `{"slabs":[[1,{"attempt":{"cuts":[` + cuts + `]}}]]}`)
+  tab.reload()
+  expect scores(tab).size == 1
+}

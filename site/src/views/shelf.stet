@@ -1,0 +1,83 @@
+// The shelf, from which another slab is chosen.
+import browser
+import icons { Icon }
+import locale
+import widgets/dialog
+
+import ../game
+import ../paint/drawing
+import ../paint/texture
+import ../progress
+import ../rules/catalog { SlabNumber }
+import ../rules/grid
+
+var thumbnails = Map<Int, OffscreenCanvas>()
+
+pub view Shelf(on.close) {
+  // Each slab takes a moment to marble, so they're done a frame apart.
+  task paint_thumbnails {
+    for number in 1..=catalog.course.size {
+      if @thumbnails.has(number) { continue }
+      _ = await Window.next_frame()
+      slab = catalog.level(number).design.slab()
+      @thumbnails[number] = drawing.image_of(texture.clay_pixels(slab, 1), grid.width)
+    }
+  }
+
+  fn pick(number: SlabNumber) {
+    game.go_to(number)
+    on.close()
+  }
+
+  <dialog.Dialog class="shelf" aria-label="Slabs" on.close={on.close()}>
+    <header>
+      <h2>"Choose a slab"</h2>
+      <button class="ghost icon" aria-label="Close" on.click={on.close()}>
+        <Icon name={icons.x}/>
+      </button>
+    </header>
+    <ol>
+      for number in 1..=catalog.course.size {
+        <li><Tile number={number} on.pick={pick(number)}/></li>
+      }
+    </ol>
+    <footer>
+      <button on.click={pick(todays_slab())}><Icon name={icons.calendar}/>"Today's slab"</button>
+      <button on.click={pick(surprise())}><Icon name={icons.dices}/>"Surprise me"</button>
+    </footer>
+  </dialog.Dialog>
+}
+
+view Tile(number: SlabNumber, on.pick) {
+  live level = catalog.level(number)
+  live best = progress.best_stars(number)
+  live is_open = number == game.number
+
+  <button class="plain tile" aria-current={@is_open} autofocus={@is_open} on.click={on.pick()}>
+    <canvas
+      width={grid.width}
+      height={grid.height}
+      aria-hidden="true"
+      on.mount={await show_thumbnail(element, number)}
+    ></canvas>
+    <strong>"{number}. {@level.title}"</strong>
+    if @best > 0 {
+      <small class="best">"★ {@best} of {3 * @level.design.shapes.size}"</small>
+    } else {
+      <small>"{@level.design.shapes.size} orders"</small>
+    }
+  </button>
+}
+
+fn show_thumbnail(canvas: HTMLCanvasElement, number: SlabNumber) {
+  await until @thumbnails.has(number)
+  drawing.pen_of(canvas).draw_image(@thumbnails[number], 0, 0)
+}
+
+fn todays_slab() -> SlabNumber {
+  today = locale.local_date(Clock.now()) else return surprise()
+  catalog.number_of_day(today) else surprise()
+}
+
+// These numbers are too large for the course, and too small to be dates.
+pub fn surprise() -> SlabNumber { 100 + Random.below(9900) }

@@ -1,0 +1,46 @@
+import test_tabs { css, wait }
+
+import ../helpers { color_on, cut, dealt, held, open_game, scores, title }
+
+with test_tabs
+
+test "a slab from the shelf has its own address, and Back returns to the earlier one" {
+  tab = open_game()
+  star = dealt(1).order(:star).cutter
+  cut(tab, star)
+  tab.click("Slabs")
+  expect tab.count(css(".tile")) == 12
+  tab.click(css(".tile", showing: "Primaries"))
+  expect title(tab) == "6. Primaries" and tab.address() == "/?slab=6"
+  expect tab.count(css(".order")) == 4 and scores(tab) == []
+  expect color_on(tab, "#slab", star.x, star.y).a == 255
+
+  tab.back()
+  expect title(tab) == "1. Two Colors" and scores(tab) == ["100%"]
+  expect color_on(tab, "#slab", star.x, star.y).a == 0
+}
+
+test "the shelf has today's slab, and a surprise" {
+  tab = open_game()
+  tab.click("Slabs")
+  tab.click("Today's slab")
+  expect title(tab) == "Daily slab, 2027-03-01"
+  tab.click("Slabs")
+  tab.click("Surprise me")
+  expect title(tab).starts_with("Surprise slab ") and tab.count(css(".order")) == 5
+}
+
+test "leaving a slab while a piece is being kneaded keeps that piece on its own slab" {
+  tab = open_game()
+  tab.click("Press")
+  tab.click("Slabs")
+  tab.click(css(".tile", showing: "Sunset"))
+  wait(3s)
+  expect scores(tab) == [] and tab.count(css("#lump")) == 0 and held(tab) is not none
+  tab.back()
+  expect scores(tab).size == 1
+}
+
+test "an address that names no slab opens the first" {
+  expect title(open_game(each("/?slab=0", "/?slab=clay", "/?slab=100000000"))) == "1. Two Colors"
+}

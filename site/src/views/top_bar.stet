@@ -1,0 +1,42 @@
+// The page's name, the slab's name, and the buttons that leave this attempt.
+import icons { Icon }
+import widgets/dialog
+
+import ../game
+import ../rules/catalog
+import ./shelf { Shelf }
+
+pub view TopBar() {
+  var shows_shelf = false
+
+  <header>
+    <h1><img src="logo.svg" alt=""/><span>"Cut and " <br/> "Knead"</span></h1>
+    <hgroup>
+      <h2>
+        if game.number <= catalog.course.size { "{game.number}. " }
+        {game.level.title}
+      </h2>
+      <p>{game.level.blurb}</p>
+    </hgroup>
+    <nav aria-label="Game">
+      <button on.click={@shows_shelf = true}><Icon name={icons.layout_grid}/>"Slabs"</button>
+      <button
+        class="ghost icon"
+        aria-label="Start over"
+        title="Start over"
+        disabled={game.presses == 0}
+        on.click={await start_over()}
+      >
+        <Icon name={icons.refresh_ccw}/>
+      </button>
+    </nav>
+  </header>
+  if @shows_shelf { <Shelf on.close={@shows_shelf = false}/> }
+}
+
+fn start_over() {
+  detail = "Every piece goes back into the slab. Your best score is kept."
+  if await dialog.confirm("Start this slab over?", detail: detail, accept: "Put them all back") {
+    game.start_over()
+  }
+}
