@@ -1,7 +1,7 @@
 // The slab that's being played, and the cutters on it.
 import router
 
-import ./progress { Attempt }
+import ./progress { Attempt, Hint }
 import ./rules/board { Piece }
 import ./rules/catalog { SlabNumber }
 import ./rules/cutter { Cutter }
@@ -13,6 +13,7 @@ pub var number = number_in_address()
 pub live level = catalog.level(@number)
 pub var puzzle = @level.design.deal()
 pub var presses: u16 = 0
+pub var hints = List<(Shape, Hint)>()
 
 // The order that's being worked on.
 pub var chosen = @puzzle.shapes()[0]
@@ -31,6 +32,9 @@ pub var kneading: Shape? = none
 
 // The pieces that were put back, which tell the player what to change.
 pub var last_tries = Map<Shape, Piece>()
+
+pub live shows_recipe = @level.shows_recipes or @hints.has((@chosen, :recipe))
+pub live shows_place = @hints.has((@chosen, :place))
 
 // The address says which slab is open, so that links and the Back button work.
 task follow_address {
@@ -62,6 +66,7 @@ fn resume(attempt: Attempt) {
   @puzzle = Puzzle(@puzzle.model)
   for cut in attempt.cuts { _ = @puzzle.press(cut) }
   @presses = attempt.presses
+  @hints = attempt.hints
   @cutters.clear()
   @last_tries.clear()
   @kneading = none
@@ -76,7 +81,8 @@ pub fn start_over() {
 
 fn save() {
   stars = if @puzzle.is_finished() { @puzzle.stars() } else { 0 }
-  progress.save(@number, Attempt { cuts: @puzzle.board.cuts(), presses: @presses }, u8(stars))
+  attempt = Attempt { cuts: @puzzle.board.cuts(), presses: @presses, hints: @hints }
+  progress.save(@number, attempt, u8(stars))
 }
 
 pub fn choose(shape: Shape) {
@@ -128,5 +134,11 @@ pub fn put_back() {
   @cutters[@chosen] = piece.cutter
   @last_tries[@chosen] = piece
   @puzzle.put_back(@chosen)
+  save()
+}
+
+pub fn take_hint() {
+  if @held is none or @shows_place { return }
+  @hints.push((@chosen, if @shows_recipe { :place } else { :recipe }))
   save()
 }

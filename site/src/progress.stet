@@ -4,10 +4,15 @@ import storage
 
 import ./rules/catalog { SlabNumber }
 import ./rules/cutter { Cutter }
+import ./rules/shapes { Shape }
+
+// An order's first hint is its recipe, and its second is the place that it came from.
+pub type Hint = recipe | place
+Hint is Json
 
 // Only the cutters' places are saved. They're pressed again when the slab is opened, so nothing in
 // storage can get around the rules.
-pub data Attempt { cuts: List<Cutter> = [], presses: u16 = 0 }
+pub data Attempt { cuts: List<Cutter> = [], presses: u16 = 0, hints: List<(Shape, Hint)> = [] }
 Attempt is Json
 
 // `best_stars` is 0 until the slab has been finished.

@@ -11,7 +11,13 @@ import ./drawing { Pen, path_of }
 const warning_color = "#ff8d80"
 
 // `holes` is empty unless the cutter that's held is over one of them.
-pub data Scene { held: Cutter?, swatch: Color, resting: List<Cutter>, holes: List<Cutter> }
+pub data Scene {
+  held: Cutter?,
+  swatch: Color,
+  resting: List<Cutter>,
+  holes: List<Cutter>,
+  hint: Cutter?,
+}
 
 // Where a cutter is drawn. That trails a little behind where it is, so it glides from cell to cell.
 pub data Pose { shape: Shape, center: Point, degrees: F64 }
@@ -41,9 +47,18 @@ pub fn paint(pen: Pen, scene: Scene, held: Pose?) {
   drawing.start_over(pen)
   for cutter in scene.resting { paint_steel(pen, Pose.of(cutter).path(), 1.2, "#aeb6bd") }
   pose = held else return
+  if scene.hint is some(place) { paint_hint(pen, Pose.of(place).path()) }
   paint_ring(pen, pose, scene.swatch)
   paint_overlaps(pen, pose, scene.holes)
   paint_steel(pen, pose.path(), 2.6, if scene.holes.is_empty() { "white" } else { warning_color })
+}
+
+fn paint_hint(pen: Pen, outline: Path2D) {
+  pen.save()
+  stroke(pen, outline, 2.0, "rgb(20 20 24 / 0.7)")
+  pen.set_line_dash([0.01, 2.2])
+  stroke(pen, outline, 1.2, "white")
+  pen.restore()
 }
 
 fn paint_overlaps(pen: Pen, pose: Pose, holes: [Cutter]) {

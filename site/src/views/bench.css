@@ -49,7 +49,7 @@
 .portion.yellow, .portion.white { color: #332e2a }
 .pigment { font-weight: 400 }
 
-.tools { grid-area: tools; display: flex; justify-content: end; gap: 8px; width: 290px }
+.tools { grid-area: tools; display: flex; justify-content: end; gap: 8px; width: 320px }
 .tools button { height: 50px; font-weight: 700; white-space: nowrap }
 .tools button.icon { flex: none; width: 44px }
 .tools button.primary { flex: 1; font-size: 1.1em }

@@ -9,6 +9,7 @@ const degrees_per_click = 15
 
 live order = game.puzzle.order(game.chosen)
 live piece = game.puzzle.board.pieces.get(game.chosen)
+live in_the_way = game.puzzle.pieces_in_the_way(game.chosen)
 live is_kneading = game.kneading == game.chosen
 live last_try = game.last_tries.get(game.chosen)
 
@@ -18,8 +19,12 @@ live message: Text = {
     "Kneading the {name}…"
   } else if @piece is some(piece) {
     wording.verdict(piece, @order)
+  } else if game.shows_place and not @in_the_way.is_empty() {
+    wording.clay_was_taken(game.chosen, @in_the_way)
   } else if game.is_blocked {
     "The {name} is over a hole. Move it onto uncut clay."
+  } else if game.shows_place {
+    "The dotted outline shows where this color came from."
   } else if @last_try is some(earlier) {
     wording.reminder(earlier, @order)
   } else {
@@ -35,7 +40,7 @@ pub view Bench() {
       } else {
         <Mix id="mix" label="In the cutter" tally={game.preview?.tally}/>
       }
-      if game.level.shows_recipes {
+      if game.shows_recipe {
         <Mix id="guide" label="Recipe" tally={@order.tally}/>
       } else if @last_try is some(earlier) {
         <Mix id="guide" label="Last try" tally={earlier.tally}/>
@@ -65,6 +70,16 @@ view Mix(id: Literal, label: Str, tally: Tally?) {
 }
 
 view CutterTools() {
+  live hint = if game.shows_recipe { "Hint: show the place" } else { "Hint: show the recipe" }
+
+  <button
+    aria-label={@hint}
+    title={@hint}
+    disabled={game.held is none or game.shows_place}
+    on.click={game.take_hint()}
+  >
+    <Icon name={icons.lightbulb}/>"Hint"
+  </button>
   <button class="icon" aria-label="Turn left" on.click={game.turn_by(-degrees_per_click)}>
     <Icon name={icons.rotate_ccw}/>
   </button>

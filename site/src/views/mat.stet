@@ -16,6 +16,7 @@ live scene = Scene {
   swatch: game.puzzle.order(game.chosen).color(),
   resting: game.cutters.values().filter(cutter => cutter.shape != game.chosen),
   holes: if game.is_blocked { game.puzzle.board.cuts() } else { [] },
+  hint: if game.shows_place { game.puzzle.order(game.chosen).cutter } else { none },
 }
 
 live description = match game.held {

@@ -24,7 +24,7 @@ pub view TopBar() {
         class="ghost icon"
         aria-label="Start over"
         title="Start over"
-        disabled={game.presses == 0}
+        disabled={game.presses == 0 and game.hints.is_empty()}
         on.click={await start_over()}
       >
         <Icon name={icons.refresh_ccw}/>

@@ -1,0 +1,53 @@
+import test_tabs { BrowserTab, css, wait }
+
+import ./helpers { color_on, cut, dealt, lay, open_game, status }
+
+with test_tabs
+
+fn guide(tab: BrowserTab) -> List<Text> { tab.texts(css("#guide .portion")) }
+
+fn as_words(piece: Piece) -> List<Text> {
+  piece.tally.portions().map(portion => "{portion.percent}% {portion.pigment.name}")
+}
+
+test "an order's hints give its recipe and then its place, and outlast a reload" {
+  tab = open_game("/?slab=4")
+  wanted = dealt(4).order(:star)
+  expect guide(tab) == []
+  tab.click("Hint: show the recipe")
+  expect guide(tab) == as_words(wanted)
+
+  tab.click("Hint: show the place")
+  tab.reload()
+  expect tab.is_disabled("Hint: show the place") and guide(tab) == as_words(wanted)
+  expect status(tab) == "The dotted outline shows where this color came from."
+  wait(200ms)
+  for i, point in wanted.cutter.outline() {
+    if i % 5 != 0 { continue }
+    expect color_on(tab, "#cutters", point.x.to_int_clamped(), point.y.to_int_clamped()).a > 100
+  }
+
+  helpers.choose(tab, :turtle)
+  expect guide(tab) == [] and tab.is_enabled("Hint: show the recipe")
+}
+
+test "a hint says which piece took the clay that an order came from" {
+  tab = open_game()
+  place = dealt(1).order(:moon).cutter
+  cut(tab, Cutter { shape: :star, x: 0, y: 0 }.moved_to(place.x, place.y))
+  helpers.choose(tab, :moon)
+  tab.click("Hint: show the place")
+  expect status(tab)
+    == "Part of the moon's place went into the star. Put that back, or look elsewhere."
+}
+
+test "a piece that's put back stays on the gauge as the last try" {
+  tab = open_game("/?slab=4")
+  first_try = Cutter { shape: :star, x: 120, y: 80 }
+  cut(tab, first_try)
+  tab.click("Put back")
+  lay(tab, Cutter { shape: :star, x: 60, y: 60 })
+  expect guide(tab) == as_words(dealt(4).board.piece_under(first_try) else panic("there's room"))
+  expect tab.name_of(css("#guide")) == "Last try"
+    and status(tab).starts_with("Your last star scored")
+}
