@@ -1,10 +1,13 @@
 import site
 import widgets/dialog
 
+import ./dialogs
 import ./game
 import ./views/bench { Bench }
 import ./views/mat { Mat }
 import ./views/orders { Orders }
+import ./views/results { Results }
+import ./views/shelf { Shelf }
 import ./views/top_bar { TopBar }
 
 const config = site.Config { base: "./" }
@@ -17,6 +20,11 @@ view Page() {
       <Bench/>
       <Orders/>
     </main>
+    match dialogs.current {
+      some(:shelf) => <Shelf/>
+      some(:results) => <Results/>
+      none => {}
+    }
     <dialog.ConfirmDialog/>
   </div>
 }

@@ -1,6 +1,7 @@
 // The slab that's being played, and the cutters on it.
 import router
 
+import ./dialogs
 import ./progress { Attempt, Hint }
 import ./rules/board { Piece }
 import ./rules/catalog { SlabNumber }
@@ -29,6 +30,8 @@ pub live is_blocked = @held is not none and @preview is none
 
 // A piece is cut as soon as it's pressed, but its color isn't given away until it has been kneaded.
 pub var kneading: Shape? = none
+
+pub live is_finished = @kneading is none and @puzzle.is_finished()
 
 // The pieces that were put back, which tell the player what to change.
 pub var last_tries = Map<Shape, Piece>()
@@ -70,6 +73,7 @@ fn resume(attempt: Attempt) {
   @cutters.clear()
   @last_tries.clear()
   @kneading = none
+  dialogs.withdraw_results()
   shapes = @puzzle.shapes()
   choose(shapes.first_where(shape => not @puzzle.is_filled(shape)) else shapes[0])
 }
@@ -120,6 +124,7 @@ pub fn press() {
 // Sets the piece that was being kneaded beside its swatch.
 pub fn serve() {
   shape = @kneading.take() else return
+  if @puzzle.is_finished() { dialogs.open_results_soon() }
   if shape == @chosen and @puzzle.grade(shape) == Grade.spot_on { choose_next() }
 }
 
@@ -134,6 +139,7 @@ pub fn put_back() {
   @cutters[@chosen] = piece.cutter
   @last_tries[@chosen] = piece
   @puzzle.put_back(@chosen)
+  dialogs.withdraw_results()
   save()
 }
 

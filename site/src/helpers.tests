@@ -84,4 +84,5 @@ pub fn scores(tab: BrowserTab) -> List<Text> { tab.texts(css(".order .score")) }
 pub fn solve(tab: BrowserTab, number: SlabNumber) {
   puzzle = dealt(number)
   for shape in puzzle.shapes() { cut(tab, puzzle.order(shape).cutter) }
+  wait(1s)
 }

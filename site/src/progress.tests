@@ -19,6 +19,7 @@ test "a reload keeps the pieces that were cut, and not those that were put back"
 test "a finished slab keeps its stars through starting over, and the next visit moves on" {
   tab = open_game()
   solve(tab, 1)
+  tab.click("Close")
   tab.click("Start over")
   tab.click("Cancel")
   expect scores(tab) == ["100%", "100%"]

@@ -1,6 +1,7 @@
-// What the page says about a piece.
+// What the page says about the player's pieces.
 import ./rules/board { Piece }
 import ./rules/judging
+import ./rules/puzzle { Puzzle }
 import ./rules/shapes { Shape }
 
 pub fn verdict(piece: Piece, order: Piece) -> Text {
@@ -19,6 +20,12 @@ pub fn reminder(piece: Piece, order: Piece) -> Text {
 pub fn clay_was_taken(shape: Shape, takers: [Shape]) -> Text {
   names = takers.map(taker => "the {taker.name}").join(" and ")
   "Part of the {shape.name}'s place went into {names}. Put that back, or look elsewhere."
+}
+
+pub fn summary(puzzle: Puzzle, presses: Int, hints: Int) -> Text {
+  help = if hints == 0 { "no hints" } else { hints.with_noun("hint", "hints") }
+  work = presses.with_noun("press", "presses")
+  "{puzzle.stars()} of {puzzle.most_stars()} stars, in {work}, with {help}"
 }
 
 fn advice(piece: Piece, order: Piece) -> Text {

@@ -1,6 +1,7 @@
 // The strip below the mat, which shows the mix in the cutter and has the buttons to work it.
 import icons { Icon }
 
+import ../dialogs
 import ../game
 import ../rules/clay { Tally }
 import ../wording
@@ -97,7 +98,9 @@ view PieceTools() {
   <button class.primary={not @is_filled} on.click={game.put_back()}>
     <Icon name={icons.undo_2}/>"Put back"
   </button>
-  if @is_filled and not game.puzzle.is_finished() {
+  if game.is_finished {
+    <button class="primary" on.click={dialogs.open(:results)}>"See results"</button>
+  } else if @is_filled {
     <button class="primary" on.click={game.choose_next()}>"Next order"</button>
   }
 }

@@ -4,6 +4,7 @@ import icons { Icon }
 import locale
 import widgets/dialog
 
+import ../dialogs
 import ../game
 import ../paint/drawing
 import ../paint/texture
@@ -13,7 +14,7 @@ import ../rules/grid
 
 var thumbnails = Map<Int, OffscreenCanvas>()
 
-pub view Shelf(on.close) {
+pub view Shelf() {
   // Each slab takes a moment to marble, so they're done a frame apart.
   task paint_thumbnails {
     for number in 1..=catalog.course.size {
@@ -26,13 +27,13 @@ pub view Shelf(on.close) {
 
   fn pick(number: SlabNumber) {
     game.go_to(number)
-    on.close()
+    dialogs.close()
   }
 
-  <dialog.Dialog class="shelf" aria-label="Slabs" on.close={on.close()}>
+  <dialog.Dialog class="shelf" aria-label="Slabs" on.close={dialogs.close()}>
     <header>
       <h2>"Choose a slab"</h2>
-      <button class="ghost icon" aria-label="Close" on.click={on.close()}>
+      <button class="ghost icon" aria-label="Close" on.click={dialogs.close()}>
         <Icon name={icons.x}/>
       </button>
     </header>

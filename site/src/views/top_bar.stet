@@ -2,13 +2,11 @@
 import icons { Icon }
 import widgets/dialog
 
+import ../dialogs
 import ../game
 import ../rules/catalog
-import ./shelf { Shelf }
 
 pub view TopBar() {
-  var shows_shelf = false
-
   <header>
     <h1><img src="logo.svg" alt=""/><span>"Cut and " <br/> "Knead"</span></h1>
     <hgroup>
@@ -19,7 +17,7 @@ pub view TopBar() {
       <p>{game.level.blurb}</p>
     </hgroup>
     <nav aria-label="Game">
-      <button on.click={@shows_shelf = true}><Icon name={icons.layout_grid}/>"Slabs"</button>
+      <button on.click={dialogs.open(:shelf)}><Icon name={icons.layout_grid}/>"Slabs"</button>
       <button
         class="ghost icon"
         aria-label="Start over"
@@ -31,7 +29,6 @@ pub view TopBar() {
       </button>
     </nav>
   </header>
-  if @shows_shelf { <Shelf on.close={@shows_shelf = false}/> }
 }
 
 fn start_over() {

@@ -1,0 +1,70 @@
+// The finished pieces, lined up on their swatches.
+import browser
+import icons { Icon }
+import widgets/dialog
+
+import ../dialogs
+import ../game
+import ../rules/catalog
+import ../rules/shapes { Shape }
+import ../wording
+import ./figures { Figure, Stars }
+import ./shelf
+
+live summary = wording.summary(game.puzzle, game.presses, game.hints.size)
+live is_perfect = game.puzzle.stars() == game.puzzle.most_stars()
+
+pub view Results() {
+  var notice = ""
+
+  action copy_result() {
+    skip if running
+
+    link = "{window.location.origin}{window.location.pathname}?slab={game.number}"
+    is_copied = await Clipboard.write("Cut and Knead: {game.level.title}\n{@summary}\n{link}")
+    @notice = if is_copied {
+      "Copied, with a link to this slab."
+    } else {
+      "This browser wouldn't copy it."
+    }
+  }
+
+  <dialog.Dialog class="results" aria-label="Results" on.close={dialogs.close()}>
+    <h2>
+      if @is_perfect { "Every one is spot on!" } else { "The orders are filled!" }
+    </h2>
+    <p class="summary">{@summary}</p>
+    <ol>
+      for place, shape in game.puzzle.shapes() key shape { <Exhibit shape={shape} place={place}/> }
+    </ol>
+    if game.number == catalog.course.size {
+      <p>"That's the last slab of the course. There's a new daily slab each day, too."</p>
+    }
+    <footer>
+      <button on.click={dialogs.close()}>
+        if @is_perfect { "Close" } else { "Keep working" }
+      </button>
+      <button on.click={copy_result()}><Icon name={icons.share_2}/>"Copy result"</button>
+      <button class="primary" autofocus on.click={go_on()}>
+        if game.number < catalog.course.size { "Next slab" } else { "Surprise me" }
+        <Icon name={icons.arrow_right}/>
+      </button>
+    </footer>
+    <p role="status" class="muted">{@notice}</p>
+  </dialog.Dialog>
+}
+
+view Exhibit(shape: Shape, place: Int) {
+  <li style.animation-delay="{place * 110}ms">
+    <div class="plate" style.background-color="{game.puzzle.order(shape).color()}">
+      <Figure shape={shape} color={game.served(shape)?.color()}/>
+    </div>
+    <Stars count={game.puzzle.stars_for(shape)}/>
+    if game.puzzle.match_percent(shape) is some(percent) { <strong>"{percent}%"</strong> }
+  </li>
+}
+
+fn go_on() {
+  dialogs.close()
+  game.go_to(if game.number < catalog.course.size { game.number + 1 } else { shelf.surprise() })
+}

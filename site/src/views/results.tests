@@ -1,0 +1,70 @@
+import test_tabs { css, role, wait }
+
+import ../helpers { cut, dealt, held, lay, open_game, solve, title }
+import ../rules/cutter { Cutter }
+
+with test_tabs
+
+// A place for the first slab's star that gets this many stars, and is out of the moon's way.
+fn star_worth(stars: Int) -> Cutter {
+  fresh = dealt(1)
+  for x in 40..200 by 4 {
+    for y in 40..120 by 20 {
+      var trial = copy fresh
+      star = Cutter { shape: :star, x, y }
+      is_cut = trial.press(copy trial.order(:moon).cutter) and trial.press(star)
+      if is_cut and trial.stars_for(:star) == stars { return star }
+    }
+  }
+
+  panic("no place is worth that")
+}
+
+test "a perfect slab is celebrated, can be shared, and leads to the next" {
+  tab = open_game()
+  solve(tab, 1)
+  expect tab.texts(css(".results h2")) == ["Every one is spot on!"]
+  tab.click("Copy result")
+  lines = (tab.copied() else "").lines().map(line => "{line}")
+  expect lines[..2] == ["Cut and Knead: Two Colors", "6 of 6 stars, in 2 presses, with no hints"]
+  expect lines[2].starts_with("http") and lines[2].ends_with("/?slab=1")
+
+  tab.click("Next slab")
+  expect title(tab) == "2. Sunset" and tab.count(css(".results")) == 0
+  tab.back()
+  expect title(tab) == "1. Two Colors" and tab.is_visible("See results")
+}
+
+test "a miss holds up the results, which then count every press and hint" {
+  tab = open_game()
+  tab.click("Hint: show the place")
+  cut(tab, star_worth(0))
+  cut(tab, dealt(1).order(:moon).cutter)
+  wait(2s)
+  expect tab.count(css(".results")) == 0 and tab.has_text(css(".order.chosen"), "Not yet")
+
+  tab.click("Put back")
+  cut(tab, star_worth(1))
+  wait(1s)
+  expect tab.texts(css(".results h2")) == ["The orders are filled!"]
+  expect tab.texts(css(".summary")) == ["4 of 6 stars, in 3 presses, with 1 hint"]
+  expect tab.name_of(css(".results li:first-child .stars")) == "1 of 3 stars"
+  expect tab.texts(css(".results strong"))[1] == "100%"
+}
+
+test "a piece that's near enough waits to be kept or put back" {
+  tab = open_game()
+  cut(tab, star_worth(2))
+  expect held(tab) is none and tab.is_visible("Put back")
+  tab.click("Next order")
+  expect held(tab)?.shape == Shape.moon
+}
+
+test "putting the last piece straight back calls off the results" {
+  tab = open_game()
+  cut(tab, dealt(1).order(:star).cutter)
+  cut(tab, dealt(1).order(:moon).cutter)
+  tab.click("Put back")
+  wait(2s)
+  expect tab.count(css(".results")) == 0
+}
