@@ -3,7 +3,9 @@ import widgets/dialog
 
 import ./dialogs
 import ./game
+import ./keyboard
 import ./views/bench { Bench }
+import ./views/help { Help }
 import ./views/mat { Mat }
 import ./views/orders { Orders }
 import ./views/results { Results }
@@ -13,7 +15,7 @@ import ./views/top_bar { TopBar }
 const config = site.Config { base: "./" }
 
 view Page() {
-  <div class="game">
+  <div class="game" on.keydown={keyboard.key_down(event)}>
     <TopBar/>
     <main>
       <Mat key={game.number}/>
@@ -22,6 +24,7 @@ view Page() {
     </main>
     match dialogs.current {
       some(:shelf) => <Shelf/>
+      some(:help) => <Help/>
       some(:results) => <Results/>
       none => {}
     }

@@ -1,5 +1,5 @@
 // Which dialog is open. There's only ever one.
-pub type Name = shelf | results
+pub type Name = shelf | help | results
 
 pub var current: Name? = none
 

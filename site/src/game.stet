@@ -95,12 +95,22 @@ pub fn choose(shape: Shape) {
   @cutters[shape] = cutter.set_down(shape, @cutters.values() + @puzzle.board.cuts())
 }
 
-pub fn choose_next() {
+pub fn choose_unfilled() {
   if @puzzle.next_unfilled(@chosen) is some(shape) { choose(shape) }
+}
+
+// Steps through the cards, whether or not they're filled.
+pub fn choose_following() {
+  shapes = @puzzle.shapes()
+  choose(shapes.first_where(shape => Int(shape) > Int(@chosen)) else shapes[0])
 }
 
 pub fn move_to(x: Int, y: Int) {
   if @held is some(held) { @cutters[held.shape] = held.moved_to(x, y) }
+}
+
+pub fn move_by(x: Int, y: Int) {
+  if @held is some(held) { move_to(held.x + x, held.y + y) }
 }
 
 pub fn turn_to(degrees: Int) {
@@ -125,7 +135,7 @@ pub fn press() {
 pub fn serve() {
   shape = @kneading.take() else return
   if @puzzle.is_finished() { dialogs.open_results_soon() }
-  if shape == @chosen and @puzzle.grade(shape) == Grade.spot_on { choose_next() }
+  if shape == @chosen and @puzzle.grade(shape) == Grade.spot_on { choose_unfilled() }
 }
 
 // The piece that's on an order's card.

@@ -101,6 +101,6 @@ view PieceTools() {
   if game.is_finished {
     <button class="primary" on.click={dialogs.open(:results)}>"See results"</button>
   } else if @is_filled {
-    <button class="primary" on.click={game.choose_next()}>"Next order"</button>
+    <button class="primary" on.click={game.choose_unfilled()}>"Next order"</button>
   }
 }

@@ -30,3 +30,5 @@ canvas { grid-area: 1 / 1; width: 100% }
 }
 
 .mat.dimmed::after { opacity: 1; transition-delay: 0.15s }
+
+.mat:has(#cutters:focus-visible) { outline: 3px solid var(--ring); outline-offset: 2px }

@@ -49,6 +49,7 @@ pub view Mat() {
       on.pointermove={dragging.pointer_move(event)}
       on.pointerup={dragging.pointer_up(event)}
       on.pointercancel={dragging.pointer_up(event)}
+      on.keydown.enter={if not event.repeat { game.press() }}
       on.dblclick={game.press()}
       on.wheel={dragging.wheel(event)}
     ></canvas>

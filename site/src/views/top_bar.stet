@@ -1,4 +1,4 @@
-// The page's name, the slab's name, and the buttons that leave this attempt.
+// The page's name, the slab's name, and the buttons that aren't about cutting.
 import icons { Icon }
 import widgets/dialog
 
@@ -26,6 +26,14 @@ pub view TopBar() {
         on.click={await start_over()}
       >
         <Icon name={icons.refresh_ccw}/>
+      </button>
+      <button
+        class="ghost icon"
+        aria-label="How to play"
+        title="How to play"
+        on.click={dialogs.open(:help)}
+      >
+        <Icon name={icons.circle_question_mark}/>
       </button>
     </nav>
   </header>

@@ -1,0 +1,40 @@
+// The keys, which are enough to play the whole game.
+import widgets/shortcuts { Command }
+
+import ./game
+
+pub type Move = slide(x: Int, y: Int) | turn(degrees: Int) | press | put_back | next_card | hint
+
+pub const commands: List<Command<Move>> = [
+  Command { id: :slide(-1, 0), label: "Slide left", keys: "left" },
+  Command { id: :slide(1, 0), label: "Slide right", keys: "right" },
+  Command { id: :slide(0, -1), label: "Slide up", keys: "up" },
+  Command { id: :slide(0, 1), label: "Slide down", keys: "down" },
+  Command { id: :turn(-2), label: "Turn left", keys: "q" },
+  Command { id: :turn(2), label: "Turn right", keys: "e" },
+  Command { id: :press, label: "Press", keys: "p" },
+  Command { id: :put_back, label: "Put back", keys: "u" },
+  Command { id: :next_card, label: "Next card", keys: "n" },
+  Command { id: :hint, label: "Hint", keys: "h" },
+]
+
+// How many times as far a cutter goes while Shift is held.
+const stride = 8
+
+var listener = shortcuts.Listener()
+
+pub fn key_down(event: KeyEvent) {
+  move = @listener.press(KeyEvent { ..event, shift: false }, commands) else return
+  steps = if event.shift { stride } else { 1 }
+  match move {
+    :slide(x, y) => game.move_by(x * steps, y * steps)
+    :turn(degrees) => game.turn_by(degrees * steps)
+
+    // A key that's held down mustn't press the next cutter, or use up both hints.
+    _ if event.repeat => {}
+    :press => game.press()
+    :put_back => game.put_back()
+    :next_card => game.choose_following()
+    :hint => game.take_hint()
+  }
+}
