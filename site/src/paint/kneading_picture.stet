@@ -53,6 +53,8 @@ pub fn paint(pen: Pen, cutter: Cutter, lump: Dough, clay: OffscreenCanvas, secon
   paint_roundness(pen)
   pen.global_alpha = lift
   drawing.bevel(pen, outline, 2.0)
+  pen.global_alpha = Stage.shaping.eased(seconds).powi(3)
+  paint_dimples(pen, cutter.shape.dimples())
   pen.restore()
 
   if lift < 1.0 { paint_cutter(pen, cutter, seconds) }
@@ -74,6 +76,15 @@ fn paint_roundness(pen: Pen) {
   light.add_color_stop(1, "rgb(0 0 0 / 0.42)")
   pen.fill_style = light
   pen.fill_rect(-dough.reach, -dough.reach, 2 * dough.reach, 2 * dough.reach)
+}
+
+fn paint_dimples(pen: Pen, dimples: [Point]) {
+  pen.fill_style = "rgb(0 0 0 / 0.5)"
+  for dimple in dimples {
+    pen.begin_path()
+    pen.arc(dimple.x, dimple.y, 2, 0, tau)
+    pen.fill()
+  }
 }
 
 // The cutter sinks into the clay, and then rises and fades away.

@@ -55,3 +55,8 @@ test "a new cutter is set down in the middle, or else clear of the others" {
   expect star == Cutter { shape: :star, x: 120, y: 80 }
   expect not cells_of(set_down(each(Shape.all), [star])).has_any(cells_of(star))
 }
+
+test "every dimple is on its piece" {
+  cutter = Cutter { shape: each(Shape.all), x: 0, y: 0 }
+  expect cutter.shape.dimples().all(dimple => cutter.contains(dimple))
+}

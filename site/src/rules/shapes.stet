@@ -5,21 +5,22 @@ import vectors { Vec2, vec2 }
 pub type Point = Vec2<F64>
 
 // A sketch is a shape's corners, at any size. `rounding` is how much of each corner is taken off.
-pub table Shape | rounding: F64 | sketch: Str {
-  star          | 6.0           | "50,0 65,30 98,35 74,58 79,90 50,75 21,90 26,58 2,35 35,30"
-  moon          | 11.0          | moon_sketch
-  cat           | 13.0          | cat_sketch
-  fish          | 13.0          | fish_sketch
-  rabbit        | 11.0          | rabbit_sketch
-  duck          | 13.0          | duck_sketch
-  turtle        | 11.0          | turtle_sketch
-  elephant      | 8.0           | elephant_sketch
-  whale         | 13.0          | whale_sketch
-  butterfly     | 13.0          | butterfly_sketch
+// The dimples are poked into a finished piece, mostly as eyes, and take no clay out of it.
+pub table Shape | rounding: F64 | sketch: Str | dimple_sketch: Str {
+  star | 6.0 | star_sketch | ""
+  moon | 11.0 | moon_sketch | ""
+  cat | 13.0 | cat_sketch | "31,54 69,54 50,67"
+  fish | 13.0 | fish_sketch | "20,45"
+  rabbit | 11.0 | rabbit_sketch | "19,44"
+  duck | 13.0 | duck_sketch | "30,18"
+  turtle | 11.0 | turtle_sketch | "50,38 37,53 63,53 50,68"
+  elephant | 8.0 | elephant_sketch | "22,30"
+  whale | 13.0 | whale_sketch | "21,56"
+  butterfly | 13.0 | butterfly_sketch | "20,24 80,24 27,71 73,71"
 }
-
 Shape is Json
 
+const star_sketch = "50,0 65,30 98,35 74,58 79,90 50,75 21,90 26,58 2,35 35,30"
 const moon_sketch = """
   68,2 48,-1 27,5 10,19 0,39 0,61 10,81 27,95 48,101 69,97 86,85 96,68
   82,72 66,70 53,62 45,49 44,34 50,19 58,9
@@ -60,25 +61,37 @@ const butterfly_sketch = """
 // Every cutter holds about this many cells, so no order is easier for its size.
 pub const cutter_area = 1900.0
 
-const outlines: List<List<Point>> =
-  Shape.all.map(shape => centered(rounded(corners_of(shape.sketch), shape.rounding)))
+data Form { outline: List<Point>, dimples: List<Point> }
+
+const forms: List<Form> = Shape.all.map(form_of)
 
 // The outline in cells, clockwise around the point that the cutter turns on.
-pub fn Shape.outline(self) -> [Point] { outlines[Int(self)] }
+pub fn Shape.outline(self) -> [Point] { forms[Int(self)].outline }
+pub fn Shape.dimples(self) -> [Point] { forms[Int(self)].dimples }
 
 // A cutter is turned by a ring around it, which just clears its farthest point.
 pub fn Shape.ring_radius(self) -> F64 { (@outline().map(it => it.length()).max() else 0.0) + 6.0 }
 
-fn corners_of(sketch: Str) -> List<Point> {
-  corners = sketch.replace("\n", " ").split(' ').list().map(pair => {
-    (x, some(y)) = pair.cut(',') else panic("a corner has two numbers")
-    vec2(to_number(x), to_number(y))
-  })
-
-  if area(corners) < 0.0 { corners.reversed() } else { corners }
+// Puts a sketch's center of mass at the origin, and scales it to a cutter's area.
+fn form_of(shape: Shape) -> Form {
+  drawn = rounded(points_of(shape.sketch), shape.rounding)
+  outline = if area(drawn) < 0.0 { drawn.reversed() } else { drawn }
+  center = center_of_mass(outline)
+  scale = (cutter_area / area(outline)).sqrt()
+  Form {
+    outline: outline.map(point => (point - center) * scale),
+    dimples: points_of(shape.dimple_sketch).map(point => (point - center) * scale),
+  }
 }
 
-fn to_number(text: Str) -> F64 { text.to_float() else panic("a corner is made of numbers") }
+fn points_of(sketch: Str) -> List<Point> {
+  sketch.words().list().map(pair => {
+    (x, some(y)) = pair.cut(',') else panic("a point has two numbers")
+    vec2(to_number(x), to_number(y))
+  })
+}
+
+fn to_number(text: Str) -> F64 { text.to_float() else panic("a point is made of numbers") }
 
 // Swaps each corner for a short curve, which begins and ends at most halfway along an edge.
 fn rounded(corners: [Point], rounding: F64) -> List<Point> {
@@ -102,15 +115,12 @@ fn area(points: [Point]) -> F64 {
   doubled / 2.0
 }
 
-// Puts the center of mass at the origin, and scales the shape to a cutter's area.
-fn centered(points: [Point]) -> List<Point> {
+fn center_of_mass(points: [Point]) -> Point {
   var moment = vec2(0.0, 0.0)
   for i, from in points {
     to = points[(i + 1) % points.size]
     moment += (from + to) * from.cross(to)
   }
 
-  center = moment / (6.0 * area(points))
-  scale = (cutter_area / area(points)).sqrt()
-  points.map(point => (point - center) * scale)
+  moment / (6.0 * area(points))
 }

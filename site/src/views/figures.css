@@ -3,6 +3,9 @@
 .side { translate: 0 2.5px; filter: brightness(0.68) drop-shadow(0.5px 1px 1px rgb(0 0 0 / 0.4)) }
 .top { stroke: rgb(255 255 255 / 0.22); stroke-width: 0.8 }
 
+circle { fill: rgb(0 0 0 / 0.5); filter: drop-shadow(0 0.8px 0 rgb(255 255 255 / 0.4)) }
+.outline ~ circle { fill: var(--muted-foreground); filter: none }
+
 .outline {
   fill: var(--paper);
   stroke: var(--muted-foreground);

@@ -21,6 +21,7 @@ pub view Figure(shape: Shape, color: Color?) {
     } else {
       <polygon class="outline" points={@points}/>
     }
+    for i, dimple in shape.dimples() key i { <circle cx={dimple.x} cy={dimple.y} r="2"/> }
   </svg>
 }
 
