@@ -11,19 +11,21 @@ pub type SlabNumber = Int where 1 <= it <= 99_999_999
 
 pub data Level { title: Text, blurb: Text, shows_recipes: Bool = false, design: Design }
 
+// The seeds were picked for orders that look unlike each other. Where a pigment is scarce, they
+// were also picked so that a good match for an early order can spoil a later one.
 pub const course: List<Level> = [
   Level {
     title: "Two Colors",
     blurb: "Yellow and blue make green. Slide the cutter until its mix lines up with the recipe.",
     shows_recipes: true,
-    design: Design { seed: 1, shapes: [:star, :moon], plenty: [:yellow, :blue], swirls: 4 },
+    design: Design { seed: 1007, shapes: [:star, :moon], plenty: [:yellow, :blue], swirls: 7 },
   },
   Level {
     title: "Sunset",
     blurb: "Turning a cutter changes what's inside it. Drag the ring around it.",
     shows_recipes: true,
     design: Design {
-      seed: 2,
+      seed: 2008,
       shapes: [:star, :cat, :fish],
       plenty: [:red, :yellow, :white],
       swirls: 5,
@@ -34,7 +36,7 @@ pub const course: List<Level> = [
     blurb: "Every cut leaves a hole, and a cutter can't be pressed over one.",
     shows_recipes: true,
     design: Design {
-      seed: 3,
+      seed: 3004,
       shapes: [:moon, :rabbit, :duck],
       plenty: [:red, :blue, :white],
       swirls: 5,
@@ -44,7 +46,7 @@ pub const course: List<Level> = [
     title: "By Eye",
     blurb: "There are no more recipes. Look at each swatch, and guess what went into it.",
     design: Design {
-      seed: 4,
+      seed: 4004,
       shapes: [:star, :turtle, :whale],
       plenty: [:yellow, :blue, :white],
       swirls: 5,
@@ -54,7 +56,7 @@ pub const course: List<Level> = [
     title: "The Only Yellow",
     blurb: "There's one streak of yellow, and more than one order needs it.",
     design: Design {
-      seed: 5,
+      seed: 5000,
       shapes: [:moon, :fish, :turtle],
       plenty: [:blue, :white],
       scarce: :yellow,
@@ -65,7 +67,7 @@ pub const course: List<Level> = [
     title: "Primaries",
     blurb: "Any two of these make something bright. All three make mud.",
     design: Design {
-      seed: 6,
+      seed: 6000,
       shapes: [:star, :cat, :duck, :elephant],
       plenty: [:red, :yellow, :blue],
       swirls: 6,
@@ -75,7 +77,7 @@ pub const course: List<Level> = [
     title: "A Pinch of Black",
     blurb: "A little black goes a long way, and a little is all there is.",
     design: Design {
-      seed: 7,
+      seed: 7047,
       shapes: [:moon, :cat, :rabbit, :butterfly],
       plenty: [:red, :yellow, :white],
       scarce: :black,
@@ -86,7 +88,7 @@ pub const course: List<Level> = [
     title: "Raspberry Ripple",
     blurb: "Lay out all of your cutters before you press any, and see whether they fit.",
     design: Design {
-      seed: 8,
+      seed: 8021,
       shapes: [:star, :fish, :rabbit, :elephant],
       plenty: [:white, :yellow, :blue],
       scarce: :red,
@@ -97,7 +99,7 @@ pub const course: List<Level> = [
     title: "Deep Water",
     blurb: "Five orders, and one ray of sun to share among them.",
     design: Design {
-      seed: 9,
+      seed: 9079,
       shapes: [:star, :fish, :duck, :turtle, :whale],
       plenty: [:blue, :white, :black],
       scarce: :yellow,
@@ -108,7 +110,7 @@ pub const course: List<Level> = [
     title: "Out of the Blue",
     blurb: "Work out who needs the blue most, and serve them first.",
     design: Design {
-      seed: 10,
+      seed: 10015,
       shapes: [:moon, :cat, :duck, :whale, :butterfly],
       plenty: [:red, :yellow, :white],
       scarce: :blue,
@@ -119,7 +121,7 @@ pub const course: List<Level> = [
     title: "The Whole Box",
     blurb: "Somebody has used every color that there was.",
     design: Design {
-      seed: 11,
+      seed: 11000,
       shapes: [:star, :rabbit, :turtle, :elephant, :butterfly],
       plenty: Pigment.all,
       swirls: 8,
@@ -129,7 +131,7 @@ pub const course: List<Level> = [
     title: "A Tight Fit",
     blurb: "Six orders do fit on this slab. That's a promise.",
     design: Design {
-      seed: 12,
+      seed: 12139,
       shapes: [:star, :moon, :cat, :rabbit, :elephant, :whale],
       plenty: [:red, :blue, :white],
       scarce: :yellow,

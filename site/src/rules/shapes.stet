@@ -6,18 +6,19 @@ pub type Point = Vec2<F64>
 
 // A sketch is a shape's corners, at any size. `rounding` is how much of each corner is taken off.
 // The dimples are poked into a finished piece, mostly as eyes, and take no clay out of it.
-pub table Shape | rounding: F64 | sketch: Str | dimple_sketch: Str {
-  star | 6.0 | star_sketch | ""
-  moon | 11.0 | moon_sketch | ""
-  cat | 13.0 | cat_sketch | "31,54 69,54 50,67"
-  fish | 13.0 | fish_sketch | "20,45"
-  rabbit | 11.0 | rabbit_sketch | "19,44"
-  duck | 13.0 | duck_sketch | "30,18"
-  turtle | 11.0 | turtle_sketch | "50,38 37,53 63,53 50,68"
-  elephant | 8.0 | elephant_sketch | "22,30"
-  whale | 13.0 | whale_sketch | "21,56"
-  butterfly | 13.0 | butterfly_sketch | "20,24 80,24 27,71 73,71"
+pub table Shape | rounding: F64 | sketch: Str      | dimple_sketch: Str {
+  star          | 6.0           | star_sketch      | ""
+  moon          | 11.0          | moon_sketch      | ""
+  cat           | 13.0          | cat_sketch       | "31,54 69,54 50,67"
+  fish          | 13.0          | fish_sketch      | "20,45"
+  rabbit        | 11.0          | rabbit_sketch    | "19,44"
+  duck          | 13.0          | duck_sketch      | "30,18"
+  turtle        | 11.0          | turtle_sketch    | "50,38 37,53 63,53 50,68"
+  elephant      | 8.0           | elephant_sketch  | "22,30"
+  whale         | 13.0          | whale_sketch     | "21,56"
+  butterfly     | 13.0          | butterfly_sketch | "20,24 80,24 27,71 73,71"
 }
+
 Shape is Json
 
 const star_sketch = "50,0 65,30 98,35 74,58 79,90 50,75 21,90 26,58 2,35 35,30"
