@@ -15,7 +15,7 @@ html, body { background: var(--table) }
 
 /* The mat is as large as it can be while the header and the bench still fit in the window. */
 .game {
-  --mat-width: max(520px, (100dvh - 212px) * 256 / 176);
+  --mat-width: max(560px, (100dvh - 212px) * 256 / 176);
   --orders-width: 330px;
   display: grid;
   gap: 12px;
@@ -27,10 +27,31 @@ html, body { background: var(--table) }
 
 .game > main {
   display: grid;
-  grid-template-columns: minmax(0, 1fr) var(--orders-width);
-  grid-template-rows: auto 1fr;
-  align-items: start;
+  grid-template:
+    "mat orders" auto
+    "bench orders" 1fr / minmax(0, 1fr) var(--orders-width);
   gap: 12px 20px;
 }
 
-.game > main > ol { grid-area: 1 / 2 / 3; align-self: stretch }
+.at-mat { grid-area: mat }
+.at-bench { grid-area: bench; container-type: inline-size }
+.at-orders { grid-area: orders }
+
+@media (width < 900px) {
+  .game { gap: 8px; padding: 8px 10px 16px }
+  .game > main { grid-template: "mat" "bench" "orders" / minmax(0, 1fr); gap: 10px }
+}
+
+/* On a phone that's on its side, the mat stays in view while the rest scrolls past it. */
+@media (height < 500px) and (width >= 560px) {
+  .game { max-width: none }
+
+  .game > main {
+    grid-template:
+      "mat bench" auto
+      "mat orders" 1fr / min((100dvh - 20px) * 256 / 176, 100% - 310px) minmax(0, 1fr);
+    gap: 10px;
+  }
+
+  .at-mat { position: sticky; top: 10px; z-index: 1; align-self: start }
+}

@@ -18,9 +18,9 @@ view Page() {
   <div class="game" on.keydown={keyboard.key_down(event)}>
     <TopBar/>
     <main>
-      <Mat key={game.number}/>
-      <Bench/>
-      <Orders/>
+      <div class="at-mat"><Mat key={game.number}/></div>
+      <div class="at-bench"><Bench/></div>
+      <div class="at-orders"><Orders/></div>
     </main>
     match dialogs.current {
       some(:shelf) => <Shelf/>

@@ -6,15 +6,14 @@ import ./paint/drawing
 import ./rules/grid
 import ./rules/shapes { Point, Shape }
 
-// How far from the ring a press still catches it, in cells.
-const ring_reach = 6.0
-
 // A wheel's notch is about 100 pixels, and turns the cutter by 6 degrees.
 const pixels_per_degree = 100.0 / 6.0
 
 // Each case holds the gap between the cutter and the pointer, which the drag keeps up.
 type Grip = sliding(Point) | turning(F64) | twisting(F64)
-data Finger { id: Int, at: Point }
+
+// A mouse counts as a finger. `reach` is how many cells from the ring it can still catch that.
+data Finger { id: Int, at: Point, reach: F64 }
 data Drag { shape: Shape, grip: Grip, fingers: List<Finger> }
 
 pub type Target = ring | cutter(Shape) | clay
@@ -26,7 +25,7 @@ pub live is_dragging = @drag is not none
 
 pub fn pointer_down(event: PointerEvent) {
   if event.button != 0 { return }
-  finger = Finger { id: event.id, at: place_of(event) }
+  finger = finger_of(event)
   match @drag {
     some(drag) if drag.fingers[0].id != finger.id => add_finger(drag.fingers[0], finger)
     else => grab(finger)
@@ -34,7 +33,7 @@ pub fn pointer_down(event: PointerEvent) {
 }
 
 fn grab(finger: Finger) {
-  target = target_at(finger.at)
+  target = target_of(finger)
   match target {
     :cutter(shape) => game.choose(shape)
     :clay => slide_to(finger.at)
@@ -57,13 +56,13 @@ fn add_finger(first: Finger, second: Finger) {
 }
 
 pub fn pointer_move(event: PointerEvent) {
-  point = place_of(event)
+  moved = finger_of(event)
   if edit @drag is some(drag) {
     index = drag.fingers.find_where(finger => finger.id == event.id) else return
-    drag.fingers[index].at = point
+    drag.fingers[index] = moved
   }
 
-  if @drag is some(drag) { follow(drag) } else { @hovered = target_at(point) }
+  if @drag is some(drag) { follow(drag) } else { @hovered = target_of(moved) }
 }
 
 fn follow(drag: Drag) {
@@ -95,11 +94,12 @@ pub fn wheel(event: PointerEvent) {
   game.turn_by(degrees)
 }
 
-fn target_at(point: Point) -> Target {
+fn target_of(finger: Finger) -> Target {
+  point = finger.at
   if game.held is some(held) {
     if held.contains(point) { return :cutter(held.shape) }
     past_ring = (point - held.center()).length() - held.shape.ring_radius()
-    if past_ring.abs() <= ring_reach { return :ring }
+    if past_ring.abs() <= finger.reach { return :ring }
     if past_ring < 0.0 { return :cutter(cutter_at(point) else held.shape) }
   }
 
@@ -110,10 +110,11 @@ fn cutter_at(point: Point) -> Shape? {
   game.cutters.values().last_where(cutter => cutter.contains(point))?.shape
 }
 
-fn place_of(event: PointerEvent) -> Point {
+fn finger_of(event: PointerEvent) -> Finger {
   margin = F64(drawing.margin)
   scale = (F64(grid.width) + 2.0 * margin) / event.width
-  vec2(event.x * scale - margin, event.y * scale - margin)
+  at = vec2(event.x * scale - margin, event.y * scale - margin)
+  Finger { id: event.id, at, reach: if event.touch { 11.0 } else { 6.0 } }
 }
 
 fn slide_to(point: Point) { game.move_to(rounded(point.x), rounded(point.y)) }

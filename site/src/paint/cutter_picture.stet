@@ -98,7 +98,7 @@ pub fn paint_steel(pen: Pen, outline: Path2D, height: F64, rim_color: Str) {
 fn paint_ring(pen: Pen, pose: Pose, swatch: Color) {
   radius = pose.shape.ring_radius()
   ring = circle(pose.center, radius)
-  stroke(pen, ring, 1.1, "rgb(0 0 0 / 0.28)")
+  stroke(pen, ring, 1.2, "rgb(0 0 0 / 0.4)")
   stroke(pen, ring, 0.5, "rgb(255 255 255 / 0.9)")
 
   // There are two knobs, so that one is in reach even at the slab's edge.

@@ -34,6 +34,7 @@
 }
 
 .portion {
+  container-type: inline-size;
   position: relative;
   display: flex;
   align-items: center;
@@ -49,7 +50,25 @@
 .portion.yellow, .portion.white { color: #332e2a }
 .pigment { font-weight: 400 }
 
-.tools { grid-area: tools; display: flex; justify-content: end; gap: 8px; width: 320px }
+/* A portion shows as much of its label as fits. Screen readers still get all of it. */
+@container (width < 90px) {
+  .pigment { position: absolute; clip-path: inset(50%) }
+}
+
+@container (width < 30px) {
+  .percent { position: absolute; clip-path: inset(50%) }
+}
+
+.tools { grid-area: tools; display: flex; justify-content: end; gap: 8px; width: clamp(290px, 38cqw, 340px) }
 .tools button { height: 50px; font-weight: 700; white-space: nowrap }
+.tools button:not(.primary) { background: rgb(150 135 115 / 0.2) }
+.tools button:not(.primary):enabled:hover { background: rgb(150 135 115 / 0.32) }
 .tools button.icon { flex: none; width: 44px }
 .tools button.primary { flex: 1; font-size: 1.1em }
+
+@container (width < 550px) {
+  .bench { grid-template: "mixes" "tools" "status" / minmax(0, 1fr); gap: 8px; padding: 10px 12px 8px }
+  .tools { width: auto }
+  .tools button { height: 46px }
+  [role="status"] { min-height: 2.7em; line-height: 1.35 }
+}

@@ -63,8 +63,8 @@ view Mix(id: Literal, label: Str, tally: Tally?) {
         style.width="{portion.percent}%"
         style.background-color="{portion.pigment.color}"
       >
-        <span class.sr-only={portion.percent < 9}>"{portion.percent}%"</span>
-        <span class="pigment" class.sr-only={portion.percent < 24}>" {portion.pigment.name}"</span>
+        <span class="percent">"{portion.percent}%"</span>
+        <span class="pigment">" {portion.pigment.name}"</span>
       </span>
     }
   </div>

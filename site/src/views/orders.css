@@ -1,7 +1,7 @@
 /* The cards share out the height of the mat and the bench, and don't add to it. */
 .orders {
   display: grid;
-  grid-auto-rows: minmax(84px, 138px);
+  grid-auto-rows: minmax(68px, 138px);
   align-content: start;
   gap: 10px;
   margin: 0;
@@ -14,7 +14,7 @@
 .order {
   position: relative;
   display: grid;
-  grid-template-columns: 72px 76px minmax(0, 1fr);
+  grid-template: minmax(0, 1fr) / 72px 76px minmax(0, 1fr);
   align-items: center;
   margin: 0;
   overflow: hidden;
@@ -26,7 +26,7 @@
 .swatch { align-self: stretch }
 
 /* The piece lies partly over the swatch, since colors are easiest to compare where they meet. */
-.slot { width: 96px; height: 96px; margin: -12px 0 -12px -24px }
+.slot { width: 96px; height: 96px; max-height: 100%; margin-left: -24px }
 
 .words { display: grid; gap: 2px; padding: 4px 10px 4px 2px; line-height: 1.25 }
 
@@ -40,3 +40,25 @@
 
 .score { display: flex; align-items: center; gap: 6px; font-weight: 700 }
 small:not(.danger) { color: var(--muted-foreground) }
+
+.note { margin: 0; padding: 10px 14px; color: var(--muted-foreground); font-size: 1.07em; line-height: 1.5 }
+
+@media (width < 900px) or (height < 500px) {
+  .orders {
+    grid-template-columns: repeat(auto-fit, minmax(max(96px, 30%), 1fr));
+    grid-auto-rows: auto;
+    gap: 8px;
+    height: auto;
+    min-height: 0;
+  }
+
+  .orders:has(.note) { grid-template-columns: 1fr 1fr }
+  .note { grid-column: 1 / -1; padding-block: 4px; font-size: 1em; text-align: center }
+
+  .order { grid-template: 58px 1fr / 1fr 1fr; align-items: start }
+  .swatch { border-bottom-right-radius: 10px }
+  .slot { width: 58px; margin-left: -14px }
+  .words { grid-column: 1 / -1; padding: 5px 8px 6px; font-size: 0.88em }
+  .name { font-size: 1em; line-height: 1.15 }
+  small { display: none }
+}

@@ -8,6 +8,11 @@ import ./figures { Figure, Stars }
 pub view Orders() {
   <ol class="orders" aria-label="Orders">
     for shape in game.puzzle.shapes() { <Card shape={shape}/> }
+    if game.number == 1 {
+      <li class="note">
+        "All the clay got pressed into one slab! Cut each shape from just the right streaks, and it kneads itself into the color on its card."
+      </li>
+    }
   </ol>
 }
 

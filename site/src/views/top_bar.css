@@ -10,8 +10,9 @@ h1 {
   font-size: 1.35em;
   font-weight: 800;
   line-height: 1;
-  white-space: nowrap;
 }
+
+h1 span { max-width: 4.6em }
 
 h1 img { width: 48px; height: 48px }
 
@@ -21,3 +22,13 @@ p { margin: 0; line-height: 1.3 }
 
 nav { display: flex; gap: 4px }
 nav button:not(.ghost) { margin-right: 4px; background: var(--paper); box-shadow: var(--lift) }
+
+@media (width < 700px) {
+  header { flex-wrap: wrap; justify-content: space-between; gap: 6px 8px }
+  h1 { gap: 6px; padding: 0; border: 0; font-size: 1.05em }
+  h1 img { width: 36px; height: 36px }
+  hgroup { flex: 1 0 100%; order: 1 }
+  h2 { font-size: 1.1em }
+  p { font-size: 0.93em }
+  nav { gap: 0 }
+}

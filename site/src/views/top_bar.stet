@@ -8,7 +8,7 @@ import ../rules/catalog
 
 pub view TopBar() {
   <header>
-    <h1><img src="logo.svg" alt=""/><span>"Cut and " <br/> "Knead"</span></h1>
+    <h1><img src="logo.svg" alt=""/><span>"Cut and Knead"</span></h1>
     <hgroup>
       <h2>
         if game.number <= catalog.course.size { "{game.number}. " }
