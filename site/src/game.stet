@@ -9,6 +9,7 @@ import ./rules/cutter { Cutter }
 import ./rules/judging { Grade }
 import ./rules/puzzle { Puzzle }
 import ./rules/shapes { Shape }
+import ./sounds
 
 pub var number = number_in_address()
 pub live level = catalog.level(@number)
@@ -127,6 +128,7 @@ pub fn press() {
   _ = @cutters.swap_remove(pressed.shape)
   @presses = @presses.saturating_add(1)
   save()
+  sounds.thud()
   @kneading = pressed.shape
   if Window.matches_media("(prefers-reduced-motion: reduce)") { serve() }
 }
@@ -134,6 +136,7 @@ pub fn press() {
 // Sets the piece that was being kneaded beside its swatch.
 pub fn serve() {
   shape = @kneading.take() else return
+  sounds.chime(@puzzle.stars_for(shape))
   if @puzzle.is_finished() { dialogs.open_results_soon() }
   if shape == @chosen and @puzzle.grade(shape) == Grade.spot_on { choose_unfilled() }
 }
@@ -149,6 +152,7 @@ pub fn put_back() {
   @cutters[@chosen] = piece.cutter
   @last_tries[@chosen] = piece
   @puzzle.put_back(@chosen)
+  sounds.plop()
   dialogs.withdraw_results()
   save()
 }

@@ -10,6 +10,7 @@ import ../paint/kneading_picture { Stage, cells_across }
 import ../rules/cutter { Cutter }
 import ../rules/grid
 import ../rules/shapes { Point, Shape }
+import ../sounds
 import ./figures
 
 // The middle of the piece in the window, and the size of a cell there, both in CSS pixels.
@@ -17,6 +18,14 @@ data Place { center: Point = vec2(0.0, 0.0), cell_size: F64 = 0.0 }
 
 pub view Lump(shape: Shape, clay: OffscreenCanvas) {
   var place = Place {}
+
+  task squelch {
+    await sleep(450ms)
+    for count in 0..6 {
+      sounds.squish(count)
+      await sleep(210ms)
+    }
+  }
 
   fn play(canvas: HTMLCanvasElement) {
     piece = copy (game.puzzle.board.pieces.get(shape) else return)

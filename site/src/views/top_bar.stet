@@ -5,6 +5,9 @@ import widgets/dialog
 import ../dialogs
 import ../game
 import ../rules/catalog
+import ../sounds
+
+live sound_label = if sounds.is_muted { "Turn sound on" } else { "Turn sound off" }
 
 pub view TopBar() {
   <header>
@@ -26,6 +29,9 @@ pub view TopBar() {
         on.click={await start_over()}
       >
         <Icon name={icons.refresh_ccw}/>
+      </button>
+      <button class="ghost icon" aria-label={@sound_label} title={@sound_label} on.click={sounds.toggle()}>
+        <Icon name={if sounds.is_muted { icons.volume_x } else { icons.volume_2 }}/>
       </button>
       <button
         class="ghost icon"
