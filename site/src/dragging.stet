@@ -82,6 +82,9 @@ pub fn pointer_up(event: PointerEvent) {
   if @drag is some(drag) and drag.fingers.any(finger => finger.id == event.id) { @drag = none }
 }
 
+// A canvas that has been replaced never hears the end of its drag.
+pub fn let_go() { @drag = none }
+
 pub fn wheel(event: PointerEvent) {
   // With Ctrl, the wheel zooms the page.
   if event.ctrl or game.held is none { return }
@@ -107,7 +110,9 @@ fn target_of(finger: Finger) -> Target {
 }
 
 fn cutter_at(point: Point) -> Shape? {
-  game.cutters.values().last_where(cutter => cutter.contains(point))?.shape
+  // With a cutter in hand, a hole is just another place to put that.
+  holes = if game.held is none { game.puzzle.board.cuts() } else { [] }
+  (holes + game.cutters.values()).last_where(cutter => cutter.contains(point))?.shape
 }
 
 fn finger_of(event: PointerEvent) -> Finger {

@@ -1,6 +1,6 @@
 import test_tabs { BrowserTab, css, wait }
 
-import ./helpers { choose, color_on, drag, held, open_game, point_to, to_pixels }
+import ./helpers { choose, color_on, cut, drag, held, open_game, point_to, to_pixels }
 import ./rules/cutter { Cutter }
 
 with test_tabs
@@ -74,4 +74,15 @@ test "cutters stay where they were left, and a press on one picks it up" {
   drag(tab, (50.0, 50.0), (52.0, 50.0))
   expect held(tab) == star_at(52, 50)
   expect tab.has_text(css(".order.chosen"), "star")
+}
+
+test "with no cutter in hand, a press on a hole chooses its order" {
+  tab = open_game()
+  cut(tab, star_at(60, 60))
+  cut(tab, Cutter { shape: :moon, x: 180, y: 100 })
+  point_to(tab, 60.0, 60.0)
+  tab.pointer_down()
+  tab.pointer_up()
+  tab.click("Put back")
+  expect held(tab) == star_at(60, 60)
 }

@@ -54,3 +54,16 @@ test "saved cuts that overlap, hang off the slab or weren't ordered are dropped"
   tab.reload()
   expect scores(tab).size == 1
 }
+
+test "going Back while Start over is asking doesn't wipe the other slab" {
+  tab = open_game()
+  tab.click("Press")
+  tab.click("Slabs")
+  tab.click(css(".tile", showing: "Sunset"))
+  tab.click("Press")
+  tab.click("Start over")
+  expect tab.is_visible("Put them all back")
+  tab.back()
+  expect not tab.is_visible("Put them all back")
+  expect title(tab) == "1. Two Colors" and scores(tab).size == 1
+}

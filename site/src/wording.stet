@@ -19,7 +19,8 @@ pub fn reminder(piece: Piece, order: Piece) -> Text {
 
 pub fn clay_was_taken(shape: Shape, takers: [Shape]) -> Text {
   names = takers.map(taker => "the {taker.name}").join(" and ")
-  "Part of the {shape.name}'s place went into {names}. Put that back, or look elsewhere."
+  them = if takers.size == 1 { "that" } else { "those" }
+  "Part of the {shape.name}'s place went into {names}. Put {them} back, or look elsewhere."
 }
 
 pub fn summary(puzzle: Puzzle, presses: Int, hints: Int) -> Text {

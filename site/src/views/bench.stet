@@ -77,7 +77,7 @@ view CutterTools() {
     aria-label={@hint}
     title={@hint}
     disabled={game.held is none or game.shows_place}
-    on.click={game.take_hint()}
+    on.click={if event.click_count <= 1 { game.take_hint() }}
   >
     <Icon name={icons.lightbulb}/>"Hint"
   </button>

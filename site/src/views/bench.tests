@@ -69,3 +69,16 @@ test "a cutter can't be pressed over a hole, until that piece is put back" {
   choose(tab, :moon)
   expect tab.is_enabled("Press")
 }
+
+test "a double click takes only one hint, and doesn't press a piece that it puts back" {
+  tab = open_game("/?slab=4")
+  tab.double_click("Hint: show the recipe")
+  expect tab.is_enabled("Hint: show the place")
+
+  tab.resize(390, 800)
+  tab.click("Press")
+  wait(3s)
+  tab.point_at("Put back", 300.0, 20.0)
+  tab.double_click("Put back")
+  expect held(tab)?.shape == Shape.star
+}

@@ -44,7 +44,10 @@ pub view Mat() {
       class.over-ring={dragging.hovered == :ring}
       class.over-cutter={dragging.hovered is :cutter(_)}
       class.dragging={dragging.is_dragging}
-      on.mount={await paint_cutters(element)}
+      on.mount={
+        dragging.let_go()
+        await paint_cutters(element)
+      }
       on.pointerdown={dragging.pointer_down(event)}
       on.pointermove={dragging.pointer_move(event)}
       on.pointerup={dragging.pointer_up(event)}

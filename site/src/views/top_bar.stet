@@ -30,7 +30,12 @@ pub view TopBar() {
       >
         <Icon name={icons.refresh_ccw}/>
       </button>
-      <button class="ghost icon" aria-label={@sound_label} title={@sound_label} on.click={sounds.toggle()}>
+      <button
+        class="ghost icon"
+        aria-label={@sound_label}
+        title={@sound_label}
+        on.click={sounds.toggle()}
+      >
         <Icon name={if sounds.is_muted { icons.volume_x } else { icons.volume_2 }}/>
       </button>
       <button
