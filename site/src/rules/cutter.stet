@@ -27,6 +27,10 @@ pub fn Cutter.contains(self, point: Point) -> Bool {
 
 // The cells whose centers are inside the cutter, or none if it hangs over the slab's edge.
 pub fn Cutter.cells(self) -> Set<Cell>? {
+  claim if result is some(found) {
+    every cell in found { grid.is_inside_rim(cell) }
+  }
+
   outline = @outline()
   box = bounds(outline)
   var cells = Set<Cell>()

@@ -14,6 +14,8 @@ pub type Cell = Int where 0 <= it < cell_count
 
 pub fn center_of(cell: Cell) -> Point { vec2(F64(cell % width) + 0.5, F64(cell / width) + 0.5) }
 
+pub spec fn is_inside_rim(cell: Cell) -> Bool { is_usable(cell % width, cell / width) }
+
 pub fn is_usable(column: Int, row: Int) -> Bool {
   rim <= column < width - rim and rim <= row < height - rim
 }

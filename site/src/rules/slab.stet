@@ -16,6 +16,7 @@ pub fn Slab.count(self, pigment: Pigment, cells: Set<Cell>) -> Size {
 
 pub fn Slab.tally(self, cells: Set<Cell>) -> Tally {
   claim every pigment: Pigment { result.count(pigment) == @count(pigment, cells) }
+  claim result.total() == cells.size
 
   Tally {
     red: @count(:red, cells),
