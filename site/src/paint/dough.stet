@@ -1,7 +1,7 @@
 // The colors inside a piece as it's kneaded. This is only for show. It starts from the piece's own
 // cells, and ends at the color that the rules gave it.
 import colors { Color }
-import vectors { Vec3, vec2, vec3 }
+import vectors { vec2 }
 
 import ../rules/board { Piece }
 import ../rules/clay { Pigment }
@@ -9,6 +9,7 @@ import ../rules/grid
 import ../rules/marbling { Swirl }
 import ../rules/shapes { Point }
 import ../rules/slab { Slab }
+import ./ink { Ink }
 
 // The dough is a square of cells, which reaches this far each way from the cutter's center.
 pub const reach = 42
@@ -25,9 +26,6 @@ const folds: List<Swirl> = List.filled_by(7, i => {
     angle: if i % 2 == 0 { 3.4 } else { -2.8 },
   }
 })
-
-// Red, green and blue, from 0 to 255.
-type Ink = Vec3<F64>
 
 pub type Dough { pigments: List<Pigment>, kneaded: Color }
 
@@ -54,16 +52,16 @@ fn is_in_piece(piece: Piece, dx: Int, dy: Int) -> Bool {
 pub fn Dough.pixels(self, progress: F64) -> List<u8> {
   swirls = folds_so_far(progress)
   palette =
-    Pigment.all.map(pigment => ink_of(pigment.color).mix(ink_of(@kneaded), progress * progress))
+    Pigment.all.map(pigment => ink.of(pigment.color).mix(ink.of(@kneaded), progress * progress))
   var pixels = List.filled(pixels_across * pixels_across * 4, u8(255))
   for i in 0..pixels_across * pixels_across {
     pixel = vec2(F64(i % pixels_across) + 0.5, F64(i / pixels_across) + 0.5)
     var point = pixel / F64(pixels_per_cell) - vec2(F64(reach), F64(reach))
     for swirl in reverse swirls { point = swirl.apply(point) }
-    ink = @ink_at(point, palette)
-    pixels[i * 4] = to_byte(ink.x)
-    pixels[i * 4 + 1] = to_byte(ink.y)
-    pixels[i * 4 + 2] = to_byte(ink.z)
+    color = @ink_at(point, palette)
+    pixels[i * 4] = ink.to_byte(color.x)
+    pixels[i * 4 + 1] = ink.to_byte(color.y)
+    pixels[i * 4 + 2] = ink.to_byte(color.z)
   }
 
   pixels
@@ -89,9 +87,3 @@ fn folds_so_far(progress: F64) -> List<Swirl> {
 
   swirls
 }
-
-fn ink_of(color: Color) -> Ink {
-  vec3(F64(color.red()), F64(color.green()), F64(color.blue()))
-}
-
-fn to_byte(level: F64) -> u8 { u8((level + 0.5).to_int_clamped(0, 255)) }

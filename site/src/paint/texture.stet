@@ -1,16 +1,18 @@
 // Turns a slab's square cells into pixels that look like clay.
 import extra/perlin
+import vectors { vec3 }
 
 import ../rules/clay { Pigment }
 import ../rules/grid
 import ../rules/slab { Slab }
+import ./ink { Ink }
 
 // A number for each cell, which can be read smoothly between their centers.
 data Field { values: List<F64> }
 
-// Where one pigment is, and the logarithms of its color. Blending those mixes paint, so a seam
+// Where one pigment is, and its color. Blending the color's logarithms mixes paint, so a seam
 // between yellow and blue has a hair of green in it.
-data Layer { cover: Field, red: F64, green: F64, blue: F64 }
+data Layer { cover: Field, plain: Ink, logarithms: Ink }
 
 // How far a pixel is past the center of a cell, along one axis.
 data Offset { cell: Int, part: F64 }
@@ -23,11 +25,11 @@ pub fn clay_pixels(slab: Slab, scale: Int) -> List<u8> {
   var pixels = List.filled(grid.cell_count * scale * scale * 4, u8(255)), at = 0
   for down in offsets(grid.height, scale) {
     for across in columns {
-      (red, green, blue) = blend(layers, across, down)
+      color = blend(layers, across, down)
       brightness = light.at(across, down)
-      pixels[at] = lit(red, brightness)
-      pixels[at + 1] = lit(green, brightness)
-      pixels[at + 2] = lit(blue, brightness)
+      pixels[at] = lit(color.x, brightness)
+      pixels[at + 1] = lit(color.y, brightness)
+      pixels[at + 2] = lit(color.z, brightness)
       at += 4
     }
   }
@@ -37,33 +39,28 @@ pub fn clay_pixels(slab: Slab, scale: Int) -> List<u8> {
 
 // A pixel takes the pigment that's strongest in the cells around it, which rounds off their
 // corners. Where two are nearly tied they're blended, as clay smears a little at a seam.
-fn blend(layers: [Layer], across: Offset, down: Offset) -> (F64, F64, F64) {
-  var red = 0.0, green = 0.0, blue = 0.0, total = 0.0
+fn blend(layers: [Layer], across: Offset, down: Offset) -> Ink {
+  var sum = vec3(0.0, 0.0, 0.0), total = 0.0
   for layer in layers {
     cover = layer.cover.at(across, down)
+    if cover > 0.8 { return layer.plain }
     weight = cover * cover * cover * cover
-    red += weight * layer.red
-    green += weight * layer.green
-    blue += weight * layer.blue
+    sum += layer.logarithms * weight
     total += weight
   }
 
-  ((red / total).exp(), (green / total).exp(), (blue / total).exp())
+  (sum / total).map(F64.exp)
 }
 
 // `brightness` is 0 where the clay is flat, and positive where it leans toward the lamp.
-pub fn lit(level: F64, brightness: F64) -> u8 {
-  u8((level + (level + 90.0) * brightness + 0.5).to_int_clamped(0, 255))
+fn lit(level: F64, brightness: F64) -> u8 {
+  ink.to_byte(level + (level + 90.0) * brightness)
 }
 
 fn layer_of(slab: Slab, pigment: Pigment) -> Layer {
   cover = Field { values: slab.pigments.map(it => if it == pigment { 1.0 } else { 0.0 }) }
-  Layer {
-    cover: cover.softened().softened(),
-    red: F64(pigment.color.red()).ln(),
-    green: F64(pigment.color.green()).ln(),
-    blue: F64(pigment.color.blue()).ln(),
-  }
+  plain = ink.of(pigment.color)
+  Layer { cover: cover.softened().softened(), plain, logarithms: plain.map(F64.ln) }
 }
 
 // The slab has shallow dents, and its pigments stand at slightly different heights. The lamp is at
