@@ -1,6 +1,6 @@
 // Turns a slab's square cells into pixels that look like clay.
-import extra/perlin
 import vectors { vec3 }
+import extra/perlin
 
 import ../rules/clay { Pigment }
 import ../rules/grid
@@ -53,9 +53,7 @@ fn blend(layers: [Layer], across: Offset, down: Offset) -> Ink {
 }
 
 // `brightness` is 0 where the clay is flat, and positive where it leans toward the lamp.
-fn lit(level: F64, brightness: F64) -> u8 {
-  ink.to_byte(level + (level + 90.0) * brightness)
-}
+fn lit(level: F64, brightness: F64) -> u8 { ink.to_byte(level + (level + 90.0) * brightness) }
 
 fn layer_of(slab: Slab, pigment: Pigment) -> Layer {
   cover = Field { values: slab.pigments.map(it => if it == pigment { 1.0 } else { 0.0 }) }

@@ -31,4 +31,4 @@ canvas { grid-area: 1 / 1; width: 100% }
 
 .mat.dimmed::after { opacity: 1; transition-delay: 0.15s }
 
-.mat:has(#cutters:focus-visible) { outline: 3px solid var(--ring); outline-offset: 2px }
+.mat:has(#cutters:focus-visible) { outline: 2px solid var(--muted-foreground); outline-offset: 2px }

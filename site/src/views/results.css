@@ -1,7 +1,7 @@
 .results { width: fit-content; max-width: calc(100vw - 24px); padding: 28px 28px 10px; text-align: center }
 
 h2 { margin: 0; font-size: 1.8em }
-.summary { margin: 4px 0 0; font-size: 1.1em }
+.summary { margin: 4px 0 0; font-size: 1.1em; text-wrap: balance }
 [role="status"] { min-height: 1.5em; margin: 6px 0 0 }
 
 ol {
@@ -17,6 +17,9 @@ ol {
 li { display: grid; justify-items: center; gap: 2px; margin: 0 }
 
 .plate {
+  position: relative;
+  overflow: hidden;
+  background: var(--table);
   width: min(124px, 23vw);
   aspect-ratio: 1;
   margin-bottom: 6px;
@@ -24,6 +27,8 @@ li { display: grid; justify-items: center; gap: 2px; margin: 0 }
   border-radius: 16px;
   box-shadow: var(--lift);
 }
+
+.swatch { position: absolute; inset: 66% 0 0; z-index: -1 }
 
 li:nth-child(odd) .plate { rotate: -3deg }
 li:nth-child(even) .plate { rotate: 2.5deg }

@@ -38,7 +38,7 @@ pub view Results() {
       for place, shape in game.puzzle.shapes() key shape { <Exhibit shape={shape} place={place}/> }
     </ol>
     if game.number == catalog.course.size {
-      <p>"That's the last slab of the course. There's a new daily slab each day, too."</p>
+      <p>"That's the last slab of the course. There's a new one on the shelf each day."</p>
     }
     <footer>
       <button on.click={dialogs.close()}>
@@ -56,7 +56,8 @@ pub view Results() {
 
 view Exhibit(shape: Shape, place: Int) {
   <li style.animation-delay="{place * 110}ms">
-    <div class="plate" style.background-color="{game.puzzle.order(shape).color()}">
+    <div class="plate">
+      <div class="swatch" style.background-color="{game.puzzle.order(shape).color()}"></div>
       <Figure shape={shape} color={game.served(shape)?.color()}/>
     </div>
     <Stars count={game.puzzle.stars_for(shape)}/>
