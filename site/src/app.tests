@@ -17,8 +17,7 @@ test "each card has its own order's swatch and name" {
   puzzle = dealt(5)
   for i, shape in puzzle.shapes() {
     color = puzzle.order(shape).color()
-    style = tab.attribute(css(".order:nth-child({i + 1}) .swatch"), "style") else ""
-    expect style.contains("rgb({color.red()}, {color.green()}, {color.blue()})")
+    expect helpers.has_background(tab, ".order:nth-child({i + 1}) .swatch", color)
   }
 }
 

@@ -3,9 +3,13 @@ import colors { Color }
 import test_tabs { BrowserTab, TestColor, css, open_tab, wait }
 
 import ./rules/catalog { SlabNumber }
+import ./rules/clay { Pigment }
 import ./rules/cutter { Cutter }
+import ./rules/grid
+import ./rules/judging
 import ./rules/puzzle { Puzzle }
 import ./rules/shapes { Shape }
+import ./rules/slab { Slab }
 
 // A fresh copy of a slab and its orders, to work out answers from.
 pub fn dealt(number: SlabNumber) -> Puzzle { catalog.level(number).design.deal() }
@@ -85,4 +89,25 @@ pub fn solve(tab: BrowserTab, number: SlabNumber) {
   puzzle = dealt(number)
   for shape in puzzle.shapes() { cut(tab, puzzle.order(shape).cutter) }
   wait(1s)
+}
+
+pub fn has_background(tab: BrowserTab, selector: Str, color: Color) -> Bool {
+  style = tab.attribute(css(selector), "style") else ""
+  style.contains("rgb({color.red()}, {color.green()}, {color.blue()})")
+}
+
+// The pigment at a place, unless that's near a seam, where two are smeared together.
+pub fn plain_pigment(slab: Slab, x: Int, y: Int) -> Pigment? {
+  pigment = slab.pigments[y * grid.width + x]
+  for row in y - 1..=y + 1 {
+    for column in x - 1..=x + 1 {
+      if slab.pigments[row * grid.width + column] != pigment { return none }
+    }
+  }
+
+  pigment
+}
+
+pub fn nearest_pigment(pixel: TestColor) -> Pigment? {
+  Pigment.all.min_by(pigment => judging.difference(pigment.color, to_color(pixel)))
 }

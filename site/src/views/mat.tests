@@ -1,37 +1,33 @@
-import test_tabs
+import test_tabs { wait }
 
-import ../helpers { color_on, dealt, open_game, to_color }
-import ../rules/clay { Pigment }
+import ../helpers { choose, color_on, dealt, nearest_pigment, open_game, plain_pigment }
 import ../rules/grid
-import ../rules/judging
-import ../rules/slab { Slab }
 
 with test_tabs
 
-// The pigment at a place, unless that's near a seam, where two are smeared together.
-fn plain_pigment(slab: Slab, x: Int, y: Int) -> Pigment? {
-  pigment = slab.pigments[y * grid.width + x]
-  for row in y - 1..=y + 1 {
-    for column in x - 1..=x + 1 {
-      if slab.pigments[row * grid.width + column] != pigment { return none }
-    }
-  }
-
-  pigment
-}
-
 test "the picture shows each cell's own pigment" {
-  tab = open_game()
-  slab = dealt(1).board.slab
+  number = each(1, 11)
+  tab = open_game("/?slab={number}")
+  slab = dealt(number).board.slab
   var compared = 0
-  for y in 10..grid.height by 28 {
+  for y in 10..grid.height by 20 {
     for x in 10..grid.width by 22 {
       pigment = plain_pigment(slab, x, y) else continue
-      seen = to_color(color_on(tab, "#slab", x, y))
-      expect Pigment.all.min_by(it => judging.difference(it.color, seen)) == pigment
+      expect nearest_pigment(color_on(tab, "#slab", x, y)) == pigment
       compared += 1
     }
   }
 
   expect compared > 30
+}
+
+test "a cutter that's put down is still drawn, but without its ring" {
+  tab = open_game()
+  star_tip = (120, 45)
+  knob = (162, 80)
+  expect color_on(tab, "#cutters", knob.0, knob.1).a == 255
+  choose(tab, :moon)
+  wait(500ms)
+  expect color_on(tab, "#cutters", star_tip.0, star_tip.1).a > 200
+  expect color_on(tab, "#cutters", knob.0, knob.1).a == 0
 }

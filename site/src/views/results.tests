@@ -24,6 +24,13 @@ test "a perfect slab is celebrated, can be shared, and leads to the next" {
   tab = open_game()
   solve(tab, 1)
   expect tab.texts(css(".results h2")) == ["Every one is spot on!"]
+  for i, shape in dealt(1).shapes() {
+    color = dealt(1).order(shape).color()
+    exhibit = ".results li:nth-child({i + 1})"
+    expect tab.attribute(css("{exhibit} .top"), "fill") == "{color}ff"
+    expect helpers.has_background(tab, "{exhibit} .swatch", color)
+  }
+
   tab.click("Copy result")
   lines = (tab.copied() else "").lines().map(line => "{line}")
   expect lines[..2] == ["Cut and Knead: Two Colors", "6 of 6 stars, in 2 presses, with no hints"]

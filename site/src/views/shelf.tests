@@ -44,3 +44,17 @@ test "leaving a slab while a piece is being kneaded keeps that piece on its own 
 test "an address that names no slab opens the first" {
   expect title(open_game(each("/?slab=0", "/?slab=clay", "/?slab=100000000"))) == "1. Two Colors"
 }
+
+test "a tile shows its own slab" {
+  tab = open_game()
+  tab.click("Slabs")
+  wait(2s)
+  thumbnail = css(".shelf li:nth-child(9) canvas")
+  scale = tab.bounding_box(thumbnail).width / F64(grid.width)
+  slab = dealt(9).board.slab
+  for x in 20..grid.width by 20 {
+    pigment = helpers.plain_pigment(slab, x, 80) else continue
+    pixel = tab.color_at(thumbnail, (F64(x) + 0.5) * scale, 80.5 * scale)
+    expect helpers.nearest_pigment(pixel) == pigment
+  }
+}
