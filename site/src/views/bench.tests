@@ -82,3 +82,23 @@ test "a double click takes only one hint, and doesn't press a piece that it puts
   tab.double_click("Put back")
   expect held(tab)?.shape == Shape.star
 }
+
+test "a card shows the color that was made, and not the one that was wanted" {
+  tab = open_game()
+  star = Cutter { shape: :star, x: 120, y: 80 }
+  made = dealt(1).board.piece_under(star) else panic("there's room")
+  cut(tab, star)
+  expect made.color() != dealt(1).order(:star).color()
+  expect tab.attribute(css(".order .top"), "fill") == "{made.color()}ff"
+}
+
+test "a cutter's rim is red only while it's over a hole" {
+  tab = open_game()
+  cut(tab, Cutter { shape: :moon, x: 60, y: 80 })
+  for (x, is_over_hole) in [(70, true), (180, false)] {
+    lay(tab, Cutter { shape: :star, x, y: 80 })
+    wait(500ms)
+    tip = color_on(tab, "#cutters", x, 44)
+    expect (tip.r > tip.b + 50) == is_over_hole
+  }
+}
