@@ -1,9 +1,19 @@
-import test_tabs { css, wait }
+import json
+import test_tabs { BrowserTab, css, open_blank_tab, wait }
 
 import ./helpers { cut, dealt, held, open_game, scores, solve, title }
 import ./rules/shapes { Shape }
 
 with test_tabs
+
+fn open_with_save(address: Str, save: Str) -> BrowserTab {
+  tab = open_blank_tab()
+  tab.store(:local, "cut-and-knead", save)
+  tab.visit(address)
+  tab.set_frame_rate(10)
+  wait(200ms)
+  tab
+}
 
 test "a reload keeps the pieces that were cut, and not those that were put back" {
   tab = open_game()
@@ -66,4 +76,36 @@ test "going Back while Start over is asking doesn't wipe the other slab" {
   tab.back()
   expect not tab.is_visible("Put them all back")
   expect title(tab) == "1. Two Colors" and scores(tab).size == 1
+}
+
+// The page runs as JavaScript, which the tests in rules/pinned.tests don't.
+test "a save from the first release still matches every order of a course, daily or surprise slab" {
+  (number, cuts): (Int, List<(Str, Int, Int, Int)>) = each(
+    (5, [("moon", 41, 112, 240), ("fish", 77, 74, 255), ("turtle", 118, 98, 30)]),
+    (
+      20270109,
+      [
+        ("moon", 36, 35, 285), ("cat", 100, 134, 0), ("duck", 197, 77, 30), ("whale", 84, 70, 60),
+        ("butterfly", 146, 67, 120),
+      ],
+    ),
+    (
+      4242,
+      [
+        ("moon", 39, 38, 270), ("rabbit", 212, 52, 195), ("turtle", 114, 83, 315),
+        ("whale", 54, 78, 0), ("butterfly", 148, 35, 75),
+      ],
+    ),
+  )
+  written = cuts.map(((shape, x, y, turn)) => {
+    json.fill(`{"shape": ?, "x": ?, "y": ?, "turn": ?}`, shape, x, y, turn)
+  })
+
+  attempt = `{"cuts":[` + written.join(",") + `],"presses":7,"hints":[["moon","recipe"]]}`
+  entry = "[{number}," + `{"attempt":` + attempt + `}]`
+  tab = open_with_save("/?slab={number}", `{"slabs":[` + entry + `]}`)
+  expect scores(tab) == List.filled(cuts.size, "100%")
+  tab.click("See results")
+  expect tab.texts(css(".summary"))
+    == ["{3 * cuts.size} of {3 * cuts.size} stars, in 7 presses, with 1 hint"]
 }
