@@ -23,6 +23,61 @@ test "a cutter takes just the cells that its outline surrounds" {
   }
 }
 
+// What `cells` should give, with the slab's size and its rim written out. Every shape fits in a
+// circle of radius 45, which the test above would notice if it didn't.
+fn second_opinion(cutter: Cutter) -> Set<Cell>? {
+  outline = cutter.outline()
+  var cells = Set<Cell>()
+  for row in cutter.y - 45..cutter.y + 45 {
+    for column in cutter.x - 45..cutter.x + 45 {
+      if not is_surrounded(vec2(F64(column) + 0.5, F64(row) + 0.5), outline) { continue }
+      if not (3 <= column <= 236 and 3 <= row <= 156) { return none }
+      cells.add(row * 240 + column)
+    }
+  }
+
+  cells
+}
+
+test "the second opinion agrees at any place and turn, on the slab or off it" (cutter: Cutter) {
+  for placed in [cutter, cutter.moved_to(cutter.x, cutter.y)] {
+    expect placed.cells() == second_opinion(placed)
+  }
+}
+
+test "a cutter that creeps over the rim keeps every cell, until the step that takes it off" {
+  shape = each(Shape.all)
+  (across, down, turn) = each((-1, 0, 0), (1, 0, 133), (0, -1, 270), (0, 1, 41))
+  var cutter = Cutter { shape, x: 0, y: 0, turn }.moved_to(120 + across * 200, 80 + down * 200)
+  var steps = 0
+  while cutter.cells() is some(cells) {
+    expect second_opinion(cutter) == cells
+    cutter = Cutter { ..cutter, x: cutter.x + across, y: cutter.y + down }
+    steps += 1
+  }
+
+  expect second_opinion(cutter) is none
+
+  // A cutter can be slid right up to the rim. Only a thin tip can cross it between two centers.
+  expect 1 <= steps <= 3
+}
+
+fn pattern_of(cutter: Cutter) -> List<Int> {
+  cells_of(cutter).keys().map(cell => cell - cutter.y * grid.width - cutter.x)
+}
+
+test "at every turn, a cutter takes the same whole piece in each corner as in the middle" {
+  shape = each(Shape.all)
+  for turn in 0..360 {
+    middle = Cutter { shape, x: 120, y: 80, turn }
+    pattern = pattern_of(middle)
+    expect F64(pattern.size).is_near(shapes.cutter_area, 60.0)
+    for (x, y) in [(0, 0), (240, 0), (0, 160), (240, 160)] {
+      expect pattern_of(middle.moved_to(x, y)) == pattern
+    }
+  }
+}
+
 test "wherever it's pushed, a cutter stays on the slab and holds a whole piece" (
   cutter: Cutter,
   x: i16,
