@@ -12,7 +12,7 @@ pub type SlabNumber = Int where 1 <= it <= 99_999_999
 pub data Level { title: Text, blurb: Text, shows_recipes: Bool = false, design: Design }
 
 // The seeds were picked for orders that look unlike each other. Where a pigment is scarce, they
-// were also picked so that a good match for an early order can spoil a later one.
+// were also picked so that filling an early order can spoil a later one, as scarcity.tests shows.
 pub const course: List<Level> = [
   Level {
     title: "Two Colors",

@@ -1,4 +1,3 @@
-import ./cutter { Cutter }
 import ./judging
 
 test "each slab of the course can be finished with every star" {
@@ -16,25 +15,6 @@ test "no two orders on a slab of the course look alike" {
       expect judging.grade(judging.match_percent(swatch, other)) == :miss
     }
   }
-}
-
-test "on The Only Yellow, a spot-on fish can use up the yellow that the turtle needs" {
-  var puzzle = level(5).design.deal()
-  expect puzzle.press(Cutter { shape: :fish, x: 88, y: 112, turn: 180 })
-  expect puzzle.stars_for(:fish) == 3
-
-  swatch = puzzle.order(:turtle).color()
-  var best = 0
-  for x in 30..210 by 10 {
-    for y in 30..130 by 10 {
-      for turn in 0..360 by 45 {
-        turtle = puzzle.board.piece_under(Cutter { shape: :turtle, x, y, turn }) else continue
-        best = max(best, judging.match_percent(turtle.color(), swatch))
-      }
-    }
-  }
-
-  expect 50 < best <= 85
 }
 
 test "a number past the course is a daily slab only if it's a date" {
