@@ -155,6 +155,13 @@ pub fn number_of_day(day: time.Date) -> SlabNumber? {
   SlabNumber.of(day.year * 10_000 + day.month * 100 + day.day)
 }
 
+// No two days share a slab, and no day's slab is in the course or among the shelf's surprises.
+pub proof fn each_day_has_its_own_slab(day: time.Date, other: time.Date) {
+  require 1 <= day.year <= 9999
+  claim number_of_day(day) is some(number) and number >= 10_000
+  claim if number_of_day(day) == number_of_day(other) { day == other }
+}
+
 fn day_of(number: SlabNumber) -> time.Date? {
   time.Date.parse(
     "{number / 10_000}-{(number / 100 % 100).zero_pad(2)}-{(number % 100).zero_pad(2)}"

@@ -29,6 +29,9 @@ pub fn Design.slab(self) -> Slab {
 }
 
 pub fn Design.deal(self) -> Puzzle {
+  claim every shape: Shape { result.model.pieces.has(shape) == @shapes.has(shape) }
+  claim identical(result.board.slab, @slab()) and result.board.pieces.is_empty()
+
   slab = @slab()
   var rng = random.stream(@seed, 1)
 
@@ -39,10 +42,18 @@ pub fn Design.deal(self) -> Puzzle {
 }
 
 fn Design.cut_orders(self, slab: Slab, edit rng: Rng) -> Board? {
+  claim if result is some(board) {
+    identical(board.slab, slab)
+      and (every shape: Shape { board.pieces.has(shape) == @shapes.has(shape) })
+  }
+
   var model = Board(slab)
 
   // The last order gets first pick of the scarce clay, so the earlier ones have to leave it some.
-  for shape in @shapes.reversed() {
+  for at, shape in reverse @shapes {
+    invariant identical(model.slab, slab)
+    invariant every other: Shape { model.pieces.has(other) == @shapes[at..].has(other) }
+
     pieces = possible_pieces(model, shape, edit rng)
     best = try pieces.max_by(piece => @appeal(piece, model))
     if not model.press(best.cutter) { return none }
@@ -52,6 +63,8 @@ fn Design.cut_orders(self, slab: Slab, edit rng: Rng) -> Board? {
 }
 
 fn possible_pieces(model: Board, shape: Shape, edit rng: Rng) -> List<Piece> {
+  claim every piece in result { piece.cutter.shape == shape }
+
   var pieces = List<Piece>()
   for _ in 0..most_tries {
     turned = Cutter { shape, x: 0, y: 0, turn: rng.below(24) * 15 }

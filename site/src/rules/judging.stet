@@ -35,6 +35,13 @@ pub table grade(percent: Percent) -> Grade {
   else     => :miss
 }
 
+// A better match never earns fewer stars.
+claim every worse: Percent {
+  every better: Percent {
+    if worse <= better { grade(worse).stars <= grade(better).stars }
+  }
+}
+
 pub data Advice { more: Pigment, less: Pigment }
 
 // Names the pigment that a piece is shortest of, and the one that it has most to spare of.

@@ -1,7 +1,7 @@
 // A set of orders, and the player's attempt to fill them.
 import ./board { Board, Piece }
 import ./cutter { Cutter }
-import ./judging { Grade, Percent }
+import ./judging { Grade, Percent, Stars }
 import ./shapes { Shape }
 
 // The orders are the pieces of `model`, a twin of the player's slab that has really been cut up. So
@@ -17,7 +17,12 @@ pub fn Puzzle.new(take model: Board) -> Puzzle {
 }
 
 // The shapes that have been ordered, as their cards are laid out.
-pub fn Puzzle.shapes(self) -> List<Shape> { Shape.all.filter(shape => @model.pieces.has(shape)) }
+pub fn Puzzle.shapes(self) -> List<Shape> {
+  claim every shape: Shape { result.has(shape) == @model.pieces.has(shape) }
+  claim result.all_distinct(shape => shape)
+
+  Shape.all.filter(shape => @model.pieces.has(shape))
+}
 
 // The piece that an order's swatch was taken from.
 pub fn Puzzle.order(self, shape: Shape) -> read Piece {
@@ -43,21 +48,70 @@ pub fn Puzzle.put_back(edit self, shape: Shape) {
 
 // How near an order's piece is to its swatch, or none if it hasn't been cut.
 pub fn Puzzle.match_percent(self, shape: Shape) -> Percent? {
+  claim (result is not none) == @board.pieces.has(shape)
+  claim if result is some(percent) {
+    percent == judging.match_percent(@board.pieces[shape].color(), @model.pieces[shape].color())
+  }
+
   piece = try @board.pieces.get(shape)
   judging.match_percent(piece.color(), @order(shape).color())
 }
 
+// Whether an order has been cut, and matches its swatch at least this well.
+spec fn Puzzle.reaches(self, shape: Shape, least: Int) -> Bool {
+  @match_percent(shape) is some(percent) and percent >= least
+}
+
 pub fn Puzzle.grade(self, shape: Shape) -> Grade? { judging.grade(try @match_percent(shape)) }
 
-pub fn Puzzle.stars_for(self, shape: Shape) -> Int { @grade(shape)?.stars else 0 }
-pub fn Puzzle.stars(self) -> Int { @shapes().sum(shape => @stars_for(shape)) }
-pub fn Puzzle.most_stars(self) -> Int { @model.pieces.size * Grade.spot_on.stars }
+pub fn Puzzle.stars_for(self, shape: Shape) -> Stars {
+  claim (result >= 1) == @reaches(shape, 85)
+  claim (result >= 2) == @reaches(shape, 91)
+  claim (result == 3) == @reaches(shape, 96)
 
-pub fn Puzzle.is_filled(self, shape: Shape) -> Bool { @stars_for(shape) > 0 }
-pub fn Puzzle.is_finished(self) -> Bool { @shapes().all(shape => @is_filled(shape)) }
+  @grade(shape)?.stars else 0
+}
+
+pub fn Puzzle.stars(self) -> Int {
+  claim result == @shapes().sum(shape => Int(@stars_for(shape)))
+  claim 0 <= result <= @most_stars()
+  claim (result == @most_stars()) == every shape in @shapes() { @stars_for(shape) == 3 }
+  claim if @is_finished() { result >= @shapes().size }
+
+  proof sum_of_stars(@shapes(), shape => Int(@stars_for(shape)))
+  @shapes().sum(shape => Int(@stars_for(shape)))
+}
+
+proof fn sum_of_stars(shapes: [Shape], stars: fn(Shape) -> Int) {
+  require every shape in shapes { 0 <= stars(shape) <= 3 }
+  claim 0 <= shapes.sum(stars) <= 3 * shapes.size
+  claim (shapes.sum(stars) == 3 * shapes.size) == every shape in shapes { stars(shape) == 3 }
+  claim if every shape in shapes { stars(shape) > 0 } { shapes.sum(stars) >= shapes.size }
+}
+
+pub fn Puzzle.most_stars(self) -> Int {
+  claim result == 3 * @shapes().size
+
+  @shapes().size * Grade.spot_on.stars
+}
+
+pub fn Puzzle.is_filled(self, shape: Shape) -> Bool {
+  claim result == @reaches(shape, 85)
+
+  @stars_for(shape) > 0
+}
+
+pub fn Puzzle.is_finished(self) -> Bool {
+  claim result == every shape, _ in @model.pieces { @reaches(shape, 85) }
+
+  @shapes().all(shape => @is_filled(shape))
+}
 
 // The first order after this one that still needs work, going round to the top if need be.
 pub fn Puzzle.next_unfilled(self, after: Shape) -> Shape? {
+  claim (result is none) == @is_finished()
+  claim if result is some(next) { @model.pieces.has(next) and not @is_filled(next) }
+
   unfilled = @shapes().filter(shape => not @is_filled(shape))
   unfilled.first_where(shape => Int(shape) > Int(after)) else try unfilled.first()
 }
@@ -70,8 +124,17 @@ pub fn Puzzle.pieces_in_the_way(self, shape: Shape) -> List<Shape> {
     .map(piece => piece.cutter.shape)
 }
 
-// These two lemmas say that nobody is handed an impossible puzzle. A player who presses each cutter
-// where its order came from, in any sequence, is never refused, and matches every swatch exactly.
+// Pressing or putting back one piece never costs another order its stars.
+pub proof fn other_orders_keep_their_stars(before: Puzzle, after: Puzzle, changed: Shape) {
+  require identical(after.model, before.model), after.board.is_same_except(before.board, changed)
+  claim every shape: Shape {
+    shape == changed or after.stars_for(shape) == before.stars_for(shape)
+  }
+}
+
+// These lemmas say that nobody is handed an impossible puzzle. A player who presses each cutter
+// where its order came from, in any sequence, is never refused, matches every swatch exactly, and
+// finishes with every star.
 pub proof fn the_next_order_still_fits(puzzle: Puzzle, next: Shape) {
   require puzzle.model.pieces.has(next), not puzzle.board.pieces.has(next)
   require every shape, piece in puzzle.board.pieces { piece.cutter == puzzle.order(shape).cutter }
@@ -82,4 +145,16 @@ pub proof fn the_same_cut_matches_exactly(puzzle: Puzzle, shape: Shape) {
   require puzzle.board.pieces.has(shape)
   require puzzle.board.pieces[shape].cutter == puzzle.order(shape).cutter
   claim puzzle.match_percent(shape) == 100
+}
+
+pub proof fn the_same_cuts_earn_every_star(puzzle: Puzzle) {
+  require every shape, order in puzzle.model.pieces {
+    puzzle.board.pieces.get(shape)?.cutter == order.cutter
+  }
+
+  claim puzzle.is_finished() and puzzle.stars() == puzzle.most_stars()
+
+  prove every shape, _ in puzzle.model.pieces { puzzle.match_percent(shape) == 100 } by {
+    the_same_cut_matches_exactly(puzzle, shape)
+  }
 }
