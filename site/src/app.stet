@@ -4,6 +4,8 @@ import widgets/dialog
 import ./dialogs
 import ./game
 import ./keyboard
+import ./progress
+import ./sounds
 import ./views/bench { Bench }
 import ./views/help { Help }
 import ./views/mat { Mat }
@@ -13,6 +15,9 @@ import ./views/shelf { Shelf }
 import ./views/top_bar { TopBar }
 
 const config = site.Config { base: "./" }
+
+// Progress is written only by a function that keeps the claims in rules/saves.stet.
+claim never uses Storage.set except [progress.save, sounds.toggle]
 
 view Page() {
   <div class="game" on.keydown={keyboard.key_down(event)}>

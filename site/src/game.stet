@@ -2,12 +2,13 @@
 import router
 
 import ./dialogs
-import ./progress { Attempt, Hint }
+import ./progress
 import ./rules/board { Piece }
 import ./rules/catalog { SlabNumber }
 import ./rules/cutter { Cutter }
 import ./rules/judging { Grade }
 import ./rules/puzzle { Puzzle }
+import ./rules/saves { Attempt, Hint }
 import ./rules/shapes { Shape }
 import ./sounds
 
@@ -67,8 +68,7 @@ pub fn go_to(slab: SlabNumber) {
 }
 
 fn resume(attempt: Attempt) {
-  @puzzle = Puzzle(@puzzle.model)
-  for cut in attempt.cuts { _ = @puzzle.press(cut) }
+  @puzzle = @puzzle.with_cuts(attempt.cuts)
   @presses = attempt.presses
   @hints = attempt.hints
   @cutters.clear()
@@ -84,11 +84,7 @@ pub fn start_over() {
   save()
 }
 
-fn save() {
-  stars = if @puzzle.is_finished() { @puzzle.stars() } else { 0 }
-  attempt = Attempt { cuts: @puzzle.board.cuts(), presses: @presses, hints: @hints }
-  progress.save(@number, attempt, u8(stars))
-}
+fn save() { progress.save(@number, @puzzle, @presses, @hints) }
 
 pub fn choose(shape: Shape) {
   @chosen = shape

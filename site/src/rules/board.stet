@@ -38,7 +38,12 @@ pub type Board { pub readonly slab: Slab, pub readonly pieces: Map<Shape, Piece>
 pub fn Board.new(take slab: Slab) -> Board { Board { slab, pieces: Map() } }
 
 // Where the holes are.
-pub fn Board.cuts(self) -> List<Cutter> { @pieces.map((_, piece) => piece.cutter) }
+pub fn Board.cuts(self) -> List<Cutter> {
+  claim every _, piece in @pieces { result.has(piece.cutter) }
+  claim every cut in result { @pieces.get(cut.shape)?.cutter == cut }
+
+  @pieces.map((_, piece) => piece.cutter)
+}
 
 // Whether a cutter is still unused, and would come down on nothing but uncut clay.
 pub spec fn Board.has_room_for(self, cutter: Cutter) -> Bool {

@@ -46,6 +46,53 @@ pub fn Puzzle.put_back(edit self, shape: Shape) {
   @board.put_back(shape)
 }
 
+// The same orders, on a slab that has had just these cuts. One that would be refused is left out.
+pub fn Puzzle.with_cuts(self, cuts: [Cutter]) -> Puzzle {
+  claim identical(result.model, @model)
+  claim every _, piece in result.board.pieces { cuts.has(piece.cutter) }
+  claim every cut in cuts {
+    not (@model.pieces.has(cut.shape) and result.board.has_room_for(cut))
+  }
+
+  var puzzle = Puzzle(@model)
+  for at, cut in cuts {
+    invariant identical(puzzle.model, @model)
+    invariant every _, piece in puzzle.board.pieces { cuts.has(piece.cutter) }
+    invariant every done in cuts[..at] {
+      not (@model.pieces.has(done.shape) and puzzle.board.has_room_for(done))
+    }
+
+    _ = puzzle.press(cut)
+  }
+
+  puzzle
+}
+
+// A save holds only the cuts, and they bring back every piece, and no others.
+pub proof fn its_cuts_restore_a_puzzle(puzzle: Puzzle, fresh: Puzzle) {
+  require identical(fresh.model, puzzle.model)
+  claim if fresh.with_cuts(puzzle.board.cuts()) returns restored {
+    every shape: Shape {
+      identical(restored.board.pieces.get(shape), puzzle.board.pieces.get(shape))
+    }
+  }
+
+  if fresh.with_cuts(puzzle.board.cuts()) returns restored {
+    prove every shape, piece in restored.board.pieces {
+      puzzle.board.pieces.get(shape)?.cutter == piece.cutter
+    }
+
+    prove every shape, piece in restored.board.pieces {
+      identical(puzzle.board.pieces.get(shape), some(piece))
+    }
+
+    prove every shape, piece in puzzle.board.pieces { restored.board.pieces.has(shape) } by {
+      prove puzzle.board.cuts().has(piece.cutter)
+      prove not restored.board.has_room_for(piece.cutter)
+    }
+  }
+}
+
 // How near an order's piece is to its swatch, or none if it hasn't been cut.
 pub fn Puzzle.match_percent(self, shape: Shape) -> Percent? {
   claim (result is not none) == @board.pieces.has(shape)
