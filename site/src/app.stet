@@ -17,7 +17,7 @@ import ./views/top_bar { TopBar }
 const config = site.Config { base: "./" }
 
 // Progress is written only by a function that keeps the claims in rules/saves.stet.
-claim never uses Storage.set except [progress.save, sounds.toggle]
+claim never uses Storage.set except [progress.play, sounds.toggle]
 
 view Page() {
   <div class="game" on.keydown={keyboard.key_down(event)}>

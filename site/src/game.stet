@@ -8,15 +8,20 @@ import ./rules/catalog { SlabNumber }
 import ./rules/cutter { Cutter }
 import ./rules/judging { Grade }
 import ./rules/puzzle { Puzzle }
-import ./rules/saves { Attempt, Hint }
+import ./rules/saves { Move }
 import ./rules/shapes { Shape }
 import ./sounds
 
 pub var number = number_in_address()
 pub live level = catalog.level(@number)
-pub var puzzle = @level.design.deal()
-pub var presses: u16 = 0
-pub var hints = List<(Shape, Hint)>()
+live dealt = @level.design.deal()
+
+// The pieces come from the save, so every tab that has this slab open shows the same ones.
+live attempt = progress.attempt_at(@number)
+live cuts = @attempt.cuts
+pub live puzzle = @dealt.with_cuts(@cuts)
+pub live presses = @attempt.presses
+pub live hints = @attempt.hints
 
 // The order that's being worked on.
 pub var chosen = @puzzle.shapes()[0]
@@ -45,13 +50,19 @@ pub live shows_place = @hints.has((@chosen, :place))
 task follow_address {
   restart on router.url
 
-  wanted = number_in_address()
-  if wanted != @number {
-    @number = wanted
-    @puzzle = @level.design.deal()
-  }
+  @number = number_in_address()
+  clear_the_bench()
+}
 
-  resume(progress.attempt_at(wanted))
+// A piece may be pressed or put back in this tab or in another.
+task follow_cuts {
+  restart on @cuts
+
+  pieces = @puzzle.board.pieces.keys()
+  @cutters.retain((shape, _) => not pieces.has(shape))
+  if @kneading is some(shape) and not pieces.has(shape) { @kneading = none }
+  if not @puzzle.is_finished() { dialogs.withdraw_results() }
+  choose(@chosen)
 }
 
 fn number_in_address() -> SlabNumber {
@@ -67,10 +78,7 @@ pub fn go_to(slab: SlabNumber) {
   router.push("?slab={slab}")
 }
 
-fn resume(attempt: Attempt) {
-  @puzzle = @puzzle.with_cuts(attempt.cuts)
-  @presses = attempt.presses
-  @hints = attempt.hints
+fn clear_the_bench() {
   @cutters.clear()
   @last_tries.clear()
   @kneading = none
@@ -79,12 +87,12 @@ fn resume(attempt: Attempt) {
   choose(shapes.first_where(shape => not @puzzle.is_filled(shape)) else shapes[0])
 }
 
-pub fn start_over() {
-  resume(Attempt {})
-  save()
-}
+fn play(move: Move) -> Bool { progress.play(@number, @dealt, move) }
 
-fn save() { progress.save(@number, @puzzle, @presses, @hints) }
+pub fn start_over() {
+  _ = play(:start_over)
+  clear_the_bench()
+}
 
 pub fn choose(shape: Shape) {
   @chosen = shape
@@ -120,10 +128,7 @@ pub fn turn_by(degrees: Int) {
 
 pub fn press() {
   pressed = @held else return
-  if not @puzzle.press(pressed) { return }
-  _ = @cutters.swap_remove(pressed.shape)
-  @presses = @presses.saturating_add(1)
-  save()
+  if not play(:press(pressed)) { return }
   sounds.thud()
   @kneading = pressed.shape
   if Window.matches_media("(prefers-reduced-motion: reduce)") { serve() }
@@ -145,16 +150,13 @@ pub fn served(shape: Shape) -> Piece? {
 // The cutter comes back to where it was pressed, ready to be nudged.
 pub fn put_back() {
   piece = served(@chosen) else return
+  if not play(:put_back(piece.cutter)) { return }
   @cutters[@chosen] = piece.cutter
   @last_tries[@chosen] = piece
-  @puzzle.put_back(@chosen)
   sounds.plop()
-  dialogs.withdraw_results()
-  save()
 }
 
 pub fn take_hint() {
   if @held is none or @shows_place { return }
-  @hints.push((@chosen, if @shows_recipe { :place } else { :recipe }))
-  save()
+  _ = play(:hint(@chosen, if @shows_recipe { :place } else { :recipe }))
 }

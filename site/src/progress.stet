@@ -3,8 +3,7 @@ import storage
 
 import ./rules/catalog { SlabNumber }
 import ./rules/puzzle { Puzzle }
-import ./rules/saves { Attempt, Hint, Progress }
-import ./rules/shapes { Shape }
+import ./rules/saves { Attempt, Move, Progress }
 
 live saved = storage.slot("cut-and-knead", Progress())
 
@@ -12,6 +11,8 @@ pub fn attempt_at(number: SlabNumber) -> Attempt { @saved.value.attempt_at(numbe
 pub fn best_stars(number: SlabNumber) -> Int { @saved.value.best_stars(number) }
 pub fn first_unfinished() -> SlabNumber { @saved.value.first_unfinished() }
 
-pub fn save(number: SlabNumber, puzzle: Puzzle, presses: u16, hints: [(Shape, Hint)]) {
-  @saved.change(it => it.save(number, puzzle, presses, hints))
+// The move is made on the newest save, and not on what this tab last saw, so that it can't undo
+// another tab's work.
+pub fn play(number: SlabNumber, dealt: Puzzle, move: Move) -> Bool {
+  @saved.change(it => it.play(number, dealt, move))
 }

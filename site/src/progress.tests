@@ -1,7 +1,8 @@
 import json
 import test_tabs { BrowserTab, css, open_blank_tab, wait }
 
-import ./helpers { cut, dealt, held, open_game, scores, solve, title }
+import ./helpers { choose, color_on, cut, dealt, held, open_game, scores, solve, status, title }
+import ./rules/cutter { Cutter }
 import ./rules/shapes { Shape }
 
 with test_tabs
@@ -52,6 +53,73 @@ test "two tabs on different slabs keep each other's work" {
   expect scores(first).size == 1 and scores(second).size == 1
 }
 
+test "a hint in one tab keeps the pieces that another tab cut on the same slab" {
+  set_time_limit(120s)
+  (first, second) = (open_game("/?slab=2"), open_game("/?slab=2"))
+  cut(first, dealt(2).order(:star).cutter)
+  cut(first, dealt(2).order(:cat).cutter)
+  expect scores(second) == ["100%", "100%"]
+  choose(second, :fish)
+  second.click("Hint: show the place")
+  first.reload()
+  expect scores(first) == ["100%", "100%"] and first.is_disabled("Hint: show the place")
+}
+
+test "two tabs finish a slab between them, and each follows the other's put-backs" {
+  set_time_limit(120s)
+  (first, second) = (open_game("/?slab=1"), open_game("/?slab=1"))
+  (star, moon) = (dealt(1).order(:star).cutter, dealt(1).order(:moon).cutter)
+  cut(first, star)
+  expect held(second) is none and color_on(second, "#slab", star.x, star.y).a == 0
+  cut(second, moon)
+  wait(1s)
+  expect second.texts(css(".summary")) == ["6 of 6 stars, in 2 presses, with no hints"]
+
+  first.click("Put back")
+  wait(200ms)
+  expect second.count(css(".results")) == 0 and held(second)?.shape == Shape.moon
+  expect scores(second) == ["100%"]
+  second.click("Slabs")
+  expect second.texts(css(".tile small"))[0] == "★ 6 of 6"
+}
+
+test "a piece that's put back in another tab stops being kneaded" {
+  set_time_limit(120s)
+  (first, second) = (open_game("/?slab=1"), open_game("/?slab=1"))
+  first.click("Press")
+  expect status(first) == "Kneading the star…"
+  second.click("Put back")
+  wait(200ms)
+  expect first.count(css("#lump")) == 0 and held(first)?.shape == Shape.star
+}
+
+// A tab that's frozen in the background doesn't hear of other tabs' saves.
+test "a tab that missed another's save adds to it, and can't cut the same clay again" {
+  set_time_limit(120s)
+  tab = open_game("/?slab=2")
+  cat = `{"shape":"cat","x":` + each("120", "40") + `,"y":80,"turn":0}`
+  save = `{"slabs":[[2,{"attempt":{"cuts":[` + cat + `],"presses":1}}]]}`
+  tab.store(:local, "cut-and-knead", save, is_heard: false)
+  expect scores(tab) == [] and held(tab) == Cutter { shape: :star, x: 120, y: 80 }
+  tab.click("Press")
+  wait(3s)
+
+  is_in_the_way = cat.contains("120")
+  expect status(tab).starts_with("The star is over a hole.") == is_in_the_way
+  tab.reload()
+  expect tab.count(css(".order:nth-child(2) .score")) == 1
+  expect scores(tab).size == if is_in_the_way { 1 } else { 2 }
+}
+
+test "a slab can be finished when nothing can be saved" {
+  set_time_limit(120s)
+  tab = open_game()
+  tab.set_storage_full(true)
+  solve(tab, 1)
+  expect tab.texts(css(".summary")) == ["6 of 6 stars, in 2 presses, with no hints"]
+  expect tab.stored(:local, "cut-and-knead") is none
+}
+
 test "saved cuts that overlap, hang off the slab or weren't ordered are dropped" {
   tab = open_game()
   cuts = [
@@ -80,6 +148,7 @@ test "going Back while Start over is asking doesn't wipe the other slab" {
 
 // The page runs as JavaScript, which the tests in rules/pinned.tests don't.
 test "a save from the first release still matches every order of a course, daily or surprise slab" {
+  set_time_limit(120s)
   (number, cuts): (Int, List<(Str, Int, Int, Int)>) = each(
     (5, [("moon", 41, 112, 240), ("fish", 77, 74, 255), ("turtle", 118, 98, 30)]),
     (

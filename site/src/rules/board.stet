@@ -37,10 +37,12 @@ pub type Board { pub readonly slab: Slab, pub readonly pieces: Map<Shape, Piece>
 
 pub fn Board.new(take slab: Slab) -> Board { Board { slab, pieces: Map() } }
 
+pub fn Board.has_cut(self, cutter: Cutter) -> Bool { @pieces.get(cutter.shape)?.cutter == cutter }
+
 // Where the holes are.
 pub fn Board.cuts(self) -> List<Cutter> {
   claim every _, piece in @pieces { result.has(piece.cutter) }
-  claim every cut in result { @pieces.get(cut.shape)?.cutter == cut }
+  claim every cut in result { @has_cut(cut) }
 
   @pieces.map((_, piece) => piece.cutter)
 }

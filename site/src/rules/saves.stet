@@ -50,7 +50,58 @@ pub fn Progress.first_unfinished(self) -> SlabNumber {
   catalog.course.size
 }
 
-pub fn Progress.save(
+// A piece to put back is named by its whole cut, since another tab may have cut that shape anew.
+pub type Move = press(Cutter) | put_back(Cutter) | hint(Shape, Hint) | start_over
+
+// Makes a move on a slab as it was last saved, by whichever tab. `dealt` has that slab's orders.
+// Returns false, and changes nothing, if there's no room for a press or no piece to put back.
+pub fn Progress.play(edit self, number: SlabNumber, dealt: Puzzle, move: Move) -> Bool {
+  spec was = (old self).attempt_at(number)
+  spec before = dealt.with_cuts(was.cuts)
+  claim result == match move {
+    :press(cut) => dealt.model.pieces.has(cut.shape) and before.board.has_room_for(cut)
+    :put_back(cut) => before.board.has_cut(cut)
+    :hint(_, _) | :start_over => true
+  }
+
+  claim if not result { identical(self, old self) }
+
+  // Only putting it back or starting over loses a piece, and only a press adds one.
+  claim if result {
+    every cut: Cutter {
+      @attempt_at(number).cuts.has(cut)
+        == (move == :press(cut)
+          or (before.board.has_cut(cut) and move != :put_back(cut) and move != :start_over))
+    }
+  }
+
+  claim move == :start_over or every hint in was.hints { @attempt_at(number).hints.has(hint) }
+  claim every other: Int {
+    other == number or identical(@slabs.get(other), (old @slabs).get(other))
+  }
+
+  var attempt = @attempt_at(number)
+  var puzzle = dealt.with_cuts(attempt.cuts)
+  match move {
+    :press(cut) => {
+      if not puzzle.press(cut) { return false }
+      attempt.presses = attempt.presses.saturating_add(1)
+    }
+    :put_back(cut) => {
+      if not puzzle.board.has_cut(cut) { return false }
+      puzzle.put_back(cut.shape)
+    }
+    :hint(shape, hint) => if not attempt.hints.has((shape, hint)) {
+      attempt.hints.push((shape, hint))
+    }
+    :start_over => (attempt, puzzle) = (Attempt {}, Puzzle(dealt.model))
+  }
+
+  @save(number, puzzle, attempt.presses, attempt.hints)
+  true
+}
+
+fn Progress.save(
   edit self,
   number: SlabNumber,
   puzzle: Puzzle,
@@ -59,6 +110,7 @@ pub fn Progress.save(
 ) {
   claim @best_stars(number)
     == max((old self).best_stars(number), if puzzle.is_finished() { puzzle.stars() } else { 0 })
+  claim identical(@attempt_at(number), Attempt { cuts: puzzle.board.cuts(), presses, hints })
   claim every other: Int {
     other == number or identical(@slabs.get(other), (old @slabs).get(other))
   }
