@@ -5,7 +5,7 @@ import ./rules/catalog { SlabNumber }
 import ./rules/puzzle { Puzzle }
 import ./rules/saves { Attempt, Move, Progress }
 
-live saved = storage.slot("cut-and-knead", Progress())
+live saved = storage.slot("cut-and-knead", Progress(), from_text: saves.read)
 
 pub fn attempt_at(number: SlabNumber) -> Attempt { @saved.value.attempt_at(number) }
 pub fn best_stars(number: SlabNumber) -> Int { @saved.value.best_stars(number) }

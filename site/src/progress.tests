@@ -133,6 +133,28 @@ test "saved cuts that overlap, hang off the slab or weren't ordered are dropped"
   expect scores(tab).size == 1
 }
 
+test "a saved cut that can't be read costs only that cut" {
+  set_time_limit(120s)
+  cuts = `[{"shape":"star","x":999,"y":80,"turn":0},{"shape":"cat","x":37,"y":87,"turn":0}]`
+  save = `{"slabs":[[1,{"best_stars":5}],[2,{"attempt":{"cuts":` + cuts + `}}]]}`
+  tab = open_with_save("/", save)
+  expect title(tab) == "2. Sunset" and scores(tab) == ["100%"] and tab.is_enabled("Start over")
+
+  // The next save mustn't lose them either.
+  tab.click("Hint: show the place")
+  tab.reload()
+  expect scores(tab) == ["100%"]
+  tab.click("Slabs")
+  expect tab.texts(css(".tile small"))[0] == "★ 5 of 6"
+}
+
+test "a save that isn't JSON is set aside, and the game starts afresh" {
+  tab = open_with_save("/", `{"slabs":[[1,{"best_stars":5}],[2,`)
+  expect title(tab) == "1. Two Colors"
+  tab.click("Hint: show the place")
+  expect tab.stored(:local, "cut-and-knead.unread") == `{"slabs":[[1,{"best_stars":5}],[2,`
+}
+
 test "going Back while Start over is asking doesn't wipe the other slab" {
   tab = open_game()
   tab.click("Press")

@@ -30,6 +30,47 @@ pub Progress is Json
 
 pub fn Progress.new() -> Progress { Progress {} }
 
+// Reads a save. If part of it is damaged, such as one cut, only that part is left out.
+pub fn read(text: Str) -> Progress? {
+  claim if json.try_decode<Progress>(text) is some(whole) { identical(result, some(whole)) }
+
+  json.try_decode<Progress>(text) else try salvage(text)
+}
+
+fn salvage(text: Str) -> Progress? {
+  document = json.parse_with(text, json.Options { allow_duplicates: true }) catch _ { return none }
+  var slabs = Map<Int, Entry>()
+  for pair in try document.at("slabs").as_list() {
+    number = pair.item(0).as_int() else continue
+    (entry, attempt) = (pair.item(1), pair.item(1).at("attempt"))
+
+    // A damaged number may be another slab's, which mustn't cost that slab its stars.
+    stars = readable<u8>(entry.at("best_stars")) else 0
+    edit kept = slabs.get_or_insert(number, Entry {
+      attempt: Attempt {
+        cuts: readable_items<Cutter>(attempt.at("cuts")),
+        presses: readable<u16>(attempt.at("presses")) else 0,
+        hints: readable_items<(Shape, Hint)>(attempt.at("hints")),
+      },
+    })
+
+    kept.best_stars = max(kept.best_stars, stars)
+  }
+
+  Progress { slabs }
+}
+
+fn readable<T: Json + Owned>(node: json.Node) -> T? { json.try_decode<T>(node.json()) }
+
+fn readable_items<T: Json + Owned>(list: json.Node) -> List<T> {
+  var items = List<T>()
+  for node in list.as_list() else json.no_items {
+    if readable<T>(node) is some(item) { items.push(item) }
+  }
+
+  items
+}
+
 pub fn Progress.attempt_at(self, number: SlabNumber) -> Attempt {
   @slabs.get(number)?.attempt else Attempt {}
 }

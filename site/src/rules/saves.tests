@@ -70,3 +70,53 @@ test "moves from any number of tabs agree with a plain model" (steps: List<(OneO
     }
   }
 }
+
+const cat = `{"shape":"cat","x":37,"y":87,"turn":0}`
+const fish = `{"shape":"fish","x":142,"y":35,"turn":90}`
+
+const sound_attempt =
+  `{"cuts":[` + cat + "," + fish + `],"presses":9,"hints":[["cat","place"],["star","recipe"]]}`
+
+const second_slab = `[2,{"attempt":` + sound_attempt + `,"best_stars":7}]`
+const sound_save = `{"slabs":[[1,{"best_stars":5}],` + second_slab + `,[3,{"best_stars":8}]]}`
+
+// What reads back, with `part` replaced.
+fn read_with(part: Str, replacement: Str) -> Progress {
+  expect sound_save.contains(part)
+  read(sound_save.replace(part, replacement)) else panic("nothing could be read")
+}
+
+test "whichever part of a save is damaged, all the rest is kept" {
+  junk = each("-1", "99999", "1.5", "1e999", `"yeti"`, "null", "true", "[[]]", `{"cuts":7}`)
+  expect read_with("37", junk) == read_with(cat + ",", "")
+  expect read_with("35", junk) == read_with("," + fish, "")
+  expect read_with("90", junk) == read_with("," + fish, "")
+  expect read_with(`"fish"`, junk) == read_with("," + fish, "")
+  expect read_with(cat, junk) == read_with(cat + ",", "")
+  expect read_with("[{cat},{fish}]", junk) == read_with("{cat},{fish}", "")
+  expect read_with(`"place"`, junk) == read_with(`["cat","place"],`, "")
+  expect read_with(":9,", ":{junk},") == read_with(":9,", ":0,")
+  expect read_with(":7}", ":{junk}}") == read_with(":7}", ":0}")
+  expect read_with(sound_attempt, junk) == read_with(sound_attempt, "\{}")
+  expect read_with(second_slab, junk) == read_with(second_slab + ",", "")
+}
+
+test "a slab or a field that's named twice costs no other slab its stars" {
+  progress =
+    each(read_with("[2,", "[1,"), read_with("[2,", "[3,"), read_with(`"presses"`, `"cuts"`))
+  expect progress.best_stars(1) >= 5 and progress.best_stars(3) == 8
+}
+
+test "no one byte of a slab's attempt can cost a star, unless the save stops being JSON" {
+  start = sound_save.find_bytes(sound_attempt) else panic("it's in there")
+  for at in start..start + sound_attempt.size {
+    for byte in ["", "9", "-", "x", ",", `"`, "[", "]", "\{", "}"] {
+      damaged = sound_save.first_bytes(at) + byte + (sound_save.bytes[at + 1..].utf8() else "")
+      if read(damaged) is some(progress) {
+        expect [1, 2, 3].map(number => progress.best_stars(number)) == [5, 7, 8]
+      } else {
+        expect json.parse(damaged) fails json.Error { .. }
+      }
+    }
+  }
+}

@@ -8,6 +8,7 @@ import ../rules/catalog
 import ../sounds
 
 live sound_label = if sounds.is_muted { "Turn sound on" } else { "Turn sound off" }
+live is_untouched = game.presses == 0 and game.hints.is_empty() and game.puzzle.board.pieces.is_empty()
 
 pub view TopBar() {
   <header>
@@ -25,7 +26,7 @@ pub view TopBar() {
         class="ghost icon"
         aria-label="Start over"
         title="Start over"
-        disabled={game.presses == 0 and game.hints.is_empty()}
+        disabled={@is_untouched}
         on.click={await start_over()}
       >
         <Icon name={icons.refresh_ccw}/>
