@@ -28,3 +28,19 @@ test "a number past the course is a daily slab only if it's a date" {
 test "a slab past the course has five orders" {
   expect level(each(13, 500, 777_777, 20270108, 99_999_999)).design.deal().shapes().size == 5
 }
+
+type PastTheCourse = SlabNumber where it > 12
+
+test "any number past the course deals five orders, and is short of one pigment" (
+  number: PastTheCourse,
+) {
+  set_time_limit(120s)
+  design = level(number).design
+  puzzle = design.deal()
+  expect puzzle.shapes().size == 5
+
+  scarce = design.scarce else panic("it's short of something")
+  counts = Pigment.all.map(pigment => puzzle.board.slab.pigments.count(it => it == pigment))
+  expect counts[Int(scarce)] > 0
+  expect design.plenty.all(pigment => counts[Int(pigment)] > counts[Int(scarce)])
+}
