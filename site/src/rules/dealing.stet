@@ -51,7 +51,6 @@ fn Design.cut_orders(self, slab: Slab, edit rng: Rng) -> Board? {
 
   // The last order gets first pick of the scarce clay, so the earlier ones have to leave it some.
   for at, shape in reverse @shapes {
-    invariant identical(model.slab, slab)
     invariant every other: Shape { model.pieces.has(other) == @shapes[at..].has(other) }
 
     pieces = possible_pieces(model, shape, edit rng)

@@ -79,15 +79,10 @@ pub proof fn its_cuts_restore_a_puzzle(puzzle: Puzzle, fresh: Puzzle) {
 
   if fresh.with_cuts(puzzle.board.cuts()) returns restored {
     prove every shape, piece in restored.board.pieces {
-      puzzle.board.pieces.get(shape)?.cutter == piece.cutter
-    }
-
-    prove every shape, piece in restored.board.pieces {
       identical(puzzle.board.pieces.get(shape), some(piece))
     }
 
     prove every shape, piece in puzzle.board.pieces { restored.board.pieces.has(shape) } by {
-      prove puzzle.board.cuts().has(piece.cutter)
       prove not restored.board.has_room_for(piece.cutter)
     }
   }

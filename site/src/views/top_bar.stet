@@ -8,7 +8,9 @@ import ../rules/catalog
 import ../sounds
 
 live sound_label = if sounds.is_muted { "Turn sound on" } else { "Turn sound off" }
-live is_untouched = game.presses == 0 and game.hints.is_empty() and game.puzzle.board.pieces.is_empty()
+
+live is_untouched =
+  game.presses == 0 and game.hints.is_empty() and game.puzzle.board.pieces.is_empty()
 
 pub view TopBar() {
   <header>
