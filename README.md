@@ -25,35 +25,65 @@ It's written in Stet, whose pages are experimental. It has only been tried in Ch
 - **Keys:** the arrows slide, and Q and E turn, further with Shift. P presses, U puts back, N goes
   to the next card, and H gives a hint.
 - **Slabs** has a course of twelve, a daily slab and surprise slabs. Each has its own address, such
-  as `?slab=5`. The browser remembers the cuts on each, and the course shows your best stars.
+  as `?slab=5`. The browser remembers the cuts on each, and the course shows your best stars. Tabs
+  on the same slab show the same pieces. If part of a save is damaged, only that part is dropped.
 
 ## The rules, and how they're checked
 
 The slab is a grid of 240 by 160 cells, each of one pigment. The rules are in site/src/rules, which
 has no vars or views.
 
-**Proved,** for every slab and any sequence of presses and put-backs, whenever the code returns:
+**Proved,** for every slab and any sequence of moves, whenever the code returns:
 
+- A piece has every cell whose center is inside its cutter, and no others. A cutter hangs over the
+  edge exactly when such a center is on the slab's rim or past it.
 - No cell is in two pieces at once. A press is refused exactly when its cutter hangs over the edge,
   covers part of a hole, has already been used or wasn't ordered. A refusal changes nothing.
 - A kneaded color depends only on the counts of the cells inside the cutter. Two pieces with the
   same counts have the same color, whatever their shapes, places or slabs.
-- Each set of orders comes from cutters that fit on the slab together without overlapping. The
-  orders are the pieces of a twin slab, which was cut by the same code as the player's.
+- A deal has an order for each shape in its design, and those come from cutters that fit on the slab
+  together without overlapping. They're the pieces of a twin slab, cut by the same code.
 - So every puzzle can be solved. Pressing each cutter where its order came from, in any sequence,
-  is never refused, and matches every swatch exactly. Only the very same color scores 100%.
+  is never refused, matches every swatch exactly, and earns every star. Only the very same color
+  scores 100%.
+- An order is filled, with one star, exactly when its own piece matches its own swatch by 85% or
+  more. The second star comes at 91% and the third at 96%. A slab is finished exactly when every
+  order is filled, and its stars are the sum of theirs. No move on one order changes another's.
+- No move lowers a slab's best stars. They rise only when it's finished, to the stars that it has.
+- A move changes only its own slab's save. It loses no piece that was on the slab unless it puts back
+  that very piece or starts over, and only starting over loses a hint. The saved cuts bring back
+  exactly the pieces that they were saved from.
+- No two days share a slab's number, up to the year 9999.
+
+**Where the proofs stop:**
+
+- "Inside" means that a line from the left crosses the outline an odd number of times. The claim
+  and the code share the outline and that count, which are only tested. That an outline is within
+  999 cells of the slab's corner is checked on every call.
+- The stars follow from a match's percentage, whose formula is only tested.
+- The claims about saves start from what was read. The compiler checks that only `progress.play`
+  and the mute button write to storage. That the page passes it the right slab and move is only
+  tested. Saved best stars are taken on trust.
+- A browser has no lock on its storage, so if two tabs save within a few milliseconds of each
+  other, one move may be lost.
 
 **Only tested:**
 
-- Which cells are inside a cutter. The proofs take those as given, apart from showing that they're
-  on the slab. A test compares them with a second method, for every shape.
-- The color that a mix makes, that only its proportions matter, the percentages, the stars and the
-  advice.
-- That dealing ends, with all of its orders, and that the course's orders look unlike each other.
-- That a spot-on early piece can spoil a later order, which is tried on slab 5. The course's seeds
-  were picked for that. Daily and surprise slabs are short of a pigment too, but aren't picked.
+- What's inside an outline. A second method is asked about every shape as it creeps over each edge,
+  and at generated places and turns. At all 360 turns, a cutter takes the same whole piece in each
+  corner as in the middle.
+- The color that a mix makes, that only its proportions matter, the percentages and the advice.
+- That dealing ends, and that the course's orders look unlike each other.
+- That a slab's number gives the clay and the orders that it always has. That's written out for the
+  whole course and for samples of the daily and surprise slabs, as are the cells that cutters take.
+- That an early piece can spoil a later order, on each of the course's six slabs that are short of a
+  pigment. After one chosen cut, the later cutter is tried at every place and turn, and never
+  reaches 85%. That cut is spot on for slabs 5, 7, 8 and 9, and earns one star on 10 and 12. Daily
+  and surprise slabs are short of a pigment too, but aren't picked for this.
+- Reading a damaged save. One that's no longer JSON can't be read at all, so the game starts afresh,
+  and the text is kept under `cut-and-knead.unread`.
 - All that the page does and shows: the mouse, touch and keys, the pictures' pixels, the gauge, the
-  cards, the results, saving, addresses, and fitting six sizes of screen.
+  cards, the results, saving from several tabs, addresses, and fitting six sizes of screen.
 
 Nothing checks how the sounds sound. The picture rounds off the cells' corners, so a streak that's
 one cell wide looks fainter than it counts.
@@ -62,14 +92,14 @@ one cell wide looks fainter than it counts.
 
 | In site/src | |
 |-|-|
-| rules/ | Clay, cutters, the board, marbling, dealing and the list of slabs |
+| rules/ | Clay, cutters, the board, marbling, dealing, the list of slabs and what's saved |
 | paint/ | What's drawn on the canvases |
 | views/ | The markup, with a style sheet for each file |
 | game.stet | The state of play, which dragging.stet and keyboard.stet drive |
-| progress.stet | What's saved |
+| progress.stet | Keeps the save in the browser's storage |
 
 A saved game is only its cutters' places. So a change to the marbling, the dealing or the shapes
-changes what old saves and shared links show, though it can't make them break a rule.
+would change what old saves and shared links show, and rules/pinned.tests is there to stop it.
 
 Of Stet's parts, the page uses the look, icons, dialogs and shortcuts. It leaves extra/gestures,
 which has no turning with two fingers, and extra/undo, since pieces are put back in any order. It
