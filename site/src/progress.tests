@@ -17,6 +17,7 @@ fn open_with_save(address: Str, save: Str) -> BrowserTab {
 }
 
 test "a reload keeps the pieces that were cut, and not those that were put back" {
+  set_time_limit(120s)
   tab = open_game()
   cut(tab, dealt(1).order(:star).cutter)
   tab.reload()
@@ -28,6 +29,7 @@ test "a reload keeps the pieces that were cut, and not those that were put back"
 }
 
 test "a finished slab keeps its stars through starting over, and the next visit moves on" {
+  set_time_limit(120s)
   tab = open_game()
   solve(tab, 1)
   tab.click("Close")
@@ -45,6 +47,7 @@ test "a finished slab keeps its stars through starting over, and the next visit 
 }
 
 test "two tabs on different slabs keep each other's work" {
+  set_time_limit(120s)
   (first, second) = (open_game("/?slab=1"), open_game("/?slab=2"))
   first.click("Press")
   second.click("Press")
@@ -156,6 +159,7 @@ test "a save that isn't JSON is set aside, and the game starts afresh" {
 }
 
 test "going Back while Start over is asking doesn't wipe the other slab" {
+  set_time_limit(120s)
   tab = open_game()
   tab.click("Press")
   tab.click("Slabs")

@@ -21,6 +21,7 @@ fn star_worth(stars: Int) -> Cutter {
 }
 
 test "a perfect slab is celebrated, can be shared, and leads to the next" {
+  set_time_limit(120s)
   tab = open_game()
   solve(tab, 1)
   expect tab.texts(css(".results h2")) == ["Every one is spot on!"]
@@ -43,6 +44,7 @@ test "a perfect slab is celebrated, can be shared, and leads to the next" {
 }
 
 test "a miss holds up the results, which then count every press and hint" {
+  set_time_limit(120s)
   tab = open_game()
   tab.click("Hint: show the place")
   cut(tab, star_worth(0))

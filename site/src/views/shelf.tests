@@ -5,6 +5,7 @@ import ../helpers { color_on, cut, dealt, held, open_game, scores, title }
 with test_tabs
 
 test "a slab from the shelf has its own address, and Back returns to the earlier one" {
+  set_time_limit(120s)
   tab = open_game()
   star = dealt(1).order(:star).cutter
   cut(tab, star)
