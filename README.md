@@ -50,9 +50,9 @@ has no vars or views.
   more. The second star comes at 91% and the third at 96%. A slab is finished exactly when every
   order is filled, and its stars are the sum of theirs. No move on one order changes another's.
 - No move lowers a slab's best stars. They rise only when it's finished, to the stars that it has.
-- A move changes only its own slab's save. It loses no piece that was on the slab unless it puts back
-  that very piece or starts over, and only starting over loses a hint. The saved cuts bring back
-  exactly the pieces that they were saved from.
+- A move changes only its own slab's save. It loses no piece unless it puts back that very piece or
+  starts over, and only starting over loses a hint. The saved cuts bring back exactly the pieces
+  that they were saved from.
 - No two days share a slab's number, up to the year 9999.
 
 **Where the proofs stop:**
