@@ -204,3 +204,23 @@ test "a save from the first release still matches every order of a course, daily
   expect tab.texts(css(".summary"))
     == ["{3 * cuts.size} of {3 * cuts.size} stars, in 7 presses, with 1 hint"]
 }
+
+test "Start over, asked while the last piece is kneaded, can't wipe the next slab" {
+  set_time_limit(120s)
+  tab = open_game("/?slab=2")
+  cut(tab, dealt(2).order(:star).cutter)
+  tab.visit("/?slab=1")
+  cut(tab, dealt(1).order(:star).cutter)
+  helpers.lay(tab, dealt(1).order(:moon).cutter)
+  tab.click("Press")
+  tab.click("Start over")
+  wait(4s)
+  if tab.is_visible("Next slab") { tab.click("Next slab") }
+  wait(1s)
+  tab.click("Put them all back")
+
+  tab.visit("/?slab=2")
+  expect scores(tab) == ["100%"]
+  tab.visit("/?slab=1")
+  expect scores(tab) == []
+}
