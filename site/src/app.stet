@@ -19,6 +19,9 @@ const config = site.Config { base: "./" }
 // Progress is written only by a function that keeps the claims in rules/saves.stet.
 claim never uses Storage.set except [progress.play, sounds.toggle]
 
+// A question counts as the one open dialog, so nothing over it can change what it's about.
+claim never uses dialog.confirm except [dialogs.confirm]
+
 view Page() {
   <div class="game" on.keydown={keyboard.key_down(event)}>
     <TopBar/>
@@ -31,7 +34,7 @@ view Page() {
       some(:shelf) => <Shelf/>
       some(:help) => <Help/>
       some(:results) => <Results/>
-      none => {}
+      some(:question) | none => {}
     }
     <dialog.ConfirmDialog/>
   </div>

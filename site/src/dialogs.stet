@@ -1,10 +1,18 @@
 // Which dialog is open. There's only ever one.
-pub type Name = shelf | help | results
+import widgets/dialog
+
+pub type Name = shelf | help | results | question
 
 pub var current: Name? = none
 
 pub fn open(name: Name) { @current = name }
 pub fn close() { @current = none }
+
+pub fn confirm(title: Str, detail: Str, accept: Str) -> Bool {
+  open(:question)
+  on_exit(() => close())
+  await dialog.confirm(title, detail: detail, accept: accept)
+}
 
 // The results wait a moment, so that the last piece is seen on its card first.
 pub action open_results_soon() {

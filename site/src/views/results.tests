@@ -77,3 +77,17 @@ test "putting the last piece straight back calls off the results" {
   wait(2s)
   expect tab.count(css(".results")) == 0
 }
+
+test "the results don't open over any other dialog, and can be seen afterward" {
+  set_time_limit(120s)
+  tab = open_game()
+  cut(tab, dealt(1).order(:star).cutter)
+  lay(tab, dealt(1).order(:moon).cutter)
+  tab.click("Press")
+  tab.click(each("Slabs", "Start over", "How to play"))
+  wait(4s)
+  expect tab.count(css("dialog[open]")) == 1 and tab.count(css(".results")) == 0
+  tab.press("escape")
+  tab.click("See results")
+  expect tab.count(css("dialog[open]")) == 1 and tab.count(css(".results")) == 1
+}
