@@ -1,6 +1,5 @@
 // The page's name, the slab's name, and the buttons that aren't about cutting.
 import icons { Icon }
-import widgets/dialog
 
 import ../dialogs
 import ../game
@@ -55,7 +54,7 @@ pub view TopBar() {
 
 fn start_over() {
   detail = "Every piece goes back into the slab. Your best score is kept."
-  if await dialog.confirm("Start this slab over?", detail: detail, accept: "Put them all back") {
+  if await dialogs.confirm("Start this slab over?", detail, "Put them all back") {
     game.start_over()
   }
 }
