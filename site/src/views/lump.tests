@@ -20,6 +20,7 @@ test "a piece is kneaded to one shade before its card shows the result" {
 
 test "a double click on Press cuts one piece" {
   tab = open_game()
+  tab.set_reduced_motion(each(false, true))
   lay(tab, dealt(1).order(:star).cutter)
   tab.double_click("Press")
   wait(6s)

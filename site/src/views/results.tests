@@ -91,3 +91,12 @@ test "the results don't open over any other dialog, and can be seen afterward" {
   tab.click("See results")
   expect tab.count(css("dialog[open]")) == 1 and tab.count(css(".results")) == 1
 }
+
+test "a double click on Next slab cuts nothing from the next slab" {
+  set_time_limit(120s)
+  tab = open_game()
+  solve(tab, 1)
+  tab.double_click("Next slab")
+  wait(3s)
+  expect title(tab) == "2. Sunset" and helpers.scores(tab) == []
+}
