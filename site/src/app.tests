@@ -1,6 +1,7 @@
-import test_tabs { css, wait }
+import test_tabs { css, open_blank_tab, wait }
 
-import ./helpers { dealt, open_game, status, title }
+import ./helpers { dealt, held, lay, open_game, status, title }
+import ./rules/cutter { Cutter }
 
 with test_tabs
 
@@ -36,4 +37,37 @@ test "the most crowded slab fits each screen, with the whole bench in view" {
 test "nothing that's clicked at random breaks the page" {
   set_time_limit(120s)
   open_game().run_random_steps(40)
+}
+
+// The save and the cutter in hand after some clicks, of which the last may be a double one. The
+// first slab's star begins where it belongs, and with less motion nothing holds up a second click.
+fn outcome(clicks: [Str], is_double: Bool) -> (Text?, Cutter?) {
+  tab = open_blank_tab(browser: "{is_double}")
+  tab.set_reduced_motion(true)
+  tab.set_frame_rate(10)
+  tab.visit("/")
+  lay(tab, dealt(1).order(:star).cutter)
+  for target in clicks[..clicks.size - 1] {
+    tab.click(target)
+    wait(1s)
+  }
+
+  last = clicks[clicks.size - 1]
+  if is_double { tab.double_click(last) } else { tab.click(last) }
+  wait(1s)
+  (tab.stored(:local, "cut-and-knead"), held(tab))
+}
+
+test "a double click on a button does what one click does, whatever lies under it" {
+  set_time_limit(120s)
+  clicks: List<Text> = each(
+    ["Press"],
+    ["Hint: show the place"],
+    ["Press", "Start over", "Cancel"],
+    ["Press", "Start over", "Put them all back"],
+    ["Slabs", css(".tile", showing: "Primaries")],
+    ["Slabs", "Today's slab"],
+    ["How to play", "Close"],
+  )
+  expect outcome(clicks, true) == outcome(clicks, false)
 }
