@@ -5,6 +5,22 @@ pub type Name = shelf | help | results | question
 
 pub var current: Name? = none
 
+// If the first half of a double click closes a dialog, the second mustn't land on the mat. So the
+// mat is out of reach until it has been in view for half a second.
+pub var covers_mat = false
+
+task uncover_mat {
+  restart on @current
+
+  if @current is not none {
+    @covers_mat = true
+  } else if @covers_mat {
+    _ = await Window.next_frame()
+    await sleep(500ms)
+    @covers_mat = false
+  }
+}
+
 pub fn open(name: Name) { @current = name }
 pub fn close() { @current = none }
 

@@ -86,3 +86,16 @@ test "with no cutter in hand, a press on a hole chooses its order" {
   tab.click("Put back")
   expect held(tab) == star_at(60, 60)
 }
+
+test "a double click on the mat presses, even soon after a dialog" {
+  set_time_limit(120s)
+  tab = open_game()
+  tab.click("How to play")
+  tab.click("Close")
+  wait(700ms)
+  point_to(tab, 60.0, 60.0)
+  tab.double_click(css("#cutters"))
+  wait(3s)
+  tab.click("Put back")
+  expect held(tab) == star_at(60, 60)
+}

@@ -87,7 +87,11 @@ view CutterTools() {
   <button class="icon" aria-label="Turn right" on.click={game.turn_by(degrees_per_click)}>
     <Icon name={icons.rotate_cw}/>
   </button>
-  <button class="primary" disabled={game.preview is none} on.click={game.press()}>
+  <button
+    class="primary"
+    disabled={game.preview is none}
+    on.click={if event.click_count <= 1 { game.press() }}
+  >
     <Icon name={icons.arrow_down_to_line}/>"Press"
   </button>
 }

@@ -17,6 +17,7 @@ canvas { grid-area: 1 / 1; width: 100% }
 #cutters.over-cutter { cursor: move }
 #cutters.over-ring { cursor: grab }
 #cutters.dragging { cursor: grabbing }
+#cutters.covered { pointer-events: none }
 
 /* The slab dims behind a piece that's being kneaded, which would be hard to see against it. */
 .mat::after {

@@ -2,6 +2,7 @@
 // cutters.
 import browser
 
+import ../dialogs
 import ../dragging
 import ../game
 import ../paint/cutter_picture { Pose, Scene }
@@ -44,6 +45,7 @@ pub view Mat() {
       class.over-ring={dragging.hovered == :ring}
       class.over-cutter={dragging.hovered is :cutter(_)}
       class.dragging={dragging.is_dragging}
+      class.covered={dialogs.covers_mat}
       on.mount={
         dragging.let_go()
         await paint_cutters(element)
