@@ -51,3 +51,15 @@ test "a piece that's put back stays on the gauge as the last try" {
   expect tab.name_of(css("#guide")) == "Last try"
     and status(tab).starts_with("Your last star scored")
 }
+
+test "cutters that were laid out are still there after a reload" {
+  set_time_limit(120s)
+  tab = open_game("/?slab=8")
+  laid = dealt(8).model.cuts()
+  for cutter in laid { lay(tab, cutter) }
+  tab.reload()
+  for cutter in laid {
+    helpers.choose(tab, cutter.shape)
+    expect helpers.held(tab) == cutter
+  }
+}
