@@ -1,6 +1,6 @@
 import test_tabs { BrowserTab, css, wait }
 
-import ./helpers { color_on, cut, dealt, lay, open_game, status }
+import ./helpers { color_on, cut, dealt, drag, held, lay, open_game, status }
 
 with test_tabs
 
@@ -60,6 +60,33 @@ test "cutters that were laid out are still there after a reload" {
   tab.reload()
   for cutter in laid {
     helpers.choose(tab, cutter.shape)
-    expect helpers.held(tab) == cutter
+    expect held(tab) == cutter
   }
+}
+
+test "however a cutter got to its place, it's there when the player comes back" {
+  set_time_limit(120s)
+  tab = open_game("/?slab=1")
+  match each("drag", "key", "wheel", "button", "put back") {
+    "drag" => drag(tab, (120.0, 80.0), (60.0, 50.0))
+    "key" => tab.press("left")
+    "wheel" => tab.scroll_by(css("#cutters"), 0.0, 100.0)
+    "button" => tab.click("Turn left")
+    else => {
+      cut(tab, Cutter { shape: :star, x: 60, y: 50 })
+      tab.reload()
+      helpers.choose(tab, :star)
+      tab.click("Put back")
+    }
+  }
+
+  (untouched, left) = (Cutter { shape: :star, x: 120, y: 80 }, held(tab))
+  expect left != untouched
+  tab.click("Slabs")
+  tab.click(css(".tile", showing: "Sunset"))
+  expect held(tab) == untouched
+  tab.back()
+  expect held(tab) == left
+  tab.reload()
+  expect held(tab) == left
 }
