@@ -4,6 +4,7 @@ import widgets/dialog
 import ./dialogs
 import ./game
 import ./keyboard
+import ./layout
 import ./progress
 import ./sounds
 import ./views/bench { Bench }
@@ -16,8 +17,9 @@ import ./views/top_bar { TopBar }
 
 const config = site.Config { base: "./" }
 
-// Progress is written only by a function that keeps the claims in rules/saves.stet.
-claim never uses Storage.set except [progress.play, sounds.toggle]
+// Progress is written only by a function that keeps the claims in rules/saves.stet. The others
+// write keys of their own.
+claim never uses Storage.set except [progress.play, layout.remember, layout.forget, sounds.toggle]
 
 // A question counts as the one open dialog, so nothing over it can change what it's about.
 claim never uses dialog.confirm except [dialogs.confirm]

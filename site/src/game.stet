@@ -2,6 +2,7 @@
 import router
 
 import ./dialogs
+import ./layout
 import ./progress
 import ./rules/board { Piece }
 import ./rules/catalog { SlabNumber }
@@ -51,7 +52,7 @@ task follow_address {
   restart on router.url
 
   @number = number_in_address()
-  clear_the_bench()
+  set_up_the_bench()
 }
 
 // A piece may be pressed or put back in this tab or in another.
@@ -78,12 +79,17 @@ pub fn go_to(slab: SlabNumber) {
   router.push("?slab={slab}")
 }
 
-fn clear_the_bench() {
+fn set_up_the_bench() {
   @cutters.clear()
   @last_tries.clear()
   @kneading = none
   dialogs.withdraw_results()
   shapes = @puzzle.shapes()
+  for shape in shapes {
+    if @puzzle.board.pieces.has(shape) { continue }
+    if layout.recall(@number, shape) is some(left) { @cutters[shape] = left }
+  }
+
   choose(shapes.first_where(shape => not @puzzle.is_filled(shape)) else shapes[0])
 }
 
@@ -91,7 +97,8 @@ fn play(move: Move) -> Bool { progress.play(@number, @dealt, move) }
 
 pub fn start_over() {
   _ = play(:start_over)
-  clear_the_bench()
+  for shape in @puzzle.shapes() { layout.forget(@number, shape) }
+  set_up_the_bench()
 }
 
 pub fn choose(shape: Shape) {
@@ -110,8 +117,13 @@ pub fn choose_following() {
   choose(shapes.first_where(shape => Int(shape) > Int(@chosen)) else shapes[0])
 }
 
+fn leave(moved: Cutter) {
+  @cutters[moved.shape] = moved
+  layout.remember(@number, moved)
+}
+
 pub fn move_to(x: Int, y: Int) {
-  if @held is some(held) { @cutters[held.shape] = held.moved_to(x, y) }
+  if @held is some(held) { leave(held.moved_to(x, y)) }
 }
 
 pub fn move_by(x: Int, y: Int) {
@@ -119,7 +131,7 @@ pub fn move_by(x: Int, y: Int) {
 }
 
 pub fn turn_to(degrees: Int) {
-  if @held is some(held) { @cutters[held.shape] = held.turned_to(degrees) }
+  if @held is some(held) { leave(held.turned_to(degrees)) }
 }
 
 pub fn turn_by(degrees: Int) {
@@ -129,6 +141,7 @@ pub fn turn_by(degrees: Int) {
 pub fn press() {
   pressed = @held else return
   if not play(:press(pressed)) { return }
+  layout.forget(@number, pressed.shape)
   sounds.thud()
   @kneading = pressed.shape
   if Window.matches_media("(prefers-reduced-motion: reduce)") { serve() }
@@ -151,7 +164,7 @@ pub fn served(shape: Shape) -> Piece? {
 pub fn put_back() {
   piece = served(@chosen) else return
   if not play(:put_back(piece.cutter)) { return }
-  @cutters[@chosen] = piece.cutter
+  leave(piece.cutter)
   @last_tries[@chosen] = piece
   sounds.plop()
 }
