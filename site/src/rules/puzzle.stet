@@ -88,6 +88,21 @@ pub proof fn its_cuts_restore_a_puzzle(puzzle: Puzzle, fresh: Puzzle) {
   }
 }
 
+// So they bring back its stars too.
+pub proof fn its_cuts_restore_its_stars(puzzle: Puzzle, fresh: Puzzle) {
+  require identical(fresh.model, puzzle.model)
+  claim if fresh.with_cuts(puzzle.board.cuts()) returns restored {
+    restored.is_finished() == puzzle.is_finished() and restored.stars() == puzzle.stars()
+  }
+
+  its_cuts_restore_a_puzzle(puzzle, fresh)
+  if fresh.with_cuts(puzzle.board.cuts()) returns restored {
+    prove restored.shapes() == puzzle.shapes()
+    prove every shape: Shape { restored.match_percent(shape) == puzzle.match_percent(shape) }
+    prove every shape: Shape { restored.stars_for(shape) == puzzle.stars_for(shape) }
+  }
+}
+
 // How near an order's piece is to its swatch, or none if it hasn't been cut.
 pub fn Puzzle.match_percent(self, shape: Shape) -> Percent? {
   claim (result is not none) == @board.pieces.has(shape)

@@ -4,7 +4,7 @@ import json { Json }
 
 import ./catalog { SlabNumber }
 import ./cutter { Cutter }
-import ./puzzle { Puzzle }
+import ./puzzle { Puzzle, its_cuts_restore_its_stars }
 import ./shapes { Shape }
 
 // An order's first hint is its recipe, and its second is the place that it came from.
@@ -116,6 +116,13 @@ pub fn Progress.play(edit self, number: SlabNumber, dealt: Puzzle, move: Move) -
     }
   }
 
+  // The best stars rise only when the pieces that are now saved finish the slab, and to their
+  // stars.
+  claim if result and dealt.with_cuts(@attempt_at(number).cuts) returns after {
+    @best_stars(number)
+      == max((old self).best_stars(number), if after.is_finished() { after.stars() } else { 0 })
+  }
+
   claim move == :start_over or every hint in was.hints { @attempt_at(number).hints.has(hint) }
   claim every other: Int {
     other == number or identical(@slabs.get(other), (old @slabs).get(other))
@@ -138,6 +145,7 @@ pub fn Progress.play(edit self, number: SlabNumber, dealt: Puzzle, move: Move) -
     :start_over => (attempt, puzzle) = (Attempt {}, Puzzle(dealt.model))
   }
 
+  proof its_cuts_restore_its_stars(puzzle, dealt)
   @save(number, puzzle, attempt.presses, attempt.hints)
   true
 }
