@@ -97,8 +97,6 @@ pub proof fn its_cuts_restore_its_stars(puzzle: Puzzle, fresh: Puzzle) {
 
   its_cuts_restore_a_puzzle(puzzle, fresh)
   if fresh.with_cuts(puzzle.board.cuts()) returns restored {
-    prove restored.shapes() == puzzle.shapes()
-    prove every shape: Shape { restored.match_percent(shape) == puzzle.match_percent(shape) }
     prove every shape: Shape { restored.stars_for(shape) == puzzle.stars_for(shape) }
   }
 }
