@@ -12,11 +12,33 @@ take the only yellow that a later order needs.
 
 It's written in Stet, whose pages are experimental. It has only been tried in Chromium.
 
+## Questions for the owner
+
+The spec doesn't settle these. Each says what the game does today.
+
+1. **May two outlines graze?** "Without overlapping" is taken to mean sharing no cell. On about one
+   slab in ten, including 5 and 10, two orders' outlines cross, by under a cell wherever that was
+   measured. Forbidding it would deal those slabs anew, and break their saves and links.
+2. **Should Start over forget hints?** It does, so a player can look at every place, start over, and
+   share a result "with no hints". The count could be kept for good instead.
+3. **Should daily and surprise slabs show their best stars?** They're kept, as Start over says, but
+   shown nowhere. Only its address leads back to an earlier one.
+4. **Should those slabs be picked as the course's are?** On about one in twenty, two swatches match
+   each other by 85% or more, and on 2027-04-26 by 96% or more. None is checked for an early piece
+   that spoils a later order, and on slabs 10 and 12 the one that's known earns only one star.
+5. **Should a reload stay on a finished slab?** With no `?slab=` in the address, it goes on to the
+   first unfinished one, even after Keep working. Nothing is lost.
+6. **Does a damaged save need more care?** If it's no longer JSON, the game starts afresh without a
+   word. If its best stars are too high, the shelf says "★ 60 of 6" for good. The page could warn of
+   the one, and drop the other.
+7. **Should thin streaks be drawn as they count?** The picture rounds off the cells' corners, so a
+   streak that's one cell wide looks fainter than it is. The gauge counts the cells themselves.
+
 ## Playing
 
 - **Pick a card,** and its cutter comes out. Drag the cutter to slide it. Turn it by its ring, the
   wheel, a second finger or the buttons. Cutters stay where they're left, so you can lay them all
-  out first.
+  out first. One that you've moved is still there after a reload or a visit to another slab.
 - **Press.** A match of 85% fills an order, 91% gets two stars, and 96% gets three. A cutter has to
   come down wholly on uncut clay.
 - **Put back** takes a cut back, and its clay rejoins the slab as it was. **Hint** shows an order's
@@ -42,7 +64,7 @@ has no vars or views.
 - A kneaded color depends only on the counts of the cells inside the cutter. Two pieces with the
   same counts have the same color, whatever their shapes, places or slabs.
 - A deal has an order for each shape in its design, and those come from cutters that fit on the slab
-  together without overlapping. They're the pieces of a twin slab, cut by the same code.
+  together without sharing a cell. They're the pieces of a twin slab, cut by the same code.
 - So every puzzle can be solved. Pressing each cutter where its order came from, in any sequence,
   is never refused, matches every swatch exactly, and earns every star. Only the very same color
   scores 100%.
@@ -61,9 +83,9 @@ has no vars or views.
   and the code share the outline and that count, which are only tested. That an outline is within
   999 cells of the slab's corner is checked on every call.
 - The stars follow from a match's percentage, whose formula is only tested.
-- The claims about saves start from what was read. The compiler checks that only `progress.play`
-  and the mute button write to storage. That the page passes it the right slab and move is only
-  tested. Saved best stars are taken on trust.
+- The claims about saves start from what was read, and saved best stars are taken on trust. The
+  compiler checks that only a move, a cutter's place and the mute button write to storage. That each
+  writes its own key, and that the page sends the right move to the right slab, is only tested.
 - A browser has no lock on its storage, so if two tabs save within a few milliseconds of each
   other, one move may be lost.
 
@@ -83,10 +105,12 @@ has no vars or views.
 - Reading a damaged save. One that's no longer JSON can't be read at all, so the game starts afresh,
   and the text is kept under `cut-and-knead.unread`.
 - All that the page does and shows: the mouse, touch and keys, the pictures' pixels, the gauge, the
-  cards, the results, saving from several tabs, addresses, and fitting six sizes of screen.
+  cards, the results, saving from several tabs, remembering where cutters were left, addresses, and
+  fitting six sizes of screen.
+- That only one dialog is open at a time, and that a double click on a button cuts no extra piece.
+  For that, the mat takes no pointer for half a second after a dialog closes.
 
-Nothing checks how the sounds sound. The picture rounds off the cells' corners, so a streak that's
-one cell wide looks fainter than it counts.
+Nothing checks how the sounds sound.
 
 ## The code
 
@@ -97,6 +121,7 @@ one cell wide looks fainter than it counts.
 | views/ | The markup, with a style sheet for each file |
 | game.stet | The state of play, which dragging.stet and keyboard.stet drive |
 | progress.stet | Keeps the save in the browser's storage |
+| layout.stet | Keeps the places of the cutters that are still to press |
 
 A saved game is only its cutters' places. So a change to the marbling, the dealing or the shapes
 would change what old saves and shared links show, and rules/pinned.tests is there to stop it.
