@@ -91,6 +91,12 @@ pub fn solve(tab: BrowserTab, number: SlabNumber) {
   wait(1s)
 }
 
+pub fn start_over(tab: BrowserTab) {
+  tab.click("Start over")
+  tab.click("Put them all back")
+  wait(1s)
+}
+
 pub fn has_background(tab: BrowserTab, selector: Str, color: Color) -> Bool {
   style = tab.attribute(css(selector), "style") else ""
   style.contains("rgb({color.red()}, {color.green()}, {color.blue()})")

@@ -1,6 +1,6 @@
 import test_tabs { css, role, wait }
 
-import ../helpers { cut, dealt, held, lay, open_game, solve, title }
+import ../helpers { choose, color_on, cut, dealt, held, lay, open_game, solve, start_over, title }
 import ../rules/cutter { Cutter }
 
 with test_tabs
@@ -99,4 +99,34 @@ test "a double click on Next slab cuts nothing from the next slab" {
   tab.double_click("Next slab")
   wait(3s)
   expect title(tab) == "2. Sunset" and helpers.scores(tab) == []
+}
+
+test "a result counts each hint that was ever taken on its slab, once" {
+  set_time_limit(120s)
+  tab = open_game("/?slab=4")
+  tab.click("Hint: show the recipe")
+  tab.click("Hint: show the place")
+  wait(200ms)
+  dot = dealt(4).order(:star).cutter.outline()[0]
+  (x, y) = (dot.x.to_int_clamped(), dot.y.to_int_clamped())
+  expect tab.count(css("#guide")) == 1 and color_on(tab, "#cutters", x, y).a > 100
+  start_over(tab)
+  expect tab.count(css("#guide")) == 0 and color_on(tab, "#cutters", x, y).a == 0
+  expect tab.is_disabled("Start over")
+
+  tab.reload()
+  solve(tab, 4)
+  expect tab.texts(css(".summary")) == ["9 of 9 stars, in 3 presses, with 2 hints"]
+
+  tab.click("Close")
+  start_over(tab)
+  for shape in [Shape.star, :turtle] {
+    choose(tab, shape)
+    tab.click("Hint: show the recipe")
+  }
+
+  solve(tab, 4)
+  expect tab.texts(css(".summary")) == ["9 of 9 stars, in 3 presses, with 3 hints"]
+  tab.click("Copy result")
+  expect (tab.copied() else "").lines()[1] == "9 of 9 stars, in 3 presses, with 3 hints"
 }
