@@ -9,6 +9,7 @@ live saved = storage.slot("cut-and-knead", Progress(), from_text: saves.read)
 
 pub fn attempt_at(number: SlabNumber) -> Attempt { @saved.value.attempt_at(number) }
 pub fn best_stars(number: SlabNumber) -> Int { @saved.value.best_stars(number) }
+pub fn hint_count(number: SlabNumber) -> Int { @saved.value.hint_count(number) }
 pub fn first_unfinished() -> SlabNumber { @saved.value.first_unfinished() }
 
 // The move is made on the newest save, and not on what this tab last saw, so that it can't undo

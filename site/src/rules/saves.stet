@@ -25,6 +25,10 @@ pub type Progress { slabs: Map<Int, Entry> = Map() }
   claim every method {
     every number: SlabNumber { @best_stars(number) >= (old self).best_stars(number) }
   }
+  // Nor does its count of hints.
+  claim every method {
+    every number: SlabNumber { @hint_count(number) >= (old self).hint_count(number) }
+  }
 
 pub Progress is Json
 
@@ -79,6 +83,21 @@ pub fn Progress.best_stars(self, number: SlabNumber) -> Int {
   @slabs.get(number)?.best_stars else 0
 }
 
+// Whether a hint has ever been taken on a slab.
+fn Progress.has_taken(self, number: SlabNumber, shape: Shape, hint: Hint) -> Bool {
+  @attempt_at(number).hints.has((shape, hint))
+}
+
+// How many hints a result owns up to. One that was taken again counts once.
+pub fn Progress.hint_count(self, number: SlabNumber) -> Int {
+  claim (result == 0) == every shape: Shape {
+    every hint: Hint { not @has_taken(number, shape, hint) }
+  }
+
+  Shape.all.count(shape => @has_taken(number, shape, :recipe))
+    + Shape.all.count(shape => @has_taken(number, shape, :place))
+}
+
 // The first slab of the course that has never been finished, or else the last.
 pub fn Progress.first_unfinished(self) -> SlabNumber {
   claim result == catalog.course.size or (result < catalog.course.size and @best_stars(result) == 0)
@@ -121,6 +140,14 @@ pub fn Progress.play(edit self, number: SlabNumber, dealt: Puzzle, move: Move) -
   claim if result and dealt.with_cuts(@attempt_at(number).cuts) returns after {
     @best_stars(number)
       == max((old self).best_stars(number), if after.is_finished() { after.stars() } else { 0 })
+  }
+
+  // A hint is counted from when it's taken, for good, and it shows until the slab is started over.
+  claim every shape: Shape {
+    every hint: Hint {
+      @has_taken(number, shape, hint)
+        == (move == :hint(shape, hint) or (old self).has_taken(number, shape, hint))
+    }
   }
 
   claim move == :start_over or every hint in was.hints { @attempt_at(number).hints.has(hint) }

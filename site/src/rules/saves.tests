@@ -26,7 +26,13 @@ test "the best stars count only a finished slab, and outlast a worse finish" {
 type Step = press(Try) | put_back(Try) | hint(Hint) | start_over
 type OneOrTwo = Int where 1 <= it <= 2
 
-data ModelSlab { tries: List<Try> = [], presses: Int = 0, hints: List<Hint> = [], best: Int = 0 }
+data ModelSlab {
+  tries: List<Try> = [],
+  presses: Int = 0,
+  hints: List<Hint> = [],
+  ever_taken: Set<Hint> = Set(),
+  best: Int = 0,
+}
 
 fn ModelSlab.take_step(edit self, step: Step) -> Bool {
   match step {
@@ -39,8 +45,11 @@ fn ModelSlab.take_step(edit self, step: Step) -> Bool {
       @presses += 1
     }
     :put_back(gone) => @tries.remove(@tries.find(gone) else return false)
-    :hint(hint) => if not @hints.has(hint) { @hints.push(hint) }
-    :start_over => self = ModelSlab { best: @best }
+    :hint(hint) => {
+      if not @hints.has(hint) { @hints.push(hint) }
+      @ever_taken.add(hint)
+    }
+    :start_over => self = ModelSlab { ever_taken: @ever_taken, best: @best }
   }
 
   if @tries.count(it => it.stars > 0) == 2 { @best = max(@best, @tries.sum(it => it.stars)) }
@@ -66,6 +75,7 @@ test "moves from any number of tabs agree with a plain model" (steps: List<(OneO
       attempt = progress.attempt_at(i + 1)
       expect Set.of(attempt.cuts) == Set.of(model.tries.map(it => it.cut))
       expect attempt.hints == model.hints.map(hint => (Shape.moon, hint))
+      expect progress.hint_count(i + 1) == model.ever_taken.size
       expect attempt.presses == model.presses and progress.best_stars(i + 1) == model.best
     }
   }

@@ -5,13 +5,14 @@ import widgets/dialog
 
 import ../dialogs
 import ../game
+import ../progress
 import ../rules/catalog
 import ../rules/shapes { Shape }
 import ../wording
 import ./figures { Figure, Stars }
 import ./shelf
 
-live summary = wording.summary(game.puzzle, game.presses, game.hints.size)
+live summary = wording.summary(game.puzzle, game.presses, progress.hint_count(game.number))
 live is_perfect = game.puzzle.stars() == game.puzzle.most_stars()
 
 pub view Results() {
