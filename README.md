@@ -19,8 +19,6 @@ The spec doesn't settle these. Each says what the game does today.
 1. **May two outlines graze?** "Without overlapping" is taken to mean sharing no cell. On about one
    slab in ten, including 5 and 10, two orders' outlines cross, by under a cell wherever that was
    measured. Forbidding it would deal those slabs anew, and break their saves and links.
-2. **Should Start over forget hints?** It does, so a player can look at every place, start over, and
-   share a result "with no hints". The count could be kept for good instead.
 3. **Should daily and surprise slabs show their best stars?** They're kept, as Start over says, but
    shown nowhere. Only its address leads back to an earlier one.
 4. **Should those slabs be picked as the course's are?** On about one in twenty, two swatches match
@@ -44,6 +42,8 @@ The spec doesn't settle these. Each says what the game does today.
 - **Put back** takes a cut back, and its clay rejoins the slab as it was. **Hint** shows an order's
   recipe, and then the place that it came from. Neither costs stars, but the result counts presses
   and hints.
+- **Start over** puts every piece back, resets the presses and hides the hints. They stay counted: a
+  result counts every hint that was ever taken on its slab, each once.
 - **Keys:** the arrows slide, and Q and E turn, further with Shift. P presses, U puts back, N goes
   to the next card, and H gives a hint.
 - **Slabs** has a course of twelve, a daily slab and surprise slabs. Each has its own address, such
@@ -72,8 +72,10 @@ has no vars or views.
   more. The second star comes at 91% and the third at 96%. A slab is finished exactly when every
   order is filled, and its stars are the sum of theirs. No move on one order changes another's.
 - No move lowers a slab's best stars. They rise only when it's finished, to the stars that it has.
+- No move lowers a slab's count of hints. A hint is counted from the move that takes it, and the
+  count is 0 exactly when none has been taken.
 - A move changes only its own slab's save. It loses no piece unless it puts back that very piece or
-  starts over, and only starting over loses a hint. The saved cuts bring back exactly the pieces
+  starts over, and only starting over hides a hint. The saved cuts bring back exactly the pieces
   that they were saved from.
 - No two days share a slab's number, up to the year 9999.
 

@@ -16,8 +16,14 @@ Hint is Json
 pub data Attempt { cuts: List<Cutter> = [], presses: u16 = 0, hints: List<(Shape, Hint)> = [] }
 Attempt is Json
 
-// `best_stars` is 0 until the slab has been finished.
-data Entry { attempt: Attempt = Attempt {}, best_stars: u8 = 0 }
+// `best_stars` is 0 until the slab has been finished. `earlier_hints` were taken before it was last
+// started over, so they count but don't show.
+data Entry {
+  attempt: Attempt = Attempt {},
+  best_stars: u8 = 0,
+  earlier_hints: List<(Shape, Hint)> = [],
+}
+
 Entry is Json
 
 pub type Progress { slabs: Map<Int, Entry> = Map() }
@@ -48,17 +54,20 @@ fn salvage(text: Str) -> Progress? {
     number = pair.item(0).as_int() else continue
     (entry, attempt) = (pair.item(1), pair.item(1).at("attempt"))
 
-    // A damaged number may be another slab's, which mustn't cost that slab its stars.
     stars = readable<u8>(entry.at("best_stars")) else 0
+    hints = readable_items<(Shape, Hint)>(attempt.at("hints"))
     edit kept = slabs.get_or_insert(number, Entry {
       attempt: Attempt {
         cuts: readable_items<Cutter>(attempt.at("cuts")),
         presses: readable<u16>(attempt.at("presses")) else 0,
-        hints: readable_items<(Shape, Hint)>(attempt.at("hints")),
+        hints,
       },
     })
 
+    // A damaged number may be another slab's, which mustn't cost that slab its stars or its hints.
     kept.best_stars = max(kept.best_stars, stars)
+    kept.earlier_hints += readable_items<(Shape, Hint)>(entry.at("earlier_hints"))
+    kept.earlier_hints += hints.filter(hint => not kept.attempt.hints.has(hint))
   }
 
   Progress { slabs }
@@ -85,7 +94,8 @@ pub fn Progress.best_stars(self, number: SlabNumber) -> Int {
 
 // Whether a hint has ever been taken on a slab.
 fn Progress.has_taken(self, number: SlabNumber, shape: Shape, hint: Hint) -> Bool {
-  @attempt_at(number).hints.has((shape, hint))
+  entry = @slabs.get(number) else return false
+  entry.attempt.hints.has((shape, hint)) or entry.earlier_hints.has((shape, hint))
 }
 
 // How many hints a result owns up to. One that was taken again counts once.
@@ -187,12 +197,54 @@ fn Progress.save(
   claim @best_stars(number)
     == max((old self).best_stars(number), if puzzle.is_finished() { puzzle.stars() } else { 0 })
   claim identical(@attempt_at(number), Attempt { cuts: puzzle.board.cuts(), presses, hints })
+  claim every shape: Shape {
+    every hint: Hint {
+      @has_taken(number, shape, hint)
+        == (hints.has((shape, hint)) or (old self).has_taken(number, shape, hint))
+    }
+  }
+
   claim every other: Int {
     other == number or identical(@slabs.get(other), (old @slabs).get(other))
   }
 
   stars = if puzzle.is_finished() { u8(puzzle.stars()) } else { 0 }
   edit entry = @slabs.get_or_insert(number, Entry {})
+  hidden =
+    entry.attempt.hints.filter(hint => not (hints.has(hint) or entry.earlier_hints.has(hint)))
+  entry.earlier_hints += hidden
   entry.attempt = Attempt { cuts: puzzle.board.cuts(), presses, hints }
   entry.best_stars = max(entry.best_stars, stars)
+  prove every other: SlabNumber { @hint_count(other) >= (old self).hint_count(other) } by {
+    more_hints_count_for_more(old self, self, other)
+  }
+}
+
+proof fn more_hints_count_for_more(before: Progress, after: Progress, number: SlabNumber) {
+  require every shape: Shape {
+    every hint: Hint {
+      if before.has_taken(number, shape, hint) { after.has_taken(number, shape, hint) }
+    }
+  }
+
+  claim after.hint_count(number) >= before.hint_count(number)
+
+  count_grows(
+    Shape.all,
+    it => before.has_taken(number, it, :recipe),
+    it => after.has_taken(number, it, :recipe),
+  )
+  count_grows(
+    Shape.all,
+    it => before.has_taken(number, it, :place),
+    it => after.has_taken(number, it, :place),
+  )
+}
+
+proof fn count_grows(shapes: [Shape], before: fn(Shape) -> Bool, after: fn(Shape) -> Bool) {
+  require every shape in shapes {
+    if before(shape) { after(shape) }
+  }
+
+  claim shapes.count(after) >= shapes.count(before)
 }

@@ -87,7 +87,8 @@ const fish = `{"shape":"fish","x":142,"y":35,"turn":90}`
 const sound_attempt =
   `{"cuts":[` + cat + "," + fish + `],"presses":9,"hints":[["cat","place"],["star","recipe"]]}`
 
-const second_slab = `[2,{"attempt":` + sound_attempt + `,"best_stars":7}]`
+const earlier_hints = `"earlier_hints":[["fish","recipe"],["star","recipe"]]`
+const second_slab = `[2,{"attempt":` + sound_attempt + "," + earlier_hints + `,"best_stars":7}]`
 const sound_save = `{"slabs":[[1,{"best_stars":5}],` + second_slab + `,[3,{"best_stars":8}]]}`
 
 // What reads back, with `part` replaced.
@@ -101,10 +102,11 @@ test "whichever part of a save is damaged, all the rest is kept" {
   expect read_with("37", junk) == read_with(cat + ",", "")
   expect read_with("35", junk) == read_with("," + fish, "")
   expect read_with("90", junk) == read_with("," + fish, "")
-  expect read_with(`"fish"`, junk) == read_with("," + fish, "")
+  expect read_with(`:"fish"`, ":{junk}") == read_with("," + fish, "")
   expect read_with(cat, junk) == read_with(cat + ",", "")
   expect read_with("[{cat},{fish}]", junk) == read_with("{cat},{fish}", "")
   expect read_with(`"place"`, junk) == read_with(`["cat","place"],`, "")
+  expect read_with(`["fish","recipe"]`, junk) == read_with(`["fish","recipe"],`, "")
   expect read_with(":9,", ":{junk},") == read_with(":9,", ":0,")
   expect read_with(":7}", ":{junk}}") == read_with(":7}", ":0}")
   expect read_with(sound_attempt, junk) == read_with(sound_attempt, "\{}")
@@ -115,6 +117,10 @@ test "a slab or a field that's named twice costs no other slab its stars" {
   progress =
     each(read_with("[2,", "[1,"), read_with("[2,", "[3,"), read_with(`"presses"`, `"cuts"`))
   expect progress.best_stars(1) >= 5 and progress.best_stars(3) == 8
+}
+
+test "a slab keeps its count of hints when another's number is damaged into its own" {
+  expect read_with(each("[1,", "[3,"), "[2,").hint_count(2) == 3
 }
 
 test "no one byte of a slab's attempt can cost a star, unless the save stops being JSON" {

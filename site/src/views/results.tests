@@ -110,7 +110,10 @@ test "a result counts each hint that was ever taken on its slab, once" {
   dot = dealt(4).order(:star).cutter.outline()[0]
   (x, y) = (dot.x.to_int_clamped(), dot.y.to_int_clamped())
   expect tab.count(css("#guide")) == 1 and color_on(tab, "#cutters", x, y).a > 100
-  start_over(tab)
+  tab.click("Start over")
+  expect tab.has_text(css("dialog[open]"), "Hints are hidden again, but they stay counted.")
+  tab.click("Put them all back")
+  wait(1s)
   expect tab.count(css("#guide")) == 0 and color_on(tab, "#cutters", x, y).a == 0
   expect tab.is_disabled("Start over")
 

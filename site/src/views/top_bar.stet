@@ -53,7 +53,7 @@ pub view TopBar() {
 }
 
 fn start_over() {
-  detail = "Every piece goes back into the slab. Your best score is kept."
+  detail = "Every piece goes back into the slab. Hints are hidden again, but they stay counted. Your best score is kept."
   if await dialogs.confirm("Start this slab over?", detail, "Put them all back") {
     game.start_over()
   }
