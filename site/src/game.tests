@@ -1,6 +1,6 @@
 import test_tabs { BrowserTab, css, wait }
 
-import ./helpers { color_on, cut, dealt, drag, held, lay, open_game, status }
+import ./helpers { color_on, cut, dealt, drag, held, lay, open_game, scores, status, title }
 
 with test_tabs
 
@@ -89,4 +89,15 @@ test "however a cutter got to its place, it's there when the player comes back" 
   expect held(tab) == left
   tab.reload()
   expect held(tab) == left
+}
+
+test "a reload stays on a slab that was finished at the bare address, and a new visit moves on" {
+  set_time_limit(120s)
+  tab = open_game("/")
+  helpers.solve(tab, 1)
+  tab.click("Close")
+  tab.reload()
+  expect title(tab) == "1. Two Colors" and scores(tab) == ["100%", "100%"]
+  tab.visit("/")
+  expect title(tab) == "2. Sunset"
 }
