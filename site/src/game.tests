@@ -101,3 +101,19 @@ test "a reload stays on a slab that was finished at the bare address, and a new 
   tab.visit("/")
   expect title(tab) == "2. Sunset"
 }
+
+test "at any address, a reload stays on the slab that's showing, and Back takes one step" {
+  set_time_limit(120s)
+  tab = open_game("/?slab=5")
+  tab.visit(each("/", "/?slab=0", "/?slab=clay", "/?from=a-friend", "/#top", "/?slab=1"))
+  expect title(tab) == "1. Two Colors"
+
+  // Another tab finishes it, so it's no longer the first unfinished slab.
+  tab.store(:local, "cut-and-knead", `{"slabs":[[1,{"best_stars":6}]]}`)
+  tab.reload()
+  expect title(tab) == "1. Two Colors"
+  tab.back()
+  expect title(tab) == "5. The Only Yellow"
+  tab.forward()
+  expect title(tab) == "1. Two Colors"
+}
