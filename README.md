@@ -24,8 +24,6 @@ The spec doesn't settle these. Each says what the game does today.
 4. **Should those slabs be picked as the course's are?** On about one in twenty, two swatches match
    each other by 85% or more, and on 2027-04-26 by 96% or more. None is checked for an early piece
    that spoils a later order, and on slabs 10 and 12 the one that's known earns only one star.
-5. **Should a reload stay on a finished slab?** With no `?slab=` in the address, it goes on to the
-   first unfinished one, even after Keep working. Nothing is lost.
 6. **Does a damaged save need more care?** If it's no longer JSON, the game starts afresh without a
    word. If its best stars are too high, the shelf says "★ 60 of 6" for good. The page could warn of
    the one, and drop the other.
@@ -47,7 +45,9 @@ The spec doesn't settle these. Each says what the game does today.
 - **Keys:** the arrows slide, and Q and E turn, further with Shift. P presses, U puts back, N goes
   to the next card, and H gives a hint.
 - **Slabs** has a course of twelve, a daily slab and surprise slabs. Each has its own address, such
-  as `?slab=5`. The browser remembers the cuts on each, and the course shows your best stars. Tabs
+  as `?slab=5`. The bare address opens the first unfinished slab and becomes that slab's address, so
+  a reload stays there, and Back takes no extra step.
+- **The browser remembers** the cuts on each slab, and the course shows your best stars. Tabs
   on the same slab show the same pieces. If part of a save is damaged, only that part is dropped.
 
 ## The rules, and how they're checked

@@ -53,6 +53,11 @@ task follow_address {
 
   @number = number_in_address()
   set_up_the_bench()
+
+  // The first unfinished slab may be another by the time of a reload or a Back, so it's named now.
+  if router.query("slab") != "{@number}" {
+    router.replace(router.with_current_query("?slab={@number}"))
+  }
 }
 
 // A piece may be pressed or put back in this tab or in another.
@@ -72,11 +77,7 @@ fn number_in_address() -> SlabNumber {
 }
 
 pub fn go_to(slab: SlabNumber) {
-  if slab == @number { return }
-
-  // The bare address means the first unfinished slab, which may be another by the time of a Back.
-  router.replace("?slab={@number}")
-  router.push("?slab={slab}")
+  if slab != @number { router.push("?slab={slab}") }
 }
 
 fn set_up_the_bench() {
