@@ -1,6 +1,6 @@
 import test_tabs { css, wait }
 
-import ./helpers { choose, cut, held, lay, open_game }
+import ./helpers { choose, cut, drag, held, lay, open_game, start_over }
 
 with test_tabs
 
@@ -46,4 +46,19 @@ test "a damaged place still gives a cutter of the right shape, on the slab" {
   tab.store(:local, "cut-and-knead-cutter-1-star", text)
   tab.reload()
   expect held(tab) == Cutter { shape: :star, x, y } and tab.is_enabled("Press")
+}
+
+test "Start over clears a cutter that was only moved" {
+  set_time_limit(120s)
+  tab = open_game("/?slab=8")
+  expect tab.is_disabled("Start over")
+  drag(tab, (120.0, 80.0), (60.0, 50.0))
+  expect tab.is_enabled("Start over")
+  tab.reload()
+  expect held(tab) == Cutter { shape: :star, x: 60, y: 50 } and tab.is_enabled("Start over")
+
+  start_over(tab)
+  expect held(tab) == Cutter { shape: :star, x: 120, y: 80 } and tab.is_disabled("Start over")
+  tab.reload()
+  expect held(tab) == Cutter { shape: :star, x: 120, y: 80 } and tab.is_disabled("Start over")
 }
