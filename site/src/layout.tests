@@ -1,4 +1,4 @@
-import test_tabs { css, wait }
+import test_tabs { BrowserTab, css, wait }
 
 import ./helpers { choose, cut, drag, held, lay, open_game, start_over }
 
@@ -61,4 +61,70 @@ test "Start over clears a cutter that was only moved" {
   expect held(tab) == Cutter { shape: :star, x: 120, y: 80 } and tab.is_disabled("Start over")
   tab.reload()
   expect held(tab) == Cutter { shape: :star, x: 120, y: 80 } and tab.is_disabled("Start over")
+}
+
+// What a player can do on a fresh slab, and whether that leaves anything to clear.
+table Deed       | leaves_a_mark: Bool {
+  pick_a_card    | false
+  touch_a_cutter | false
+  slide_and_undo | false
+  slide          | true
+  turn           | true
+  slide_another  | true
+  hint           | true
+  put_back       | true
+}
+
+fn Deed.do_in(self, tab: BrowserTab) {
+  match self {
+    :pick_a_card => choose(tab, :moon)
+    :touch_a_cutter => {
+      choose(tab, :moon)
+      at = held(tab)?.center() else panic("no cutter is in hand")
+      drag(tab, (at.x, at.y), (at.x + 0.3, at.y))
+    }
+    :slide_and_undo => for key in ["left", "right"] { tab.press(key) }
+    :slide => tab.press("left")
+    :turn => tab.click("Turn left")
+    :slide_another => for key in ["n", "down", "n"] { tab.press(key) }
+    :hint => tab.press("h")
+    :put_back => {
+      tab.press("p")
+      wait(3s)
+      tab.click("Put back")
+    }
+  }
+}
+
+test "Start over is offered exactly when there's something to clear, and clears it" {
+  set_time_limit(120s)
+  deed = each(Deed.all)
+  tab = open_game()
+  deed.do_in(tab)
+  expect tab.is_enabled("Start over") == deed.leaves_a_mark
+  tab.reload()
+  expect tab.is_enabled("Start over") == deed.leaves_a_mark
+  if deed.leaves_a_mark { start_over(tab) }
+  expect tab.is_disabled("Start over") and held(tab) == Cutter { shape: :star, x: 120, y: 80 }
+}
+
+test "a moved cutter can be cleared when its place couldn't be saved, and only on its own slab" {
+  set_time_limit(120s)
+  tab = open_game()
+  tab.set_storage_full(true)
+  lay(tab, star)
+  expect tab.is_enabled("Start over")
+  tab.click("Slabs")
+  tab.click(css(".tile", showing: "Sunset"))
+  expect tab.is_disabled("Start over")
+}
+
+test "a cutter that another tab pressed and started over no longer counts as moved" {
+  set_time_limit(120s)
+  (first, second) = (open_game(), open_game())
+  lay(first, moon)
+  cut(second, moon)
+  expect first.is_enabled("Start over")
+  start_over(second)
+  expect held(first)?.shape == Shape.moon and first.is_disabled("Start over")
 }
