@@ -40,8 +40,9 @@ The spec doesn't settle these. Each says what the game does today.
 - **Put back** takes a cut back, and its clay rejoins the slab as it was. **Hint** shows an order's
   recipe, and then the place that it came from. Neither costs stars, but the result counts presses
   and hints.
-- **Start over** puts every piece back, resets the presses and hides the hints. They stay counted: a
-  result counts every hint that was ever taken on its slab, each once.
+- **Start over** puts every piece back, resets the presses, hides the hints and clears the cutters
+  that you've moved. It's offered only when the tab shows one of those to clear. Hints stay counted:
+  a result counts every hint that was ever taken on its slab, each once.
 - **Keys:** the arrows slide, and Q and E turn, further with Shift. P presses, U puts back, N goes
   to the next card, and H gives a hint.
 - **Slabs** has a course of twelve, a daily slab and surprise slabs. Each has its own address, such

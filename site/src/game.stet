@@ -22,7 +22,7 @@ live attempt = progress.attempt_at(@number)
 live cuts = @attempt.cuts
 pub live puzzle = @dealt.with_cuts(@cuts)
 pub live presses = @attempt.presses
-pub live hints = @attempt.hints
+live hints = @attempt.hints
 
 // The order that's being worked on.
 pub var chosen = @puzzle.shapes()[0]
@@ -31,6 +31,18 @@ pub var chosen = @puzzle.shapes()[0]
 // all out before pressing any.
 pub var cutters = Map<Shape, Cutter>()
 pub live held: Cutter? = @cutters.get(@chosen)
+
+// The cutters that the player has placed. The rest are lying where they came out.
+var placed = Set<Shape>()
+
+// Starting over brings out this cutter alone, so one that's back here leaves nothing to clear.
+live opening_cutter = cutter.set_down(@puzzle.shapes()[0], [])
+
+pub live can_start_over =
+  @presses > 0
+    or not @puzzle.board.pieces.is_empty()
+    or not @hints.is_empty()
+    or @cutters.any((shape, lying) => @placed.has(shape) and lying != @opening_cutter)
 
 // What a press would cut now. It's none if the cutter is over a hole.
 pub live preview: Piece? = if @held is some(held) { @puzzle.board.piece_under(held) } else { none }
@@ -88,7 +100,8 @@ fn set_up_the_bench() {
   shapes = @puzzle.shapes()
   for shape in shapes {
     if @puzzle.board.pieces.has(shape) { continue }
-    if layout.recall(@number, shape) is some(left) { @cutters[shape] = left }
+    @cutters[shape] = layout.recall(@number, shape) else continue
+    @placed.add(shape)
   }
 
   choose(shapes.first_where(shape => not @puzzle.is_filled(shape)) else shapes[0])
@@ -106,6 +119,7 @@ pub fn choose(shape: Shape) {
   @chosen = shape
   if @cutters.has(shape) or @puzzle.board.pieces.has(shape) { return }
   @cutters[shape] = cutter.set_down(shape, @cutters.values() + @puzzle.board.cuts())
+  _ = @placed.swap_remove(shape)
 }
 
 pub fn choose_unfilled() {
@@ -119,7 +133,9 @@ pub fn choose_following() {
 }
 
 fn leave(moved: Cutter) {
+  if @cutters.get(moved.shape) == moved { return }
   @cutters[moved.shape] = moved
+  @placed.add(moved.shape)
   layout.remember(@number, moved)
 }
 

@@ -86,7 +86,7 @@ fn Deed.do_in(self, tab: BrowserTab) {
     :slide_and_undo => for key in ["left", "right"] { tab.press(key) }
     :slide => tab.press("left")
     :turn => tab.click("Turn left")
-    :slide_another => for key in ["n", "down", "n"] { tab.press(key) }
+    :slide_another => for key in ["n", "up", "n"] { tab.press(key) }
     :hint => tab.press("h")
     :put_back => {
       tab.press("p")

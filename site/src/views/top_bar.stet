@@ -8,9 +8,6 @@ import ../sounds
 
 live sound_label = if sounds.is_muted { "Turn sound on" } else { "Turn sound off" }
 
-live is_untouched =
-  game.presses == 0 and game.hints.is_empty() and game.puzzle.board.pieces.is_empty()
-
 pub view TopBar() {
   <header>
     <h1><img src="logo.svg" alt=""/><span>"Cut and Knead"</span></h1>
@@ -27,7 +24,7 @@ pub view TopBar() {
         class="ghost icon"
         aria-label="Start over"
         title="Start over"
-        disabled={@is_untouched}
+        disabled={not game.can_start_over}
         on.click={await start_over()}
       >
         <Icon name={icons.refresh_ccw}/>
@@ -53,7 +50,7 @@ pub view TopBar() {
 }
 
 fn start_over() {
-  detail = "Every piece goes back into the slab. Hints are hidden again, but they stay counted. Your best score is kept."
+  detail = "Every piece goes back into the slab, and the cutters are cleared. Hints are hidden again, but they stay counted. Your best score is kept."
   if await dialogs.confirm("Start this slab over?", detail, "Put them all back") {
     game.start_over()
   }
