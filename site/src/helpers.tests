@@ -1,6 +1,6 @@
 // What the page tests share. Places are given in the slab's cells.
 import colors { Color }
-import test_tabs { BrowserTab, TestColor, css, open_tab, wait }
+import test_tabs { BoundingBox, BrowserTab, TestColor, css, open_tab, wait }
 
 import ./rules/catalog { SlabNumber }
 import ./rules/clay { Pigment }
@@ -116,4 +116,12 @@ pub fn plain_pigment(slab: Slab, x: Int, y: Int) -> Pigment? {
 
 pub fn nearest_pigment(pixel: TestColor) -> Pigment? {
   Pigment.all.min_by(pigment => judging.difference(pigment.color, to_color(pixel)))
+}
+
+// The browser rounds a box's edges to fractions of a pixel.
+pub fn is_within(inner: BoundingBox, outer: BoundingBox) -> Bool {
+  inner.x >= outer.x - 0.1
+    and inner.y >= outer.y - 0.1
+    and inner.x + inner.width <= outer.x + outer.width + 0.1
+    and inner.y + inner.height <= outer.y + outer.height + 0.1
 }

@@ -1,6 +1,8 @@
-import test_tabs { css, wait }
+import test_tabs { BrowserTab, css, wait }
 
-import ../helpers { choose, color_on, cut, dealt, held, lay, open_game, scores, point_to, status }
+import ../helpers {
+  choose, color_on, cut, dealt, held, is_within, lay, open_game, scores, point_to, status,
+}
 import ../rules/clay { Pigment }
 import ../rules/cutter { Cutter }
 import ../rules/grid
@@ -100,5 +102,26 @@ test "a cutter's rim is red only while it's over a hole" {
     wait(500ms)
     tip = color_on(tab, "#cutters", x, 44)
     expect (tip.r > tip.b + 50) == is_over_hole
+  }
+}
+
+// Each number has to be of a size to read, and to have room of its own in the gauge.
+fn expect_readable_numbers(tab: BrowserTab) {
+  gauge = tab.bounding_box(css(".mixes"))
+  portions = tab.bounding_boxes(css(".portion"))
+  numbers = tab.bounding_boxes(css(".portion .percent"))
+  expect numbers.size == portions.size and not tab.overflows_horizontally(css(".percent"))
+  for i, number in numbers {
+    expect number.height >= 14.0 and is_within(number, portions[i]) and is_within(number, gauge)
+    expect not numbers[..i].any(other => other.overlaps(number))
+  }
+}
+
+test "a small share has its number on a desktop, and on a phone either way up" {
+  tab = open_game("/?slab=9")
+  for (width, height) in [(1280, 800), (390, 844), (844, 390)] {
+    tab.resize(width, height)
+    expect tab.texts(css("#mix .portion")) == ["22% yellow", "4% blue", "61% white", "13% black"]
+    expect_readable_numbers(tab)
   }
 }
