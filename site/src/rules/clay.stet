@@ -49,6 +49,8 @@ pub data Portion { key pigment: Pigment, percent: Int }
 
 // The mix in whole percentages, without the pigments that round to nothing.
 pub fn Tally.portions(self) -> List<Portion> {
+  claim every pigment: Pigment { result.any(it => it.pigment == pigment) == (@count(pigment) > 0) }
+
   total = @total()
   if total == 0 { return [] }
 

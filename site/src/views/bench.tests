@@ -1,4 +1,4 @@
-import test_tabs { BrowserTab, css, wait }
+import test_tabs { BoundingBox, BrowserTab, css, wait }
 
 import ../helpers {
   choose, color_on, cut, dealt, held, is_within, lay, open_game, scores, point_to, status,
@@ -124,4 +124,42 @@ test "a small share has its number on a desktop, and on a phone either way up" {
     expect tab.texts(css("#mix .portion")) == ["22% yellow", "4% blue", "61% white", "13% black"]
     expect_readable_numbers(tab)
   }
+}
+
+// Checks the gauge's numbers on each size of screen, and gives the places of the slab and buttons.
+fn survey(tab: BrowserTab) -> List<BoundingBox> {
+  var places = List<BoundingBox>()
+  for (width, height) in [
+    (320, 640), (390, 844), (568, 320), (575, 900), (844, 390), (900, 700), (1366, 650),
+    (1280, 800),
+  ] {
+    tab.resize(width, height)
+    expect_readable_numbers(tab)
+    places += tab.bounding_boxes(css("#slab, .tools button"))
+  }
+
+  places
+}
+
+test "every share in every gauge has a number, on any screen, and no mix moves the slab or buttons" {
+  set_time_limit(120s)
+  tab = open_game("/?slab=11")
+  places = survey(tab)
+
+  // Five of this star's 1,904 cells are blue.
+  star: List<Text> = ["16% red", "35% yellow", "<1% blue", "44% white", "5% black"]
+  cut(tab, dealt(11).order(:star).cutter)
+  choose(tab, :star)
+  expect tab.name_of(css("#mix")) == "Your piece" and tab.texts(css("#mix .portion")) == star
+  _ = survey(tab)
+  tab.click("Put back")
+  expect tab.name_of(css("#guide")) == "Last try" and tab.texts(css("#guide .portion")) == star
+  expect survey(tab) == places
+
+  lay(tab, dealt(11).order(:butterfly).cutter)
+  tab.click("Hint: show the recipe")
+  butterfly: List<Text> = ["44% red", "5% yellow", "1% blue", "49% white", "1% black"]
+  expect tab.texts(css("#mix .portion")) == butterfly
+  expect tab.texts(css("#guide .portion")) == butterfly
+  expect survey(tab) == places
 }
