@@ -27,14 +27,15 @@ The spec doesn't settle these. Each says what the game does today.
 6. **Does a damaged save need more care?** If it's no longer JSON, the game starts afresh without a
    word. If its best stars are too high, the shelf says "★ 60 of 6" for good. The page could warn of
    the one, and drop the other.
-7. **Should thin streaks be drawn as they count?** The picture rounds off the cells' corners, so a
-   streak that's one cell wide looks fainter than it is. The gauge counts the cells themselves.
 
 ## Playing
 
 - **Pick a card,** and its cutter comes out. Drag the cutter to slide it. Turn it by its ring, the
   wheel, a second finger or the buttons. Cutters stay where they're left, so you can lay them all
   out first. One that you've moved is still there after a reload or a visit to another slab.
+- **The gauge** gives every pigment in a mix its number, on that pigment's own color, and "<1%" for a
+  trace. Go by it and not the picture, which rounds off the cells' corners, so that a thin streak
+  looks fainter than it counts.
 - **Press.** A match of 85% fills an order, 91% gets two stars, and 96% gets three. A cutter has to
   come down wholly on uncut clay.
 - **Put back** takes a cut back, and its clay rejoins the slab as it was. **Hint** shows an order's
@@ -78,6 +79,7 @@ has no vars or views.
 - A move changes only its own slab's save. It loses no piece unless it puts back that very piece or
   starts over, and only starting over hides a hint. The saved cuts bring back exactly the pieces
   that they were saved from.
+- A mix has a share for each pigment that's in it, however little, and for no other.
 - No two days share a slab's number, up to the year 9999.
 
 **Where the proofs stop:**

@@ -47,9 +47,11 @@ fn to_channel(level: F64) -> u8 { u8(level.round().to_int_clamped(0, 255)) }
 
 pub data Portion { key pigment: Pigment, percent: Int }
 
-// The mix in whole percentages, without the pigments that round to nothing.
+// The mix in whole percentages. A pigment that's there at all has a portion, even if that's 0%.
 pub fn Tally.portions(self) -> List<Portion> {
-  claim every pigment: Pigment { result.any(it => it.pigment == pigment) == (@count(pigment) > 0) }
+  claim every pigment: Pigment {
+    result.any(it => it.pigment == pigment) == (@count(pigment) > 0)
+  }
 
   total = @total()
   if total == 0 { return [] }
@@ -60,7 +62,7 @@ pub fn Tally.portions(self) -> List<Portion> {
     counted += @count(pigment)
     percent = (counted * 100 + total / 2) / total - given
     given += percent
-    if percent > 0 { portions.push(Portion { pigment, percent }) }
+    if @count(pigment) > 0 { portions.push(Portion { pigment, percent }) }
   }
 
   portions

@@ -44,3 +44,4 @@ test "the percentages add up to 100, and each is within 1 of the truth" (counts:
 }
 
 expect Tally { red: 1, blue: 1, black: 1 }.portions().map(it => it.percent) == [33, 34, 33]
+expect Tally { red: 1, blue: 200 }.portions().map(it => it.percent) == [0, 100]

@@ -11,55 +11,66 @@
 
 [role="status"] { grid-area: status; margin: 0; min-height: 1.5em }
 
+/* There's always room for two gauges, so that nothing moves when the second one comes. */
 .mixes {
   grid-area: mixes;
   display: grid;
-  grid-template-columns: 6.4em minmax(0, 1fr);
-  grid-auto-rows: minmax(22px, 32px);
+  grid-auto-rows: minmax(35px, 50px);
   align-content: center;
-  align-items: center;
-  gap: 3px 8px;
-  height: 50px;
+  gap: 2px;
+  height: 72px;
 }
 
-.label { color: var(--muted-foreground); font-size: 0.93em; white-space: nowrap }
-
+/* The second gauge is upside down, so that the two bars lie together. */
 .mix {
-  align-self: stretch;
-  display: flex;
-  overflow: hidden;
-  border-radius: 7px;
-  background: repeating-linear-gradient(-45deg, var(--border) 0 6px, transparent 0 12px);
-  box-shadow: 0 0 0 1px rgb(120 110 100 / 0.45);
+  display: grid;
+  grid-template: "numbers numbers" 18px "label bar" minmax(0, 1fr) / 6.4em minmax(0, 1fr);
+  gap: 3px 8px;
 }
 
-.portion {
-  container-type: inline-size;
-  position: relative;
+#guide { grid-template: "label bar" minmax(0, 1fr) "numbers numbers" 18px / 6.4em minmax(0, 1fr) }
+
+.label {
+  grid-area: label;
+  align-self: center;
+  color: var(--muted-foreground);
+  font-size: 0.93em;
+  line-height: 1;
+  white-space: nowrap;
+}
+
+.bar, .percent { border-radius: 5px; box-shadow: 0 0 0 1px rgb(120 110 100 / 0.45) }
+
+.bar {
+  grid-area: bar;
   display: flex;
-  align-items: center;
-  justify-content: center;
   overflow: hidden;
+  background: repeating-linear-gradient(-45deg, var(--border) 0 6px, transparent 0 12px);
+}
+
+.numbers { grid-area: numbers; display: grid; grid-auto-flow: column; grid-auto-columns: 1fr }
+.numbers > div { container-type: inline-size; position: relative }
+
+.portion { display: flex; font-size: 0.86em; line-height: 18px; white-space: pre }
+
+.percent {
+  flex: none;
+  min-width: 3em;
+  padding-inline: 2px;
   color: white;
-  font-size: 0.88em;
   font-weight: 700;
   font-variant-numeric: tabular-nums;
-  white-space: pre;
+  text-align: center;
 }
 
-.portion.yellow, .portion.white { color: #332e2a }
-.pigment { font-weight: 400 }
+.yellow .percent, .white .percent { color: #332e2a }
 
-/* A portion shows as much of its label as fits. Screen readers still get all of it. */
-@container (width < 90px) {
+/* Where a name doesn't fit, the number's own color stands for it. Screen readers still get it. */
+@container (width < 82px) {
   .pigment { position: absolute; clip-path: inset(50%) }
 }
 
-@container (width < 30px) {
-  .percent { position: absolute; clip-path: inset(50%) }
-}
-
-.tools { grid-area: tools; display: flex; justify-content: end; gap: 8px; width: clamp(290px, 38cqw, 340px) }
+.tools { grid-area: tools; display: flex; align-items: center; justify-content: end; gap: 8px; width: clamp(290px, 38cqw, 340px) }
 .tools button { height: 50px; font-weight: 700; white-space: nowrap }
 .tools button:not(.primary) { background: rgb(150 135 115 / 0.2) }
 .tools button:not(.primary):enabled:hover { background: rgb(150 135 115 / 0.32) }

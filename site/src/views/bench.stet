@@ -3,7 +3,7 @@ import icons { Icon }
 
 import ../dialogs
 import ../game
-import ../rules/clay { Tally }
+import ../rules/clay { Pigment, Tally }
 import ../wording
 
 const degrees_per_click = 15
@@ -13,6 +13,7 @@ live piece = game.puzzle.board.pieces.get(game.chosen)
 live in_the_way = game.puzzle.pieces_in_the_way(game.chosen)
 live is_kneading = game.kneading == game.chosen
 live last_try = game.last_tries.get(game.chosen)
+live pigments = Pigment.all.filter(pigment => game.puzzle.board.slab.pigments.has(pigment))
 
 live message: Text = {
   name = game.chosen.name
@@ -54,19 +55,35 @@ pub view Bench() {
   </section>
 }
 
+// The bar is to scale, so a small share has no room there for its number. Each of the slab's
+// pigments has a column for that, which is the same in both gauges.
 view Mix(id: Literal, label: Str, tally: Tally?) {
-  <span class="label">{label}</span>
+  live portions = tally?.portions() else []
+
   <div id={id} class="mix" role="group" aria-label={label}>
-    for portion in tally?.portions() else [] {
-      <span
-        class="portion {portion.pigment.name}"
-        style.width="{portion.percent}%"
-        style.background-color="{portion.pigment.color}"
-      >
-        <span class="percent">"{portion.percent}%"</span>
-        <span class="pigment">" {portion.pigment.name}"</span>
-      </span>
-    }
+    <span class="label">{label}</span>
+    <div class="bar">
+      for portion in @portions {
+        <span
+          style.width="{portion.percent}%"
+          style.background-color="{portion.pigment.color}"
+        ></span>
+      }
+    </div>
+    <div class="numbers">
+      for pigment in @pigments {
+        <div>
+          if @portions.first_where(it => it.pigment == pigment) is some(portion) {
+            <span class="portion {pigment.name}">
+              <span class="percent" style.background-color="{pigment.color}">
+                if portion.percent == 0 { "<1%" } else { "{portion.percent}%" }
+              </span>
+              <span class="pigment">" {pigment.name}"</span>
+            </span>
+          }
+        </div>
+      }
+    </div>
   </div>
 }
 
