@@ -1,6 +1,6 @@
-import test_tabs { css, open_blank_tab, wait }
+import test_tabs { BoundingBox, BrowserTab, css, open_blank_tab, wait }
 
-import ./helpers { dealt, held, lay, open_game, status, title }
+import ./helpers { dealt, held, is_within, lay, open_game, status, title }
 import ./rules/cutter { Cutter }
 
 with test_tabs
@@ -32,6 +32,30 @@ test "the most crowded slab fits each screen, with the whole bench in view" {
     expect not tab.overflows_horizontally(css("html")) and bench.y + bench.height <= F64(height)
     expect not tab.overflows_horizontally(css(".tools"))
   }
+}
+
+// The slab, the gauge and the buttons have to be on the screen, and clear of the bench's edges.
+fn expect_all_in_view(tab: BrowserTab, width: Int, height: Int) {
+  tab.resize(width, height)
+  screen = BoundingBox { x: 0.0, y: 0.0, width: F64(width), height: F64(height) }
+  expect not tab.overflows_horizontally(css("html"))
+  for box in tab.bounding_boxes(css("hgroup, nav, #slab, .mixes, .tools button")) {
+    expect is_within(box, screen)
+  }
+
+  bench = tab.bounding_box(css(".bench"))
+  for box in tab.bounding_boxes(css(".mixes, .tools button")) {
+    expect box.x >= bench.x + 8.0 and box.x + box.width <= bench.x + bench.width - 8.0
+  }
+}
+
+test "the whole slab and the four buttons fit a desktop, and a phone either way up" {
+  (width, height) = each((844, 390), (390, 844), (1280, 800))
+  tab = open_game("/?slab=9")
+  expect_all_in_view(tab, width, height)
+  tab.press("h")
+  expect tab.name_of(css("#guide")) == "Recipe" and tab.count(css(".tools button")) == 4
+  expect_all_in_view(tab, width, height)
 }
 
 test "nothing that's clicked at random breaks the page" {
