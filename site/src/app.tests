@@ -58,6 +58,25 @@ test "the whole slab and the four buttons fit a desktop, and a phone either way 
   expect_all_in_view(tab, width, height)
 }
 
+const sideways_phones = [
+  (568, 320), (640, 360), (667, 375), (740, 360), (750, 340), (844, 390), (915, 412), (932, 430),
+]
+
+// These slabs have the longest blurb, the most cards and the longest title.
+test "any phone on its side shows all that's needed to play, whatever the slab" {
+  set_time_limit(120s)
+  number = each(1, 12, 99_999_999)
+  tab = open_game("/?slab={number}")
+  tab.store(:local, "cut-and-knead", `{"slabs":[[` + "{number}" + `,{"best_stars":6}]]}`)
+  for key in ["h", "p"] {
+    tab.press(key)
+    wait(3s)
+    for (width, height) in sideways_phones { expect_all_in_view(tab, width, height) }
+  }
+
+  expect tab.is_visible("Put back")
+}
+
 test "nothing that's clicked at random breaks the page" {
   set_time_limit(120s)
   open_game().run_random_steps(40)
