@@ -111,7 +111,8 @@ has no vars or views.
   and the text is kept under `cut-and-knead.unread`.
 - All that the page does and shows: the mouse, touch and keys, the pictures' pixels, the gauge, the
   cards, the results, saving from several tabs, remembering where cutters were left, addresses, and
-  fitting six sizes of screen.
+  fitting screens from 320 pixels wide. On a phone, either way up, the whole slab, the gauge and the
+  buttons are in view without scrolling.
 - That only one dialog is open at a time, and that a double click on a button cuts no extra piece.
   For that, the mat takes no pointer for half a second after a dialog closes.
 

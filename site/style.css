@@ -42,14 +42,15 @@ html, body { background: var(--table) }
   .game > main { grid-template: "mat" "bench" "orders" / minmax(0, 1fr); gap: 10px }
 }
 
-/* On a phone that's on its side, the mat stays in view while the rest scrolls past it. */
+/* On a phone that's on its side, the mat fits below the header, which with its gaps takes 76px. It
+   stays in view while the cards scroll past it. */
 @media (height < 500px) and (width >= 560px) {
-  .game { max-width: none }
+  .game { max-width: none; gap: 8px; padding: 8px 10px }
 
   .game > main {
     grid-template:
       "mat bench" auto
-      "mat orders" 1fr / min((100dvh - 20px) * 256 / 176, 100% - 310px) minmax(0, 1fr);
+      "mat orders" 1fr / min((100dvh - 76px) * 256 / 176, 100% - 310px) minmax(0, 1fr);
     gap: 10px;
   }
 

@@ -31,6 +31,7 @@ test "the most crowded slab fits each screen, with the whole bench in view" {
     bench = tab.bounding_box(css(".bench"))
     expect not tab.overflows_horizontally(css("html")) and bench.y + bench.height <= F64(height)
     expect not tab.overflows_horizontally(css(".tools"))
+    expect_all_in_view(tab, width, height)
   }
 }
 

@@ -83,3 +83,8 @@
   .tools button { height: 46px }
   [role="status"] { min-height: 2.7em; line-height: 1.35 }
 }
+
+@container (width < 340px) {
+  .tools { gap: 6px }
+  .tools button:not(.icon) { padding-inline: 8px }
+}

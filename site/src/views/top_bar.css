@@ -32,3 +32,14 @@ nav button:not(.ghost) { margin-right: 4px; background: var(--paper); box-shadow
   p { font-size: 0.93em }
   nav { gap: 0 }
 }
+
+/* On a phone that's on its side, this is one low row, with room for two lines of the blurb. */
+@media (height < 500px) and (width >= 560px) {
+  header { flex-wrap: nowrap; gap: 12px; min-height: 52px }
+  h1 { padding: 0; border: 0 }
+  h1 img { width: 40px; height: 40px }
+  h1 span { position: absolute; clip-path: inset(50%) }
+  hgroup { flex: 1; order: 0 }
+  h2 { font-size: 1.1em }
+  p { font-size: 0.86em }
+}
