@@ -7,6 +7,8 @@ import ./rules/shapes { Shape }
 
 with test_tabs
 
+const notice = "Your saved game couldn't be read, so you're starting afresh."
+
 fn open_with_save(address: Str, save: Str) -> BrowserTab {
   tab = open_blank_tab()
   tab.store(:local, "cut-and-knead", save)
@@ -156,6 +158,23 @@ test "a save that isn't JSON is set aside, and the game starts afresh" {
   expect title(tab) == "1. Two Colors"
   tab.click("Hint: show the place")
   expect tab.stored(:local, "cut-and-knead.unread") == `{"slabs":[[1,{"best_stars":5}],[2,`
+}
+
+test "a save that can't be read gets a notice, which stays until it's dismissed" {
+  set_time_limit(120s)
+  unread = `{"slabs":[[1,{"best_stars":5}],[2,`
+  tab = open_with_save("/", unread)
+  wait(1m)
+  expect title(tab) == "1. Two Colors" and tab.is_visible(notice)
+  tab.click("Dismiss")
+  wait(1s)
+  expect not tab.is_visible(notice)
+
+  tab.click("Press")
+  tab.reload()
+  wait(1s)
+  expect scores(tab).size == 1 and not tab.is_visible(notice)
+  expect tab.stored(:local, "cut-and-knead.unread") == unread
 }
 
 test "going Back while Start over is asking doesn't wipe the other slab" {
