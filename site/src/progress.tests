@@ -177,6 +177,36 @@ test "a save that can't be read gets a notice, which stays until it's dismissed"
   expect tab.stored(:local, "cut-and-knead.unread") == unread
 }
 
+test "the notice comes exactly when a whole save is lost" {
+  set_time_limit(120s)
+  (save, is_lost): (Str?, Bool) = each(
+    (none, false),
+    (`{"slabs":[]}`, false),
+    (`{"slabs":[[1,{"best_stars":5}],[2,"yeti"]]}`, false),
+    ("", true),
+    ("[1,2]", true),
+    (`{"slabz":[[1,{"best_stars":5}]]}`, true),
+  )
+  tab = if save is some(text) { open_with_save("/", text) } else { open_game() }
+  expect tab.is_visible(notice) == is_lost
+}
+
+test "the notice outlasts a move, and covers nothing that's needed to play" {
+  set_time_limit(120s)
+  tab = open_with_save("/?slab=12", "yeti")
+  tab.click("Press")
+  wait(3s)
+  expect scores(tab).size == 1 and tab.is_visible(notice)
+  for (width, height) in [
+    (1280, 800), (1366, 650), (390, 844), (320, 640), (844, 390), (568, 320),
+  ] {
+    tab.resize(width, height)
+    box = tab.bounding_box(css(".toast"))
+    expect box.x >= 0.0 and box.y >= 0.0 and box.x + box.width <= F64(width)
+    expect not tab.bounding_boxes(css("#slab, .bench, .order, nav")).any(it => it.overlaps(box))
+  }
+}
+
 test "going Back while Start over is asking doesn't wipe the other slab" {
   set_time_limit(120s)
   tab = open_game()

@@ -136,3 +136,14 @@ test "no one byte of a slab's attempt can cost a star, unless the save stops bei
     }
   }
 }
+
+test "a damaged save never passes for one with nothing in it" {
+  save = `{"slabs":[[1,{"best_stars":5}]]}`
+  for at in 0..save.size {
+    expect read(save.first_bytes(at)) is none
+    for byte in ["", "9", "-", "x", ",", `"`, "[", "]", "\{", "}"] {
+      damaged = save.first_bytes(at) + byte + (save.bytes[at + 1..].utf8() else "")
+      expect read(damaged) != Progress()
+    }
+  }
+}
