@@ -50,7 +50,10 @@ The spec doesn't settle these. Each says what the game does today.
   as `?slab=5`. The bare address opens the first unfinished slab and becomes that slab's address, so
   a reload stays there, and Back takes no extra step.
 - **The browser remembers** the cuts on each slab, and the course shows your best stars. Tabs
-  on the same slab show the same pieces. If part of a save is damaged, only that part is dropped.
+  on the same slab show the same pieces.
+- **A damaged save** loses only the part that's damaged. If none of it can be read, as when it isn't
+  JSON, the game starts afresh and says so, in a notice that stays until it's dismissed. The next
+  move sets the text aside, under `cut-and-knead.unread`.
 
 ## The rules, and how they're checked
 
@@ -107,8 +110,7 @@ has no vars or views.
   pigment. After one chosen cut, the later cutter is tried at every place and turn, and never
   reaches 85%. That cut is spot on for slabs 5, 7, 8 and 9, and earns one star on 10 and 12. Daily
   and surprise slabs are short of a pigment too, but aren't picked for this.
-- Reading a damaged save. One that's no longer JSON can't be read at all, so the game starts afresh,
-  and the text is kept under `cut-and-knead.unread`.
+- Reading a damaged save, and the notice about one that can't be read.
 - All that the page does and shows: the mouse, touch and keys, the pictures' pixels, the gauge, the
   cards, the results, saving from several tabs, remembering where cutters were left, addresses, and
   fitting screens from 320 pixels wide. On a phone, either way up, the whole slab, the gauge and the
@@ -132,6 +134,6 @@ Nothing checks how the sounds sound.
 A saved game is only its cutters' places. So a change to the marbling, the dealing or the shapes
 would change what old saves and shared links show, and rules/pinned.tests is there to stop it.
 
-Of Stet's parts, the page uses the look, icons, dialogs and shortcuts. It leaves extra/gestures,
-which has no turning with two fingers, and extra/undo, since pieces are put back in any order. It
-leaves toasts, because a verdict belongs beside the gauge for as long as it's useful.
+Of Stet's parts, the page uses the look, icons, dialogs, shortcuts and toasts. It leaves
+extra/gestures, which has no turning with two fingers, and extra/undo, since pieces are put back in
+any order. A verdict isn't a toast, because it belongs beside the gauge for as long as it's useful.

@@ -37,9 +37,24 @@ html, body { background: var(--table) }
 .at-bench { grid-area: bench; container-type: inline-size }
 .at-orders { grid-area: orders }
 
+/* A notice lies on the header, left of its buttons, where it covers nothing that's played with. */
+.toasts {
+  --toasts-inset: 0 max(220px, 50vw - 180px) auto auto;
+  position: absolute;
+  width: min(360px, 100vw - 230px);
+}
+
+.toast { padding-block: 6px }
+
 @media (width < 900px) {
   .game { gap: 8px; padding: 8px 10px 16px }
   .game > main { grid-template: "mat" "bench" "orders" / minmax(0, 1fr); gap: 10px }
+}
+
+/* A narrow header has no room for a notice, so it moves down below that. */
+@media (width < 560px) {
+  .toasts { --toasts-inset: 0 10px auto auto; width: calc(100vw - 20px) }
+  .game:has(.toast) { padding-top: 68px }
 }
 
 /* On a phone that's on its side, the mat fits below the header, which with its gaps takes 76px. It

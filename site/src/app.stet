@@ -1,5 +1,6 @@
 import site
 import widgets/dialog
+import widgets/toasts
 
 import ./dialogs
 import ./game
@@ -39,5 +40,6 @@ view Page() {
       some(:question) | none => {}
     }
     <dialog.ConfirmDialog/>
+    <toasts.ToastList/>
   </div>
 }

@@ -1,11 +1,19 @@
 // What the browser remembers between visits.
 import storage
+import widgets/toasts
 
 import ./rules/catalog { SlabNumber }
 import ./rules/puzzle { Puzzle }
 import ./rules/saves { Attempt, Move, Progress }
 
 live saved = storage.slot("cut-and-knead", Progress(), from_text: saves.read)
+
+task warn_of_a_lost_save {
+  run while @saved.is_unreadable
+
+  notice = "Your saved game couldn't be read, so you're starting afresh."
+  toasts.show(notice, kind: :warning, duration: 0s)
+}
 
 pub fn attempt_at(number: SlabNumber) -> Attempt { @saved.value.attempt_at(number) }
 pub fn best_stars(number: SlabNumber) -> Int { @saved.value.best_stars(number) }

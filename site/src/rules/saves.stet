@@ -40,17 +40,23 @@ pub Progress is Json
 
 pub fn Progress.new() -> Progress { Progress {} }
 
-// Reads a save. If part of it is damaged, such as one cut, only that part is left out.
+// Reads a save. If part of it is damaged, such as one cut, only that part is left out. If no slab
+// survives the damage, it's none.
 pub fn read(text: Str) -> Progress? {
-  claim if json.try_decode<Progress>(text) is some(whole) { identical(result, some(whole)) }
+  claim if json.try_decode<Progress>(text) is some(whole) and not whole.slabs.is_empty() {
+    identical(result, some(whole))
+  }
 
-  json.try_decode<Progress>(text) else try salvage(text)
+  // A save whose list of slabs has lost its name decodes too, as if it had none.
+  if json.try_decode<Progress>(text) is some(whole) and not whole.slabs.is_empty() { return whole }
+  salvage(text)
 }
 
 fn salvage(text: Str) -> Progress? {
   document = json.parse_with(text, json.Options { allow_duplicates: true }) catch _ { return none }
+  pairs = (try document.at("slabs").as_list()).list()
   var slabs = Map<Int, Entry>()
-  for pair in try document.at("slabs").as_list() {
+  for pair in pairs {
     number = pair.item(0).as_int() else continue
     (entry, attempt) = (pair.item(1), pair.item(1).at("attempt"))
 
@@ -70,7 +76,7 @@ fn salvage(text: Str) -> Progress? {
     kept.earlier_hints += hints.filter(hint => not kept.attempt.hints.has(hint))
   }
 
-  Progress { slabs }
+  if slabs.is_empty() and not pairs.is_empty() { none } else { Progress { slabs } }
 }
 
 fn readable<T: Json + Owned>(node: json.Node) -> T? { json.try_decode<T>(node.json()) }
