@@ -153,6 +153,22 @@ test "a saved cut that can't be read costs only that cut" {
   expect tab.texts(css(".tile small"))[0] == "★ 5 of 6"
 }
 
+fn first_tiles(tab: BrowserTab) -> List<Text> {
+  tab.click("Slabs")
+  tab.texts(css(".tile small"))[..2]
+}
+
+test "best stars that are too many for their slab are dropped, and can be earned again" {
+  set_time_limit(120s)
+  tab = open_with_save("/", `{"slabs":[[1,{"best_stars":60}],[2,{"best_stars":7}]]}`)
+  expect title(tab) == "1. Two Colors" and first_tiles(tab) == ["2 orders", "★ 7 of 9"]
+  tab.click("Close")
+  wait(1s)
+  solve(tab, 1)
+  tab.reload()
+  expect first_tiles(tab) == ["★ 6 of 6", "★ 7 of 9"]
+}
+
 test "a save that isn't JSON is set aside, and the game starts afresh" {
   tab = open_with_save("/", `{"slabs":[[1,{"best_stars":5}],[2,`)
   expect title(tab) == "1. Two Colors"
