@@ -38,11 +38,10 @@ var placed = Set<Shape>()
 // Starting over brings out this cutter alone, so one that's back here leaves nothing to clear.
 live opening_cutter = cutter.set_down(@puzzle.shapes()[0], [])
 
-pub live can_start_over =
-  @presses > 0
-    or not @puzzle.board.pieces.is_empty()
-    or not @hints.is_empty()
-    or @cutters.any((shape, lying) => @placed.has(shape) and lying != @opening_cutter)
+pub live can_start_over = @presses > 0
+  or not @puzzle.board.pieces.is_empty()
+  or not @hints.is_empty()
+  or @cutters.any((shape, lying) => @placed.has(shape) and lying != @opening_cutter)
 
 // What a press would cut now. It's none if the cutter is over a hole.
 pub live preview: Piece? = if @held is some(held) { @puzzle.board.piece_under(held) } else { none }

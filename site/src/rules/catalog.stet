@@ -11,6 +11,9 @@ pub type SlabNumber = Int where 1 <= it <= 99_999_999
 
 pub data Level { title: Text, blurb: Text, shows_recipes: Bool = false, design: Design }
 
+// How many orders a daily or a surprise slab has.
+const random_orders = 5
+
 // The seeds were picked for orders that look unlike each other. Where a pigment is scarce, they
 // were also picked so that filling an early order can spoil a later one, as scarcity.tests shows.
 pub const course: List<Level> = [
@@ -151,6 +154,11 @@ pub fn level(number: SlabNumber) -> Level {
   }
 }
 
+// The stars for a perfect finish. This doesn't deal the slab, so it's quick to ask of a whole save.
+pub fn most_stars(number: Int) -> Int {
+  3 * if 1 <= number <= course.size { course[number - 1].design.shapes.size } else { random_orders }
+}
+
 pub fn number_of_day(day: time.Date) -> SlabNumber? {
   SlabNumber.of(day.year * 10_000 + day.month * 100 + day.day)
 }
@@ -173,6 +181,6 @@ fn random_design(seed: Int) -> Design {
   var pigments: List<Pigment> = [:red, :yellow, :blue, :white]
   rng.shuffle(edit pigments)
   scarce = if rng.chance(0.2) or pigments[3] == :white { Pigment.black } else { pigments[3] }
-  shapes = rng.sample(Shape.all, 5).sorted_by(shape => Int(shape))
+  shapes = rng.sample(Shape.all, random_orders).sorted_by(shape => Int(shape))
   Design { seed, shapes, plenty: pigments[..3], scarce, swirls: rng.between(5, 8) }
 }

@@ -1,11 +1,12 @@
 import ./judging
 
 test "each slab of the course can be finished with every star" {
-  design = level(each(1..=12)).design
+  number: SlabNumber = each(1..=12)
+  design = level(number).design
   var puzzle = design.deal()
   expect puzzle.shapes() == design.shapes
   for shape in design.shapes { expect puzzle.press(copy puzzle.order(shape).cutter) }
-  expect puzzle.stars() == 3 * design.shapes.size
+  expect puzzle.stars() == 3 * design.shapes.size and puzzle.stars() == most_stars(number)
 }
 
 test "no two orders on a slab of the course look alike" {
@@ -37,7 +38,7 @@ test "any number past the course deals five orders, and is short of one pigment"
   set_time_limit(120s)
   design = level(number).design
   puzzle = design.deal()
-  expect puzzle.shapes().size == 5
+  expect puzzle.shapes().size == 5 and most_stars(number) == 15
 
   scarce = design.scarce else panic("it's short of something")
   counts = Pigment.all.map(pigment => puzzle.board.slab.pigments.count(it => it == pigment))

@@ -27,6 +27,8 @@ data Entry {
 Entry is Json
 
 pub type Progress { slabs: Map<Int, Entry> = Map() }
+  // No slab has more best stars than it can give. A save that says otherwise doesn't decode.
+  claim every number, entry in @slabs { entry.best_stars <= catalog.most_stars(number) }
   // No slab's best stars ever go down.
   claim every method {
     every number: SlabNumber { @best_stars(number) >= (old self).best_stars(number) }
@@ -95,6 +97,8 @@ pub fn Progress.attempt_at(self, number: SlabNumber) -> Attempt {
 }
 
 pub fn Progress.best_stars(self, number: SlabNumber) -> Int {
+  claim result <= catalog.most_stars(number)
+
   @slabs.get(number)?.best_stars else 0
 }
 
@@ -132,6 +136,7 @@ pub type Move = press(Cutter) | put_back(Cutter) | hint(Shape, Hint) | start_ove
 // Makes a move on a slab as it was last saved, by whichever tab. `dealt` has that slab's orders.
 // Returns false, and changes nothing, if there's no room for a press or no piece to put back.
 pub fn Progress.play(edit self, number: SlabNumber, dealt: Puzzle, move: Move) -> Bool {
+  require dealt.most_stars() <= catalog.most_stars(number)
   spec was = (old self).attempt_at(number)
   spec before = dealt.with_cuts(was.cuts)
   claim result == match move {
@@ -200,6 +205,7 @@ fn Progress.save(
   presses: u16,
   hints: [(Shape, Hint)],
 ) {
+  proved require puzzle.most_stars() <= catalog.most_stars(number)
   claim @best_stars(number)
     == max((old self).best_stars(number), if puzzle.is_finished() { puzzle.stars() } else { 0 })
   claim identical(@attempt_at(number), Attempt { cuts: puzzle.board.cuts(), presses, hints })

@@ -113,6 +113,17 @@ test "whichever part of a save is damaged, all the rest is kept" {
   expect read_with(second_slab, junk) == read_with(second_slab + ",", "")
 }
 
+test "best stars are kept up to their slab's most, and above that only they are dropped" {
+  (number, most) = each((1, 6), (2, 9), (12, 18), (13, 15), (20270109, 15))
+  entry = "[{number}," + `{"attempt":` + sound_attempt + "," + earlier_hints + `,"best_stars":`
+  for stars in 0..=255 {
+    save = `{"slabs":[` + entry + "{stars}" + `}],[3,{"best_stars":8}]]}`
+    sound =
+      `{"slabs":[` + entry + "{if stars <= most { stars } else { 0 }}" + `}],[3,{"best_stars":8}]]}`
+    expect read(save) == json.decode<Progress>(sound)
+  }
+}
+
 test "a slab or a field that's named twice costs no other slab its stars" {
   progress =
     each(read_with("[2,", "[1,"), read_with("[2,", "[3,"), read_with(`"presses"`, `"cuts"`))

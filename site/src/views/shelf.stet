@@ -63,7 +63,7 @@ view Tile(number: SlabNumber, on.pick) {
     ></canvas>
     <strong>"{number}. {@level.title}"</strong>
     if @best > 0 {
-      <small class="best">"★ {@best} of {3 * @level.design.shapes.size}"</small>
+      <small class="best">"★ {@best} of {catalog.most_stars(number)}"</small>
     } else {
       <small>"{@level.design.shapes.size} orders"</small>
     }
