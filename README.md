@@ -24,9 +24,6 @@ The spec doesn't settle these. Each says what the game does today.
 4. **Should those slabs be picked as the course's are?** On about one in twenty, two swatches match
    each other by 85% or more, and on 2027-04-26 by 96% or more. None is checked for an early piece
    that spoils a later order, and on slabs 10 and 12 the one that's known earns only one star.
-6. **Does a damaged save need more care?** If it's no longer JSON, the game starts afresh without a
-   word. If its best stars are too high, the shelf says "★ 60 of 6" for good. The page could warn of
-   the one, and drop the other.
 
 ## Playing
 
@@ -51,9 +48,10 @@ The spec doesn't settle these. Each says what the game does today.
   a reload stays there, and Back takes no extra step.
 - **The browser remembers** the cuts on each slab, and the course shows your best stars. Tabs
   on the same slab show the same pieces.
-- **A damaged save** loses only the part that's damaged. If none of it can be read, as when it isn't
-  JSON, the game starts afresh and says so, in a notice that stays until it's dismissed. The next
-  move sets the text aside, under `cut-and-knead.unread`.
+- **A damaged save** loses only the part that's damaged. Best stars above a slab's most count as
+  damage, and can be earned again. If none of a save can be read, as when it isn't JSON, the game
+  starts afresh and says so, in a notice that stays until it's dismissed. The next move sets the
+  text aside, under `cut-and-knead.unread`.
 
 ## The rules, and how they're checked
 
@@ -77,6 +75,7 @@ has no vars or views.
   more. The second star comes at 91% and the third at 96%. A slab is finished exactly when every
   order is filled, and its stars are the sum of theirs. No move on one order changes another's.
 - No move lowers a slab's best stars. They rise only when it's finished, to the stars that it has.
+  They're never above the slab's most, whatever text the save was read from.
 - No move lowers a slab's count of hints. A hint is counted from the move that takes it, and the
   count is 0 exactly when none has been taken.
 - A move changes only its own slab's save. It loses no piece unless it puts back that very piece or
@@ -91,9 +90,11 @@ has no vars or views.
   and the code share the outline and that count, which are only tested. That an outline is within
   999 cells of the slab's corner is checked on every call.
 - The stars follow from a match's percentage, whose formula is only tested.
-- The claims about saves start from what was read, and saved best stars are taken on trust. The
-  compiler checks that only a move, a cutter's place and the mute button write to storage. That each
-  writes its own key, and that the page sends the right move to the right slab, is only tested.
+- The other claims about saves start from what was read, and best stars up to a slab's most are
+  taken on trust. That most comes from the slab's number. That its orders can't earn more is checked
+  on every move, and that they can earn as many is only tested.
+- The compiler checks that only a move, a cutter's place and the mute button write to storage. That
+  each writes its own key, and that the page sends the right move to the right slab, is only tested.
 - A browser has no lock on its storage, so if two tabs save within a few milliseconds of each
   other, one move may be lost.
 

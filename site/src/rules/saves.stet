@@ -59,6 +59,8 @@ fn salvage(text: Str) -> Progress? {
   pairs = (try document.at("slabs").as_list()).list()
   var slabs = Map<Int, Entry>()
   for pair in pairs {
+    invariant every slab, kept in slabs { kept.best_stars <= catalog.most_stars(slab) }
+
     number = pair.item(0).as_int() else continue
     (entry, attempt) = (pair.item(1), pair.item(1).at("attempt"))
 
@@ -73,7 +75,7 @@ fn salvage(text: Str) -> Progress? {
     })
 
     // A damaged number may be another slab's, which mustn't cost that slab its stars or its hints.
-    kept.best_stars = max(kept.best_stars, stars)
+    if stars <= catalog.most_stars(number) { kept.best_stars = max(kept.best_stars, stars) }
     kept.earlier_hints += readable_items<(Shape, Hint)>(entry.at("earlier_hints"))
     kept.earlier_hints += hints.filter(hint => not kept.attempt.hints.has(hint))
   }
