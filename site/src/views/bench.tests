@@ -163,3 +163,12 @@ test "every share in every gauge has a number, on any screen, and no mix moves t
   expect tab.texts(css("#guide .portion")) == butterfly
   expect survey(tab) == places
 }
+
+test "a filled card has no Next order while the finishing piece is kneaded" {
+  tab = open_game()
+  cut(tab, Cutter { shape: :star, x: 152, y: 107, turn: 60 })
+  lay(tab, Cutter { shape: :moon, x: 160, y: 33, turn: 30 })
+  tab.click("Press")
+  choose(tab, :star)
+  expect tab.is_visible("Kneading…") and tab.texts(css(".tools button")) == ["Put back"]
+}
