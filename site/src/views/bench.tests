@@ -172,3 +172,23 @@ test "a filled card has no Next order while the finishing piece is kneaded" {
   choose(tab, :star)
   expect tab.is_visible("Kneading…") and tab.texts(css(".tools button")) == ["Put back"]
 }
+
+test "Next order shows on a filled card exactly when there's an order to go to, and goes there" {
+  set_time_limit(120s)
+  (is_hit, delay) = (each(false, true), each(0s, 2700ms))
+  tab = open_game()
+  cut(tab, dealt(1).order(:star).cutter)
+  lay(
+    tab,
+    if is_hit { dealt(1).order(:moon).cutter } else { Cutter { shape: :moon, x: 45, y: 40 } },
+  )
+  tab.click("Press")
+  choose(tab, :star)
+  wait(delay)
+  expect tab.is_visible("Kneading…") == (delay == 0s)
+  expect tab.is_visible("Next order") == not is_hit
+  if not is_hit {
+    tab.click("Next order")
+    expect tab.has_text(css(".order.chosen"), "moon")
+  }
+}
