@@ -121,7 +121,7 @@ pub fn choose(shape: Shape) {
   _ = @placed.swap_remove(shape)
 }
 
-pub fn choose_unfilled() {
+fn choose_unfilled() {
   if @puzzle.next_unfilled(@chosen) is some(shape) { choose(shape) }
 }
 

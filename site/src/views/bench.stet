@@ -121,7 +121,7 @@ view PieceTools() {
   </button>
   if game.is_finished {
     <button class="primary" on.click={dialogs.open(:results)}>"See results"</button>
-  } else if @is_filled {
-    <button class="primary" on.click={game.choose_unfilled()}>"Next order"</button>
+  } else if @is_filled and game.puzzle.next_unfilled(game.chosen) is some(next) {
+    <button class="primary" on.click={game.choose(next)}>"Next order"</button>
   }
 }
