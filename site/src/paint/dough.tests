@@ -1,4 +1,5 @@
 import ../rules/board { Board }
+import ../rules/catalog
 import ../rules/cutter { Cutter }
 
 fn colors_in(pixels: [u8]) -> Set<Color> {
@@ -31,4 +32,26 @@ test "dough starts with just the piece's pigments, and ends as its one color" {
   // Any red would bring a pixel's green down below blue's.
   expect streaks.all(color => color.green() >= Pigment.blue.color.green())
   expect colors_in(dough.pixels(1.0)) == Set.of([piece.color()])
+}
+
+// The cells of a piece that its dough doesn't begin with, each in its own place.
+fn left_out(board: Board, cutter: Cutter) -> List<Int> {
+  piece = board.piece_under(cutter) else panic("there's room")
+  dough = Dough(piece, board.slab)
+  var missing = List<Int>()
+  for cell in piece.cells {
+    column = cell % grid.width - cutter.x + reach
+    row = cell / grid.width - cutter.y + reach
+    is_in_picture = 0 <= column < side and 0 <= row < side
+    if not is_in_picture or dough.pigments[row * side + column] != board.slab.pigments[cell] {
+      missing.push(cell)
+    }
+  }
+
+  missing
+}
+
+test "the whale's kneading begins with the tip of its tail" {
+  board = catalog.level(4).design.deal().board
+  expect left_out(board, Cutter { shape: :whale, x: 120, y: 80, turn: 35 }) == []
 }
