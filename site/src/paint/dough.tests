@@ -1,6 +1,8 @@
 import ../rules/board { Board }
 import ../rules/catalog
 import ../rules/cutter { Cutter }
+import ../rules/shapes { Shape }
+import ./kneading_picture
 
 fn colors_in(pixels: [u8]) -> Set<Color> {
   Set.of(
@@ -55,3 +57,16 @@ test "the whale's kneading begins with the tip of its tail" {
   board = catalog.level(4).design.deal().board
   expect left_out(board, Cutter { shape: :whale, x: 120, y: 80, turn: 35 }) == []
 }
+
+test "the kneading begins with the whole piece, for every shape and turn" {
+  set_time_limit(120s)
+  shape = each(Shape.all)
+
+  // No cell here has the pigment of one that's beside it.
+  board = Board(Slab.of(cell => Pigment.all[(cell + 2 * (cell / grid.width)) % 5]))
+  for turn in 0..360 {
+    expect left_out(board, Cutter { shape, x: 120, y: 80, turn }) == []
+  }
+}
+
+expect side <= kneading_picture.cells_across
