@@ -103,6 +103,7 @@ has no vars or views.
 - What's inside an outline. A second method is asked about every shape as it creeps over each edge,
   and at generated places and turns. At all 360 turns, a cutter takes the same whole piece in each
   corner as in the middle.
+- That the kneading picture begins with every cell of its piece, for each shape at all 360 turns.
 - The color that a mix makes, that only its proportions matter, the percentages and the advice.
 - That dealing ends, and that the course's orders look unlike each other.
 - That a slab's number gives the clay and the orders that it always has. That's written out for the

@@ -7,12 +7,13 @@ import ../rules/board { Piece }
 import ../rules/clay { Pigment }
 import ../rules/grid
 import ../rules/marbling { Swirl }
-import ../rules/shapes { Point }
+import ../rules/shapes { Point, Shape }
 import ../rules/slab { Slab }
 import ./ink { Ink }
 
-// The dough is a square of cells, which reaches this far each way from the cutter's center.
-pub const reach = 42
+// The dough is a square of cells, which reaches this far each way from the cutter's center. That
+// holds any shape at any turn.
+pub const reach = Shape.all.map(shape => shape.radius().ceil().to_int_clamped()).max() else 0
 const side = 2 * reach
 const pixels_per_cell = 2
 pub const pixels_across = side * pixels_per_cell

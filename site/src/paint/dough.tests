@@ -1,7 +1,6 @@
 import ../rules/board { Board }
 import ../rules/catalog
 import ../rules/cutter { Cutter }
-import ../rules/shapes { Shape }
 import ./kneading_picture
 
 fn colors_in(pixels: [u8]) -> Set<Color> {

@@ -70,8 +70,11 @@ const forms: List<Form> = Shape.all.map(form_of)
 pub fn Shape.outline(self) -> [Point] { forms[Int(self)].outline }
 pub fn Shape.dimples(self) -> [Point] { forms[Int(self)].dimples }
 
+// How far the outline's farthest point is from the center.
+pub fn Shape.radius(self) -> F64 { @outline().map(it => it.length()).max() else 0.0 }
+
 // A cutter is turned by a ring around it, which just clears its farthest point.
-pub fn Shape.ring_radius(self) -> F64 { (@outline().map(it => it.length()).max() else 0.0) + 6.0 }
+pub fn Shape.ring_radius(self) -> F64 { @radius() + 6.0 }
 
 // Puts a sketch's center of mass at the origin, and scales it to a cutter's area.
 fn form_of(shape: Shape) -> Form {
