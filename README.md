@@ -19,8 +19,6 @@ The spec doesn't settle these. Each says what the game does today.
 1. **May two outlines graze?** "Without overlapping" is taken to mean sharing no cell. On about one
    slab in ten, including 5 and 10, two orders' outlines cross, by under a cell wherever that was
    measured. Forbidding it would deal those slabs anew, and break their saves and links.
-3. **Should daily and surprise slabs show their best stars?** They're kept, as Start over says, but
-   shown nowhere. Only its address leads back to an earlier one.
 4. **Should those slabs be picked as the course's are?** On about one in twenty, two swatches match
    each other by 85% or more, and on 2027-04-26 by 96% or more. None is checked for an early piece
    that spoils a later order, and on slabs 10 and 12 the one that's known earns only one star.
@@ -46,8 +44,8 @@ The spec doesn't settle these. Each says what the game does today.
 - **Slabs** has a course of twelve, a daily slab and surprise slabs. Each has its own address, such
   as `?slab=5`. The bare address opens the first unfinished slab and becomes that slab's address, so
   a reload stays there, and Back takes no extra step.
-- **The browser remembers** the cuts on each slab, and the course shows your best stars. Tabs
-  on the same slab show the same pieces.
+- **The browser remembers** the cuts on each slab, and tabs on the same slab show the same pieces.
+  Once any slab has been finished, its best stars are by its title. The shelf has the course's.
 - **A damaged save** loses only the part that's damaged. Best stars above a slab's most count as
   damage, and can be earned again. If none of a save can be read, as when it isn't JSON, the game
   starts afresh and says so, in a notice that stays until it's dismissed. The next move sets the

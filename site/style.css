@@ -7,6 +7,7 @@
   --font-sans: ui-rounded, "SF Pro Rounded", Nunito, "Segoe UI", system-ui, sans-serif;
   --table: light-dark(#f1e8d8, #211d1a);
   --paper: light-dark(#fffdf8, #332e2a);
+  --gold: light-dark(#945f00, #fcc526);
   --mat: #24564e;
   --lift: 0 1px 2px rgb(40 25 10 / 0.18), 0 4px 10px rgb(40 25 10 / 0.08);
 }

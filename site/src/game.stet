@@ -52,6 +52,10 @@ pub var kneading: Shape? = none
 
 pub live is_finished = @kneading is none and @puzzle.is_finished()
 
+// The best stars wait for the kneading too, or they'd tell how the last piece has come out.
+var best_before_kneading = 0
+pub live best_stars = if @kneading is none { progress.best_stars(@number) } else { @best_before_kneading }
+
 // The pieces that were put back, which tell the player what to change.
 pub var last_tries = Map<Shape, Piece>()
 
@@ -156,10 +160,12 @@ pub fn turn_by(degrees: Int) {
 
 pub fn press() {
   pressed = @held else return
+  best = progress.best_stars(@number)
   if not play(:press(pressed)) { return }
   layout.forget(@number, pressed.shape)
   sounds.thud()
   @kneading = pressed.shape
+  @best_before_kneading = best
   if Window.matches_media("(prefers-reduced-motion: reduce)") { serve() }
 }
 

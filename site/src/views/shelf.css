@@ -30,7 +30,7 @@ canvas {
 
 strong { font-size: 0.93em }
 small { color: var(--muted-foreground) }
-.best { color: light-dark(#945f00, #fcc526); font-weight: 700 }
+.best { color: var(--gold); font-weight: 700 }
 
 footer { display: flex; gap: 12px }
 footer button { flex: 1; height: 44px }

@@ -16,9 +16,10 @@ h1 span { max-width: 4.6em }
 
 h1 img { width: 48px; height: 48px }
 
-hgroup { flex: 1; min-width: 0; margin: 0 }
+hgroup { display: flex; flex: 1; flex-wrap: wrap; align-items: baseline; gap: 0 10px; min-width: 0; margin: 0 }
 h2 { margin: 0; font-size: 1.2em }
-p { margin: 0; line-height: 1.3 }
+p { width: 100%; margin: 0; line-height: 1.3 }
+p.best { width: auto; color: var(--gold); font-weight: 700 }
 
 nav { display: flex; gap: 4px }
 nav button:not(.ghost) { margin-right: 4px; background: var(--paper); box-shadow: var(--lift) }

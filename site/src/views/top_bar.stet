@@ -16,6 +16,9 @@ pub view TopBar() {
         if game.number <= catalog.course.size { "{game.number}. " }
         {game.level.title}
       </h2>
+      if game.best_stars > 0 {
+        <p class="best">"Best ★ {game.best_stars} of {catalog.most_stars(game.number)}"</p>
+      }
       <p>{game.level.blurb}</p>
     </hgroup>
     <nav aria-label="Game">
