@@ -116,6 +116,19 @@ test "a tab that missed another's save adds to it, and can't cut the same clay a
   expect scores(tab).size == if is_in_the_way { 1 } else { 2 }
 }
 
+test "starting over in a tab that missed another's hint keeps that hint counted" {
+  set_time_limit(120s)
+  tab = open_game()
+  tab.click("Hint: show the place")
+  save = `{"slabs":[[1,{"attempt":{"hints":[["star","place"],["moon","place"]]}}]]}`
+  tab.store(:local, "cut-and-knead", save, is_heard: false)
+  helpers.start_over(tab)
+
+  other = open_game()
+  solve(other, 1)
+  expect other.texts(css(".summary")) == ["6 of 6 stars, in 2 presses, with 2 hints"]
+}
+
 test "a slab can be finished when nothing can be saved" {
   set_time_limit(120s)
   tab = open_game()
