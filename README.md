@@ -12,27 +12,16 @@ take the only yellow that a later order needs.
 
 It's written in Stet, whose pages are experimental. It has only been tried in Chromium.
 
-## Questions for the owner
-
-The spec doesn't settle these. Each says what the game does today.
-
-1. **May two outlines graze?** "Without overlapping" is taken to mean sharing no cell. On about one
-   slab in ten, including 5 and 10, two orders' outlines cross, by under a cell wherever that was
-   measured. Forbidding it would deal those slabs anew, and break their saves and links.
-4. **Should those slabs be picked as the course's are?** On about one in twenty, two swatches match
-   each other by 85% or more, and on 2027-04-26 by 96% or more. None is checked for an early piece
-   that spoils a later order, and on slabs 10 and 12 the one that's known earns only one star.
-
 ## Playing
 
 - **Pick a card,** and its cutter comes out. Drag the cutter to slide it. Turn it by its ring, the
   wheel, a second finger or the buttons. Cutters stay where they're left, so you can lay them all
   out first. One that you've moved is still there after a reload or a visit to another slab.
-- **The gauge** gives every pigment in a mix its number, on that pigment's own color, and "<1%" for a
-  trace. Go by it and not the picture, which rounds off the cells' corners, so that a thin streak
+- **The gauge** gives every pigment in a mix its number, on that pigment's own color, with "<1%" for
+  a trace. Go by it and not the picture, which rounds off the cells' corners, so that a thin streak
   looks fainter than it counts.
 - **Press.** A match of 85% fills an order, 91% gets two stars, and 96% gets three. A cutter has to
-  come down wholly on uncut clay.
+  come down wholly on uncut clay. **Next order** shows on a filled card while another is unfilled.
 - **Put back** takes a cut back, and its clay rejoins the slab as it was. **Hint** shows an order's
   recipe, and then the place that it came from. Neither costs stars, but the result counts presses
   and hints.
@@ -55,6 +44,12 @@ The spec doesn't settle these. Each says what the game does today.
 
 The slab is a grid of 240 by 160 cells, each of one pigment. The rules are in site/src/rules, which
 has no vars or views.
+
+- **"Without overlapping" means sharing no cell,** for orders and players alike. So two outlines may
+  graze, as two orders' do on about one slab in ten, including 5 and 10.
+- **Daily and surprise slabs stay as they're dealt,** since saves and links rely on them. They
+  aren't picked as the course's are. On about one in twenty, two swatches match each other by 85% or
+  more, and none is checked for an early piece that spoils a later order.
 
 **Proved,** for every slab and any sequence of moves, whenever the code returns:
 
@@ -95,6 +90,8 @@ has no vars or views.
   each writes its own key, and that the page sends the right move to the right slab, is only tested.
 - A browser has no lock on its storage, so if two tabs save within a few milliseconds of each
   other, one move may be lost.
+- A hint is counted only as long as the save holds it. It's forgotten if it couldn't be saved or is
+  damaged. A tab that still runs an older release drops the hints from before a Start over.
 
 **Only tested:**
 
@@ -109,12 +106,13 @@ has no vars or views.
 - That an early piece can spoil a later order, on each of the course's six slabs that are short of a
   pigment. After one chosen cut, the later cutter is tried at every place and turn, and never
   reaches 85%. That cut is spot on for slabs 5, 7, 8 and 9, and earns one star on 10 and 12. Daily
-  and surprise slabs are short of a pigment too, but aren't picked for this.
+  and surprise slabs are short of a pigment too.
 - Reading a damaged save, and the notice about one that can't be read.
 - All that the page does and shows: the mouse, touch and keys, the pictures' pixels, the gauge, the
-  cards, the results, saving from several tabs, remembering where cutters were left, addresses, and
-  fitting screens from 320 pixels wide. On a phone, either way up, the whole slab, the gauge and the
-  buttons are in view without scrolling.
+  cards, the results, the best stars by the title, when Start over and Next order are offered,
+  saving from several tabs, remembering where cutters were left, and addresses.
+- That the whole slab, the gauge and the buttons are in view without scrolling, on fourteen sizes of
+  screen, of which eight are phones on their sides. The cards may need a scroll.
 - That only one dialog is open at a time, and that a double click on a button cuts no extra piece.
   For that, the mat takes no pointer for half a second after a dialog closes.
 
