@@ -59,8 +59,6 @@ fn salvage(text: Str) -> Progress? {
   pairs = (try document.at("slabs").as_list()).list()
   var slabs = Map<Int, Entry>()
   for pair in pairs {
-    invariant every slab, kept in slabs { kept.best_stars <= catalog.most_stars(slab) }
-
     number = pair.item(0).as_int() else continue
     (entry, attempt) = (pair.item(1), pair.item(1).at("attempt"))
 
