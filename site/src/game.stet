@@ -54,7 +54,12 @@ pub live is_finished = @kneading is none and @puzzle.is_finished()
 
 // The best stars wait for the kneading too, or they'd tell how the last piece has come out.
 var best_before_kneading = 0
-pub live best_stars = if @kneading is none { progress.best_stars(@number) } else { @best_before_kneading }
+
+pub live best_stars = if @kneading is none {
+  progress.best_stars(@number)
+} else {
+  @best_before_kneading
+}
 
 // The pieces that were put back, which tell the player what to change.
 pub var last_tries = Map<Shape, Piece>()
