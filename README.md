@@ -20,25 +20,43 @@ It's written in Stet, whose pages are experimental. It has only been tried in Ch
 - **The gauge** gives every pigment in a mix its number, on that pigment's own color, with "<1%" for
   a trace. Go by it and not the picture, which rounds off the cells' corners, so that a thin streak
   looks fainter than it counts.
+- **The plan.** Each cutter on the slab has its card's swatch color on its rim, and its card has a
+  bar of the pigments inside it, unless it's over a hole. Two cutters **clash** when they share a
+  cell. One that clashes or is over a hole gets a warning sign, on the slab and on its card, and the
+  bench names what the cutter in hand clashes with. A clash doesn't stop a single Press.
 - **Press.** A match of 85% fills an order, 91% gets two stars, and 96% gets three. A cutter has to
   come down wholly on uncut clay. **Next order** shows on a filled card while another is unfilled.
+- **Press all** presses every cutter that's out, moved or not. It needs two or more, with none
+  marked, and otherwise says why not. If another tab has just taken the clay or the order of any,
+  nothing is cut or counted, and the bench says so. Each piece counts as a press.
+- **Its pieces are served** in the cards' order, six within ten seconds, or at once with reduced
+  motion. Until a piece is served, its tab shows nothing of how it came out, on the shelf either,
+  and Next order waits for the last. One that's pressed meanwhile joins the end of the line. Then
+  the results open, or else the first unfilled card is picked. A reload, or another tab, shows every
+  piece at once.
 - **Put back** takes a cut back, and its clay rejoins the slab as it was. **Hint** shows an order's
   recipe, and then the place that it came from. Neither costs stars, but the result counts presses
   and hints.
 - **Start over** puts every piece back, resets the presses, hides the hints and clears the cutters
   that you've moved. It's offered only when the tab shows one of those to clear. Hints stay counted:
   a result counts every hint that was ever taken on its slab, each once.
-- **Keys:** the arrows slide, and Q and E turn, further with Shift. P presses, U puts back, N goes
-  to the next card, and H gives a hint.
+- **The first try** at a slab ends when every order has a piece, or at the first Put back, the first
+  hint, or a Start over that puts back a piece. The bench says so while it lasts. Its score is the
+  stars of the pieces that were on the slab as it ended, counting one that's being put back. It's by
+  the title once a piece is served. Once it's over and its pieces are served, it's also in the
+  results, the copied result and the course's tiles. A slab in an older save has no first try.
+- **Keys:** the arrows slide, and Q and E turn, further with Shift. P presses, A presses all, U puts
+  back, N goes to the next card, and H gives a hint.
 - **Slabs** has a course of twelve, a daily slab and surprise slabs. Each has its own address, such
   as `?slab=5`. The bare address opens the first unfinished slab and becomes that slab's address, so
   a reload stays there, and Back takes no extra step.
 - **The browser remembers** the cuts on each slab, and tabs on the same slab show the same pieces.
   Once any slab has been finished, its best stars are by its title. The shelf has the course's.
 - **A damaged save** loses only the part that's damaged. Best stars above a slab's most count as
-  damage, and can be earned again. If none of a save can be read, as when it isn't JSON, the game
-  starts afresh and says so, in a notice that stays until it's dismissed. The next move sets the
-  text aside, under `cut-and-knead.unread`.
+  damage, and can be earned again. A slab has no first try if that's damaged, is above its most, is
+  still under way after a hint, or is saved twice in two different ways. If none of a save can be
+  read, as when it isn't JSON, the game starts afresh and says so, in a notice that stays until it's
+  dismissed. The next move sets the text aside, under `cut-and-knead.unread`.
 
 ## The rules, and how they're checked
 
