@@ -112,7 +112,7 @@ fn target_of(finger: Finger) -> Target {
 fn cutter_at(point: Point) -> Shape? {
   // With a cutter in hand, a hole is just another place to put that.
   holes = if game.held is none { game.puzzle.board.cuts() } else { [] }
-  (holes + game.cutters.values()).last_where(cutter => cutter.contains(point))?.shape
+  (holes + game.cutters).last_where(cutter => cutter.contains(point))?.shape
 }
 
 fn finger_of(event: PointerEvent) -> Finger {

@@ -6,8 +6,10 @@ import ./layout
 import ./progress
 import ./rules/board { Piece }
 import ./rules/catalog { SlabNumber }
+import ./rules/clay { Tally }
 import ./rules/cutter { Cutter }
 import ./rules/judging { Grade }
+import ./rules/plan { Plan, Spot }
 import ./rules/puzzle { Puzzle }
 import ./rules/saves { Move }
 import ./rules/shapes { Shape }
@@ -29,8 +31,10 @@ pub var chosen = @puzzle.shapes()[0]
 
 // The cutters that are lying on the slab. Each stays where it was left, so a player can lay them
 // all out before pressing any.
-pub var cutters = Map<Shape, Cutter>()
-pub live held: Cutter? = @cutters.get(@chosen)
+var plan = Plan()
+pub live cutters = @plan.cutters()
+pub live held: Cutter? = @plan.cutter(@chosen)
+pub live spots = @plan.spots(@puzzle.board)
 
 // The cutters that the player has placed. The rest are lying where they came out.
 var placed = Set<Shape>()
@@ -41,10 +45,10 @@ live opening_cutter = cutter.set_down(@puzzle.shapes()[0], [])
 pub live can_start_over = @presses > 0
   or not @puzzle.board.pieces.is_empty()
   or not @hints.is_empty()
-  or @cutters.any((shape, lying) => @placed.has(shape) and lying != @opening_cutter)
+  or @cutters.any(lying => @placed.has(lying.shape) and lying != @opening_cutter)
 
 // What a press would cut now. It's none if the cutter is over a hole.
-pub live preview: Piece? = if @held is some(held) { @puzzle.board.piece_under(held) } else { none }
+pub live preview: Tally? = spot(@chosen)?.mix
 pub live is_blocked = @held is not none and @preview is none
 
 // A piece is cut as soon as it's pressed, but its color isn't given away until it has been kneaded.
@@ -85,7 +89,7 @@ task follow_cuts {
   restart on @cuts
 
   pieces = @puzzle.board.pieces.keys()
-  @cutters.retain((shape, _) => not pieces.has(shape))
+  @plan.put_away(pieces)
   if @kneading is some(shape) and not pieces.has(shape) { @kneading = none }
   if not @puzzle.is_finished() { dialogs.withdraw_results() }
   choose(@chosen)
@@ -101,14 +105,14 @@ pub fn go_to(slab: SlabNumber) {
 }
 
 fn set_up_the_bench() {
-  @cutters.clear()
+  @plan = Plan()
   @last_tries.clear()
   @kneading = none
   dialogs.withdraw_results()
   shapes = @puzzle.shapes()
   for shape in shapes {
     if @puzzle.board.pieces.has(shape) { continue }
-    @cutters[shape] = layout.recall(@number, shape) else continue
+    set_on_slab(layout.recall(@number, shape) else continue)
     @placed.add(shape)
   }
 
@@ -116,6 +120,10 @@ fn set_up_the_bench() {
 }
 
 fn play(move: Move) -> Bool { progress.play(@number, @dealt, move) }
+
+fn set_on_slab(lying: Cutter) { @plan.lay(lying, @dealt.board.slab) }
+
+pub fn spot(shape: Shape) -> Spot? { @spots.first_where(it => it.cutter.shape == shape) }
 
 pub fn start_over() {
   _ = play(:start_over)
@@ -125,8 +133,8 @@ pub fn start_over() {
 
 pub fn choose(shape: Shape) {
   @chosen = shape
-  if @cutters.has(shape) or @puzzle.board.pieces.has(shape) { return }
-  @cutters[shape] = cutter.set_down(shape, @cutters.values() + @puzzle.board.cuts())
+  if @held is not none or @puzzle.board.pieces.has(shape) { return }
+  set_on_slab(cutter.set_down(shape, @cutters + @puzzle.board.cuts()))
   _ = @placed.swap_remove(shape)
 }
 
@@ -141,8 +149,8 @@ pub fn choose_following() {
 }
 
 fn leave(moved: Cutter) {
-  if @cutters.get(moved.shape) == moved { return }
-  @cutters[moved.shape] = moved
+  if @plan.cutter(moved.shape) == moved { return }
+  set_on_slab(moved)
   @placed.add(moved.shape)
   layout.remember(@number, moved)
 }

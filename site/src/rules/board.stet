@@ -16,6 +16,13 @@ pub type Piece {
   // A piece is all of the cells inside a cutter that fits on the slab.
   claim identical(@cutter.cells(), some(@cells))
 
+// The piece that a cutter would take from an uncut slab, unless it hangs over the edge.
+pub fn Piece.of(cutter: Cutter, slab: Slab) -> Piece? {
+  cells = try cutter.cells()
+  tally = slab.tally(cells)
+  Piece { cutter, cells, tally }
+}
+
 pub fn Piece.color(self) -> Color { @tally.kneaded() }
 
 pub spec fn are_apart(first: Set<Cell>, second: Set<Cell>) -> Bool {
@@ -65,6 +72,14 @@ pub fn Board.piece_under(self, cutter: Cutter) -> Piece? {
   if @pieces.any((_, piece) => piece.cells.has_any(cells)) { return none }
   tally = @slab.tally(cells)
   Piece { cutter, cells, tally }
+}
+
+// Whether there's room for a piece's cutter. This is quick, since its cells are known.
+pub fn Board.could_give(self, wanted: Piece) -> Bool {
+  claim result == @has_room_for(wanted.cutter)
+
+  not @pieces.has(wanted.cutter.shape)
+    and not @pieces.any((_, piece) => piece.cells.has_any(wanted.cells))
 }
 
 // Returns false, and cuts nothing, if there's no room for the cutter.

@@ -40,7 +40,7 @@ pub view Bench() {
       if @piece is some(piece) {
         <Mix id="mix" label="Your piece" tally={piece.tally}/>
       } else {
-        <Mix id="mix" label="In the cutter" tally={game.preview?.tally}/>
+        <Mix id="mix" label="In the cutter" tally={game.preview}/>
       }
       if game.shows_recipe {
         <Mix id="guide" label="Recipe" tally={@order.tally}/>

@@ -15,7 +15,7 @@ var clay: OffscreenCanvas? = none
 live scene = Scene {
   held: game.held,
   swatch: game.puzzle.order(game.chosen).color(),
-  resting: game.cutters.values().filter(cutter => cutter.shape != game.chosen),
+  resting: game.cutters.filter(cutter => cutter.shape != game.chosen),
   holes: if game.is_blocked { game.puzzle.board.cuts() } else { [] },
   hint: if game.shows_place { game.puzzle.order(game.chosen).cutter } else { none },
 }
