@@ -85,6 +85,14 @@ pub fn status(tab: BrowserTab) -> Text { tab.texts(css(".bench [role=status]")).
 pub fn title(tab: BrowserTab) -> Text { tab.texts(css("hgroup h2")).join("") }
 pub fn scores(tab: BrowserTab) -> List<Text> { tab.texts(css(".order .score")) }
 
+// The warning on each card, which is "" if there's none.
+pub fn marks(tab: BrowserTab) -> List<Text> {
+  List.filled_by(
+    tab.count(css(".order")),
+    i => tab.texts(css(".order:nth-child({i + 1}) .mark")).join(""),
+  )
+}
+
 pub fn solve(tab: BrowserTab, number: SlabNumber) {
   puzzle = dealt(number)
   for shape in puzzle.shapes() { cut(tab, puzzle.order(shape).cutter) }

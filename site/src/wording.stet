@@ -1,6 +1,8 @@
 // What the page says about the player's pieces.
 import ./rules/board { Piece }
+import ./rules/clay { Portion, Tally }
 import ./rules/judging
+import ./rules/plan { Spot }
 import ./rules/puzzle { Puzzle }
 import ./rules/shapes { Shape }
 
@@ -21,6 +23,23 @@ pub fn clay_was_taken(shape: Shape, takers: [Shape]) -> Text {
   names = takers.map(taker => "the {taker.name}").join(" and ")
   them = if takers.size == 1 { "that" } else { "those" }
   "Part of the {shape.name}'s place went into {names}. Put {them} back, or look elsewhere."
+}
+
+pub fn share(portion: Portion) -> Text {
+  if portion.percent == 0 { "<1%" } else { "{portion.percent}%" }
+}
+
+pub fn mix(tally: Tally) -> Text {
+  tally.portions().map(portion => "{share(portion)} {portion.pigment.name}").join(", ")
+}
+
+// This is for a cutter that clashes with at least one other.
+pub fn clash(spot: Spot) -> Text {
+  var names = spot.clashes.map(other => "{other.name}")
+  last = names.pop() else panic("the cutter clashes with nothing")
+  others = if names.is_empty() { last } else { "{names.join(", ")} and {last}" }
+  hole = if spot.mix is none { " is over a hole, and" } else { "" }
+  "The {spot.cutter.shape.name}{hole} clashes with the {others}."
 }
 
 pub fn summary(puzzle: Puzzle, presses: Int, hints: Int) -> Text {

@@ -18,3 +18,10 @@ test "a piece that falls short is told what it lacked" {
   expect reminder(star_at(60), order)
     == "Your last star scored 31%. It needed more blue and less yellow."
 }
+
+test "a clash names each of the other cutters, and a hole if there's one" {
+  spot = Spot { cutter: star_at(120).cutter, mix: star_at(120).tally, clashes: [:cat] }
+  expect clash(spot) == "The star clashes with the cat."
+  expect clash(Spot { ..spot, mix: none, clashes: [:moon, :cat, :whale] })
+    == "The star is over a hole, and clashes with the moon, cat and whale."
+}

@@ -5,11 +5,13 @@ import ../dialogs
 import ../game
 import ../rules/clay { Pigment, Tally }
 import ../wording
+import ./figures { Streaks }
 
 const degrees_per_click = 15
 
 live order = game.puzzle.order(game.chosen)
 live piece = game.puzzle.board.pieces.get(game.chosen)
+live spot = game.spot(game.chosen)
 live in_the_way = game.puzzle.pieces_in_the_way(game.chosen)
 live is_kneading = game.kneading == game.chosen
 live last_try = game.last_tries.get(game.chosen)
@@ -21,6 +23,8 @@ live message: Text = {
     "Kneading the {name}…"
   } else if @piece is some(piece) {
     wording.verdict(piece, @order)
+  } else if @spot is some(spot) and not spot.clashes.is_empty() {
+    wording.clash(spot)
   } else if game.shows_place and not @in_the_way.is_empty() {
     wording.clay_was_taken(game.chosen, @in_the_way)
   } else if game.is_blocked {
@@ -48,7 +52,7 @@ pub view Bench() {
         <Mix id="guide" label="Last try" tally={earlier.tally}/>
       }
     </div>
-    <p role="status" class.danger={game.is_blocked}>{@message}</p>
+    <p role="status" class.danger={@spot?.is_marked() else false}>{@message}</p>
     <div class="tools">
       if @piece is none or @is_kneading { <CutterTools/> } else { <PieceTools/> }
     </div>
@@ -62,21 +66,14 @@ view Mix(id: Literal, label: Str, tally: Tally?) {
 
   <div id={id} class="mix" role="group" aria-label={label}>
     <span class="label">{label}</span>
-    <div class="bar">
-      for portion in @portions {
-        <span
-          style.width="{portion.percent}%"
-          style.background-color="{portion.pigment.color}"
-        ></span>
-      }
-    </div>
+    <div class="bar"><Streaks portions={@portions}/></div>
     <div class="numbers">
       for pigment in @pigments {
         <div>
           if @portions.first_where(it => it.pigment == pigment) is some(portion) {
             <span class="portion {pigment.name}">
               <span class="percent" style.background-color="{pigment.color}">
-                if portion.percent == 0 { "<1%" } else { "{portion.percent}%" }
+                {wording.share(portion)}
               </span>
               <span class="pigment">" {pigment.name}"</span>
             </span>

@@ -2,6 +2,7 @@
 import colors { Color }
 import icons { Icon }
 
+import ../rules/clay { Portion }
 import ../rules/shapes { Shape }
 
 pub const cells_across = 82.0
@@ -23,6 +24,13 @@ pub view Figure(shape: Shape, color: Color?) {
     }
     for i, dimple in shape.dimples() key i { <circle cx={dimple.x} cy={dimple.y} r="2"/> }
   </svg>
+}
+
+// The pigments of a mix, side by side and to scale, to go in a bar.
+pub view Streaks(portions: [Portion]) {
+  for portion in portions {
+    <span style.width="{portion.percent}%" style.background-color="{portion.pigment.color}"></span>
+  }
 }
 
 pub view Stars(count: Int) {

@@ -28,7 +28,35 @@
 /* The piece lies partly over the swatch, since colors are easiest to compare where they meet. */
 .slot { width: 96px; height: 96px; max-height: 100%; margin-left: -24px }
 
-.words { display: grid; gap: 2px; padding: 4px 10px 4px 2px; line-height: 1.25 }
+/* There's always room for a cutter's bar, so that nothing moves when one comes. */
+.words { display: grid; grid-template-rows: auto auto minmax(10px, auto); gap: 2px; padding: 4px 10px 4px 2px; line-height: 1.25 }
+
+.contents {
+  display: flex;
+  align-self: center;
+  height: 8px;
+  overflow: hidden;
+  border-radius: 4px;
+  box-shadow: 0 0 0 1px rgb(120 110 100 / 0.45);
+}
+
+.mark {
+  position: absolute;
+  top: 4px;
+  left: 4px;
+  display: flex;
+  align-items: center;
+  gap: 3px;
+  padding: 1px 5px;
+  border-radius: 8px;
+  background: #332e2a;
+  box-shadow: 0 0 0 1px white;
+  color: #ffb3aa;
+  font-size: 0.8em;
+  font-weight: 700;
+  white-space: nowrap;
+  pointer-events: none;
+}
 
 .order.chosen { box-shadow: 0 0 0 3px var(--foreground), var(--lift) }
 .order:has(.name:focus-visible) { outline: 3px solid var(--ring); outline-offset: 2px }
@@ -58,7 +86,7 @@ small:not(.danger) { color: var(--muted-foreground) }
   .order { grid-template: 58px 1fr / 1fr 1fr; align-items: start }
   .swatch { border-bottom-right-radius: 10px }
   .slot { width: 58px; margin-left: -14px }
-  .words { grid-column: 1 / -1; padding: 5px 8px 6px; font-size: 0.88em }
+  .words { grid-template-rows: auto minmax(1.25em, auto); grid-column: 1 / -1; padding: 5px 8px 6px; font-size: 0.88em }
   .name { font-size: 1em; line-height: 1.15 }
   small { display: none }
 }

@@ -1,9 +1,12 @@
 // The order cards.
+import icons { Icon }
+
 import ../game
 import ../rules/judging
 import ../rules/shades
 import ../rules/shapes { Shape }
-import ./figures { Figure, Stars }
+import ../wording
+import ./figures { Figure, Stars, Streaks }
 
 pub view Orders() {
   <ol class="orders" aria-label="Orders">
@@ -19,6 +22,7 @@ pub view Orders() {
 view Card(shape: Shape) {
   live swatch = game.puzzle.order(shape).color()
   live piece = game.served(shape)
+  live spot = game.spot(shape)
 
   <li class="order" class.chosen={shape == game.chosen}>
     <div class="swatch" style.background-color="{@swatch}"></div>
@@ -44,7 +48,18 @@ view Card(shape: Shape) {
         <small>
           if shape == game.chosen { "In hand" } else { "To cut" }
         </small>
+        if @spot?.mix is some(mix) {
+          <div class="contents" role="img" aria-label="In the cutter: {wording.mix(mix)}">
+            <Streaks portions={mix.portions()}/>
+          </div>
+        }
       }
     </div>
+    if @spot is some(spot) and spot.is_marked() {
+      <span class="mark">
+        <Icon name={icons.triangle_alert}/>
+        if spot.mix is none { "Over a hole" } else { "Clashes" }
+      </span>
+    }
   </li>
 }

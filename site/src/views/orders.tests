@@ -1,0 +1,71 @@
+import test_tabs { css }
+
+import ../helpers { choose, cut, dealt, lay, marks, open_game, point_to, scores, status }
+import ../rules/clay { Pigment }
+import ../rules/cutter { Cutter }
+
+with test_tabs
+
+test "a card has a bar of what's in its cutter, unless that's put away or over a hole" {
+  set_time_limit(120s)
+  tab = open_game("/?slab=8")
+  star = Cutter { shape: :star, x: 60, y: 50 }
+  for cutter in [
+    star,
+    Cutter { shape: :fish, x: 80, y: 60 },
+    Cutter { shape: :elephant, x: 204, y: 108, turn: 240 },
+  ] {
+    lay(tab, cutter)
+  }
+
+  bar = ".order:first-child .contents"
+  expect marks(tab) == ["Clashes", "Clashes", "", ""] and tab.count(css(".contents")) == 3
+  expect tab.name_of(css(bar)) == "In the cutter: 1% yellow, 55% blue, 44% white"
+  whole = tab.bounding_box(css(bar)).width
+  for i, (pigment, part) in [(Pigment.yellow, 0.01), (:blue, 0.55), (:white, 0.44)] {
+    streak = "{bar} span:nth-child({i + 1})"
+    expect helpers.has_background(tab, streak, pigment.color)
+    expect (tab.bounding_box(css(streak)).width - part * whole).abs() < 0.5
+  }
+
+  expect scores(tab) == [] and tab.count(css(".order .top")) == 0
+
+  // A clash doesn't stop a single press.
+  cut(tab, star)
+  expect scores(tab) == ["75%"] and marks(tab) == ["", "Over a hole", "", ""]
+  expect tab.count(css(".contents")) == 1 and tab.count(css(".order:last-child .contents")) == 1
+  tab.click("Put back")
+  expect marks(tab) == ["Clashes", "Clashes", "", ""] and tab.count(css(".contents")) == 3
+}
+
+test "a card's bar gives a trace of pigment as the gauge does" {
+  tab = open_game("/?slab=11")
+  lay(tab, dealt(11).order(:star).cutter)
+  expect tab.name_of(css(".contents"))
+    == "In the cutter: 16% red, 35% yellow, <1% blue, 44% white, 5% black"
+}
+
+test "cards are marked during a drag, from the first cell that two cutters share" {
+  set_time_limit(120s)
+  tab = open_game("/?slab=5")
+  lay(tab, Cutter { shape: :fish, x: 77, y: 74, turn: 255 })
+  lay(tab, Cutter { shape: :turtle, x: 118, y: 98, turn: 30 })
+  lay(tab, Cutter { shape: :moon, x: 41, y: 112, turn: 240 })
+  expect marks(tab) == ["", "", ""]
+  point_to(tab, 41.0, 112.0)
+  tab.pointer_down()
+  point_to(tab, 42.0, 112.0)
+  expect marks(tab) == ["Clashes", "Clashes", ""]
+  expect status(tab) == "The moon clashes with the fish."
+  point_to(tab, 100.0, 90.0)
+  expect status(tab) == "The moon clashes with the fish and turtle."
+  point_to(tab, 42.0, 112.0)
+  tab.pointer_up()
+
+  choose(tab, :turtle)
+  expect status(tab).starts_with("Drag the turtle")
+  choose(tab, :fish)
+  expect status(tab) == "The fish clashes with the moon." and tab.is_enabled("Press")
+  tab.resize(390, 844)
+  expect marks(tab) == ["Clashes", "Clashes", ""]
+}
