@@ -9,15 +9,12 @@ import ../rules/shapes { Point, Shape }
 import ./drawing { Pen, path_of }
 
 const warning_color = "#ff8d80"
+const dark_color = "#332e2a"
 
-// `holes` is empty unless the cutter that's held is over one of them.
-pub data Scene {
-  held: Cutter?,
-  swatch: Color,
-  resting: List<Cutter>,
-  holes: List<Cutter>,
-  hint: Cutter?,
-}
+// `obstacles` has the cutters that this one clashes with, and the holes if it's over any.
+pub data Lying { cutter: Cutter, swatch: Color, obstacles: List<Cutter> = [] }
+
+pub data Scene { held: Lying?, resting: List<Lying>, hint: Cutter? }
 
 // Where a cutter is drawn. That trails a little behind where it is, so it glides from cell to cell.
 pub data Pose { shape: Shape, center: Point, degrees: F64 }
@@ -45,12 +42,36 @@ fn Pose.path(self) -> Path2D {
 
 pub fn paint(pen: Pen, scene: Scene, held: Pose?) {
   drawing.start_over(pen)
-  for cutter in scene.resting { paint_steel(pen, Pose.of(cutter).path(), 1.2, "#aeb6bd") }
-  pose = held else return
-  if scene.hint is some(place) { paint_hint(pen, Pose.of(place).path()) }
-  paint_ring(pen, pose, scene.swatch)
-  paint_overlaps(pen, pose, scene.holes)
-  paint_steel(pen, pose.path(), 2.6, if scene.holes.is_empty() { "white" } else { warning_color })
+  for lying in scene.resting { paint_cutter(pen, lying, Pose.of(lying.cutter), 1.2) }
+  if scene.held is some(lying) and held is some(pose) {
+    if scene.hint is some(place) { paint_hint(pen, Pose.of(place).path()) }
+    paint_ring(pen, pose, lying.swatch)
+    paint_cutter(pen, lying, pose, 2.6)
+    if not lying.obstacles.is_empty() { paint_warning(pen, pose.center) }
+  }
+
+  // The signs go on last, so that no other cutter can hide one.
+  for lying in scene.resting {
+    if not lying.obstacles.is_empty() { paint_warning(pen, lying.cutter.center()) }
+  }
+}
+
+fn paint_cutter(pen: Pen, lying: Lying, pose: Pose, height: F64) {
+  if not lying.obstacles.is_empty() { paint_overlaps(pen, pose, lying.obstacles) }
+  paint_steel(pen, pose.path(), height, lying.swatch)
+}
+
+// An exclamation mark in a triangle.
+fn paint_warning(pen: Pen, center: Point) {
+  pen.save()
+  pen.translate(center.x, center.y)
+  sign = Path2D("M 0 -6 L 6 4 H -6 Z")
+  stroke(pen, sign, 2.6, "white")
+  stroke(pen, sign, 1.2, dark_color)
+  pen.fill_style = dark_color
+  pen.fill(sign)
+  stroke(pen, Path2D("M 0 -2.4 V 0.2 M 0 2.6 v 0.01"), 1.5, warning_color)
+  pen.restore()
 }
 
 fn paint_hint(pen: Pen, outline: Path2D) {
@@ -61,12 +82,12 @@ fn paint_hint(pen: Pen, outline: Path2D) {
   pen.restore()
 }
 
-fn paint_overlaps(pen: Pen, pose: Pose, holes: [Cutter]) {
+fn paint_overlaps(pen: Pen, pose: Pose, obstacles: [Cutter]) {
   pen.save()
   pen.clip(pose.path())
-  openings = Path2D()
-  for hole in holes { openings.add_path(Pose.of(hole).path()) }
-  pen.clip(openings)
+  taken = Path2D()
+  for obstacle in obstacles { taken.add_path(Pose.of(obstacle).path()) }
+  pen.clip(taken)
 
   // Plain red would look like more clay, so the overlap is hatched.
   hatching = Path2D()
@@ -75,12 +96,14 @@ fn paint_overlaps(pen: Pen, pose: Pose, holes: [Cutter]) {
     hatching.line_to(pose.center.x + F64(offset) + 45.0, pose.center.y - 45.0)
   }
 
-  stroke(pen, hatching, 1.0, warning_color)
+  stroke(pen, hatching, 1.5, dark_color)
+  stroke(pen, hatching, 0.8, warning_color)
   pen.restore()
 }
 
-// A cutter is a wall of steel, which is drawn as its outline at one height after another.
-pub fn paint_steel(pen: Pen, outline: Path2D, height: F64, rim_color: Str) {
+// A cutter is a wall of steel, which is drawn as its outline at one height after another. Its rim
+// has its order's color, edged in light and dark so that it shows even on clay of that color.
+pub fn paint_steel(pen: Pen, outline: Path2D, height: F64, swatch: Color) {
   pen.save()
   drawing.cast_shadow(pen, height * 0.5)
   stroke(pen, outline, 1.1, "#3d444b")
@@ -90,8 +113,9 @@ pub fn paint_steel(pen: Pen, outline: Path2D, height: F64, rim_color: Str) {
     stroke(pen, outline, 0.9, "hsl(210 9% {42 + step * 6}%)")
   }
 
-  stroke(pen, outline, 1.9, "#4a525a")
-  stroke(pen, outline, 1.3, rim_color)
+  stroke(pen, outline, 3.3, dark_color)
+  stroke(pen, outline, 2.6, "white")
+  stroke(pen, outline, 1.6, "{swatch}")
   pen.restore()
 }
 
@@ -122,7 +146,7 @@ fn paint_knob(pen: Pen, center: Point, swatch: Color) {
   arrow.move_to(1.9, -0.95)
   arrow.arc(0, 0, 2.1, -0.15 * pi, 0.2 * pi, true)
   (lightness, _, _) = swatch.to_oklab()
-  stroke(pen, arrow, 0.65, if lightness > 0.72 { "#332e2a" } else { "white" })
+  stroke(pen, arrow, 0.65, if lightness > 0.72 { dark_color } else { "white" })
   pen.restore()
 }
 

@@ -1,5 +1,6 @@
 // Paints a piece as it's pressed out, rolled into a ball, kneaded, and patted back into shape.
 import browser
+import colors { Color }
 import math { tau }
 import vectors { vec2 }
 
@@ -34,7 +35,14 @@ pub fn Stage.eased(self, seconds: F64) -> F64 {
   part * part * (3.0 - 2.0 * part)
 }
 
-pub fn paint(pen: Pen, cutter: Cutter, lump: Dough, clay: OffscreenCanvas, seconds: F64) {
+pub fn paint(
+  pen: Pen,
+  cutter: Cutter,
+  swatch: Color,
+  lump: Dough,
+  clay: OffscreenCanvas,
+  seconds: F64,
+) {
   drawing.start_over(pen, origin: cells_across / 2)
   outline = path_of(outline_at(cutter, seconds))
   lift = Stage.lifting.eased(seconds)
@@ -57,7 +65,7 @@ pub fn paint(pen: Pen, cutter: Cutter, lump: Dough, clay: OffscreenCanvas, secon
   paint_dimples(pen, cutter.shape.dimples())
   pen.restore()
 
-  if lift < 1.0 { paint_cutter(pen, cutter, seconds) }
+  if lift < 1.0 { paint_cutter(pen, cutter, swatch, seconds) }
 }
 
 fn paint_shadow(pen: Pen, outline: Path2D, height: F64) {
@@ -88,13 +96,13 @@ fn paint_dimples(pen: Pen, dimples: [Point]) {
 }
 
 // The cutter sinks into the clay, and then rises and fades away.
-fn paint_cutter(pen: Pen, cutter: Cutter, seconds: F64) {
+fn paint_cutter(pen: Pen, cutter: Cutter, swatch: Color, seconds: F64) {
   lift = Stage.lifting.eased(seconds)
   pen.global_alpha = (1.0 - lift).powi(3)
   pen.translate(0, -9.0 * lift)
   height = 2.6 - 2.2 * Stage.pressing.eased(seconds) + 2.2 * lift
   outline = path_of(Cutter { ..cutter, x: 0, y: 0 }.outline())
-  cutter_picture.paint_steel(pen, outline, height, "white")
+  cutter_picture.paint_steel(pen, outline, height, swatch)
 }
 
 // The piece goes into the ball as it was cut, and comes out upright.

@@ -94,17 +94,6 @@ test "a card shows the color that was made, and not the one that was wanted" {
   expect tab.attribute(css(".order .top"), "fill") == "{made.color()}ff"
 }
 
-test "a cutter's rim is red only while it's over a hole" {
-  tab = open_game()
-  cut(tab, Cutter { shape: :moon, x: 60, y: 80 })
-  for (x, is_over_hole) in [(70, true), (180, false)] {
-    lay(tab, Cutter { shape: :star, x, y: 80 })
-    wait(500ms)
-    tip = color_on(tab, "#cutters", x, 44)
-    expect (tip.r > tip.b + 50) == is_over_hole
-  }
-}
-
 // Each number has to be of a size to read, and to have room of its own in the gauge.
 fn expect_readable_numbers(tab: BrowserTab) {
   gauge = tab.bounding_box(css(".mixes"))

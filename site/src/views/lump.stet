@@ -30,11 +30,12 @@ pub view Lump(shape: Shape, clay: OffscreenCanvas) {
   fn play(canvas: HTMLCanvasElement) {
     piece = copy (game.puzzle.board.pieces.get(shape) else return)
     lump = Dough(piece, game.puzzle.board.slab)
+    swatch = game.puzzle.order(shape).color()
     pen = drawing.pen_of(canvas)
     var seconds = 0.0, last_frame: F64? = none
     while seconds < Stage.serving.end {
       @place = place_at(piece.cutter, seconds) else break
-      kneading_picture.paint(pen, piece.cutter, lump, clay, seconds)
+      kneading_picture.paint(pen, piece.cutter, swatch, lump, clay, seconds)
       now = await Window.next_frame()
       seconds += (now - (last_frame else now)) / 1000.0
       last_frame = now

@@ -5,18 +5,20 @@ import browser
 import ../dialogs
 import ../dragging
 import ../game
-import ../paint/cutter_picture { Pose, Scene }
+import ../paint/cutter_picture { Lying, Pose, Scene }
 import ../paint/drawing
 import ../paint/slab_picture
+import ../rules/plan { Spot }
 import ./lump { Lump }
 
 var clay: OffscreenCanvas? = none
 
 live scene = Scene {
-  held: game.held,
-  swatch: game.puzzle.order(game.chosen).color(),
-  resting: game.cutters.filter(cutter => cutter.shape != game.chosen),
-  holes: if game.is_blocked { game.puzzle.board.cuts() } else { [] },
+  held: game.spot(game.chosen).map(spot => lying_at(spot)),
+  resting: game.cutters
+    .filter(cutter => cutter.shape != game.chosen)
+    .filter_map(cutter => game.spot(cutter.shape))
+    .map(spot => lying_at(spot)),
   hint: if game.shows_place { game.puzzle.order(game.chosen).cutter } else { none },
 }
 
@@ -64,6 +66,15 @@ pub view Mat() {
   </div>
 }
 
+fn lying_at(spot: Spot) -> Lying {
+  holes = if spot.mix is none { game.puzzle.board.cuts() } else { [] }
+  Lying {
+    cutter: spot.cutter,
+    swatch: game.puzzle.order(spot.cutter.shape).color(),
+    obstacles: holes + game.cutters.filter(other => spot.clashes.has(other.shape)),
+  }
+}
+
 fn paint_slab(canvas: HTMLCanvasElement) {
   image = slab_picture.clay_image(game.puzzle.board.slab)
   @clay = image
@@ -81,7 +92,7 @@ fn paint_cutters(canvas: HTMLCanvasElement) {
   loop {
     now = await Window.next_frame()
     painted = @scene
-    goal = painted.held.map(Pose.of)
+    goal = painted.held.map(it => Pose.of(it.cutter))
     pose = goal.map(it => (pose else it).toward(it, now - (last_frame else now - 16.0)))
     cutter_picture.paint(pen, painted, pose)
     last_frame = now

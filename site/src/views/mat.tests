@@ -1,6 +1,10 @@
-import test_tabs { wait }
+import test_tabs { BrowserTab, css, wait }
 
-import ../helpers { choose, color_on, dealt, nearest_pigment, open_game, plain_pigment }
+import ../helpers {
+  choose, color_on, cut, dealt, lay, nearest_pigment, open_game, plain_pigment, point_to, to_color,
+  to_pixels,
+}
+import ../rules/cutter { Cutter }
 import ../rules/grid
 
 with test_tabs
@@ -30,4 +34,53 @@ test "a cutter that's put down is still drawn, but without its ring" {
   wait(500ms)
   expect color_on(tab, "#cutters", star_tip.0, star_tip.1).a > 200
   expect color_on(tab, "#cutters", knob.0, knob.1).a == 0
+}
+
+test "each cutter's rim has its own card's color, between a light edge and a dark one" {
+  set_time_limit(120s)
+  tab = open_game("/?slab=8")
+  laid = dealt(8).model.cuts()
+  for cutter in laid { lay(tab, cutter) }
+  wait(500ms)
+  for i, cutter in laid {
+    // The one in hand stands higher. This goes up from the middle of the rim's topmost point.
+    top = cutter.outline().min_by(point => point.y) else panic("it has an outline")
+    rim = top.y - if i == laid.size - 1 { 2.6 } else { 1.2 }
+    upward = List.filled_by(12, step => {
+      (across, down) = to_pixels(tab, top.x, rim - F64(step) / 6.0)
+      tab.color_at(css("#cutters"), across, down)
+    })
+
+    expect to_color(upward[0]) == dealt(8).order(cutter.shape).color()
+    expect upward.any(it => it.r > 240 and it.g > 240 and it.b > 240)
+    expect upward.any(it => it.a > 240 and it.r < 70 and it.g < 70 and it.b < 70)
+  }
+}
+
+// The sign is dark, with a red exclamation mark. Nothing else is drawn in the middle of a cutter.
+fn has_sign(tab: BrowserTab, x: Int, y: Int) -> Bool {
+  (mark, beside) = (color_on(tab, "#cutters", x, y - 2), color_on(tab, "#cutters", x + 3, y + 2))
+  mark.r > mark.b + 50 and beside.a == 255 and beside.r < 70
+}
+
+test "a cutter has a warning sign only while it's over a hole or clashes, in hand or not" {
+  set_time_limit(120s)
+  is_hole = each(false, true)
+  tab = open_game()
+  moon = Cutter { shape: :moon, x: 60, y: 80 }
+  if is_hole { cut(tab, moon) } else { lay(tab, moon) }
+  lay(tab, Cutter { shape: :star, x: 180, y: 80 })
+  point_to(tab, 180.0, 80.0)
+  tab.pointer_down()
+  for (x, is_marked) in [(100, true), (180, false), (100, true)] {
+    point_to(tab, F64(x), 80.0)
+    wait(500ms)
+    expect has_sign(tab, x, 80) == is_marked
+    expect has_sign(tab, 60, 80) == (is_marked and not is_hole)
+  }
+
+  tab.pointer_up()
+  choose(tab, :moon)
+  wait(500ms)
+  expect has_sign(tab, 100, 80)
 }
