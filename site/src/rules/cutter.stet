@@ -95,6 +95,12 @@ pub fn Cutter.cells(self) -> Set<Cell>? {
   cells
 }
 
+pub spec fn share_a_cell(first: Cutter, second: Cutter) -> Bool {
+  any cell: Cell {
+    first.contains(grid.center_of(cell)) and second.contains(grid.center_of(cell))
+  }
+}
+
 // The cutter slides as near to this point as the slab's edges allow.
 pub fn Cutter.moved_to(self, x: Int, y: Int) -> Cutter {
   reach = bounds(Cutter { ..self, x: 0, y: 0 }.outline())

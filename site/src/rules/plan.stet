@@ -1,8 +1,7 @@
 // The cutters that are lying on the slab, and what's in the way of pressing them.
 import ./board { Board, Piece, are_apart }
 import ./clay { Tally }
-import ./cutter { Cutter }
-import ./grid { Cell }
+import ./cutter { Cutter, share_a_cell }
 import ./shapes { Shape }
 import ./slab { Slab }
 
@@ -58,12 +57,6 @@ pub fn Plan.put_away(edit self, used: [Shape]) {
 pub data Spot { cutter: Cutter, mix: Tally?, clashes: List<Shape> }
 
 pub fn Spot.is_marked(self) -> Bool { @mix is none or not @clashes.is_empty() }
-
-spec fn share_a_cell(first: Cutter, second: Cutter) -> Bool {
-  any cell: Cell {
-    first.contains(grid.center_of(cell)) and second.contains(grid.center_of(cell))
-  }
-}
 
 // It's none if the cutter isn't out.
 pub fn Plan.spot(self, shape: Shape, board: Board) -> Spot? {

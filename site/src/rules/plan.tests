@@ -1,4 +1,5 @@
 import ./catalog
+import ./grid
 
 fn plan_of(cutters: [Cutter], slab: Slab) -> Plan {
   var plan = Plan()

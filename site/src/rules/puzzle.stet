@@ -1,6 +1,6 @@
 // A set of orders, and the player's attempt to fill them.
 import ./board { Board, Piece }
-import ./cutter { Cutter }
+import ./cutter { Cutter, share_a_cell }
 import ./judging { Grade, Percent, Stars }
 import ./shapes { Shape }
 
@@ -37,6 +37,38 @@ pub fn Puzzle.press(edit self, cutter: Cutter) -> Bool {
   claim identical(@model, old @model) and @board.is_same_except(old @board, cutter.shape)
 
   @model.pieces.has(cutter.shape) and @board.press(cutter)
+}
+
+// Whether each cutter could be pressed by itself, and none is in another's way.
+pub spec fn Puzzle.has_room_for_all(self, cutters: [Cutter]) -> Bool {
+  every i, cutter in cutters {
+    @model.pieces.has(cutter.shape)
+      and @board.has_room_for(cutter)
+      and (every earlier in cutters[..i] {
+        earlier.shape != cutter.shape and not share_a_cell(earlier, cutter)
+      })
+  }
+}
+
+// Presses every one of the cutters, or else returns false and presses none.
+pub fn Puzzle.press_all(edit self, cutters: [Cutter]) -> Bool {
+  claim result == (old self).has_room_for_all(cutters)
+  claim if result {
+    every cut: Cutter {
+      @board.has_cut(cut) == (cutters.has(cut) or (old @board).has_cut(cut))
+    }
+  }
+
+  claim if not result { identical(self, old self) }
+  claim identical(@model, old @model)
+
+  var trial = copy self
+  for cutter in cutters {
+    if not trial.press(cutter) { return false }
+  }
+
+  self = trial
+  true
 }
 
 pub fn Puzzle.put_back(edit self, shape: Shape) {

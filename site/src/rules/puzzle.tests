@@ -1,3 +1,5 @@
+import random
+
 import ./grid
 import ./slab { Slab }
 
@@ -41,4 +43,40 @@ test "an early cut can take the clay that a later order needs" {
   expect puzzle.press(Cutter { shape: :cat, x: 120, y: 40 })
   expect puzzle.pieces_in_the_way(:star) == [:cat] and puzzle.pieces_in_the_way(:cat) == []
   expect not puzzle.press(puzzle.order(:star).cutter)
+}
+
+test "pressing all cuts nothing if any one cutter can't be pressed, wherever it comes" {
+  var puzzle = one_stripe()
+  star = Cutter { shape: :star, x: 120, y: 40 }
+  spoiler = each(
+    Cutter { shape: :cat, x: 130, y: 50 },
+    Cutter { shape: :cat, x: 10, y: 120 },
+    Cutter { shape: :moon, x: 40, y: 120 },
+    Cutter { shape: :star, x: 40, y: 120 },
+    star,
+  )
+  expect not puzzle.press_all([star, spoiler]) and not puzzle.press_all([spoiler, star])
+  expect puzzle == one_stripe()
+}
+
+// These fit together, and a few cells' slip can make them clash.
+const trio = [
+  Cutter { shape: :moon, x: 41, y: 112, turn: 240 },
+  Cutter { shape: :fish, x: 77, y: 74, turn: 255 },
+  Cutter { shape: :turtle, x: 118, y: 98, turn: 30 },
+]
+
+test "pressing all gives the pieces that pressing singly does, in any sequence" (seed: Int) {
+  set_time_limit(120s)
+  var rng = random.new(seed)
+  var cutters = trio.map(it => it.moved_to(it.x + rng.between(-6, 6), it.y + rng.between(-6, 6)))
+  var model = Board(one_stripe().board.slab)
+  for cutter in trio { expect model.press(cutter) }
+  var together = Puzzle(model)
+  var singly = copy together
+  is_cut = together.press_all(cutters)
+  rng.shuffle(edit cutters)
+  for cutter in cutters { _ = singly.press(cutter) }
+  expect is_cut == (singly.board.pieces.size == cutters.size)
+  expect together.board.pieces == if is_cut { singly.board.pieces } else { Map() }
 }

@@ -131,7 +131,12 @@ pub fn Progress.first_unfinished(self) -> SlabNumber {
 }
 
 // A piece to put back is named by its whole cut, since another tab may have cut that shape anew.
-pub type Move = press(Cutter) | put_back(Cutter) | hint(Shape, Hint) | start_over
+pub type Move =
+  | press(Cutter)
+  | press_all(List<Cutter>)
+  | put_back(Cutter)
+  | hint(Shape, Hint)
+  | start_over
 
 // Makes a move on a slab as it was last saved, by whichever tab. `dealt` has that slab's orders.
 // Returns false, and changes nothing, if there's no room for a press or no piece to put back.
@@ -141,6 +146,7 @@ pub fn Progress.play(edit self, number: SlabNumber, dealt: Puzzle, move: Move) -
   spec before = dealt.with_cuts(was.cuts)
   claim result == match move {
     :press(cut) => dealt.model.pieces.has(cut.shape) and before.board.has_room_for(cut)
+    :press_all(cuts) => before.has_room_for_all(cuts)
     :put_back(cut) => before.board.has_cut(cut)
     :hint(_, _) | :start_over => true
   }
@@ -152,6 +158,7 @@ pub fn Progress.play(edit self, number: SlabNumber, dealt: Puzzle, move: Move) -
     every cut: Cutter {
       @attempt_at(number).cuts.has(cut)
         == (move == :press(cut)
+          or (move is :press_all(cuts) and cuts.has(cut))
           or (before.board.has_cut(cut) and move != :put_back(cut) and move != :start_over))
     }
   }
@@ -182,6 +189,10 @@ pub fn Progress.play(edit self, number: SlabNumber, dealt: Puzzle, move: Move) -
     :press(cut) => {
       if not puzzle.press(cut) { return false }
       attempt.presses = attempt.presses.saturating_add(1)
+    }
+    :press_all(cuts) => {
+      if not puzzle.press_all(cuts) { return false }
+      attempt.presses = attempt.presses.saturating_add(u16(cuts.size))
     }
     :put_back(cut) => {
       if not puzzle.board.has_cut(cut) { return false }

@@ -23,7 +23,7 @@ test "the best stars count only a finished slab, and outlast a worse finish" {
   }
 }
 
-type Step = press(Try) | put_back(Try) | hint(Hint) | start_over
+type Step = press(Try) | press_both(Try, Try) | put_back(Try) | hint(Hint) | start_over
 type OneOrTwo = Int where 1 <= it <= 2
 
 data ModelSlab {
@@ -43,6 +43,11 @@ fn ModelSlab.take_step(edit self, step: Step) -> Bool {
 
       @tries.push(new)
       @presses += 1
+    }
+    :press_both(first, second) => {
+      var trial = copy self
+      if not (trial.take_step(:press(second)) and trial.take_step(:press(first))) { return false }
+      self = trial
     }
     :put_back(gone) => @tries.remove(@tries.find(gone) else return false)
     :hint(hint) => {
@@ -64,6 +69,7 @@ test "moves from any number of tabs agree with a plain model" (steps: List<(OneO
   for (number, step) in steps {
     move: Move = match step {
       :press(it) => :press(it.cut)
+      :press_both(first, second) => :press_all([first.cut, second.cut])
       :put_back(it) => :put_back(it.cut)
       :hint(hint) => :hint(:moon, hint)
       :start_over => :start_over
