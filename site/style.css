@@ -16,7 +16,7 @@ html, body { background: var(--table) }
 
 /* The mat is as large as it can be while the header and the bench still fit in the window. */
 .game {
-  --mat-width: max(550px, (100dvh - 234px) * 256 / 176);
+  --mat-width: max(550px, (100dvh - 276px) * 256 / 176);
   --orders-width: 330px;
   display: grid;
   gap: 12px;

@@ -35,6 +35,7 @@ var plan = Plan()
 pub live cutters = @plan.cutters()
 pub live held: Cutter? = @plan.cutter(@chosen)
 pub live spots = @plan.spots(@puzzle.board)
+pub live hitch = plan.hitch(@spots)
 
 // The cutters that the player has placed. The rest are lying where they came out.
 var placed = Set<Shape>()
@@ -51,8 +52,16 @@ pub live can_start_over = @presses > 0
 pub live preview: Tally? = spot(@chosen)?.mix
 pub live is_blocked = @held is not none and @preview is none
 
+// Press all was refused, because of a cut that this tab hadn't heard of. The next step clears this.
+pub var was_forestalled = false
+
 // A piece is cut as soon as it's pressed, but its color isn't given away until it has been kneaded.
-pub var kneading: Shape? = none
+// The first of these is being kneaded, and the rest are waiting their turn.
+var unserved = List<Shape>()
+pub live kneading: Shape? = @unserved.first()
+
+var began_with_press_all = false
+pub live is_serving_all = @began_with_press_all and @kneading is not none
 
 pub live is_finished = @kneading is none and @puzzle.is_finished()
 
@@ -90,7 +99,7 @@ task follow_cuts {
 
   pieces = @puzzle.board.pieces.keys()
   @plan.put_away(pieces)
-  if @kneading is some(shape) and not pieces.has(shape) { @kneading = none }
+  @unserved.retain(shape => pieces.has(shape))
   if not @puzzle.is_finished() { dialogs.withdraw_results() }
   choose(@chosen)
 }
@@ -107,19 +116,22 @@ pub fn go_to(slab: SlabNumber) {
 fn set_up_the_bench() {
   @plan = Plan()
   @last_tries.clear()
-  @kneading = none
+  @unserved.clear()
+  @was_forestalled = false
   dialogs.withdraw_results()
-  shapes = @puzzle.shapes()
-  for shape in shapes {
+  for shape in @puzzle.shapes() {
     if @puzzle.board.pieces.has(shape) { continue }
     set_on_slab(layout.recall(@number, shape) else continue)
     @placed.add(shape)
   }
 
-  choose(shapes.first_where(shape => not @puzzle.is_filled(shape)) else shapes[0])
+  choose_first_unfilled()
 }
 
-fn play(move: Move) -> Bool { progress.play(@number, @dealt, move) }
+fn play(move: Move) -> Bool {
+  @was_forestalled = false
+  progress.play(@number, @dealt, move)
+}
 
 fn set_on_slab(lying: Cutter) { @plan.lay(lying, @dealt.board.slab) }
 
@@ -132,10 +144,16 @@ pub fn start_over() {
 }
 
 pub fn choose(shape: Shape) {
+  if shape != @chosen { @was_forestalled = false }
   @chosen = shape
   if @held is not none or @puzzle.board.pieces.has(shape) { return }
   set_on_slab(cutter.set_down(shape, @cutters + @puzzle.board.cuts()))
   _ = @placed.swap_remove(shape)
+}
+
+fn choose_first_unfilled() {
+  shapes = @puzzle.shapes()
+  choose(shapes.first_where(shape => not @puzzle.is_filled(shape)) else shapes[0])
 }
 
 fn choose_unfilled() {
@@ -151,6 +169,7 @@ pub fn choose_following() {
 fn leave(moved: Cutter) {
   if @plan.cutter(moved.shape) == moved { return }
   set_on_slab(moved)
+  @was_forestalled = false
   @placed.add(moved.shape)
   layout.remember(@number, moved)
 }
@@ -173,26 +192,62 @@ pub fn turn_by(degrees: Int) {
 
 pub fn press() {
   pressed = @held else return
+  _ = cut_out([pressed], :press(pressed))
+}
+
+pub fn press_all() {
+  if @hitch is not none { return }
+  pressed = @spots.map(spot => spot.cutter)
+  @was_forestalled = not cut_out(pressed, :press_all(pressed))
+}
+
+// Makes the move that presses these cutters, and lines up their pieces to be kneaded.
+fn cut_out(pressed: [Cutter], move: Move) -> Bool {
   best = progress.best_stars(@number)
-  if not play(:press(pressed)) { return }
-  layout.forget(@number, pressed.shape)
+  if not play(move) { return false }
   sounds.thud()
-  @kneading = pressed.shape
-  @best_before_kneading = best
-  if Window.matches_media("(prefers-reduced-motion: reduce)") { serve() }
+
+  // A lone piece is served at once to make way, but those from Press all keep their turns.
+  if not @is_serving_all {
+    @unserved.clear()
+    @began_with_press_all = move is :press_all(_)
+    @best_before_kneading = best
+  }
+
+  for cut in pressed {
+    layout.forget(@number, cut.shape)
+    @unserved.push(cut.shape)
+  }
+
+  // They're all served together then, with one chime.
+  if Window.matches_media("(prefers-reduced-motion: reduce)") {
+    @unserved.remove_range(0, @unserved.size - 1)
+    serve()
+  }
+
+  true
 }
 
 // Sets the piece that was being kneaded beside its swatch.
 pub fn serve() {
-  shape = @kneading.take() else return
+  if @unserved.is_empty() { return }
+  shape = @unserved.remove(0)
   sounds.chime(@puzzle.stars_for(shape))
-  if @puzzle.is_finished() { dialogs.open_results_soon() }
-  if shape == @chosen and @puzzle.grade(shape) == Grade.spot_on { choose_unfilled() }
+  if not @unserved.is_empty() { return }
+  if @puzzle.is_finished() {
+    dialogs.open_results_soon()
+  } else if @began_with_press_all {
+    choose_first_unfilled()
+  } else if shape == @chosen and @puzzle.grade(shape) == Grade.spot_on {
+    choose_unfilled()
+  }
 }
+
+pub fn is_unserved(shape: Shape) -> Bool { @unserved.has(shape) }
 
 // The piece that's on an order's card.
 pub fn served(shape: Shape) -> Piece? {
-  if @kneading == shape { none } else { @puzzle.board.pieces.get(shape) }
+  if is_unserved(shape) { none } else { @puzzle.board.pieces.get(shape) }
 }
 
 // The cutter comes back to where it was pressed, ready to be nudged.

@@ -1,6 +1,9 @@
 import test_tabs { BrowserTab, css, wait }
 
-import ./helpers { color_on, cut, dealt, drag, held, lay, open_game, scores, status, title }
+import ./helpers {
+  at, color_on, cut, cut_all, dealt, drag, held, lay, marks, open_game, picked, scores, status,
+  title,
+}
 
 with test_tabs
 
@@ -116,4 +119,59 @@ test "at any address, a reload stays on the slab that's showing, and Back takes 
   expect title(tab) == "5. The Only Yellow"
   tab.forward()
   expect title(tab) == "1. Two Colors"
+}
+
+fn press_all_note(tab: BrowserTab) -> Text { tab.texts(css("#press-all-note")).join("") }
+
+test "Press all waits for a clash to be cleared, and then finishes the slab" {
+  set_time_limit(120s)
+  tab = open_game("/?slab=5")
+  for cutter in [at(:fish, 77, 74, 255), at(:turtle, 118, 98, 30), at(:moon, 41, 112, 240)] {
+    lay(tab, cutter)
+  }
+
+  expect marks(tab) == ["", "", ""] and tab.is_enabled("Press all")
+  tab.press("right")
+  expect marks(tab) == ["Clashes", "Clashes", ""] and tab.is_disabled("Press all")
+  expect press_all_note(tab) == "Not while cutters clash."
+  tab.press("a")
+  expect tab.stored(:local, "cut-and-knead") is none and status(tab).contains("clashes")
+
+  tab.press("left")
+  tab.press("a")
+  wait(6s)
+  expect tab.texts(css(".summary")) == ["9 of 9 stars, in 3 presses, with no hints"]
+  expect tab.stored_keys(:local) == ["cut-and-knead"]
+}
+
+test "Press all cuts only the cutters that are out, and then picks the first unfilled card" {
+  set_time_limit(120s)
+  tab = open_game("/?slab=8")
+  expect tab.is_disabled("Press all")
+  expect press_all_note(tab) == "Needs two or more cutters on the slab."
+  lay(tab, at(:fish, 80, 60, 0))
+  lay(tab, at(:elephant, 204, 108, 240))
+  cut(tab, at(:star, 60, 50, 0))
+  expect scores(tab) == ["75%"] and tab.is_disabled("Press all")
+  expect press_all_note(tab) == "Not while a cutter is over a hole."
+
+  cut_all(tab, [at(:fish, 162, 49, 60)])
+  wait(1s)
+  expect scores(tab) == ["75%", "100%", "100%"] and picked(tab).ends_with("star")
+  expect tab.has_text(css(".order:nth-child(3)"), "To cut") and tab.count(css(".contents")) == 0
+}
+
+test "each piece from Press all counts as a press, and can be put back by itself" {
+  set_time_limit(120s)
+  tab = open_game("/?slab=8")
+  cut_all(tab, [
+    at(:star, 36, 75, 180), at(:fish, 162, 53, 60), at(:rabbit, 112, 79, 135),
+    at(:elephant, 204, 128, 240),
+  ])
+  expect scores(tab) == ["84%", "95%", "100%", "89%"] and tab.count(css(".results")) == 0
+  tab.click("Put back")
+  expect scores(tab) == ["95%", "100%", "89%"]
+  cut(tab, at(:star, 36, 67, 180))
+  wait(1s)
+  expect tab.texts(css(".summary")) == ["9 of 12 stars, in 5 presses, with no hints"]
 }

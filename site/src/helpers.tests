@@ -21,6 +21,8 @@ pub fn open_game(address: Str = "/") -> BrowserTab {
   tab
 }
 
+pub fn at(shape: Shape, x: Int, y: Int, turn: Int) -> Cutter { Cutter { shape, x, y, turn } }
+
 // The canvases are 256 cells wide, of which 8 on each side are the mat.
 pub fn to_pixels(tab: BrowserTab, x: F64, y: F64) -> (F64, F64) {
   scale = tab.bounding_box(css("#slab")).width / 256.0
@@ -93,10 +95,19 @@ pub fn marks(tab: BrowserTab) -> List<Text> {
   )
 }
 
+pub fn picked(tab: BrowserTab) -> Text { tab.texts(css(".order.chosen .name")).join("") }
+
 pub fn solve(tab: BrowserTab, number: SlabNumber) {
   puzzle = dealt(number)
   for shape in puzzle.shapes() { cut(tab, puzzle.order(shape).cutter) }
   wait(1s)
+}
+
+// Lays out these cutters, and waits for all of their pieces and any results.
+pub fn cut_all(tab: BrowserTab, cutters: [Cutter]) {
+  for cutter in cutters { lay(tab, cutter) }
+  tab.click("Press all")
+  wait(1500ms * cutters.size + 1s)
 }
 
 pub fn start_over(tab: BrowserTab) {

@@ -3,7 +3,14 @@ import widgets/shortcuts { Command }
 
 import ./game
 
-pub type Move = slide(x: Int, y: Int) | turn(degrees: Int) | press | put_back | next_card | hint
+pub type Move =
+  | slide(x: Int, y: Int)
+  | turn(degrees: Int)
+  | press
+  | press_all
+  | put_back
+  | next_card
+  | hint
 
 pub const commands: List<Command<Move>> = [
   Command { id: :slide(-1, 0), label: "Slide left", keys: "left" },
@@ -13,6 +20,7 @@ pub const commands: List<Command<Move>> = [
   Command { id: :turn(-2), label: "Turn left", keys: "q" },
   Command { id: :turn(2), label: "Turn right", keys: "e" },
   Command { id: :press, label: "Press", keys: "p" },
+  Command { id: :press_all, label: "Press all", keys: "a" },
   Command { id: :put_back, label: "Put back", keys: "u" },
   Command { id: :next_card, label: "Next card", keys: "n" },
   Command { id: :hint, label: "Hint", keys: "h" },
@@ -33,6 +41,7 @@ pub fn key_down(event: KeyEvent) {
     // A key that's held down mustn't press the next cutter, or use up both hints.
     _ if event.repeat => {}
     :press => game.press()
+    :press_all => game.press_all()
     :put_back => game.put_back()
     :next_card => game.choose_following()
     :hint => game.take_hint()

@@ -1,7 +1,9 @@
 import json
-import test_tabs { BrowserTab, css, open_blank_tab, wait }
+import test_tabs { BrowserTab, css, open_blank_tab, open_tab, wait }
 
-import ./helpers { choose, color_on, cut, dealt, held, open_game, scores, solve, status, title }
+import ./helpers {
+  at, choose, color_on, cut, dealt, held, lay, open_game, scores, solve, status, title,
+}
 import ./rules/cutter { Cutter }
 import ./rules/shapes { Shape }
 
@@ -114,6 +116,40 @@ test "a tab that missed another's save adds to it, and can't cut the same clay a
   tab.reload()
   expect tab.count(css(".order:nth-child(2) .score")) == 1
   expect scores(tab).size == if is_in_the_way { 1 } else { 2 }
+}
+
+test "Press all cuts nothing if another tab has just taken the clay or the order of any cutter" {
+  set_time_limit(120s)
+  (taken, score) = each((at(:rabbit, 162, 49, 0), "64%"), (at(:fish, 162, 49, 60), "100%"))
+  first = open_game("/?slab=8")
+  lay(first, at(:star, 36, 67, 180))
+  lay(first, at(:fish, 162, 49, 60))
+
+  // The cut is made in another browser, so that the first tab can be kept from hearing of it.
+  elsewhere = open_tab("/?slab=8", browser: "elsewhere")
+  elsewhere.set_frame_rate(10)
+  cut(elsewhere, taken)
+  save = elsewhere.stored(:local, "cut-and-knead") else ""
+  first.store(:local, "cut-and-knead", save, is_heard: false)
+  first.click("Press all")
+  wait(3s)
+  expect status(first) == "Nothing was cut. Another tab had taken some of the clay, or an order."
+  expect scores(first) == [score] and first.stored(:local, "cut-and-knead") == save
+  expect saves.read(save)?.attempt_at(8).presses == 1
+  choose(first, :star)
+  expect held(first) == at(:star, 36, 67, 180) and status(first).starts_with("Drag the star")
+}
+
+test "Press all goes on past a waiting piece that another tab puts back" {
+  set_time_limit(120s)
+  (first, second) = (open_game("/?slab=5"), open_game("/?slab=5"))
+  for cutter in dealt(5).model.cuts() { lay(first, cutter) }
+  first.click("Press all")
+  choose(second, :fish)
+  second.click("Put back")
+  wait(4s)
+  expect scores(first) == ["100%", "100%"] and held(first)?.shape == Shape.fish
+  expect first.count(css("#lump, .results")) == 0
 }
 
 test "starting over in a tab that missed another's hint keeps that hint counted" {

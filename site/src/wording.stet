@@ -2,7 +2,7 @@
 import ./rules/board { Piece }
 import ./rules/clay { Portion, Tally }
 import ./rules/judging
-import ./rules/plan { Spot }
+import ./rules/plan { Hitch, Spot }
 import ./rules/puzzle { Puzzle }
 import ./rules/shapes { Shape }
 
@@ -40,6 +40,12 @@ pub fn clash(spot: Spot) -> Text {
   others = if names.is_empty() { last } else { "{names.join(", ")} and {last}" }
   hole = if spot.mix is none { " is over a hole, and" } else { "" }
   "The {spot.cutter.shape.name}{hole} clashes with the {others}."
+}
+
+pub table why_not_press_all(hitch: Hitch) -> Str {
+  :too_few => "Needs two or more cutters on the slab."
+  :hole    => "Not while a cutter is over a hole."
+  :clash   => "Not while cutters clash."
 }
 
 pub fn summary(puzzle: Puzzle, presses: Int, hints: Int) -> Text {

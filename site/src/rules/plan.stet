@@ -58,6 +58,18 @@ pub data Spot { cutter: Cutter, mix: Tally?, clashes: List<Shape> }
 
 pub fn Spot.is_marked(self) -> Bool { @mix is none or not @clashes.is_empty() }
 
+// What keeps the cutters from being pressed together.
+pub type Hitch = too_few | hole | clash
+
+pub fn hitch(spots: [Spot]) -> Hitch? {
+  claim (result is none) == (spots.size >= 2 and every spot in spots { not spot.is_marked() })
+
+  if spots.size < 2 { return :too_few }
+  if spots.any(spot => spot.mix is none) { return :hole }
+  if spots.any(spot => not spot.clashes.is_empty()) { return :clash }
+  none
+}
+
 // It's none if the cutter isn't out.
 pub fn Plan.spot(self, shape: Shape, board: Board) -> Spot? {
   claim result?.cutter == @cutter(shape)

@@ -13,14 +13,16 @@ live order = game.puzzle.order(game.chosen)
 live piece = game.puzzle.board.pieces.get(game.chosen)
 live spot = game.spot(game.chosen)
 live in_the_way = game.puzzle.pieces_in_the_way(game.chosen)
-live is_kneading = game.kneading == game.chosen
+live is_unserved = game.is_unserved(game.chosen)
 live last_try = game.last_tries.get(game.chosen)
 live pigments = Pigment.all.filter(pigment => game.puzzle.board.slab.pigments.has(pigment))
 
 live message: Text = {
   name = game.chosen.name
-  if @is_kneading {
-    "Kneading the {name}…"
+  if game.was_forestalled {
+    "Nothing was cut. Another tab had taken some of the clay, or an order."
+  } else if @is_unserved and game.kneading is some(shape) {
+    "Kneading the {shape.name}…"
   } else if @piece is some(piece) {
     wording.verdict(piece, @order)
   } else if @spot is some(spot) and not spot.clashes.is_empty() {
@@ -52,10 +54,13 @@ pub view Bench() {
         <Mix id="guide" label="Last try" tally={earlier.tally}/>
       }
     </div>
-    <p role="status" class.danger={@spot?.is_marked() else false}>{@message}</p>
+    <p role="status" class.danger={game.was_forestalled or (@spot?.is_marked() else false)}>
+      {@message}
+    </p>
     <div class="tools">
-      if @piece is none or @is_kneading { <CutterTools/> } else { <PieceTools/> }
+      if @piece is none or @is_unserved { <CutterTools/> } else { <PieceTools/> }
     </div>
+    <PressAll/>
   </section>
 }
 
@@ -116,9 +121,31 @@ view PieceTools() {
   <button class.primary={not @is_filled} on.click={game.put_back()}>
     <Icon name={icons.undo_2}/>"Put back"
   </button>
+
+  // Next order waits for Press all's last piece, or it would tell which of them are misses.
   if game.is_finished {
     <button class="primary" on.click={dialogs.open(:results)}>"See results"</button>
-  } else if @is_filled and game.puzzle.next_unfilled(game.chosen) is some(next) {
+  } else if @is_filled
+      and not game.is_serving_all
+      and game.puzzle.next_unfilled(game.chosen) is some(next) {
     <button class="primary" on.click={game.choose(next)}>"Next order"</button>
   }
+}
+
+view PressAll() {
+  <div class="press-all">
+    <small id="press-all-note">
+      match game.hitch {
+        some(hitch) => "{wording.why_not_press_all(hitch)}"
+        none => "All {game.spots.size} cutters fit."
+      }
+    </small>
+    <button
+      aria-describedby="press-all-note"
+      disabled={game.hitch is not none}
+      on.click={game.press_all()}
+    >
+      <Icon name={icons.layers}/>"Press all"
+    </button>
+  </div>
 }

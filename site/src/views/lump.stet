@@ -19,11 +19,14 @@ data Place { center: Point = vec2(0.0, 0.0), cell_size: F64 = 0.0 }
 pub view Lump(shape: Shape, clay: OffscreenCanvas) {
   var place = Place {}
 
+  // Six pieces from Press all have to be served within ten seconds.
+  var pace = if game.is_serving_all { 2 } else { 1 }
+
   task squelch {
-    await sleep(450ms)
+    await sleep(450ms / @pace)
     for count in 0..6 {
       sounds.squish(count)
-      await sleep(210ms)
+      await sleep(210ms / @pace)
     }
   }
 
@@ -37,7 +40,7 @@ pub view Lump(shape: Shape, clay: OffscreenCanvas) {
       @place = place_at(piece.cutter, seconds) else break
       kneading_picture.paint(pen, piece.cutter, swatch, lump, clay, seconds)
       now = await Window.next_frame()
-      seconds += (now - (last_frame else now)) / 1000.0
+      seconds += (now - (last_frame else now)) * F64(@pace) / 1000.0
       last_frame = now
     }
 

@@ -1,6 +1,8 @@
-import test_tabs { css, wait }
+import test_tabs { becomes_true, css, wait }
 
-import ../helpers { choose, dealt, held, lay, open_game, scores, status, to_color }
+import ../helpers {
+  at, choose, color_on, dealt, held, lay, open_game, picked, scores, status, to_color,
+}
 
 with test_tabs
 
@@ -45,4 +47,68 @@ test "someone who asks for less motion gets the result at once" {
   tab.set_reduced_motion(true)
   tab.click("Press")
   expect tab.count(css(".order .score")) == 1 and tab.count(css("#lump")) == 0
+}
+
+test "six pieces are served in the cards' order within ten seconds, and none shows sooner" {
+  set_time_limit(120s)
+  tab = open_game("/?slab=12")
+  puzzle = dealt(12)
+  for cutter in puzzle.model.cuts() { lay(tab, cutter) }
+  choose(tab, :whale)
+  tab.click("Press all")
+  var waited = 0s
+  for served, shape in puzzle.shapes() {
+    expect status(tab) == "Kneading the {shape.name}…"
+    expect tab.has_text(css(".order:nth-child({served + 1})"), "Kneading…")
+    expect scores(tab).size == served and tab.count(css(".order .top")) == served
+    expect tab.count(css("hgroup .best, .results")) == 0
+    while scores(tab).size == served {
+      wait(300ms)
+      waited += 300ms
+      expect waited <= 10s
+    }
+  }
+
+  expect becomes_true(1s, () => tab.count(css(".results")) == 1)
+}
+
+test "until Press all's pieces are served, neither the shelf nor Next order gives them away" {
+  set_time_limit(120s)
+  is_hit = each(false, true)
+  tab = open_game()
+  moon = if is_hit { dealt(1).order(:moon).cutter } else { at(:moon, 45, 40, 0) }
+  lay(tab, moon)
+  lay(tab, dealt(1).order(:star).cutter)
+  tab.click("Press all")
+  expect color_on(tab, "#slab", moon.x, moon.y).a == 255
+  wait(1600ms)
+  expect color_on(tab, "#slab", moon.x, moon.y).a == 0
+  expect scores(tab) == ["100%"] and tab.texts(css(".tools button")) == ["Put back"]
+  tab.click("Slabs")
+  expect tab.texts(css(".shelf li:first-child .tile")) == ["1. Two Colors 2 orders"]
+  wait(2s)
+  expect tab.texts(css(".tile small"))[0] == if is_hit { "★ 6 of 6" } else { "2 orders" }
+}
+
+test "a piece that's pressed during Press all waits its turn" {
+  set_time_limit(120s)
+  tab = open_game("/?slab=5")
+  for shape in [Shape.turtle, :moon] { lay(tab, dealt(5).order(shape).cutter) }
+  tab.press("a")
+  lay(tab, dealt(5).order(:fish).cutter)
+  tab.press("p")
+  expect scores(tab) == []
+  expect becomes_true(4s, () => scores(tab).size == 2) and status(tab) == "Kneading the fish…"
+  wait(3s)
+  expect tab.texts(css(".summary")) == ["9 of 9 stars, in 3 presses, with no hints"]
+}
+
+test "with less motion, Press all serves every piece at once" {
+  set_time_limit(120s)
+  tab = open_game("/?slab=5")
+  tab.set_reduced_motion(true)
+  for shape in [Shape.moon, :turtle] { lay(tab, dealt(5).order(shape).cutter) }
+  tab.double_click("Press all")
+  expect scores(tab) == ["100%", "100%"] and tab.count(css("#lump")) == 0
+  expect picked(tab).ends_with("fish") and held(tab)?.shape == Shape.fish
 }

@@ -13,12 +13,20 @@ import ./lump { Lump }
 
 var clay: OffscreenCanvas? = none
 
+// A piece that's waiting to be kneaded is still drawn in the slab, with its cutter around it.
+live waiting =
+  game.puzzle.board.cuts().filter(cut => game.is_unserved(cut.shape) and game.kneading != cut.shape)
+
+live openings = game.puzzle.board.cuts().filter(cut => not @waiting.has(cut))
+
+live resting = game.cutters
+  .filter(cutter => cutter.shape != game.chosen)
+  .filter_map(cutter => game.spot(cutter.shape))
+
 live scene = Scene {
   held: game.spot(game.chosen).map(spot => lying_at(spot)),
-  resting: game.cutters
-    .filter(cutter => cutter.shape != game.chosen)
-    .filter_map(cutter => game.spot(cutter.shape))
-    .map(spot => lying_at(spot)),
+  resting: @waiting.map(cutter => Lying { cutter, swatch: game.puzzle.order(cutter.shape).color() })
+    + @resting.map(spot => lying_at(spot)),
   hint: if game.shows_place { game.puzzle.order(game.chosen).cutter } else { none },
 }
 
@@ -28,7 +36,10 @@ live description = match game.held {
 }
 
 pub view Mat() {
-  <div class="mat" class.dimmed={game.kneading == game.chosen}>
+  <div
+    class="mat"
+    class.dimmed={game.is_unserved(game.chosen) or (game.is_serving_all and game.held is none)}
+  >
     <canvas
       id="slab"
       width={drawing.canvas_width}
@@ -79,9 +90,9 @@ fn paint_slab(canvas: HTMLCanvasElement) {
   image = slab_picture.clay_image(game.puzzle.board.slab)
   @clay = image
   loop {
-    cuts = game.puzzle.board.cuts()
+    cuts = @openings
     slab_picture.paint(drawing.pen_of(canvas), image, cuts)
-    await until game.puzzle.board.cuts() != cuts
+    await until @openings != cuts
   }
 }
 

@@ -40,6 +40,8 @@ view Card(shape: Shape) {
       </button>
       if game.kneading == shape {
         <small>"Kneading…"</small>
+      } else if game.is_unserved(shape) {
+        <small>"Waiting…"</small>
       } else if game.puzzle.match_percent(shape) is some(percent) {
         grade = judging.grade(percent)
         <span class="score"><Stars count={grade.stars}/>"{percent}%"</span>

@@ -51,8 +51,10 @@ pub view Shelf() {
 
 view Tile(number: SlabNumber, on.pick) {
   live level = catalog.level(number)
-  live best = progress.best_stars(number)
   live is_open = number == game.number
+
+  // The open slab may have pieces that haven't been served.
+  live best = if @is_open { game.best_stars } else { progress.best_stars(number) }
 
   <button class="plain tile" aria-current={@is_open} autofocus={@is_open} on.click={on.pick()}>
     <canvas
