@@ -188,6 +188,12 @@ pub fn Puzzle.is_filled(self, shape: Shape) -> Bool {
   @stars_for(shape) > 0
 }
 
+pub fn Puzzle.is_all_cut(self) -> Bool {
+  claim result == every shape, _ in @model.pieces { @board.pieces.has(shape) }
+
+  @shapes().all(shape => @board.pieces.has(shape))
+}
+
 pub fn Puzzle.is_finished(self) -> Bool {
   claim result == every shape, _ in @model.pieces { @reaches(shape, 85) }
 

@@ -16,19 +16,40 @@ Hint is Json
 pub data Attempt { cuts: List<Cutter> = [], presses: u16 = 0, hints: List<(Shape, Hint)> = [] }
 Attempt is Json
 
+pub type FirstTry = under_way | over(stars: u8)
+FirstTry is Json
+
 // `best_stars` is 0 until the slab has been finished. `earlier_hints` were taken before it was last
-// started over, so they count but don't show.
+// started over, so they count but don't show. An older save's entries have no `first_try`.
 data Entry {
   attempt: Attempt = Attempt {},
   best_stars: u8 = 0,
   earlier_hints: List<(Shape, Hint)> = [],
+  first_try: FirstTry? = none,
 }
 
 Entry is Json
 
+fn Entry.has_a_sound_first_try(self, number: Int) -> Bool {
+  match @first_try {
+    some(:under_way) => @attempt.hints.is_empty() and @earlier_hints.is_empty()
+    some(:over(stars)) => stars <= catalog.most_stars(number)
+    none => true
+  }
+}
+
 pub type Progress { slabs: Map<Int, Entry> = Map() }
   // No slab has more best stars than it can give. A save that says otherwise doesn't decode.
   claim every number, entry in @slabs { entry.best_stars <= catalog.most_stars(number) }
+  // Nor has a first try more than that, and none is still under way after a hint.
+  claim every number, entry in @slabs { entry.has_a_sound_first_try(number) }
+  // A first try that's over never changes, and a slab that has none never gets one.
+  claim every method {
+    every number: SlabNumber {
+      (old self).first_try(number) == FirstTry.under_way
+        or @first_try(number) == (old self).first_try(number)
+    }
+  }
   // No slab's best stars ever go down.
   claim every method {
     every number: SlabNumber { @best_stars(number) >= (old self).best_stars(number) }
@@ -64,18 +85,25 @@ fn salvage(text: Str) -> Progress? {
 
     stars = readable<u8>(entry.at("best_stars")) else 0
     hints = readable_items<(Shape, Hint)>(attempt.at("hints"))
+    first_try = readable<FirstTry>(entry.at("first_try"))
     edit kept = slabs.get_or_insert(number, Entry {
       attempt: Attempt {
         cuts: readable_items<Cutter>(attempt.at("cuts")),
         presses: readable<u16>(attempt.at("presses")) else 0,
         hints,
       },
+      first_try,
     })
 
     // A damaged number may be another slab's, which mustn't cost that slab its stars or its hints.
     if stars <= catalog.most_stars(number) { kept.best_stars = max(kept.best_stars, stars) }
     kept.earlier_hints += readable_items<(Shape, Hint)>(entry.at("earlier_hints"))
     kept.earlier_hints += hints.filter(hint => not kept.attempt.hints.has(hint))
+
+    // But there's no telling which of two first tries is its own.
+    if kept.first_try != first_try or not kept.has_a_sound_first_try(number) {
+      kept.first_try = none
+    }
   }
 
   if slabs.is_empty() and not pairs.is_empty() { none } else { Progress { slabs } }
@@ -100,6 +128,15 @@ pub fn Progress.best_stars(self, number: SlabNumber) -> Int {
   claim result <= catalog.most_stars(number)
 
   @slabs.get(number)?.best_stars else 0
+}
+
+// A slab that has never been played has all of its first try to come.
+pub fn Progress.first_try(self, number: SlabNumber) -> FirstTry? {
+  claim if result is some(:over(stars)) { stars <= catalog.most_stars(number) }
+  claim if result == FirstTry.under_way { @hint_count(number) == 0 }
+
+  entry = @slabs.get(number) else return FirstTry.under_way
+  entry.first_try
 }
 
 // Whether a hint has ever been taken on a slab.
@@ -170,6 +207,28 @@ pub fn Progress.play(edit self, number: SlabNumber, dealt: Puzzle, move: Move) -
       == max((old self).best_stars(number), if after.is_finished() { after.stars() } else { 0 })
   }
 
+  // A first try ends with the stars of the pieces that are on the slab together: those that a press
+  // leaves there, or those that any other move finds there.
+  claim if result
+      and (old self).first_try(number) == FirstTry.under_way
+      and dealt.with_cuts(@attempt_at(number).cuts) returns after {
+    match move {
+      :press(_) | :press_all(_) => @first_try_is(number, after.is_all_cut(), after.stars())
+      :put_back(_) | :hint(_, _) => @first_try_is(number, true, before.stars())
+      :start_over => @first_try_is(number, not before.board.pieces.is_empty(), before.stars())
+    }
+  }
+
+  // Each piece that's cut counts as one press.
+  claim if result {
+    @attempt_at(number).presses == match move {
+      :press(_) => min(was.presses + 1, 65_535)
+      :press_all(cuts) => min(was.presses + cuts.size, 65_535)
+      :put_back(_) | :hint(_, _) => was.presses
+      :start_over => 0
+    }
+  }
+
   // A hint is counted from when it's taken, for good, and it shows until the slab is started over.
   claim every shape: Shape {
     every hint: Hint {
@@ -185,6 +244,7 @@ pub fn Progress.play(edit self, number: SlabNumber, dealt: Puzzle, move: Move) -
 
   var attempt = @attempt_at(number)
   var puzzle = dealt.with_cuts(attempt.cuts)
+  (stars_before, had_pieces) = (puzzle.stars(), not puzzle.board.pieces.is_empty())
   match move {
     :press(cut) => {
       if not puzzle.press(cut) { return false }
@@ -204,9 +264,26 @@ pub fn Progress.play(edit self, number: SlabNumber, dealt: Puzzle, move: Move) -
     :start_over => (attempt, puzzle) = (Attempt {}, Puzzle(dealt.model))
   }
 
+  (is_the_end, stars) = match move {
+    :press(_) | :press_all(_) => (puzzle.is_all_cut(), puzzle.stars())
+    :put_back(_) | :hint(_, _) => (true, stars_before)
+    :start_over => (had_pieces, stars_before)
+  }
+
+  var first_try = @first_try(number)
+  if is_the_end and first_try == FirstTry.under_way { first_try = :over(u8(stars)) }
+
   proof its_cuts_restore_its_stars(puzzle, dealt)
-  @save(number, puzzle, attempt.presses, attempt.hints)
+  @save(number, puzzle, attempt.presses, attempt.hints, first_try)
   true
+}
+
+spec fn Progress.first_try_is(self, number: SlabNumber, is_over: Bool, stars: Int) -> Bool {
+  match @first_try(number) {
+    some(:over(score)) => is_over and score == stars
+    some(:under_way) => not is_over
+    none => false
+  }
 }
 
 fn Progress.save(
@@ -215,8 +292,17 @@ fn Progress.save(
   puzzle: Puzzle,
   presses: u16,
   hints: [(Shape, Hint)],
+  first_try: FirstTry?,
 ) {
   proved require puzzle.most_stars() <= catalog.most_stars(number)
+  proved require match first_try {
+    some(:under_way) => @first_try(number) == first_try and hints.is_empty()
+    some(:over(stars)) => stars <= catalog.most_stars(number)
+    none => true
+  }
+
+  proved require @first_try(number) == FirstTry.under_way or @first_try(number) == first_try
+  claim @first_try(number) == first_try
   claim @best_stars(number)
     == max((old self).best_stars(number), if puzzle.is_finished() { puzzle.stars() } else { 0 })
   claim identical(@attempt_at(number), Attempt { cuts: puzzle.board.cuts(), presses, hints })
@@ -238,6 +324,7 @@ fn Progress.save(
   entry.earlier_hints += hidden
   entry.attempt = Attempt { cuts: puzzle.board.cuts(), presses, hints }
   entry.best_stars = max(entry.best_stars, stars)
+  entry.first_try = first_try
   prove every other: SlabNumber { @hint_count(other) >= (old self).hint_count(other) } by {
     more_hints_count_for_more(old self, self, other)
   }

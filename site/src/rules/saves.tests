@@ -32,6 +32,11 @@ data ModelSlab {
   hints: List<Hint> = [],
   ever_taken: Set<Hint> = Set(),
   best: Int = 0,
+  first_score: Int? = none,
+}
+
+fn ModelSlab.end_first_try(edit self) {
+  if @first_score is none { @first_score = @tries.sum(it => it.stars) }
 }
 
 fn ModelSlab.take_step(edit self, step: Step) -> Bool {
@@ -43,18 +48,27 @@ fn ModelSlab.take_step(edit self, step: Step) -> Bool {
 
       @tries.push(new)
       @presses += 1
+      if @tries.size == 2 { @end_first_try() }
     }
     :press_both(first, second) => {
       var trial = copy self
       if not (trial.take_step(:press(second)) and trial.take_step(:press(first))) { return false }
       self = trial
     }
-    :put_back(gone) => @tries.remove(@tries.find(gone) else return false)
+    :put_back(gone) => {
+      at = @tries.find(gone) else return false
+      @end_first_try()
+      @tries.remove(at)
+    }
     :hint(hint) => {
+      @end_first_try()
       if not @hints.has(hint) { @hints.push(hint) }
       @ever_taken.add(hint)
     }
-    :start_over => self = ModelSlab { ever_taken: @ever_taken, best: @best }
+    :start_over => {
+      if not @tries.is_empty() { @end_first_try() }
+      self = ModelSlab { ever_taken: @ever_taken, best: @best, first_score: @first_score }
+    }
   }
 
   if @tries.count(it => it.stars > 0) == 2 { @best = max(@best, @tries.sum(it => it.stars)) }
@@ -83,6 +97,8 @@ test "moves from any number of tabs agree with a plain model" (steps: List<(OneO
       expect attempt.hints == model.hints.map(hint => (Shape.moon, hint))
       expect progress.hint_count(i + 1) == model.ever_taken.size
       expect attempt.presses == model.presses and progress.best_stars(i + 1) == model.best
+      expect progress.first_try(i + 1)
+        == if model.first_score is some(stars) { FirstTry.over(u8(stars)) } else { :under_way }
     }
   }
 }
@@ -94,7 +110,11 @@ const sound_attempt =
   `{"cuts":[` + cat + "," + fish + `],"presses":9,"hints":[["cat","place"],["star","recipe"]]}`
 
 const earlier_hints = `"earlier_hints":[["fish","recipe"],["star","recipe"]]`
-const second_slab = `[2,{"attempt":` + sound_attempt + "," + earlier_hints + `,"best_stars":7}]`
+const first_try = `"first_try":{"over":4}`
+
+const second_slab =
+  `[2,{"attempt":` + sound_attempt + ",{earlier_hints},{first_try}" + `,"best_stars":7}]`
+
 const sound_save = `{"slabs":[[1,{"best_stars":5}],` + second_slab + `,[3,{"best_stars":8}]]}`
 
 // What reads back, with `part` replaced.
@@ -115,6 +135,8 @@ test "whichever part of a save is damaged, all the rest is kept" {
   expect read_with(`["fish","recipe"]`, junk) == read_with(`["fish","recipe"],`, "")
   expect read_with(":9,", ":{junk},") == read_with(":9,", ":0,")
   expect read_with(":7}", ":{junk}}") == read_with(":7}", ":0}")
+  expect read_with(`{"over":4}`, junk) == read_with(first_try + ",", "")
+  expect read_with(":4}", ":{junk}}") == read_with(first_try + ",", "")
   expect read_with(sound_attempt, junk) == read_with(sound_attempt, "\{}")
   expect read_with(second_slab, junk) == read_with(second_slab + ",", "")
 }
@@ -128,6 +150,39 @@ test "best stars are kept up to their slab's most, and above that only they are 
       `{"slabs":[` + entry + "{if stars <= most { stars } else { 0 }}" + `}],[3,{"best_stars":8}]]}`
     expect read(save) == json.decode<Progress>(sound)
   }
+}
+
+test "a first try is kept up to its slab's most, and only it is dropped if it can't be right" {
+  without = read_with(first_try + ",", "")
+  expect without.first_try(2) is none and without.best_stars(2) == 7
+  for stars in 0..=9 {
+    expect read_with(":4}", ":{stars}}").first_try(2) == FirstTry.over(u8(stars))
+  }
+
+  for stars in 10..=256 { expect read_with(":4}", ":{stars}}") == without }
+
+  // That slab has had hints.
+  expect read_with(`{"over":4}`, `"under_way"`) == without
+  expect read_with("[1,", "[2,").first_try(2) is none
+}
+
+test "a first try that's under way outlasts damage elsewhere in the save" {
+  var progress = Progress()
+  expect progress.play(1, dealt(), :press(Try.close_star.cut))
+  var damaged =
+    read(json.encode(progress).replace(`"presses":1`, `"presses":-1`)) else panic("it's lost")
+  expect damaged.play(1, dealt(), :put_back(Try.close_star.cut))
+  expect damaged.first_try(1) == FirstTry.over(2)
+}
+
+test "a slab in an older save never gets a first try, and the others do" {
+  var progress = read(`{"slabs":[[1,{}]]}`) else panic("it's lost")
+  for number in [1, 2] {
+    expect progress.play(number, dealt(), :start_over)
+    expect progress.play(number, dealt(), :press_all([Try.exact_moon.cut, Try.close_star.cut]))
+  }
+
+  expect progress.first_try(1) is none and progress.first_try(2) == FirstTry.over(5)
 }
 
 test "a slab or a field that's named twice costs no other slab its stars" {
