@@ -11,7 +11,7 @@ import ./rules/cutter { Cutter }
 import ./rules/judging { Grade }
 import ./rules/plan { Plan, Spot }
 import ./rules/puzzle { Puzzle }
-import ./rules/saves { Move }
+import ./rules/saves { FirstTry, Move }
 import ./rules/shapes { Shape }
 import ./sounds
 
@@ -55,10 +55,12 @@ pub live is_blocked = @held is not none and @preview is none
 // Press all was refused, because of a cut that this tab hadn't heard of. The next step clears this.
 pub var was_forestalled = false
 
+data Pressed { shape: Shape, is_in_first_try: Bool }
+
 // A piece is cut as soon as it's pressed, but its color isn't given away until it has been kneaded.
 // The first of these is being kneaded, and the rest are waiting their turn.
-var unserved = List<Shape>()
-pub live kneading: Shape? = @unserved.first()
+var unserved = List<Pressed>()
+pub live kneading: Shape? = @unserved.first()?.shape
 
 var began_with_press_all = false
 pub live is_serving_all = @began_with_press_all and @kneading is not none
@@ -76,6 +78,29 @@ pub live best_stars = if @kneading is none {
 
 // The pieces that were put back, which tell the player what to change.
 pub var last_tries = Map<Shape, Piece>()
+
+pub live is_on_first_try = progress.first_try(@number) == FirstTry.under_way
+
+// A first try's score is settled as its pieces are cut, but it's told only as they're served.
+live is_serving_first_try = @unserved.any(it => it.is_in_first_try)
+
+pub live first_try_stars = if @is_serving_first_try {
+  none
+} else {
+  progress.first_try_stars(@number)
+}
+
+pub live first_try_so_far: Int? = {
+  var pieces = @puzzle.shapes().filter_map(shape => served(shape))
+
+  // One of them may have been put back while the rest are still being served.
+  if not @is_on_first_try { pieces += @last_tries.values() }
+  if (@is_on_first_try or @is_serving_first_try) and not pieces.is_empty() {
+    pieces.sum(piece => stars_of(piece))
+  } else {
+    none
+  }
+}
 
 pub live shows_recipe = @level.shows_recipes or @hints.has((@chosen, :recipe))
 pub live shows_place = @hints.has((@chosen, :place))
@@ -99,7 +124,7 @@ task follow_cuts {
 
   pieces = @puzzle.board.pieces.keys()
   @plan.put_away(pieces)
-  @unserved.retain(shape => pieces.has(shape))
+  @unserved.retain(it => pieces.has(it.shape))
   if not @puzzle.is_finished() { dialogs.withdraw_results() }
   choose(@chosen)
 }
@@ -203,7 +228,7 @@ pub fn press_all() {
 
 // Makes the move that presses these cutters, and lines up their pieces to be kneaded.
 fn cut_out(pressed: [Cutter], move: Move) -> Bool {
-  best = progress.best_stars(@number)
+  (best, is_in_first_try) = (progress.best_stars(@number), @is_on_first_try)
   if not play(move) { return false }
   sounds.thud()
 
@@ -216,7 +241,7 @@ fn cut_out(pressed: [Cutter], move: Move) -> Bool {
 
   for cut in pressed {
     layout.forget(@number, cut.shape)
-    @unserved.push(cut.shape)
+    @unserved.push(Pressed { shape: cut.shape, is_in_first_try })
   }
 
   // They're all served together then, with one chime.
@@ -231,7 +256,7 @@ fn cut_out(pressed: [Cutter], move: Move) -> Bool {
 // Sets the piece that was being kneaded beside its swatch.
 pub fn serve() {
   if @unserved.is_empty() { return }
-  shape = @unserved.remove(0)
+  shape = @unserved.remove(0).shape
   sounds.chime(@puzzle.stars_for(shape))
   if not @unserved.is_empty() { return }
   if @puzzle.is_finished() {
@@ -243,7 +268,12 @@ pub fn serve() {
   }
 }
 
-pub fn is_unserved(shape: Shape) -> Bool { @unserved.has(shape) }
+pub fn is_unserved(shape: Shape) -> Bool { @unserved.any(it => it.shape == shape) }
+
+fn stars_of(piece: Piece) -> Int {
+  swatch = @puzzle.order(piece.cutter.shape).color()
+  judging.grade(judging.match_percent(piece.color(), swatch)).stars
+}
 
 // The piece that's on an order's card.
 pub fn served(shape: Shape) -> Piece? {

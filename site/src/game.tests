@@ -1,8 +1,8 @@
 import test_tabs { BrowserTab, css, wait }
 
 import ./helpers {
-  at, color_on, cut, cut_all, dealt, drag, held, lay, marks, open_game, picked, scores, status,
-  title,
+  at, by_title, color_on, cut, cut_all, dealt, drag, held, lay, marks, open_game, picked, scores,
+  status, title,
 }
 
 with test_tabs
@@ -142,6 +142,11 @@ test "Press all waits for a clash to be cleared, and then finishes the slab" {
   wait(6s)
   expect tab.texts(css(".summary")) == ["9 of 9 stars, in 3 presses, with no hints"]
   expect tab.stored_keys(:local) == ["cut-and-knead"]
+  expect tab.texts(css(".results .first-try")) == ["First try ★ 9 of 9"]
+  tab.click("Copy result")
+  expect (tab.copied() else "").contains(
+    "\n9 of 9 stars, in 3 presses, with no hints\nFirst try ★ 9 of 9\n"
+  )
 }
 
 test "Press all cuts only the cutters that are out, and then picks the first unfilled card" {
@@ -159,6 +164,7 @@ test "Press all cuts only the cutters that are out, and then picks the first unf
   wait(1s)
   expect scores(tab) == ["75%", "100%", "100%"] and picked(tab).ends_with("star")
   expect tab.has_text(css(".order:nth-child(3)"), "To cut") and tab.count(css(".contents")) == 0
+  expect by_title(tab) == ["First try ★ 6 so far"]
 }
 
 test "each piece from Press all counts as a press, and can be put back by itself" {
@@ -169,9 +175,18 @@ test "each piece from Press all counts as a press, and can be put back by itself
     at(:elephant, 204, 128, 240),
   ])
   expect scores(tab) == ["84%", "95%", "100%", "89%"] and tab.count(css(".results")) == 0
+  expect by_title(tab) == ["First try ★ 6 of 12"]
   tab.click("Put back")
   expect scores(tab) == ["95%", "100%", "89%"]
   cut(tab, at(:star, 36, 67, 180))
   wait(1s)
   expect tab.texts(css(".summary")) == ["9 of 12 stars, in 5 presses, with no hints"]
+  expect by_title(tab) == ["Best ★ 9 of 12", "First try ★ 6 of 12"]
+  tab.click("Keep working")
+  tab.click("Slabs")
+  expect tab.texts(css(".tile", showing: "First try"))
+    == ["8. Raspberry Ripple ★ 9 of 12 First try ★ 6 of 12"]
+  tab.click(css(".tile", showing: "Sunset"))
+  tab.click("Slabs")
+  expect by_title(tab) == [] and tab.texts(css(".tile .first-try")) == ["First try ★ 6 of 12"]
 }

@@ -95,6 +95,9 @@ pub fn marks(tab: BrowserTab) -> List<Text> {
   )
 }
 
+// The best stars and the first try, as they're shown by the title.
+pub fn by_title(tab: BrowserTab) -> List<Text> { tab.texts(css("hgroup .scores > *")) }
+
 pub fn picked(tab: BrowserTab) -> Text { tab.texts(css(".order.chosen .name")).join("") }
 
 pub fn solve(tab: BrowserTab, number: SlabNumber) {

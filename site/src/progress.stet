@@ -4,7 +4,7 @@ import widgets/toasts
 
 import ./rules/catalog { SlabNumber }
 import ./rules/puzzle { Puzzle }
-import ./rules/saves { Attempt, Move, Progress }
+import ./rules/saves { Attempt, FirstTry, Move, Progress }
 
 live saved = storage.slot("cut-and-knead", Progress(), from_text: saves.read)
 
@@ -18,7 +18,13 @@ task warn_of_a_lost_save {
 pub fn attempt_at(number: SlabNumber) -> Attempt { @saved.value.attempt_at(number) }
 pub fn best_stars(number: SlabNumber) -> Int { @saved.value.best_stars(number) }
 pub fn hint_count(number: SlabNumber) -> Int { @saved.value.hint_count(number) }
+pub fn first_try(number: SlabNumber) -> FirstTry? { @saved.value.first_try(number) }
 pub fn first_unfinished() -> SlabNumber { @saved.value.first_unfinished() }
+
+// A first try's score, once it's over.
+pub fn first_try_stars(number: SlabNumber) -> Int? {
+  if first_try(number) is some(:over(stars)) { Int(stars) } else { none }
+}
 
 // The move is made on the newest save, and not on what this tab last saw, so that it can't undo
 // another tab's work.

@@ -2,7 +2,7 @@ import json
 import test_tabs { BrowserTab, css, open_blank_tab, open_tab, wait }
 
 import ./helpers {
-  at, choose, color_on, cut, dealt, held, lay, open_game, scores, solve, status, title,
+  at, by_title, choose, color_on, cut, dealt, held, lay, open_game, scores, solve, status, title,
 }
 import ./rules/cutter { Cutter }
 import ./rules/shapes { Shape }
@@ -138,6 +138,13 @@ test "Press all cuts nothing if another tab has just taken the clay or the order
   expect saves.read(save)?.attempt_at(8).presses == 1
   choose(first, :star)
   expect held(first) == at(:star, 36, 67, 180) and status(first).starts_with("Drag the star")
+
+  second = open_game("/?slab=8")
+  choose(second, taken.shape)
+  second.click("Put back")
+  for tab in [first, second] {
+    expect by_title(tab) == ["First try ★ {if score == "100%" { 3 } else { 0 }} of 12"]
+  }
 }
 
 test "Press all goes on past a waiting piece that another tab puts back" {
@@ -216,6 +223,36 @@ test "best stars that are too many for their slab are dropped, and can be earned
   solve(tab, 1)
   tab.reload()
   expect first_tiles(tab) == ["★ 6 of 6", "★ 7 of 9"]
+}
+
+test "a slab in an older save has no first try, and the others have one" {
+  set_time_limit(120s)
+  tab = open_with_save("/?slab=4", `{"slabs":[[4,{"best_stars":7}]]}`)
+  expect by_title(tab) == ["Best ★ 7 of 9"] and not tab.has_text(css(".bench"), "first try")
+  helpers.cut_all(tab, dealt(4).model.cuts())
+  expect by_title(tab) == ["Best ★ 9 of 9"] and not tab.has_text(css(".results"), "First try")
+  tab.click("Copy result")
+  expect (tab.copied() else "").lines().size == 3
+
+  tab.click("Next slab")
+  wait(1s)
+  helpers.cut_all(tab, dealt(5).model.cuts())
+  expect by_title(tab) == ["Best ★ 9 of 9", "First try ★ 9 of 9"]
+  tab.click("Close")
+  tab.click("Slabs")
+  expect tab.texts(css(".tile", showing: "★"))
+    == ["4. By Eye ★ 9 of 9", "5. The Only Yellow ★ 9 of 9 First try ★ 9 of 9"]
+}
+
+test "a tab that missed the end of a first try can't add to it" {
+  set_time_limit(120s)
+  tab = open_game()
+  for cutter in dealt(1).model.cuts() { lay(tab, cutter) }
+  save = `{"slabs":[[1,{"first_try":{"over":2}}]]}`
+  tab.store(:local, "cut-and-knead", save, is_heard: false)
+  tab.click("Press all")
+  wait(4s)
+  expect by_title(tab) == ["Best ★ 6 of 6", "First try ★ 2 of 6"]
 }
 
 test "a save that isn't JSON is set aside, and the game starts afresh" {

@@ -1,5 +1,6 @@
 // What the page says about the player's pieces.
 import ./rules/board { Piece }
+import ./rules/catalog { SlabNumber }
 import ./rules/clay { Portion, Tally }
 import ./rules/judging
 import ./rules/plan { Hitch, Spot }
@@ -52,6 +53,10 @@ pub fn summary(puzzle: Puzzle, presses: Int, hints: Int) -> Text {
   help = if hints == 0 { "no hints" } else { hints.with_noun("hint", "hints") }
   work = presses.with_noun("press", "presses")
   "{puzzle.stars()} of {puzzle.most_stars()} stars, in {work}, with {help}"
+}
+
+pub fn first_try(stars: Int, number: SlabNumber) -> Text {
+  "First try ★ {stars} of {catalog.most_stars(number)}"
 }
 
 fn advice(piece: Piece, order: Piece) -> Text {

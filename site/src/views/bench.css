@@ -1,7 +1,7 @@
 .bench {
   display: grid;
   grid-template-columns: minmax(0, 1fr) auto;
-  grid-template-areas: "mixes tools" ". all" "status status";
+  grid-template-areas: "mixes tools" "stakes all" "status status";
   gap: 6px 18px;
   padding: 12px 16px 10px;
   border-radius: 14px;
@@ -82,9 +82,10 @@
 .press-all small { flex: 1; color: var(--muted-foreground); font-size: 0.86em; line-height: 1.2; text-align: end }
 .press-all button { flex: none; height: 100%; min-height: 0; background: rgb(150 135 115 / 0.2); font-weight: 700; white-space: nowrap }
 .press-all button:enabled { background: var(--foreground); color: var(--paper) }
+.stakes { grid-area: stakes; align-self: center; margin: 0; color: var(--muted-foreground); font-size: 0.86em; line-height: 1.2 }
 
 @container (width < 550px) {
-  .bench { grid-template: "mixes" "tools" "all" "status" / minmax(0, 1fr); gap: 8px; padding: 10px 12px 8px }
+  .bench { grid-template: "mixes" "tools" "all" "status" "stakes" / minmax(0, 1fr); gap: 8px; padding: 10px 12px 8px }
   .tools { width: auto }
   .tools button { height: 46px }
   [role="status"] { min-height: 2.7em; line-height: 1.35 }

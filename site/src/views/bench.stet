@@ -61,6 +61,11 @@ pub view Bench() {
       if @piece is none or @is_unserved { <CutterTools/> } else { <PieceTools/> }
     </div>
     <PressAll/>
+    <p class="stakes">
+      if game.is_on_first_try {
+        "Your first try ends once all orders are cut, or at a hint, Put back, or Start over after a cut."
+      }
+    </p>
   </section>
 }
 

@@ -1,7 +1,7 @@
 import test_tabs { becomes_true, css, wait }
 
 import ../helpers {
-  at, choose, color_on, dealt, held, lay, open_game, picked, scores, status, to_color,
+  at, by_title, choose, color_on, dealt, held, lay, open_game, picked, scores, status, to_color,
 }
 
 with test_tabs
@@ -61,7 +61,8 @@ test "six pieces are served in the cards' order within ten seconds, and none sho
     expect status(tab) == "Kneading the {shape.name}…"
     expect tab.has_text(css(".order:nth-child({served + 1})"), "Kneading…")
     expect scores(tab).size == served and tab.count(css(".order .top")) == served
-    expect tab.count(css("hgroup .best, .results")) == 0
+    expect by_title(tab) == if served == 0 { [] } else { ["First try ★ {3 * served} so far"] }
+    expect tab.count(css(".results")) == 0
     while scores(tab).size == served {
       wait(300ms)
       waited += 300ms
@@ -88,6 +89,7 @@ test "until Press all's pieces are served, neither the shelf nor Next order give
   expect tab.texts(css(".shelf li:first-child .tile")) == ["1. Two Colors 2 orders"]
   wait(2s)
   expect tab.texts(css(".tile small"))[0] == if is_hit { "★ 6 of 6" } else { "2 orders" }
+  expect tab.texts(css(".tile .first-try")) == ["First try ★ {if is_hit { 6 } else { 3 }} of 6"]
 }
 
 test "a piece that's pressed during Press all waits its turn" {

@@ -2,6 +2,7 @@
 
 h2 { margin: 0; font-size: 1.8em }
 .summary { margin: 4px 0 0; font-size: 1.1em; text-wrap: balance }
+.first-try { margin: 2px 0 0; font-size: 1.1em; font-weight: 700 }
 [role="status"] { min-height: 1.5em; margin: 6px 0 0 }
 
 ol {

@@ -13,6 +13,7 @@ import ./figures { Figure, Stars }
 import ./shelf
 
 live summary = wording.summary(game.puzzle, game.presses, progress.hint_count(game.number))
+live first_try = game.first_try_stars.map(stars => wording.first_try(stars, game.number))
 live is_perfect = game.puzzle.stars() == game.puzzle.most_stars()
 
 pub view Results() {
@@ -22,7 +23,8 @@ pub view Results() {
     skip if running
 
     link = "{window.location.origin}{window.location.pathname}?slab={game.number}"
-    is_copied = await Clipboard.write("Cut and Knead: {game.level.title}\n{@summary}\n{link}")
+    scores = if @first_try is some(line) { "{@summary}\n{line}" } else { @summary }
+    is_copied = await Clipboard.write("Cut and Knead: {game.level.title}\n{scores}\n{link}")
     @notice = if is_copied {
       "Copied, with a link to this slab."
     } else {
@@ -35,6 +37,7 @@ pub view Results() {
       if @is_perfect { "Every one is spot on!" } else { "The orders are filled!" }
     </h2>
     <p class="summary">{@summary}</p>
+    if @first_try is some(line) { <p class="first-try">{line}</p> }
     <ol>
       for place, shape in game.puzzle.shapes() key shape { <Exhibit shape={shape} place={place}/> }
     </ol>

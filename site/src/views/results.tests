@@ -34,8 +34,12 @@ test "a perfect slab is celebrated, can be shared, and leads to the next" {
 
   tab.click("Copy result")
   lines = (tab.copied() else "").lines().map(line => "{line}")
-  expect lines[..2] == ["Cut and Knead: Two Colors", "6 of 6 stars, in 2 presses, with no hints"]
-  expect lines[2].starts_with("http") and lines[2].ends_with("/?slab=1")
+  expect lines[..3] == [
+    "Cut and Knead: Two Colors",
+    "6 of 6 stars, in 2 presses, with no hints",
+    "First try ★ 6 of 6",
+  ]
+  expect lines[3].starts_with("http") and lines[3].ends_with("/?slab=1")
 
   tab.click("Next slab")
   expect title(tab) == "2. Sunset" and tab.count(css(".results")) == 0

@@ -30,6 +30,7 @@ canvas {
 
 strong { font-size: 0.93em }
 small { color: var(--muted-foreground) }
+.first-try { font-size: 0.86em; font-weight: 700 }
 .best { color: var(--gold); font-weight: 700 }
 
 footer { display: flex; gap: 12px }

@@ -11,6 +11,7 @@ import ../paint/texture
 import ../progress
 import ../rules/catalog { SlabNumber }
 import ../rules/grid
+import ../wording
 
 var thumbnails = Map<Int, OffscreenCanvas>()
 
@@ -55,6 +56,7 @@ view Tile(number: SlabNumber, on.pick) {
 
   // The open slab may have pieces that haven't been served.
   live best = if @is_open { game.best_stars } else { progress.best_stars(number) }
+  live first_try = if @is_open { game.first_try_stars } else { progress.first_try_stars(number) }
 
   <button class="plain tile" aria-current={@is_open} autofocus={@is_open} on.click={on.pick()}>
     <canvas
@@ -68,6 +70,9 @@ view Tile(number: SlabNumber, on.pick) {
       <small class="best">"★ {@best} of {catalog.most_stars(number)}"</small>
     } else {
       <small>"{@level.design.shapes.size} orders"</small>
+    }
+    if @first_try is some(stars) {
+      <span class="first-try">{wording.first_try(stars, number)}</span>
     }
   </button>
 }

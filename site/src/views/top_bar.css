@@ -19,7 +19,9 @@ h1 img { width: 48px; height: 48px }
 hgroup { display: flex; flex: 1; flex-wrap: wrap; align-items: baseline; gap: 0 10px; min-width: 0; margin: 0 }
 h2 { margin: 0; font-size: 1.2em }
 p { width: 100%; margin: 0; line-height: 1.3 }
-p.best { width: auto; color: var(--gold); font-weight: 700 }
+.scores { display: flex; gap: 12px; width: auto; font-weight: 700; white-space: nowrap }
+.best { color: var(--gold) }
+.first-try { color: var(--foreground) }
 
 nav { display: flex; gap: 4px }
 nav button:not(.ghost) { margin-right: 4px; background: var(--paper); box-shadow: var(--lift) }

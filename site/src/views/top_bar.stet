@@ -5,6 +5,7 @@ import ../dialogs
 import ../game
 import ../rules/catalog
 import ../sounds
+import ../wording
 
 live sound_label = if sounds.is_muted { "Turn sound on" } else { "Turn sound off" }
 
@@ -16,10 +17,17 @@ pub view TopBar() {
         if game.number <= catalog.course.size { "{game.number}. " }
         {game.level.title}
       </h2>
-      if game.best_stars > 0 {
-        <p class="best">"Best ★ {game.best_stars} of {catalog.most_stars(game.number)}"</p>
-      }
-      <p>{game.level.blurb}</p>
+      <p class="scores">
+        if game.best_stars > 0 {
+          <span class="best">"Best ★ {game.best_stars} of {catalog.most_stars(game.number)}"</span>
+        }
+        if game.first_try_stars is some(stars) {
+          <span class="first-try">{wording.first_try(stars, game.number)}</span>
+        } else if game.first_try_so_far is some(stars) {
+          <span class="first-try">"First try ★ {stars} so far"</span>
+        }
+      </p>
+      <p class="blurb">{game.level.blurb}</p>
     </hgroup>
     <nav aria-label="Game">
       <button on.click={dialogs.open(:shelf)}><Icon name={icons.layout_grid}/>"Slabs"</button>
@@ -54,7 +62,9 @@ pub view TopBar() {
 
 fn start_over() {
   detail = "Every piece goes back into the slab, and the cutters are cleared. Hints are hidden again, but they stay counted. Your best score is kept."
-  if await dialogs.confirm("Start this slab over?", detail, "Put them all back") {
+  ends_first_try = game.is_on_first_try and not game.puzzle.board.pieces.is_empty()
+  warning = if ends_first_try { " This ends your first try." } else { "" }
+  if await dialogs.confirm("Start this slab over?", detail + warning, "Put them all back") {
     game.start_over()
   }
 }
