@@ -58,17 +58,22 @@ html, body { background: var(--table) }
   .game:has(.toast) { padding-top: 68px }
 }
 
-/* On a phone that's on its side, the mat fits below the header, which with its gaps takes 76px. It
-   stays in view while the cards scroll past it. */
-@media (height < 500px) and (width >= 560px) {
-  .game { max-width: none; gap: 8px; padding: 8px 10px }
+/* In a low window, such as a phone that's on its side, the bench is beside the mat. That fits below
+   the header and its gaps, and stays in view while the cards scroll past it. */
+@media (width >= 560px) and ((height < 640px) or ((width < 900px) and (orientation: landscape))) {
+  .game { --header-room: 76px; max-width: none; gap: 8px; padding: 8px 10px }
 
   .game > main {
     grid-template:
       "mat bench" auto
-      "mat orders" 1fr / min((100dvh - 76px) * 256 / 176, 100% - 310px) minmax(0, 1fr);
+      "mat orders" 1fr / min((100dvh - var(--header-room)) * 256 / 176, 100% - clamp(310px, 42%, 340px)) minmax(0, 1fr);
     gap: 10px;
   }
 
   .at-mat { position: sticky; top: 10px; z-index: 1; align-self: start }
+}
+
+/* Here the scores may have a line of their own. */
+@media (width < 740px) {
+  .game { --header-room: 92px }
 }

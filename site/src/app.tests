@@ -1,6 +1,7 @@
+import json
 import test_tabs { BoundingBox, BrowserTab, css, open_blank_tab, wait }
 
-import ./helpers { dealt, held, is_within, lay, open_game, status, title }
+import ./helpers { by_title, dealt, held, is_within, lay, open_game, scores, status, title }
 import ./rules/cutter { Cutter }
 
 with test_tabs
@@ -25,7 +26,7 @@ test "each card has its own order's swatch and name" {
 test "the most crowded slab fits each screen, with the whole bench in view" {
   tab = open_game("/?slab=12")
   for (width, height) in [
-    (1280, 800), (1366, 650), (768, 1024), (844, 390), (390, 700), (320, 640),
+    (1280, 800), (1366, 650), (768, 1024), (800, 600), (844, 390), (390, 700), (320, 640),
   ] {
     tab.resize(width, height)
     bench = tab.bounding_box(css(".bench"))
@@ -40,12 +41,14 @@ fn expect_all_in_view(tab: BrowserTab, width: Int, height: Int) {
   tab.resize(width, height)
   screen = BoundingBox { x: 0.0, y: 0.0, width: F64(width), height: F64(height) }
   expect not tab.overflows_horizontally(css("html"))
-  for box in tab.bounding_boxes(css("hgroup, nav, #slab, .mixes, .tools button")) {
+  for box in tab.bounding_boxes(
+    css("hgroup, nav, #slab, .mixes, .bench button, .bench small, .stakes")
+  ) {
     expect is_within(box, screen)
   }
 
   bench = tab.bounding_box(css(".bench"))
-  for box in tab.bounding_boxes(css(".mixes, .tools button")) {
+  for box in tab.bounding_boxes(css(".mixes, .bench button")) {
     expect box.x >= bench.x + 8.0 and box.x + box.width <= bench.x + bench.width - 8.0
   }
 }
@@ -76,6 +79,51 @@ test "any phone on its side shows all that's needed to play, whatever the slab" 
   }
 
   expect tab.is_visible("Put back")
+}
+
+test "six cutters can be pressed at once on any screen, and a reload keeps every piece" {
+  set_time_limit(120s)
+  sizes = [(1280, 800), (800, 600), (390, 844), (844, 390)]
+  tab = open_game("/?slab=12")
+  for cutter in dealt(12).model.cuts() { lay(tab, cutter) }
+  for (width, height) in sizes { expect_all_in_view(tab, width, height) }
+  tab.click("Press all")
+  wait(500ms)
+  expect status(tab) == "Kneading the star…" and scores(tab) == [] and by_title(tab) == []
+
+  tab.reload()
+  expect scores(tab) == List.filled(6, "100%")
+  expect by_title(tab) == ["Best ★ 18 of 18", "First try ★ 18 of 18"]
+  for (width, height) in sizes { expect_all_in_view(tab, width, height) }
+}
+
+// Checks that everything fits each screen, and gives the places of what mustn't move.
+fn fixed_places(tab: BrowserTab) -> List<BoundingBox> {
+  var places = List<BoundingBox>()
+  for (width, height) in [
+    (320, 640), (390, 700), (568, 320), (575, 900), (740, 360), (800, 600), (844, 390), (900, 700),
+    (1024, 600), (1366, 650), (1280, 800),
+  ] {
+    expect_all_in_view(tab, width, height)
+    expect not tab.overflows_horizontally(css("hgroup, .scores"))
+    places += tab.bounding_boxes(css("nav, #slab, .mixes, .tools, .press-all button"))
+  }
+
+  places
+}
+
+// These slabs have the longest blurb and the longest title.
+test "no clash, score or end of a first try moves the slab, the gauge or the buttons" {
+  set_time_limit(120s)
+  (number, most) = each((1, 6), (99_999_999, 15))
+  tab = open_game("/?slab={number}")
+  places = fixed_places(tab)
+  for shape in dealt(number).shapes() { lay(tab, Cutter { shape, x: 120, y: 80 }) }
+  expect status(tab).contains("clashes") and fixed_places(tab) == places
+
+  entry = json.fill(`[?, {"best_stars": ?, "first_try": {"over": ?}}]`, number, most, most)
+  tab.store(:local, "cut-and-knead", `{"slabs":[` + entry + "]}")
+  expect by_title(tab).size == 2 and fixed_places(tab) == places
 }
 
 test "nothing that's clicked at random breaks the page" {

@@ -153,7 +153,7 @@ test "Press all cuts only the cutters that are out, and then picks the first unf
   set_time_limit(120s)
   tab = open_game("/?slab=8")
   expect tab.is_disabled("Press all")
-  expect press_all_note(tab) == "Needs two or more cutters on the slab."
+  expect press_all_note(tab) == "Needs two or more cutters out."
   lay(tab, at(:fish, 80, 60, 0))
   lay(tab, at(:elephant, 204, 108, 240))
   cut(tab, at(:star, 60, 50, 0))

@@ -44,7 +44,7 @@ pub fn clash(spot: Spot) -> Text {
 }
 
 pub table why_not_press_all(hitch: Hitch) -> Str {
-  :too_few => "Needs two or more cutters on the slab."
+  :too_few => "Needs two or more cutters out."
   :hole    => "Not while a cutter is over a hole."
   :clash   => "Not while cutters clash."
 }

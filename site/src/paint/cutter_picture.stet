@@ -113,9 +113,9 @@ pub fn paint_steel(pen: Pen, outline: Path2D, height: F64, swatch: Color) {
     stroke(pen, outline, 0.9, "hsl(210 9% {42 + step * 6}%)")
   }
 
-  stroke(pen, outline, 3.3, dark_color)
-  stroke(pen, outline, 2.6, "white")
-  stroke(pen, outline, 1.6, "{swatch}")
+  stroke(pen, outline, 3.8, dark_color)
+  stroke(pen, outline, 2.7, "white")
+  stroke(pen, outline, 1.8, "{swatch}")
   pen.restore()
 }
 

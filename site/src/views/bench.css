@@ -82,13 +82,33 @@
 .press-all small { flex: 1; color: var(--muted-foreground); font-size: 0.86em; line-height: 1.2; text-align: end }
 .press-all button { flex: none; height: 100%; min-height: 0; background: rgb(150 135 115 / 0.2); font-weight: 700; white-space: nowrap }
 .press-all button:enabled { background: var(--foreground); color: var(--paper) }
-.stakes { grid-area: stakes; align-self: center; margin: 0; color: var(--muted-foreground); font-size: 0.86em; line-height: 1.2 }
+.press-all button:enabled:hover { opacity: 0.85 }
+
+/* This keeps its room once the first try is over. */
+.stakes { grid-area: stakes; display: flex; align-items: center; height: 36px; margin: 0; color: var(--muted-foreground); font-size: 0.86em; line-height: 1.2 }
+
+@container (width < 700px) {
+  .stakes { font-size: 0.79em }
+}
 
 @container (width < 550px) {
-  .bench { grid-template: "mixes" "tools" "all" "status" "stakes" / minmax(0, 1fr); gap: 8px; padding: 10px 12px 8px }
+  .bench { grid-template: "mixes mixes" "tools tools" "stakes all" "status status" / 1fr 1fr; padding: 10px 12px 8px }
   .tools { width: auto }
   .tools button { height: 46px }
   [role="status"] { min-height: 2.7em; line-height: 1.35 }
+}
+
+@container (width < 500px) {
+  .bench { grid-template: "mixes" "tools" "all" "status" "stakes" / minmax(0, 1fr) }
+  .stakes { height: 2.4em }
+}
+
+/* The lowest phones have just room for all of it. */
+@media (height < 360px) {
+  .bench { row-gap: 4px; padding-block: 6px }
+  .tools button { height: 42px }
+  .press-all { height: 34px }
+  [role="status"] { min-height: 2.4em; font-size: 0.93em; line-height: 1.2 }
 }
 
 @container (width < 340px) {

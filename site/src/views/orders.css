@@ -71,7 +71,7 @@ small:not(.danger) { color: var(--muted-foreground) }
 
 .note { margin: 0; padding: 10px 14px; color: var(--muted-foreground); font-size: 1.07em; line-height: 1.5 }
 
-@media (width < 900px) or (height < 500px) {
+@media (width < 900px) or (height < 640px) {
   .orders {
     grid-template-columns: repeat(auto-fit, minmax(max(96px, 30%), 1fr));
     grid-auto-rows: auto;
@@ -83,10 +83,11 @@ small:not(.danger) { color: var(--muted-foreground) }
   .orders:has(.note) { grid-template-columns: 1fr 1fr }
   .note { grid-column: 1 / -1; padding-block: 4px; font-size: 1em; text-align: center }
 
-  .order { grid-template: 58px 1fr / 1fr 1fr; align-items: start }
+  .order { grid-template: 44px 1fr / 1fr 1fr; align-items: start }
   .swatch { border-bottom-right-radius: 10px }
-  .slot { width: 58px; margin-left: -14px }
+  .slot { width: 44px; margin-left: -14px }
   .words { grid-template-rows: auto minmax(1.25em, auto); grid-column: 1 / -1; padding: 5px 8px 6px; font-size: 0.88em }
   .name { font-size: 1em; line-height: 1.15 }
   small { display: none }
+  .mark { top: 3px; left: 3px; font-size: 0.72em }
 }

@@ -16,10 +16,14 @@ h1 span { max-width: 4.6em }
 
 h1 img { width: 48px; height: 48px }
 
-hgroup { display: flex; flex: 1; flex-wrap: wrap; align-items: baseline; gap: 0 10px; min-width: 0; margin: 0 }
+/* The lines are filled from the bottom, so scores that don't fit beside the title go above it. */
+hgroup { display: flex; flex: 1; flex-wrap: wrap-reverse; align-items: center; gap: 0 10px; min-width: 0; margin: 0 }
 h2 { margin: 0; font-size: 1.2em }
-p { width: 100%; margin: 0; line-height: 1.3 }
-.scores { display: flex; gap: 12px; width: auto; font-weight: 700; white-space: nowrap }
+p { margin: 0; line-height: 1.3 }
+.blurb { order: -1; width: 100% }
+
+/* There's always room for both scores, so that nothing moves when one comes. */
+.scores { display: flex; gap: 12px; width: 21em; height: 1.3em; font-weight: 700; white-space: nowrap }
 .best { color: var(--gold) }
 .first-try { color: var(--foreground) }
 
@@ -36,8 +40,8 @@ nav button:not(.ghost) { margin-right: 4px; background: var(--paper); box-shadow
   nav { gap: 0 }
 }
 
-/* On a phone that's on its side, this is one low row, with room for two lines of the blurb. */
-@media (height < 500px) and (width >= 560px) {
+/* When the bench is beside the mat, this is one low row, with room for two lines of the blurb. */
+@media (width >= 560px) and ((height < 640px) or ((width < 900px) and (orientation: landscape))) {
   header { flex-wrap: nowrap; gap: 12px; min-height: 52px }
   h1 { padding: 0; border: 0 }
   h1 img { width: 40px; height: 40px }
