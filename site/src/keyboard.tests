@@ -57,3 +57,12 @@ test "the help gives real mixes, and the keys rest while it's open" {
   tab.press("escape")
   expect held(tab) == Cutter { shape: :star, x: 120, y: 80 }
 }
+
+test "the help explains clashes, Press all with its key, and the first try" {
+  tab = open_game()
+  tab.click("How to play")
+  expect tab.texts(css(".help ul strong"))
+    == ["Lay out your cutters.", "Press all", "Each slab has one first try."]
+  expect tab.has_text(css(".help ul"), "clash")
+    and tab.texts(css(".keys dl"))[0].contains("Press all A")
+}

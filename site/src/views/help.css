@@ -3,7 +3,7 @@
 header { display: flex; align-items: center; justify-content: space-between }
 h2 { margin: 0 }
 h3 { margin: 16px 0 8px; font-size: 1em }
-ol { margin-top: 8px }
+ol, ul { margin-top: 8px }
 
 .examples { display: grid; grid-template-columns: repeat(auto-fit, minmax(220px, 1fr)); gap: 8px; margin: 0 }
 .examples p { display: flex; align-items: center; margin: 0 }

@@ -38,6 +38,21 @@ pub view Help() {
         " A cutter needs uncut clay, so leave some for the other orders. You can pick any card and put its piece back."
       </li>
     </ol>
+    <h3>"Plan the whole slab"</h3>
+    <ul>
+      <li>
+        <strong>"Lay out your cutters."</strong>
+        " Each has its card's color, and the bar on its card shows the mix inside it. Two cutters clash if they share any clay, though their outlines may graze. One that clashes or is over a hole gets a warning sign. A clash doesn't stop a single Press."
+      </li>
+      <li>
+        <strong>"Press all"</strong>
+        " cuts with every cutter that's out, once there are two or more and none has a warning. Each piece counts as one press, and can be put back by itself."
+      </li>
+      <li>
+        <strong>"Each slab has one first try."</strong>
+        " It ends when every order has a piece, or at your first Put back, your first hint, or a Start over that puts back a piece. Its score is the stars of the pieces that you had then, and never changes. Moving or clearing cutters, reloading and the free recipes of slabs 1 to 3 don't end it. A slab that you played before there were first tries has none."
+      </li>
+    </ul>
     <h3>"Only the proportions count"</h3>
     <div class="examples">
       for i, tally in examples key i { <Example tally={tally}/> }
