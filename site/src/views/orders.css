@@ -86,8 +86,9 @@ small:not(.danger) { color: var(--muted-foreground) }
   .order { grid-template: 44px 1fr / 1fr 1fr; align-items: start }
   .swatch { border-bottom-right-radius: 10px }
   .slot { width: 44px; margin-left: -14px }
-  .words { grid-template-rows: auto minmax(1.25em, auto); grid-column: 1 / -1; padding: 5px 8px 6px; font-size: 0.88em }
+  .words { grid-template-rows: auto minmax(1.25em, auto); grid-column: 1 / -1; padding: 5px 6px 6px; font-size: 0.88em }
   .name { font-size: 1em; line-height: 1.15 }
+  .score { gap: 2px }
   small { display: none }
   .mark { top: 3px; left: 3px; font-size: 0.72em }
 }

@@ -21,7 +21,7 @@ li { display: grid; justify-items: center; gap: 2px; margin: 0 }
   position: relative;
   overflow: hidden;
   background: var(--table);
-  width: min(124px, 23vw);
+  width: min(124px, 23vw, 16vh);
   aspect-ratio: 1;
   margin-bottom: 6px;
   padding: 6px;
