@@ -3,7 +3,7 @@
 import colors { Color }
 
 import ./clay { Pigment, Tally }
-import ./cutter { Cutter }
+import ./cutter { Cutter, share_a_cell }
 import ./grid { Cell }
 import ./shapes { Shape }
 import ./slab { Slab }
@@ -27,6 +27,21 @@ pub fn Piece.color(self) -> Color { @tally.kneaded() }
 
 pub spec fn are_apart(first: Set<Cell>, second: Set<Cell>) -> Bool {
   every cell: Cell { not (first.has(cell) and second.has(cell)) }
+}
+
+pub fn Piece.overlaps(self, other: Piece) -> Bool {
+  claim result == share_a_cell(@cutter, other.cutter)
+  claim result == share_a_cell(other.cutter, @cutter)
+
+  proof sharing_is_not_being_apart(@cutter, other.cutter)
+  proof sharing_is_not_being_apart(other.cutter, @cutter)
+  @cells.has_any(other.cells)
+}
+
+proof fn sharing_is_not_being_apart(first: Cutter, second: Cutter) {
+  claim if first.cells() is some(a) and second.cells() is some(b) {
+    share_a_cell(first, second) == not are_apart(a, b)
+  }
 }
 
 // There's one cutter of each shape, so the shape names its piece.
@@ -58,6 +73,18 @@ pub fn Board.cuts(self) -> List<Cutter> {
 pub spec fn Board.has_room_for(self, cutter: Cutter) -> Bool {
   cells = cutter.cells() else return false
   not @pieces.has(cutter.shape) and (every _, piece in @pieces { are_apart(piece.cells, cells) })
+}
+
+// A press takes away the room of just the cutters that have its shape or share a cell with it.
+pub proof fn room_after_a_press(before: Board, after: Board, pressed: Cutter, other: Cutter) {
+  require before.has_room_for(pressed), after.has_cut(pressed)
+  require after.is_same_except(before, pressed.shape)
+  claim after.has_room_for(other)
+    == (before.has_room_for(other)
+      and pressed.shape != other.shape
+      and not share_a_cell(pressed, other))
+
+  sharing_is_not_being_apart(pressed, other)
 }
 
 // The piece that a cutter would give, if it may be pressed there.

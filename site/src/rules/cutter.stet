@@ -96,6 +96,7 @@ pub fn Cutter.cells(self) -> Set<Cell>? {
 }
 
 pub spec fn share_a_cell(first: Cutter, second: Cutter) -> Bool {
+  opaque
   any cell: Cell {
     first.contains(grid.center_of(cell)) and second.contains(grid.center_of(cell))
   }

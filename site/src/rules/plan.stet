@@ -1,7 +1,8 @@
 // The cutters that are lying on the slab, and what's in the way of pressing them.
-import ./board { Board, Piece, are_apart }
+import ./board { Board, Piece }
 import ./clay { Tally }
 import ./cutter { Cutter, share_a_cell }
+import ./puzzle { Puzzle }
 import ./shapes { Shape }
 import ./slab { Slab }
 
@@ -15,7 +16,7 @@ pub type Plan { pieces: Map<Shape, Piece> = Map(), clashes: Set<(Shape, Shape)> 
         == (a != b
           and @pieces.has(a)
           and @pieces.has(b)
-          and not are_apart(@pieces[a].cells, @pieces[b].cells))
+          and share_a_cell(@pieces[a].cutter, @pieces[b].cutter))
     }
   }
 
@@ -32,14 +33,31 @@ pub fn Plan.lay(edit self, cutter: Cutter, slab: Slab) {
   }
 
   laid = Piece.of(cutter, slab) else panic("a cutter stops at the slab's edge")
-  @clashes.retain(((a, b)) => a != cutter.shape and b != cutter.shape)
+  var clashes = @clashes.filter(((a, b)) => a != cutter.shape and b != cutter.shape)
   for shape, piece in @pieces {
-    if shape != cutter.shape and piece.cells.has_any(laid.cells) {
-      @clashes.add((shape, cutter.shape))
-      @clashes.add((cutter.shape, shape))
+    invariant every a: Shape {
+      every b: Shape {
+        clashes.has((a, b))
+          == if a == cutter.shape {
+            b != a
+              and not _rest.has(b)
+              and @pieces.has(b)
+              and share_a_cell(cutter, @pieces[b].cutter)
+          } else if b == cutter.shape {
+            not _rest.has(a) and @pieces.has(a) and share_a_cell(@pieces[a].cutter, cutter)
+          } else {
+            @clashes.has((a, b))
+          }
+      }
+    }
+
+    if shape != cutter.shape and piece.overlaps(laid) {
+      clashes.add((shape, cutter.shape))
+      clashes.add((cutter.shape, shape))
     }
   }
 
+  @clashes = clashes
   @pieces[cutter.shape] = laid
 }
 
@@ -51,6 +69,19 @@ pub fn Plan.put_away(edit self, used: [Shape]) {
 
   @pieces.retain((shape, _) => not used.has(shape))
   @clashes.retain(((a, b)) => not used.has(a) and not used.has(b))
+  prove every shape: Shape {
+    @pieces.has(shape) == ((old @pieces).has(shape) and not used.has(shape))
+  }
+
+  prove every shape: Shape {
+    if @pieces.has(shape) { @pieces[shape].cutter == (old @pieces)[shape].cutter }
+  }
+
+  prove every a: Shape {
+    every b: Shape {
+      @clashes.has((a, b)) == ((old @clashes).has((a, b)) and not used.has(a) and not used.has(b))
+    }
+  }
 }
 
 // What the page shows of a cutter. It has no mix while it's over a hole.
@@ -91,5 +122,36 @@ pub fn Plan.spot(self, shape: Shape, board: Board) -> Spot? {
 
 // The cutters that are out, in the cards' order.
 pub fn Plan.spots(self, board: Board) -> List<Spot> {
+  claim result.all_distinct(spot => spot.cutter.shape)
+  claim every spot in result { @spot(spot.cutter.shape, board) == spot }
+  claim every shape: Shape {
+    if @spot(shape, board) is some(spot) { result.has(spot) }
+  }
+
   Shape.all.filter_map(shape => @spot(shape, board))
+}
+
+// If Press all is refused while no cutter is marked, another tab must have been at the slab.
+pub proof fn unmarked_cutters_can_all_be_pressed(
+  plan: Plan,
+  puzzle: Puzzle,
+  spots: [Spot],
+  cutters: [Cutter],
+) {
+  require every spot in spots {
+    plan.spot(spot.cutter.shape, puzzle.board) == spot
+      and puzzle.model.pieces.has(spot.cutter.shape)
+  }
+
+  require cutters == spots.map(spot => spot.cutter), cutters.all_distinct(it => it.shape)
+  require every spot in spots { not spot.is_marked() }
+  claim puzzle.has_room_for_all(cutters)
+
+  prove every i, cutter in cutters {
+    every j in 0..i {
+      not spots[j].clashes.has(cutter.shape)
+        and plan.cutter(cutter.shape) == cutter
+        and not share_a_cell(cutters[j], cutter)
+    }
+  }
 }

@@ -1,5 +1,5 @@
 // A set of orders, and the player's attempt to fill them.
-import ./board { Board, Piece }
+import ./board { Board, Piece, room_after_a_press }
 import ./cutter { Cutter, share_a_cell }
 import ./judging { Grade, Percent, Stars }
 import ./shapes { Shape }
@@ -63,8 +63,30 @@ pub fn Puzzle.press_all(edit self, cutters: [Cutter]) -> Bool {
   claim identical(@model, old @model)
 
   var trial = copy self
-  for cutter in cutters {
+  for at, cutter in cutters {
+    invariant identical(trial.model, @model) and @has_room_for_all(cutters[..at])
+    invariant every cut: Cutter {
+      trial.board.has_cut(cut) == (cutters[..at].has(cut) or @board.has_cut(cut))
+    }
+
+    invariant every other: Cutter {
+      trial.board.has_room_for(other)
+        == (@board.has_room_for(other)
+          and (every earlier in cutters[..at] {
+            earlier.shape != other.shape and not share_a_cell(earlier, other)
+          }))
+    }
+
+    spec before = trial.board
     if not trial.press(cutter) { return false }
+    prove every other: Cutter {
+      trial.board.has_room_for(other)
+        == (before.has_room_for(other)
+          and cutter.shape != other.shape
+          and not share_a_cell(cutter, other))
+    } by {
+      room_after_a_press(before, trial.board, cutter, other)
+    }
   }
 
   self = trial
@@ -120,11 +142,52 @@ pub proof fn its_cuts_restore_a_puzzle(puzzle: Puzzle, fresh: Puzzle) {
   }
 }
 
-// So they bring back its stars too.
+// Pressing all gives just the pieces that pressing singly would, in any sequence. `after` is as
+// `press_all` leaves it, and `with_cuts` presses one cutter at a time.
+pub proof fn pressing_all_is_pressing_singly(
+  before: Puzzle,
+  after: Puzzle,
+  cutters: [Cutter],
+  sequence: [Cutter],
+) {
+  require identical(after.model, before.model)
+  require every cut: Cutter {
+    after.board.has_cut(cut) == (cutters.has(cut) or before.board.has_cut(cut))
+  }
+
+  require every cut: Cutter {
+    sequence.has(cut) == (cutters.has(cut) or before.board.has_cut(cut))
+  }
+
+  claim if before.with_cuts(sequence) returns singly {
+    every shape: Shape {
+      identical(singly.board.pieces.get(shape), after.board.pieces.get(shape))
+    }
+  }
+
+  if before.with_cuts(sequence) returns singly {
+    prove every shape, piece in singly.board.pieces {
+      identical(after.board.pieces.get(shape), some(piece))
+    } by {
+      prove sequence.has(piece.cutter)
+      prove after.board.has_cut(piece.cutter)
+    }
+
+    prove every shape, piece in after.board.pieces { singly.board.pieces.has(shape) } by {
+      prove after.board.has_cut(piece.cutter)
+      prove sequence.has(piece.cutter)
+      prove not singly.board.has_room_for(piece.cutter)
+    }
+  }
+}
+
+// A puzzle's cuts bring back its stars too.
 pub proof fn its_cuts_restore_its_stars(puzzle: Puzzle, fresh: Puzzle) {
   require identical(fresh.model, puzzle.model)
   claim if fresh.with_cuts(puzzle.board.cuts()) returns restored {
-    restored.is_finished() == puzzle.is_finished() and restored.stars() == puzzle.stars()
+    restored.is_finished() == puzzle.is_finished()
+      and restored.stars() == puzzle.stars()
+      and restored.is_all_cut() == puzzle.is_all_cut()
   }
 
   its_cuts_restore_a_puzzle(puzzle, fresh)

@@ -190,7 +190,7 @@ pub fn Progress.play(edit self, number: SlabNumber, dealt: Puzzle, move: Move) -
 
   claim if not result { identical(self, old self) }
 
-  // Only putting it back or starting over loses a piece, and only a press adds one.
+  // Only putting it back or starting over loses a piece, and only pressing adds one.
   claim if result {
     every cut: Cutter {
       @attempt_at(number).cuts.has(cut)
@@ -321,6 +321,11 @@ fn Progress.save(
   edit entry = @slabs.get_or_insert(number, Entry {})
   hidden =
     entry.attempt.hints.filter(hint => not (hints.has(hint) or entry.earlier_hints.has(hint)))
+  prove if first_try == FirstTry.under_way {
+    entry.attempt.hints.is_empty() and entry.earlier_hints.is_empty()
+  }
+
+  prove if first_try == FirstTry.under_way { hidden.is_empty() }
   entry.earlier_hints += hidden
   entry.attempt = Attempt { cuts: puzzle.board.cuts(), presses, hints }
   entry.best_stars = max(entry.best_stars, stars)
