@@ -33,8 +33,6 @@ pub fn Piece.overlaps(self, other: Piece) -> Bool {
   claim result == share_a_cell(@cutter, other.cutter)
   claim result == share_a_cell(other.cutter, @cutter)
 
-  proof sharing_is_not_being_apart(@cutter, other.cutter)
-  proof sharing_is_not_being_apart(other.cutter, @cutter)
   @cells.has_any(other.cells)
 }
 

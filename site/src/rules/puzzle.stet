@@ -169,13 +169,10 @@ pub proof fn pressing_all_is_pressing_singly(
     prove every shape, piece in singly.board.pieces {
       identical(after.board.pieces.get(shape), some(piece))
     } by {
-      prove sequence.has(piece.cutter)
       prove after.board.has_cut(piece.cutter)
     }
 
     prove every shape, piece in after.board.pieces { singly.board.pieces.has(shape) } by {
-      prove after.board.has_cut(piece.cutter)
-      prove sequence.has(piece.cutter)
       prove not singly.board.has_room_for(piece.cutter)
     }
   }

@@ -325,7 +325,6 @@ fn Progress.save(
     entry.attempt.hints.is_empty() and entry.earlier_hints.is_empty()
   }
 
-  prove if first_try == FirstTry.under_way { hidden.is_empty() }
   entry.earlier_hints += hidden
   entry.attempt = Attempt { cuts: puzzle.board.cuts(), presses, hints }
   entry.best_stars = max(entry.best_stars, stars)
