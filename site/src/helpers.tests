@@ -87,11 +87,11 @@ pub fn status(tab: BrowserTab) -> Text { tab.texts(css(".bench [role=status]")).
 pub fn title(tab: BrowserTab) -> Text { tab.texts(css("hgroup h2")).join("") }
 pub fn scores(tab: BrowserTab) -> List<Text> { tab.texts(css(".order .score")) }
 
-// The warning on each card, which is "" if there's none.
+// The warnings on each card, which is "" if there are none.
 pub fn marks(tab: BrowserTab) -> List<Text> {
   List.filled_by(
     tab.count(css(".order")),
-    i => tab.texts(css(".order:nth-child({i + 1}) .mark")).join(""),
+    i => tab.texts(css(".order:nth-child({i + 1}) .mark")).join(", "),
   )
 }
 

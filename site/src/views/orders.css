@@ -40,10 +40,9 @@
   box-shadow: 0 0 0 1px rgb(120 110 100 / 0.45);
 }
 
+.marks { position: absolute; top: 3px; left: 3px; display: grid; justify-items: start; gap: 3px; pointer-events: none }
+
 .mark {
-  position: absolute;
-  top: 4px;
-  left: 4px;
   display: flex;
   align-items: center;
   gap: 3px;
@@ -55,7 +54,6 @@
   font-size: 0.8em;
   font-weight: 700;
   white-space: nowrap;
-  pointer-events: none;
 }
 
 .order.chosen { box-shadow: 0 0 0 3px var(--foreground), var(--lift) }
@@ -90,5 +88,5 @@ small:not(.danger) { color: var(--muted-foreground) }
   .name { font-size: 1em; line-height: 1.15 }
   .score { gap: 2px }
   small { display: none }
-  .mark { top: 3px; left: 3px; font-size: 0.72em }
+  .mark { font-size: 0.72em }
 }

@@ -57,11 +57,15 @@ view Card(shape: Shape) {
         }
       }
     </div>
-    if @spot is some(spot) and spot.is_marked() {
-      <span class="mark">
-        <Icon name={icons.triangle_alert}/>
-        if spot.mix is none { "Over a hole" } else { "Clashes" }
-      </span>
+    if @spot is some(spot) {
+      <div class="marks">
+        if spot.mix is none { <Mark text="Over a hole"/> }
+        if not spot.clashes.is_empty() { <Mark text="Clashes"/> }
+      </div>
     }
   </li>
+}
+
+view Mark(text: Str) {
+  <span class="mark"><Icon name={icons.triangle_alert}/>{text}</span>
 }

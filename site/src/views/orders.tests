@@ -69,3 +69,13 @@ test "cards are marked during a drag, from the first cell that two cutters share
   tab.resize(390, 844)
   expect marks(tab) == ["Clashes", "Clashes", ""]
 }
+
+test "a cutter that's over a hole and clashes too has both marks" {
+  set_time_limit(120s)
+  tab = open_game("/?slab=8")
+  cut(tab, Cutter { shape: :star, x: 60, y: 80 })
+  lay(tab, Cutter { shape: :rabbit, x: 135, y: 80 })
+  lay(tab, Cutter { shape: :fish, x: 100, y: 80 })
+  expect marks(tab) == ["", "Over a hole, Clashes", "Clashes", ""]
+  expect status(tab) == "The fish is over a hole, and clashes with the rabbit."
+}
