@@ -92,6 +92,17 @@ has no vars or views.
 - A move changes only its own slab's save. It loses no piece unless it puts back that very piece or
   starts over, and only starting over hides a hint. The saved cuts bring back exactly the pieces
   that they were saved from.
+- Two cutters that are out clash exactly when some cell's center is inside both, however they got
+  there. A cutter has no mix exactly when there's no room to press it.
+- Press all cuts every cutter that it's given, or changes nothing. It's refused exactly when one of
+  them would be refused by itself, or two have the same shape or share a cell. It gives the very
+  pieces that pressing them singly would, in any sequence, and each counts as one press, up to
+  65,535. It's ready exactly when two or more cutters are out and none is marked, and then the slab
+  that the tab shows has room for them all.
+- A first try ends at just the moves that are named above. Its score is the stars of the pieces that
+  a press left on the slab, or that any other move found there. None is under way on a slab that has
+  a hint counted, or is above its slab's most, whatever text the save was read from. Once it's over
+  no move changes it, and a slab that has none never gets one.
 - A mix has a share for each pigment that's in it, however little, and for no other.
 - No two days share a slab's number, up to the year 9999.
 
@@ -101,15 +112,18 @@ has no vars or views.
   and the code share the outline and that count, which are only tested. That an outline is within
   999 cells of the slab's corner is checked on every call.
 - The stars follow from a match's percentage, whose formula is only tested.
-- The other claims about saves start from what was read, and best stars up to a slab's most are
-  taken on trust. That most comes from the slab's number. That its orders can't earn more is checked
-  on every move, and that they can earn as many is only tested.
+- The other claims about saves start from what was read, and best stars or a first try up to a
+  slab's most are taken on trust. That most comes from the slab's number. That its orders can't earn
+  more is checked on every move, and that they can earn as many is only tested.
 - The compiler checks that only a move, a cutter's place and the mute button write to storage. That
   each writes its own key, and that the page sends the right move to the right slab, is only tested.
 - A browser has no lock on its storage, so if two tabs save within a few milliseconds of each
   other, one move may be lost.
 - A hint is counted only as long as the save holds it. It's forgotten if it couldn't be saved or is
   damaged. A tab that still runs an older release drops the hints from before a Start over.
+- The same goes for a first try. A move in a tab that still runs an older release makes the whole
+  save an older one, whose slabs have none. A slab that's lost from the save has a new first try.
+- That a cutter which is laid out stays within the slab's edges is checked on every call.
 
 **Only tested:**
 
@@ -127,10 +141,14 @@ has no vars or views.
   and surprise slabs are short of a pigment too.
 - Reading a damaged save, and the notice about one that can't be read.
 - All that the page does and shows: the mouse, touch and keys, the pictures' pixels, the gauge, the
-  cards, the results, the best stars by the title, when Start over and Next order are offered,
-  saving from several tabs, remembering where cutters were left, and addresses.
-- That the whole slab, the gauge and the buttons are in view without scrolling, on fourteen sizes of
-  screen, of which eight are phones on their sides. The cards may need a scroll.
+  cards with their bars and marks, the results, the scores by the title and on the shelf, when Start
+  over and Next order are offered, saving from several tabs, remembering where cutters were left,
+  and addresses.
+- That the Press all button sends the cutters that are out, that its pieces are served in order and
+  in time, and that nothing gives one away sooner.
+- That the whole slab, the gauge and the buttons are in view without scrolling, on eighteen sizes of
+  screen, of which eight are phones on their sides, and that no clash or score moves them. In a
+  window that's low, such as 800 by 600, the bench is beside the slab. The cards may need a scroll.
 - That only one dialog is open at a time, and that a double click on a button cuts no extra piece.
   For that, the mat takes no pointer for half a second after a dialog closes.
 
@@ -140,7 +158,7 @@ Nothing checks how the sounds sound.
 
 | In site/src | |
 |-|-|
-| rules/ | Clay, cutters, the board, marbling, dealing, the list of slabs and what's saved |
+| rules/ | Clay, cutters, the board, the plan, marbling, dealing, the list of slabs and what's saved |
 | paint/ | What's drawn on the canvases |
 | views/ | The markup, with a style sheet for each file |
 | game.stet | The state of play, which dragging.stet and keyboard.stet drive |
@@ -152,4 +170,6 @@ would change what old saves and shared links show, and rules/pinned.tests is the
 
 Of Stet's parts, the page uses the look, icons, dialogs, shortcuts and toasts. It leaves
 extra/gestures, which has no turning with two fingers, and extra/undo, since pieces are put back in
-any order. A verdict isn't a toast, because it belongs beside the gauge for as long as it's useful.
+any order. A verdict or a refusal isn't a toast, because it belongs beside the gauge for as long as
+it's useful. Why Press all is disabled and what ends a first try aren't tooltips, since a phone has
+to show them too.
