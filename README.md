@@ -27,8 +27,9 @@ It's written in Stet, whose pages are experimental. It has only been tried in Ch
 - **Press.** A match of 85% fills an order, 91% gets two stars, and 96% gets three. A cutter has to
   come down wholly on uncut clay. **Next order** shows on a filled card while another is unfilled.
 - **Press all** presses every cutter that's out, moved or not. It needs two or more, with none
-  marked, and otherwise says why not. If another tab has just taken the clay or the order of any,
-  nothing is cut or counted, and the bench says so. Each piece counts as a press.
+  marked, and otherwise says why not, which is "Every order is cut." once each has a piece. If
+  another tab has just taken the clay or the order of any, nothing is cut or counted, and the bench
+  says so. Each piece counts as a press.
 - **Its pieces are served** in the cards' order, six within ten seconds, or at once with reduced
   motion. Until a piece is served, its tab shows nothing of how it came out, on the shelf either,
   and Next order waits for the last. One that's pressed meanwhile joins the end of the line. Then
@@ -37,6 +38,16 @@ It's written in Stet, whose pages are experimental. It has only been tried in Ch
 - **Put back** takes a cut back, and its clay rejoins the slab as it was. **Hint** shows an order's
   recipe, and then the place that it came from. Neither costs stars, but the result counts presses
   and hints.
+- **An order's best try** is the best match among its pieces that this tab has put back, even a
+  miss, and the later one of a tie. Start over in this tab, a reload or a visit to another slab
+  forgets it.
+- **Back to 94%,** or whatever that match is, shows while the picked card has no piece or a lower
+  match, and nothing is being kneaded. It brings the best try back at once, and the card stays
+  picked. A piece that was on the card is put back, and becomes the Last try. It's neither a press
+  nor a hint. If the slab is then finished, the results open.
+- **If another order's piece has taken some of the best try's clay,** the button is disabled, and
+  says what's in the way, until that's put back. Nor does going back change anything if another tab
+  has just taken the clay or changed that order's piece. The tab then shows the slab as it is.
 - **Start over** puts every piece back, resets the presses, hides the hints and clears the cutters
   that you've moved. It's offered only when the tab shows one of those to clear. Hints stay counted:
   a result counts every hint that was ever taken on its slab, each once.
@@ -46,7 +57,7 @@ It's written in Stet, whose pages are experimental. It has only been tried in Ch
   the title once a piece is served. Once it's over and its pieces are served, it's also in the
   results, the copied result and the course's tiles. A slab in an older save has no first try.
 - **Keys:** the arrows slide, and Q and E turn, further with Shift. P presses, A presses all, U puts
-  back, N goes to the next card, and H gives a hint.
+  back, B goes back to the best try, N goes to the next card, and H gives a hint.
 - **Slabs** has a course of twelve, a daily slab and surprise slabs. Each has its own address, such
   as `?slab=5`. The bare address opens the first unfinished slab and becomes that slab's address, so
   a reload stays there, and Back takes no extra step.
