@@ -190,3 +190,14 @@ test "each piece from Press all counts as a press, and can be put back by itself
   tab.click("Slabs")
   expect by_title(tab) == [] and tab.texts(css(".tile .first-try")) == ["First try ★ 6 of 12"]
 }
+
+test "Press all says that every order is cut for as long as each has a piece, even a miss" {
+  set_time_limit(120s)
+  tab = open_game()
+  cut(tab, at(:star, 120, 107, 60))
+  expect press_all_note(tab) == "Needs two or more cutters out."
+  cut(tab, at(:moon, 160, 33, 30))
+  expect scores(tab) == ["77%", "100%"] and press_all_note(tab) == "Every order is cut."
+  tab.click("Put back")
+  expect press_all_note(tab) == "Needs two or more cutters out."
+}

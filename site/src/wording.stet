@@ -43,10 +43,11 @@ pub fn clash(spot: Spot) -> Text {
   "The {spot.cutter.shape.name}{hole} clashes with the {others}."
 }
 
-pub table why_not_press_all(hitch: Hitch) -> Str {
-  :too_few => "Needs two or more cutters out."
-  :hole    => "Not while a cutter is over a hole."
-  :clash   => "Not while cutters clash."
+pub table why_not_press_all(hitch: Hitch, is_all_cut: Bool) -> Str {
+  _        | true  => "Every order is cut."
+  :too_few | false => "Needs two or more cutters out."
+  :hole    | false => "Not while a cutter is over a hole."
+  :clash   | false => "Not while cutters clash."
 }
 
 pub fn summary(puzzle: Puzzle, presses: Int, hints: Int) -> Text {

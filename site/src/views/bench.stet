@@ -141,7 +141,7 @@ view PressAll() {
   <div class="press-all">
     <small id="press-all-note">
       match game.hitch {
-        some(hitch) => "{wording.why_not_press_all(hitch)}"
+        some(hitch) => "{wording.why_not_press_all(hitch, game.puzzle.is_all_cut())}"
         none => "All {game.spots.size} cutters fit."
       }
     </small>
