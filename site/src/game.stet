@@ -270,10 +270,7 @@ pub fn serve() {
 
 pub fn is_unserved(shape: Shape) -> Bool { @unserved.any(it => it.shape == shape) }
 
-fn stars_of(piece: Piece) -> Int {
-  swatch = @puzzle.order(piece.cutter.shape).color()
-  judging.grade(judging.match_percent(piece.color(), swatch)).stars
-}
+fn stars_of(piece: Piece) -> Int { judging.grade(@puzzle.match_of(piece)).stars }
 
 // The piece that's on an order's card.
 pub fn served(shape: Shape) -> Piece? {

@@ -1,5 +1,5 @@
 // A set of orders, and the player's attempt to fill them.
-import ./board { Board, Piece, room_after_a_press }
+import ./board { Board, Piece, are_apart, room_after_a_press }
 import ./cutter { Cutter, share_a_cell }
 import ./judging { Grade, Percent, Stars }
 import ./shapes { Shape }
@@ -100,6 +100,27 @@ pub fn Puzzle.put_back(edit self, shape: Shape) {
   @board.put_back(shape)
 }
 
+// Whether a cutter would give its order a better piece, from clay that no other order has.
+pub spec fn Puzzle.can_go_back_to(self, cutter: Cutter) -> Bool {
+  piece = Piece.of(cutter, @board.slab) else return false
+  @model.pieces.has(cutter.shape)
+    and @would_gain_by(piece)
+    and (every shape, other in @board.pieces {
+      shape == cutter.shape or are_apart(other.cells, piece.cells)
+    })
+}
+
+// Cuts a piece again, in place of any that its order has. Returns false, and changes nothing, if
+// that one matches as well, or if another order's piece has some of the clay.
+pub fn Puzzle.go_back(edit self, cutter: Cutter) -> Bool {
+  var trial = copy self
+  trial.put_back(cutter.shape)
+  if not trial.press(cutter) { return false }
+  if not @would_gain_by(trial.board.pieces[cutter.shape]) { return false }
+  self = trial
+  true
+}
+
 // The same orders, on a slab that has had just these cuts. One that would be refused is left out.
 pub fn Puzzle.with_cuts(self, cuts: [Cutter]) -> Puzzle {
   claim identical(result.model, @model)
@@ -193,6 +214,17 @@ pub proof fn its_cuts_restore_its_stars(puzzle: Puzzle, fresh: Puzzle) {
   }
 }
 
+// How near a piece is to its order's swatch, whether or not it's on the card.
+pub fn Puzzle.match_of(self, piece: Piece) -> Percent {
+  judging.match_percent(piece.color(), @order(piece.cutter.shape).color())
+}
+
+// Whether a piece's order has no piece, or one that matches less well.
+pub fn Puzzle.would_gain_by(self, piece: Piece) -> Bool {
+  percent = @match_percent(piece.cutter.shape) else return true
+  percent < @match_of(piece)
+}
+
 // How near an order's piece is to its swatch, or none if it hasn't been cut.
 pub fn Puzzle.match_percent(self, shape: Shape) -> Percent? {
   claim (result is not none) == @board.pieces.has(shape)
@@ -200,8 +232,7 @@ pub fn Puzzle.match_percent(self, shape: Shape) -> Percent? {
     percent == judging.match_percent(@board.pieces[shape].color(), @model.pieces[shape].color())
   }
 
-  piece = try @board.pieces.get(shape)
-  judging.match_percent(piece.color(), @order(shape).color())
+  @match_of(try @board.pieces.get(shape))
 }
 
 // Whether an order has been cut, and matches its swatch at least this well.

@@ -45,6 +45,18 @@ test "an early cut can take the clay that a later order needs" {
   expect not puzzle.press(puzzle.order(:star).cutter)
 }
 
+test "going back may take its own order's clay, but keeps the piece if another's is in the way" {
+  var puzzle = one_stripe()
+  best = puzzle.order(:star).cutter
+  expect puzzle.press(Cutter { ..best, x: 100 })
+  expect puzzle.press(Cutter { shape: :cat, x: 160, y: 40 })
+  before = copy puzzle
+  expect not puzzle.go_back(best) and puzzle == before
+
+  puzzle.put_back(:cat)
+  expect puzzle.go_back(best) and puzzle.board.pieces.values() == [puzzle.order(:star)]
+}
+
 test "pressing all cuts nothing if any one cutter can't be pressed, wherever it comes" {
   var puzzle = one_stripe()
   star = Cutter { shape: :star, x: 120, y: 40 }

@@ -172,11 +172,13 @@ pub type Move =
   | press(Cutter)
   | press_all(List<Cutter>)
   | put_back(Cutter)
+  | go_back(best: Cutter, replaced: Cutter?)
   | hint(Shape, Hint)
   | start_over
 
 // Makes a move on a slab as it was last saved, by whichever tab. `dealt` has that slab's orders.
-// Returns false, and changes nothing, if there's no room for a press or no piece to put back.
+// Returns false, and changes nothing, if there's no room for a cut, no piece to put back, or
+// nothing to gain by going back.
 pub fn Progress.play(edit self, number: SlabNumber, dealt: Puzzle, move: Move) -> Bool {
   require dealt.most_stars() <= catalog.most_stars(number)
   spec was = (old self).attempt_at(number)
@@ -185,18 +187,25 @@ pub fn Progress.play(edit self, number: SlabNumber, dealt: Puzzle, move: Move) -
     :press(cut) => dealt.model.pieces.has(cut.shape) and before.board.has_room_for(cut)
     :press_all(cuts) => before.has_room_for_all(cuts)
     :put_back(cut) => before.board.has_cut(cut)
+    :go_back(best, replaced) =>
+      before.board.pieces.get(best.shape)?.cutter == replaced and before.can_go_back_to(best)
     :hint(_, _) | :start_over => true
   }
 
   claim if not result { identical(self, old self) }
 
-  // Only putting it back or starting over loses a piece, and only pressing adds one.
+  // A piece is lost only to a move that names it or to starting over, and only pressing or going
+  // back adds one.
   claim if result {
     every cut: Cutter {
       @attempt_at(number).cuts.has(cut)
         == (move == :press(cut)
           or (move is :press_all(cuts) and cuts.has(cut))
-          or (before.board.has_cut(cut) and move != :put_back(cut) and move != :start_over))
+          or (move is :go_back(best, _) and best == cut)
+          or (before.board.has_cut(cut)
+            and move != :put_back(cut)
+            and not (move is :go_back(_, replaced) and replaced == cut)
+            and move != :start_over))
     }
   }
 
@@ -208,23 +217,26 @@ pub fn Progress.play(edit self, number: SlabNumber, dealt: Puzzle, move: Move) -
   }
 
   // A first try ends with the stars of the pieces that are on the slab together: those that a press
-  // leaves there, or those that any other move finds there.
+  // leaves there, or those that any other move finds there. Going back is like a Put back if it
+  // replaces a piece, and otherwise like a press.
   claim if result
       and (old self).first_try(number) == FirstTry.under_way
       and dealt.with_cuts(@attempt_at(number).cuts) returns after {
     match move {
-      :press(_) | :press_all(_) => @first_try_is(number, after.is_all_cut(), after.stars())
-      :put_back(_) | :hint(_, _) => @first_try_is(number, true, before.stars())
+      :press(_) | :press_all(_) | :go_back(_, none) =>
+        @first_try_is(number, after.is_all_cut(), after.stars())
+      :put_back(_) | :go_back(_, some(_)) | :hint(_, _) =>
+        @first_try_is(number, true, before.stars())
       :start_over => @first_try_is(number, not before.board.pieces.is_empty(), before.stars())
     }
   }
 
-  // Each piece that's cut counts as one press.
+  // Each piece that's pressed counts as one press, and one that's brought back doesn't.
   claim if result {
     @attempt_at(number).presses == match move {
       :press(_) => min(was.presses + 1, 65_535)
       :press_all(cuts) => min(was.presses + cuts.size, 65_535)
-      :put_back(_) | :hint(_, _) => was.presses
+      :put_back(_) | :go_back(_, _) | :hint(_, _) => was.presses
       :start_over => 0
     }
   }
@@ -258,6 +270,10 @@ pub fn Progress.play(edit self, number: SlabNumber, dealt: Puzzle, move: Move) -
       if not puzzle.board.has_cut(cut) { return false }
       puzzle.put_back(cut.shape)
     }
+    :go_back(best, replaced) => {
+      if puzzle.board.pieces.get(best.shape)?.cutter != replaced { return false }
+      if not puzzle.go_back(best) { return false }
+    }
     :hint(shape, hint) => if not attempt.hints.has((shape, hint)) {
       attempt.hints.push((shape, hint))
     }
@@ -265,8 +281,8 @@ pub fn Progress.play(edit self, number: SlabNumber, dealt: Puzzle, move: Move) -
   }
 
   (is_the_end, stars) = match move {
-    :press(_) | :press_all(_) => (puzzle.is_all_cut(), puzzle.stars())
-    :put_back(_) | :hint(_, _) => (true, stars_before)
+    :press(_) | :press_all(_) | :go_back(_, none) => (puzzle.is_all_cut(), puzzle.stars())
+    :put_back(_) | :go_back(_, some(_)) | :hint(_, _) => (true, stars_before)
     :start_over => (had_pieces, stars_before)
   }
 

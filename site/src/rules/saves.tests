@@ -23,7 +23,14 @@ test "the best stars count only a finished slab, and outlast a worse finish" {
   }
 }
 
-type Step = press(Try) | press_both(Try, Try) | put_back(Try) | hint(Hint) | start_over
+type Step =
+  | press(Try)
+  | press_both(Try, Try)
+  | put_back(Try)
+  | go_back(Try, Try?)
+  | hint(Hint)
+  | start_over
+
 type OneOrTwo = Int where 1 <= it <= 2
 
 data ModelSlab {
@@ -60,6 +67,17 @@ fn ModelSlab.take_step(edit self, step: Step) -> Bool {
       @end_first_try()
       @tries.remove(at)
     }
+    :go_back(best, replaced) => {
+      if @tries.first_where(it => it.cut.shape == best.cut.shape) != replaced { return false }
+      var trial = copy self
+      if replaced is some(worse) {
+        if worse.stars >= best.stars { return false }
+        _ = trial.take_step(:put_back(worse))
+      }
+
+      if not trial.take_step(:press(best)) { return false }
+      self = ModelSlab { ..trial, presses: @presses }
+    }
     :hint(hint) => {
       @end_first_try()
       if not @hints.has(hint) { @hints.push(hint) }
@@ -85,6 +103,7 @@ test "moves from any number of tabs agree with a plain model" (steps: List<(OneO
       :press(it) => :press(it.cut)
       :press_both(first, second) => :press_all([first.cut, second.cut])
       :put_back(it) => :put_back(it.cut)
+      :go_back(best, replaced) => :go_back(best.cut, replaced?.cut)
       :hint(hint) => :hint(:moon, hint)
       :start_over => :start_over
     }
@@ -101,6 +120,23 @@ test "moves from any number of tabs agree with a plain model" (steps: List<(OneO
         == if model.first_score is some(stars) { FirstTry.over(u8(stars)) } else { :under_way }
     }
   }
+}
+
+test "going back replaces only the worse piece that it names, and raises the best stars" {
+  (puzzle, exact, close) = (dealt(), Try.exact_star.cut, Try.close_star.cut)
+  var progress = Progress()
+  expect progress.play(1, puzzle, :press_all([close, Try.exact_moon.cut]))
+  for refused in [
+    Move.go_back(exact, none), :go_back(exact, Try.bad_star.cut), :go_back(close, close),
+    :go_back(Try.bad_star.cut, close), :go_back(exact, Try.exact_moon.cut),
+  ] {
+    expect not progress.play(1, puzzle, refused) and progress.best_stars(1) == 5
+  }
+
+  expect progress.play(1, puzzle, :go_back(exact, close))
+  expect Set.of(progress.attempt_at(1).cuts) == Set.of([exact, Try.exact_moon.cut])
+  expect progress.attempt_at(1).presses == 2 and progress.hint_count(1) == 0
+  expect progress.best_stars(1) == 6 and progress.first_try(1) == FirstTry.over(5)
 }
 
 const cat = `{"shape":"cat","x":37,"y":87,"turn":0}`
