@@ -13,6 +13,7 @@ import ./rules/plan { Plan, Spot }
 import ./rules/puzzle { Puzzle }
 import ./rules/saves { FirstTry, Move }
 import ./rules/shapes { Shape }
+import ./rules/tries { Tries }
 import ./sounds
 
 pub var number = number_in_address()
@@ -76,8 +77,7 @@ pub live best_stars = if @kneading is none {
   @best_before_kneading
 }
 
-// The pieces that were put back, which tell the player what to change.
-pub var last_tries = Map<Shape, Piece>()
+pub var tries = Tries()
 
 pub live is_on_first_try = progress.first_try(@number) == FirstTry.under_way
 
@@ -94,7 +94,7 @@ pub live first_try_so_far: Int? = {
   var pieces = @puzzle.shapes().filter_map(shape => served(shape))
 
   // One of them may have been put back while the rest are still being served.
-  if not @is_on_first_try { pieces += @last_tries.values() }
+  if not @is_on_first_try { pieces += @tries.last.values() }
   if (@is_on_first_try or @is_serving_first_try) and not pieces.is_empty() {
     pieces.sum(piece => stars_of(piece))
   } else {
@@ -140,7 +140,7 @@ pub fn go_to(slab: SlabNumber) {
 
 fn set_up_the_bench() {
   @plan = Plan()
-  @last_tries.clear()
+  @tries = Tries()
   @unserved.clear()
   @was_forestalled = false
   dialogs.withdraw_results()
@@ -282,7 +282,7 @@ pub fn put_back() {
   piece = served(@chosen) else return
   if not play(:put_back(piece.cutter)) { return }
   leave(piece.cutter)
-  @last_tries[@chosen] = piece
+  @tries.add(piece, @puzzle)
   sounds.plop()
 }
 

@@ -14,7 +14,7 @@ live piece = game.puzzle.board.pieces.get(game.chosen)
 live spot = game.spot(game.chosen)
 live in_the_way = game.puzzle.pieces_in_the_way(game.chosen)
 live is_unserved = game.is_unserved(game.chosen)
-live last_try = game.last_tries.get(game.chosen)
+live last_try = game.tries.last.get(game.chosen)
 live pigments = Pigment.all.filter(pigment => game.puzzle.board.slab.pigments.has(pigment))
 
 live message: Text = {

@@ -1,0 +1,26 @@
+// The pieces that a tab has put back. An order's last tells the player what to change, and its best
+// can be gone back to.
+import ./board { Piece }
+import ./puzzle { Puzzle }
+import ./shapes { Shape }
+
+pub type Tries {
+  pub readonly last: Map<Shape, Piece> = Map(),
+  pub readonly best: Map<Shape, Piece> = Map(),
+}
+
+pub fn Tries.new() -> Tries { Tries {} }
+
+// Of two that tie, the later one is the best.
+pub fn Tries.add(edit self, piece: Piece, puzzle: Puzzle) {
+  shape = piece.cutter.shape
+  @last[shape] = piece
+  if @best.get(shape) is some(best) and puzzle.match_of(best) > puzzle.match_of(piece) { return }
+  @best[shape] = piece
+}
+
+// An order's best try, unless its card has as good a piece.
+pub fn Tries.better_piece(self, shape: Shape, puzzle: Puzzle) -> Piece? {
+  best = try @best.get(shape)
+  if puzzle.would_gain_by(best) { best } else { none }
+}
