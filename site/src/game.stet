@@ -79,6 +79,13 @@ pub live best_stars = if @kneading is none {
 
 pub var tries = Tries()
 
+// Going back isn't offered during a kneading, since that could tell how the piece has come out.
+pub live better_piece: Piece? = if @kneading is none {
+  @tries.better_piece(@chosen, @puzzle)
+} else {
+  none
+}
+
 pub live is_on_first_try = progress.first_try(@number) == FirstTry.under_way
 
 // A first try's score is settled as its pieces are cut, but it's told only as they're served.
@@ -284,6 +291,17 @@ pub fn put_back() {
   leave(piece.cutter)
   @tries.add(piece, @puzzle)
   sounds.plop()
+}
+
+// The best try has been kneaded already, so it goes straight to its card.
+pub fn go_back() {
+  best = @better_piece?.cutter else return
+  replaced = served(@chosen)
+  if not play(:go_back(best, replaced?.cutter)) { return }
+  if replaced is some(piece) { @tries.add(piece, @puzzle) }
+  layout.forget(@number, @chosen)
+  sounds.chime(@puzzle.stars_for(@chosen))
+  if @puzzle.is_finished() { dialogs.open_results_soon() }
 }
 
 pub fn take_hint() {

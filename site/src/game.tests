@@ -2,7 +2,7 @@ import test_tabs { BrowserTab, css, wait }
 
 import ./helpers {
   at, by_title, color_on, cut, cut_all, dealt, drag, held, lay, marks, open_game, picked, scores,
-  status, title,
+  status, title, try_out, way_back,
 }
 
 with test_tabs
@@ -200,4 +200,141 @@ test "Press all says that every order is cut for as long as each has a piece, ev
   expect scores(tab) == ["77%", "100%"] and press_all_note(tab) == "Every order is cut."
   tab.click("Put back")
   expect press_all_note(tab) == "Needs two or more cutters out."
+}
+
+fn saved_presses(tab: BrowserTab, number: SlabNumber) -> u16? {
+  saves.read(try tab.stored(:local, "cut-and-knead"))?.attempt_at(number).presses
+}
+
+test "going back brings the best try to its card at once, and it's saved like any other piece" {
+  set_time_limit(120s)
+  tab = open_game("/?slab=8")
+  cut(tab, at(:star, 36, 70, 180))
+  save = tab.stored(:local, "cut-and-knead")
+  tab.press("b")
+  expect scores(tab) == ["94%"] and way_back(tab) == ""
+  expect tab.stored(:local, "cut-and-knead") == save
+  tab.click("Put back")
+  cut(tab, at(:star, 36, 75, 180))
+  expect scores(tab) == ["84%"]
+
+  tab.click("Back to 94%")
+  expect scores(tab) == ["94%"] and tab.name_of(css(".order .stars")) == "2 of 3 stars"
+  expect tab.texts(css("#mix .portion")) == ["27% blue", "73% white"]
+  expect tab.name_of(css("#guide")) == "Last try"
+  expect guide(tab) == ["1% yellow", "20% blue", "79% white"]
+  expect way_back(tab) == "" and tab.count(css("#lump")) == 0
+
+  tab.reload()
+  expect scores(tab) == ["94%"]
+  helpers.choose(tab, :star)
+  tab.click("Put back")
+  expect held(tab) == at(:star, 36, 70, 180)
+}
+
+test "B goes back to the best of an order's own tries, and takes its cutter off the slab" {
+  set_time_limit(120s)
+  tab = open_game("/?slab=8")
+  for y in [58, 53, 63] { try_out(tab, at(:fish, 162, y, 60)) }
+  expect way_back(tab) == "Back to 95%" and color_on(tab, "#slab", 162, 53).a == 255
+  helpers.choose(tab, :rabbit)
+  tab.press("b")
+  expect way_back(tab) == "" and scores(tab) == []
+
+  helpers.choose(tab, :fish)
+  tab.press("b")
+  expect scores(tab) == ["95%"] and held(tab) is none and picked(tab).ends_with("fish")
+  expect saved_presses(tab, 8) == 3 and tab.stored_keys(:local) == ["cut-and-knead"]
+  wait(1s)
+  expect color_on(tab, "#slab", 162, 53).a == 0
+}
+
+test "a tie offers no way back, and the later piece is the best try" {
+  set_time_limit(120s)
+  tab = open_game("/?slab=8")
+  try_out(tab, at(:star, 36, 70, 180))
+  cut(tab, at(:star, 36, 64, 180))
+  expect scores(tab) == ["94%"] and way_back(tab) == ""
+  tab.click("Put back")
+  tab.click("Back to 94%")
+  expect tab.texts(css("#mix .portion")) == ["37% blue", "63% white"]
+}
+
+test "going back can finish a slab, and counts toward its best stars" {
+  set_time_limit(120s)
+  tab = open_game()
+  try_out(tab, at(:star, 140, 107, 60))
+  cut(tab, at(:star, 120, 107, 60))
+  cut(tab, at(:moon, 160, 33, 30))
+  wait(1s)
+  expect scores(tab) == ["77%", "100%"] and tab.count(css(".results")) == 0
+  expect press_all_note(tab) == "Every order is cut."
+  helpers.choose(tab, :star)
+  tab.click("Back to 93%")
+  wait(1s)
+  expect tab.texts(css(".summary")) == ["5 of 6 stars, in 3 presses, with no hints"]
+  expect by_title(tab) == ["Best ★ 5 of 6", "First try ★ 2 of 6"]
+}
+
+test "a card stays picked when its best try is spot on" {
+  set_time_limit(120s)
+  tab = open_game()
+  try_out(tab, dealt(1).order(:star).cutter)
+  tab.double_click("Back to 100%")
+  wait(3s)
+  expect scores(tab) == ["100%"] and picked(tab).ends_with("star")
+}
+
+test "there's no going back until the last of Press all's pieces is served" {
+  set_time_limit(120s)
+  tab = open_game("/?slab=8")
+  try_out(tab, at(:star, 36, 70, 180))
+  lay(tab, at(:star, 36, 75, 180))
+  lay(tab, at(:fish, 162, 49, 60))
+  tab.click("Press all")
+  for served in 0..2 {
+    for shape in [Shape.star, :fish] {
+      helpers.choose(tab, shape)
+      tab.press("b")
+      expect way_back(tab) == "" and scores(tab).size == served
+    }
+
+    wait(1600ms)
+  }
+
+  expect scores(tab) == ["84%", "100%"] and picked(tab).ends_with("star")
+  expect way_back(tab) == "Back to 94%"
+}
+
+test "there's no going back while another order's single piece is kneaded" {
+  set_time_limit(120s)
+  tab = open_game("/?slab=8")
+  try_out(tab, at(:star, 36, 70, 180))
+  lay(tab, at(:fish, 162, 49, 60))
+  tab.click("Press")
+  helpers.choose(tab, :star)
+  tab.press("b")
+  expect way_back(tab) == ""
+  wait(3s)
+  expect scores(tab) == ["100%"] and way_back(tab) == "Back to 94%"
+}
+
+test "a miss is a best try too, until a reload, Start over or a visit to another slab" {
+  set_time_limit(120s)
+  tab = open_game("/?slab=8")
+  try_out(tab, at(:star, 36, 75, 180))
+  expect way_back(tab) == "Back to 84%"
+  match each("reload", "start over", "visit") {
+    "reload" => tab.reload()
+    "start over" => helpers.start_over(tab)
+    else => {
+      tab.click("Slabs")
+      tab.click(css(".tile", showing: "Two Colors"))
+      expect way_back(tab) == ""
+      tab.back()
+    }
+  }
+
+  tab.press("b")
+  expect picked(tab).ends_with("star") and way_back(tab) == "" and scores(tab) == []
 }

@@ -100,6 +100,16 @@ pub fn by_title(tab: BrowserTab) -> List<Text> { tab.texts(css("hgroup .scores >
 
 pub fn picked(tab: BrowserTab) -> Text { tab.texts(css(".order.chosen .name")).join("") }
 
+// The button for going back to a best try, which is "" if there's none.
+pub fn way_back(tab: BrowserTab) -> Text { tab.texts(css(".go-back button")).join("") }
+
+// Cuts a piece and puts it back.
+pub fn try_out(tab: BrowserTab, cutter: Cutter) {
+  cut(tab, cutter)
+  choose(tab, cutter.shape)
+  tab.click("Put back")
+}
+
 pub fn solve(tab: BrowserTab, number: SlabNumber) {
   puzzle = dealt(number)
   for shape in puzzle.shapes() { cut(tab, puzzle.order(shape).cutter) }

@@ -9,6 +9,7 @@ pub type Move =
   | press
   | press_all
   | put_back
+  | go_back
   | next_card
   | hint
 
@@ -22,6 +23,7 @@ pub const commands: List<Command<Move>> = [
   Command { id: :press, label: "Press", keys: "p" },
   Command { id: :press_all, label: "Press all", keys: "a" },
   Command { id: :put_back, label: "Put back", keys: "u" },
+  Command { id: :go_back, label: "Back to best try", keys: "b" },
   Command { id: :next_card, label: "Next card", keys: "n" },
   Command { id: :hint, label: "Hint", keys: "h" },
 ]
@@ -43,6 +45,7 @@ pub fn key_down(event: KeyEvent) {
     :press => game.press()
     :press_all => game.press_all()
     :put_back => game.put_back()
+    :go_back => game.go_back()
     :next_card => game.choose_following()
     :hint => game.take_hint()
   }

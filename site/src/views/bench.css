@@ -87,6 +87,11 @@
 /* This keeps its room once the first try is over. */
 .stakes { grid-area: stakes; display: flex; align-items: center; height: 36px; margin: 0; color: var(--muted-foreground); font-size: 0.86em; line-height: 1.2 }
 
+/* This comes and goes in that room. It has no size of its own, so it moves nothing. */
+.go-back { grid-area: stakes; display: flex; align-items: center; gap: 8px; contain: size }
+.go-back button { flex: none; height: 36px; min-height: 0; background: rgb(150 135 115 / 0.2); font-weight: 700 }
+.go-back button:enabled:hover { background: rgb(150 135 115 / 0.32) }
+
 @container (width < 700px) {
   .stakes { font-size: 0.79em }
 }
@@ -101,6 +106,7 @@
 @container (width < 500px) {
   .bench { grid-template: "mixes" "tools" "all" "status" "stakes" / minmax(0, 1fr) }
   .stakes { height: 2.4em }
+  .go-back button { height: 32px }
 }
 
 /* The lowest phones have just room for all of it. */

@@ -3,6 +3,7 @@ import icons { Icon }
 
 import ../dialogs
 import ../game
+import ../rules/board { Piece }
 import ../rules/clay { Pigment, Tally }
 import ../wording
 import ./figures { Streaks }
@@ -62,10 +63,11 @@ pub view Bench() {
     </div>
     <PressAll/>
     <p class="stakes">
-      if game.is_on_first_try {
+      if game.is_on_first_try and game.better_piece is none {
         "Your first try ends once all orders are cut, or at a hint, Put back, or Start over after a cut."
       }
     </p>
+    if game.better_piece is some(best) { <GoBack best={best}/> }
   </section>
 }
 
@@ -135,6 +137,12 @@ view PieceTools() {
       and game.puzzle.next_unfilled(game.chosen) is some(next) {
     <button class="primary" on.click={game.choose(next)}>"Next order"</button>
   }
+}
+
+view GoBack(best: Piece) {
+  <div class="go-back">
+    <button on.click={game.go_back()}>"Back to {game.puzzle.match_of(best)}%"</button>
+  </div>
 }
 
 view PressAll() {
