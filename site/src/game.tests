@@ -338,3 +338,26 @@ test "a miss is a best try too, until a reload, Start over or a visit to another
   tab.press("b")
   expect picked(tab).ends_with("star") and way_back(tab) == "" and scores(tab) == []
 }
+
+test "a best try waits for any piece that has taken its clay, and the card keeps what it has" {
+  set_time_limit(120s)
+  tab = open_game("/?slab=8")
+  try_out(tab, at(:star, 36, 70, 180))
+  if each(false, true) { cut(tab, at(:star, 160, 80, 0)) }
+  cut(tab, at(:fish, 50, 70, 0))
+  helpers.choose(tab, :star)
+  (save, cutter) = (tab.stored(:local, "cut-and-knead"), held(tab))
+  expect tab.is_disabled("Back to 94%")
+  expect tab.texts(css("#go-back-note")) == ["The fish is in the way."]
+  tab.press("b")
+  expect tab.stored(:local, "cut-and-knead") == save and held(tab) == cutter
+  expect guide(tab) == ["27% blue", "73% white"]
+
+  // The fish's cutter is left lying there, which is in nobody's way.
+  helpers.choose(tab, :fish)
+  tab.click("Put back")
+  helpers.choose(tab, :star)
+  expect not tab.has_text(css(".bench"), "in the way")
+  tab.click("Back to 94%")
+  expect scores(tab) == ["94%"] and marks(tab) == ["", "Over a hole", "", ""]
+}

@@ -3,6 +3,7 @@ import test_tabs { BrowserTab, css, open_blank_tab, open_tab, wait }
 
 import ./helpers {
   at, by_title, choose, color_on, cut, dealt, held, lay, open_game, scores, solve, status, title,
+  try_out, way_back,
 }
 import ./rules/cutter { Cutter }
 import ./rules/shapes { Shape }
@@ -157,6 +158,36 @@ test "Press all goes on past a waiting piece that another tab puts back" {
   wait(4s)
   expect scores(first) == ["100%", "100%"] and held(first)?.shape == Shape.fish
   expect first.count(css("#lump, .results")) == 0
+}
+
+test "a best try is its own tab's, and the piece that it brings back is in every tab" {
+  set_time_limit(120s)
+  (first, second) = (open_game("/?slab=8"), open_game("/?slab=8"))
+  try_out(first, at(:star, 36, 70, 180))
+  expect way_back(first) == "Back to 94%" and way_back(second) == ""
+  cut(second, at(:star, 36, 75, 180))
+  first.click("Back to 94%")
+  wait(200ms)
+  expect scores(second) == ["94%"] and way_back(second) == ""
+  expect first.texts(css("#guide .portion")) == ["1% yellow", "20% blue", "79% white"]
+}
+
+test "going back changes nothing if another tab has just cut that order or taken the clay" {
+  set_time_limit(120s)
+  (taken, button) = each(
+    (at(:star, 36, 67, 180), ""),
+    (at(:star, 36, 75, 180), "Back to 94%"),
+    (at(:fish, 50, 70, 0), "Back to 94%"),
+  )
+  tab = open_game("/?slab=8")
+  try_out(tab, at(:star, 36, 70, 180))
+  save = `{"slabs":[[8,{"attempt":{"cuts":[` + json.encode(taken) + `],"presses":2}}]]}`
+  tab.store(:local, "cut-and-knead", save, is_heard: false)
+  tab.click("Back to 94%")
+  wait(200ms)
+  expect saves.read(tab.stored(:local, "cut-and-knead") else "") == saves.read(save)
+  expect scores(tab).size == 1 and way_back(tab) == button
+  expect tab.is_visible("The fish is in the way.") == (taken.shape == :fish)
 }
 
 test "starting over in a tab that missed another's hint keeps that hint counted" {

@@ -50,6 +50,15 @@ pub table why_not_press_all(hitch: Hitch, is_all_cut: Bool) -> Str {
   :clash   | false => "Not while cutters clash."
 }
 
+// This is for one or more pieces. There's room for only two names.
+pub fn why_not_go_back(takers: [Shape]) -> Text {
+  match takers {
+    [taker] => "The {taker.name} is in the way."
+    [first, second] => "The {first.name} and {second.name} are in the way."
+    else => "{takers.size} pieces are in the way."
+  }
+}
+
 pub fn summary(puzzle: Puzzle, presses: Int, hints: Int) -> Text {
   help = if hints == 0 { "no hints" } else { hints.with_noun("hint", "hints") }
   work = presses.with_noun("press", "presses")

@@ -25,3 +25,9 @@ test "a clash names each of the other cutters, and a hole if there's one" {
   expect clash(Spot { ..spot, mix: none, clashes: [:moon, :cat, :whale] })
     == "The star is over a hole, and clashes with the moon, cat and whale."
 }
+
+test why_not_go_back {
+  [:cat]                => "The cat is in the way."
+  [:moon, :cat]         => "The moon and cat are in the way."
+  [:moon, :cat, :whale] => "3 pieces are in the way."
+}

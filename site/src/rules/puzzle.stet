@@ -301,10 +301,12 @@ pub fn Puzzle.next_unfilled(self, after: Shape) -> Shape? {
 }
 
 // The pieces that have taken some of the clay that an order's swatch came from.
-pub fn Puzzle.pieces_in_the_way(self, shape: Shape) -> List<Shape> {
-  wanted = @order(shape).cells
+pub fn Puzzle.pieces_in_the_way(self, shape: Shape) -> List<Shape> { @takers_of(@order(shape)) }
+
+// The other orders whose pieces have some of this one's clay.
+pub fn Puzzle.takers_of(self, wanted: Piece) -> List<Shape> {
   @board.pieces.values()
-    .filter(piece => piece.cutter.shape != shape and piece.cells.has_any(wanted))
+    .filter(piece => piece.cutter.shape != wanted.cutter.shape and piece.overlaps(wanted))
     .map(piece => piece.cutter.shape)
 }
 

@@ -89,11 +89,12 @@
 
 /* This comes and goes in that room. It has no size of its own, so it moves nothing. */
 .go-back { grid-area: stakes; display: flex; align-items: center; gap: 8px; contain: size }
+.go-back small { color: var(--muted-foreground); font-size: 0.86em; line-height: 1.2 }
 .go-back button { flex: none; height: 36px; min-height: 0; background: rgb(150 135 115 / 0.2); font-weight: 700 }
 .go-back button:enabled:hover { background: rgb(150 135 115 / 0.32) }
 
 @container (width < 700px) {
-  .stakes { font-size: 0.79em }
+  .stakes, .go-back small { font-size: 0.79em }
 }
 
 @container (width < 550px) {

@@ -140,8 +140,19 @@ view PieceTools() {
 }
 
 view GoBack(best: Piece) {
+  live takers = game.puzzle.takers_of(best)
+
   <div class="go-back">
-    <button on.click={game.go_back()}>"Back to {game.puzzle.match_of(best)}%"</button>
+    <button
+      aria-describedby="go-back-note"
+      disabled={not @takers.is_empty()}
+      on.click={game.go_back()}
+    >
+      "Back to {game.puzzle.match_of(best)}%"
+    </button>
+    <small id="go-back-note">
+      if not @takers.is_empty() { {wording.why_not_go_back(@takers)} }
+    </small>
   </div>
 }
 
