@@ -126,6 +126,44 @@ test "no clash, score or end of a first try moves the slab, the gauge or the but
   expect by_title(tab).size == 2 and fixed_places(tab) == places
 }
 
+test "the way back to a best try fits any screen of a finished slab, and finishes it better" {
+  set_time_limit(120s)
+  tab = open_game("/?slab=12")
+  helpers.cut_all(tab, dealt(12).model.cuts())
+  tab.click("Close")
+  wait(1s)
+  helpers.choose(tab, :whale)
+  tab.click("Put back")
+  helpers.cut(tab, Cutter { shape: :whale, x: 165, y: 108, turn: 195 })
+  wait(1s)
+  tab.click("Keep working")
+  expect scores(tab).last() == "90%"
+  for (width, height) in [(1280, 800), (800, 600), (390, 844), (844, 390)] {
+    expect_all_in_view(tab, width, height)
+    expect tab.texts(css(".bench button"))
+      == ["Put back", "See results", "Press all", "Back to 100%"]
+  }
+
+  tab.click("Back to 100%")
+  wait(1s)
+  expect tab.texts(css(".summary")) == ["18 of 18 stars, in 7 presses, with no hints"]
+}
+
+test "the way back moves nothing as it comes and goes, even with a piece in its way" {
+  set_time_limit(120s)
+  tab = open_game("/?slab=12")
+  places = fixed_places(tab)
+  star = dealt(12).order(:star).cutter
+  helpers.try_out(tab, star)
+  expect helpers.way_back(tab) == "Back to 100%" and fixed_places(tab) == places
+  for (width, height) in sideways_phones { expect_all_in_view(tab, width, height) }
+
+  tab.resize(1280, 800)
+  helpers.cut(tab, Cutter { ..star, shape: :elephant }.moved_to(star.x, star.y))
+  helpers.choose(tab, :star)
+  expect tab.is_visible("The elephant is in the way.") and fixed_places(tab) == places
+}
+
 test "nothing that's clicked at random breaks the page" {
   set_time_limit(120s)
   open_game().run_random_steps(40)
