@@ -66,3 +66,10 @@ test "the help explains clashes, Press all with its key, and the first try" {
   expect tab.has_text(css(".help ul"), "clash")
     and tab.texts(css(".keys dl"))[0].contains("Press all A")
 }
+
+test "the help explains going back to a best try, with its key" {
+  tab = open_game()
+  tab.click("How to play")
+  expect tab.has_text(css(".help ol"), "“Back to 94%” brings it back")
+  expect tab.texts(css(".keys dl"))[0].contains("Back to best try B")
+}

@@ -37,6 +37,10 @@ pub view Help() {
         <strong>"Mind the holes."</strong>
         " A cutter needs uncut clay, so leave some for the other orders. You can pick any card and put its piece back."
       </li>
+      <li>
+        <strong>"Try for more."</strong>
+        " An order's best try is the best piece that you've put back. If you do no better, a button such as “Back to 94%” brings it back, so long as no other piece has its clay. That isn't a press or a hint. Start over, a reload or another slab forgets your best tries."
+      </li>
     </ol>
     <h3>"Plan the whole slab"</h3>
     <ul>
