@@ -110,15 +110,37 @@ pub spec fn Puzzle.can_go_back_to(self, cutter: Cutter) -> Bool {
     })
 }
 
+// Whether every order that had a piece still has one, which matches at least as well.
+pub spec fn Puzzle.matches_as_well_as(self, earlier: Puzzle) -> Bool {
+  every shape: Shape {
+    if earlier.match_percent(shape) is some(percent) { @reaches(shape, percent) }
+  }
+}
+
 // Cuts a piece again, in place of any that its order has. Returns false, and changes nothing, if
 // that one matches as well, or if another order's piece has some of the clay.
 pub fn Puzzle.go_back(edit self, cutter: Cutter) -> Bool {
+  claim result == (old self).can_go_back_to(cutter)
+  claim if result { @board.has_cut(cutter) } else { identical(self, old self) }
+  claim identical(@model, old @model) and @board.is_same_except(old @board, cutter.shape)
+  claim @matches_as_well_as(old self)
+
   var trial = copy self
   trial.put_back(cutter.shape)
   if not trial.press(cutter) { return false }
+  prove identical(Piece.of(cutter, @board.slab), trial.board.pieces.get(cutter.shape))
   if not @would_gain_by(trial.board.pieces[cutter.shape]) { return false }
   self = trial
   true
+}
+
+// A piece that's cut again is the very one that it was, whatever has been cut in between.
+pub proof fn the_same_cut_gives_the_same_piece(earlier: Puzzle, later: Puzzle, cut: Cutter) {
+  require identical(later.model, earlier.model)
+  require earlier.board.has_cut(cut), later.board.has_cut(cut)
+  claim identical(later.board.pieces[cut.shape], earlier.board.pieces[cut.shape])
+  claim later.board.pieces[cut.shape].color() == earlier.board.pieces[cut.shape].color()
+  claim later.match_percent(cut.shape) == earlier.match_percent(cut.shape)
 }
 
 // The same orders, on a slab that has had just these cuts. One that would be refused is left out.
@@ -221,6 +243,8 @@ pub fn Puzzle.match_of(self, piece: Piece) -> Percent {
 
 // Whether a piece's order has no piece, or one that matches less well.
 pub fn Puzzle.would_gain_by(self, piece: Piece) -> Bool {
+  claim result == not @reaches(piece.cutter.shape, @match_of(piece))
+
   percent = @match_percent(piece.cutter.shape) else return true
   percent < @match_of(piece)
 }
@@ -232,7 +256,8 @@ pub fn Puzzle.match_percent(self, shape: Shape) -> Percent? {
     percent == judging.match_percent(@board.pieces[shape].color(), @model.pieces[shape].color())
   }
 
-  @match_of(try @board.pieces.get(shape))
+  piece = try @board.pieces.get(shape)
+  judging.match_percent(piece.color(), @order(shape).color())
 }
 
 // Whether an order has been cut, and matches its swatch at least this well.
@@ -305,6 +330,13 @@ pub fn Puzzle.pieces_in_the_way(self, shape: Shape) -> List<Shape> { @takers_of(
 
 // The other orders whose pieces have some of this one's clay.
 pub fn Puzzle.takers_of(self, wanted: Piece) -> List<Shape> {
+  claim every shape: Shape {
+    result.has(shape)
+      == (shape != wanted.cutter.shape
+        and @board.pieces.get(shape) is some(piece)
+        and share_a_cell(piece.cutter, wanted.cutter))
+  }
+
   @board.pieces.values()
     .filter(piece => piece.cutter.shape != wanted.cutter.shape and piece.overlaps(wanted))
     .map(piece => piece.cutter.shape)

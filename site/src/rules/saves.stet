@@ -4,7 +4,7 @@ import json { Json }
 
 import ./catalog { SlabNumber }
 import ./cutter { Cutter }
-import ./puzzle { Puzzle, its_cuts_restore_its_stars }
+import ./puzzle { Puzzle, its_cuts_restore_a_puzzle, its_cuts_restore_its_stars }
 import ./shapes { Shape }
 
 // An order's first hint is its recipe, and its second is the place that it came from.
@@ -209,6 +209,13 @@ pub fn Progress.play(edit self, number: SlabNumber, dealt: Puzzle, move: Move) -
     }
   }
 
+  // Going back never lowers a match, even one that another tab has only just made.
+  claim if result
+      and move is :go_back(_, _)
+      and dealt.with_cuts(@attempt_at(number).cuts) returns after {
+    after.matches_as_well_as(before)
+  }
+
   // The best stars rise only when the pieces that are now saved finish the slab, and to their
   // stars.
   claim if result and dealt.with_cuts(@attempt_at(number).cuts) returns after {
@@ -289,6 +296,7 @@ pub fn Progress.play(edit self, number: SlabNumber, dealt: Puzzle, move: Move) -
   var first_try = @first_try(number)
   if is_the_end and first_try == FirstTry.under_way { first_try = :over(u8(stars)) }
 
+  proof its_cuts_restore_a_puzzle(puzzle, dealt)
   proof its_cuts_restore_its_stars(puzzle, dealt)
   @save(number, puzzle, attempt.presses, attempt.hints, first_try)
   true

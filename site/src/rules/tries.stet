@@ -8,11 +8,27 @@ pub type Tries {
   pub readonly last: Map<Shape, Piece> = Map(),
   pub readonly best: Map<Shape, Piece> = Map(),
 }
+  claim every shape, piece in @best { piece.cutter.shape == shape }
 
 pub fn Tries.new() -> Tries { Tries {} }
 
 // Of two that tie, the later one is the best.
 pub fn Tries.add(edit self, piece: Piece, puzzle: Puzzle) {
+  spec own = piece.cutter.shape
+  spec was = (old @best).get(own)
+  claim identical(@last.get(own), some(piece))
+  claim if was is some(best) and puzzle.match_of(piece) < puzzle.match_of(best) {
+    identical(@best.get(own), was)
+  } else {
+    identical(@best.get(own), some(piece))
+  }
+
+  claim every other: Shape {
+    other == own
+      or (identical(@best.get(other), (old @best).get(other))
+        and identical(@last.get(other), (old @last).get(other)))
+  }
+
   shape = piece.cutter.shape
   @last[shape] = piece
   if @best.get(shape) is some(best) and puzzle.match_of(best) > puzzle.match_of(piece) { return }
@@ -21,6 +37,11 @@ pub fn Tries.add(edit self, piece: Piece, puzzle: Puzzle) {
 
 // An order's best try, unless its card has as good a piece.
 pub fn Tries.better_piece(self, shape: Shape, puzzle: Puzzle) -> Piece? {
+  claim result is none or identical(result, @best.get(shape))
+  claim (result is not none)
+    == (@best.get(shape) is some(best)
+      and (puzzle.match_percent(shape) else -1) < puzzle.match_of(best))
+
   best = try @best.get(shape)
   if puzzle.would_gain_by(best) { best } else { none }
 }
