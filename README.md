@@ -100,9 +100,17 @@ has no vars or views.
   They're never above the slab's most, whatever text the save was read from.
 - No move lowers a slab's count of hints. A hint is counted from the move that takes it, and the
   count is 0 exactly when none has been taken.
-- A move changes only its own slab's save. It loses no piece unless it puts back that very piece or
-  starts over, and only starting over hides a hint. The saved cuts bring back exactly the pieces
-  that they were saved from.
+- A move changes only its own slab's save. It loses no piece unless it puts back that very piece,
+  replaces it by going back, or starts over, and only starting over hides a hint. The saved cuts
+  bring back exactly the pieces that they were saved from.
+- A piece that's put back becomes its order's last try, and its best unless that matched better. The
+  best try is on offer exactly when the card has no piece or a lower match.
+- Going back saves the very cut that it's given, and the same cut always gives the same piece, with
+  the same color and match. It lowers no order's match, whatever another tab has saved, and counts
+  no press or hint. It's refused exactly when it wouldn't raise the match, the shape wasn't ordered,
+  the cut hangs over the edge, another order's piece has some of the clay, or the save's piece for
+  that order isn't the one that the tab showed. The pieces in its way are exactly the other orders'
+  that share a cell with it.
 - Two cutters that are out clash exactly when some cell's center is inside both, however they got
   there. A cutter has no mix exactly when there's no room to press it.
 - Press all cuts every cutter that it's given, or changes nothing. It's refused exactly when one of
@@ -134,6 +142,7 @@ has no vars or views.
   damaged. A tab that still runs an older release drops the hints from before a Start over.
 - The same goes for a first try. A move in a tab that still runs an older release makes the whole
   save an older one, whose slabs have none. A slab that's lost from the save has a new first try.
+  In that one, going back is like a Put back if it replaces a piece, and otherwise like a press.
 - That a cutter which is laid out stays within the slab's edges is checked on every call.
 
 **Only tested:**
@@ -157,9 +166,12 @@ has no vars or views.
   and addresses.
 - That the Press all button sends the cutters that are out, that its pieces are served in order and
   in time, and that nothing gives one away sooner.
+- That the page adds each piece that it puts back to the tries, forgets them when it should, offers
+  no going back during a kneading, and sends the best try's cut when the button or B is pressed.
 - That the whole slab, the gauge and the buttons are in view without scrolling, on eighteen sizes of
-  screen, of which eight are phones on their sides, and that no clash or score moves them. In a
-  window that's low, such as 800 by 600, the bench is beside the slab. The cards may need a scroll.
+  screen, of which eight are phones on their sides, and that no clash, score or button for going
+  back moves them. In a window that's low, such as 800 by 600, the bench is beside the slab. The
+  cards may need a scroll.
 - That only one dialog is open at a time, and that a double click on a button cuts no extra piece.
   For that, the mat takes no pointer for half a second after a dialog closes.
 
@@ -169,7 +181,7 @@ Nothing checks how the sounds sound.
 
 | In site/src | |
 |-|-|
-| rules/ | Clay, cutters, the board, the plan, marbling, dealing, the list of slabs and what's saved |
+| rules/ | Clay, cutters, the board, the plan, the tries, marbling, dealing, the list of slabs and what's saved |
 | paint/ | What's drawn on the canvases |
 | views/ | The markup, with a style sheet for each file |
 | game.stet | The state of play, which dragging.stet and keyboard.stet drive |
@@ -182,5 +194,5 @@ would change what old saves and shared links show, and rules/pinned.tests is the
 Of Stet's parts, the page uses the look, icons, dialogs, shortcuts and toasts. It leaves
 extra/gestures, which has no turning with two fingers, and extra/undo, since pieces are put back in
 any order. A verdict or a refusal isn't a toast, because it belongs beside the gauge for as long as
-it's useful. Why Press all is disabled and what ends a first try aren't tooltips, since a phone has
-to show them too.
+it's useful. Why Press all or going back is disabled and what ends a first try aren't tooltips,
+since a phone has to show them too.
