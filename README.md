@@ -80,69 +80,73 @@ has no vars or views.
   aren't picked as the course's are. On about one in twenty, two swatches match each other by 85% or
   more, and none is checked for an early piece that spoils a later order.
 
-**Proved,** for every slab and any sequence of moves, whenever the code returns:
+**Proved,** for every slab and any sequence of moves, unless the code panics or never ends:
 
 - A piece has every cell whose center is inside its cutter, and no others. A cutter hangs over the
-  edge exactly when such a center is on the slab's rim or past it.
+  edge exactly when such a center is on the slab's rim, which is three cells wide, or past it.
 - No cell is in two pieces at once. A press is refused exactly when its cutter hangs over the edge,
   covers part of a hole, has already been used or wasn't ordered. A refusal changes nothing.
 - A kneaded color depends only on the counts of the cells inside the cutter. Two pieces with the
   same counts have the same color, whatever their shapes, places or slabs.
-- A deal has an order for each shape in its design, and those come from cutters that fit on the slab
-  together without sharing a cell. They're the pieces of a twin slab, cut by the same code.
+- A slab has an order for each shape that it was meant to have. The orders come from cutters that
+  fit on the slab together without sharing a cell.
 - So every puzzle can be solved. Pressing each cutter where its order came from, in any sequence,
   is never refused, matches every swatch exactly, and earns every star. Only the very same color
   scores 100%.
 - An order is filled, with one star, exactly when its own piece matches its own swatch by 85% or
   more. The second star comes at 91% and the third at 96%. A slab is finished exactly when every
-  order is filled, and its stars are the sum of theirs. No move on one order changes another's.
+  order is filled, and its stars are the sum of theirs. No move on one order changes another's stars.
 - No move lowers a slab's best stars. They rise only when it's finished, to the stars that it has.
-  They're never above the slab's most, whatever text the save was read from.
-- No move lowers a slab's count of hints. A hint is counted from the move that takes it, and the
-  count is 0 exactly when none has been taken.
-- A move changes only its own slab's save. It loses no piece unless it puts back that very piece,
-  replaces it by going back, or starts over, and only starting over hides a hint. The saved cuts
-  bring back exactly the pieces that they were saved from.
+  They're never more than the slab can give, even in a damaged save.
+- A hint is remembered from the move that takes it. No move lowers a slab's count of hints, and a
+  slab has "no hints" exactly when none has been taken. The exact count is only tested.
+- A move changes only its own slab's save. A piece leaves it only by its own Put back, by going back
+  to a better one, or by Start over. Only Start over hides a hint. The saved cuts bring back exactly
+  the pieces that they were saved from.
 - A piece that's put back becomes its order's last try, and its best unless that matched better. The
   best try is on offer exactly when the card has no piece or a lower match.
-- Going back saves the very cut that it's given, and the same cut always gives the same piece, with
-  the same color and match. It lowers no order's match, whatever another tab has saved, and counts
-  no press or hint. It's refused exactly when it wouldn't raise the match, the shape wasn't ordered,
-  the cut hangs over the edge, another order's piece has some of the clay, or the save's piece for
-  that order isn't the one that the tab showed. The pieces in its way are exactly the other orders'
-  that share a cell with it.
-- Two cutters that are out clash exactly when some cell's center is inside both, however they got
-  there. A cutter has no mix exactly when there's no room to press it.
-- Press all cuts every cutter that it's given, or changes nothing. It's refused exactly when one of
-  them would be refused by itself, or two have the same shape or share a cell. It gives the very
-  pieces that pressing them singly would, in any sequence, and each counts as one press, up to
-  65,535. It's ready exactly when two or more cutters are out and none is marked, and then the slab
-  that the tab shows has room for them all.
-- A first try ends at just the moves that are named above. Its score is the stars of the pieces that
-  a press left on the slab, or that any other move found there. None is under way on a slab that has
-  a hint counted, or is above its slab's most, whatever text the save was read from. Once it's over
-  no move changes it, and a slab that has none never gets one.
+- Going back gives the very piece that was cut there before, with the same color and match. It lowers
+  no order's match, whatever another tab has saved, and counts no press or hint.
+- Going back is refused exactly when it wouldn't raise the match, another order's piece has some of
+  the clay, another tab has changed that order's piece, or the cut could never be pressed. The pieces
+  in its way are exactly the other orders' that share a cell with it.
+- Two cutters that are out clash exactly when they share a cell, however they got there. A cutter
+  has no mix to show exactly when there's no room to press it.
+- Press all cuts with every cutter that it's given, or changes nothing. It's refused exactly when one
+  of them would be refused by itself, or two have the same shape or share a cell. It gives the very
+  pieces that pressing them singly would, in any sequence. Each counts as a press, up to 65,535.
+- Press all is ready exactly when two or more cutters are out and none has a warning. The slab that
+  the tab shows then has room for them all.
+- A first try ends at just the moves that are named under Playing, and scores the stars of the pieces
+  that were on the slab, counting any that were just pressed or are being put back. Once it's over no
+  move changes it, and a slab that has none never gets one.
+- Even in a damaged save, no first try is still under way after a hint, or has more stars than its
+  slab can give.
 - A mix has a share for each pigment that's in it, however little, and for no other.
 - No two days share a slab's number, up to the year 9999.
 
 **Where the proofs stop:**
 
-- "Inside" means that a line from the left crosses the outline an odd number of times. The claim
-  and the code share the outline and that count, which are only tested. That an outline is within
-  999 cells of the slab's corner is checked on every call.
+- A point is "inside" a cutter if a line from the left crosses the outline an odd number of times to
+  reach it. The outlines, and counting the crossings, are only tested. That an outline is within 999
+  cells of the slab's corner is checked on every call.
 - The stars follow from a match's percentage, whose formula is only tested.
-- The other claims about saves start from what was read, and best stars or a first try up to a
-  slab's most are taken on trust. That most comes from the slab's number. That its orders can't earn
-  more is checked on every move, and that they can earn as many is only tested.
+- A piece that's off its card has its match worked out separately, and it's only tested that this is
+  the match that it had on the card. That number is on the "Back to" button, picks the best try, and
+  decides whether going back is offered and allowed. That going back lowers no match is proved
+  without it.
+- The rules about saves start from what was read. Saved best stars and first tries are believed, so
+  long as the slab can give that many stars. That limit is looked up by the slab's number. That its
+  orders can't earn more is checked on every move, and that they can earn as many is only tested.
 - The compiler checks that only a move, a cutter's place and the mute button write to storage. That
   each writes its own key, and that the page sends the right move to the right slab, is only tested.
 - A browser has no lock on its storage, so if two tabs save within a few milliseconds of each
   other, one move may be lost.
-- A hint is counted only as long as the save holds it. It's forgotten if it couldn't be saved or is
-  damaged. A tab that still runs an older release drops the hints from before a Start over.
-- The same goes for a first try. A move in a tab that still runs an older release makes the whole
-  save an older one, whose slabs have none. A slab that's lost from the save has a new first try.
-  In that one, going back is like a Put back if it replaces a piece, and otherwise like a press.
+- Hints and first tries last only as long as the save holds them, so they're forgotten if they
+  couldn't be saved or are damaged. A move in a tab that still runs an older release can erase the
+  first try of every saved slab, and the hints from before a Start over.
+- A slab that's lost from the save has a new first try. In that one, going back is like a Put back if
+  it replaces a piece, and otherwise like a press.
 - That a cutter which is laid out stays within the slab's edges is checked on every call.
 
 **Only tested:**
