@@ -1,6 +1,6 @@
 import test_tabs { BrowserTab, css, wait }
 
-import ./helpers { choose, color_on, cut, drag, held, open_game, point_to, to_pixels }
+import ./helpers { choose, color_on, cut, drag, held, lay, open_game, point_to, scores, to_pixels }
 import ./rules/cutter { Cutter }
 
 with test_tabs
@@ -98,4 +98,50 @@ test "a double click on the mat presses, even soon after a dialog" {
   wait(3s)
   tab.click("Put back")
   expect held(tab) == star_at(60, 60)
+}
+
+// What may happen while the button is held, and whether that slides or turns the cutter.
+table Hold      | moves_the_cutter: Bool {
+  nothing       | false
+  tremble       | false
+  nudge         | true
+  drag_and_undo | true
+  wheel         | true
+  arrow_key     | true
+  turning_key   | true
+}
+
+fn Hold.click_at(self, tab: BrowserTab, x: F64, y: F64) {
+  point_to(tab, x, y)
+  tab.pointer_down()
+  match self {
+    :nothing => {}
+    :tremble => point_to(tab, x + 0.3, y)
+    :nudge => point_to(tab, x, y + 1.0)
+    :drag_and_undo => for down in [20.0, 0.0] { point_to(tab, x, y + down) }
+    :wheel => tab.scroll_by(css("#cutters"), 0.0, 100.0)
+    :arrow_key => tab.press("left")
+    :turning_key => tab.press("e")
+  }
+
+  tab.pointer_up()
+}
+
+test "a double click presses exactly when the cutter lies still while each click is held" {
+  set_time_limit(120s)
+  hold = each(Hold.all)
+  tab = open_game("/?slab=8")
+  tab.set_reduced_motion(true)
+
+  // The clicks are on the cutter, on its ring and on bare clay.
+  for x in [60.0, 60.0 + Shape.star.ring_radius(), 180.0] {
+    for clicks in [[hold, :nothing], [Hold.nothing, hold]] {
+      lay(tab, star_at(60, 80))
+      for click in clicks { click.click_at(tab, x, 80.0) }
+      tab.fire_event(css("#cutters"), "dblclick")
+      expect scores(tab).size == if hold.moves_the_cutter { 0 } else { 1 }
+      choose(tab, :star)
+      tab.press("u")
+    }
+  }
 }
