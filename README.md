@@ -26,6 +26,8 @@ It's written in Stet, whose pages are experimental. It has only been tried in Ch
   bench names what the cutter in hand clashes with. A clash doesn't stop a single Press.
 - **Press.** A match of 85% fills an order, 91% gets two stars, and 96% gets three. A cutter has to
   come down wholly on uncut clay. **Next order** shows on a filled card while another is unfilled.
+- **A double click** on the mat presses too, unless the cutter slides or turns while the button is
+  held, in either click. A click that only brings the cutter to the spot isn't a slide.
 - **Press all** presses every cutter that's out, moved or not. It needs two or more, with none
   marked, and otherwise says why not, which is "Every order is cut." once each has a piece. If
   another tab has just taken the clay or the order of any, nothing is cut or counted, and the bench

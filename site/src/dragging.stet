@@ -23,6 +23,10 @@ var unused_scroll = 0.0
 pub var hovered = Target.clay
 pub live is_dragging = @drag is not none
 
+// A click is still if no cutter slides or turns while it's held. This counts the latest in a row.
+var still_clicks = 0
+var motions_at_grab = 0
+
 pub fn pointer_down(event: PointerEvent) {
   if event.button != 0 { return }
   finger = finger_of(event)
@@ -39,6 +43,9 @@ fn grab(finger: Finger) {
     :clay => slide_to(finger.at)
     :ring => {}
   }
+
+  // Bringing the cutter to the spot isn't a slide.
+  @motions_at_grab = game.motions
 
   held = game.held else return
   grip: Grip = match target {
@@ -80,6 +87,12 @@ fn follow(drag: Drag) {
 
 pub fn pointer_up(event: PointerEvent) {
   if @drag is some(drag) and drag.fingers.any(finger => finger.id == event.id) { @drag = none }
+  @still_clicks = if game.motions == @motions_at_grab { @still_clicks + 1 } else { 0 }
+}
+
+// A browser reports a double click even if its clicks were drags.
+pub fn double_click() {
+  if @still_clicks >= 2 { game.press() }
 }
 
 // A canvas that has been replaced never hears the end of its drag.

@@ -41,6 +41,9 @@ pub live hitch = plan.hitch(@spots)
 // The cutters that the player has placed. The rest are lying where they came out.
 var placed = Set<Shape>()
 
+// How many times a cutter has been slid or turned, by any means.
+pub var motions = 0
+
 // Starting over brings out this cutter alone, so one that's back here leaves nothing to clear.
 live opening_cutter = cutter.set_down(@puzzle.shapes()[0], [])
 
@@ -201,6 +204,7 @@ pub fn choose_following() {
 fn leave(moved: Cutter) {
   if @plan.cutter(moved.shape) == moved { return }
   set_on_slab(moved)
+  @motions += 1
   @was_forestalled = false
   @placed.add(moved.shape)
   layout.remember(@number, moved)

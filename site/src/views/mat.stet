@@ -68,7 +68,7 @@ pub view Mat() {
       on.pointerup={dragging.pointer_up(event)}
       on.pointercancel={dragging.pointer_up(event)}
       on.keydown.enter={if not event.repeat { game.press() }}
-      on.dblclick={game.press()}
+      on.dblclick={dragging.double_click()}
       on.wheel={dragging.wheel(event)}
     ></canvas>
     if game.kneading is some(shape) and @clay is some(image) {
