@@ -145,3 +145,28 @@ test "a double click presses exactly when the cutter lies still while each click
     }
   }
 }
+
+test "a drag goes on past the last of Press all's pieces, and P presses that cutter" {
+  set_time_limit(120s)
+  tab = open_game("/?slab=8")
+  lay(tab, star_at(36, 67, turn: 180))
+  lay(tab, Cutter { shape: :fish, x: 162, y: 49, turn: 60 })
+  tab.click("Press all")
+  choose(tab, :elephant)
+  expect held(tab) == Cutter { shape: :elephant, x: 120, y: 120 }
+  point_to(tab, 120.0, 120.0)
+  tab.pointer_down()
+  point_to(tab, 140.0, 120.0)
+  expect scores(tab) == []
+  wait(4s)
+  expect scores(tab) == ["100%", "100%"]
+  point_to(tab, 170.0, 120.0)
+  tab.pointer_up()
+  expect held(tab) == Cutter { shape: :elephant, x: 170, y: 120 }
+  expect helpers.picked(tab).ends_with("elephant")
+  expect tab.count(css(".order:nth-child(3) .contents, .order:nth-child(3) .marks")) == 0
+
+  tab.press("p")
+  wait(3s)
+  expect scores(tab) == ["100%", "100%", "59%"]
+}
