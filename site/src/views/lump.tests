@@ -1,7 +1,8 @@
-import test_tabs { becomes_true, css, wait }
+import test_tabs { BrowserTab, becomes_true, css, wait }
 
 import ../helpers {
-  at, by_title, choose, color_on, dealt, held, lay, open_game, picked, scores, status, to_color,
+  at, by_title, choose, color_on, cut_all, dealt, held, lay, open_game, picked, point_to, scores,
+  status, to_color,
 }
 
 with test_tabs
@@ -113,4 +114,55 @@ test "with less motion, Press all serves every piece at once" {
   tab.double_click("Press all")
   expect scores(tab) == ["100%", "100%"] and tab.count(css("#lump")) == 0
   expect picked(tab).ends_with("fish") and held(tab)?.shape == Shape.fish
+}
+
+// The ways that a kneading can be under way on the eighth slab. The star's card is the first, and
+// it's left unfilled.
+type Batch = spot_on | miss | press_all | press_all_and_one_more | press_all_with_one_put_back
+
+fn Batch.start_in(self, tab: BrowserTab) {
+  fish = if self == :miss { at(:fish, 162, 63, 60) } else { at(:fish, 162, 49, 60) }
+  lay(tab, at(:star, 36, 75, 180))
+  lay(tab, fish)
+  match self {
+    :spot_on | :miss => tab.press("p")
+    :press_all => tab.press("a")
+    :press_all_and_one_more => {
+      tab.press("a")
+      lay(tab, at(:rabbit, 112, 79, 135))
+      tab.press("p")
+    }
+    :press_all_with_one_put_back => {
+      tab.press("a")
+      wait(1600ms)
+      choose(tab, :star)
+      tab.click("Put back")
+    }
+  }
+}
+
+test "however a kneading ends, the cutter in hand stays there, and follows its drag" {
+  set_time_limit(120s)
+  batch = each(Batch.all)
+  tab = open_game("/?slab=8")
+  batch.start_in(tab)
+  lay(tab, at(:elephant, 120, 120, 0))
+  point_to(tab, 120.0, 120.0)
+  tab.pointer_down()
+  expect tab.count(css("#lump")) == 1
+  for x in 121..=132 {
+    wait(500ms)
+    point_to(tab, F64(x), 120.0)
+    expect held(tab) == at(:elephant, x, 120, 0)
+  }
+
+  expect tab.count(css("#lump")) == 0
+}
+
+test "with no cutter in hand, the end of Press all picks the first unfilled card" {
+  set_time_limit(120s)
+  tab = open_game("/?slab=8")
+  tab.set_reduced_motion(each(false, true))
+  cut_all(tab, [at(:star, 36, 67, 180), at(:fish, 162, 49, 60)])
+  expect held(tab)?.shape == Shape.rabbit and picked(tab).ends_with("rabbit")
 }
