@@ -34,9 +34,10 @@ It's written in Stet, whose pages are experimental. It has only been tried in Ch
   says so. Each piece counts as a press.
 - **Its pieces are served** in the cards' order, six within ten seconds, or at once with reduced
   motion. Until a piece is served, its tab shows nothing of how it came out, on the shelf either,
-  and Next order waits for the last. One that's pressed meanwhile joins the end of the line. Then
-  the results open, or else the first unfilled card is picked. A reload, or another tab, shows every
-  piece at once.
+  and Next order waits for the last. One that's pressed meanwhile joins the end of the line. A
+  cutter that's in hand as the last is served stays in hand, and its drag goes on. With none in
+  hand, the results open, or else the first unfilled card is picked. A reload, or another tab, shows
+  every piece at once.
 - **Put back** takes a cut back, and its clay rejoins the slab as it was. **Hint** shows an order's
   recipe, and then the place that it came from. Neither costs stars, but the result counts presses
   and hints.

@@ -270,6 +270,9 @@ pub fn serve() {
   shape = @unserved.remove(0).shape
   sounds.chime(@puzzle.stars_for(shape))
   if not @unserved.is_empty() { return }
+
+  // A picked card with no piece has its cutter in hand, which has to stay there.
+  if not @puzzle.board.pieces.has(@chosen) { return }
   if @puzzle.is_finished() {
     dialogs.open_results_soon()
   } else if @began_with_press_all {
