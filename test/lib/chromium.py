@@ -15,6 +15,8 @@ import tempfile
 import threading
 import time
 
+from .picture import Picture
+
 PATIENCE = 60  # In seconds.
 
 
@@ -106,6 +108,16 @@ class Tab:
     def texts(self, selector):
         return self.run(f"[...document.querySelectorAll({selector!r})].map(it => it.textContent)")
 
+    def boxes(self, selector):
+        return self.run(f"""[...document.querySelectorAll({selector!r})]
+            .map(it => it.getBoundingClientRect().toJSON())""")
+
+    def picture(self):
+        """The window, once its style sheets' animations have ended."""
+        self.wait_for("document.getAnimations().length === 0")
+        shot = self.send("Page.captureScreenshot", optimizeForSpeed=True)
+        return Picture(base64.b64decode(shot["data"]))
+
     def click(self, label):
         """Clicks the button whose name has these words, once there is one."""
         button = f"""[...document.querySelectorAll('button:enabled')]
@@ -119,7 +131,7 @@ class Tab:
         return tuple(int(word.strip(",°")) for word in words if word[0].isdigit())
 
     def mouse(self, kind, place, **details):
-        box = self.run("document.querySelector('#slab').getBoundingClientRect().toJSON()")
+        [box] = self.boxes("#slab")
         x, y = ((cells + 8) * box["width"] / 256 for cells in place)
         self.send("Input.dispatchMouseEvent", type=kind, x=box["x"] + x, y=box["y"] + y, **details)
 
