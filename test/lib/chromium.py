@@ -105,6 +105,11 @@ class Tab:
     def wait_for(self, condition):
         eventually(lambda: self.run(condition), f"never true: {condition}")
 
+    def reload(self):
+        self.run("window.isStale = true")
+        self.send("Page.reload")
+        self.wait_for("!window.isStale && document.querySelector('#cutters') !== null")
+
     def texts(self, selector):
         return self.run(f"[...document.querySelectorAll({selector!r})].map(it => it.textContent)")
 
@@ -130,10 +135,16 @@ class Tab:
         words = self.run("document.querySelector('#cutters').ariaLabel").split()
         return tuple(int(word.strip(",°")) for word in words if word[0].isdigit())
 
+    def box_at(self, place):
+        """An empty box at a place on the slab."""
+        [slab] = self.boxes("#slab")
+        x, y = ((cells + 8) * slab["width"] / 256 for cells in place)
+        left, top = slab["left"] + x, slab["top"] + y
+        return {"left": left, "right": left, "top": top, "bottom": top}
+
     def mouse(self, kind, place, **details):
-        [box] = self.boxes("#slab")
-        x, y = ((cells + 8) * box["width"] / 256 for cells in place)
-        self.send("Input.dispatchMouseEvent", type=kind, x=box["x"] + x, y=box["y"] + y, **details)
+        box = self.box_at(place)
+        self.send("Input.dispatchMouseEvent", type=kind, x=box["left"], y=box["top"], **details)
 
     def drag(self, start, end, count=1):
         """`count` is 2 for the second click of a double click."""
