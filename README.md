@@ -61,6 +61,9 @@ It's written in Stet, whose pages are experimental. It has only been tried in Ch
   results, the copied result and the course's tiles. A slab in an older save has no first try.
 - **Keys:** the arrows slide, and Q and E turn, further with Shift. P presses, A presses all, U puts
   back, B goes back to the best try, N goes to the next card, and H gives a hint.
+- **In high contrast,** with the system's forced colors, whatever shows a color of clay keeps its
+  true color. So does the mat, or a hole would pass for white or black clay. The picked card has a
+  thick outline, and other text and buttons follow the theme.
 - **Slabs** has a course of twelve, a daily slab and surprise slabs. Each has its own address, such
   as `?slab=5`. The bare address opens the first unfinished slab and becomes that slab's address, so
   a reload stays there, and Back takes no extra step.

@@ -14,6 +14,9 @@
 
 html, body { background: var(--table) }
 
+/* The game is played by the colors of clay, so a high contrast theme mustn't replace them. */
+.clay { forced-color-adjust: none }
+
 /* The mat is as large as it can be while the header and the bench still fit in the window. */
 .game {
   --mat-width: max(550px, (100dvh - 276px) * 256 / 176);

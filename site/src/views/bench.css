@@ -122,3 +122,7 @@
   .tools { gap: 6px }
   .tools button:not(.icon) { padding-inline: 8px }
 }
+
+@media (forced-colors: active) {
+  .bar { outline: 1px solid }
+}

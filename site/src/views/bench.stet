@@ -84,7 +84,7 @@ view Mix(id: Literal, label: Str, tally: Tally?) {
         <div>
           if @portions.first_where(it => it.pigment == pigment) is some(portion) {
             <span class="portion {pigment.name}">
-              <span class="percent" style.background-color="{pigment.color}">
+              <span class="clay percent" style.background-color="{pigment.color}">
                 {wording.share(portion)}
               </span>
               <span class="pigment">" {pigment.name}"</span>

@@ -74,7 +74,7 @@ view Example(tally: Tally) {
     for pigment in Pigment.all {
       for _ in 0..tally.count(pigment) {
         <span
-          class="ball"
+          class="clay ball"
           role="img"
           aria-label={pigment.name}
           style.background-color="{pigment.color}"
@@ -82,7 +82,7 @@ view Example(tally: Tally) {
       }
     }
     <span class="arrow">"→"</span>
-    <span class="ball mixed" style.background-color="{tally.kneaded()}"></span>
+    <span class="clay ball mixed" style.background-color="{tally.kneaded()}"></span>
     {shades.name_of(tally.kneaded())}
   </p>
 }

@@ -33,3 +33,9 @@ canvas { grid-area: 1 / 1; width: 100% }
 .mat.dimmed::after { opacity: 1; transition-delay: 0.15s }
 
 .mat:has(#cutters:focus-visible) { outline: 2px solid var(--muted-foreground); outline-offset: 2px }
+
+/* A hole would pass for clay if it showed a high contrast theme's white or black. */
+@media (forced-colors: active) {
+  .mat { forced-color-adjust: none }
+  .mat:has(#cutters:focus-visible) { outline-color: CanvasText }
+}

@@ -90,3 +90,14 @@ small:not(.danger) { color: var(--muted-foreground) }
   small { display: none }
   .mark { font-size: 0.72em }
 }
+
+/* A high contrast theme has no shadows, so outlines stand in for them. */
+@media (forced-colors: active) {
+  .order, .contents { outline: 1px solid }
+  .order.chosen { outline: 4px solid Highlight }
+  .order:has(.name:focus-visible) { outline-style: dashed }
+  .order.chosen:has(.name:focus-visible) { outline-color: Highlight }
+
+  /* The look would write the picked name for a background that it doesn't have. */
+  .name { forced-color-adjust: auto; border: 0; color: CanvasText }
+}

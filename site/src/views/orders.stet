@@ -25,7 +25,7 @@ view Card(shape: Shape) {
   live spot = game.spot(shape)
 
   <li class="order" class.chosen={shape == game.chosen}>
-    <div class="swatch" style.background-color="{@swatch}"></div>
+    <div class="clay swatch" style.background-color="{@swatch}"></div>
     <div class="slot" id="slot-{shape.name}"><Figure shape={shape} color={@piece?.color()}/></div>
     <div class="words">
       <button

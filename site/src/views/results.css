@@ -44,3 +44,7 @@ footer button { height: 44px; padding-inline: 18px }
 @keyframes pop {
   from { scale: 0.3; opacity: 0 }
 }
+
+@media (forced-colors: active) {
+  .plate { outline: 1px solid }
+}

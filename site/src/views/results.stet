@@ -61,7 +61,7 @@ pub view Results() {
 view Exhibit(shape: Shape, place: Int) {
   <li style.animation-delay="{place * 110}ms">
     <div class="plate">
-      <div class="swatch" style.background-color="{game.puzzle.order(shape).color()}"></div>
+      <div class="clay swatch" style.background-color="{game.puzzle.order(shape).color()}"></div>
       <Figure shape={shape} color={game.served(shape)?.color()}/>
     </div>
     <Stars count={game.puzzle.stars_for(shape)}/>

@@ -35,3 +35,9 @@ small { color: var(--muted-foreground) }
 
 footer { display: flex; gap: 12px }
 footer button { flex: 1; height: 44px }
+
+/* The look would write the open slab's name for a background that it doesn't have. */
+@media (forced-colors: active) {
+  .tile { forced-color-adjust: auto; color: CanvasText }
+  .tile[aria-current="true"] canvas { outline: 3px solid Highlight }
+}
