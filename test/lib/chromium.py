@@ -152,3 +152,12 @@ class Tab:
         if end != start:
             self.mouse("mouseMoved", end, button="left", buttons=1)
         self.mouse("mouseReleased", end, button="left", clickCount=count)
+
+    def lay(self, shape, place, turn=0):
+        """Picks a card, and turns and slides its cutter to lie exactly so."""
+        self.click(f" {shape}")
+        *start, old_turn = self.held()
+        self.mouse("mouseWheel", start, deltaX=0, deltaY=(turn - old_turn) * 100 / 6)
+        eventually(lambda: self.held()[2] == turn, "the cutter didn't turn")
+        self.drag(start, place)
+        assert self.held() == (*place, turn)
