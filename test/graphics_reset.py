@@ -9,13 +9,15 @@ FLAGS = ["--disable-gpu-process-crash-limit"]
 
 BLUE, WHITE = (36, 116, 214), (247, 243, 234)
 
-# Presses, and gives the pixels across the middle of the kneading as it begins.
+# Presses, and gives every seventh pixel of the kneading as it begins.
 PRESS_AND_LOOK = """(async () => {
     document.querySelector('.tools .primary').click();
     while (!document.querySelector('#lump')) await new Promise(requestAnimationFrame);
     await new Promise(requestAnimationFrame);
     const lump = document.querySelector('#lump');
-    return [...lump.getContext('2d').getImageData(0, lump.height / 2, lump.width, 1).data];
+    const levels = lump.getContext('2d').getImageData(0, 0, lump.width, lump.height).data;
+    const pixel = index => [...levels.slice(4 * index, 4 * index + 3)];
+    return Array.from({ length: lump.width * lump.height / 7 }, (_, i) => pixel(7 * i));
 })()"""
 
 
@@ -73,11 +75,40 @@ def check_the_eighth_slab():
         eventually(lambda: canvases(tab) == shelf, "the shelf isn't as it was")
         tab.click("Close")
 
-        levels = tab.run(PRESS_AND_LOOK)
-        pixels = [levels[at : at + 3] for at in range(0, len(levels), 4)]
-        assert count_near(BLUE, pixels) > 20 and count_near(WHITE, pixels) > 20
+        # The star is 27% blue and 73% white, though its cutter hides its edges.
+        pixels = tab.run(PRESS_AND_LOOK)
+        blue, white = count_near(BLUE, pixels), count_near(WHITE, pixels)
+        assert 500 < blue < white / 2, (blue, white)
         tab.click("Put back")
         eventually(lambda: canvases(tab) == mat, "a press has spoiled the slab")
 
 
+# Between them, these draw every kind of picture.
+STEPS = {
+    "a drag": lambda tab: tab.drag((120, 80), (60, 60)),
+    "a hint": lambda tab: tab.click("Hint"),
+    "a press": lambda tab: tab.click("Press"),
+    "opening the shelf": lambda tab: tab.click("Slabs"),
+    "going to another slab": lambda tab: tab.click("Primaries"),
+}
+
+
+def check_every_picture():
+    """Whenever a reset comes, every canvas ends up as it is in a browser that had none."""
+    expected = {}
+    with open_game(1, size=(1000, 760), flags=FLAGS) as tab:
+        for name, step in STEPS.items():
+            step(tab)
+            expected[name] = at_rest(tab)
+
+    with open_game(1, size=(1000, 760), flags=FLAGS) as tab:
+        for name, step in STEPS.items():
+            lose_graphics(tab)
+            step(tab)
+            eventually(lambda: canvases(tab) == expected[name], f"a reset during {name} shows")
+            reset_graphics(tab)
+            eventually(lambda: canvases(tab) == expected[name], f"a reset after {name} shows")
+
+
+check_every_picture()
 check_the_eighth_slab()
