@@ -29,7 +29,11 @@ pub view Figure(shape: Shape, color: Color?) {
 // The pigments of a mix, side by side and to scale, to go in a bar.
 pub view Streaks(portions: [Portion]) {
   for portion in portions {
-    <span class="clay" style.width="{portion.percent}%" style.background-color="{portion.pigment.color}"></span>
+    <span
+      class="clay"
+      style.width="{portion.percent}%"
+      style.background-color="{portion.pigment.color}"
+    ></span>
   }
 }
 
