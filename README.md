@@ -64,6 +64,7 @@ It's written in Stet, whose pages are experimental. It has only been tried in Ch
 - **In high contrast,** with the system's forced colors, whatever shows a color of clay keeps its
   true color. So does the mat, or a hole would pass for white or black clay. The picked card has a
   thick outline, and other text and buttons follow the theme.
+- **If the browser resets its graphics,** every picture is painted again as soon as they're back.
 - **Slabs** has a course of twelve, a daily slab and surprise slabs. Each has its own address, such
   as `?slab=5`. The bare address opens the first unfinished slab and becomes that slab's address, so
   a reload stays there, and Back takes no extra step.

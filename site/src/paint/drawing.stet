@@ -34,12 +34,17 @@ pub fn path_of(outline: [Point]) -> Path2D {
 }
 
 // `pixels` has four bytes for each pixel, which are red, green, blue and alpha.
-pub fn image_of(pixels: [u8], width: Int) -> OffscreenCanvas {
-  height = pixels.size / 4 / width
-  image = OffscreenCanvas(width, height)
-  pen = image.get_context("2d") else panic("a new canvas has a 2D context")
-  pen.put_image_data(ImageData(Uint8ClampedArray(pixels), width, height), 0, 0)
-  image
+pub fn image_of(pixels: [u8], width: Int) -> ImageData {
+  ImageData(Uint8ClampedArray(pixels), width, pixels.size / 4 / width)
+}
+
+// A pen can scale and clip only an image that's on a canvas. Keep the image and not this, since a
+// browser wipes every canvas when it resets its graphics.
+pub fn canvas_of(image: ImageData) -> OffscreenCanvas {
+  canvas = OffscreenCanvas(image.width, image.height)
+  pen = canvas.get_context("2d") else panic("a new canvas has a 2D context")
+  pen.put_image_data(image, 0, 0)
+  canvas
 }
 
 // What's drawn next throws a shadow, as if it were this many cells above the table.

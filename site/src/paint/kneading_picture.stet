@@ -52,7 +52,13 @@ pub fn paint(
   pen.save()
   pen.clip(outline)
   image = drawing.image_of(lump.pixels(Stage.kneading.progress(seconds)), dough.pixels_across)
-  pen.draw_image(image, -dough.reach, -dough.reach, 2 * dough.reach, 2 * dough.reach)
+  pen.draw_image(
+    drawing.canvas_of(image),
+    -dough.reach,
+    -dough.reach,
+    2 * dough.reach,
+    2 * dough.reach,
+  )
 
   // At first the piece is part of the slab's own picture, so that nothing seems to jump.
   pen.global_alpha = 1.0 - lift

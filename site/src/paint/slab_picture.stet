@@ -15,13 +15,14 @@ import ./texture
 const thickness = 2.2
 
 // This takes a while, so it's done once for each slab.
-pub fn clay_image(slab: Slab) -> OffscreenCanvas {
+pub fn clay_image(slab: Slab) -> ImageData {
   scale = drawing.pixels_per_cell
   drawing.image_of(texture.clay_pixels(slab, scale), grid.width * scale)
 }
 
-pub fn paint(pen: Pen, clay: OffscreenCanvas, cuts: [Cutter]) {
+pub fn paint(pen: Pen, image: ImageData, cuts: [Cutter]) {
   drawing.start_over(pen)
+  clay = drawing.canvas_of(image)
   surface = path_of(slab_edge())
   for cut in cuts { surface.add_path(path_of(cut.outline())) }
 

@@ -16,7 +16,7 @@ import ./figures
 // The middle of the piece in the window, and the size of a cell there, both in CSS pixels.
 data Place { center: Point = vec2(0.0, 0.0), cell_size: F64 = 0.0 }
 
-pub view Lump(shape: Shape, clay: OffscreenCanvas) {
+pub view Lump(shape: Shape, clay: ImageData) {
   var place = Place {}
 
   // Six pieces from Press all have to be served within ten seconds.
@@ -34,11 +34,11 @@ pub view Lump(shape: Shape, clay: OffscreenCanvas) {
     piece = copy (game.puzzle.board.pieces.get(shape) else return)
     lump = Dough(piece, game.puzzle.board.slab)
     swatch = game.puzzle.order(shape).color()
-    pen = drawing.pen_of(canvas)
+    (pen, slab) = (drawing.pen_of(canvas), drawing.canvas_of(clay))
     var seconds = 0.0, last_frame: F64? = none
     while seconds < Stage.serving.end {
       @place = place_at(piece.cutter, seconds) else break
-      kneading_picture.paint(pen, piece.cutter, swatch, lump, clay, seconds)
+      kneading_picture.paint(pen, piece.cutter, swatch, lump, slab, seconds)
       now = await Window.next_frame()
       seconds += (now - (last_frame else now)) * F64(@pace) / 1000.0
       last_frame = now

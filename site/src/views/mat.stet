@@ -11,7 +11,10 @@ import ../paint/slab_picture
 import ../rules/plan { Spot }
 import ./lump { Lump }
 
-var clay: OffscreenCanvas? = none
+var clay: ImageData? = none
+
+// How many times either canvas has come back blank from a reset of the browser's graphics.
+var wipes = 0
 
 // A piece that's waiting to be kneaded is still drawn in the slab, with its cutter around it.
 live waiting =
@@ -87,28 +90,30 @@ fn lying_at(spot: Spot) -> Lying {
 }
 
 fn paint_slab(canvas: HTMLCanvasElement) {
+  canvas.on_contextrestored(_ => @wipes += 1)
   image = slab_picture.clay_image(game.puzzle.board.slab)
   @clay = image
   loop {
-    cuts = @openings
+    (cuts, wipes_before) = (@openings, @wipes)
     slab_picture.paint(drawing.pen_of(canvas), image, cuts)
-    await until @openings != cuts
+    await until @openings != cuts or @wipes != wipes_before
   }
 }
 
 // This asks for frames only while something is moving.
 fn paint_cutters(canvas: HTMLCanvasElement) {
+  canvas.on_contextrestored(_ => @wipes += 1)
   pen = drawing.pen_of(canvas)
   var pose: Pose? = none, last_frame: F64? = none
   loop {
     now = await Window.next_frame()
-    painted = @scene
+    (painted, wipes_before) = (@scene, @wipes)
     goal = painted.held.map(it => Pose.of(it.cutter))
     pose = goal.map(it => (pose else it).toward(it, now - (last_frame else now - 16.0)))
     cutter_picture.paint(pen, painted, pose)
     last_frame = now
     if pose == goal {
-      await until @scene != painted
+      await until @scene != painted or @wipes != wipes_before
       last_frame = none
     }
   }

@@ -13,7 +13,7 @@ import ../rules/catalog { SlabNumber }
 import ../rules/grid
 import ../wording
 
-var thumbnails = Map<Int, OffscreenCanvas>()
+var thumbnails = Map<Int, ImageData>()
 
 pub view Shelf() {
   // Each slab takes a moment to marble, so they're done a frame apart.
@@ -79,7 +79,10 @@ view Tile(number: SlabNumber, on.pick) {
 
 fn show_thumbnail(canvas: HTMLCanvasElement, number: SlabNumber) {
   await until @thumbnails.has(number)
-  drawing.pen_of(canvas).draw_image(@thumbnails[number], 0, 0)
+  loop {
+    drawing.pen_of(canvas).put_image_data(@thumbnails[number], 0, 0)
+    _ = await canvas.next_contextrestored()
+  }
 }
 
 fn todays_slab() -> SlabNumber {
