@@ -190,6 +190,55 @@ test "going back changes nothing if another tab has just cut that order or taken
   expect tab.is_visible("The fish is in the way.") == (taken.shape == :fish)
 }
 
+test "Start over in another tab forgets the best tries and the last ones" {
+  set_time_limit(120s)
+  first = open_game("/?slab=1")
+  for cutter in [at(:star, 152, 107, 60), at(:moon, 160, 33, 30)] { try_out(first, cutter) }
+  expect way_back(first) == "Back to 100%" and status(first) == "Your last moon scored 100%."
+  helpers.start_over(open_game("/?slab=1"))
+  for shape in [Shape.star, :moon] {
+    choose(first, shape)
+    expect way_back(first) == "" and status(first).starts_with("Drag the {shape.name}")
+    first.press("b")
+    expect scores(first) == []
+  }
+}
+
+test "a try from before a Start over is gone, however late its tab hears and whatever was pressed" {
+  set_time_limit(120s)
+  is_heard = each(true, false)
+  first = open_game("/?slab=8")
+  try_out(first, at(:star, 36, 70, 180))
+
+  // The moves are made in another browser, so that the first tab gets them together.
+  elsewhere = open_blank_tab(browser: "elsewhere")
+  elsewhere.store(:local, "cut-and-knead", first.stored(:local, "cut-and-knead"))
+  elsewhere.visit("/?slab=8")
+  elsewhere.set_frame_rate(10)
+  helpers.start_over(elsewhere)
+  cut(elsewhere, at(:fish, 162, 49, 60))
+  save = elsewhere.stored(:local, "cut-and-knead")
+  first.store(:local, "cut-and-knead", save, is_heard: is_heard)
+  expect way_back(first) == if is_heard { "" } else { "Back to 94%" }
+  first.press("b")
+  expect way_back(first) == "" and first.count(css("#guide")) == 0
+  expect scores(first) == ["100%"] and first.stored(:local, "cut-and-knead") == save
+
+  try_out(first, at(:star, 36, 75, 180))
+  first.click("Back to 84%")
+  expect scores(first) == ["84%", "100%"]
+}
+
+test "Start over on another slab forgets no try" {
+  set_time_limit(120s)
+  (first, second) = (open_game("/?slab=8"), open_game("/?slab=1"))
+  try_out(first, at(:star, 36, 70, 180))
+  second.click("Press")
+  helpers.start_over(second)
+  first.click("Back to 94%")
+  expect scores(first) == ["94%"]
+}
+
 test "starting over in a tab that missed another's hint keeps that hint counted" {
   set_time_limit(120s)
   tab = open_game()
