@@ -248,6 +248,9 @@ pub fn Progress.play(edit self, number: SlabNumber, dealt: Puzzle, move: Move) -
     }
   }
 
+  // Whatever was saved before, no move leaves a slab with more pieces than presses.
+  claim if result { @attempt_at(number).cuts.size <= @attempt_at(number).presses }
+
   // A hint is counted from when it's taken, for good, and it shows until the slab is started over.
   claim every shape: Shape {
     every hint: Hint {
