@@ -42,15 +42,19 @@ It's written in Stet, whose pages are experimental. It has only been tried in Ch
   recipe, and then the place that it came from. Neither costs stars, but the result counts presses
   and hints.
 - **An order's best try** is the best match among its pieces that this tab has put back, even a
-  miss, and the later one of a tie. Start over in this tab, a reload or a visit to another slab
-  forgets it.
+  miss, and the later one of a tie. A reload or a visit to another slab forgets it, along with the
+  Last try. So does starting that slab over in any tab, however many presses have been made since.
 - **Back to 94%,** or whatever that match is, shows while the picked card has no piece or a lower
   match, and nothing is being kneaded. It brings the best try back at once, and the card stays
   picked. A piece that was on the card is put back, and becomes the Last try. It's neither a press
   nor a hint. If the slab is then finished, the results open.
 - **If another order's piece has taken some of the best try's clay,** the button is disabled, and
   says what's in the way, until that's put back. Nor does going back change anything if another tab
-  has just taken the clay or changed that order's piece. The tab then shows the slab as it is.
+  has just taken the clay, changed that order's piece or started over. The tab then shows the slab
+  as it is.
+- **No move leaves a slab with more pieces than presses.** An older or a damaged save that has too
+  few opens as it is, and the next move on that slab first counts a press for each piece. Going back
+  never changes the count, so it isn't offered if a save has lost the press that it needs.
 - **Start over** puts every piece back, resets the presses, hides the hints and clears the cutters
   that you've moved. It's offered only when the tab shows one of those to clear. Hints stay counted:
   a result counts every hint that was ever taken on its slab, each once.
@@ -115,8 +119,12 @@ has no vars or views.
 - Going back gives the very piece that was cut there before, with the same color and match. It lowers
   no order's match, whatever another tab has saved, and counts no press or hint.
 - Going back is refused exactly when it wouldn't raise the match, another order's piece has some of
-  the clay, another tab has changed that order's piece, or the cut could never be pressed. The pieces
-  in its way are exactly the other orders' that share a cell with it.
+  the clay, another tab has changed that order's piece, it would leave more pieces than presses, the
+  cut could never be pressed, or the try is from another round. Each Start over begins a new round
+  of its slab, and nothing else does. The pieces in the way are exactly the other orders' that share
+  a cell with the try.
+- After any move that isn't refused, from any tab and on any save, its slab has no more pieces than
+  presses. If that was so before, the move counts just the pieces that it pressed.
 - Two cutters that are out clash exactly when they share a cell, however they got there. A cutter
   has no mix to show exactly when there's no room to press it.
 - Press all cuts with every cutter that it's given, or changes nothing. It's refused exactly when one
@@ -151,9 +159,10 @@ has no vars or views.
   other, one move may be lost.
 - Hints and first tries last only as long as the save holds them, so they're forgotten if they
   couldn't be saved or are damaged. A move in a tab that still runs an older release can erase the
-  first try of every saved slab, and the hints from before a Start over.
-- A slab that's lost from the save has a new first try. In that one, going back is like a Put back if
-  it replaces a piece, and otherwise like a press.
+  first try of every saved slab, and the hints from before a Start over. It also resets the rounds,
+  so other tabs may forget their tries early, or keep them past a Start over.
+- A slab that's lost from the save has a new first try. In that one, going back ends it as a Put back
+  would if it replaces a piece, and otherwise as a press would.
 - That a cutter which is laid out stays within the slab's edges is checked on every call.
 
 **Only tested:**
@@ -178,7 +187,8 @@ has no vars or views.
 - That the Press all button sends the cutters that are out, that its pieces are served in order and
   in time, and that nothing gives one away sooner.
 - That the page adds each piece that it puts back to the tries, forgets them when it should, offers
-  no going back during a kneading, and sends the best try's cut when the button or B is pressed.
+  no going back during a kneading, and sends the best try's cut and round when the button or B is
+  pressed.
 - That the whole slab, the gauge and the buttons are in view without scrolling, on eighteen sizes of
   screen, of which eight are phones on their sides, and that no clash, score or button for going
   back moves them. In a window that's low, such as 800 by 600, the bench is beside the slab. The

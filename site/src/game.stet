@@ -26,6 +26,7 @@ live cuts = @attempt.cuts
 pub live puzzle = @dealt.with_cuts(@cuts)
 pub live presses = @attempt.presses
 live hints = @attempt.hints
+live round = @attempt.round
 
 // The order that's being worked on.
 pub var chosen = @puzzle.shapes()[0]
@@ -83,7 +84,8 @@ pub live best_stars = if @kneading is none {
 pub var tries = Tries()
 
 // Going back isn't offered during a kneading, since that could tell how the piece has come out.
-pub live better_piece: Piece? = if @kneading is none {
+pub live better_piece: Piece? = if @kneading is none
+    and @attempt.has_a_press_for(@chosen, @puzzle) {
   @tries.better_piece(@chosen, @puzzle)
 } else {
   none
@@ -137,6 +139,13 @@ task follow_cuts {
   @unserved.retain(it => pieces.has(it.shape))
   if not @puzzle.is_finished() { dialogs.withdraw_results() }
   choose(@chosen)
+}
+
+// A Start over in any tab forgets the tries.
+task follow_round {
+  restart on @round
+
+  @tries.keep_only(@round)
 }
 
 fn number_in_address() -> SlabNumber {
@@ -296,6 +305,9 @@ pub fn put_back() {
   piece = served(@chosen) else return
   if not play(:put_back(piece.cutter)) { return }
   leave(piece.cutter)
+
+  // The move may have been this tab's first news of a Start over.
+  @tries.keep_only(@round)
   @tries.add(piece, @puzzle)
   sounds.plop()
 }
@@ -304,7 +316,7 @@ pub fn put_back() {
 pub fn go_back() {
   best = @better_piece?.cutter else return
   replaced = served(@chosen)
-  if not play(:go_back(best, replaced?.cutter)) { return }
+  if not play(:go_back(best, replaced?.cutter, @tries.round)) { return }
   if replaced is some(piece) { @tries.add(piece, @puzzle) }
   layout.forget(@number, @chosen)
   sounds.chime(@puzzle.stars_for(@chosen))

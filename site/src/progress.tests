@@ -239,6 +239,41 @@ test "Start over on another slab forgets no try" {
   expect scores(first) == ["94%"]
 }
 
+test "a piece that's put back just after a Start over that its tab missed is the only try" {
+  set_time_limit(120s)
+  tab = open_game("/?slab=8")
+  try_out(tab, at(:star, 36, 70, 180))
+  cut(tab, at(:star, 36, 75, 180))
+  attempt = json.fill(`{"cuts": [?], "presses": 1, "round": 1}`, at(:star, 36, 75, 180))
+  tab.store(:local, "cut-and-knead", `{"slabs":[[8,{"attempt":` + attempt + "}]]}", is_heard: false)
+  tab.click("Put back")
+  tab.click("Back to 84%")
+  expect scores(tab) == ["84%"]
+}
+
+test "there's no going back once the save has lost the press, as to an older release's Start over" {
+  set_time_limit(120s)
+  save: Str? = each(none, `{"slabs":[[8,{}]]}`)
+  tab = open_game("/?slab=8")
+  try_out(tab, at(:star, 36, 70, 180))
+  tab.store(:local, "cut-and-knead", save, is_heard: each(true, false))
+  tab.press("b")
+  expect scores(tab) == [] and way_back(tab) == ""
+}
+
+test "a save with too few presses opens as it is, and the next move counts one for each piece" {
+  set_time_limit(120s)
+  cuts = json.encode(dealt(1).model.cuts())
+  tab = open_with_save("/?slab=1", `{"slabs":[[1,{"attempt":{"presses":0,"cuts":` + cuts + "}}]]}")
+  tab.click("See results")
+  expect tab.texts(css(".summary")) == ["6 of 6 stars, in 0 presses, with no hints"]
+  tab.click("Close")
+  tab.click("Put back")
+  tab.click("Back to 100%")
+  wait(1s)
+  expect tab.texts(css(".summary")) == ["6 of 6 stars, in 2 presses, with no hints"]
+}
+
 test "starting over in a tab that missed another's hint keeps that hint counted" {
   set_time_limit(120s)
   tab = open_game()

@@ -67,6 +67,13 @@ pub fn Board.cuts(self) -> List<Cutter> {
   @pieces.map((_, piece) => piece.cutter)
 }
 
+// A board has a cut for each piece, and at most one for each shape.
+pub proof fn counting_cuts(board: Board) {
+  claim board.cuts().size == board.pieces.size and board.pieces.size <= Shape.all.size
+
+  pigeonhole(board.pieces.keys(), shape => shape, Shape.all)
+}
+
 // Whether a cutter is still unused, and would come down on nothing but uncut clay.
 pub spec fn Board.has_room_for(self, cutter: Cutter) -> Bool {
   cells = cutter.cells() else return false
@@ -112,6 +119,7 @@ pub fn Board.press(edit self, cutter: Cutter) -> Bool {
   claim result == (old self).has_room_for(cutter)
   claim if result { @pieces.get(cutter.shape)?.cutter == cutter } else { identical(self, old self) }
   claim @is_same_except(old self, cutter.shape)
+  claim @pieces.size == (old @pieces).size + (if result { 1 } else { 0 })
 
   @pieces[cutter.shape] = @piece_under(cutter) else return false
   true
@@ -121,6 +129,7 @@ pub fn Board.press(edit self, cutter: Cutter) -> Bool {
 pub fn Board.put_back(edit self, shape: Shape) {
   claim not @pieces.has(shape)
   claim @is_same_except(old self, shape)
+  claim @pieces.size == (old @pieces).size - (if (old @pieces).has(shape) { 1 } else { 0 })
 
   _ = @pieces.swap_remove(shape)
 }

@@ -59,12 +59,17 @@ pub fn Puzzle.press_all(edit self, cutters: [Cutter]) -> Bool {
     }
   }
 
+  claim if result {
+    @board.pieces.size == (old @board).pieces.size + cutters.size
+  }
+
   claim if not result { identical(self, old self) }
   claim identical(@model, old @model)
 
   var trial = copy self
   for at, cutter in cutters {
     invariant identical(trial.model, @model) and @has_room_for_all(cutters[..at])
+    invariant trial.board.pieces.size == @board.pieces.size + at
     invariant every cut: Cutter {
       trial.board.has_cut(cut) == (cutters[..at].has(cut) or @board.has_cut(cut))
     }
@@ -122,6 +127,8 @@ pub spec fn Puzzle.matches_as_well_as(self, earlier: Puzzle) -> Bool {
 pub fn Puzzle.go_back(edit self, cutter: Cutter) -> Bool {
   claim result == (old self).can_go_back_to(cutter)
   claim if result { @board.has_cut(cutter) } else { identical(self, old self) }
+  claim @board.pieces.size
+    <= (old @board).pieces.size + (if (old @board).pieces.has(cutter.shape) { 0 } else { 1 })
   claim identical(@model, old @model) and @board.is_same_except(old @board, cutter.shape)
   claim @matches_as_well_as(old self)
 

@@ -2,6 +2,7 @@
 // page does.
 import json { Json }
 
+import ./board { counting_cuts }
 import ./catalog { SlabNumber }
 import ./cutter { Cutter }
 import ./puzzle { Puzzle, its_cuts_restore_a_puzzle, its_cuts_restore_its_stars }
@@ -11,10 +12,26 @@ import ./shapes { Shape }
 pub type Hint = recipe | place
 Hint is Json
 
+// Each Start over begins a new round, by which a tab can tell that its tries are out of date.
+// Rounds are only compared for equality, so the largest is followed by 0.
+pub type Round = u32
+
 // Only the cutters' places are saved. They're pressed again when the slab is opened, so nothing in
 // storage can get around the rules.
-pub data Attempt { cuts: List<Cutter> = [], presses: u16 = 0, hints: List<(Shape, Hint)> = [] }
+pub data Attempt {
+  cuts: List<Cutter> = [],
+  presses: u16 = 0,
+  hints: List<(Shape, Hint)> = [],
+  round: Round = 0,
+}
+
 Attempt is Json
+
+// Going back counts no press, so it needs one to have been counted. That may not be so if the save
+// has been lost, or started over by an older release. `puzzle` has this attempt's pieces.
+pub fn Attempt.has_a_press_for(self, shape: Shape, puzzle: Puzzle) -> Bool {
+  puzzle.board.pieces.size + (if puzzle.board.pieces.has(shape) { 0 } else { 1 }) <= @presses
+}
 
 pub type FirstTry = under_way | over(stars: u8)
 FirstTry is Json
@@ -91,6 +108,7 @@ fn salvage(text: Str) -> Progress? {
         cuts: readable_items<Cutter>(attempt.at("cuts")),
         presses: readable<u16>(attempt.at("presses")) else 0,
         hints,
+        round: readable<Round>(attempt.at("round")) else 0,
       },
       first_try,
     })
@@ -168,17 +186,18 @@ pub fn Progress.first_unfinished(self) -> SlabNumber {
 }
 
 // A piece to put back is named by its whole cut, since another tab may have cut that shape anew.
+// Going back names the round in which its piece was put back.
 pub type Move =
   | press(Cutter)
   | press_all(List<Cutter>)
   | put_back(Cutter)
-  | go_back(best: Cutter, replaced: Cutter?)
+  | go_back(best: Cutter, replaced: Cutter?, round: Round)
   | hint(Shape, Hint)
   | start_over
 
 // Makes a move on a slab as it was last saved, by whichever tab. `dealt` has that slab's orders.
 // Returns false, and changes nothing, if there's no room for a cut, no piece to put back, or
-// nothing to gain by going back.
+// no piece of this round to gain by going back.
 pub fn Progress.play(edit self, number: SlabNumber, dealt: Puzzle, move: Move) -> Bool {
   require dealt.most_stars() <= catalog.most_stars(number)
   spec was = (old self).attempt_at(number)
@@ -187,8 +206,10 @@ pub fn Progress.play(edit self, number: SlabNumber, dealt: Puzzle, move: Move) -
     :press(cut) => dealt.model.pieces.has(cut.shape) and before.board.has_room_for(cut)
     :press_all(cuts) => before.has_room_for_all(cuts)
     :put_back(cut) => before.board.has_cut(cut)
-    :go_back(best, replaced) =>
-      before.board.pieces.get(best.shape)?.cutter == replaced and before.can_go_back_to(best)
+    :go_back(best, replaced, round) => round == was.round
+      and before.board.pieces.size + (if replaced is none { 1 } else { 0 }) <= was.presses
+      and before.board.pieces.get(best.shape)?.cutter == replaced
+      and before.can_go_back_to(best)
     :hint(_, _) | :start_over => true
   }
 
@@ -201,17 +222,17 @@ pub fn Progress.play(edit self, number: SlabNumber, dealt: Puzzle, move: Move) -
       @attempt_at(number).cuts.has(cut)
         == (move == :press(cut)
           or (move is :press_all(cuts) and cuts.has(cut))
-          or (move is :go_back(best, _) and best == cut)
+          or (move is :go_back(best, _, _) and best == cut)
           or (before.board.has_cut(cut)
             and move != :put_back(cut)
-            and not (move is :go_back(_, replaced) and replaced == cut)
+            and not (move is :go_back(_, replaced, _) and replaced == cut)
             and move != :start_over))
     }
   }
 
   // Going back never lowers a match, even one that another tab has only just made.
   claim if result
-      and move is :go_back(_, _)
+      and move is :go_back(_, _, _)
       and dealt.with_cuts(@attempt_at(number).cuts) returns after {
     after.matches_as_well_as(before)
   }
@@ -230,20 +251,25 @@ pub fn Progress.play(edit self, number: SlabNumber, dealt: Puzzle, move: Move) -
       and (old self).first_try(number) == FirstTry.under_way
       and dealt.with_cuts(@attempt_at(number).cuts) returns after {
     match move {
-      :press(_) | :press_all(_) | :go_back(_, none) =>
+      :press(_) | :press_all(_) | :go_back(_, none, _) =>
         @first_try_is(number, after.is_all_cut(), after.stars())
-      :put_back(_) | :go_back(_, some(_)) | :hint(_, _) =>
+      :put_back(_) | :go_back(_, some(_), _) | :hint(_, _) =>
         @first_try_is(number, true, before.stars())
       :start_over => @first_try_is(number, not before.board.pieces.is_empty(), before.stars())
     }
   }
 
+  // Start over begins a new round, and nothing else does.
+  claim @attempt_at(number).round == if move == :start_over { was.round +% 1 } else { was.round }
+
   // Each piece that's pressed counts as one press, and one that's brought back doesn't.
+  spec counted = max(Int(was.presses), before.board.pieces.size)
   claim if result {
     @attempt_at(number).presses == match move {
-      :press(_) => min(was.presses + 1, 65_535)
-      :press_all(cuts) => min(was.presses + cuts.size, 65_535)
-      :put_back(_) | :go_back(_, _) | :hint(_, _) => was.presses
+      :press(_) => min(counted + 1, 65_535)
+      :press_all(cuts) => min(counted + cuts.size, 65_535)
+      :put_back(_) | :hint(_, _) => counted
+      :go_back(_, _, _) => was.presses
       :start_over => 0
     }
   }
@@ -267,6 +293,10 @@ pub fn Progress.play(edit self, number: SlabNumber, dealt: Puzzle, move: Move) -
   var attempt = @attempt_at(number)
   var puzzle = dealt.with_cuts(attempt.cuts)
   (stars_before, had_pieces) = (puzzle.stars(), not puzzle.board.pieces.is_empty())
+
+  // An older or a damaged save may have too few presses, though each of its pieces took one.
+  attempt.presses = max(attempt.presses, u16(puzzle.board.pieces.size))
+
   match move {
     :press(cut) => {
       if not puzzle.press(cut) { return false }
@@ -280,28 +310,32 @@ pub fn Progress.play(edit self, number: SlabNumber, dealt: Puzzle, move: Move) -
       if not puzzle.board.has_cut(cut) { return false }
       puzzle.put_back(cut.shape)
     }
-    :go_back(best, replaced) => {
+    :go_back(best, replaced, round) => {
+      if round != attempt.round { return false }
+      if not @attempt_at(number).has_a_press_for(best.shape, puzzle) { return false }
       if puzzle.board.pieces.get(best.shape)?.cutter != replaced { return false }
       if not puzzle.go_back(best) { return false }
     }
     :hint(shape, hint) => if not attempt.hints.has((shape, hint)) {
       attempt.hints.push((shape, hint))
     }
-    :start_over => (attempt, puzzle) = (Attempt {}, Puzzle(dealt.model))
+    :start_over => (attempt, puzzle) = (Attempt { round: attempt.round +% 1 }, Puzzle(dealt.model))
   }
 
   (is_the_end, stars) = match move {
-    :press(_) | :press_all(_) | :go_back(_, none) => (puzzle.is_all_cut(), puzzle.stars())
-    :put_back(_) | :go_back(_, some(_)) | :hint(_, _) => (true, stars_before)
+    :press(_) | :press_all(_) | :go_back(_, none, _) => (puzzle.is_all_cut(), puzzle.stars())
+    :put_back(_) | :go_back(_, some(_), _) | :hint(_, _) => (true, stars_before)
     :start_over => (had_pieces, stars_before)
   }
 
   var first_try = @first_try(number)
   if is_the_end and first_try == FirstTry.under_way { first_try = :over(u8(stars)) }
 
+  proof counting_cuts(puzzle.board)
+  prove puzzle.board.pieces.size <= attempt.presses
   proof its_cuts_restore_a_puzzle(puzzle, dealt)
   proof its_cuts_restore_its_stars(puzzle, dealt)
-  @save(number, puzzle, attempt.presses, attempt.hints, first_try)
+  @save(number, puzzle, attempt.presses, attempt.hints, attempt.round, first_try)
   true
 }
 
@@ -319,6 +353,7 @@ fn Progress.save(
   puzzle: Puzzle,
   presses: u16,
   hints: [(Shape, Hint)],
+  round: Round,
   first_try: FirstTry?,
 ) {
   proved require puzzle.most_stars() <= catalog.most_stars(number)
@@ -332,7 +367,7 @@ fn Progress.save(
   claim @first_try(number) == first_try
   claim @best_stars(number)
     == max((old self).best_stars(number), if puzzle.is_finished() { puzzle.stars() } else { 0 })
-  claim identical(@attempt_at(number), Attempt { cuts: puzzle.board.cuts(), presses, hints })
+  claim identical(@attempt_at(number), Attempt { cuts: puzzle.board.cuts(), presses, hints, round })
   claim every shape: Shape {
     every hint: Hint {
       @has_taken(number, shape, hint)
@@ -353,7 +388,7 @@ fn Progress.save(
   }
 
   entry.earlier_hints += hidden
-  entry.attempt = Attempt { cuts: puzzle.board.cuts(), presses, hints }
+  entry.attempt = Attempt { cuts: puzzle.board.cuts(), presses, hints, round }
   entry.best_stars = max(entry.best_stars, stars)
   entry.first_try = first_try
   prove every other: SlabNumber { @hint_count(other) >= (old self).hint_count(other) } by {

@@ -27,10 +27,11 @@ type Step =
   | press(Try)
   | press_both(Try, Try)
   | put_back(Try)
-  | go_back(Try, Try?)
+  | go_back(Try, Try?, rounds_ago: RoundsAgo)
   | hint(Hint)
   | start_over
 
+type RoundsAgo = u32 where it <= 1
 type OneOrTwo = Int where 1 <= it <= 2
 
 data ModelSlab {
@@ -40,6 +41,7 @@ data ModelSlab {
   ever_taken: Set<Hint> = Set(),
   best: Int = 0,
   first_score: Int? = none,
+  starts_over: u32 = 0,
 }
 
 fn ModelSlab.end_first_try(edit self) {
@@ -67,7 +69,8 @@ fn ModelSlab.take_step(edit self, step: Step) -> Bool {
       @end_first_try()
       @tries.remove(at)
     }
-    :go_back(best, replaced) => {
+    :go_back(best, replaced, rounds_ago) => {
+      if rounds_ago > 0 { return false }
       if @tries.first_where(it => it.cut.shape == best.cut.shape) != replaced { return false }
       var trial = copy self
       if replaced is some(worse) {
@@ -75,7 +78,7 @@ fn ModelSlab.take_step(edit self, step: Step) -> Bool {
         _ = trial.take_step(:put_back(worse))
       }
 
-      if not trial.take_step(:press(best)) { return false }
+      if not trial.take_step(:press(best)) or trial.tries.size > @presses { return false }
       self = ModelSlab { ..trial, presses: @presses }
     }
     :hint(hint) => {
@@ -85,7 +88,7 @@ fn ModelSlab.take_step(edit self, step: Step) -> Bool {
     }
     :start_over => {
       if not @tries.is_empty() { @end_first_try() }
-      self = ModelSlab { ever_taken: @ever_taken, best: @best, first_score: @first_score }
+      self = ModelSlab { ..self, tries: [], presses: 0, hints: [], starts_over: @starts_over + 1 }
     }
   }
 
@@ -103,7 +106,8 @@ test "moves from any number of tabs agree with a plain model" (steps: List<(OneO
       :press(it) => :press(it.cut)
       :press_both(first, second) => :press_all([first.cut, second.cut])
       :put_back(it) => :put_back(it.cut)
-      :go_back(best, replaced) => :go_back(best.cut, replaced?.cut)
+      :go_back(best, replaced, rounds_ago) =>
+        :go_back(best.cut, replaced?.cut, models[number - 1].starts_over -% rounds_ago)
       :hint(hint) => :hint(:moon, hint)
       :start_over => :start_over
     }
@@ -127,16 +131,24 @@ test "going back replaces only the worse piece that it names, and raises the bes
   var progress = Progress()
   expect progress.play(1, puzzle, :press_all([close, Try.exact_moon.cut]))
   for refused in [
-    Move.go_back(exact, none), :go_back(exact, Try.bad_star.cut), :go_back(close, close),
-    :go_back(Try.bad_star.cut, close), :go_back(exact, Try.exact_moon.cut),
+    Move.go_back(exact, none, 0), :go_back(exact, Try.bad_star.cut, 0), :go_back(close, close, 0),
+    :go_back(Try.bad_star.cut, close, 0), :go_back(exact, Try.exact_moon.cut, 0),
+    :go_back(exact, close, 1),
   ] {
     expect not progress.play(1, puzzle, refused) and progress.best_stars(1) == 5
   }
 
-  expect progress.play(1, puzzle, :go_back(exact, close))
+  expect progress.play(1, puzzle, :go_back(exact, close, 0))
   expect Set.of(progress.attempt_at(1).cuts) == Set.of([exact, Try.exact_moon.cut])
   expect progress.attempt_at(1).presses == 2 and progress.hint_count(1) == 0
   expect progress.best_stars(1) == 6 and progress.first_try(1) == FirstTry.over(5)
+}
+
+test "a round outlasts damage elsewhere in the save, and even the largest has a next" {
+  save = `{"slabs":[[1,{"attempt":{"presses":-1,"round":4294967295}}]]}`
+  var progress = read(save) else panic("it's lost")
+  expect progress.attempt_at(1).round == 4_294_967_295
+  expect progress.play(1, dealt(), :start_over) and progress.attempt_at(1).round == 0
 }
 
 const cat = `{"shape":"cat","x":37,"y":87,"turn":0}`

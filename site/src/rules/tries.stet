@@ -2,9 +2,11 @@
 // can be gone back to.
 import ./board { Piece }
 import ./puzzle { Puzzle }
+import ./saves { Round }
 import ./shapes { Shape }
 
 pub type Tries {
+  pub readonly round: Round = 0,
   pub readonly last: Map<Shape, Piece> = Map(),
   pub readonly best: Map<Shape, Piece> = Map(),
 }
@@ -12,11 +14,23 @@ pub type Tries {
 
 pub fn Tries.new() -> Tries { Tries {} }
 
+// Forgets every try if the slab has been started over since they were put back.
+pub fn Tries.keep_only(edit self, round: Round) {
+  claim @round == round
+  claim if round == old @round {
+    identical(self, old self)
+  } else {
+    @last.is_empty() and @best.is_empty()
+  }
+
+  if round != @round { self = Tries { round } }
+}
+
 // Of two that tie, the later one is the best.
 pub fn Tries.add(edit self, piece: Piece, puzzle: Puzzle) {
   spec own = piece.cutter.shape
   spec was = (old @best).get(own)
-  claim identical(@last.get(own), some(piece))
+  claim identical(@last.get(own), some(piece)) and @round == old @round
   claim if was is some(best) and puzzle.match_of(piece) < puzzle.match_of(best) {
     identical(@best.get(own), was)
   } else {
