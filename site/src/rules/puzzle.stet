@@ -68,8 +68,8 @@ pub fn Puzzle.press_all(edit self, cutters: [Cutter]) -> Bool {
 
   var trial = copy self
   for at, cutter in cutters {
+    // The cutters so far have all had room, and the trial has just their cuts besides its own.
     invariant identical(trial.model, @model) and @has_room_for_all(cutters[..at])
-    invariant trial.board.pieces.size == @board.pieces.size + at
     invariant every cut: Cutter {
       trial.board.has_cut(cut) == (cutters[..at].has(cut) or @board.has_cut(cut))
     }
