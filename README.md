@@ -5,10 +5,11 @@ and turn a cutter until it holds the right mix, and press. The piece kneads itse
 and is set beside the swatch on its order card. Every cut leaves a hole, so an easy early match can
 take the only yellow that a later order needs.
 
-    stet run --watch    # serves it at http://127.0.0.1:8080
-    stet test           # the page tests need Chromium
+    stet run --watch     # serves it at http://127.0.0.1:8080
+    stet test            # the page tests need Chromium
+    stet test --scripts  # the scripts in test/ need Python 3 too
     stet prove
-    stet release        # writes the site to site/dist
+    stet release         # writes the site to site/dist
 
 It's written in Stet, whose pages are experimental. It has only been tried in Chromium.
 
@@ -74,11 +75,19 @@ It's written in Stet, whose pages are experimental. It has only been tried in Ch
   a reload stays there, and Back takes no extra step.
 - **The browser remembers** the cuts on each slab, and tabs on the same slab show the same pieces.
   Once any slab has been finished, its best stars are by its title. The shelf has the course's.
-- **A damaged save** loses only the part that's damaged. Best stars above a slab's most count as
-  damage, and can be earned again. A slab has no first try if that's damaged, is above its most, is
-  still under way after a hint, or is saved twice in two different ways. If none of a save can be
-  read, as when it isn't JSON, the game starts afresh and says so, in a notice that stays until it's
-  dismissed. The next move sets the text aside, under `cut-and-knead.unread`.
+- **A damaged save** loses only the part that's damaged, but see Limits. Best stars above a slab's
+  most count as damage, and can be earned again. A slab has no first try if that's damaged, is above
+  its most, is still under way after a hint, or is saved twice in two different ways. If none of a
+  save can be read, as when it isn't JSON, the game starts afresh and says so, in a notice that
+  stays until it's dismissed. The next move sets the text aside, under `cut-and-knead.unread`.
+
+## Limits
+
+- A browser's crash may lose the latest moves.
+- A tab that says it can't save may need a reload to save again.
+- A damaged cut that can still be read may cost a sound one, if it now lies over that.
+- The letter keys need a Latin keyboard layout.
+- The layout is made for the browser's usual font size.
 
 ## The rules, and how they're checked
 
@@ -161,8 +170,8 @@ has no vars or views.
   couldn't be saved or are damaged. A move in a tab that still runs an older release can erase the
   first try of every saved slab, and the hints from before a Start over. It also resets the rounds,
   so other tabs may forget their tries early, or keep them past a Start over.
-- A slab that's lost from the save has a new first try. In that one, going back ends it as a Put back
-  would if it replaces a piece, and otherwise as a press would.
+- A slab that's lost from the save has a new first try. In that one, going back ends it as a Put
+  back would if it replaces a piece, and otherwise as a press would.
 - That a cutter which is laid out stays within the slab's edges is checked on every call.
 
 **Only tested:**
@@ -195,6 +204,12 @@ has no vars or views.
   cards may need a scroll.
 - That only one dialog is open at a time, and that a double click on a button cuts no extra piece.
   For that, the mat takes no pointer for half a second after a dialog closes.
+- That sliding or turning a cutter never cuts a piece, and that the end of a kneading leaves the
+  cutter in hand.
+- That clay keeps its colors and words can be read with forced colors, in Chromium's emulation of a
+  light and a dark theme. No real Windows theme has been tried.
+- That every canvas comes back pixel for pixel after Chromium's graphics process is crashed. No real
+  GPU has been tried.
 
 Nothing checks how the sounds sound.
 
@@ -208,6 +223,9 @@ Nothing checks how the sounds sound.
 | game.stet | The state of play, which dragging.stet and keyboard.stet drive |
 | progress.stet | Keeps the save in the browser's storage |
 | layout.stet | Keeps the places of the cutters that are still to press |
+
+The scripts in test/ play the built site in Chromium, for what a page test can't bring about: a drag
+that counts as a second click, forced colors and a graphics reset.
 
 A saved game is only its cutters' places. So a change to the marbling, the dealing or the shapes
 would change what old saves and shared links show, and rules/pinned.tests is there to stop it.
