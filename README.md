@@ -88,6 +88,10 @@ It's written in Stet, whose pages are experimental. It has only been tried in Ch
 - A damaged cut that can still be read may cost a sound one, if it now lies over that.
 - The letter keys need a Latin keyboard layout.
 - The layout is made for the browser's usual font size.
+- The gauge can give a smaller trace "1%" and a larger one "<1%".
+- Next order can give away a single piece that's being kneaded.
+- Going back can need a scroll on some small screens.
+- On a phone, two warnings hide most of a swatch.
 
 ## The rules, and how they're checked
 
