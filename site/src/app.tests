@@ -1,8 +1,12 @@
 import json
 import test_tabs { BoundingBox, BrowserTab, css, open_blank_tab, wait }
 
-import ./helpers { by_title, dealt, held, is_within, lay, open_game, scores, status, title }
+import ./helpers {
+  by_title, choose, cut, cut_all, has_background, held, is_within, lay, open_game, scores, status,
+  title, try_out, way_back,
+}
 import ./rules/cutter { Cutter }
+import ./rules/samples { at, dealt }
 
 with test_tabs
 
@@ -19,7 +23,7 @@ test "each card has its own order's swatch and name" {
   puzzle = dealt(5)
   for i, shape in puzzle.shapes() {
     color = puzzle.order(shape).color()
-    expect helpers.has_background(tab, ".order:nth-child({i + 1}) .swatch", color)
+    expect has_background(tab, ".order:nth-child({i + 1}) .swatch", color)
   }
 }
 
@@ -129,12 +133,12 @@ test "no clash, score or end of a first try moves the slab, the gauge or the but
 test "the way back to a best try fits any screen of a finished slab, and finishes it better" {
   set_time_limit(120s)
   tab = open_game("/?slab=12")
-  helpers.cut_all(tab, dealt(12).model.cuts())
+  cut_all(tab, dealt(12).model.cuts())
   tab.click("Close")
   wait(1s)
-  helpers.choose(tab, :whale)
+  choose(tab, :whale)
   tab.click("Put back")
-  helpers.cut(tab, Cutter { shape: :whale, x: 165, y: 108, turn: 195 })
+  cut(tab, at(:whale, 165, 108, 195))
   wait(1s)
   tab.click("Keep working")
   expect scores(tab).last() == "90%"
@@ -154,13 +158,13 @@ test "the way back moves nothing as it comes and goes, even with a piece in its 
   tab = open_game("/?slab=12")
   places = fixed_places(tab)
   star = dealt(12).order(:star).cutter
-  helpers.try_out(tab, star)
-  expect helpers.way_back(tab) == "Back to 100%" and fixed_places(tab) == places
+  try_out(tab, star)
+  expect way_back(tab) == "Back to 100%" and fixed_places(tab) == places
   for (width, height) in sideways_phones { expect_all_in_view(tab, width, height) }
 
   tab.resize(1280, 800)
-  helpers.cut(tab, Cutter { ..star, shape: :elephant }.moved_to(star.x, star.y))
-  helpers.choose(tab, :star)
+  cut(tab, Cutter { ..star, shape: :elephant }.moved_to(star.x, star.y))
+  choose(tab, :star)
   expect tab.is_visible("The elephant is in the way.") and fixed_places(tab) == places
 }
 

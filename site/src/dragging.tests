@@ -1,11 +1,11 @@
 import test_tabs { BrowserTab, css, wait }
 
-import ./helpers { choose, color_on, cut, drag, held, lay, open_game, point_to, scores, to_pixels }
-import ./rules/cutter { Cutter }
+import ./helpers {
+  choose, color_on, cut, drag, held, lay, open_game, picked, point_to, scores, to_pixels,
+}
+import ./rules/samples { at }
 
 with test_tabs
-
-fn star_at(x: Int, y: Int, turn: Int = 0) -> Cutter { Cutter { shape: :star, x, y, turn } }
 
 fn touch(tab: BrowserTab, finger: Int, x: F64, y: F64) {
   (across, down) = to_pixels(tab, x, y)
@@ -19,31 +19,31 @@ fn slide(tab: BrowserTab, finger: Int, x: F64, y: F64) {
 
 test "a cutter follows a drag without jumping, and comes to a press on open clay" {
   tab = open_game()
-  expect held(tab) == star_at(120, 80)
+  expect held(tab) == at(:star, 120, 80, 0)
   drag(tab, (125.0, 85.0), (65.0, 55.0))
-  expect held(tab) == star_at(60, 50)
+  expect held(tab) == at(:star, 60, 50, 0)
   point_to(tab, 100.0, 100.0)
-  expect held(tab) == star_at(60, 50)
+  expect held(tab) == at(:star, 60, 50, 0)
   drag(tab, (180.0, 100.0), (182.0, 100.0))
-  expect held(tab) == star_at(182, 100)
+  expect held(tab) == at(:star, 182, 100, 0)
 }
 
 test "a cutter that's dragged off the slab stops at the edge" {
   tab = open_game()
   drag(tab, (120.0, 80.0), (280.0, 80.0))
-  expect held(tab) == star_at(120, 80).moved_to(999, 80)
+  expect held(tab) == at(:star, 120, 80, 0).moved_to(999, 80)
 }
 
 test "the ring and the wheel turn a cutter, and it's drawn as it lies" {
   tab = open_game()
   radius = Shape.star.ring_radius()
   drag(tab, (120.0 + radius, 80.0), (120.0, 150.0))
-  expect held(tab) == star_at(120, 80, turn: 90)
+  expect held(tab) == at(:star, 120, 80, 90)
   tab.scroll_by(css("#cutters"), 0.0, -100.0)
-  expect held(tab) == star_at(120, 80, turn: 84)
+  expect held(tab) == at(:star, 120, 80, 84)
 
   wait(500ms)
-  for i, point in star_at(120, 80, turn: 84).outline() {
+  for i, point in at(:star, 120, 80, 84).outline() {
     if i % 5 == 2 {
       expect color_on(tab, "#cutters", rounded(point.x - 0.5), rounded(point.y - 1.5)).a > 200
     }
@@ -58,12 +58,12 @@ test "one finger slides a cutter, two twist it, and an interruption lets go" {
   slide(tab, 1, 100.0, 70.0)
   touch(tab, 2, 160.0, 70.0)
   slide(tab, 2, 160.0, 130.0)
-  expect held(tab) == star_at(100, 70, turn: 45)
+  expect held(tab) == at(:star, 100, 70, 45)
   tab.cancel_touch()
 
   touch(tab, 3, 100.0, 70.0)
   slide(tab, 3, 90.0, 70.0)
-  expect held(tab) == star_at(90, 70, turn: 45)
+  expect held(tab) == at(:star, 90, 70, 45)
 }
 
 test "cutters stay where they were left, and a press on one picks it up" {
@@ -72,19 +72,19 @@ test "cutters stay where they were left, and a press on one picks it up" {
   choose(tab, :moon)
   expect held(tab)?.shape == Shape.moon
   drag(tab, (50.0, 50.0), (52.0, 50.0))
-  expect held(tab) == star_at(52, 50)
+  expect held(tab) == at(:star, 52, 50, 0)
   expect tab.has_text(css(".order.chosen"), "star")
 }
 
 test "with no cutter in hand, a press on a hole chooses its order" {
   tab = open_game()
-  cut(tab, star_at(60, 60))
-  cut(tab, Cutter { shape: :moon, x: 180, y: 100 })
+  cut(tab, at(:star, 60, 60, 0))
+  cut(tab, at(:moon, 180, 100, 0))
   point_to(tab, 60.0, 60.0)
   tab.pointer_down()
   tab.pointer_up()
   tab.click("Put back")
-  expect held(tab) == star_at(60, 60)
+  expect held(tab) == at(:star, 60, 60, 0)
 }
 
 test "a double click on the mat presses, even soon after a dialog" {
@@ -97,7 +97,7 @@ test "a double click on the mat presses, even soon after a dialog" {
   tab.double_click(css("#cutters"))
   wait(3s)
   tab.click("Put back")
-  expect held(tab) == star_at(60, 60)
+  expect held(tab) == at(:star, 60, 60, 0)
 }
 
 // What may happen while the button is held, and whether that slides or turns the cutter.
@@ -136,7 +136,7 @@ test "a double click presses exactly when the cutter lies still while each click
   // The clicks are on the cutter, on its ring and on bare clay.
   for x in [60.0, 60.0 + Shape.star.ring_radius(), 180.0] {
     for clicks in [[hold, :nothing], [Hold.nothing, hold]] {
-      lay(tab, star_at(60, 80))
+      lay(tab, at(:star, 60, 80, 0))
       for click in clicks { click.click_at(tab, x, 80.0) }
       tab.fire_event(css("#cutters"), "dblclick")
       expect scores(tab).size == if hold.moves_the_cutter { 0 } else { 1 }
@@ -149,11 +149,11 @@ test "a double click presses exactly when the cutter lies still while each click
 test "a drag goes on past the last of Press all's pieces, and P presses that cutter" {
   set_time_limit(120s)
   tab = open_game("/?slab=8")
-  lay(tab, star_at(36, 67, turn: 180))
-  lay(tab, Cutter { shape: :fish, x: 162, y: 49, turn: 60 })
+  lay(tab, at(:star, 36, 67, 180))
+  lay(tab, at(:fish, 162, 49, 60))
   tab.click("Press all")
   choose(tab, :elephant)
-  expect held(tab) == Cutter { shape: :elephant, x: 120, y: 120 }
+  expect held(tab) == at(:elephant, 120, 120, 0)
   point_to(tab, 120.0, 120.0)
   tab.pointer_down()
   point_to(tab, 140.0, 120.0)
@@ -162,8 +162,8 @@ test "a drag goes on past the last of Press all's pieces, and P presses that cut
   expect scores(tab) == ["100%", "100%"]
   point_to(tab, 170.0, 120.0)
   tab.pointer_up()
-  expect held(tab) == Cutter { shape: :elephant, x: 170, y: 120 }
-  expect helpers.picked(tab).ends_with("elephant")
+  expect held(tab) == at(:elephant, 170, 120, 0)
+  expect picked(tab).ends_with("elephant")
   expect tab.count(css(".order:nth-child(3) .contents, .order:nth-child(3) .marks")) == 0
 
   tab.press("p")

@@ -1,9 +1,10 @@
 import test_tabs { BrowserTab, css, wait }
 
 import ./helpers {
-  at, by_title, color_on, cut, cut_all, dealt, drag, held, lay, marks, open_game, picked, scores,
+  by_title, color_on, cut, cut_all, drag, held, lay, marks, open_game, picked, scores, solve,
   status, title, try_out, way_back,
 }
+import ./rules/samples { at, dealt }
 
 with test_tabs
 
@@ -37,7 +38,7 @@ test "an order's hints give its recipe and then its place, and outlast a reload"
 test "a hint says which piece took the clay that an order came from" {
   tab = open_game()
   place = dealt(1).order(:moon).cutter
-  cut(tab, Cutter { shape: :star, x: 0, y: 0 }.moved_to(place.x, place.y))
+  cut(tab, at(:star, 0, 0, 0).moved_to(place.x, place.y))
   helpers.choose(tab, :moon)
   tab.click("Hint: show the place")
   expect status(tab)
@@ -46,11 +47,11 @@ test "a hint says which piece took the clay that an order came from" {
 
 test "a piece that's put back stays on the gauge as the last try" {
   tab = open_game("/?slab=4")
-  first_try = Cutter { shape: :star, x: 120, y: 80 }
-  cut(tab, first_try)
+  last_try = at(:star, 120, 80, 0)
+  cut(tab, last_try)
   tab.click("Put back")
-  lay(tab, Cutter { shape: :star, x: 60, y: 60 })
-  expect guide(tab) == as_words(dealt(4).board.piece_under(first_try) else panic("there's room"))
+  lay(tab, at(:star, 60, 60, 0))
+  expect guide(tab) == as_words(dealt(4).board.piece_under(last_try) else panic("there's room"))
   expect tab.name_of(css("#guide")) == "Last try"
     and status(tab).starts_with("Your last star scored")
 }
@@ -76,14 +77,14 @@ test "however a cutter got to its place, it's there when the player comes back" 
     "wheel" => tab.scroll_by(css("#cutters"), 0.0, 100.0)
     "button" => tab.click("Turn left")
     else => {
-      cut(tab, Cutter { shape: :star, x: 60, y: 50 })
+      cut(tab, at(:star, 60, 50, 0))
       tab.reload()
       helpers.choose(tab, :star)
       tab.click("Put back")
     }
   }
 
-  (untouched, left) = (Cutter { shape: :star, x: 120, y: 80 }, held(tab))
+  (untouched, left) = (at(:star, 120, 80, 0), held(tab))
   expect left != untouched
   tab.click("Slabs")
   tab.click(css(".tile", showing: "Sunset"))
@@ -97,7 +98,7 @@ test "however a cutter got to its place, it's there when the player comes back" 
 test "a reload stays on a slab that was finished at the bare address, and a new visit moves on" {
   set_time_limit(120s)
   tab = open_game("/")
-  helpers.solve(tab, 1)
+  solve(tab, 1)
   tab.click("Close")
   tab.reload()
   expect title(tab) == "1. Two Colors" and scores(tab) == ["100%", "100%"]

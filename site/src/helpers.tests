@@ -7,12 +7,9 @@ import ./rules/clay { Pigment }
 import ./rules/cutter { Cutter }
 import ./rules/grid
 import ./rules/judging
-import ./rules/puzzle { Puzzle }
+import ./rules/samples { dealt }
 import ./rules/shapes { Shape }
 import ./rules/slab { Slab }
-
-// A fresh copy of a slab and its orders, to work out answers from.
-pub fn dealt(number: SlabNumber) -> Puzzle { catalog.level(number).design.deal() }
 
 pub fn open_game(address: Str = "/") -> BrowserTab {
   tab = open_tab(address)
@@ -20,8 +17,6 @@ pub fn open_game(address: Str = "/") -> BrowserTab {
   wait(200ms)
   tab
 }
-
-pub fn at(shape: Shape, x: Int, y: Int, turn: Int) -> Cutter { Cutter { shape, x, y, turn } }
 
 // The canvases are 256 cells wide, of which 8 on each side are the mat.
 pub fn to_pixels(tab: BrowserTab, x: F64, y: F64) -> (F64, F64) {
@@ -76,6 +71,7 @@ pub fn lay(tab: BrowserTab, goal: Cutter) {
   expect held(tab) == goal
 }
 
+// Lays a cutter, presses it, and waits for its piece.
 pub fn cut(tab: BrowserTab, cutter: Cutter) {
   lay(tab, cutter)
   tab.click("Press")

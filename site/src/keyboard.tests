@@ -1,7 +1,7 @@
 import test_tabs { css, wait }
 
-import ./helpers { choose, dealt, held, lay, open_game, point_to, scores }
-import ./rules/cutter { Cutter }
+import ./helpers { held, lay, open_game, point_to, scores }
+import ./rules/samples { at, dealt }
 import ./rules/shapes { Shape }
 
 with test_tabs
@@ -9,7 +9,7 @@ with test_tabs
 test "the keys slide and turn a cutter, and go further with Shift" {
   tab = open_game()
   for key in ["left", "left", "right", "shift+up", "down", "shift+e", "q"] { tab.press(key) }
-  expect held(tab) == Cutter { shape: :star, x: 119, y: 73, turn: 14 }
+  expect held(tab) == at(:star, 119, 73, 14)
 }
 
 test "the keys press, put back, give a hint and go round the cards" {
@@ -55,7 +55,7 @@ test "the help gives real mixes, and the keys rest while it's open" {
   expect tab.has_text(css(".examples p:first-child"), "Clover")
   tab.press("left")
   tab.press("escape")
-  expect held(tab) == Cutter { shape: :star, x: 120, y: 80 }
+  expect held(tab) == at(:star, 120, 80, 0)
 }
 
 test "the help explains clashes, Press all with its key, and the first try" {

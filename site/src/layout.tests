@@ -1,11 +1,13 @@
+import json
 import test_tabs { BrowserTab, css, wait }
 
 import ./helpers { choose, cut, drag, held, lay, open_game, start_over }
+import ./rules/samples { at }
 
 with test_tabs
 
-const star = Cutter { shape: :star, x: 50, y: 50, turn: 30 }
-const moon = Cutter { shape: :moon, x: 180, y: 100, turn: 90 }
+const star = at(:star, 50, 50, 30)
+const moon = at(:moon, 180, 100, 90)
 
 test "two tabs keep each other's cutters" {
   set_time_limit(120s)
@@ -55,12 +57,12 @@ test "Start over clears a cutter that was only moved" {
   drag(tab, (120.0, 80.0), (60.0, 50.0))
   expect tab.is_enabled("Start over")
   tab.reload()
-  expect held(tab) == Cutter { shape: :star, x: 60, y: 50 } and tab.is_enabled("Start over")
+  expect held(tab) == at(:star, 60, 50, 0) and tab.is_enabled("Start over")
 
   start_over(tab)
-  expect held(tab) == Cutter { shape: :star, x: 120, y: 80 } and tab.is_disabled("Start over")
+  expect held(tab) == at(:star, 120, 80, 0) and tab.is_disabled("Start over")
   tab.reload()
-  expect held(tab) == Cutter { shape: :star, x: 120, y: 80 } and tab.is_disabled("Start over")
+  expect held(tab) == at(:star, 120, 80, 0) and tab.is_disabled("Start over")
 }
 
 // What a player can do on a fresh slab, and whether that leaves anything to clear.
@@ -80,8 +82,8 @@ fn Deed.do_in(self, tab: BrowserTab) {
     :pick_a_card => choose(tab, :moon)
     :touch_a_cutter => {
       choose(tab, :moon)
-      at = held(tab)?.center() else panic("no cutter is in hand")
-      drag(tab, (at.x, at.y), (at.x + 0.3, at.y))
+      center = held(tab)?.center() else panic("no cutter is in hand")
+      drag(tab, (center.x, center.y), (center.x + 0.3, center.y))
     }
     :slide_and_undo => for key in ["left", "right"] { tab.press(key) }
     :slide => tab.press("left")
@@ -105,7 +107,7 @@ test "Start over is offered exactly when there's something to clear, and clears 
   tab.reload()
   expect tab.is_enabled("Start over") == deed.leaves_a_mark
   if deed.leaves_a_mark { start_over(tab) }
-  expect tab.is_disabled("Start over") and held(tab) == Cutter { shape: :star, x: 120, y: 80 }
+  expect tab.is_disabled("Start over") and held(tab) == at(:star, 120, 80, 0)
 }
 
 test "a moved cutter can be cleared when its place couldn't be saved, and only on its own slab" {

@@ -2,10 +2,10 @@ import json
 import test_tabs { BrowserTab, css, open_blank_tab, open_tab, wait }
 
 import ./helpers {
-  at, by_title, choose, color_on, cut, dealt, held, lay, open_game, scores, solve, status, title,
-  try_out, way_back,
+  by_title, choose, color_on, cut, cut_all, held, lay, open_game, scores, solve, start_over, status,
+  title, try_out, way_back,
 }
-import ./rules/cutter { Cutter }
+import ./rules/samples { at, dealt }
 import ./rules/shapes { Shape }
 
 with test_tabs
@@ -108,7 +108,7 @@ test "a tab that missed another's save adds to it, and can't cut the same clay a
   cat = `{"shape":"cat","x":` + each("120", "40") + `,"y":80,"turn":0}`
   save = `{"slabs":[[2,{"attempt":{"cuts":[` + cat + `],"presses":1}}]]}`
   tab.store(:local, "cut-and-knead", save, is_heard: false)
-  expect scores(tab) == [] and held(tab) == Cutter { shape: :star, x: 120, y: 80 }
+  expect scores(tab) == [] and held(tab) == at(:star, 120, 80, 0)
   tab.click("Press")
   wait(3s)
 
@@ -195,7 +195,7 @@ test "Start over in another tab forgets the best tries and the last ones" {
   first = open_game("/?slab=1")
   for cutter in [at(:star, 152, 107, 60), at(:moon, 160, 33, 30)] { try_out(first, cutter) }
   expect way_back(first) == "Back to 100%" and status(first) == "Your last moon scored 100%."
-  helpers.start_over(open_game("/?slab=1"))
+  start_over(open_game("/?slab=1"))
   for shape in [Shape.star, :moon] {
     choose(first, shape)
     expect way_back(first) == "" and status(first).starts_with("Drag the {shape.name}")
@@ -215,7 +215,7 @@ test "a try from before a Start over is gone, however late its tab hears and wha
   elsewhere.store(:local, "cut-and-knead", first.stored(:local, "cut-and-knead"))
   elsewhere.visit("/?slab=8")
   elsewhere.set_frame_rate(10)
-  helpers.start_over(elsewhere)
+  start_over(elsewhere)
   cut(elsewhere, at(:fish, 162, 49, 60))
   save = elsewhere.stored(:local, "cut-and-knead")
   first.store(:local, "cut-and-knead", save, is_heard: is_heard)
@@ -234,7 +234,7 @@ test "Start over on another slab forgets no try" {
   (first, second) = (open_game("/?slab=8"), open_game("/?slab=1"))
   try_out(first, at(:star, 36, 70, 180))
   second.click("Press")
-  helpers.start_over(second)
+  start_over(second)
   first.click("Back to 94%")
   expect scores(first) == ["94%"]
 }
@@ -280,7 +280,7 @@ test "starting over in a tab that missed another's hint keeps that hint counted"
   tab.click("Hint: show the place")
   save = `{"slabs":[[1,{"attempt":{"hints":[["star","place"],["moon","place"]]}}]]}`
   tab.store(:local, "cut-and-knead", save, is_heard: false)
-  helpers.start_over(tab)
+  start_over(tab)
 
   other = open_game()
   solve(other, 1)
@@ -344,14 +344,14 @@ test "a slab in an older save has no first try, and the others have one" {
   set_time_limit(120s)
   tab = open_with_save("/?slab=4", `{"slabs":[[4,{"best_stars":7}]]}`)
   expect by_title(tab) == ["Best ★ 7 of 9"] and not tab.has_text(css(".bench"), "first try")
-  helpers.cut_all(tab, dealt(4).model.cuts())
+  cut_all(tab, dealt(4).model.cuts())
   expect by_title(tab) == ["Best ★ 9 of 9"] and not tab.has_text(css(".results"), "First try")
   tab.click("Copy result")
   expect (tab.copied() else "").lines().size == 3
 
   tab.click("Next slab")
   wait(1s)
-  helpers.cut_all(tab, dealt(5).model.cuts())
+  cut_all(tab, dealt(5).model.cuts())
   expect by_title(tab) == ["Best ★ 9 of 9", "First try ★ 9 of 9"]
   tab.click("Close")
   tab.click("Slabs")
@@ -477,7 +477,7 @@ test "Start over, asked while the last piece is kneaded, can't wipe the next sla
   cut(tab, dealt(2).order(:star).cutter)
   tab.visit("/?slab=1")
   cut(tab, dealt(1).order(:star).cutter)
-  helpers.lay(tab, dealt(1).order(:moon).cutter)
+  lay(tab, dealt(1).order(:moon).cutter)
   tab.click("Press")
   tab.click("Start over")
   wait(4s)

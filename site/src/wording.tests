@@ -1,26 +1,22 @@
-import ./rules/board { Board }
-import ./rules/cutter { Cutter }
-import ./rules/grid
-import ./rules/slab { Slab }
+import ./rules/samples { at, half_yellow_slab }
 
-// A star on a slab whose left half is yellow, and whose right half is blue.
-fn star_at(x: Int) -> Piece {
-  board = Board(Slab.of(cell => if cell % grid.width < 120 { :yellow } else { :blue }))
-  board.piece_under(Cutter { shape: :star, x, y: 80 }) else panic("it's off the slab")
+fn star_piece(x: Int) -> Piece {
+  Piece.of(at(:star, x, 80, 0), half_yellow_slab()) else panic("it's off the slab")
 }
 
 test "a piece that falls short is told what it lacked" {
-  order = star_at(120)
+  order = star_piece(120)
   expect verdict(order, order) == "Spot on, at 100%!"
-  expect verdict(star_at(123), order) == "Very close, at 91%. It needed more yellow and less blue."
-  expect verdict(star_at(60), order) == "Not yet, at 31%. It needed more blue and less yellow."
+  expect verdict(star_piece(123), order)
+    == "Very close, at 91%. It needed more yellow and less blue."
+  expect verdict(star_piece(60), order) == "Not yet, at 31%. It needed more blue and less yellow."
   expect reminder(order, order) == "Your last star scored 100%."
-  expect reminder(star_at(60), order)
+  expect reminder(star_piece(60), order)
     == "Your last star scored 31%. It needed more blue and less yellow."
 }
 
 test "a clash names each of the other cutters, and a hole if there's one" {
-  spot = Spot { cutter: star_at(120).cutter, mix: star_at(120).tally, clashes: [:cat] }
+  spot = Spot { cutter: star_piece(120).cutter, mix: star_piece(120).tally, clashes: [:cat] }
   expect clash(spot) == "The star clashes with the cat."
   expect clash(Spot { ..spot, mix: none, clashes: [:moon, :cat, :whale] })
     == "The star is over a hole, and clashes with the moon, cat and whale."

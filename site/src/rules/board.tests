@@ -1,14 +1,11 @@
-// The left half is yellow, and the right half is blue.
-fn halves() -> Board {
-  Board(Slab.of(cell => if cell % grid.width < 120 { :yellow } else { :blue }))
-}
+import ./samples { half_yellow_slab }
 
 fn piece_of(board: Board, shape: Shape) -> Piece {
   board.pieces.get(shape) else panic("that piece hasn't been cut")
 }
 
 test "a piece is made of the clay under its cutter" {
-  var board = halves()
+  var board = Board(half_yellow_slab())
   expect board.press(Cutter { shape: :cat, x: 40, y: 40 })
   expect board.press(Cutter { shape: :star, x: 120, y: 100 })
   expect piece_of(board, :cat).color() == Pigment.yellow.color
@@ -20,7 +17,7 @@ test "a piece is made of the clay under its cutter" {
 }
 
 test "a cutter isn't pressed over a hole, over the edge, or twice" {
-  var board = halves()
+  var board = Board(half_yellow_slab())
   expect board.press(Cutter { shape: :star, x: 120, y: 80 })
   before = board
   expect not board.press(Cutter { shape: :cat, x: 160, y: 80 })
@@ -30,17 +27,17 @@ test "a cutter isn't pressed over a hole, over the edge, or twice" {
 }
 
 test "putting a piece back frees its clay" {
-  var board = halves()
+  var board = Board(half_yellow_slab())
   expect board.press(Cutter { shape: :star, x: 120, y: 80 })
   board.put_back(:star)
-  expect board == halves()
+  expect board == Board(half_yellow_slab())
   expect board.press(Cutter { shape: :cat, x: 120, y: 80 })
 }
 
 type Move = press(Cutter) | put_back(Shape)
 
 test "whatever is pressed and put back, no cell is in two pieces" (moves: List<Move>) {
-  var board = halves()
+  var board = Board(half_yellow_slab())
   for move in moves {
     match move {
       :press(cutter) => _ = board.press(cutter.moved_to(cutter.x, cutter.y))

@@ -1,5 +1,6 @@
 import ./catalog
 import ./grid
+import ./samples { half_yellow_slab }
 
 fn plan_of(cutters: [Cutter], slab: Slab) -> Plan {
   var plan = Plan()
@@ -34,7 +35,7 @@ test "however cutters are moved and pressed, their spots are as if worked out af
   steps: List<Step>,
 ) {
   set_time_limit(120s)
-  var board = Board(Slab.of(cell => if cell % grid.width < 120 { :yellow } else { :blue }))
+  var board = Board(half_yellow_slab())
   var plan = Plan(), lying = Map<Shape, Cutter>()
   for step in steps {
     match step {

@@ -1,6 +1,4 @@
-import ./catalog
-
-fn dealt() -> Puzzle { catalog.level(1).design.deal() }
+import ./samples { dealt }
 
 // Cuts for the first slab, whose orders are a star and a moon. The last two overlap.
 table Try    | cut: Cutter                                       | stars: Int {
@@ -12,7 +10,7 @@ table Try    | cut: Cutter                                       | stars: Int {
 }
 
 test "the best stars count only a finished slab, and outlast a worse finish" {
-  puzzle = dealt()
+  puzzle = dealt(1)
   var progress = Progress()
   expect progress.play(1, puzzle, :press(Try.exact_moon.cut))
   for (star, best) in [(Try.bad_star, 0), (:close_star, 5), (:exact_star, 6), (:close_star, 6)] {
@@ -99,7 +97,7 @@ fn ModelSlab.take_step(edit self, step: Step) -> Bool {
 // Any move may come at any time, since a tab that's out of date can send one that no longer fits.
 test "moves from any number of tabs agree with a plain model" (steps: List<(OneOrTwo, Step)>) {
   set_time_limit(120s)
-  puzzle = dealt()
+  puzzle = dealt(1)
   var progress = Progress(), models = [ModelSlab {}, ModelSlab {}]
   for (number, step) in steps {
     move: Move = match step {
@@ -127,7 +125,7 @@ test "moves from any number of tabs agree with a plain model" (steps: List<(OneO
 }
 
 test "going back replaces only the worse piece that it names, and raises the best stars" {
-  (puzzle, exact, close) = (dealt(), Try.exact_star.cut, Try.close_star.cut)
+  (puzzle, exact, close) = (dealt(1), Try.exact_star.cut, Try.close_star.cut)
   var progress = Progress()
   expect progress.play(1, puzzle, :press_all([close, Try.exact_moon.cut]))
   for refused in [
@@ -148,7 +146,7 @@ test "a round outlasts damage elsewhere in the save, and even the largest has a 
   save = `{"slabs":[[1,{"attempt":{"presses":-1,"round":4294967295}}]]}`
   var progress = read(save) else panic("it's lost")
   expect progress.attempt_at(1).round == 4_294_967_295
-  expect progress.play(1, dealt(), :start_over) and progress.attempt_at(1).round == 0
+  expect progress.play(1, dealt(1), :start_over) and progress.attempt_at(1).round == 0
 }
 
 const cat = `{"shape":"cat","x":37,"y":87,"turn":0}`
@@ -216,18 +214,18 @@ test "a first try is kept up to its slab's most, and only it is dropped if it ca
 
 test "a first try that's under way outlasts damage elsewhere in the save" {
   var progress = Progress()
-  expect progress.play(1, dealt(), :press(Try.close_star.cut))
+  expect progress.play(1, dealt(1), :press(Try.close_star.cut))
   var damaged =
     read(json.encode(progress).replace(`"presses":1`, `"presses":-1`)) else panic("it's lost")
-  expect damaged.play(1, dealt(), :put_back(Try.close_star.cut))
+  expect damaged.play(1, dealt(1), :put_back(Try.close_star.cut))
   expect damaged.first_try(1) == FirstTry.over(2)
 }
 
 test "a slab in an older save never gets a first try, and the others do" {
   var progress = read(`{"slabs":[[1,{}]]}`) else panic("it's lost")
   for number in [1, 2] {
-    expect progress.play(number, dealt(), :start_over)
-    expect progress.play(number, dealt(), :press_all([Try.exact_moon.cut, Try.close_star.cut]))
+    expect progress.play(number, dealt(1), :start_over)
+    expect progress.play(number, dealt(1), :press_all([Try.exact_moon.cut, Try.close_star.cut]))
   }
 
   expect progress.first_try(1) is none and progress.first_try(2) == FirstTry.over(5)

@@ -6,6 +6,7 @@ import ./cutter { Cutter }
 import ./grid
 import ./judging
 import ./puzzle { Puzzle }
+import ./samples { at, dealt }
 import ./shapes { Shape }
 
 // There are about six million places to try, so a whole tally is packed into an Int, with this many
@@ -78,7 +79,7 @@ fn best_cut_left(puzzle: Puzzle, shape: Shape) -> Cutter {
 }
 
 fn after_cutting(number: SlabNumber, cutter: Cutter) -> Puzzle {
-  var puzzle = catalog.level(number).design.deal()
+  var puzzle = dealt(number)
   expect puzzle.press(cutter)
   puzzle
 }
@@ -110,16 +111,14 @@ test "the search finds a narrow way out" {
 }
 
 // The early cut earns `stars`, and then nothing on the slab matches `later` by more than `best`.
-table Trap    | slab: SlabNumber | early: Cutter               | stars: Int | later: Shape | best: Int {
-  only_yellow | 5                | cut(:fish, 94, 110, 350)    | 3          | :turtle      | 75
-  black       | 7                | cut(:rabbit, 143, 102, 339) | 3          | :butterfly   | 73
-  raspberry   | 8                | cut(:rabbit, 168, 113, 133) | 3          | :elephant    | 68
-  deep_water  | 9                | cut(:turtle, 96, 94, 61)    | 3          | :whale       | 79
-  blue        | 10               | cut(:duck, 117, 90, 245)    | 1          | :butterfly   | 72
-  tight_fit   | 12               | cut(:moon, 149, 78, 138)    | 1          | :whale       | 80
+table Trap    | slab: SlabNumber | early: Cutter              | stars: Int | later: Shape | best: Int {
+  only_yellow | 5                | at(:fish, 94, 110, 350)    | 3          | :turtle      | 75
+  black       | 7                | at(:rabbit, 143, 102, 339) | 3          | :butterfly   | 73
+  raspberry   | 8                | at(:rabbit, 168, 113, 133) | 3          | :elephant    | 68
+  deep_water  | 9                | at(:turtle, 96, 94, 61)    | 3          | :whale       | 79
+  blue        | 10               | at(:duck, 117, 90, 245)    | 1          | :butterfly   | 72
+  tight_fit   | 12               | at(:moon, 149, 78, 138)    | 1          | :whale       | 80
 }
-
-fn cut(shape: Shape, x: Int, y: Int, turn: Int) -> Cutter { Cutter { shape, x, y, turn } }
 
 test "every slab of the course that's short of a pigment has a trap here" {
   numbers = List.filled_by(catalog.course.size, i => i + 1)

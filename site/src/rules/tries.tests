@@ -1,5 +1,5 @@
-import ./catalog
 import ./cutter { Cutter }
+import ./samples { dealt }
 
 // Cuts for the eighth slab, with the matches that they get.
 table Try      | cut: Cutter                                      | percent: Int {
@@ -15,7 +15,7 @@ test "the last and best tries agree with a list of every piece that was put back
   pressed: List<Try>,
 ) {
   set_time_limit(120s)
-  var puzzle = catalog.level(8).design.deal(), tries = Tries()
+  var puzzle = dealt(8), tries = Tries()
   for at, next in pressed {
     shape = next.cut.shape
     earlier = pressed[..at].filter(it => it.cut.shape == shape)

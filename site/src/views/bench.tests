@@ -1,11 +1,11 @@
 import test_tabs { BoundingBox, BrowserTab, css, wait }
 
 import ../helpers {
-  choose, color_on, cut, dealt, held, is_within, lay, open_game, scores, point_to, status,
+  choose, color_on, cut, held, is_within, lay, open_game, point_to, scores, status,
 }
-import ../rules/clay { Pigment }
 import ../rules/cutter { Cutter }
 import ../rules/grid
+import ../rules/samples { at, dealt }
 import ../rules/shapes { Shape }
 
 with test_tabs
@@ -25,7 +25,7 @@ fn counted_by_hand(cutter: Cutter) -> List<Text> {
 
 test "the gauge shows what's in the cutter, above the order's recipe" {
   tab = open_game()
-  star = Cutter { shape: :star, x: 150, y: 100, turn: 30 }
+  star = at(:star, 150, 100, 30)
   lay(tab, star)
   expect tab.texts(css("#mix .portion")) == counted_by_hand(star)
   expect tab.texts(css("#guide .portion")) == counted_by_hand(dealt(1).order(:star).cutter)
@@ -56,8 +56,8 @@ test "a perfect cut leaves a hole, earns three stars, and moves on to the next o
 
 test "a cutter can't be pressed over a hole, until that piece is put back" {
   tab = open_game()
-  cut(tab, Cutter { shape: :star, x: 120, y: 80 })
-  lay(tab, Cutter { shape: :moon, x: 140, y: 80 })
+  cut(tab, at(:star, 120, 80, 0))
+  lay(tab, at(:moon, 140, 80, 0))
   expect tab.is_disabled("Press")
   expect status(tab) == "The moon is over a hole. Move it onto uncut clay."
   point_to(tab, 140.0, 80.0)
@@ -66,7 +66,7 @@ test "a cutter can't be pressed over a hole, until that piece is put back" {
 
   choose(tab, :star)
   tab.click("Put back")
-  expect held(tab) == Cutter { shape: :star, x: 120, y: 80 }
+  expect held(tab) == at(:star, 120, 80, 0)
   expect color_on(tab, "#slab", 120, 80).a == 255 and tab.count(css(".order .score")) == 0
   choose(tab, :moon)
   expect tab.is_enabled("Press")
@@ -87,7 +87,7 @@ test "a double click takes only one hint, and doesn't press a piece that it puts
 
 test "a card shows the color that was made, and not the one that was wanted" {
   tab = open_game()
-  star = Cutter { shape: :star, x: 120, y: 80 }
+  star = at(:star, 120, 80, 0)
   made = dealt(1).board.piece_under(star) else panic("there's room")
   cut(tab, star)
   expect made.color() != dealt(1).order(:star).color()
@@ -155,8 +155,8 @@ test "every share in every gauge has a number, on any screen, and no mix moves t
 
 test "a filled card has no Next order while the finishing piece is kneaded" {
   tab = open_game()
-  cut(tab, Cutter { shape: :star, x: 152, y: 107, turn: 60 })
-  lay(tab, Cutter { shape: :moon, x: 160, y: 33, turn: 30 })
+  cut(tab, at(:star, 152, 107, 60))
+  lay(tab, at(:moon, 160, 33, 30))
   tab.click("Press")
   choose(tab, :star)
   expect tab.is_visible("Kneading…") and tab.texts(css(".tools button")) == ["Put back"]
@@ -167,10 +167,7 @@ test "Next order shows on a filled card exactly when there's an order to go to, 
   (is_hit, delay) = (each(false, true), each(0s, 2700ms))
   tab = open_game()
   cut(tab, dealt(1).order(:star).cutter)
-  lay(
-    tab,
-    if is_hit { dealt(1).order(:moon).cutter } else { Cutter { shape: :moon, x: 45, y: 40 } },
-  )
+  lay(tab, if is_hit { dealt(1).order(:moon).cutter } else { at(:moon, 45, 40, 0) })
   tab.click("Press")
   choose(tab, :star)
   wait(delay)

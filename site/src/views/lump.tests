@@ -1,9 +1,10 @@
 import test_tabs { BrowserTab, becomes_true, css, wait }
 
 import ../helpers {
-  at, by_title, choose, color_on, cut_all, dealt, held, lay, open_game, picked, point_to, scores,
-  status, to_color,
+  by_title, choose, color_on, cut_all, held, lay, open_game, picked, point_to, scores, status,
+  to_color,
 }
+import ../rules/samples { at, dealt }
 
 with test_tabs
 

@@ -1,10 +1,10 @@
 import test_tabs { BrowserTab, css, wait }
 
 import ../helpers {
-  choose, color_on, cut, dealt, lay, nearest_pigment, open_game, plain_pigment, point_to, to_color,
+  choose, color_on, cut, lay, nearest_pigment, open_game, plain_pigment, point_to, to_color,
   to_pixels,
 }
-import ../rules/cutter { Cutter }
+import ../rules/samples { at, dealt }
 import ../rules/grid
 
 with test_tabs
@@ -67,9 +67,9 @@ test "a cutter has a warning sign only while it's over a hole or clashes, in han
   set_time_limit(120s)
   is_hole = each(false, true)
   tab = open_game()
-  moon = Cutter { shape: :moon, x: 60, y: 80 }
+  moon = at(:moon, 60, 80, 0)
   if is_hole { cut(tab, moon) } else { lay(tab, moon) }
-  lay(tab, Cutter { shape: :star, x: 180, y: 80 })
+  lay(tab, at(:star, 180, 80, 0))
   point_to(tab, 180.0, 80.0)
   tab.pointer_down()
   for (x, is_marked) in [(100, true), (180, false), (100, true)] {

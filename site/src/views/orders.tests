@@ -1,22 +1,16 @@
 import test_tabs { css }
 
-import ../helpers { choose, cut, dealt, lay, marks, open_game, point_to, scores, status }
+import ../helpers { choose, cut, has_background, lay, marks, open_game, point_to, scores, status }
 import ../rules/clay { Pigment }
-import ../rules/cutter { Cutter }
+import ../rules/samples { at, dealt }
 
 with test_tabs
 
 test "a card has a bar of what's in its cutter, unless that's put away or over a hole" {
   set_time_limit(120s)
   tab = open_game("/?slab=8")
-  star = Cutter { shape: :star, x: 60, y: 50 }
-  for cutter in [
-    star,
-    Cutter { shape: :fish, x: 80, y: 60 },
-    Cutter { shape: :elephant, x: 204, y: 108, turn: 240 },
-  ] {
-    lay(tab, cutter)
-  }
+  star = at(:star, 60, 50, 0)
+  for cutter in [star, at(:fish, 80, 60, 0), at(:elephant, 204, 108, 240)] { lay(tab, cutter) }
 
   bar = ".order:first-child .contents"
   expect marks(tab) == ["Clashes", "Clashes", "", ""] and tab.count(css(".contents")) == 3
@@ -24,7 +18,7 @@ test "a card has a bar of what's in its cutter, unless that's put away or over a
   whole = tab.bounding_box(css(bar)).width
   for i, (pigment, part) in [(Pigment.yellow, 0.01), (:blue, 0.55), (:white, 0.44)] {
     streak = "{bar} span:nth-child({i + 1})"
-    expect helpers.has_background(tab, streak, pigment.color)
+    expect has_background(tab, streak, pigment.color)
     expect (tab.bounding_box(css(streak)).width - part * whole).abs() < 0.5
   }
 
@@ -48,9 +42,9 @@ test "a card's bar gives a trace of pigment as the gauge does" {
 test "cards are marked during a drag, from the first cell that two cutters share" {
   set_time_limit(120s)
   tab = open_game("/?slab=5")
-  lay(tab, Cutter { shape: :fish, x: 77, y: 74, turn: 255 })
-  lay(tab, Cutter { shape: :turtle, x: 118, y: 98, turn: 30 })
-  lay(tab, Cutter { shape: :moon, x: 41, y: 112, turn: 240 })
+  lay(tab, at(:fish, 77, 74, 255))
+  lay(tab, at(:turtle, 118, 98, 30))
+  lay(tab, at(:moon, 41, 112, 240))
   expect marks(tab) == ["", "", ""]
   point_to(tab, 41.0, 112.0)
   tab.pointer_down()
@@ -73,9 +67,9 @@ test "cards are marked during a drag, from the first cell that two cutters share
 test "a cutter that's over a hole and clashes too has both marks" {
   set_time_limit(120s)
   tab = open_game("/?slab=8")
-  cut(tab, Cutter { shape: :star, x: 60, y: 80 })
-  lay(tab, Cutter { shape: :rabbit, x: 135, y: 80 })
-  lay(tab, Cutter { shape: :fish, x: 100, y: 80 })
+  cut(tab, at(:star, 60, 80, 0))
+  lay(tab, at(:rabbit, 135, 80, 0))
+  lay(tab, at(:fish, 100, 80, 0))
   expect marks(tab) == ["", "Over a hole, Clashes", "Clashes", ""]
   expect status(tab) == "The fish is over a hole, and clashes with the rabbit."
 }

@@ -1,7 +1,10 @@
-import test_tabs { css, role, wait }
+import test_tabs { css, wait }
 
-import ../helpers { choose, color_on, cut, dealt, held, lay, open_game, solve, start_over, title }
+import ../helpers {
+  choose, color_on, cut, has_background, held, lay, open_game, scores, solve, start_over, title,
+}
 import ../rules/cutter { Cutter }
+import ../rules/samples { dealt }
 
 with test_tabs
 
@@ -29,7 +32,7 @@ test "a perfect slab is celebrated, can be shared, and leads to the next" {
     color = dealt(1).order(shape).color()
     exhibit = ".results li:nth-child({i + 1})"
     expect tab.attribute(css("{exhibit} .top"), "fill") == "{color}ff"
-    expect helpers.has_background(tab, "{exhibit} .swatch", color)
+    expect has_background(tab, "{exhibit} .swatch", color)
   }
 
   tab.click("Copy result")
@@ -102,7 +105,7 @@ test "a double click on Next slab cuts nothing from the next slab" {
   solve(tab, 1)
   tab.double_click("Next slab")
   wait(3s)
-  expect title(tab) == "2. Sunset" and helpers.scores(tab) == []
+  expect title(tab) == "2. Sunset" and scores(tab) == []
 }
 
 test "a result counts each hint that was ever taken on its slab, once" {

@@ -1,6 +1,7 @@
 import test_tabs { css, wait }
 
-import ../helpers { color_on, cut, dealt, held, open_game, scores, title }
+import ../helpers { color_on, cut, held, nearest_pigment, open_game, plain_pigment, scores, title }
+import ../rules/samples { dealt }
 
 with test_tabs
 
@@ -54,8 +55,8 @@ test "a tile shows its own slab" {
   scale = tab.bounding_box(thumbnail).width / F64(grid.width)
   slab = dealt(9).board.slab
   for x in 20..grid.width by 20 {
-    pigment = helpers.plain_pigment(slab, x, 80) else continue
+    pigment = plain_pigment(slab, x, 80) else continue
     pixel = tab.color_at(thumbnail, (F64(x) + 0.5) * scale, 80.5 * scale)
-    expect helpers.nearest_pigment(pixel) == pigment
+    expect nearest_pigment(pixel) == pigment
   }
 }

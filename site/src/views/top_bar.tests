@@ -1,6 +1,7 @@
 import test_tabs { BrowserTab, css, wait }
 
-import ../helpers { at, by_title, choose, cut, cut_all, dealt, lay, open_game, solve }
+import ../helpers { by_title, choose, cut, cut_all, lay, open_game, scores, solve }
+import ../rules/samples { at, dealt }
 import ../rules/shapes { Shape }
 
 with test_tabs
@@ -55,7 +56,7 @@ test "Start over ends a first try only if it puts back a piece, and a reload doe
   expect by_title(tab) == [] and shows_stakes(tab)
 
   cut(tab, at(:fish, 94, 110, 350))
-  expect helpers.scores(tab) == ["96%"] and by_title(tab) == ["First try ★ 3 so far"]
+  expect scores(tab) == ["96%"] and by_title(tab) == ["First try ★ 3 so far"]
   tab.reload()
   expect by_title(tab) == ["First try ★ 3 so far"] and shows_stakes(tab)
   tab.click("Start over")
