@@ -2,8 +2,8 @@ import json
 import test_tabs { BoundingBox, BrowserTab, css, open_blank_tab, wait }
 
 import ./helpers {
-  by_title, choose, cut, cut_all, has_background, held, is_within, lay, open_game, scores, status,
-  title, try_out, way_back,
+  by_title, choose, cut, cut_all, has_background, held, is_within, lay, open_game, scores, screens,
+  status, title, try_out, way_back,
 }
 import ./rules/cutter { Cutter }
 import ./rules/samples { at, dealt }
@@ -28,10 +28,9 @@ test "each card has its own order's swatch and name" {
 }
 
 test "the most crowded slab fits each screen, with the whole bench in view" {
+  set_time_limit(120s)
   tab = open_game("/?slab=12")
-  for (width, height) in [
-    (1280, 800), (1366, 650), (768, 1024), (800, 600), (844, 390), (390, 700), (320, 640),
-  ] {
+  for (width, height) in screens {
     tab.resize(width, height)
     bench = tab.bounding_box(css(".bench"))
     expect not tab.overflows_horizontally(css("html")) and bench.y + bench.height <= F64(height)
@@ -58,20 +57,16 @@ fn expect_all_in_view(tab: BrowserTab, width: Int, height: Int) {
 }
 
 test "the whole slab and the four buttons fit a desktop, and a phone either way up" {
-  (width, height) = each((844, 390), (390, 844), (1280, 800))
+  set_time_limit(120s)
   tab = open_game("/?slab=9")
-  expect_all_in_view(tab, width, height)
+  for (width, height) in screens { expect_all_in_view(tab, width, height) }
   tab.press("h")
   expect tab.name_of(css("#guide")) == "Recipe" and tab.count(css(".tools button")) == 4
-  expect_all_in_view(tab, width, height)
+  for (width, height) in screens { expect_all_in_view(tab, width, height) }
 }
 
-const sideways_phones = [
-  (568, 320), (640, 360), (667, 375), (740, 360), (750, 340), (844, 390), (915, 412), (932, 430),
-]
-
 // These slabs have the longest blurb, the most cards and the longest title.
-test "any phone on its side shows all that's needed to play, whatever the slab" {
+test "any screen shows all that's needed to play, whatever the slab" {
   set_time_limit(120s)
   number = each(1, 12, 99_999_999)
   tab = open_game("/?slab={number}")
@@ -79,7 +74,7 @@ test "any phone on its side shows all that's needed to play, whatever the slab" 
   for key in ["h", "p"] {
     tab.press(key)
     wait(3s)
-    for (width, height) in sideways_phones { expect_all_in_view(tab, width, height) }
+    for (width, height) in screens { expect_all_in_view(tab, width, height) }
   }
 
   expect tab.is_visible("Put back")
@@ -87,10 +82,10 @@ test "any phone on its side shows all that's needed to play, whatever the slab" 
 
 test "six cutters can be pressed at once on any screen, and a reload keeps every piece" {
   set_time_limit(120s)
-  sizes = [(1280, 800), (800, 600), (390, 844), (844, 390)]
   tab = open_game("/?slab=12")
   for cutter in dealt(12).model.cuts() { lay(tab, cutter) }
-  for (width, height) in sizes { expect_all_in_view(tab, width, height) }
+  for (width, height) in screens { expect_all_in_view(tab, width, height) }
+  tab.resize(844, 390)
   tab.click("Press all")
   wait(500ms)
   expect status(tab) == "Kneading the star…" and scores(tab) == [] and by_title(tab) == []
@@ -98,16 +93,13 @@ test "six cutters can be pressed at once on any screen, and a reload keeps every
   tab.reload()
   expect scores(tab) == List.filled(6, "100%")
   expect by_title(tab) == ["Best ★ 18 of 18", "First try ★ 18 of 18"]
-  for (width, height) in sizes { expect_all_in_view(tab, width, height) }
+  for (width, height) in screens { expect_all_in_view(tab, width, height) }
 }
 
 // Checks that everything fits each screen, and gives the places of what mustn't move.
 fn fixed_places(tab: BrowserTab) -> List<BoundingBox> {
   var places = List<BoundingBox>()
-  for (width, height) in [
-    (320, 640), (390, 700), (568, 320), (575, 900), (740, 360), (800, 600), (844, 390), (900, 700),
-    (1024, 600), (1366, 650), (1280, 800),
-  ] {
+  for (width, height) in screens {
     expect_all_in_view(tab, width, height)
     expect not tab.overflows_horizontally(css("hgroup, .scores"))
     places += tab.bounding_boxes(css("nav, #slab, .mixes, .tools, .press-all button"))
@@ -142,12 +134,13 @@ test "the way back to a best try fits any screen of a finished slab, and finishe
   wait(1s)
   tab.click("Keep working")
   expect scores(tab).last() == "90%"
-  for (width, height) in [(1280, 800), (800, 600), (390, 844), (844, 390)] {
+  for (width, height) in screens {
     expect_all_in_view(tab, width, height)
     expect tab.texts(css(".bench button"))
       == ["Put back", "See results", "Press all", "Back to 100%"]
   }
 
+  tab.resize(844, 390)
   tab.click("Back to 100%")
   wait(1s)
   expect tab.texts(css(".summary")) == ["18 of 18 stars, in 7 presses, with no hints"]
@@ -160,9 +153,7 @@ test "the way back moves nothing as it comes and goes, even with a piece in its 
   star = dealt(12).order(:star).cutter
   try_out(tab, star)
   expect way_back(tab) == "Back to 100%" and fixed_places(tab) == places
-  for (width, height) in sideways_phones { expect_all_in_view(tab, width, height) }
 
-  tab.resize(1280, 800)
   cut(tab, Cutter { ..star, shape: :elephant }.moved_to(star.x, star.y))
   choose(tab, :star)
   expect tab.is_visible("The elephant is in the way.") and fixed_places(tab) == places

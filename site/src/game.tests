@@ -1,9 +1,6 @@
 import test_tabs { BrowserTab, css, wait }
 
-import ./helpers {
-  by_title, color_on, cut, cut_all, drag, held, lay, marks, open_game, picked, scores, solve,
-  status, title, try_out, way_back,
-}
+import ./helpers { by_title, color_on, cut, cut_all, drag, held, lay, marks, open_game, picked, scores, solve, status, title, try_out, way_back }
 import ./rules/samples { at, dealt }
 
 with test_tabs

@@ -11,6 +11,19 @@ import ./rules/samples { dealt }
 import ./rules/shapes { Shape }
 import ./rules/slab { Slab }
 
+// The sizes of screen that the layout is tried on. A loop over them ends on the size that a tab
+// opens with.
+pub const screens: List<(Int, Int)> = [
+  // Phones that are upright.
+  (320, 640), (390, 700), (390, 844),
+
+  // Phones on their sides.
+  (568, 320), (640, 360), (667, 375), (740, 360), (750, 340), (844, 390), (915, 412), (932, 430),
+
+  // Tablets and windows.
+  (575, 900), (768, 1024), (800, 600), (900, 700), (1024, 600), (1366, 650), (1280, 800),
+]
+
 pub fn open_game(address: Str = "/") -> BrowserTab {
   tab = open_tab(address)
   tab.set_frame_rate(10)

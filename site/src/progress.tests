@@ -2,8 +2,8 @@ import json
 import test_tabs { BrowserTab, css, open_blank_tab, open_tab, wait }
 
 import ./helpers {
-  by_title, choose, color_on, cut, cut_all, held, lay, open_game, scores, solve, start_over, status,
-  title, try_out, way_back,
+  by_title, choose, color_on, cut, cut_all, held, lay, open_game, scores, screens, solve,
+  start_over, status, title, try_out, way_back,
 }
 import ./rules/samples { at, dealt }
 import ./rules/shapes { Shape }
@@ -414,9 +414,7 @@ test "the notice outlasts a move, and covers nothing that's needed to play" {
   tab.click("Press")
   wait(3s)
   expect scores(tab).size == 1 and tab.is_visible(notice)
-  for (width, height) in [
-    (1280, 800), (1366, 650), (390, 844), (320, 640), (844, 390), (568, 320),
-  ] {
+  for (width, height) in screens {
     tab.resize(width, height)
     box = tab.bounding_box(css(".toast"))
     expect box.x >= 0.0 and box.y >= 0.0 and box.x + box.width <= F64(width)

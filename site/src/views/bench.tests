@@ -1,7 +1,7 @@
 import test_tabs { BoundingBox, BrowserTab, css, wait }
 
 import ../helpers {
-  choose, color_on, cut, held, is_within, lay, open_game, point_to, scores, status,
+  choose, color_on, cut, held, is_within, lay, open_game, point_to, scores, screens, status,
 }
 import ../rules/cutter { Cutter }
 import ../rules/grid
@@ -107,8 +107,9 @@ fn expect_readable_numbers(tab: BrowserTab) {
 }
 
 test "a small share has its number on a desktop, and on a phone either way up" {
+  set_time_limit(120s)
   tab = open_game("/?slab=9")
-  for (width, height) in [(1280, 800), (390, 844), (844, 390)] {
+  for (width, height) in screens {
     tab.resize(width, height)
     expect tab.texts(css("#mix .portion")) == ["22% yellow", "4% blue", "61% white", "13% black"]
     expect_readable_numbers(tab)
@@ -118,10 +119,7 @@ test "a small share has its number on a desktop, and on a phone either way up" {
 // Checks the gauge's numbers on each size of screen, and gives the places of the slab and buttons.
 fn survey(tab: BrowserTab) -> List<BoundingBox> {
   var places = List<BoundingBox>()
-  for (width, height) in [
-    (320, 640), (390, 844), (568, 320), (575, 900), (844, 390), (900, 700), (1366, 650),
-    (1280, 800),
-  ] {
+  for (width, height) in screens {
     tab.resize(width, height)
     expect_readable_numbers(tab)
     places += tab.bounding_boxes(css("#slab, .tools button"))
