@@ -1,11 +1,11 @@
-import json
 import test_tabs { BoundingBox, BrowserTab, css, open_blank_tab, wait }
 
 import ./helpers {
   by_title, choose, cut, cut_all, has_background, held, is_within, lay, open_game, scores, screens,
-  status, title, try_out, way_back,
+  status, store_save, stored_save, title, try_out, way_back,
 }
 import ./rules/cutter { Cutter }
+import ./rules/handwritten { save_of, saved_slab }
 import ./rules/samples { at, dealt }
 
 with test_tabs
@@ -70,7 +70,7 @@ test "any screen shows all that's needed to play, whatever the slab" {
   set_time_limit(120s)
   number = each(1, 12, 99_999_999)
   tab = open_game("/?slab={number}")
-  tab.store(:local, "cut-and-knead", `{"slabs":[[` + "{number}" + `,{"best_stars":6}]]}`)
+  store_save(tab, save_of([saved_slab(number, best_stars: 6)]))
   for key in ["h", "p"] {
     tab.press(key)
     wait(3s)
@@ -117,8 +117,7 @@ test "no clash, score or end of a first try moves the slab, the gauge or the but
   for shape in dealt(number).shapes() { lay(tab, Cutter { shape, x: 120, y: 80 }) }
   expect status(tab).contains("clashes") and fixed_places(tab) == places
 
-  entry = json.fill(`[?, {"best_stars": ?, "first_try": {"over": ?}}]`, number, most, most)
-  tab.store(:local, "cut-and-knead", `{"slabs":[` + entry + "]}")
+  store_save(tab, save_of([saved_slab(number, first_try: most, best_stars: most)]))
   expect by_title(tab).size == 2 and fixed_places(tab) == places
 }
 
@@ -180,7 +179,7 @@ fn outcome(clicks: [Str], is_double: Bool) -> (Text?, Cutter?) {
   last = clicks[clicks.size - 1]
   if is_double { tab.double_click(last) } else { tab.click(last) }
   wait(1s)
-  (tab.stored(:local, "cut-and-knead"), held(tab))
+  (stored_save(tab), held(tab))
 }
 
 test "a double click on a button does what one click does, whatever lies under it" {

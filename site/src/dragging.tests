@@ -1,6 +1,8 @@
 import test_tabs { BrowserTab, css, wait }
 
-import ./helpers { choose, color_on, cut, drag, held, lay, open_game, picked, point_to, scores, to_pixels }
+import ./helpers {
+  choose, color_on, cut, drag, held, lay, open_game, picked, point_to, scores, to_pixels,
+}
 import ./rules/samples { at }
 
 with test_tabs

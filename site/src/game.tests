@@ -1,6 +1,10 @@
 import test_tabs { BrowserTab, css, wait }
 
-import ./helpers { by_title, color_on, cut, cut_all, drag, held, lay, marks, open_game, picked, scores, solve, status, title, try_out, way_back }
+import ./helpers {
+  by_title, color_on, cut, cut_all, drag, held, lay, marks, open_game, picked, scores, solve,
+  status, store_save, stored_save, title, try_out, way_back,
+}
+import ./rules/handwritten { save_of, saved_slab }
 import ./rules/samples { at, dealt }
 
 with test_tabs
@@ -110,7 +114,7 @@ test "at any address, a reload stays on the slab that's showing, and Back takes 
   expect title(tab) == "1. Two Colors"
 
   // Another tab finishes it, so it's no longer the first unfinished slab.
-  tab.store(:local, "cut-and-knead", `{"slabs":[[1,{"best_stars":6}]]}`)
+  store_save(tab, save_of([saved_slab(1, best_stars: 6)]))
   tab.reload()
   expect title(tab) == "1. Two Colors"
   tab.back()
@@ -133,7 +137,7 @@ test "Press all waits for a clash to be cleared, and then finishes the slab" {
   expect marks(tab) == ["Clashes", "Clashes", ""] and tab.is_disabled("Press all")
   expect press_all_note(tab) == "Not while cutters clash."
   tab.press("a")
-  expect tab.stored(:local, "cut-and-knead") is none and status(tab).contains("clashes")
+  expect stored_save(tab) is none and status(tab).contains("clashes")
 
   tab.press("left")
   tab.press("a")
@@ -201,17 +205,17 @@ test "Press all says that every order is cut for as long as each has a piece, ev
 }
 
 fn saved_presses(tab: BrowserTab, number: SlabNumber) -> u16? {
-  saves.read(try tab.stored(:local, "cut-and-knead"))?.attempt_at(number).presses
+  saves.read(try stored_save(tab))?.attempt_at(number).presses
 }
 
 test "going back brings the best try to its card at once, and it's saved like any other piece" {
   set_time_limit(120s)
   tab = open_game("/?slab=8")
   cut(tab, at(:star, 36, 70, 180))
-  save = tab.stored(:local, "cut-and-knead")
+  save = stored_save(tab)
   tab.press("b")
   expect scores(tab) == ["94%"] and way_back(tab) == ""
-  expect tab.stored(:local, "cut-and-knead") == save
+  expect stored_save(tab) == save
   tab.click("Put back")
   cut(tab, at(:star, 36, 75, 180))
   expect scores(tab) == ["84%"]
@@ -344,11 +348,11 @@ test "a best try waits for any piece that has taken its clay, and the card keeps
   if each(false, true) { cut(tab, at(:star, 160, 80, 0)) }
   cut(tab, at(:fish, 50, 70, 0))
   helpers.choose(tab, :star)
-  (save, cutter) = (tab.stored(:local, "cut-and-knead"), held(tab))
+  (save, cutter) = (stored_save(tab), held(tab))
   expect tab.is_disabled("Back to 94%")
   expect tab.texts(css("#go-back-note")) == ["The fish is in the way."]
   tab.press("b")
-  expect tab.stored(:local, "cut-and-knead") == save and held(tab) == cutter
+  expect stored_save(tab) == save and held(tab) == cutter
   expect guide(tab) == ["27% blue", "73% white"]
 
   // The fish's cutter is left lying there, which is in nobody's way.

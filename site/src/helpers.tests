@@ -1,6 +1,6 @@
 // What the page tests share. Places are given in the slab's cells.
 import colors { Color }
-import test_tabs { BoundingBox, BrowserTab, TestColor, css, open_tab, wait }
+import test_tabs { BoundingBox, BrowserTab, TestColor, css, open_blank_tab, open_tab, wait }
 
 import ./rules/catalog { SlabNumber }
 import ./rules/clay { Pigment }
@@ -29,6 +29,22 @@ pub fn open_game(address: Str = "/") -> BrowserTab {
   tab.set_frame_rate(10)
   wait(200ms)
   tab
+}
+
+pub fn open_with_save(address: Str, save: Str) -> BrowserTab {
+  tab = open_blank_tab()
+  store_save(tab, save)
+  tab.visit(address)
+  tab.set_frame_rate(10)
+  wait(200ms)
+  tab
+}
+
+pub fn stored_save(tab: BrowserTab) -> Text? { tab.stored(:local, "cut-and-knead") }
+
+// Saves as another tab would. A tab that's frozen in the background doesn't hear of that.
+pub fn store_save(tab: BrowserTab, save: Str?, is_heard: Bool = true) {
+  tab.store(:local, "cut-and-knead", save, is_heard: is_heard)
 }
 
 // The canvases are 256 cells wide, of which 8 on each side are the mat.

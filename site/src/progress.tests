@@ -1,25 +1,17 @@
-import json
 import test_tabs { BrowserTab, css, open_blank_tab, open_tab, wait }
 
 import ./helpers {
-  by_title, choose, color_on, cut, cut_all, held, lay, open_game, scores, screens, solve,
-  start_over, status, title, try_out, way_back,
+  by_title, choose, color_on, cut, cut_all, held, lay, open_game, open_with_save, scores, screens,
+  solve, start_over, status, store_save, stored_save, title, try_out, way_back,
 }
+import ./rules/cutter { Cutter }
+import ./rules/handwritten { damaged, save_of, saved_attempt, saved_slab }
 import ./rules/samples { at, dealt }
 import ./rules/shapes { Shape }
 
 with test_tabs
 
 const notice = "Your saved game couldn't be read, so you're starting afresh."
-
-fn open_with_save(address: Str, save: Str) -> BrowserTab {
-  tab = open_blank_tab()
-  tab.store(:local, "cut-and-knead", save)
-  tab.visit(address)
-  tab.set_frame_rate(10)
-  wait(200ms)
-  tab
-}
 
 test "a reload keeps the pieces that were cut, and not those that were put back" {
   set_time_limit(120s)
@@ -101,18 +93,17 @@ test "a piece that's put back in another tab stops being kneaded" {
   expect first.count(css("#lump")) == 0 and held(first)?.shape == Shape.star
 }
 
-// A tab that's frozen in the background doesn't hear of other tabs' saves.
 test "a tab that missed another's save adds to it, and can't cut the same clay again" {
   set_time_limit(120s)
   tab = open_game("/?slab=2")
-  cat = `{"shape":"cat","x":` + each("120", "40") + `,"y":80,"turn":0}`
-  save = `{"slabs":[[2,{"attempt":{"cuts":[` + cat + `],"presses":1}}]]}`
-  tab.store(:local, "cut-and-knead", save, is_heard: false)
+  cat = at(:cat, each(120, 40), 80, 0)
+  save = save_of([saved_slab(2, attempt: saved_attempt(cuts: [cat], presses: 1))])
+  store_save(tab, save, is_heard: false)
   expect scores(tab) == [] and held(tab) == at(:star, 120, 80, 0)
   tab.click("Press")
   wait(3s)
 
-  is_in_the_way = cat.contains("120")
+  is_in_the_way = cat.x == 120
   expect status(tab).starts_with("The star is over a hole.") == is_in_the_way
   tab.reload()
   expect tab.count(css(".order:nth-child(2) .score")) == 1
@@ -130,12 +121,12 @@ test "Press all cuts nothing if another tab has just taken the clay or the order
   elsewhere = open_tab("/?slab=8", browser: "elsewhere")
   elsewhere.set_frame_rate(10)
   cut(elsewhere, taken)
-  save = elsewhere.stored(:local, "cut-and-knead") else ""
-  first.store(:local, "cut-and-knead", save, is_heard: false)
+  save = stored_save(elsewhere) else ""
+  store_save(first, save, is_heard: false)
   first.click("Press all")
   wait(3s)
   expect status(first) == "Nothing was cut. Another tab had taken some of the clay, or an order."
-  expect scores(first) == [score] and first.stored(:local, "cut-and-knead") == save
+  expect scores(first) == [score] and stored_save(first) == save
   expect saves.read(save)?.attempt_at(8).presses == 1
   choose(first, :star)
   expect held(first) == at(:star, 36, 67, 180) and status(first).starts_with("Drag the star")
@@ -181,11 +172,11 @@ test "going back changes nothing if another tab has just cut that order or taken
   )
   tab = open_game("/?slab=8")
   try_out(tab, at(:star, 36, 70, 180))
-  save = `{"slabs":[[8,{"attempt":{"cuts":[` + json.encode(taken) + `],"presses":2}}]]}`
-  tab.store(:local, "cut-and-knead", save, is_heard: false)
+  save = save_of([saved_slab(8, attempt: saved_attempt(cuts: [taken], presses: 2))])
+  store_save(tab, save, is_heard: false)
   tab.click("Back to 94%")
   wait(200ms)
-  expect saves.read(tab.stored(:local, "cut-and-knead") else "") == saves.read(save)
+  expect saves.read(stored_save(tab) else "") == saves.read(save)
   expect scores(tab).size == 1 and way_back(tab) == button
   expect tab.is_visible("The fish is in the way.") == (taken.shape == :fish)
 }
@@ -212,17 +203,17 @@ test "a try from before a Start over is gone, however late its tab hears and wha
 
   // The moves are made in another browser, so that the first tab gets them together.
   elsewhere = open_blank_tab(browser: "elsewhere")
-  elsewhere.store(:local, "cut-and-knead", first.stored(:local, "cut-and-knead"))
+  store_save(elsewhere, stored_save(first))
   elsewhere.visit("/?slab=8")
   elsewhere.set_frame_rate(10)
   start_over(elsewhere)
   cut(elsewhere, at(:fish, 162, 49, 60))
-  save = elsewhere.stored(:local, "cut-and-knead")
-  first.store(:local, "cut-and-knead", save, is_heard: is_heard)
+  save = stored_save(elsewhere)
+  store_save(first, save, is_heard: is_heard)
   expect way_back(first) == if is_heard { "" } else { "Back to 94%" }
   first.press("b")
   expect way_back(first) == "" and first.count(css("#guide")) == 0
-  expect scores(first) == ["100%"] and first.stored(:local, "cut-and-knead") == save
+  expect scores(first) == ["100%"] and stored_save(first) == save
 
   try_out(first, at(:star, 36, 75, 180))
   first.click("Back to 84%")
@@ -244,8 +235,8 @@ test "a piece that's put back just after a Start over that its tab missed is the
   tab = open_game("/?slab=8")
   try_out(tab, at(:star, 36, 70, 180))
   cut(tab, at(:star, 36, 75, 180))
-  attempt = json.fill(`{"cuts": [?], "presses": 1, "round": 1}`, at(:star, 36, 75, 180))
-  tab.store(:local, "cut-and-knead", `{"slabs":[[8,{"attempt":` + attempt + "}]]}", is_heard: false)
+  attempt = saved_attempt(cuts: [at(:star, 36, 75, 180)], presses: 1, round: 1)
+  store_save(tab, save_of([saved_slab(8, attempt: attempt)]), is_heard: false)
   tab.click("Put back")
   tab.click("Back to 84%")
   expect scores(tab) == ["84%"]
@@ -253,18 +244,18 @@ test "a piece that's put back just after a Start over that its tab missed is the
 
 test "there's no going back once the save has lost the press, as to an older release's Start over" {
   set_time_limit(120s)
-  save: Str? = each(none, `{"slabs":[[8,{}]]}`)
+  save: Text? = each(none, save_of([saved_slab(8)]))
   tab = open_game("/?slab=8")
   try_out(tab, at(:star, 36, 70, 180))
-  tab.store(:local, "cut-and-knead", save, is_heard: each(true, false))
+  store_save(tab, save, is_heard: each(true, false))
   tab.press("b")
   expect scores(tab) == [] and way_back(tab) == ""
 }
 
 test "a save with too few presses opens as it is, and the next move counts one for each piece" {
   set_time_limit(120s)
-  cuts = json.encode(dealt(1).model.cuts())
-  tab = open_with_save("/?slab=1", `{"slabs":[[1,{"attempt":{"presses":0,"cuts":` + cuts + "}}]]}")
+  attempt = saved_attempt(cuts: dealt(1).model.cuts(), presses: 0)
+  tab = open_with_save("/?slab=1", save_of([saved_slab(1, attempt: attempt)]))
   tab.click("See results")
   expect tab.texts(css(".summary")) == ["6 of 6 stars, in 0 presses, with no hints"]
   tab.click("Close")
@@ -278,8 +269,9 @@ test "starting over in a tab that missed another's hint keeps that hint counted"
   set_time_limit(120s)
   tab = open_game()
   tab.click("Hint: show the place")
-  save = `{"slabs":[[1,{"attempt":{"hints":[["star","place"],["moon","place"]]}}]]}`
-  tab.store(:local, "cut-and-knead", save, is_heard: false)
+  attempt = saved_attempt(hints: [(:star, "place"), (:moon, "place")])
+  save = save_of([saved_slab(1, attempt: attempt)])
+  store_save(tab, save, is_heard: false)
   start_over(tab)
 
   other = open_game()
@@ -293,27 +285,22 @@ test "a slab can be finished when nothing can be saved" {
   tab.set_storage_full(true)
   solve(tab, 1)
   expect tab.texts(css(".summary")) == ["6 of 6 stars, in 2 presses, with no hints"]
-  expect tab.stored(:local, "cut-and-knead") is none
+  expect stored_save(tab) is none
 }
 
 test "saved cuts that overlap, hang off the slab or weren't ordered are dropped" {
   tab = open_game()
-  cuts = [
-    `{"shape":"moon","x":0,"y":0,"turn":0}`,
-    `{"shape":"cat","x":50,"y":50,"turn":0}`,
-    `{"shape":"star","x":120,"y":80,"turn":0}`,
-    `{"shape":"moon","x":125,"y":80,"turn":0}`,
-  ].join(",")
-  tab.store(:local, "cut-and-knead", `{"slabs":[[1,{"attempt":{"cuts":[` + cuts + `]}}]]}`)
+  cuts = [at(:moon, 0, 0, 0), at(:cat, 50, 50, 0), at(:star, 120, 80, 0), at(:moon, 125, 80, 0)]
+  store_save(tab, save_of([saved_slab(1, attempt: saved_attempt(cuts: cuts))]))
   tab.reload()
   expect scores(tab).size == 1
 }
 
 test "a saved cut that can't be read costs only that cut" {
   set_time_limit(120s)
-  cuts = `[{"shape":"star","x":999,"y":80,"turn":0},{"shape":"cat","x":37,"y":87,"turn":0}]`
-  save = `{"slabs":[[1,{"best_stars":5}],[2,{"attempt":{"cuts":` + cuts + `}}]]}`
-  tab = open_with_save("/", save)
+  attempt = saved_attempt(cuts: [at(:star, 120, 80, 0), at(:cat, 37, 87, 0)])
+  save = save_of([saved_slab(1, best_stars: 5), saved_slab(2, attempt: attempt)])
+  tab = open_with_save("/", damaged(save, `"x":120`, `"x":999`))
   expect title(tab) == "2. Sunset" and scores(tab) == ["100%"] and tab.is_enabled("Start over")
 
   // The next save mustn't lose them either.
@@ -331,7 +318,7 @@ fn first_tiles(tab: BrowserTab) -> List<Text> {
 
 test "best stars that are too many for their slab are dropped, and can be earned again" {
   set_time_limit(120s)
-  tab = open_with_save("/", `{"slabs":[[1,{"best_stars":60}],[2,{"best_stars":7}]]}`)
+  tab = open_with_save("/", save_of([saved_slab(1, best_stars: 60), saved_slab(2, best_stars: 7)]))
   expect title(tab) == "1. Two Colors" and first_tiles(tab) == ["2 orders", "★ 7 of 9"]
   tab.click("Close")
   wait(1s)
@@ -342,7 +329,7 @@ test "best stars that are too many for their slab are dropped, and can be earned
 
 test "a slab in an older save has no first try, and the others have one" {
   set_time_limit(120s)
-  tab = open_with_save("/?slab=4", `{"slabs":[[4,{"best_stars":7}]]}`)
+  tab = open_with_save("/?slab=4", save_of([saved_slab(4, best_stars: 7)]))
   expect by_title(tab) == ["Best ★ 7 of 9"] and not tab.has_text(css(".bench"), "first try")
   cut_all(tab, dealt(4).model.cuts())
   expect by_title(tab) == ["Best ★ 9 of 9"] and not tab.has_text(css(".results"), "First try")
@@ -363,8 +350,8 @@ test "a tab that missed the end of a first try can't add to it" {
   set_time_limit(120s)
   tab = open_game()
   for cutter in dealt(1).model.cuts() { lay(tab, cutter) }
-  save = `{"slabs":[[1,{"first_try":{"over":2}}]]}`
-  tab.store(:local, "cut-and-knead", save, is_heard: false)
+  save = save_of([saved_slab(1, first_try: 2)])
+  store_save(tab, save, is_heard: false)
   tab.click("Press all")
   wait(4s)
   expect by_title(tab) == ["Best ★ 6 of 6", "First try ★ 2 of 6"]
@@ -439,30 +426,25 @@ test "going Back while Start over is asking doesn't wipe the other slab" {
 // The page runs as JavaScript, which the tests in rules/pinned.tests don't.
 test "a save from the first release still matches every order of a course, daily or surprise slab" {
   set_time_limit(120s)
-  (number, cuts): (Int, List<(Str, Int, Int, Int)>) = each(
-    (5, [("moon", 41, 112, 240), ("fish", 77, 74, 255), ("turtle", 118, 98, 30)]),
+  (number, cuts): (Int, List<Cutter>) = each(
+    (5, [at(:moon, 41, 112, 240), at(:fish, 77, 74, 255), at(:turtle, 118, 98, 30)]),
     (
       20270109,
       [
-        ("moon", 36, 35, 285), ("cat", 100, 134, 0), ("duck", 197, 77, 30), ("whale", 84, 70, 60),
-        ("butterfly", 146, 67, 120),
+        at(:moon, 36, 35, 285), at(:cat, 100, 134, 0), at(:duck, 197, 77, 30),
+        at(:whale, 84, 70, 60), at(:butterfly, 146, 67, 120),
       ],
     ),
     (
       4242,
       [
-        ("moon", 39, 38, 270), ("rabbit", 212, 52, 195), ("turtle", 114, 83, 315),
-        ("whale", 54, 78, 0), ("butterfly", 148, 35, 75),
+        at(:moon, 39, 38, 270), at(:rabbit, 212, 52, 195), at(:turtle, 114, 83, 315),
+        at(:whale, 54, 78, 0), at(:butterfly, 148, 35, 75),
       ],
     ),
   )
-  written = cuts.map(((shape, x, y, turn)) => {
-    json.fill(`{"shape": ?, "x": ?, "y": ?, "turn": ?}`, shape, x, y, turn)
-  })
-
-  attempt = `{"cuts":[` + written.join(",") + `],"presses":7,"hints":[["moon","recipe"]]}`
-  entry = "[{number}," + `{"attempt":` + attempt + `}]`
-  tab = open_with_save("/?slab={number}", `{"slabs":[` + entry + `]}`)
+  attempt = saved_attempt(cuts: cuts, presses: 7, hints: [(:moon, "recipe")])
+  tab = open_with_save("/?slab={number}", save_of([saved_slab(number, attempt: attempt)]))
   expect scores(tab) == List.filled(cuts.size, "100%")
   tab.click("See results")
   expect tab.texts(css(".summary"))

@@ -1,4 +1,5 @@
-import ./samples { dealt }
+import ./handwritten { damaged, save_of, saved_attempt, saved_cut, saved_slab }
+import ./samples { at, dealt }
 
 // Cuts for the first slab, whose orders are a star and a moon. The last two overlap.
 table Try    | cut: Cutter                                       | stars: Int {
@@ -143,30 +144,34 @@ test "going back replaces only the worse piece that it names, and raises the bes
 }
 
 test "a round outlasts damage elsewhere in the save, and even the largest has a next" {
-  save = `{"slabs":[[1,{"attempt":{"presses":-1,"round":4294967295}}]]}`
+  save = save_of([saved_slab(1, attempt: saved_attempt(presses: -1, round: 4_294_967_295))])
   var progress = read(save) else panic("it's lost")
   expect progress.attempt_at(1).round == 4_294_967_295
   expect progress.play(1, dealt(1), :start_over) and progress.attempt_at(1).round == 0
 }
 
-const cat = `{"shape":"cat","x":37,"y":87,"turn":0}`
-const fish = `{"shape":"fish","x":142,"y":35,"turn":90}`
+const sound_attempt = saved_attempt(
+  cuts: [at(:cat, 37, 87, 0), at(:fish, 142, 35, 90)],
+  presses: 9,
+  hints: [(:cat, "place"), (:star, "recipe")],
+)
 
-const sound_attempt =
-  `{"cuts":[` + cat + "," + fish + `],"presses":9,"hints":[["cat","place"],["star","recipe"]]}`
-
-const earlier_hints = `"earlier_hints":[["fish","recipe"],["star","recipe"]]`
-const first_try = `"first_try":{"over":4}`
+const earlier_hints: List<(Shape, Str)> = [(:fish, "recipe"), (:star, "recipe")]
 
 const second_slab =
-  `[2,{"attempt":` + sound_attempt + ",{earlier_hints},{first_try}" + `,"best_stars":7}]`
+  saved_slab(2, attempt: sound_attempt, earlier_hints: earlier_hints, first_try: 4, best_stars: 7)
 
-const sound_save = `{"slabs":[[1,{"best_stars":5}],` + second_slab + `,[3,{"best_stars":8}]]}`
+const sound_save =
+  save_of([saved_slab(1, best_stars: 5), second_slab, saved_slab(3, best_stars: 8)])
+
+// Parts of that save, for the tests to damage.
+const cat = saved_cut(at(:cat, 37, 87, 0))
+const fish = saved_cut(at(:fish, 142, 35, 90))
+const first_try = `"first_try":{"over":4}`
 
 // What reads back, with `part` replaced.
 fn read_with(part: Str, replacement: Str) -> Progress {
-  expect sound_save.contains(part)
-  read(sound_save.replace(part, replacement)) else panic("nothing could be read")
+  read(damaged(sound_save, part, replacement)) else panic("nothing could be read")
 }
 
 test "whichever part of a save is damaged, all the rest is kept" {
@@ -187,14 +192,18 @@ test "whichever part of a save is damaged, all the rest is kept" {
   expect read_with(second_slab, junk) == read_with(second_slab + ",", "")
 }
 
+fn save_with_stars(number: Int, stars: Int) -> Text {
+  save_of([
+    saved_slab(number, attempt: sound_attempt, earlier_hints: earlier_hints, best_stars: stars),
+    saved_slab(3, best_stars: 8),
+  ])
+}
+
 test "best stars are kept up to their slab's most, and above that only they are dropped" {
   (number, most) = each((1, 6), (2, 9), (12, 18), (13, 15), (20270109, 15))
-  entry = "[{number}," + `{"attempt":` + sound_attempt + "," + earlier_hints + `,"best_stars":`
   for stars in 0..=255 {
-    save = `{"slabs":[` + entry + "{stars}" + `}],[3,{"best_stars":8}]]}`
-    sound =
-      `{"slabs":[` + entry + "{if stars <= most { stars } else { 0 }}" + `}],[3,{"best_stars":8}]]}`
-    expect read(save) == json.decode<Progress>(sound)
+    sound = save_with_stars(number, if stars <= most { stars } else { 0 })
+    expect read(save_with_stars(number, stars)) == json.decode<Progress>(sound)
   }
 }
 
@@ -215,14 +224,14 @@ test "a first try is kept up to its slab's most, and only it is dropped if it ca
 test "a first try that's under way outlasts damage elsewhere in the save" {
   var progress = Progress()
   expect progress.play(1, dealt(1), :press(Try.close_star.cut))
-  var damaged =
-    read(json.encode(progress).replace(`"presses":1`, `"presses":-1`)) else panic("it's lost")
-  expect damaged.play(1, dealt(1), :put_back(Try.close_star.cut))
-  expect damaged.first_try(1) == FirstTry.over(2)
+  save = damaged(json.encode(progress), `"presses":1`, `"presses":-1`)
+  var salvaged = read(save) else panic("it's lost")
+  expect salvaged.play(1, dealt(1), :put_back(Try.close_star.cut))
+  expect salvaged.first_try(1) == FirstTry.over(2)
 }
 
 test "a slab in an older save never gets a first try, and the others do" {
-  var progress = read(`{"slabs":[[1,{}]]}`) else panic("it's lost")
+  var progress = read(save_of([saved_slab(1)])) else panic("it's lost")
   for number in [1, 2] {
     expect progress.play(number, dealt(1), :start_over)
     expect progress.play(number, dealt(1), :press_all([Try.exact_moon.cut, Try.close_star.cut]))
@@ -241,27 +250,30 @@ test "a slab keeps its count of hints when another's number is damaged into its 
   expect read_with(each("[1,", "[3,"), "[2,").hint_count(2) == 3
 }
 
+const stray_bytes = ["", "9", "-", "x", ",", `"`, "[", "]", "\{", "}"]
+
+fn with_byte(save: Str, place: Int, byte: Str) -> Text {
+  save.first_bytes(place) + byte + (save.bytes[place + 1..].utf8() else "")
+}
+
 test "no one byte of a slab's attempt can cost a star, unless the save stops being JSON" {
   start = sound_save.find_bytes(sound_attempt) else panic("it's in there")
-  for at in start..start + sound_attempt.size {
-    for byte in ["", "9", "-", "x", ",", `"`, "[", "]", "\{", "}"] {
-      damaged = sound_save.first_bytes(at) + byte + (sound_save.bytes[at + 1..].utf8() else "")
-      if read(damaged) is some(progress) {
+  for place in start..start + sound_attempt.size {
+    for byte in stray_bytes {
+      changed = with_byte(sound_save, place, byte)
+      if read(changed) is some(progress) {
         expect [1, 2, 3].map(number => progress.best_stars(number)) == [5, 7, 8]
       } else {
-        expect json.parse(damaged) fails json.Error { .. }
+        expect json.parse(changed) fails json.Error { .. }
       }
     }
   }
 }
 
 test "a damaged save never passes for one with nothing in it" {
-  save = `{"slabs":[[1,{"best_stars":5}]]}`
-  for at in 0..save.size {
-    expect read(save.first_bytes(at)) is none
-    for byte in ["", "9", "-", "x", ",", `"`, "[", "]", "\{", "}"] {
-      damaged = save.first_bytes(at) + byte + (save.bytes[at + 1..].utf8() else "")
-      expect read(damaged) != Progress()
-    }
+  save = save_of([saved_slab(1, best_stars: 5)])
+  for place in 0..save.size {
+    expect read(save.first_bytes(place)) is none
+    for byte in stray_bytes { expect read(with_byte(save, place, byte)) != Progress() }
   }
 }

@@ -1,6 +1,9 @@
 import test_tabs { BrowserTab, becomes_true, css, wait }
 
-import ../helpers { by_title, choose, color_on, cut_all, held, lay, open_game, picked, point_to, scores, status, to_color }
+import ../helpers {
+  by_title, choose, color_on, cut_all, held, lay, open_game, picked, point_to, scores, status,
+  to_color,
+}
 import ../rules/samples { at, dealt }
 
 with test_tabs

@@ -4,8 +4,8 @@ import ../helpers {
   choose, color_on, cut, lay, nearest_pigment, open_game, plain_pigment, point_to, to_color,
   to_pixels,
 }
-import ../rules/samples { at, dealt }
 import ../rules/grid
+import ../rules/samples { at, dealt }
 
 with test_tabs
 

@@ -1,6 +1,8 @@
 import test_tabs { css, wait }
 
-import ../helpers { choose, color_on, cut, has_background, held, lay, open_game, scores, solve, start_over, title }
+import ../helpers {
+  choose, color_on, cut, has_background, held, lay, open_game, scores, solve, start_over, title,
+}
 import ../rules/cutter { Cutter }
 import ../rules/samples { dealt }
 

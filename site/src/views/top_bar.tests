@@ -1,6 +1,7 @@
 import test_tabs { BrowserTab, css, wait }
 
-import ../helpers { by_title, choose, cut, cut_all, lay, open_game, scores, solve }
+import ../helpers { by_title, choose, cut, cut_all, lay, open_game, scores, solve, store_save }
+import ../rules/handwritten { save_of, saved_slab }
 import ../rules/samples { at, dealt }
 import ../rules/shapes { Shape }
 
@@ -22,8 +23,12 @@ test "a daily slab shows its best stars once it has been finished, even after st
 test "each kind of slab shows its own best stars, and none that are too many" {
   set_time_limit(120s)
   tab = open_game("/?slab=2")
-  save = `{"slabs":[[1,{"best_stars":7}],[2,{"best_stars":7}],[4242,{"best_stars":11}]]}`
-  tab.store(:local, "cut-and-knead", save)
+  save = save_of([
+    saved_slab(1, best_stars: 7),
+    saved_slab(2, best_stars: 7),
+    saved_slab(4242, best_stars: 11),
+  ])
+  store_save(tab, save)
   expect best(tab) == ["Best ★ 7 of 9"]
   tab.visit("/?slab=4242")
   expect best(tab) == ["Best ★ 11 of 15"]
@@ -34,7 +39,7 @@ test "each kind of slab shows its own best stars, and none that are too many" {
 test "the best stars don't give away a piece that's still being kneaded" {
   set_time_limit(120s)
   tab = open_game()
-  tab.store(:local, "cut-and-knead", `{"slabs":[[1,{"best_stars":4}]]}`)
+  store_save(tab, save_of([saved_slab(1, best_stars: 4)]))
   cut(tab, dealt(1).order(:star).cutter)
   lay(tab, dealt(1).order(:moon).cutter)
   tab.click("Press")
