@@ -1,6 +1,6 @@
 import test_tabs { BrowserTab, css, wait }
 
-import ./helpers {
+import ./page_tests/helpers {
   choose, color_on, cut, drag, held, lay, open_game, picked, point_to, scores, to_pixels,
 }
 import ./rules/samples { at }

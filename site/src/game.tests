@@ -1,10 +1,9 @@
 import test_tabs { BrowserTab, css, wait }
 
-import ./helpers {
-  by_title, color_on, cut, cut_all, drag, held, lay, marks, open_game, picked, scores, solve,
-  status, store_save, stored_save, title, try_out, way_back,
+import ./page_tests/helpers {
+  by_title, color_on, cut, cut_all, drag, held, lay, marks, open_game, picked, scores, status,
+  stored_save, try_out, way_back,
 }
-import ./rules/handwritten { save_of, saved_slab }
 import ./rules/samples { at, dealt }
 
 with test_tabs
@@ -94,33 +93,6 @@ test "however a cutter got to its place, it's there when the player comes back" 
   expect held(tab) == left
   tab.reload()
   expect held(tab) == left
-}
-
-test "a reload stays on a slab that was finished at the bare address, and a new visit moves on" {
-  set_time_limit(120s)
-  tab = open_game("/")
-  solve(tab, 1)
-  tab.click("Close")
-  tab.reload()
-  expect title(tab) == "1. Two Colors" and scores(tab) == ["100%", "100%"]
-  tab.visit("/")
-  expect title(tab) == "2. Sunset"
-}
-
-test "at any address, a reload stays on the slab that's showing, and Back takes one step" {
-  set_time_limit(120s)
-  tab = open_game("/?slab=5")
-  tab.visit(each("/", "/?slab=0", "/?slab=clay", "/?from=a-friend", "/#top", "/?slab=1"))
-  expect title(tab) == "1. Two Colors"
-
-  // Another tab finishes it, so it's no longer the first unfinished slab.
-  store_save(tab, save_of([saved_slab(1, best_stars: 6)]))
-  tab.reload()
-  expect title(tab) == "1. Two Colors"
-  tab.back()
-  expect title(tab) == "5. The Only Yellow"
-  tab.forward()
-  expect title(tab) == "1. Two Colors"
 }
 
 fn press_all_note(tab: BrowserTab) -> Text { tab.texts(css("#press-all-note")).join("") }

@@ -1,7 +1,7 @@
 import json
 import test_tabs { BrowserTab, css, wait }
 
-import ./helpers { choose, cut, drag, held, lay, open_game, start_over }
+import ./page_tests/helpers { choose, cut, drag, held, lay, open_game, start_over }
 import ./rules/samples { at }
 
 with test_tabs

@@ -1,6 +1,6 @@
 import test_tabs { BrowserTab, css, open_blank_tab, open_tab, wait }
 
-import ./helpers {
+import ./page_tests/helpers {
   by_title, choose, color_on, cut, cut_all, held, lay, open_game, open_with_save, scores, screens,
   solve, start_over, status, store_save, stored_save, title, try_out, way_back,
 }

@@ -1,6 +1,6 @@
 import test_tabs { BoundingBox, BrowserTab, css, wait }
 
-import ../helpers {
+import ../page_tests/helpers {
   choose, color_on, cut, held, is_within, lay, open_game, point_to, scores, screens, status,
 }
 import ../rules/cutter { Cutter }

@@ -1,6 +1,6 @@
 import test_tabs { BrowserTab, becomes_true, css, wait }
 
-import ../helpers {
+import ../page_tests/helpers {
   by_title, choose, color_on, cut_all, held, lay, open_game, picked, point_to, scores, status,
   to_color,
 }

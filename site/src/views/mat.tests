@@ -1,6 +1,6 @@
 import test_tabs { BrowserTab, css, wait }
 
-import ../helpers {
+import ../page_tests/helpers {
   choose, color_on, cut, lay, nearest_pigment, open_game, plain_pigment, point_to, to_color,
   to_pixels,
 }

@@ -1,6 +1,8 @@
 import test_tabs { css }
 
-import ../helpers { choose, cut, has_background, lay, marks, open_game, point_to, scores, status }
+import ../page_tests/helpers {
+  choose, cut, has_background, lay, marks, open_game, point_to, scores, status,
+}
 import ../rules/clay { Pigment }
 import ../rules/samples { at, dealt }
 

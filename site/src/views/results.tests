@@ -1,6 +1,6 @@
 import test_tabs { css, wait }
 
-import ../helpers {
+import ../page_tests/helpers {
   choose, color_on, cut, has_background, held, lay, open_game, scores, solve, start_over, title,
 }
 import ../rules/cutter { Cutter }

@@ -1,6 +1,8 @@
 import test_tabs { BrowserTab, css, wait }
 
-import ../helpers { by_title, choose, cut, cut_all, lay, open_game, scores, solve, store_save }
+import ../page_tests/helpers {
+  by_title, choose, cut, cut_all, lay, open_game, scores, solve, store_save,
+}
 import ../rules/handwritten { save_of, saved_slab }
 import ../rules/samples { at, dealt }
 import ../rules/shapes { Shape }

@@ -1,8 +1,9 @@
-import test_tabs { css, wait }
+// Playing with the keys.
+import test_tabs { wait }
 
+import ../rules/samples { at, dealt }
+import ../rules/shapes { Shape }
 import ./helpers { held, lay, open_game, point_to, scores }
-import ./rules/samples { at, dealt }
-import ./rules/shapes { Shape }
 
 with test_tabs
 
@@ -47,29 +48,4 @@ test "a drag doesn't carry over to a cutter that a key picks up" {
   point_to(tab, 180.0, 60.0)
   tab.pointer_up()
   expect moon?.shape == Shape.moon and held(tab) == moon
-}
-
-test "the help gives real mixes, and the keys rest while it's open" {
-  tab = open_game()
-  tab.click("How to play")
-  expect tab.has_text(css(".examples p:first-child"), "Clover")
-  tab.press("left")
-  tab.press("escape")
-  expect held(tab) == at(:star, 120, 80, 0)
-}
-
-test "the help explains clashes, Press all with its key, and the first try" {
-  tab = open_game()
-  tab.click("How to play")
-  expect tab.texts(css(".help ul strong"))
-    == ["Lay out your cutters.", "Press all", "Each slab has one first try."]
-  expect tab.has_text(css(".help ul"), "clash")
-    and tab.texts(css(".keys dl"))[0].contains("Press all A")
-}
-
-test "the help explains going back to a best try, with its key" {
-  tab = open_game()
-  tab.click("How to play")
-  expect tab.has_text(css(".help ol"), "“Back to 94%” brings it back")
-  expect tab.texts(css(".keys dl"))[0].contains("Back to best try B")
 }

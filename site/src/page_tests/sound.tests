@@ -1,3 +1,4 @@
+// The button that turns the sound off.
 import test_tabs { wait }
 
 import ./helpers { open_game, scores }

@@ -2,14 +2,14 @@
 import colors { Color }
 import test_tabs { BoundingBox, BrowserTab, TestColor, css, open_blank_tab, open_tab, wait }
 
-import ./rules/catalog { SlabNumber }
-import ./rules/clay { Pigment }
-import ./rules/cutter { Cutter }
-import ./rules/grid
-import ./rules/judging
-import ./rules/samples { dealt }
-import ./rules/shapes { Shape }
-import ./rules/slab { Slab }
+import ../rules/catalog { SlabNumber }
+import ../rules/clay { Pigment }
+import ../rules/cutter { Cutter }
+import ../rules/grid
+import ../rules/judging
+import ../rules/samples { dealt }
+import ../rules/shapes { Shape }
+import ../rules/slab { Slab }
 
 // The sizes of screen that the layout is tried on. A loop over them ends on the size that a tab
 // opens with.
