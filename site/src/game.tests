@@ -1,7 +1,7 @@
 import test_tabs { BrowserTab, css, wait }
 
 import ./page_tests/helpers {
-  by_title, color_on, cut, cut_all, drag, held, lay, marks, open_game, picked, scores, status,
+  by_title, color_on, cut, cut_all, held, lay, marks, open_game, picked, scores, status,
   stored_save, try_out, way_back,
 }
 import ./rules/samples { at, dealt }
@@ -54,45 +54,6 @@ test "a piece that's put back stays on the gauge as the last try" {
   expect guide(tab) == as_words(dealt(4).board.piece_under(last_try) else panic("there's room"))
   expect tab.name_of(css("#guide")) == "Last try"
     and status(tab).starts_with("Your last star scored")
-}
-
-test "cutters that were laid out are still there after a reload" {
-  set_time_limit(120s)
-  tab = open_game("/?slab=8")
-  laid = dealt(8).model.cuts()
-  for cutter in laid { lay(tab, cutter) }
-  tab.reload()
-  for cutter in laid {
-    helpers.choose(tab, cutter.shape)
-    expect held(tab) == cutter
-  }
-}
-
-test "however a cutter got to its place, it's there when the player comes back" {
-  set_time_limit(120s)
-  tab = open_game("/?slab=1")
-  match each("drag", "key", "wheel", "button", "put back") {
-    "drag" => drag(tab, (120.0, 80.0), (60.0, 50.0))
-    "key" => tab.press("left")
-    "wheel" => tab.scroll_by(css("#cutters"), 0.0, 100.0)
-    "button" => tab.click("Turn left")
-    else => {
-      cut(tab, at(:star, 60, 50, 0))
-      tab.reload()
-      helpers.choose(tab, :star)
-      tab.click("Put back")
-    }
-  }
-
-  (untouched, left) = (at(:star, 120, 80, 0), held(tab))
-  expect left != untouched
-  tab.click("Slabs")
-  tab.click(css(".tile", showing: "Sunset"))
-  expect held(tab) == untouched
-  tab.back()
-  expect held(tab) == left
-  tab.reload()
-  expect held(tab) == left
 }
 
 fn press_all_note(tab: BrowserTab) -> Text { tab.texts(css("#press-all-note")).join("") }

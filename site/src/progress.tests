@@ -409,20 +409,6 @@ test "the notice outlasts a move, and covers nothing that's needed to play" {
   }
 }
 
-test "going Back while Start over is asking doesn't wipe the other slab" {
-  set_time_limit(120s)
-  tab = open_game()
-  tab.click("Press")
-  tab.click("Slabs")
-  tab.click(css(".tile", showing: "Sunset"))
-  tab.click("Press")
-  tab.click("Start over")
-  expect tab.is_visible("Put them all back")
-  tab.back()
-  expect not tab.is_visible("Put them all back")
-  expect title(tab) == "1. Two Colors" and scores(tab).size == 1
-}
-
 // The page runs as JavaScript, which the tests in rules/pinned.tests don't.
 test "a save from the first release still matches every order of a course, daily or surprise slab" {
   set_time_limit(120s)
@@ -449,24 +435,4 @@ test "a save from the first release still matches every order of a course, daily
   tab.click("See results")
   expect tab.texts(css(".summary"))
     == ["{3 * cuts.size} of {3 * cuts.size} stars, in 7 presses, with 1 hint"]
-}
-
-test "Start over, asked while the last piece is kneaded, can't wipe the next slab" {
-  set_time_limit(120s)
-  tab = open_game("/?slab=2")
-  cut(tab, dealt(2).order(:star).cutter)
-  tab.visit("/?slab=1")
-  cut(tab, dealt(1).order(:star).cutter)
-  lay(tab, dealt(1).order(:moon).cutter)
-  tab.click("Press")
-  tab.click("Start over")
-  wait(4s)
-  if tab.is_visible("Next slab") { tab.click("Next slab") }
-  wait(1s)
-  tab.click("Put them all back")
-
-  tab.visit("/?slab=2")
-  expect scores(tab) == ["100%"]
-  tab.visit("/?slab=1")
-  expect scores(tab) == []
 }

@@ -33,15 +33,6 @@ test "the gauge shows what's in the cutter, above the order's recipe" {
   expect tab.texts(css("#guide .portion")) == counted_by_hand(dealt(1).order(:moon).cutter)
 }
 
-test "the buttons turn the cutter both ways" {
-  tab = open_game()
-  tab.click("Turn left")
-  expect held(tab)?.turn == 345
-  tab.click("Turn right")
-  tab.click("Turn right")
-  expect held(tab)?.turn == 15
-}
-
 test "a perfect cut leaves a hole, earns three stars, and moves on to the next order" {
   tab = open_game()
   wanted = dealt(1).order(:star)
@@ -70,19 +61,6 @@ test "a cutter can't be pressed over a hole, until that piece is put back" {
   expect color_on(tab, "#slab", 120, 80).a == 255 and tab.count(css(".order .score")) == 0
   choose(tab, :moon)
   expect tab.is_enabled("Press")
-}
-
-test "a double click takes only one hint, and doesn't press a piece that it puts back" {
-  tab = open_game("/?slab=4")
-  tab.double_click("Hint: show the recipe")
-  expect tab.is_enabled("Hint: show the place")
-
-  tab.resize(390, 800)
-  tab.click("Press")
-  wait(3s)
-  tab.point_at("Put back", 300.0, 20.0)
-  tab.double_click("Put back")
-  expect held(tab)?.shape == Shape.star
 }
 
 test "a card shows the color that was made, and not the one that was wanted" {

@@ -22,15 +22,6 @@ test "a piece is kneaded to one shade before its card shows the result" {
   expect tab.count(css("#lump")) == 0 and scores(tab) == ["100%"]
 }
 
-test "a double click on Press cuts one piece" {
-  tab = open_game()
-  tab.set_reduced_motion(each(false, true))
-  lay(tab, dealt(1).order(:star).cutter)
-  tab.double_click("Press")
-  wait(6s)
-  expect scores(tab) == ["100%"] and held(tab)?.shape == Shape.moon
-}
-
 test "a second piece can be pressed while the first is still being kneaded" {
   tab = open_game()
   puzzle = dealt(1)

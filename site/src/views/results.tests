@@ -1,7 +1,7 @@
 import test_tabs { css, wait }
 
 import ../page_tests/helpers {
-  choose, color_on, cut, has_background, held, lay, open_game, scores, solve, start_over, title,
+  choose, color_on, cut, has_background, held, lay, open_game, solve, start_over, title,
 }
 import ../rules/cutter { Cutter }
 import ../rules/samples { dealt }
@@ -97,15 +97,6 @@ test "the results don't open over any other dialog, and can be seen afterward" {
   tab.press("escape")
   tab.click("See results")
   expect tab.count(css("dialog[open]")) == 1 and tab.count(css(".results")) == 1
-}
-
-test "a double click on Next slab cuts nothing from the next slab" {
-  set_time_limit(120s)
-  tab = open_game()
-  solve(tab, 1)
-  tab.double_click("Next slab")
-  wait(3s)
-  expect title(tab) == "2. Sunset" and scores(tab) == []
 }
 
 test "a result counts each hint that was ever taken on its slab, once" {

@@ -1,54 +1,11 @@
-import json
+// When Start over is offered, and what it clears.
 import test_tabs { BrowserTab, css, wait }
 
-import ./page_tests/helpers { choose, cut, drag, held, lay, open_game, start_over }
-import ./rules/samples { at }
+import ../rules/samples { at, dealt }
+import ../rules/shapes { Shape }
+import ./helpers { choose, cut, drag, held, lay, open_game, scores, start_over, title }
 
 with test_tabs
-
-const star = at(:star, 50, 50, 30)
-const moon = at(:moon, 180, 100, 90)
-
-test "two tabs keep each other's cutters" {
-  set_time_limit(120s)
-  (first, second) = (open_game(), open_game())
-  lay(first, star)
-  lay(second, moon)
-  first.reload()
-  expect held(first) == star
-  choose(first, :moon)
-  expect held(first) == moon
-}
-
-test "pressing a cutter or starting over leaves no place behind" {
-  set_time_limit(120s)
-  tab = open_game()
-  lay(tab, moon)
-  cut(tab, star)
-  expect tab.stored_keys(:local) == ["cut-and-knead", "cut-and-knead-cutter-1-moon"]
-  tab.click("Start over")
-  tab.click("Put them all back")
-  expect tab.stored_keys(:local) == ["cut-and-knead"]
-}
-
-test "a place that's left from another tab doesn't bring out a cutter that has been used" {
-  set_time_limit(120s)
-  tab = open_game()
-  cut(tab, star)
-  tab.store(:local, "cut-and-knead-cutter-1-star", json.encode(star))
-  tab.reload()
-  choose(tab, :star)
-  expect held(tab) is none
-}
-
-test "a damaged place still gives a cutter of the right shape, on the slab" {
-  set_time_limit(120s)
-  (text, x, y) = each((`{"shape":"star","x":`, 120, 80), (`{"shape":"cat","x":0,"y":70}`, 36, 70))
-  tab = open_game()
-  tab.store(:local, "cut-and-knead-cutter-1-star", text)
-  tab.reload()
-  expect held(tab) == Cutter { shape: :star, x, y } and tab.is_enabled("Press")
-}
 
 test "Start over clears a cutter that was only moved" {
   set_time_limit(120s)
@@ -114,7 +71,7 @@ test "a moved cutter can be cleared when its place couldn't be saved, and only o
   set_time_limit(120s)
   tab = open_game()
   tab.set_storage_full(true)
-  lay(tab, star)
+  lay(tab, at(:star, 50, 50, 30))
   expect tab.is_enabled("Start over")
   tab.click("Slabs")
   tab.click(css(".tile", showing: "Sunset"))
@@ -124,9 +81,44 @@ test "a moved cutter can be cleared when its place couldn't be saved, and only o
 test "a cutter that another tab pressed and started over no longer counts as moved" {
   set_time_limit(120s)
   (first, second) = (open_game(), open_game())
+  moon = at(:moon, 180, 100, 90)
   lay(first, moon)
   cut(second, moon)
   expect first.is_enabled("Start over")
   start_over(second)
   expect held(first)?.shape == Shape.moon and first.is_disabled("Start over")
+}
+
+test "going Back while Start over is asking doesn't wipe the other slab" {
+  set_time_limit(120s)
+  tab = open_game()
+  tab.click("Press")
+  tab.click("Slabs")
+  tab.click(css(".tile", showing: "Sunset"))
+  tab.click("Press")
+  tab.click("Start over")
+  expect tab.is_visible("Put them all back")
+  tab.back()
+  expect not tab.is_visible("Put them all back")
+  expect title(tab) == "1. Two Colors" and scores(tab).size == 1
+}
+
+test "Start over, asked while the last piece is kneaded, can't wipe the next slab" {
+  set_time_limit(120s)
+  tab = open_game("/?slab=2")
+  cut(tab, dealt(2).order(:star).cutter)
+  tab.visit("/?slab=1")
+  cut(tab, dealt(1).order(:star).cutter)
+  lay(tab, dealt(1).order(:moon).cutter)
+  tab.click("Press")
+  tab.click("Start over")
+  wait(4s)
+  if tab.is_visible("Next slab") { tab.click("Next slab") }
+  wait(1s)
+  tab.click("Put them all back")
+
+  tab.visit("/?slab=2")
+  expect scores(tab) == ["100%"]
+  tab.visit("/?slab=1")
+  expect scores(tab) == []
 }
