@@ -135,6 +135,21 @@ pub fn try_out(tab: BrowserTab, cutter: Cutter) {
   tab.click("Put back")
 }
 
+// A place for the first slab's star that gets this many stars, and is out of the moon's way.
+pub fn star_worth(stars: Int) -> Cutter {
+  fresh = dealt(1)
+  for x in 40..200 by 4 {
+    for y in 40..120 by 20 {
+      var trial = copy fresh
+      star = Cutter { shape: :star, x, y }
+      is_cut = trial.press(copy trial.order(:moon).cutter) and trial.press(star)
+      if is_cut and trial.stars_for(:star) == stars { return star }
+    }
+  }
+
+  panic("no place is worth that")
+}
+
 pub fn solve(tab: BrowserTab, number: SlabNumber) {
   puzzle = dealt(number)
   for shape in puzzle.shapes() { cut(tab, puzzle.order(shape).cutter) }

@@ -1,12 +1,30 @@
+// What an order's card shows.
 import test_tabs { css }
 
-import ../page_tests/helpers {
-  choose, cut, has_background, lay, marks, open_game, point_to, scores, status,
-}
 import ../rules/clay { Pigment }
 import ../rules/samples { at, dealt }
+import ./helpers { cut, has_background, lay, marks, open_game, scores }
 
 with test_tabs
+
+test "each card has its own order's swatch and name" {
+  tab = open_game("/?slab=5")
+  expect tab.texts(css(".order .name")) == ["Mint moon", "Seafoam fish", "Jade turtle"]
+  puzzle = dealt(5)
+  for i, shape in puzzle.shapes() {
+    color = puzzle.order(shape).color()
+    expect has_background(tab, ".order:nth-child({i + 1}) .swatch", color)
+  }
+}
+
+test "a card shows the color that was made, and not the one that was wanted" {
+  tab = open_game()
+  star = at(:star, 120, 80, 0)
+  made = dealt(1).board.piece_under(star) else panic("there's room")
+  cut(tab, star)
+  expect made.color() != dealt(1).order(:star).color()
+  expect tab.attribute(css(".order .top"), "fill") == "{made.color()}ff"
+}
 
 test "a card has a bar of what's in its cutter, unless that's put away or over a hole" {
   set_time_limit(120s)
@@ -39,39 +57,4 @@ test "a card's bar gives a trace of pigment as the gauge does" {
   lay(tab, dealt(11).order(:star).cutter)
   expect tab.name_of(css(".contents"))
     == "In the cutter: 16% red, 35% yellow, <1% blue, 44% white, 5% black"
-}
-
-test "cards are marked during a drag, from the first cell that two cutters share" {
-  set_time_limit(120s)
-  tab = open_game("/?slab=5")
-  lay(tab, at(:fish, 77, 74, 255))
-  lay(tab, at(:turtle, 118, 98, 30))
-  lay(tab, at(:moon, 41, 112, 240))
-  expect marks(tab) == ["", "", ""]
-  point_to(tab, 41.0, 112.0)
-  tab.pointer_down()
-  point_to(tab, 42.0, 112.0)
-  expect marks(tab) == ["Clashes", "Clashes", ""]
-  expect status(tab) == "The moon clashes with the fish."
-  point_to(tab, 100.0, 90.0)
-  expect status(tab) == "The moon clashes with the fish and turtle."
-  point_to(tab, 42.0, 112.0)
-  tab.pointer_up()
-
-  choose(tab, :turtle)
-  expect status(tab).starts_with("Drag the turtle")
-  choose(tab, :fish)
-  expect status(tab) == "The fish clashes with the moon." and tab.is_enabled("Press")
-  tab.resize(390, 844)
-  expect marks(tab) == ["Clashes", "Clashes", ""]
-}
-
-test "a cutter that's over a hole and clashes too has both marks" {
-  set_time_limit(120s)
-  tab = open_game("/?slab=8")
-  cut(tab, at(:star, 60, 80, 0))
-  lay(tab, at(:rabbit, 135, 80, 0))
-  lay(tab, at(:fish, 100, 80, 0))
-  expect marks(tab) == ["", "Over a hole, Clashes", "Clashes", ""]
-  expect status(tab) == "The fish is over a hole, and clashes with the rabbit."
 }

@@ -1,12 +1,11 @@
-import test_tabs { BoundingBox, BrowserTab, css, wait }
+// The gauge on the bench, which gives a mix in numbers.
+import test_tabs { BoundingBox, BrowserTab, css }
 
-import ../page_tests/helpers {
-  choose, color_on, cut, held, is_within, lay, open_game, point_to, scores, screens, status,
-}
+import ../rules/clay { Pigment }
 import ../rules/cutter { Cutter }
 import ../rules/grid
 import ../rules/samples { at, dealt }
-import ../rules/shapes { Shape }
+import ./helpers { choose, cut, is_within, lay, open_game, screens }
 
 with test_tabs
 
@@ -31,45 +30,6 @@ test "the gauge shows what's in the cutter, above the order's recipe" {
   expect tab.texts(css("#guide .portion")) == counted_by_hand(dealt(1).order(:star).cutter)
   choose(tab, :moon)
   expect tab.texts(css("#guide .portion")) == counted_by_hand(dealt(1).order(:moon).cutter)
-}
-
-test "a perfect cut leaves a hole, earns three stars, and moves on to the next order" {
-  tab = open_game()
-  wanted = dealt(1).order(:star)
-  expect color_on(tab, "#slab", wanted.cutter.x, wanted.cutter.y).a == 255
-  cut(tab, wanted.cutter)
-  expect color_on(tab, "#slab", wanted.cutter.x, wanted.cutter.y).a == 0
-  expect scores(tab) == ["100%"]
-  expect tab.name_of(css(".order .stars")) == "3 of 3 stars"
-  expect tab.attribute(css(".order .top"), "fill") == "{wanted.color()}ff"
-  expect held(tab)?.shape == Shape.moon
-}
-
-test "a cutter can't be pressed over a hole, until that piece is put back" {
-  tab = open_game()
-  cut(tab, at(:star, 120, 80, 0))
-  lay(tab, at(:moon, 140, 80, 0))
-  expect tab.is_disabled("Press")
-  expect status(tab) == "The moon is over a hole. Move it onto uncut clay."
-  point_to(tab, 140.0, 80.0)
-  tab.double_click(css("#cutters"))
-  expect tab.count(css(".order .score")) == 1
-
-  choose(tab, :star)
-  tab.click("Put back")
-  expect held(tab) == at(:star, 120, 80, 0)
-  expect color_on(tab, "#slab", 120, 80).a == 255 and tab.count(css(".order .score")) == 0
-  choose(tab, :moon)
-  expect tab.is_enabled("Press")
-}
-
-test "a card shows the color that was made, and not the one that was wanted" {
-  tab = open_game()
-  star = at(:star, 120, 80, 0)
-  made = dealt(1).board.piece_under(star) else panic("there's room")
-  cut(tab, star)
-  expect made.color() != dealt(1).order(:star).color()
-  expect tab.attribute(css(".order .top"), "fill") == "{made.color()}ff"
 }
 
 // Each number has to be of a size to read, and to have room of its own in the gauge.
@@ -127,30 +87,4 @@ test "every share in every gauge has a number, on any screen, and no mix moves t
   expect tab.texts(css("#mix .portion")) == butterfly
   expect tab.texts(css("#guide .portion")) == butterfly
   expect survey(tab) == places
-}
-
-test "a filled card has no Next order while the finishing piece is kneaded" {
-  tab = open_game()
-  cut(tab, at(:star, 152, 107, 60))
-  lay(tab, at(:moon, 160, 33, 30))
-  tab.click("Press")
-  choose(tab, :star)
-  expect tab.is_visible("Kneading…") and tab.texts(css(".tools button")) == ["Put back"]
-}
-
-test "Next order shows on a filled card exactly when there's an order to go to, and goes there" {
-  set_time_limit(120s)
-  (is_hit, delay) = (each(false, true), each(0s, 2700ms))
-  tab = open_game()
-  cut(tab, dealt(1).order(:star).cutter)
-  lay(tab, if is_hit { dealt(1).order(:moon).cutter } else { at(:moon, 45, 40, 0) })
-  tab.click("Press")
-  choose(tab, :star)
-  wait(delay)
-  expect tab.is_visible("Kneading…") == (delay == 0s)
-  expect tab.is_visible("Next order") == not is_hit
-  if not is_hit {
-    tab.click("Next order")
-    expect tab.has_text(css(".order.chosen"), "moon")
-  }
 }

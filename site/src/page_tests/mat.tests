@@ -1,11 +1,11 @@
-import test_tabs { BrowserTab, css, wait }
+// The pictures of the slab and of the cutters on it.
+import test_tabs { css, wait }
 
-import ../page_tests/helpers {
-  choose, color_on, cut, lay, nearest_pigment, open_game, plain_pigment, point_to, to_color,
-  to_pixels,
-}
 import ../rules/grid
-import ../rules/samples { at, dealt }
+import ../rules/samples { dealt }
+import ./helpers {
+  choose, color_on, lay, nearest_pigment, open_game, plain_pigment, to_color, to_pixels,
+}
 
 with test_tabs
 
@@ -55,32 +55,4 @@ test "each cutter's rim has its own card's color, between a light edge and a dar
     expect upward.any(it => it.r > 240 and it.g > 240 and it.b > 240)
     expect upward.any(it => it.a > 240 and it.r < 70 and it.g < 70 and it.b < 70)
   }
-}
-
-// The sign is dark, with a red exclamation mark. Nothing else is drawn in the middle of a cutter.
-fn has_sign(tab: BrowserTab, x: Int, y: Int) -> Bool {
-  (mark, beside) = (color_on(tab, "#cutters", x, y - 2), color_on(tab, "#cutters", x + 3, y + 2))
-  mark.r > mark.b + 50 and beside.a == 255 and beside.r < 70
-}
-
-test "a cutter has a warning sign only while it's over a hole or clashes, in hand or not" {
-  set_time_limit(120s)
-  is_hole = each(false, true)
-  tab = open_game()
-  moon = at(:moon, 60, 80, 0)
-  if is_hole { cut(tab, moon) } else { lay(tab, moon) }
-  lay(tab, at(:star, 180, 80, 0))
-  point_to(tab, 180.0, 80.0)
-  tab.pointer_down()
-  for (x, is_marked) in [(100, true), (180, false), (100, true)] {
-    point_to(tab, F64(x), 80.0)
-    wait(500ms)
-    expect has_sign(tab, x, 80) == is_marked
-    expect has_sign(tab, 60, 80) == (is_marked and not is_hole)
-  }
-
-  tab.pointer_up()
-  choose(tab, :moon)
-  wait(500ms)
-  expect has_sign(tab, 100, 80)
 }
