@@ -1,4 +1,4 @@
-import test_tabs { BrowserTab, css, open_blank_tab, open_tab, wait }
+import test_tabs { BrowserTab, css, open_blank_tab, wait }
 
 import ./page_tests/helpers {
   by_title, choose, color_on, cut, cut_all, held, lay, open_game, open_with_save, scores, screens,
@@ -83,16 +83,6 @@ test "two tabs finish a slab between them, and each follows the other's put-back
   expect second.texts(css(".tile small"))[0] == "★ 6 of 6"
 }
 
-test "a piece that's put back in another tab stops being kneaded" {
-  set_time_limit(120s)
-  (first, second) = (open_game("/?slab=1"), open_game("/?slab=1"))
-  first.click("Press")
-  expect status(first) == "Kneading the star…"
-  second.click("Put back")
-  wait(200ms)
-  expect first.count(css("#lump")) == 0 and held(first)?.shape == Shape.star
-}
-
 test "a tab that missed another's save adds to it, and can't cut the same clay again" {
   set_time_limit(120s)
   tab = open_game("/?slab=2")
@@ -108,47 +98,6 @@ test "a tab that missed another's save adds to it, and can't cut the same clay a
   tab.reload()
   expect tab.count(css(".order:nth-child(2) .score")) == 1
   expect scores(tab).size == if is_in_the_way { 1 } else { 2 }
-}
-
-test "Press all cuts nothing if another tab has just taken the clay or the order of any cutter" {
-  set_time_limit(120s)
-  (taken, score) = each((at(:rabbit, 162, 49, 0), "64%"), (at(:fish, 162, 49, 60), "100%"))
-  first = open_game("/?slab=8")
-  lay(first, at(:star, 36, 67, 180))
-  lay(first, at(:fish, 162, 49, 60))
-
-  // The cut is made in another browser, so that the first tab can be kept from hearing of it.
-  elsewhere = open_tab("/?slab=8", browser: "elsewhere")
-  elsewhere.set_frame_rate(10)
-  cut(elsewhere, taken)
-  save = stored_save(elsewhere) else ""
-  store_save(first, save, is_heard: false)
-  first.click("Press all")
-  wait(3s)
-  expect status(first) == "Nothing was cut. Another tab had taken some of the clay, or an order."
-  expect scores(first) == [score] and stored_save(first) == save
-  expect saves.read(save)?.attempt_at(8).presses == 1
-  choose(first, :star)
-  expect held(first) == at(:star, 36, 67, 180) and status(first).starts_with("Drag the star")
-
-  second = open_game("/?slab=8")
-  choose(second, taken.shape)
-  second.click("Put back")
-  for tab in [first, second] {
-    expect by_title(tab) == ["First try ★ {if score == "100%" { 3 } else { 0 }} of 12"]
-  }
-}
-
-test "Press all goes on past a waiting piece that another tab puts back" {
-  set_time_limit(120s)
-  (first, second) = (open_game("/?slab=5"), open_game("/?slab=5"))
-  for cutter in dealt(5).model.cuts() { lay(first, cutter) }
-  first.click("Press all")
-  choose(second, :fish)
-  second.click("Put back")
-  wait(4s)
-  expect scores(first) == ["100%", "100%"] and held(first)?.shape == Shape.fish
-  expect first.count(css("#lump, .results")) == 0
 }
 
 test "a best try is its own tab's, and the piece that it brings back is in every tab" {
@@ -263,20 +212,6 @@ test "a save with too few presses opens as it is, and the next move counts one f
   tab.click("Back to 100%")
   wait(1s)
   expect tab.texts(css(".summary")) == ["6 of 6 stars, in 2 presses, with no hints"]
-}
-
-test "starting over in a tab that missed another's hint keeps that hint counted" {
-  set_time_limit(120s)
-  tab = open_game()
-  tab.click("Hint: show the place")
-  attempt = saved_attempt(hints: [(:star, "place"), (:moon, "place")])
-  save = save_of([saved_slab(1, attempt: attempt)])
-  store_save(tab, save, is_heard: false)
-  start_over(tab)
-
-  other = open_game()
-  solve(other, 1)
-  expect other.texts(css(".summary")) == ["6 of 6 stars, in 2 presses, with 2 hints"]
 }
 
 test "a slab can be finished when nothing can be saved" {

@@ -2,6 +2,7 @@
 import colors { Color }
 import test_tabs { BoundingBox, BrowserTab, TestColor, css, open_blank_tab, open_tab, wait }
 
+import ../rules/board { Piece }
 import ../rules/catalog { SlabNumber }
 import ../rules/clay { Pigment }
 import ../rules/cutter { Cutter }
@@ -111,6 +112,16 @@ pub fn status(tab: BrowserTab) -> Text { tab.texts(css(".bench [role=status]")).
 
 pub fn title(tab: BrowserTab) -> Text { tab.texts(css("hgroup h2")).join("") }
 pub fn scores(tab: BrowserTab) -> List<Text> { tab.texts(css(".order .score")) }
+
+// The second gauge, which has the recipe or the last try.
+pub fn guide(tab: BrowserTab) -> List<Text> { tab.texts(css("#guide .portion")) }
+
+// What a gauge should say of a piece.
+pub fn as_words(piece: Piece) -> List<Text> {
+  piece.tally.portions().map(portion => "{portion.percent}% {portion.pigment.name}")
+}
+
+pub fn press_all_note(tab: BrowserTab) -> Text { tab.texts(css("#press-all-note")).join("") }
 
 // The warnings on each card, which is "" if there are none.
 pub fn marks(tab: BrowserTab) -> List<Text> {

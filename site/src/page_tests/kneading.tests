@@ -1,10 +1,12 @@
+// Pieces are kneaded and served in turn, and nothing shows how one came out until then.
 import test_tabs { BrowserTab, becomes_true, css, wait }
 
-import ../page_tests/helpers {
+import ../rules/samples { at, dealt }
+import ../rules/shapes { Shape }
+import ./helpers {
   by_title, choose, color_on, cut_all, held, lay, open_game, picked, point_to, scores, status,
   to_color,
 }
-import ../rules/samples { at, dealt }
 
 with test_tabs
 
@@ -40,6 +42,27 @@ test "someone who asks for less motion gets the result at once" {
   tab.set_reduced_motion(true)
   tab.click("Press")
   expect tab.count(css(".order .score")) == 1 and tab.count(css("#lump")) == 0
+}
+
+test "leaving a slab while a piece is being kneaded keeps that piece on its own slab" {
+  tab = open_game()
+  tab.click("Press")
+  tab.click("Slabs")
+  tab.click(css(".tile", showing: "Sunset"))
+  wait(3s)
+  expect scores(tab) == [] and tab.count(css("#lump")) == 0 and held(tab) is not none
+  tab.back()
+  expect scores(tab).size == 1
+}
+
+test "a piece that's put back in another tab stops being kneaded" {
+  set_time_limit(120s)
+  (first, second) = (open_game("/?slab=1"), open_game("/?slab=1"))
+  first.click("Press")
+  expect status(first) == "Kneading the star…"
+  second.click("Put back")
+  wait(200ms)
+  expect first.count(css("#lump")) == 0 and held(first)?.shape == Shape.star
 }
 
 test "six pieces are served in the cards' order within ten seconds, and none shows sooner" {
@@ -108,6 +131,18 @@ test "with less motion, Press all serves every piece at once" {
   expect picked(tab).ends_with("fish") and held(tab)?.shape == Shape.fish
 }
 
+test "Press all goes on past a waiting piece that another tab puts back" {
+  set_time_limit(120s)
+  (first, second) = (open_game("/?slab=5"), open_game("/?slab=5"))
+  for cutter in dealt(5).model.cuts() { lay(first, cutter) }
+  first.click("Press all")
+  choose(second, :fish)
+  second.click("Put back")
+  wait(4s)
+  expect scores(first) == ["100%", "100%"] and held(first)?.shape == Shape.fish
+  expect first.count(css("#lump, .results")) == 0
+}
+
 // The ways that a kneading can be under way on the eighth slab. The star's card is the first, and
 // it's left unfilled.
 type Batch = spot_on | miss | press_all | press_all_and_one_more | press_all_with_one_put_back
@@ -149,6 +184,31 @@ test "however a kneading ends, the cutter in hand stays there, and follows its d
   }
 
   expect tab.count(css("#lump")) == 0
+}
+
+test "a drag goes on past the last of Press all's pieces, and P presses that cutter" {
+  set_time_limit(120s)
+  tab = open_game("/?slab=8")
+  lay(tab, at(:star, 36, 67, 180))
+  lay(tab, at(:fish, 162, 49, 60))
+  tab.click("Press all")
+  choose(tab, :elephant)
+  expect held(tab) == at(:elephant, 120, 120, 0)
+  point_to(tab, 120.0, 120.0)
+  tab.pointer_down()
+  point_to(tab, 140.0, 120.0)
+  expect scores(tab) == []
+  wait(4s)
+  expect scores(tab) == ["100%", "100%"]
+  point_to(tab, 170.0, 120.0)
+  tab.pointer_up()
+  expect held(tab) == at(:elephant, 170, 120, 0)
+  expect picked(tab).ends_with("elephant")
+  expect tab.count(css(".order:nth-child(3) .contents, .order:nth-child(3) .marks")) == 0
+
+  tab.press("p")
+  wait(3s)
+  expect scores(tab) == ["100%", "100%", "59%"]
 }
 
 test "with no cutter in hand, the end of Press all picks the first unfilled card" {
