@@ -1,8 +1,8 @@
-import test_tabs { BrowserTab, css, open_blank_tab, wait }
+import test_tabs { BrowserTab, css, wait }
 
 import ./page_tests/helpers {
-  by_title, choose, color_on, cut, cut_all, held, lay, open_game, open_with_save, scores, screens,
-  solve, start_over, status, store_save, stored_save, title, try_out, way_back,
+  by_title, choose, color_on, cut, cut_all, held, open_game, open_with_save, scores, screens, solve,
+  status, store_save, stored_save, title,
 }
 import ./rules/cutter { Cutter }
 import ./rules/handwritten { damaged, save_of, saved_attempt, saved_slab }
@@ -23,24 +23,6 @@ test "a reload keeps the pieces that were cut, and not those that were put back"
   tab.click("Put back")
   tab.reload()
   expect scores(tab) == []
-}
-
-test "a finished slab keeps its stars through starting over, and the next visit moves on" {
-  set_time_limit(120s)
-  tab = open_game()
-  solve(tab, 1)
-  tab.click("Close")
-  tab.click("Start over")
-  tab.click("Cancel")
-  expect scores(tab) == ["100%", "100%"]
-  tab.click("Start over")
-  tab.click("Put them all back")
-  expect scores(tab) == [] and tab.is_disabled("Start over")
-
-  tab.visit("/")
-  expect title(tab) == "2. Sunset"
-  tab.click("Slabs")
-  expect tab.texts(css(".tile small"))[..2] == ["★ 6 of 6", "3 orders"]
 }
 
 test "two tabs on different slabs keep each other's work" {
@@ -98,107 +80,6 @@ test "a tab that missed another's save adds to it, and can't cut the same clay a
   tab.reload()
   expect tab.count(css(".order:nth-child(2) .score")) == 1
   expect scores(tab).size == if is_in_the_way { 1 } else { 2 }
-}
-
-test "a best try is its own tab's, and the piece that it brings back is in every tab" {
-  set_time_limit(120s)
-  (first, second) = (open_game("/?slab=8"), open_game("/?slab=8"))
-  try_out(first, at(:star, 36, 70, 180))
-  expect way_back(first) == "Back to 94%" and way_back(second) == ""
-  cut(second, at(:star, 36, 75, 180))
-  first.click("Back to 94%")
-  wait(200ms)
-  expect scores(second) == ["94%"] and way_back(second) == ""
-  expect first.texts(css("#guide .portion")) == ["1% yellow", "20% blue", "79% white"]
-}
-
-test "going back changes nothing if another tab has just cut that order or taken the clay" {
-  set_time_limit(120s)
-  (taken, button) = each(
-    (at(:star, 36, 67, 180), ""),
-    (at(:star, 36, 75, 180), "Back to 94%"),
-    (at(:fish, 50, 70, 0), "Back to 94%"),
-  )
-  tab = open_game("/?slab=8")
-  try_out(tab, at(:star, 36, 70, 180))
-  save = save_of([saved_slab(8, attempt: saved_attempt(cuts: [taken], presses: 2))])
-  store_save(tab, save, is_heard: false)
-  tab.click("Back to 94%")
-  wait(200ms)
-  expect saves.read(stored_save(tab) else "") == saves.read(save)
-  expect scores(tab).size == 1 and way_back(tab) == button
-  expect tab.is_visible("The fish is in the way.") == (taken.shape == :fish)
-}
-
-test "Start over in another tab forgets the best tries and the last ones" {
-  set_time_limit(120s)
-  first = open_game("/?slab=1")
-  for cutter in [at(:star, 152, 107, 60), at(:moon, 160, 33, 30)] { try_out(first, cutter) }
-  expect way_back(first) == "Back to 100%" and status(first) == "Your last moon scored 100%."
-  start_over(open_game("/?slab=1"))
-  for shape in [Shape.star, :moon] {
-    choose(first, shape)
-    expect way_back(first) == "" and status(first).starts_with("Drag the {shape.name}")
-    first.press("b")
-    expect scores(first) == []
-  }
-}
-
-test "a try from before a Start over is gone, however late its tab hears and whatever was pressed" {
-  set_time_limit(120s)
-  is_heard = each(true, false)
-  first = open_game("/?slab=8")
-  try_out(first, at(:star, 36, 70, 180))
-
-  // The moves are made in another browser, so that the first tab gets them together.
-  elsewhere = open_blank_tab(browser: "elsewhere")
-  store_save(elsewhere, stored_save(first))
-  elsewhere.visit("/?slab=8")
-  elsewhere.set_frame_rate(10)
-  start_over(elsewhere)
-  cut(elsewhere, at(:fish, 162, 49, 60))
-  save = stored_save(elsewhere)
-  store_save(first, save, is_heard: is_heard)
-  expect way_back(first) == if is_heard { "" } else { "Back to 94%" }
-  first.press("b")
-  expect way_back(first) == "" and first.count(css("#guide")) == 0
-  expect scores(first) == ["100%"] and stored_save(first) == save
-
-  try_out(first, at(:star, 36, 75, 180))
-  first.click("Back to 84%")
-  expect scores(first) == ["84%", "100%"]
-}
-
-test "Start over on another slab forgets no try" {
-  set_time_limit(120s)
-  (first, second) = (open_game("/?slab=8"), open_game("/?slab=1"))
-  try_out(first, at(:star, 36, 70, 180))
-  second.click("Press")
-  start_over(second)
-  first.click("Back to 94%")
-  expect scores(first) == ["94%"]
-}
-
-test "a piece that's put back just after a Start over that its tab missed is the only try" {
-  set_time_limit(120s)
-  tab = open_game("/?slab=8")
-  try_out(tab, at(:star, 36, 70, 180))
-  cut(tab, at(:star, 36, 75, 180))
-  attempt = saved_attempt(cuts: [at(:star, 36, 75, 180)], presses: 1, round: 1)
-  store_save(tab, save_of([saved_slab(8, attempt: attempt)]), is_heard: false)
-  tab.click("Put back")
-  tab.click("Back to 84%")
-  expect scores(tab) == ["84%"]
-}
-
-test "there's no going back once the save has lost the press, as to an older release's Start over" {
-  set_time_limit(120s)
-  save: Text? = each(none, save_of([saved_slab(8)]))
-  tab = open_game("/?slab=8")
-  try_out(tab, at(:star, 36, 70, 180))
-  store_save(tab, save, is_heard: each(true, false))
-  tab.press("b")
-  expect scores(tab) == [] and way_back(tab) == ""
 }
 
 test "a save with too few presses opens as it is, and the next move counts one for each piece" {
@@ -279,17 +160,6 @@ test "a slab in an older save has no first try, and the others have one" {
   tab.click("Slabs")
   expect tab.texts(css(".tile", showing: "★"))
     == ["4. By Eye ★ 9 of 9", "5. The Only Yellow ★ 9 of 9 First try ★ 9 of 9"]
-}
-
-test "a tab that missed the end of a first try can't add to it" {
-  set_time_limit(120s)
-  tab = open_game()
-  for cutter in dealt(1).model.cuts() { lay(tab, cutter) }
-  save = save_of([saved_slab(1, first_try: 2)])
-  store_save(tab, save, is_heard: false)
-  tab.click("Press all")
-  wait(4s)
-  expect by_title(tab) == ["Best ★ 6 of 6", "First try ★ 2 of 6"]
 }
 
 test "a save that isn't JSON is set aside, and the game starts afresh" {

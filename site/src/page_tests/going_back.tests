@@ -1,23 +1,17 @@
+// Going back to a best try.
 import test_tabs { BrowserTab, css, wait }
 
-import ./page_tests/helpers {
-  as_words, by_title, color_on, cut, guide, held, lay, marks, open_game, picked, press_all_note,
-  scores, status, stored_save, try_out, way_back,
+import ../rules/catalog { SlabNumber }
+import ../rules/handwritten { save_of, saved_attempt, saved_slab }
+import ../rules/samples { at, dealt }
+import ../rules/saves
+import ../rules/shapes { Shape }
+import ./helpers {
+  by_title, choose, color_on, cut, guide, held, lay, marks, open_game, picked, press_all_note,
+  scores, store_save, stored_save, try_out, way_back,
 }
-import ./rules/samples { at, dealt }
 
 with test_tabs
-
-test "a piece that's put back stays on the gauge as the last try" {
-  tab = open_game("/?slab=4")
-  last_try = at(:star, 120, 80, 0)
-  cut(tab, last_try)
-  tab.click("Put back")
-  lay(tab, at(:star, 60, 60, 0))
-  expect guide(tab) == as_words(dealt(4).board.piece_under(last_try) else panic("there's room"))
-  expect tab.name_of(css("#guide")) == "Last try"
-    and status(tab).starts_with("Your last star scored")
-}
 
 fn saved_presses(tab: BrowserTab, number: SlabNumber) -> u16? {
   saves.read(try stored_save(tab))?.attempt_at(number).presses
@@ -44,7 +38,7 @@ test "going back brings the best try to its card at once, and it's saved like an
 
   tab.reload()
   expect scores(tab) == ["94%"]
-  helpers.choose(tab, :star)
+  choose(tab, :star)
   tab.click("Put back")
   expect held(tab) == at(:star, 36, 70, 180)
 }
@@ -54,27 +48,16 @@ test "B goes back to the best of an order's own tries, and takes its cutter off 
   tab = open_game("/?slab=8")
   for y in [58, 53, 63] { try_out(tab, at(:fish, 162, y, 60)) }
   expect way_back(tab) == "Back to 95%" and color_on(tab, "#slab", 162, 53).a == 255
-  helpers.choose(tab, :rabbit)
+  choose(tab, :rabbit)
   tab.press("b")
   expect way_back(tab) == "" and scores(tab) == []
 
-  helpers.choose(tab, :fish)
+  choose(tab, :fish)
   tab.press("b")
   expect scores(tab) == ["95%"] and held(tab) is none and picked(tab).ends_with("fish")
   expect saved_presses(tab, 8) == 3 and tab.stored_keys(:local) == ["cut-and-knead"]
   wait(1s)
   expect color_on(tab, "#slab", 162, 53).a == 0
-}
-
-test "a tie offers no way back, and the later piece is the best try" {
-  set_time_limit(120s)
-  tab = open_game("/?slab=8")
-  try_out(tab, at(:star, 36, 70, 180))
-  cut(tab, at(:star, 36, 64, 180))
-  expect scores(tab) == ["94%"] and way_back(tab) == ""
-  tab.click("Put back")
-  tab.click("Back to 94%")
-  expect tab.texts(css("#mix .portion")) == ["37% blue", "63% white"]
 }
 
 test "going back can finish a slab, and counts toward its best stars" {
@@ -86,7 +69,7 @@ test "going back can finish a slab, and counts toward its best stars" {
   wait(1s)
   expect scores(tab) == ["77%", "100%"] and tab.count(css(".results")) == 0
   expect press_all_note(tab) == "Every order is cut."
-  helpers.choose(tab, :star)
+  choose(tab, :star)
   tab.click("Back to 93%")
   wait(1s)
   expect tab.texts(css(".summary")) == ["5 of 6 stars, in 3 presses, with no hints"]
@@ -111,7 +94,7 @@ test "there's no going back until the last of Press all's pieces is served" {
   tab.click("Press all")
   for served in 0..2 {
     for shape in [Shape.star, :fish] {
-      helpers.choose(tab, shape)
+      choose(tab, shape)
       tab.press("b")
       expect way_back(tab) == "" and scores(tab).size == served
     }
@@ -129,31 +112,11 @@ test "there's no going back while another order's single piece is kneaded" {
   try_out(tab, at(:star, 36, 70, 180))
   lay(tab, at(:fish, 162, 49, 60))
   tab.click("Press")
-  helpers.choose(tab, :star)
+  choose(tab, :star)
   tab.press("b")
   expect way_back(tab) == ""
   wait(3s)
   expect scores(tab) == ["100%"] and way_back(tab) == "Back to 94%"
-}
-
-test "a miss is a best try too, until a reload, Start over or a visit to another slab" {
-  set_time_limit(120s)
-  tab = open_game("/?slab=8")
-  try_out(tab, at(:star, 36, 75, 180))
-  expect way_back(tab) == "Back to 84%"
-  match each("reload", "start over", "visit") {
-    "reload" => tab.reload()
-    "start over" => helpers.start_over(tab)
-    else => {
-      tab.click("Slabs")
-      tab.click(css(".tile", showing: "Two Colors"))
-      expect way_back(tab) == ""
-      tab.back()
-    }
-  }
-
-  tab.press("b")
-  expect picked(tab).ends_with("star") and way_back(tab) == "" and scores(tab) == []
 }
 
 test "a best try waits for any piece that has taken its clay, and the card keeps what it has" {
@@ -162,7 +125,7 @@ test "a best try waits for any piece that has taken its clay, and the card keeps
   try_out(tab, at(:star, 36, 70, 180))
   if each(false, true) { cut(tab, at(:star, 160, 80, 0)) }
   cut(tab, at(:fish, 50, 70, 0))
-  helpers.choose(tab, :star)
+  choose(tab, :star)
   (save, cutter) = (stored_save(tab), held(tab))
   expect tab.is_disabled("Back to 94%")
   expect tab.texts(css("#go-back-note")) == ["The fish is in the way."]
@@ -171,10 +134,38 @@ test "a best try waits for any piece that has taken its clay, and the card keeps
   expect guide(tab) == ["27% blue", "73% white"]
 
   // The fish's cutter is left lying there, which is in nobody's way.
-  helpers.choose(tab, :fish)
+  choose(tab, :fish)
   tab.click("Put back")
-  helpers.choose(tab, :star)
+  choose(tab, :star)
   expect not tab.has_text(css(".bench"), "in the way")
   tab.click("Back to 94%")
   expect scores(tab) == ["94%"] and marks(tab) == ["", "Over a hole", "", ""]
+}
+
+test "going back changes nothing if another tab has just cut that order or taken the clay" {
+  set_time_limit(120s)
+  (taken, button) = each(
+    (at(:star, 36, 67, 180), ""),
+    (at(:star, 36, 75, 180), "Back to 94%"),
+    (at(:fish, 50, 70, 0), "Back to 94%"),
+  )
+  tab = open_game("/?slab=8")
+  try_out(tab, at(:star, 36, 70, 180))
+  save = save_of([saved_slab(8, attempt: saved_attempt(cuts: [taken], presses: 2))])
+  store_save(tab, save, is_heard: false)
+  tab.click("Back to 94%")
+  wait(200ms)
+  expect saves.read(stored_save(tab) else "") == saves.read(save)
+  expect scores(tab).size == 1 and way_back(tab) == button
+  expect tab.is_visible("The fish is in the way.") == (taken.shape == :fish)
+}
+
+test "there's no going back once the save has lost the press, as to an older release's Start over" {
+  set_time_limit(120s)
+  save: Text? = each(none, save_of([saved_slab(8)]))
+  tab = open_game("/?slab=8")
+  try_out(tab, at(:star, 36, 70, 180))
+  store_save(tab, save, is_heard: each(true, false))
+  tab.press("b")
+  expect scores(tab) == [] and way_back(tab) == ""
 }

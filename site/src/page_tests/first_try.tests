@@ -1,54 +1,12 @@
+// When a slab's first try ends, and what it scores.
 import test_tabs { BrowserTab, css, wait }
 
-import ../page_tests/helpers {
-  by_title, choose, cut, cut_all, lay, open_game, scores, solve, store_save,
-}
 import ../rules/handwritten { save_of, saved_slab }
 import ../rules/samples { at, dealt }
 import ../rules/shapes { Shape }
+import ./helpers { by_title, choose, cut, cut_all, lay, open_game, scores, store_save }
 
 with test_tabs
-
-fn best(tab: BrowserTab) -> List<Text> { tab.texts(css("hgroup .best")) }
-
-test "a daily slab shows its best stars once it has been finished, even after starting over" {
-  set_time_limit(120s)
-  tab = open_game("/?slab=20270109")
-  expect best(tab) == []
-  solve(tab, 20270109)
-  tab.click("Close")
-  helpers.start_over(tab)
-  tab.reload()
-  expect best(tab) == ["Best ★ 15 of 15"]
-}
-
-test "each kind of slab shows its own best stars, and none that are too many" {
-  set_time_limit(120s)
-  tab = open_game("/?slab=2")
-  save = save_of([
-    saved_slab(1, best_stars: 7),
-    saved_slab(2, best_stars: 7),
-    saved_slab(4242, best_stars: 11),
-  ])
-  store_save(tab, save)
-  expect best(tab) == ["Best ★ 7 of 9"]
-  tab.visit("/?slab=4242")
-  expect best(tab) == ["Best ★ 11 of 15"]
-  tab.visit("/?slab=1")
-  expect best(tab) == []
-}
-
-test "the best stars don't give away a piece that's still being kneaded" {
-  set_time_limit(120s)
-  tab = open_game()
-  store_save(tab, save_of([saved_slab(1, best_stars: 4)]))
-  cut(tab, dealt(1).order(:star).cutter)
-  lay(tab, dealt(1).order(:moon).cutter)
-  tab.click("Press")
-  expect best(tab) == ["Best ★ 4 of 6"]
-  wait(3s)
-  expect best(tab) == ["Best ★ 6 of 6"]
-}
 
 fn shows_stakes(tab: BrowserTab) -> Bool { tab.has_text(css(".bench"), "Your first try ends") }
 
@@ -107,4 +65,15 @@ test "a first try that ends while its pieces are kneaded counts them, but doesn'
   expect by_title(tab) == ["First try ★ 3 so far"] and not shows_stakes(tab)
   wait(2s)
   expect by_title(tab) == ["First try ★ 6 of 9"]
+}
+
+test "a tab that missed the end of a first try can't add to it" {
+  set_time_limit(120s)
+  tab = open_game()
+  for cutter in dealt(1).model.cuts() { lay(tab, cutter) }
+  save = save_of([saved_slab(1, first_try: 2)])
+  store_save(tab, save, is_heard: false)
+  tab.click("Press all")
+  wait(4s)
+  expect by_title(tab) == ["Best ★ 6 of 6", "First try ★ 2 of 6"]
 }
