@@ -1,6 +1,7 @@
+// A player who clicks anywhere.
 import test_tabs
 
-import ./page_tests/helpers { open_game }
+import ./helpers { open_game }
 
 with test_tabs
 
