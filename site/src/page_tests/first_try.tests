@@ -1,10 +1,10 @@
 // When a slab's first try ends, and what it scores.
-import test_tabs { BrowserTab, css, wait }
+import test_tabs { BrowserTab, becomes_true, css, wait }
 
 import ../rules/handwritten { save_of, saved_slab }
 import ../rules/samples { at, dealt }
 import ../rules/shapes { Shape }
-import ./helpers { by_title, choose, cut, cut_all, lay, open_game, scores, store_save }
+import ./helpers { by_title, choose, cut, cut_all, lay, open_game, scores, status, store_save }
 
 with test_tabs
 
@@ -76,4 +76,25 @@ test "a tab that missed the end of a first try can't add to it" {
   tab.click("Press all")
   wait(4s)
   expect by_title(tab) == ["Best ★ 6 of 6", "First try ★ 2 of 6"]
+}
+
+test "a first try is told once its own pieces are served, but the best stars wait for them all" {
+  set_time_limit(120s)
+  tab = open_game("/?slab=5")
+  lay(tab, at(:moon, 41, 112, 240))
+  lay(tab, at(:fish, 77, 74, 255))
+  tab.click("Press all")
+  choose(tab, :turtle)
+  tab.click("Hint: show the recipe")
+  lay(tab, at(:turtle, 118, 98, 30))
+  tab.click("Press")
+  expect scores(tab) == [] and by_title(tab) == []
+
+  expect becomes_true(3s, () => scores(tab).size == 1) and by_title(tab) == ["First try ★ 3 so far"]
+  expect becomes_true(3s, () => scores(tab).size == 2) and by_title(tab) == ["First try ★ 6 of 9"]
+  expect status(tab) == "Kneading the turtle…"
+  expect becomes_true(3s, () => scores(tab).size == 3)
+  expect by_title(tab) == ["Best ★ 9 of 9", "First try ★ 6 of 9"]
+  wait(1s)
+  expect tab.texts(css(".summary")) == ["9 of 9 stars, in 3 presses, with 1 hint"]
 }

@@ -8,7 +8,7 @@ import ../rules/saves
 import ../rules/shapes { Shape }
 import ./helpers {
   by_title, choose, color_on, cut, guide, held, lay, marks, open_game, picked, press_all_note,
-  scores, store_save, stored_save, try_out, way_back,
+  scores, start_over, store_save, stored_save, try_out, way_back,
 }
 
 with test_tabs
@@ -168,4 +168,18 @@ test "there's no going back once the save has lost the press, as to an older rel
   store_save(tab, save, is_heard: each(true, false))
   tab.press("b")
   expect scores(tab) == [] and way_back(tab) == ""
+}
+
+test "going back works on a slab that was started over before a reload, and saves just this" {
+  set_time_limit(120s)
+  tab = open_game("/?slab=8")
+  tab.click("Hint: show the recipe")
+  start_over(tab)
+  tab.reload()
+  try_out(tab, at(:star, 36, 70, 180))
+  cut(tab, at(:star, 36, 75, 180))
+  tab.click("Back to 94%")
+  expect scores(tab) == ["94%"]
+  expect stored_save(tab)
+    == `{"slabs":[[8,{"attempt":{"cuts":[{"shape":"star","x":36,"y":70,"turn":180}],"presses":2,"hints":[],"round":1},"best_stars":0,"earlier_hints":[["star","recipe"]],"first_try":{"over":0}}]]}`
 }

@@ -5,7 +5,8 @@ import ../rules/handwritten { save_of, saved_attempt, saved_slab }
 import ../rules/samples { at, dealt }
 import ../rules/shapes { Shape }
 import ./helpers {
-  as_words, choose, color_on, cut, guide, open_game, solve, start_over, status, store_save,
+  as_words, by_title, choose, color_on, cut, guide, open_game, scores, solve, start_over, status,
+  store_save,
 }
 
 with test_tabs
@@ -86,4 +87,18 @@ test "starting over in a tab that missed another's hint keeps that hint counted"
   other = open_game()
   solve(other, 1)
   expect other.texts(css(".summary")) == ["6 of 6 stars, in 2 presses, with 2 hints"]
+}
+
+test "a hint names both pieces that took the clay that an order came from" {
+  set_time_limit(120s)
+  tab = open_game("/?slab=8")
+  cut(tab, at(:star, 70, 70, 0))
+  cut(tab, at(:fish, 160, 80, 0))
+  expect scores(tab) == ["92%", "60%"]
+  choose(tab, :rabbit)
+  tab.click("Hint: show the recipe")
+  tab.click("Hint: show the place")
+  expect by_title(tab) == ["First try ★ 2 of 12"]
+  expect status(tab)
+    == "Part of the rabbit's place went into the star and the fish. Put those back, or look elsewhere."
 }

@@ -4,8 +4,8 @@ import test_tabs { BrowserTab, becomes_true, css, wait }
 import ../rules/samples { at, dealt }
 import ../rules/shapes { Shape }
 import ./helpers {
-  by_title, choose, color_on, cut_all, held, lay, open_game, picked, point_to, scores, status,
-  to_color,
+  by_title, choose, color_on, cut_all, held, lay, open_game, picked, point_to, press_all_note,
+  scores, status, to_color,
 }
 
 with test_tabs
@@ -217,4 +217,20 @@ test "with no cutter in hand, the end of Press all picks the first unfilled card
   tab.set_reduced_motion(each(false, true))
   cut_all(tab, [at(:star, 36, 67, 180), at(:fish, 162, 49, 60)])
   expect held(tab)?.shape == Shape.rabbit and picked(tab).ends_with("rabbit")
+}
+
+test "Press all serves a lone piece at once, and kneads its own pieces in turn" {
+  set_time_limit(120s)
+  tab = open_game("/?slab=8")
+  for cutter in [at(:fish, 162, 53, 60), at(:elephant, 204, 128, 240), at(:star, 36, 70, 180)] {
+    lay(tab, cutter)
+  }
+
+  expect press_all_note(tab) == "All 3 cutters fit."
+  for key in ["p", "a"] { tab.press(key) }
+  expect scores(tab) == ["94%"] and by_title(tab) == ["First try ★ 2 so far"]
+  expect tab.texts(css(".order small")) == ["Very close", "Kneading…", "To cut", "Waiting…"]
+  wait(4s)
+  expect scores(tab) == ["94%", "95%", "89%"] and by_title(tab) == ["First try ★ 5 so far"]
+  expect picked(tab).ends_with("rabbit")
 }

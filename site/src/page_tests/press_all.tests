@@ -1,8 +1,10 @@
 // When Press all is ready, and what it cuts. kneading.tests has how its pieces are served.
 import test_tabs { css, open_tab, wait }
 
+import ../rules/handwritten { save_of, saved_attempt, saved_slab }
 import ../rules/samples { at }
 import ../rules/saves
+import ../rules/shapes { Shape }
 import ./helpers {
   by_title, choose, cut, cut_all, held, lay, marks, open_game, picked, press_all_note, scores,
   status, store_save, stored_save,
@@ -116,4 +118,31 @@ test "Press all cuts nothing if another tab has just taken the clay or the order
   for tab in [first, second] {
     expect by_title(tab) == ["First try ★ {if score == "100%" { 3 } else { 0 }} of 12"]
   }
+}
+
+test "the bench says that Press all was forestalled until the player does something else" {
+  set_time_limit(120s)
+  tab = open_game("/?slab=8")
+  lay(tab, at(:fish, 162, 49, 60))
+  lay(tab, at(:star, 36, 67, 180))
+  attempt = saved_attempt(cuts: [at(:rabbit, 162, 49, 0)], presses: 1)
+  store_save(tab, save_of([saved_slab(8, attempt: attempt)]), is_heard: false)
+  tab.click("Press all")
+  refusal = "Nothing was cut. Another tab had taken some of the clay, or an order."
+  expect status(tab) == refusal
+  choose(tab, :star)
+  expect status(tab) == refusal
+
+  advice = "Drag the star to slide it, or its ring to turn it. Then press."
+  match each("slide", "pick another card", "hint", "go to another slab") {
+    "slide" => tab.press("right")
+    "pick another card" => for shape in [Shape.fish, :star] { choose(tab, shape) }
+    "hint" => tab.press("h")
+    else => {
+      tab.click("Slabs")
+      tab.click(css(".tile", showing: "Sunset"))
+    }
+  }
+
+  expect status(tab) == advice
 }

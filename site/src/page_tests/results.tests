@@ -1,8 +1,11 @@
 // The results of a finished slab.
 import test_tabs { css, wait }
 
+import ../rules/handwritten { save_of, saved_slab }
 import ../rules/samples { dealt }
-import ./helpers { cut, has_background, lay, open_game, solve, star_worth, title }
+import ./helpers {
+  cut, cut_all, has_background, lay, open_game, open_with_save, solve, star_worth, title,
+}
 
 with test_tabs
 
@@ -72,4 +75,21 @@ test "the results don't open over any other dialog, and can be seen afterward" {
   tab.press("escape")
   tab.click("See results")
   expect tab.count(css("dialog[open]")) == 1 and tab.count(css(".results")) == 1
+}
+
+test "the course's last slab opens once all are finished, and its results lead to a surprise" {
+  set_time_limit(120s)
+  tab = open_with_save("/", save_of(List.filled_by(12, i => saved_slab(i + 1, best_stars: 6))))
+  expect tab.address() == "/?slab=12"
+  cut_all(tab, dealt(12).model.cuts())
+  expect tab.texts(css(".summary")) == ["18 of 18 stars, in 6 presses, with no hints"]
+  expect tab.is_visible(
+    "That's the last slab of the course. There's a new one on the shelf each day."
+  )
+  expect not tab.has_text(css(".results"), "First try")
+  expect tab.texts(css(".results button")) == ["Close", "Copy result", "Surprise me"]
+
+  tab.click("Surprise me")
+  number = tab.address().strip_prefix("/?slab=")?.to_int() else panic("no slab is named")
+  expect 100 <= number <= 9999 and title(tab) == "Surprise slab {number}"
 }

@@ -122,3 +122,15 @@ test "Start over, asked while the last piece is kneaded, can't wipe the next sla
   tab.visit("/?slab=1")
   expect scores(tab) == []
 }
+
+test "a cutter that was moved on one slab offers Start over there, and on no other" {
+  set_time_limit(120s)
+  tab = open_game("/?slab=8")
+  tab.press("left")
+  tab.click("Slabs")
+  tab.click(css(".tile", showing: "Two Colors"))
+  for shape in [Shape.moon, :star] { choose(tab, shape) }
+  expect tab.is_disabled("Start over")
+  tab.back()
+  expect held(tab) == at(:star, 119, 80, 0) and tab.is_enabled("Start over")
+}
