@@ -108,7 +108,7 @@ pub live first_try_so_far: Int? = {
   // One of them may have been put back while the rest are still being served.
   if not @is_on_first_try { pieces += @tries.last.values() }
   if (@is_on_first_try or @is_serving_first_try) and not pieces.is_empty() {
-    pieces.sum(piece => stars_of(piece))
+    pieces.sum(piece => Int(@puzzle.grade_of(piece).stars))
   } else {
     none
   }
@@ -292,8 +292,6 @@ pub fn serve() {
 }
 
 pub fn is_unserved(shape: Shape) -> Bool { @unserved.any(it => it.shape == shape) }
-
-fn stars_of(piece: Piece) -> Int { judging.grade(@puzzle.match_of(piece)).stars }
 
 // The piece that's on an order's card.
 pub fn served(shape: Shape) -> Piece? {

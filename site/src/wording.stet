@@ -7,22 +7,21 @@ import ./rules/plan { Hitch, Spot }
 import ./rules/puzzle { Puzzle }
 import ./rules/shapes { Shape }
 
-pub fn verdict(piece: Piece, order: Piece) -> Text {
-  percent = judging.match_percent(piece.color(), order.color())
-  grade = judging.grade(percent)
+pub fn verdict(piece: Piece, puzzle: Puzzle) -> Text {
+  (percent, grade) = (puzzle.match_of(piece), puzzle.grade_of(piece))
   if grade == :spot_on { return "{grade.label}, at {percent}%!" }
-  "{grade.label}, at {percent}%. {advice(piece, order)}"
+  "{grade.label}, at {percent}%. {advice(piece, puzzle)}"
 }
 
-pub fn reminder(piece: Piece, order: Piece) -> Text {
-  percent = judging.match_percent(piece.color(), order.color())
+pub fn reminder(piece: Piece, puzzle: Puzzle) -> Text {
+  percent = puzzle.match_of(piece)
   score = "Your last {piece.cutter.shape.name} scored {percent}%."
-  if percent == 100 { score } else { "{score} {advice(piece, order)}" }
+  if percent == 100 { score } else { "{score} {advice(piece, puzzle)}" }
 }
 
-pub fn clay_was_taken(shape: Shape, takers: [Shape]) -> Text {
-  names = takers.map(taker => "the {taker.name}").join(" and ")
-  them = if takers.size == 1 { "that" } else { "those" }
+pub fn clay_was_taken(shape: Shape, in_the_way: [Shape]) -> Text {
+  names = in_the_way.map(other => "the {other.name}").join(" and ")
+  them = if in_the_way.size == 1 { "that" } else { "those" }
   "Part of the {shape.name}'s place went into {names}. Put {them} back, or look elsewhere."
 }
 
@@ -51,11 +50,11 @@ pub table why_not_press_all(hitch: Hitch, is_all_cut: Bool) -> Str {
 }
 
 // This is for one or more pieces. There's room for only two names.
-pub fn why_not_go_back(takers: [Shape]) -> Text {
-  match takers {
-    [taker] => "The {taker.name} is in the way."
+pub fn why_not_go_back(in_the_way: [Shape]) -> Text {
+  match in_the_way {
+    [only] => "The {only.name} is in the way."
     [first, second] => "The {first.name} and {second.name} are in the way."
-    else => "{takers.size} pieces are in the way."
+    else => "{in_the_way.size} pieces are in the way."
   }
 }
 
@@ -69,7 +68,7 @@ pub fn first_try(stars: Int, number: SlabNumber) -> Text {
   "First try ★ {stars} of {catalog.most_stars(number)}"
 }
 
-fn advice(piece: Piece, order: Piece) -> Text {
-  change = judging.advise(piece.tally, order.tally)
+fn advice(piece: Piece, puzzle: Puzzle) -> Text {
+  change = judging.advise(piece.tally, puzzle.order(piece.cutter.shape).tally)
   "It needed more {change.more.name} and less {change.less.name}."
 }

@@ -1,3 +1,4 @@
+import ./rules/board { Board }
 import ./rules/samples { at, half_yellow_slab }
 
 fn star_piece(x: Int) -> Piece {
@@ -6,12 +7,15 @@ fn star_piece(x: Int) -> Piece {
 
 test "a piece that falls short is told what it lacked" {
   order = star_piece(120)
-  expect verdict(order, order) == "Spot on, at 100%!"
-  expect verdict(star_piece(123), order)
+  var model = Board(half_yellow_slab())
+  expect model.press(order.cutter)
+  puzzle = Puzzle(model)
+  expect verdict(order, puzzle) == "Spot on, at 100%!"
+  expect verdict(star_piece(123), puzzle)
     == "Very close, at 91%. It needed more yellow and less blue."
-  expect verdict(star_piece(60), order) == "Not yet, at 31%. It needed more blue and less yellow."
-  expect reminder(order, order) == "Your last star scored 100%."
-  expect reminder(star_piece(60), order)
+  expect verdict(star_piece(60), puzzle) == "Not yet, at 31%. It needed more blue and less yellow."
+  expect reminder(order, puzzle) == "Your last star scored 100%."
+  expect reminder(star_piece(60), puzzle)
     == "Your last star scored 31%. It needed more blue and less yellow."
 }
 

@@ -18,7 +18,12 @@ pub type Piece {
 
 // The piece that a cutter would take from an uncut slab, unless it hangs over the edge.
 pub fn Piece.of(cutter: Cutter, slab: Slab) -> Piece? {
-  cells = try cutter.cells()
+  Piece.of_cells(cutter, try cutter.cells(), slab)
+}
+
+fn Piece.of_cells(cutter: Cutter, take cells: Set<Cell>, slab: Slab) -> Piece {
+  proved require identical(cutter.cells(), some(cells))
+
   tally = slab.tally(cells)
   Piece { cutter, cells, tally }
 }
@@ -99,19 +104,21 @@ pub fn Board.piece_under(self, cutter: Cutter) -> Piece? {
     piece.cutter == cutter and piece.tally == @slab.tally(piece.cells)
   }
 
+  // Dealing tries many places that have no room, so the clay is counted only if there is some.
   cells = try cutter.cells()
-  if @pieces.has(cutter.shape) { return none }
-  if @pieces.any((_, piece) => piece.cells.has_any(cells)) { return none }
-  tally = @slab.tally(cells)
-  Piece { cutter, cells, tally }
+  if @is_free(cutter.shape, cells) { Piece.of_cells(cutter, cells, @slab) } else { none }
 }
 
 // Whether there's room for a piece's cutter. This is quick, since its cells are known.
 pub fn Board.could_give(self, wanted: Piece) -> Bool {
   claim result == @has_room_for(wanted.cutter)
 
-  not @pieces.has(wanted.cutter.shape)
-    and not @pieces.any((_, piece) => piece.cells.has_any(wanted.cells))
+  @is_free(wanted.cutter.shape, wanted.cells)
+}
+
+// Whether no piece has this shape, or any of these cells.
+fn Board.is_free(self, shape: Shape, cells: Set<Cell>) -> Bool {
+  not @pieces.has(shape) and not @pieces.any((_, piece) => piece.cells.has_any(cells))
 }
 
 // Returns false, and cuts nothing, if there's no room for the cutter.

@@ -245,8 +245,13 @@ pub proof fn its_cuts_restore_its_stars(puzzle: Puzzle, fresh: Puzzle) {
 
 // How near a piece is to its order's swatch, whether or not it's on the card.
 pub fn Puzzle.match_of(self, piece: Piece) -> Percent {
+  claim @model.pieces.get(piece.cutter.shape) is some(order)
+    and result == judging.match_percent(piece.color(), order.color())
+
   judging.match_percent(piece.color(), @order(piece.cutter.shape).color())
 }
+
+pub fn Puzzle.grade_of(self, piece: Piece) -> Grade { judging.grade(@match_of(piece)) }
 
 // Whether a piece's order has no piece, or one that matches less well.
 pub fn Puzzle.would_gain_by(self, piece: Piece) -> Bool {
@@ -263,8 +268,7 @@ pub fn Puzzle.match_percent(self, shape: Shape) -> Percent? {
     percent == judging.match_percent(@board.pieces[shape].color(), @model.pieces[shape].color())
   }
 
-  piece = try @board.pieces.get(shape)
-  judging.match_percent(piece.color(), @order(shape).color())
+  @match_of(try @board.pieces.get(shape))
 }
 
 // Whether an order has been cut, and matches its swatch at least this well.
@@ -272,7 +276,7 @@ spec fn Puzzle.reaches(self, shape: Shape, least: Int) -> Bool {
   @match_percent(shape) is some(percent) and percent >= least
 }
 
-pub fn Puzzle.grade(self, shape: Shape) -> Grade? { judging.grade(try @match_percent(shape)) }
+pub fn Puzzle.grade(self, shape: Shape) -> Grade? { @grade_of(try @board.pieces.get(shape)) }
 
 pub fn Puzzle.stars_for(self, shape: Shape) -> Stars {
   claim (result >= 1) == @reaches(shape, 85)
@@ -332,11 +336,8 @@ pub fn Puzzle.next_unfilled(self, after: Shape) -> Shape? {
   unfilled.first_where(shape => Int(shape) > Int(after)) else try unfilled.first()
 }
 
-// The pieces that have taken some of the clay that an order's swatch came from.
-pub fn Puzzle.pieces_in_the_way(self, shape: Shape) -> List<Shape> { @takers_of(@order(shape)) }
-
-// The other orders whose pieces have some of this one's clay.
-pub fn Puzzle.takers_of(self, wanted: Piece) -> List<Shape> {
+// The other orders whose pieces have some of the clay of `wanted`, which is a try or an order.
+pub fn Puzzle.pieces_in_the_way_of(self, wanted: Piece) -> List<Shape> {
   claim every shape: Shape {
     result.has(shape)
       == (shape != wanted.cutter.shape

@@ -41,7 +41,8 @@ test "a shape that nobody ordered isn't cut" {
 test "an early cut can take the clay that a later order needs" {
   var puzzle = one_stripe()
   expect puzzle.press(Cutter { shape: :cat, x: 120, y: 40 })
-  expect puzzle.pieces_in_the_way(:star) == [:cat] and puzzle.pieces_in_the_way(:cat) == []
+  expect puzzle.pieces_in_the_way_of(puzzle.order(:star)) == [:cat]
+  expect puzzle.pieces_in_the_way_of(puzzle.order(:cat)) == []
   expect not puzzle.press(puzzle.order(:star).cutter)
 }
 

@@ -13,7 +13,7 @@ const degrees_per_click = 15
 live order = game.puzzle.order(game.chosen)
 live piece = game.puzzle.board.pieces.get(game.chosen)
 live spot = game.spot(game.chosen)
-live in_the_way = game.puzzle.pieces_in_the_way(game.chosen)
+live in_the_way = game.puzzle.pieces_in_the_way_of(@order)
 live is_unserved = game.is_unserved(game.chosen)
 live last_try = game.tries.last.get(game.chosen)
 live pigments = Pigment.all.filter(pigment => game.puzzle.board.slab.pigments.has(pigment))
@@ -25,7 +25,7 @@ live message: Text = {
   } else if @is_unserved and game.kneading is some(shape) {
     "Kneading the {shape.name}…"
   } else if @piece is some(piece) {
-    wording.verdict(piece, @order)
+    wording.verdict(piece, game.puzzle)
   } else if @spot is some(spot) and not spot.clashes.is_empty() {
     wording.clash(spot)
   } else if game.shows_place and not @in_the_way.is_empty() {
@@ -35,7 +35,7 @@ live message: Text = {
   } else if game.shows_place {
     "The dotted outline shows where this color came from."
   } else if @last_try is some(earlier) {
-    wording.reminder(earlier, @order)
+    wording.reminder(earlier, game.puzzle)
   } else {
     "Drag the {name} to slide it, or its ring to turn it. Then press."
   }
@@ -140,18 +140,18 @@ view PieceTools() {
 }
 
 view GoBack(best: Piece) {
-  live takers = game.puzzle.takers_of(best)
+  live in_its_way = game.puzzle.pieces_in_the_way_of(best)
 
   <div class="go-back">
     <button
       aria-describedby="go-back-note"
-      disabled={not @takers.is_empty()}
+      disabled={not @in_its_way.is_empty()}
       on.click={game.go_back()}
     >
       "Back to {game.puzzle.match_of(best)}%"
     </button>
     <small id="go-back-note">
-      if not @takers.is_empty() { {wording.why_not_go_back(@takers)} }
+      if not @in_its_way.is_empty() { {wording.why_not_go_back(@in_its_way)} }
     </small>
   </div>
 }
