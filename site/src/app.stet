@@ -3,9 +3,9 @@ import widgets/dialog
 import widgets/toasts
 
 import ./dialogs
-import ./game
 import ./keyboard
 import ./layout
+import ./play/current
 import ./progress
 import ./sounds
 import ./views/bench { Bench }
@@ -29,7 +29,7 @@ view Page() {
   <div class="game" on.keydown={keyboard.key_down(event)}>
     <TopBar/>
     <main>
-      <div class="at-mat"><Mat key={game.number}/></div>
+      <div class="at-mat"><Mat key={current.number}/></div>
       <div class="at-bench"><Bench/></div>
       <div class="at-orders"><Orders/></div>
     </main>

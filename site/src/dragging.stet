@@ -3,6 +3,7 @@ import vectors { vec2 }
 
 import ./game
 import ./paint/drawing
+import ./play/current
 import ./rules/grid
 import ./rules/shapes { Point, Shape }
 
@@ -124,7 +125,7 @@ fn target_of(finger: Finger) -> Target {
 
 fn cutter_at(point: Point) -> Shape? {
   // With a cutter in hand, a hole is just another place to put that.
-  holes = if game.held is none { game.puzzle.board.cuts() } else { [] }
+  holes = if game.held is none { current.puzzle.board.cuts() } else { [] }
   (holes + game.cutters).last_where(cutter => cutter.contains(point))?.shape
 }
 

@@ -1,42 +1,27 @@
 // The slab that's being played, and the cutters on it.
-import router
-
 import ./dialogs
 import ./layout
+import ./play/current
 import ./progress
 import ./rules/board { Piece }
-import ./rules/catalog { SlabNumber }
 import ./rules/clay { Tally }
 import ./rules/cutter { Cutter }
 import ./rules/judging { Grade }
 import ./rules/plan { Plan, Spot }
-import ./rules/puzzle { Puzzle }
 import ./rules/saves { FirstTry, Move }
 import ./rules/shapes { Shape }
 import ./rules/tries { Tries }
 import ./sounds
 
-pub var number = number_in_address()
-pub live level = catalog.level(@number)
-live dealt = @level.design.deal()
-
-// The pieces come from the save, so every tab that has this slab open shows the same ones.
-live attempt = progress.attempt_at(@number)
-live cuts = @attempt.cuts
-pub live puzzle = @dealt.with_cuts(@cuts)
-pub live presses = @attempt.presses
-live hints = @attempt.hints
-live round = @attempt.round
-
 // The order that's being worked on.
-pub var chosen = @puzzle.shapes()[0]
+pub var chosen = current.puzzle.shapes()[0]
 
 // The cutters that are lying on the slab. Each stays where it was left, so a player can lay them
 // all out before pressing any.
 var plan = Plan()
 pub live cutters = @plan.cutters()
 pub live held: Cutter? = @plan.cutter(@chosen)
-pub live spots = @plan.spots(@puzzle.board)
+pub live spots = @plan.spots(current.puzzle.board)
 pub live hitch = plan.hitch(@spots)
 
 // The cutters that the player has placed. The rest are lying where they came out.
@@ -46,11 +31,11 @@ var placed = Set<Shape>()
 pub var motions = 0
 
 // Starting over brings out this cutter alone, so one that's back here leaves nothing to clear.
-live opening_cutter = cutter.set_down(@puzzle.shapes()[0], [])
+live opening_cutter = cutter.set_down(current.puzzle.shapes()[0], [])
 
-pub live can_start_over = @presses > 0
-  or not @puzzle.board.pieces.is_empty()
-  or not @hints.is_empty()
+pub live can_start_over = current.presses > 0
+  or not current.puzzle.board.pieces.is_empty()
+  or not current.hints.is_empty()
   or @cutters.any(lying => @placed.has(lying.shape) and lying != @opening_cutter)
 
 // What a press would cut now. It's none if the cutter is over a hole.
@@ -70,13 +55,13 @@ pub live kneading: Shape? = @unserved.first()?.shape
 var began_with_press_all = false
 pub live is_serving_all = @began_with_press_all and @kneading is not none
 
-pub live is_finished = @kneading is none and @puzzle.is_finished()
+pub live is_finished = @kneading is none and current.puzzle.is_finished()
 
 // The best stars wait for the kneading too, or they'd tell how the last piece has come out.
 var best_before_kneading = 0
 
 pub live best_stars = if @kneading is none {
-  progress.best_stars(@number)
+  progress.best_stars(current.number)
 } else {
   @best_before_kneading
 }
@@ -85,13 +70,13 @@ pub var tries = Tries()
 
 // Going back isn't offered during a kneading, since that could tell how the piece has come out.
 pub live better_piece: Piece? = if @kneading is none
-    and @attempt.has_a_press_for(@chosen, @puzzle) {
-  @tries.better_piece(@chosen, @puzzle)
+    and current.attempt.has_a_press_for(@chosen, current.puzzle) {
+  @tries.better_piece(@chosen, current.puzzle)
 } else {
   none
 }
 
-pub live is_on_first_try = progress.first_try(@number) == FirstTry.under_way
+pub live is_on_first_try = progress.first_try(current.number) == FirstTry.under_way
 
 // A first try's score is settled as its pieces are cut, but it's told only as they're served.
 live is_serving_first_try = @unserved.any(it => it.is_in_first_try)
@@ -99,62 +84,46 @@ live is_serving_first_try = @unserved.any(it => it.is_in_first_try)
 pub live first_try_stars = if @is_serving_first_try {
   none
 } else {
-  progress.first_try_stars(@number)
+  progress.first_try_stars(current.number)
 }
 
 pub live first_try_so_far: Int? = {
-  var pieces = @puzzle.shapes().filter_map(shape => served(shape))
+  var pieces = current.puzzle.shapes().filter_map(shape => served(shape))
 
   // One of them may have been put back while the rest are still being served.
   if not @is_on_first_try { pieces += @tries.last.values() }
   if (@is_on_first_try or @is_serving_first_try) and not pieces.is_empty() {
-    pieces.sum(piece => Int(@puzzle.grade_of(piece).stars))
+    pieces.sum(piece => Int(current.puzzle.grade_of(piece).stars))
   } else {
     none
   }
 }
 
-pub live shows_recipe = @level.shows_recipes or @hints.has((@chosen, :recipe))
-pub live shows_place = @hints.has((@chosen, :place))
+pub live shows_recipe = current.level.shows_recipes or current.hints.has((@chosen, :recipe))
+pub live shows_place = current.hints.has((@chosen, :place))
 
-// The address says which slab is open, so that links and the Back button work.
-task follow_address {
-  restart on router.url
+task follow_visits {
+  restart on current.visits
 
-  @number = number_in_address()
   set_up_the_bench()
-
-  // The first unfinished slab may be another by the time of a reload or a Back, so it's named now.
-  if router.query("slab") != "{@number}" {
-    router.replace(router.with_current_query("?slab={@number}"))
-  }
 }
 
 // A piece may be pressed or put back in this tab or in another.
 task follow_cuts {
-  restart on @cuts
+  restart on current.cuts
 
-  pieces = @puzzle.board.pieces.keys()
+  pieces = current.puzzle.board.pieces.keys()
   @plan.put_away(pieces)
   @unserved.retain(it => pieces.has(it.shape))
-  if not @puzzle.is_finished() { dialogs.withdraw_results() }
+  if not current.puzzle.is_finished() { dialogs.withdraw_results() }
   choose(@chosen)
 }
 
 // A Start over in any tab forgets the tries.
 task follow_round {
-  restart on @round
+  restart on current.round
 
-  @tries.keep_only(@round)
-}
-
-fn number_in_address() -> SlabNumber {
-  named = router.query("slab")?.to_int() else 0
-  SlabNumber.of(named) else progress.first_unfinished()
-}
-
-pub fn go_to(slab: SlabNumber) {
-  if slab != @number { router.push("?slab={slab}") }
+  @tries.keep_only(current.round)
 }
 
 fn set_up_the_bench() {
@@ -163,9 +132,9 @@ fn set_up_the_bench() {
   @unserved.clear()
   @was_forestalled = false
   dialogs.withdraw_results()
-  for shape in @puzzle.shapes() {
-    if @puzzle.board.pieces.has(shape) { continue }
-    set_on_slab(layout.recall(@number, shape) else continue)
+  for shape in current.puzzle.shapes() {
+    if current.puzzle.board.pieces.has(shape) { continue }
+    set_on_slab(layout.recall(current.number, shape) else continue)
     @placed.add(shape)
   }
 
@@ -174,39 +143,39 @@ fn set_up_the_bench() {
 
 fn play(move: Move) -> Bool {
   @was_forestalled = false
-  progress.play(@number, @dealt, move)
+  progress.play(current.number, current.dealt, move)
 }
 
-fn set_on_slab(lying: Cutter) { @plan.lay(lying, @dealt.board.slab) }
+fn set_on_slab(lying: Cutter) { @plan.lay(lying, current.dealt.board.slab) }
 
 pub fn spot(shape: Shape) -> Spot? { @spots.first_where(it => it.cutter.shape == shape) }
 
 pub fn start_over() {
   _ = play(:start_over)
-  for shape in @puzzle.shapes() { layout.forget(@number, shape) }
+  for shape in current.puzzle.shapes() { layout.forget(current.number, shape) }
   set_up_the_bench()
 }
 
 pub fn choose(shape: Shape) {
   if shape != @chosen { @was_forestalled = false }
   @chosen = shape
-  if @held is not none or @puzzle.board.pieces.has(shape) { return }
-  set_on_slab(cutter.set_down(shape, @cutters + @puzzle.board.cuts()))
+  if @held is not none or current.puzzle.board.pieces.has(shape) { return }
+  set_on_slab(cutter.set_down(shape, @cutters + current.puzzle.board.cuts()))
   _ = @placed.swap_remove(shape)
 }
 
 fn choose_first_unfilled() {
-  shapes = @puzzle.shapes()
-  choose(shapes.first_where(shape => not @puzzle.is_filled(shape)) else shapes[0])
+  shapes = current.puzzle.shapes()
+  choose(shapes.first_where(shape => not current.puzzle.is_filled(shape)) else shapes[0])
 }
 
 fn choose_unfilled() {
-  if @puzzle.next_unfilled(@chosen) is some(shape) { choose(shape) }
+  if current.puzzle.next_unfilled(@chosen) is some(shape) { choose(shape) }
 }
 
 // Steps through the cards, whether or not they're filled.
 pub fn choose_following() {
-  shapes = @puzzle.shapes()
+  shapes = current.puzzle.shapes()
   choose(shapes.first_where(shape => Int(shape) > Int(@chosen)) else shapes[0])
 }
 
@@ -216,7 +185,7 @@ fn leave(moved: Cutter) {
   @motions += 1
   @was_forestalled = false
   @placed.add(moved.shape)
-  layout.remember(@number, moved)
+  layout.remember(current.number, moved)
 }
 
 pub fn move_to(x: Int, y: Int) {
@@ -248,7 +217,7 @@ pub fn press_all() {
 
 // Makes the move that presses these cutters, and lines up their pieces to be kneaded.
 fn cut_out(pressed: [Cutter], move: Move) -> Bool {
-  (best, is_in_first_try) = (progress.best_stars(@number), @is_on_first_try)
+  (best, is_in_first_try) = (progress.best_stars(current.number), @is_on_first_try)
   if not play(move) { return false }
   sounds.thud()
 
@@ -260,7 +229,7 @@ fn cut_out(pressed: [Cutter], move: Move) -> Bool {
   }
 
   for cut in pressed {
-    layout.forget(@number, cut.shape)
+    layout.forget(current.number, cut.shape)
     @unserved.push(Pressed { shape: cut.shape, is_in_first_try })
   }
 
@@ -277,16 +246,16 @@ fn cut_out(pressed: [Cutter], move: Move) -> Bool {
 pub fn serve() {
   if @unserved.is_empty() { return }
   shape = @unserved.remove(0).shape
-  sounds.chime(@puzzle.stars_for(shape))
+  sounds.chime(current.puzzle.stars_for(shape))
   if not @unserved.is_empty() { return }
 
   // A picked card with no piece has its cutter in hand, which has to stay there.
-  if not @puzzle.board.pieces.has(@chosen) { return }
-  if @puzzle.is_finished() {
+  if not current.puzzle.board.pieces.has(@chosen) { return }
+  if current.puzzle.is_finished() {
     dialogs.open_results_soon()
   } else if @began_with_press_all {
     choose_first_unfilled()
-  } else if shape == @chosen and @puzzle.grade(shape) == Grade.spot_on {
+  } else if shape == @chosen and current.puzzle.grade(shape) == Grade.spot_on {
     choose_unfilled()
   }
 }
@@ -295,7 +264,7 @@ pub fn is_unserved(shape: Shape) -> Bool { @unserved.any(it => it.shape == shape
 
 // The piece that's on an order's card.
 pub fn served(shape: Shape) -> Piece? {
-  if is_unserved(shape) { none } else { @puzzle.board.pieces.get(shape) }
+  if is_unserved(shape) { none } else { current.puzzle.board.pieces.get(shape) }
 }
 
 // The cutter comes back to where it was pressed, ready to be nudged.
@@ -305,8 +274,8 @@ pub fn put_back() {
   leave(piece.cutter)
 
   // The move may have been this tab's first news of a Start over.
-  @tries.keep_only(@round)
-  @tries.add(piece, @puzzle)
+  @tries.keep_only(current.round)
+  @tries.add(piece, current.puzzle)
   sounds.plop()
 }
 
@@ -315,10 +284,10 @@ pub fn go_back() {
   best = @better_piece?.cutter else return
   replaced = served(@chosen)
   if not play(:go_back(best, replaced?.cutter, @tries.round)) { return }
-  if replaced is some(piece) { @tries.add(piece, @puzzle) }
-  layout.forget(@number, @chosen)
-  sounds.chime(@puzzle.stars_for(@chosen))
-  if @puzzle.is_finished() { dialogs.open_results_soon() }
+  if replaced is some(piece) { @tries.add(piece, current.puzzle) }
+  layout.forget(current.number, @chosen)
+  sounds.chime(current.puzzle.stars_for(@chosen))
+  if current.puzzle.is_finished() { dialogs.open_results_soon() }
 }
 
 pub fn take_hint() {

@@ -3,6 +3,7 @@ import icons { Icon }
 
 import ../dialogs
 import ../game
+import ../play/current
 import ../rules/board { Piece }
 import ../rules/clay { Pigment, Tally }
 import ../wording
@@ -10,13 +11,13 @@ import ./figures { Streaks }
 
 const degrees_per_click = 15
 
-live order = game.puzzle.order(game.chosen)
-live piece = game.puzzle.board.pieces.get(game.chosen)
+live order = current.puzzle.order(game.chosen)
+live piece = current.puzzle.board.pieces.get(game.chosen)
 live spot = game.spot(game.chosen)
-live in_the_way = game.puzzle.pieces_in_the_way_of(@order)
+live in_the_way = current.puzzle.pieces_in_the_way_of(@order)
 live is_unserved = game.is_unserved(game.chosen)
 live last_try = game.tries.last.get(game.chosen)
-live pigments = Pigment.all.filter(pigment => game.puzzle.board.slab.pigments.has(pigment))
+live pigments = Pigment.all.filter(pigment => current.puzzle.board.slab.pigments.has(pigment))
 
 live message: Text = {
   name = game.chosen.name
@@ -25,7 +26,7 @@ live message: Text = {
   } else if @is_unserved and game.kneading is some(shape) {
     "Kneading the {shape.name}…"
   } else if @piece is some(piece) {
-    wording.verdict(piece, game.puzzle)
+    wording.verdict(piece, current.puzzle)
   } else if @spot is some(spot) and not spot.clashes.is_empty() {
     wording.clash(spot)
   } else if game.shows_place and not @in_the_way.is_empty() {
@@ -35,7 +36,7 @@ live message: Text = {
   } else if game.shows_place {
     "The dotted outline shows where this color came from."
   } else if @last_try is some(earlier) {
-    wording.reminder(earlier, game.puzzle)
+    wording.reminder(earlier, current.puzzle)
   } else {
     "Drag the {name} to slide it, or its ring to turn it. Then press."
   }
@@ -123,7 +124,7 @@ view CutterTools() {
 }
 
 view PieceTools() {
-  live is_filled = game.puzzle.is_filled(game.chosen)
+  live is_filled = current.puzzle.is_filled(game.chosen)
 
   <button class.primary={not @is_filled} on.click={game.put_back()}>
     <Icon name={icons.undo_2}/>"Put back"
@@ -134,13 +135,13 @@ view PieceTools() {
     <button class="primary" on.click={dialogs.open(:results)}>"See results"</button>
   } else if @is_filled
       and not game.is_serving_all
-      and game.puzzle.next_unfilled(game.chosen) is some(next) {
+      and current.puzzle.next_unfilled(game.chosen) is some(next) {
     <button class="primary" on.click={game.choose(next)}>"Next order"</button>
   }
 }
 
 view GoBack(best: Piece) {
-  live in_its_way = game.puzzle.pieces_in_the_way_of(best)
+  live in_its_way = current.puzzle.pieces_in_the_way_of(best)
 
   <div class="go-back">
     <button
@@ -148,7 +149,7 @@ view GoBack(best: Piece) {
       disabled={not @in_its_way.is_empty()}
       on.click={game.go_back()}
     >
-      "Back to {game.puzzle.match_of(best)}%"
+      "Back to {current.puzzle.match_of(best)}%"
     </button>
     <small id="go-back-note">
       if not @in_its_way.is_empty() { {wording.why_not_go_back(@in_its_way)} }
@@ -160,7 +161,7 @@ view PressAll() {
   <div class="press-all">
     <small id="press-all-note">
       match game.hitch {
-        some(hitch) => "{wording.why_not_press_all(hitch, game.puzzle.is_all_cut())}"
+        some(hitch) => "{wording.why_not_press_all(hitch, current.puzzle.is_all_cut())}"
         none => "All {game.spots.size} cutters fit."
       }
     </small>

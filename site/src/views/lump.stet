@@ -7,6 +7,7 @@ import ../game
 import ../paint/dough { Dough }
 import ../paint/drawing
 import ../paint/kneading_picture { Stage, cells_across }
+import ../play/current
 import ../rules/cutter { Cutter }
 import ../rules/grid
 import ../rules/shapes { Point, Shape }
@@ -31,9 +32,9 @@ pub view Lump(shape: Shape, clay: ImageData) {
   }
 
   fn play(canvas: HTMLCanvasElement) {
-    piece = copy (game.puzzle.board.pieces.get(shape) else return)
-    lump = Dough(piece, game.puzzle.board.slab)
-    swatch = game.puzzle.order(shape).color()
+    piece = copy (current.puzzle.board.pieces.get(shape) else return)
+    lump = Dough(piece, current.puzzle.board.slab)
+    swatch = current.puzzle.order(shape).color()
     (pen, slab) = (drawing.pen_of(canvas), drawing.canvas_of(clay))
     var seconds = 0.0, last_frame: F64? = none
     while seconds < Stage.serving.end {

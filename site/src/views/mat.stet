@@ -8,6 +8,7 @@ import ../game
 import ../paint/cutter_picture { Lying, Pose, Scene }
 import ../paint/drawing
 import ../paint/slab_picture
+import ../play/current
 import ../rules/plan { Spot }
 import ./lump { Lump }
 
@@ -18,9 +19,9 @@ var wipes = 0
 
 // A piece that's waiting to be kneaded is still drawn in the slab, with its cutter around it.
 live waiting =
-  game.puzzle.board.cuts().filter(cut => game.is_unserved(cut.shape) and game.kneading != cut.shape)
+  current.puzzle.board.cuts().filter(cut => game.is_unserved(cut.shape) and game.kneading != cut.shape)
 
-live openings = game.puzzle.board.cuts().filter(cut => not @waiting.has(cut))
+live openings = current.puzzle.board.cuts().filter(cut => not @waiting.has(cut))
 
 live resting = game.cutters
   .filter(cutter => cutter.shape != game.chosen)
@@ -28,9 +29,9 @@ live resting = game.cutters
 
 live scene = Scene {
   held: game.spot(game.chosen).map(spot => lying_at(spot)),
-  resting: @waiting.map(cutter => Lying { cutter, swatch: game.puzzle.order(cutter.shape).color() })
+  resting: @waiting.map(cutter => Lying { cutter, swatch: current.puzzle.order(cutter.shape).color() })
     + @resting.map(spot => lying_at(spot)),
-  hint: if game.shows_place { game.puzzle.order(game.chosen).cutter } else { none },
+  hint: if game.shows_place { current.puzzle.order(game.chosen).cutter } else { none },
 }
 
 live description = match game.held {
@@ -81,17 +82,17 @@ pub view Mat() {
 }
 
 fn lying_at(spot: Spot) -> Lying {
-  holes = if spot.mix is none { game.puzzle.board.cuts() } else { [] }
+  holes = if spot.mix is none { current.puzzle.board.cuts() } else { [] }
   Lying {
     cutter: spot.cutter,
-    swatch: game.puzzle.order(spot.cutter.shape).color(),
+    swatch: current.puzzle.order(spot.cutter.shape).color(),
     obstacles: holes + game.cutters.filter(other => spot.clashes.has(other.shape)),
   }
 }
 
 fn paint_slab(canvas: HTMLCanvasElement) {
   canvas.on_contextrestored(_ => @wipes += 1)
-  image = slab_picture.clay_image(game.puzzle.board.slab)
+  image = slab_picture.clay_image(current.puzzle.board.slab)
   @clay = image
   loop {
     (cuts, wipes_before) = (@openings, @wipes)

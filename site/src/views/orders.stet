@@ -2,6 +2,7 @@
 import icons { Icon }
 
 import ../game
+import ../play/current
 import ../rules/judging
 import ../rules/shades
 import ../rules/shapes { Shape }
@@ -10,8 +11,8 @@ import ./figures { Figure, Stars, Streaks }
 
 pub view Orders() {
   <ol class="orders" aria-label="Orders">
-    for shape in game.puzzle.shapes() { <Card shape={shape}/> }
-    if game.number == 1 {
+    for shape in current.puzzle.shapes() { <Card shape={shape}/> }
+    if current.number == 1 {
       <li class="note">
         "All the clay got pressed into one slab! Cut each shape from just the right streaks, and it kneads itself into the color on its card."
       </li>
@@ -20,7 +21,7 @@ pub view Orders() {
 }
 
 view Card(shape: Shape) {
-  live swatch = game.puzzle.order(shape).color()
+  live swatch = current.puzzle.order(shape).color()
   live piece = game.served(shape)
   live spot = game.spot(shape)
 
@@ -42,7 +43,7 @@ view Card(shape: Shape) {
         <small>"Kneading…"</small>
       } else if game.is_unserved(shape) {
         <small>"Waiting…"</small>
-      } else if game.puzzle.match_percent(shape) is some(percent) {
+      } else if current.puzzle.match_percent(shape) is some(percent) {
         grade = judging.grade(percent)
         <span class="score"><Stars count={grade.stars}/>"{percent}%"</span>
         <small class.danger={grade == :miss}>{grade.label}</small>

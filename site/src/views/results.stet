@@ -5,6 +5,7 @@ import widgets/dialog
 
 import ../dialogs
 import ../game
+import ../play/current
 import ../progress
 import ../rules/catalog
 import ../rules/shapes { Shape }
@@ -12,9 +13,9 @@ import ../wording
 import ./figures { Figure, Stars }
 import ./shelf
 
-live summary = wording.summary(game.puzzle, game.presses, progress.hint_count(game.number))
-live first_try = game.first_try_stars.map(stars => wording.first_try(stars, game.number))
-live is_perfect = game.puzzle.stars() == game.puzzle.most_stars()
+live summary = wording.summary(current.puzzle, current.presses, progress.hint_count(current.number))
+live first_try = game.first_try_stars.map(stars => wording.first_try(stars, current.number))
+live is_perfect = current.puzzle.stars() == current.puzzle.most_stars()
 
 pub view Results() {
   var notice = ""
@@ -22,9 +23,9 @@ pub view Results() {
   action copy_result() {
     skip if running
 
-    link = "{window.location.origin}{window.location.pathname}?slab={game.number}"
+    link = "{window.location.origin}{window.location.pathname}?slab={current.number}"
     scores = if @first_try is some(line) { "{@summary}\n{line}" } else { @summary }
-    is_copied = await Clipboard.write("Cut and Knead: {game.level.title}\n{scores}\n{link}")
+    is_copied = await Clipboard.write("Cut and Knead: {current.level.title}\n{scores}\n{link}")
     @notice = if is_copied {
       "Copied, with a link to this slab."
     } else {
@@ -39,9 +40,9 @@ pub view Results() {
     <p class="summary">{@summary}</p>
     if @first_try is some(line) { <p class="first-try">{line}</p> }
     <ol>
-      for place, shape in game.puzzle.shapes() key shape { <Exhibit shape={shape} place={place}/> }
+      for place, shape in current.puzzle.shapes() key shape { <Exhibit shape={shape} place={place}/> }
     </ol>
-    if game.number == catalog.course.size {
+    if current.number == catalog.course.size {
       <p>"That's the last slab of the course. There's a new one on the shelf each day."</p>
     }
     <footer>
@@ -50,7 +51,7 @@ pub view Results() {
       </button>
       <button on.click={copy_result()}><Icon name={icons.share_2}/>"Copy result"</button>
       <button class="primary" autofocus on.click={go_on()}>
-        if game.number < catalog.course.size { "Next slab" } else { "Surprise me" }
+        if current.number < catalog.course.size { "Next slab" } else { "Surprise me" }
         <Icon name={icons.arrow_right}/>
       </button>
     </footer>
@@ -61,15 +62,15 @@ pub view Results() {
 view Exhibit(shape: Shape, place: Int) {
   <li style.animation-delay="{place * 110}ms">
     <div class="plate">
-      <div class="clay swatch" style.background-color="{game.puzzle.order(shape).color()}"></div>
+      <div class="clay swatch" style.background-color="{current.puzzle.order(shape).color()}"></div>
       <Figure shape={shape} color={game.served(shape)?.color()}/>
     </div>
-    <Stars count={game.puzzle.stars_for(shape)}/>
-    if game.puzzle.match_percent(shape) is some(percent) { <strong>"{percent}%"</strong> }
+    <Stars count={current.puzzle.stars_for(shape)}/>
+    if current.puzzle.match_percent(shape) is some(percent) { <strong>"{percent}%"</strong> }
   </li>
 }
 
 fn go_on() {
   dialogs.close()
-  game.go_to(if game.number < catalog.course.size { game.number + 1 } else { shelf.surprise() })
+  current.go_to(if current.number < catalog.course.size { current.number + 1 } else { shelf.surprise() })
 }

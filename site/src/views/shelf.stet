@@ -8,6 +8,7 @@ import ../dialogs
 import ../game
 import ../paint/drawing
 import ../paint/texture
+import ../play/current
 import ../progress
 import ../rules/catalog { SlabNumber }
 import ../rules/grid
@@ -27,7 +28,7 @@ pub view Shelf() {
   }
 
   fn pick(number: SlabNumber) {
-    game.go_to(number)
+    current.go_to(number)
     dialogs.close()
   }
 
@@ -52,7 +53,7 @@ pub view Shelf() {
 
 view Tile(number: SlabNumber, on.pick) {
   live level = catalog.level(number)
-  live is_open = number == game.number
+  live is_open = number == current.number
 
   // The open slab may have pieces that haven't been served.
   live best = if @is_open { game.best_stars } else { progress.best_stars(number) }

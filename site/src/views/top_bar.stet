@@ -3,6 +3,7 @@ import icons { Icon }
 
 import ../dialogs
 import ../game
+import ../play/current
 import ../rules/catalog
 import ../sounds
 import ../wording
@@ -14,20 +15,20 @@ pub view TopBar() {
     <h1><img src="logo.svg" alt=""/><span>"Cut and Knead"</span></h1>
     <hgroup>
       <h2>
-        if game.number <= catalog.course.size { "{game.number}. " }
-        {game.level.title}
+        if current.number <= catalog.course.size { "{current.number}. " }
+        {current.level.title}
       </h2>
       <p class="scores">
         if game.best_stars > 0 {
-          <span class="best">"Best ★ {game.best_stars} of {catalog.most_stars(game.number)}"</span>
+          <span class="best">"Best ★ {game.best_stars} of {catalog.most_stars(current.number)}"</span>
         }
         if game.first_try_stars is some(stars) {
-          <span class="first-try">{wording.first_try(stars, game.number)}</span>
+          <span class="first-try">{wording.first_try(stars, current.number)}</span>
         } else if game.first_try_so_far is some(stars) {
           <span class="first-try">"First try ★ {stars} so far"</span>
         }
       </p>
-      <p class="blurb">{game.level.blurb}</p>
+      <p class="blurb">{current.level.blurb}</p>
     </hgroup>
     <nav aria-label="Game">
       <button on.click={dialogs.open(:shelf)}><Icon name={icons.layout_grid}/>"Slabs"</button>
@@ -62,7 +63,7 @@ pub view TopBar() {
 
 fn start_over() {
   detail = "Every piece goes back into the slab, and the cutters are cleared. Hints are hidden again, but they stay counted. Your best score is kept."
-  ends_first_try = game.is_on_first_try and not game.puzzle.board.pieces.is_empty()
+  ends_first_try = game.is_on_first_try and not current.puzzle.board.pieces.is_empty()
   warning = if ends_first_try { " This ends your first try." } else { "" }
   if await dialogs.confirm("Start this slab over?", detail + warning, "Put them all back") {
     game.start_over()
