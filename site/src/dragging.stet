@@ -4,6 +4,7 @@ import vectors { vec2 }
 import ./game
 import ./paint/drawing
 import ./play/current
+import ./play/cutters
 import ./rules/grid
 import ./rules/shapes { Point, Shape }
 
@@ -40,15 +41,15 @@ pub fn pointer_down(event: PointerEvent) {
 fn grab(finger: Finger) {
   target = target_of(finger)
   match target {
-    :cutter(shape) => game.choose(shape)
+    :cutter(shape) => cutters.choose(shape)
     :clay => slide_to(finger.at)
     :ring => {}
   }
 
   // Bringing the cutter to the spot isn't a slide.
-  @motions_at_grab = game.motions
+  @motions_at_grab = cutters.motions
 
-  held = game.held else return
+  held = cutters.held else return
   grip: Grip = match target {
     :ring => :turning(F64(held.turn) - bearing(held.center(), finger.at))
     else => :sliding(held.center() - finger.at)
@@ -58,7 +59,7 @@ fn grab(finger: Finger) {
 }
 
 fn add_finger(first: Finger, second: Finger) {
-  held = game.held else return
+  held = cutters.held else return
   grip = Grip.twisting(F64(held.turn) - bearing(first.at, second.at))
   @drag = Drag { shape: held.shape, grip, fingers: [first, second] }
 }
@@ -75,20 +76,20 @@ pub fn pointer_move(event: PointerEvent) {
 
 fn follow(drag: Drag) {
   // A key may have pressed this cutter, or chosen another, since the drag began.
-  held = game.held else return
+  held = cutters.held else return
   if held.shape != drag.shape { return }
 
   at = drag.fingers[0].at
   match drag.grip {
     :sliding(gap) => slide_to(at + gap)
-    :turning(gap) => game.turn_to(rounded(bearing(held.center(), at) + gap))
-    :twisting(gap) => game.turn_to(rounded(bearing(at, drag.fingers[1].at) + gap))
+    :turning(gap) => cutters.turn_to(rounded(bearing(held.center(), at) + gap))
+    :twisting(gap) => cutters.turn_to(rounded(bearing(at, drag.fingers[1].at) + gap))
   }
 }
 
 pub fn pointer_up(event: PointerEvent) {
   if @drag is some(drag) and drag.fingers.any(finger => finger.id == event.id) { @drag = none }
-  @still_clicks = if game.motions == @motions_at_grab { @still_clicks + 1 } else { 0 }
+  @still_clicks = if cutters.motions == @motions_at_grab { @still_clicks + 1 } else { 0 }
 }
 
 // A browser reports a double click even if its clicks were drags.
@@ -101,19 +102,19 @@ pub fn let_go() { @drag = none }
 
 pub fn wheel(event: PointerEvent) {
   // With Ctrl, the wheel zooms the page.
-  if event.ctrl or game.held is none { return }
+  if event.ctrl or cutters.held is none { return }
   event.prevent_default()
 
   // A trackpad sends many small amounts, which would each round to nothing.
   @unused_scroll += event.dy
   degrees = rounded(@unused_scroll / pixels_per_degree)
   @unused_scroll -= F64(degrees) * pixels_per_degree
-  game.turn_by(degrees)
+  cutters.turn_by(degrees)
 }
 
 fn target_of(finger: Finger) -> Target {
   point = finger.at
-  if game.held is some(held) {
+  if cutters.held is some(held) {
     if held.contains(point) { return :cutter(held.shape) }
     past_ring = (point - held.center()).length() - held.shape.ring_radius()
     if past_ring.abs() <= finger.reach { return :ring }
@@ -125,8 +126,8 @@ fn target_of(finger: Finger) -> Target {
 
 fn cutter_at(point: Point) -> Shape? {
   // With a cutter in hand, a hole is just another place to put that.
-  holes = if game.held is none { current.puzzle.board.cuts() } else { [] }
-  (holes + game.cutters).last_where(cutter => cutter.contains(point))?.shape
+  holes = if cutters.held is none { current.puzzle.board.cuts() } else { [] }
+  (holes + cutters.lying).last_where(cutter => cutter.contains(point))?.shape
 }
 
 fn finger_of(event: PointerEvent) -> Finger {
@@ -136,6 +137,6 @@ fn finger_of(event: PointerEvent) -> Finger {
   Finger { id: event.id, at, reach: if event.touch { 11.0 } else { 6.0 } }
 }
 
-fn slide_to(point: Point) { game.move_to(rounded(point.x), rounded(point.y)) }
+fn slide_to(point: Point) { cutters.move_to(rounded(point.x), rounded(point.y)) }
 fn bearing(from: Point, to: Point) -> F64 { (to.y - from.y).atan2(to.x - from.x).to_degrees() }
 fn rounded(amount: F64) -> Int { amount.round().to_int_clamped() }

@@ -1,49 +1,30 @@
 // The slab that's being played, and the cutters on it.
 import ./dialogs
-import ./layout
 import ./play/current
+import ./play/cutters
 import ./progress
 import ./rules/board { Piece }
-import ./rules/clay { Tally }
 import ./rules/cutter { Cutter }
 import ./rules/judging { Grade }
-import ./rules/plan { Plan, Spot }
 import ./rules/saves { FirstTry, Move }
 import ./rules/shapes { Shape }
 import ./rules/tries { Tries }
 import ./sounds
 
-// The order that's being worked on.
-pub var chosen = current.puzzle.shapes()[0]
-
-// The cutters that are lying on the slab. Each stays where it was left, so a player can lay them
-// all out before pressing any.
-var plan = Plan()
-pub live cutters = @plan.cutters()
-pub live held: Cutter? = @plan.cutter(@chosen)
-pub live spots = @plan.spots(current.puzzle.board)
-pub live hitch = plan.hitch(@spots)
-
-// The cutters that the player has placed. The rest are lying where they came out.
-var placed = Set<Shape>()
-
-// How many times a cutter has been slid or turned, by any means.
-pub var motions = 0
-
-// Starting over brings out this cutter alone, so one that's back here leaves nothing to clear.
-live opening_cutter = cutter.set_down(current.puzzle.shapes()[0], [])
-
 pub live can_start_over = current.presses > 0
   or not current.puzzle.board.pieces.is_empty()
   or not current.hints.is_empty()
-  or @cutters.any(lying => @placed.has(lying.shape) and lying != @opening_cutter)
+  or cutters.is_any_moved
 
-// What a press would cut now. It's none if the cutter is over a hole.
-pub live preview: Tally? = spot(@chosen)?.mix
-pub live is_blocked = @held is not none and @preview is none
-
-// Press all was refused, because of a cut that this tab hadn't heard of. The next step clears this.
+// The latest move was a Press all that was refused, because of a cut that this tab hadn't heard of.
 pub var was_forestalled = false
+
+// That's old news once the player does anything else.
+task forget_refusal {
+  restart on cutters.chosen, cutters.motions, current.visits
+
+  @was_forestalled = false
+}
 
 data Pressed { shape: Shape, is_in_first_try: Bool }
 
@@ -70,8 +51,8 @@ pub var tries = Tries()
 
 // Going back isn't offered during a kneading, since that could tell how the piece has come out.
 pub live better_piece: Piece? = if @kneading is none
-    and current.attempt.has_a_press_for(@chosen, current.puzzle) {
-  @tries.better_piece(@chosen, current.puzzle)
+    and current.attempt.has_a_press_for(cutters.chosen, current.puzzle) {
+  @tries.better_piece(cutters.chosen, current.puzzle)
 } else {
   none
 }
@@ -99,8 +80,8 @@ pub live first_try_so_far: Int? = {
   }
 }
 
-pub live shows_recipe = current.level.shows_recipes or current.hints.has((@chosen, :recipe))
-pub live shows_place = current.hints.has((@chosen, :place))
+pub live shows_recipe = current.level.shows_recipes or current.hints.has((cutters.chosen, :recipe))
+pub live shows_place = current.hints.has((cutters.chosen, :place))
 
 task follow_visits {
   restart on current.visits
@@ -113,10 +94,9 @@ task follow_cuts {
   restart on current.cuts
 
   pieces = current.puzzle.board.pieces.keys()
-  @plan.put_away(pieces)
   @unserved.retain(it => pieces.has(it.shape))
   if not current.puzzle.is_finished() { dialogs.withdraw_results() }
-  choose(@chosen)
+  cutters.follow_pieces()
 }
 
 // A Start over in any tab forgets the tries.
@@ -127,98 +107,39 @@ task follow_round {
 }
 
 fn set_up_the_bench() {
-  @plan = Plan()
   @tries = Tries()
   @unserved.clear()
-  @was_forestalled = false
   dialogs.withdraw_results()
-  for shape in current.puzzle.shapes() {
-    if current.puzzle.board.pieces.has(shape) { continue }
-    set_on_slab(layout.recall(current.number, shape) else continue)
-    @placed.add(shape)
-  }
-
-  choose_first_unfilled()
+  cutters.lay_out_afresh()
 }
 
 fn play(move: Move) -> Bool {
-  @was_forestalled = false
-  progress.play(current.number, current.dealt, move)
+  is_made = progress.play(current.number, current.dealt, move)
+  @was_forestalled = move is :press_all(_) and not is_made
+  is_made
 }
-
-fn set_on_slab(lying: Cutter) { @plan.lay(lying, current.dealt.board.slab) }
-
-pub fn spot(shape: Shape) -> Spot? { @spots.first_where(it => it.cutter.shape == shape) }
 
 pub fn start_over() {
   _ = play(:start_over)
-  for shape in current.puzzle.shapes() { layout.forget(current.number, shape) }
+  for shape in current.puzzle.shapes() { cutters.forget_place(shape) }
   set_up_the_bench()
 }
 
-pub fn choose(shape: Shape) {
-  if shape != @chosen { @was_forestalled = false }
-  @chosen = shape
-  if @held is not none or current.puzzle.board.pieces.has(shape) { return }
-  set_on_slab(cutter.set_down(shape, @cutters + current.puzzle.board.cuts()))
-  _ = @placed.swap_remove(shape)
-}
-
-fn choose_first_unfilled() {
-  shapes = current.puzzle.shapes()
-  choose(shapes.first_where(shape => not current.puzzle.is_filled(shape)) else shapes[0])
-}
-
-fn choose_unfilled() {
-  if current.puzzle.next_unfilled(@chosen) is some(shape) { choose(shape) }
-}
-
-// Steps through the cards, whether or not they're filled.
-pub fn choose_following() {
-  shapes = current.puzzle.shapes()
-  choose(shapes.first_where(shape => Int(shape) > Int(@chosen)) else shapes[0])
-}
-
-fn leave(moved: Cutter) {
-  if @plan.cutter(moved.shape) == moved { return }
-  set_on_slab(moved)
-  @motions += 1
-  @was_forestalled = false
-  @placed.add(moved.shape)
-  layout.remember(current.number, moved)
-}
-
-pub fn move_to(x: Int, y: Int) {
-  if @held is some(held) { leave(held.moved_to(x, y)) }
-}
-
-pub fn move_by(x: Int, y: Int) {
-  if @held is some(held) { move_to(held.x + x, held.y + y) }
-}
-
-pub fn turn_to(degrees: Int) {
-  if @held is some(held) { leave(held.turned_to(degrees)) }
-}
-
-pub fn turn_by(degrees: Int) {
-  if @held is some(held) { turn_to(held.turn + degrees) }
-}
-
 pub fn press() {
-  pressed = @held else return
-  _ = cut_out([pressed], :press(pressed))
+  pressed = cutters.held else return
+  cut_out([pressed], :press(pressed))
 }
 
 pub fn press_all() {
-  if @hitch is not none { return }
-  pressed = @spots.map(spot => spot.cutter)
-  @was_forestalled = not cut_out(pressed, :press_all(pressed))
+  if cutters.hitch is not none { return }
+  pressed = cutters.spots.map(spot => spot.cutter)
+  cut_out(pressed, :press_all(pressed))
 }
 
 // Makes the move that presses these cutters, and lines up their pieces to be kneaded.
-fn cut_out(pressed: [Cutter], move: Move) -> Bool {
+fn cut_out(pressed: [Cutter], move: Move) {
   (best, is_in_first_try) = (progress.best_stars(current.number), @is_on_first_try)
-  if not play(move) { return false }
+  if not play(move) { return }
   sounds.thud()
 
   // A lone piece is served at once to make way, but those from Press all keep their turns.
@@ -229,7 +150,7 @@ fn cut_out(pressed: [Cutter], move: Move) -> Bool {
   }
 
   for cut in pressed {
-    layout.forget(current.number, cut.shape)
+    cutters.forget_place(cut.shape)
     @unserved.push(Pressed { shape: cut.shape, is_in_first_try })
   }
 
@@ -238,8 +159,6 @@ fn cut_out(pressed: [Cutter], move: Move) -> Bool {
     @unserved.remove_range(0, @unserved.size - 1)
     serve()
   }
-
-  true
 }
 
 // Sets the piece that was being kneaded beside its swatch.
@@ -250,13 +169,13 @@ pub fn serve() {
   if not @unserved.is_empty() { return }
 
   // A picked card with no piece has its cutter in hand, which has to stay there.
-  if not current.puzzle.board.pieces.has(@chosen) { return }
+  if not current.puzzle.board.pieces.has(cutters.chosen) { return }
   if current.puzzle.is_finished() {
     dialogs.open_results_soon()
   } else if @began_with_press_all {
-    choose_first_unfilled()
-  } else if shape == @chosen and current.puzzle.grade(shape) == Grade.spot_on {
-    choose_unfilled()
+    cutters.choose_first_unfilled()
+  } else if shape == cutters.chosen and current.puzzle.grade(shape) == Grade.spot_on {
+    cutters.choose_next_unfilled()
   }
 }
 
@@ -269,9 +188,9 @@ pub fn served(shape: Shape) -> Piece? {
 
 // The cutter comes back to where it was pressed, ready to be nudged.
 pub fn put_back() {
-  piece = served(@chosen) else return
+  piece = served(cutters.chosen) else return
   if not play(:put_back(piece.cutter)) { return }
-  leave(piece.cutter)
+  cutters.place(piece.cutter)
 
   // The move may have been this tab's first news of a Start over.
   @tries.keep_only(current.round)
@@ -282,15 +201,15 @@ pub fn put_back() {
 // The best try has been kneaded already, so it goes straight to its card.
 pub fn go_back() {
   best = @better_piece?.cutter else return
-  replaced = served(@chosen)
+  replaced = served(cutters.chosen)
   if not play(:go_back(best, replaced?.cutter, @tries.round)) { return }
   if replaced is some(piece) { @tries.add(piece, current.puzzle) }
-  layout.forget(current.number, @chosen)
-  sounds.chime(current.puzzle.stars_for(@chosen))
+  cutters.forget_place(cutters.chosen)
+  sounds.chime(current.puzzle.stars_for(cutters.chosen))
   if current.puzzle.is_finished() { dialogs.open_results_soon() }
 }
 
 pub fn take_hint() {
-  if @held is none or @shows_place { return }
-  _ = play(:hint(@chosen, if @shows_recipe { :place } else { :recipe }))
+  if cutters.held is none or @shows_place { return }
+  _ = play(:hint(cutters.chosen, if @shows_recipe { :place } else { :recipe }))
 }

@@ -2,6 +2,7 @@
 import widgets/shortcuts { Command }
 
 import ./game
+import ./play/cutters
 
 pub type Move =
   | slide(x: Int, y: Int)
@@ -37,8 +38,8 @@ pub fn key_down(event: KeyEvent) {
   move = @listener.press(KeyEvent { ..event, shift: false }, commands) else return
   steps = if event.shift { stride } else { 1 }
   match move {
-    :slide(x, y) => game.move_by(x * steps, y * steps)
-    :turn(degrees) => game.turn_by(degrees * steps)
+    :slide(x, y) => cutters.move_by(x * steps, y * steps)
+    :turn(degrees) => cutters.turn_by(degrees * steps)
 
     // A key that's held down mustn't press the next cutter, or use up both hints.
     _ if event.repeat => {}
@@ -46,7 +47,7 @@ pub fn key_down(event: KeyEvent) {
     :press_all => game.press_all()
     :put_back => game.put_back()
     :go_back => game.go_back()
-    :next_card => game.choose_following()
+    :next_card => cutters.choose_next_card()
     :hint => game.take_hint()
   }
 }

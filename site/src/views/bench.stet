@@ -4,6 +4,7 @@ import icons { Icon }
 import ../dialogs
 import ../game
 import ../play/current
+import ../play/cutters
 import ../rules/board { Piece }
 import ../rules/clay { Pigment, Tally }
 import ../wording
@@ -11,16 +12,16 @@ import ./figures { Streaks }
 
 const degrees_per_click = 15
 
-live order = current.puzzle.order(game.chosen)
-live piece = current.puzzle.board.pieces.get(game.chosen)
-live spot = game.spot(game.chosen)
+live order = current.puzzle.order(cutters.chosen)
+live piece = current.puzzle.board.pieces.get(cutters.chosen)
+live spot = cutters.spot(cutters.chosen)
 live in_the_way = current.puzzle.pieces_in_the_way_of(@order)
-live is_unserved = game.is_unserved(game.chosen)
-live last_try = game.tries.last.get(game.chosen)
+live is_unserved = game.is_unserved(cutters.chosen)
+live last_try = game.tries.last.get(cutters.chosen)
 live pigments = Pigment.all.filter(pigment => current.puzzle.board.slab.pigments.has(pigment))
 
 live message: Text = {
-  name = game.chosen.name
+  name = cutters.chosen.name
   if game.was_forestalled {
     "Nothing was cut. Another tab had taken some of the clay, or an order."
   } else if @is_unserved and game.kneading is some(shape) {
@@ -30,8 +31,8 @@ live message: Text = {
   } else if @spot is some(spot) and not spot.clashes.is_empty() {
     wording.clash(spot)
   } else if game.shows_place and not @in_the_way.is_empty() {
-    wording.clay_was_taken(game.chosen, @in_the_way)
-  } else if game.is_blocked {
+    wording.clay_was_taken(cutters.chosen, @in_the_way)
+  } else if cutters.is_blocked {
     "The {name} is over a hole. Move it onto uncut clay."
   } else if game.shows_place {
     "The dotted outline shows where this color came from."
@@ -48,7 +49,7 @@ pub view Bench() {
       if @piece is some(piece) {
         <Mix id="mix" label="Your piece" tally={piece.tally}/>
       } else {
-        <Mix id="mix" label="In the cutter" tally={game.preview}/>
+        <Mix id="mix" label="In the cutter" tally={cutters.preview}/>
       }
       if game.shows_recipe {
         <Mix id="guide" label="Recipe" tally={@order.tally}/>
@@ -103,20 +104,20 @@ view CutterTools() {
   <button
     aria-label={@hint}
     title={@hint}
-    disabled={game.held is none or game.shows_place}
+    disabled={cutters.held is none or game.shows_place}
     on.click={if event.click_count <= 1 { game.take_hint() }}
   >
     <Icon name={icons.lightbulb}/>"Hint"
   </button>
-  <button class="icon" aria-label="Turn left" on.click={game.turn_by(-degrees_per_click)}>
+  <button class="icon" aria-label="Turn left" on.click={cutters.turn_by(-degrees_per_click)}>
     <Icon name={icons.rotate_ccw}/>
   </button>
-  <button class="icon" aria-label="Turn right" on.click={game.turn_by(degrees_per_click)}>
+  <button class="icon" aria-label="Turn right" on.click={cutters.turn_by(degrees_per_click)}>
     <Icon name={icons.rotate_cw}/>
   </button>
   <button
     class="primary"
-    disabled={game.preview is none}
+    disabled={cutters.preview is none}
     on.click={if event.click_count <= 1 { game.press() }}
   >
     <Icon name={icons.arrow_down_to_line}/>"Press"
@@ -124,7 +125,7 @@ view CutterTools() {
 }
 
 view PieceTools() {
-  live is_filled = current.puzzle.is_filled(game.chosen)
+  live is_filled = current.puzzle.is_filled(cutters.chosen)
 
   <button class.primary={not @is_filled} on.click={game.put_back()}>
     <Icon name={icons.undo_2}/>"Put back"
@@ -135,8 +136,8 @@ view PieceTools() {
     <button class="primary" on.click={dialogs.open(:results)}>"See results"</button>
   } else if @is_filled
       and not game.is_serving_all
-      and current.puzzle.next_unfilled(game.chosen) is some(next) {
-    <button class="primary" on.click={game.choose(next)}>"Next order"</button>
+      and current.puzzle.next_unfilled(cutters.chosen) is some(next) {
+    <button class="primary" on.click={cutters.choose(next)}>"Next order"</button>
   }
 }
 
@@ -160,14 +161,14 @@ view GoBack(best: Piece) {
 view PressAll() {
   <div class="press-all">
     <small id="press-all-note">
-      match game.hitch {
+      match cutters.hitch {
         some(hitch) => "{wording.why_not_press_all(hitch, current.puzzle.is_all_cut())}"
-        none => "All {game.spots.size} cutters fit."
+        none => "All {cutters.spots.size} cutters fit."
       }
     </small>
     <button
       aria-describedby="press-all-note"
-      disabled={game.hitch is not none}
+      disabled={cutters.hitch is not none}
       on.click={game.press_all()}
     >
       <Icon name={icons.layers}/>"Press all"

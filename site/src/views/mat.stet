@@ -9,6 +9,7 @@ import ../paint/cutter_picture { Lying, Pose, Scene }
 import ../paint/drawing
 import ../paint/slab_picture
 import ../play/current
+import ../play/cutters
 import ../rules/plan { Spot }
 import ./lump { Lump }
 
@@ -23,18 +24,18 @@ live waiting =
 
 live openings = current.puzzle.board.cuts().filter(cut => not @waiting.has(cut))
 
-live resting = game.cutters
-  .filter(cutter => cutter.shape != game.chosen)
-  .filter_map(cutter => game.spot(cutter.shape))
+live resting = cutters.lying
+  .filter(cutter => cutter.shape != cutters.chosen)
+  .filter_map(cutter => cutters.spot(cutter.shape))
 
 live scene = Scene {
-  held: game.spot(game.chosen).map(spot => lying_at(spot)),
+  held: cutters.spot(cutters.chosen).map(spot => lying_at(spot)),
   resting: @waiting.map(cutter => Lying { cutter, swatch: current.puzzle.order(cutter.shape).color() })
     + @resting.map(spot => lying_at(spot)),
-  hint: if game.shows_place { current.puzzle.order(game.chosen).cutter } else { none },
+  hint: if game.shows_place { current.puzzle.order(cutters.chosen).cutter } else { none },
 }
 
-live description = match game.held {
+live description = match cutters.held {
   some(held) => "The {held.shape.name} cutter is at {held.x}, {held.y}, turned {held.turn}°"
   none => "No cutter is in hand"
 }
@@ -42,7 +43,7 @@ live description = match game.held {
 pub view Mat() {
   <div
     class="mat"
-    class.dimmed={game.is_unserved(game.chosen) or (game.is_serving_all and game.held is none)}
+    class.dimmed={game.is_unserved(cutters.chosen) or (game.is_serving_all and cutters.held is none)}
   >
     <canvas
       id="slab"
@@ -86,7 +87,7 @@ fn lying_at(spot: Spot) -> Lying {
   Lying {
     cutter: spot.cutter,
     swatch: current.puzzle.order(spot.cutter.shape).color(),
-    obstacles: holes + game.cutters.filter(other => spot.clashes.has(other.shape)),
+    obstacles: holes + cutters.lying.filter(other => spot.clashes.has(other.shape)),
   }
 }
 

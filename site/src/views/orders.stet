@@ -3,6 +3,7 @@ import icons { Icon }
 
 import ../game
 import ../play/current
+import ../play/cutters
 import ../rules/judging
 import ../rules/shades
 import ../rules/shapes { Shape }
@@ -23,17 +24,17 @@ pub view Orders() {
 view Card(shape: Shape) {
   live swatch = current.puzzle.order(shape).color()
   live piece = game.served(shape)
-  live spot = game.spot(shape)
+  live spot = cutters.spot(shape)
 
-  <li class="order" class.chosen={shape == game.chosen}>
+  <li class="order" class.chosen={shape == cutters.chosen}>
     <div class="clay swatch" style.background-color="{@swatch}"></div>
     <div class="slot" id="slot-{shape.name}"><Figure shape={shape} color={@piece?.color()}/></div>
     <div class="words">
       <button
         class="plain name"
-        aria-pressed={shape == game.chosen}
+        aria-pressed={shape == cutters.chosen}
         on.click={
-          game.choose(shape)
+          cutters.choose(shape)
           Window.focus("cutters")
         }
       >
@@ -49,7 +50,7 @@ view Card(shape: Shape) {
         <small class.danger={grade == :miss}>{grade.label}</small>
       } else {
         <small>
-          if shape == game.chosen { "In hand" } else { "To cut" }
+          if shape == cutters.chosen { "In hand" } else { "To cut" }
         </small>
         if @spot?.mix is some(mix) {
           <div class="contents" role="img" aria-label="In the cutter: {wording.mix(mix)}">
