@@ -2,12 +2,12 @@
 import ./dialogs
 import ./play/current
 import ./play/cutters
+import ./play/kneading { Standing }
 import ./progress
 import ./rules/board { Piece }
 import ./rules/cutter { Cutter }
 import ./rules/judging { Grade }
 import ./rules/saves { FirstTry, Move }
-import ./rules/shapes { Shape }
 import ./rules/tries { Tries }
 import ./sounds
 
@@ -26,31 +26,15 @@ task forget_refusal {
   @was_forestalled = false
 }
 
-data Pressed { shape: Shape, is_in_first_try: Bool }
-
-// A piece is cut as soon as it's pressed, but its color isn't given away until it has been kneaded.
-// The first of these is being kneaded, and the rest are waiting their turn.
-var unserved = List<Pressed>()
-pub live kneading: Shape? = @unserved.first()?.shape
-
-var began_with_press_all = false
-pub live is_serving_all = @began_with_press_all and @kneading is not none
-
-pub live is_finished = @kneading is none and current.puzzle.is_finished()
+pub live is_finished = not kneading.is_under_way and current.puzzle.is_finished()
 
 // The best stars wait for the kneading too, or they'd tell how the last piece has come out.
-var best_before_kneading = 0
-
-pub live best_stars = if @kneading is none {
-  progress.best_stars(current.number)
-} else {
-  @best_before_kneading
-}
+pub live best_stars = kneading.best_stars_before else progress.best_stars(current.number)
 
 pub var tries = Tries()
 
 // Going back isn't offered during a kneading, since that could tell how the piece has come out.
-pub live better_piece: Piece? = if @kneading is none
+pub live better_piece: Piece? = if not kneading.is_under_way
     and current.attempt.has_a_press_for(cutters.chosen, current.puzzle) {
   @tries.better_piece(cutters.chosen, current.puzzle)
 } else {
@@ -60,20 +44,18 @@ pub live better_piece: Piece? = if @kneading is none
 pub live is_on_first_try = progress.first_try(current.number) == FirstTry.under_way
 
 // A first try's score is settled as its pieces are cut, but it's told only as they're served.
-live is_serving_first_try = @unserved.any(it => it.is_in_first_try)
-
-pub live first_try_stars = if @is_serving_first_try {
+pub live first_try_stars = if kneading.has_first_try_pieces {
   none
 } else {
   progress.first_try_stars(current.number)
 }
 
 pub live first_try_so_far: Int? = {
-  var pieces = current.puzzle.shapes().filter_map(shape => served(shape))
+  var pieces = current.puzzle.shapes().filter_map(shape => kneading.served(shape))
 
   // One of them may have been put back while the rest are still being served.
   if not @is_on_first_try { pieces += @tries.last.values() }
-  if (@is_on_first_try or @is_serving_first_try) and not pieces.is_empty() {
+  if (@is_on_first_try or kneading.has_first_try_pieces) and not pieces.is_empty() {
     pieces.sum(piece => Int(current.puzzle.grade_of(piece).stars))
   } else {
     none
@@ -93,8 +75,7 @@ task follow_visits {
 task follow_cuts {
   restart on current.cuts
 
-  pieces = current.puzzle.board.pieces.keys()
-  @unserved.retain(it => pieces.has(it.shape))
+  kneading.keep_only(current.puzzle.board.pieces.keys())
   if not current.puzzle.is_finished() { dialogs.withdraw_results() }
   cutters.follow_pieces()
 }
@@ -108,7 +89,7 @@ task follow_round {
 
 fn set_up_the_bench() {
   @tries = Tries()
-  @unserved.clear()
+  kneading.keep_only([])
   dialogs.withdraw_results()
   cutters.lay_out_afresh()
 }
@@ -138,57 +119,40 @@ pub fn press_all() {
 
 // Makes the move that presses these cutters, and lines up their pieces to be kneaded.
 fn cut_out(pressed: [Cutter], move: Move) {
-  (best, is_in_first_try) = (progress.best_stars(current.number), @is_on_first_try)
+  before = Standing { best_stars: progress.best_stars(current.number), is_on_first_try: @is_on_first_try }
   if not play(move) { return }
   sounds.thud()
-
-  // A lone piece is served at once to make way, but those from Press all keep their turns.
-  if not @is_serving_all {
-    @unserved.clear()
-    @began_with_press_all = move is :press_all(_)
-    @best_before_kneading = best
-  }
-
-  for cut in pressed {
-    cutters.forget_place(cut.shape)
-    @unserved.push(Pressed { shape: cut.shape, is_in_first_try })
-  }
+  shapes = pressed.map(cut => cut.shape)
+  for shape in shapes { cutters.forget_place(shape) }
+  kneading.line_up(shapes, move is :press_all(_), before)
 
   // They're all served together then, with one chime.
   if Window.matches_media("(prefers-reduced-motion: reduce)") {
-    @unserved.remove_range(0, @unserved.size - 1)
+    kneading.skip_to_last()
     serve()
   }
 }
 
 // Sets the piece that was being kneaded beside its swatch.
 pub fn serve() {
-  if @unserved.is_empty() { return }
-  shape = @unserved.remove(0).shape
+  shape = kneading.finish() else return
   sounds.chime(current.puzzle.stars_for(shape))
-  if not @unserved.is_empty() { return }
+  if kneading.is_under_way { return }
 
   // A picked card with no piece has its cutter in hand, which has to stay there.
   if not current.puzzle.board.pieces.has(cutters.chosen) { return }
   if current.puzzle.is_finished() {
     dialogs.open_results_soon()
-  } else if @began_with_press_all {
+  } else if kneading.began_with_press_all {
     cutters.choose_first_unfilled()
   } else if shape == cutters.chosen and current.puzzle.grade(shape) == Grade.spot_on {
     cutters.choose_next_unfilled()
   }
 }
 
-pub fn is_unserved(shape: Shape) -> Bool { @unserved.any(it => it.shape == shape) }
-
-// The piece that's on an order's card.
-pub fn served(shape: Shape) -> Piece? {
-  if is_unserved(shape) { none } else { current.puzzle.board.pieces.get(shape) }
-}
-
 // The cutter comes back to where it was pressed, ready to be nudged.
 pub fn put_back() {
-  piece = served(cutters.chosen) else return
+  piece = kneading.served(cutters.chosen) else return
   if not play(:put_back(piece.cutter)) { return }
   cutters.place(piece.cutter)
 
@@ -201,7 +165,7 @@ pub fn put_back() {
 // The best try has been kneaded already, so it goes straight to its card.
 pub fn go_back() {
   best = @better_piece?.cutter else return
-  replaced = served(cutters.chosen)
+  replaced = kneading.served(cutters.chosen)
   if not play(:go_back(best, replaced?.cutter, @tries.round)) { return }
   if replaced is some(piece) { @tries.add(piece, current.puzzle) }
   cutters.forget_place(cutters.chosen)

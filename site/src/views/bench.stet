@@ -5,6 +5,7 @@ import ../dialogs
 import ../game
 import ../play/current
 import ../play/cutters
+import ../play/kneading
 import ../rules/board { Piece }
 import ../rules/clay { Pigment, Tally }
 import ../wording
@@ -16,7 +17,7 @@ live order = current.puzzle.order(cutters.chosen)
 live piece = current.puzzle.board.pieces.get(cutters.chosen)
 live spot = cutters.spot(cutters.chosen)
 live in_the_way = current.puzzle.pieces_in_the_way_of(@order)
-live is_unserved = game.is_unserved(cutters.chosen)
+live is_unserved = kneading.is_unserved(cutters.chosen)
 live last_try = game.tries.last.get(cutters.chosen)
 live pigments = Pigment.all.filter(pigment => current.puzzle.board.slab.pigments.has(pigment))
 
@@ -24,7 +25,7 @@ live message: Text = {
   name = cutters.chosen.name
   if game.was_forestalled {
     "Nothing was cut. Another tab had taken some of the clay, or an order."
-  } else if @is_unserved and game.kneading is some(shape) {
+  } else if @is_unserved and kneading.shape is some(shape) {
     "Kneading the {shape.name}…"
   } else if @piece is some(piece) {
     wording.verdict(piece, current.puzzle)
@@ -135,7 +136,7 @@ view PieceTools() {
   if game.is_finished {
     <button class="primary" on.click={dialogs.open(:results)}>"See results"</button>
   } else if @is_filled
-      and not game.is_serving_all
+      and not kneading.is_serving_all
       and current.puzzle.next_unfilled(cutters.chosen) is some(next) {
     <button class="primary" on.click={cutters.choose(next)}>"Next order"</button>
   }

@@ -8,6 +8,7 @@ import ../paint/dough { Dough }
 import ../paint/drawing
 import ../paint/kneading_picture { Stage, cells_across }
 import ../play/current
+import ../play/kneading
 import ../rules/cutter { Cutter }
 import ../rules/grid
 import ../rules/shapes { Point, Shape }
@@ -21,7 +22,7 @@ pub view Lump(shape: Shape, clay: ImageData) {
   var place = Place {}
 
   // Six pieces from Press all have to be served within ten seconds.
-  var pace = if game.is_serving_all { 2 } else { 1 }
+  var pace = if kneading.is_serving_all { 2 } else { 1 }
 
   task squelch {
     await sleep(450ms / @pace)

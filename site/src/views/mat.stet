@@ -10,6 +10,7 @@ import ../paint/drawing
 import ../paint/slab_picture
 import ../play/current
 import ../play/cutters
+import ../play/kneading
 import ../rules/plan { Spot }
 import ./lump { Lump }
 
@@ -20,7 +21,7 @@ var wipes = 0
 
 // A piece that's waiting to be kneaded is still drawn in the slab, with its cutter around it.
 live waiting =
-  current.puzzle.board.cuts().filter(cut => game.is_unserved(cut.shape) and game.kneading != cut.shape)
+  current.puzzle.board.cuts().filter(cut => kneading.is_unserved(cut.shape) and kneading.shape != cut.shape)
 
 live openings = current.puzzle.board.cuts().filter(cut => not @waiting.has(cut))
 
@@ -43,7 +44,7 @@ live description = match cutters.held {
 pub view Mat() {
   <div
     class="mat"
-    class.dimmed={game.is_unserved(cutters.chosen) or (game.is_serving_all and cutters.held is none)}
+    class.dimmed={kneading.is_unserved(cutters.chosen) or (kneading.is_serving_all and cutters.held is none)}
   >
     <canvas
       id="slab"
@@ -76,7 +77,7 @@ pub view Mat() {
       on.dblclick={dragging.double_click()}
       on.wheel={dragging.wheel(event)}
     ></canvas>
-    if game.kneading is some(shape) and @clay is some(image) {
+    if kneading.shape is some(shape) and @clay is some(image) {
       <Lump key={shape.name} shape={shape} clay={image}/>
     }
   </div>

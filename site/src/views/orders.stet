@@ -1,9 +1,9 @@
 // The order cards.
 import icons { Icon }
 
-import ../game
 import ../play/current
 import ../play/cutters
+import ../play/kneading
 import ../rules/judging
 import ../rules/shades
 import ../rules/shapes { Shape }
@@ -23,7 +23,7 @@ pub view Orders() {
 
 view Card(shape: Shape) {
   live swatch = current.puzzle.order(shape).color()
-  live piece = game.served(shape)
+  live piece = kneading.served(shape)
   live spot = cutters.spot(shape)
 
   <li class="order" class.chosen={shape == cutters.chosen}>
@@ -40,9 +40,9 @@ view Card(shape: Shape) {
       >
         "{shades.name_of(@swatch)} {shape.name}"
       </button>
-      if game.kneading == shape {
+      if kneading.shape == shape {
         <small>"Kneading…"</small>
-      } else if game.is_unserved(shape) {
+      } else if kneading.is_unserved(shape) {
         <small>"Waiting…"</small>
       } else if current.puzzle.match_percent(shape) is some(percent) {
         grade = judging.grade(percent)

@@ -6,6 +6,7 @@ import widgets/dialog
 import ../dialogs
 import ../game
 import ../play/current
+import ../play/kneading
 import ../progress
 import ../rules/catalog
 import ../rules/shapes { Shape }
@@ -63,7 +64,7 @@ view Exhibit(shape: Shape, place: Int) {
   <li style.animation-delay="{place * 110}ms">
     <div class="plate">
       <div class="clay swatch" style.background-color="{current.puzzle.order(shape).color()}"></div>
-      <Figure shape={shape} color={game.served(shape)?.color()}/>
+      <Figure shape={shape} color={kneading.served(shape)?.color()}/>
     </div>
     <Stars count={current.puzzle.stars_for(shape)}/>
     if current.puzzle.match_percent(shape) is some(percent) { <strong>"{percent}%"</strong> }
