@@ -1,20 +1,23 @@
-// The slab that's being played, and the cutters on it.
+// The player's moves, and what follows from each. The state that they change is in play/.
 import ./dialogs
 import ./play/current
 import ./play/cutters
-import ./play/kneading { Standing }
+import ./play/kneading
+import ./play/scores
+import ./play/tab_tries
 import ./progress
-import ./rules/board { Piece }
 import ./rules/cutter { Cutter }
 import ./rules/judging { Grade }
-import ./rules/saves { FirstTry, Move }
-import ./rules/tries { Tries }
+import ./rules/saves { Move }
 import ./sounds
 
 pub live can_start_over = current.presses > 0
   or not current.puzzle.board.pieces.is_empty()
   or not current.hints.is_empty()
   or cutters.is_any_moved
+
+pub live shows_recipe = current.level.shows_recipes or current.hints.has((cutters.chosen, :recipe))
+pub live shows_place = current.hints.has((cutters.chosen, :place))
 
 // The latest move was a Press all that was refused, because of a cut that this tab hadn't heard of.
 pub var was_forestalled = false
@@ -25,45 +28,6 @@ task forget_refusal {
 
   @was_forestalled = false
 }
-
-pub live is_finished = not kneading.is_under_way and current.puzzle.is_finished()
-
-// The best stars wait for the kneading too, or they'd tell how the last piece has come out.
-pub live best_stars = kneading.best_stars_before else progress.best_stars(current.number)
-
-pub var tries = Tries()
-
-// Going back isn't offered during a kneading, since that could tell how the piece has come out.
-pub live better_piece: Piece? = if not kneading.is_under_way
-    and current.attempt.has_a_press_for(cutters.chosen, current.puzzle) {
-  @tries.better_piece(cutters.chosen, current.puzzle)
-} else {
-  none
-}
-
-pub live is_on_first_try = progress.first_try(current.number) == FirstTry.under_way
-
-// A first try's score is settled as its pieces are cut, but it's told only as they're served.
-pub live first_try_stars = if kneading.has_first_try_pieces {
-  none
-} else {
-  progress.first_try_stars(current.number)
-}
-
-pub live first_try_so_far: Int? = {
-  var pieces = current.puzzle.shapes().filter_map(shape => kneading.served(shape))
-
-  // One of them may have been put back while the rest are still being served.
-  if not @is_on_first_try { pieces += @tries.last.values() }
-  if (@is_on_first_try or kneading.has_first_try_pieces) and not pieces.is_empty() {
-    pieces.sum(piece => Int(current.puzzle.grade_of(piece).stars))
-  } else {
-    none
-  }
-}
-
-pub live shows_recipe = current.level.shows_recipes or current.hints.has((cutters.chosen, :recipe))
-pub live shows_place = current.hints.has((cutters.chosen, :place))
 
 task follow_visits {
   restart on current.visits
@@ -80,15 +44,8 @@ task follow_cuts {
   cutters.follow_pieces()
 }
 
-// A Start over in any tab forgets the tries.
-task follow_round {
-  restart on current.round
-
-  @tries.keep_only(current.round)
-}
-
 fn set_up_the_bench() {
-  @tries = Tries()
+  tab_tries.forget()
   kneading.keep_only([])
   dialogs.withdraw_results()
   cutters.lay_out_afresh()
@@ -119,7 +76,7 @@ pub fn press_all() {
 
 // Makes the move that presses these cutters, and lines up their pieces to be kneaded.
 fn cut_out(pressed: [Cutter], move: Move) {
-  before = Standing { best_stars: progress.best_stars(current.number), is_on_first_try: @is_on_first_try }
+  before = scores.standing()
   if not play(move) { return }
   sounds.thud()
   shapes = pressed.map(cut => cut.shape)
@@ -155,19 +112,16 @@ pub fn put_back() {
   piece = kneading.served(cutters.chosen) else return
   if not play(:put_back(piece.cutter)) { return }
   cutters.place(piece.cutter)
-
-  // The move may have been this tab's first news of a Start over.
-  @tries.keep_only(current.round)
-  @tries.add(piece, current.puzzle)
+  tab_tries.add(piece)
   sounds.plop()
 }
 
 // The best try has been kneaded already, so it goes straight to its card.
 pub fn go_back() {
-  best = @better_piece?.cutter else return
+  best = tab_tries.best_try_on_offer?.cutter else return
   replaced = kneading.served(cutters.chosen)
-  if not play(:go_back(best, replaced?.cutter, @tries.round)) { return }
-  if replaced is some(piece) { @tries.add(piece, current.puzzle) }
+  if not play(:go_back(best, replaced?.cutter, tab_tries.round)) { return }
+  if replaced is some(piece) { tab_tries.add(piece) }
   cutters.forget_place(cutters.chosen)
   sounds.chime(current.puzzle.stars_for(cutters.chosen))
   if current.puzzle.is_finished() { dialogs.open_results_soon() }

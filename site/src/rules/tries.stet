@@ -1,6 +1,7 @@
 // The pieces that a tab has put back. An order's last tells the player what to change, and its best
 // can be gone back to.
 import ./board { Piece }
+import ./judging { Stars }
 import ./puzzle { Puzzle }
 import ./saves { Round }
 import ./shapes { Shape }
@@ -9,10 +10,15 @@ pub type Tries {
   pub readonly round: Round = 0,
   pub readonly last: Map<Shape, Piece> = Map(),
   pub readonly best: Map<Shape, Piece> = Map(),
+
+  // A first try that a Put back ends still counts that piece, so its running score needs these.
+  pub readonly stars_put_back: Map<Shape, Stars> = Map(),
 }
   claim every shape, piece in @best { piece.cutter.shape == shape }
 
 pub fn Tries.new() -> Tries { Tries {} }
+
+pub fn Tries.clear(edit self) { self = Tries { round: @round } }
 
 // Forgets every try if the slab has been started over since they were put back.
 pub fn Tries.keep_only(edit self, round: Round) {
@@ -20,7 +26,7 @@ pub fn Tries.keep_only(edit self, round: Round) {
   claim if round == old @round {
     identical(self, old self)
   } else {
-    @last.is_empty() and @best.is_empty()
+    @last.is_empty() and @best.is_empty() and @stars_put_back.is_empty()
   }
 
   if round != @round { self = Tries { round } }
@@ -45,12 +51,13 @@ pub fn Tries.add(edit self, piece: Piece, puzzle: Puzzle) {
 
   shape = piece.cutter.shape
   @last[shape] = piece
+  @stars_put_back[shape] = puzzle.grade_of(piece).stars
   if @best.get(shape) is some(best) and puzzle.match_of(best) > puzzle.match_of(piece) { return }
   @best[shape] = piece
 }
 
 // An order's best try, unless its card has as good a piece.
-pub fn Tries.better_piece(self, shape: Shape, puzzle: Puzzle) -> Piece? {
+pub fn Tries.best_on_offer(self, shape: Shape, puzzle: Puzzle) -> Piece? {
   claim result is none or identical(result, @best.get(shape))
   claim (result is not none)
     == (@best.get(shape) is some(best)

@@ -21,10 +21,10 @@ test "the last and best tries agree with a list of every piece that was put back
     earlier = pressed[..at].filter(it => it.cut.shape == shape)
     best = earlier.sorted_by(it => it.percent).last()
     expect tries.last.get(shape)?.cutter == earlier.last()?.cut
-    expect tries.better_piece(shape, puzzle)?.cutter == best?.cut
+    expect tries.best_on_offer(shape, puzzle)?.cutter == best?.cut
 
     expect puzzle.press(next.cut) and puzzle.match_percent(shape) == next.percent
-    expect tries.better_piece(shape, puzzle)?.cutter
+    expect tries.best_on_offer(shape, puzzle)?.cutter
       == if best is some(it) and it.percent > next.percent { some(it.cut) } else { none }
     tries.add(puzzle.board.pieces[shape], puzzle)
     puzzle.put_back(shape)

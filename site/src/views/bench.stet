@@ -6,6 +6,8 @@ import ../game
 import ../play/current
 import ../play/cutters
 import ../play/kneading
+import ../play/scores
+import ../play/tab_tries
 import ../rules/board { Piece }
 import ../rules/clay { Pigment, Tally }
 import ../wording
@@ -18,7 +20,6 @@ live piece = current.puzzle.board.pieces.get(cutters.chosen)
 live spot = cutters.spot(cutters.chosen)
 live in_the_way = current.puzzle.pieces_in_the_way_of(@order)
 live is_unserved = kneading.is_unserved(cutters.chosen)
-live last_try = game.tries.last.get(cutters.chosen)
 live pigments = Pigment.all.filter(pigment => current.puzzle.board.slab.pigments.has(pigment))
 
 live message: Text = {
@@ -37,7 +38,7 @@ live message: Text = {
     "The {name} is over a hole. Move it onto uncut clay."
   } else if game.shows_place {
     "The dotted outline shows where this color came from."
-  } else if @last_try is some(earlier) {
+  } else if tab_tries.last_try is some(earlier) {
     wording.reminder(earlier, current.puzzle)
   } else {
     "Drag the {name} to slide it, or its ring to turn it. Then press."
@@ -54,7 +55,7 @@ pub view Bench() {
       }
       if game.shows_recipe {
         <Mix id="guide" label="Recipe" tally={@order.tally}/>
-      } else if @last_try is some(earlier) {
+      } else if tab_tries.last_try is some(earlier) {
         <Mix id="guide" label="Last try" tally={earlier.tally}/>
       }
     </div>
@@ -66,11 +67,11 @@ pub view Bench() {
     </div>
     <PressAll/>
     <p class="stakes">
-      if game.is_on_first_try and game.better_piece is none {
+      if scores.is_on_first_try and tab_tries.best_try_on_offer is none {
         "Your first try ends once all orders are cut, or at a hint, Put back, or Start over after a cut."
       }
     </p>
-    if game.better_piece is some(best) { <GoBack best={best}/> }
+    if tab_tries.best_try_on_offer is some(best) { <GoBack best={best}/> }
   </section>
 }
 
@@ -133,7 +134,7 @@ view PieceTools() {
   </button>
 
   // Next order waits for Press all's last piece, or it would tell which of them are misses.
-  if game.is_finished {
+  if scores.is_finished {
     <button class="primary" on.click={dialogs.open(:results)}>"See results"</button>
   } else if @is_filled
       and not kneading.is_serving_all

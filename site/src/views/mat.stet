@@ -20,8 +20,8 @@ var clay: ImageData? = none
 var wipes = 0
 
 // A piece that's waiting to be kneaded is still drawn in the slab, with its cutter around it.
-live waiting =
-  current.puzzle.board.cuts().filter(cut => kneading.is_unserved(cut.shape) and kneading.shape != cut.shape)
+live waiting = current.puzzle.board.cuts()
+  .filter(cut => kneading.is_unserved(cut.shape) and kneading.shape != cut.shape)
 
 live openings = current.puzzle.board.cuts().filter(cut => not @waiting.has(cut))
 
@@ -31,8 +31,10 @@ live resting = cutters.lying
 
 live scene = Scene {
   held: cutters.spot(cutters.chosen).map(spot => lying_at(spot)),
-  resting: @waiting.map(cutter => Lying { cutter, swatch: current.puzzle.order(cutter.shape).color() })
-    + @resting.map(spot => lying_at(spot)),
+  resting: @waiting.map(cutter => Lying {
+    cutter,
+    swatch: current.puzzle.order(cutter.shape).color(),
+  }) + @resting.map(spot => lying_at(spot)),
   hint: if game.shows_place { current.puzzle.order(cutters.chosen).cutter } else { none },
 }
 
@@ -44,7 +46,9 @@ live description = match cutters.held {
 pub view Mat() {
   <div
     class="mat"
-    class.dimmed={kneading.is_unserved(cutters.chosen) or (kneading.is_serving_all and cutters.held is none)}
+    class.dimmed={
+      kneading.is_unserved(cutters.chosen) or (kneading.is_serving_all and cutters.held is none)
+    }
   >
     <canvas
       id="slab"

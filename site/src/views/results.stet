@@ -4,9 +4,9 @@ import icons { Icon }
 import widgets/dialog
 
 import ../dialogs
-import ../game
 import ../play/current
 import ../play/kneading
+import ../play/scores
 import ../progress
 import ../rules/catalog
 import ../rules/shapes { Shape }
@@ -15,7 +15,7 @@ import ./figures { Figure, Stars }
 import ./shelf
 
 live summary = wording.summary(current.puzzle, current.presses, progress.hint_count(current.number))
-live first_try = game.first_try_stars.map(stars => wording.first_try(stars, current.number))
+live first_try = scores.first_try_stars.map(stars => wording.first_try(stars, current.number))
 live is_perfect = current.puzzle.stars() == current.puzzle.most_stars()
 
 pub view Results() {
@@ -41,7 +41,9 @@ pub view Results() {
     <p class="summary">{@summary}</p>
     if @first_try is some(line) { <p class="first-try">{line}</p> }
     <ol>
-      for place, shape in current.puzzle.shapes() key shape { <Exhibit shape={shape} place={place}/> }
+      for place, shape in current.puzzle.shapes() key shape {
+        <Exhibit shape={shape} place={place}/>
+      }
     </ol>
     if current.number == catalog.course.size {
       <p>"That's the last slab of the course. There's a new one on the shelf each day."</p>
@@ -73,5 +75,7 @@ view Exhibit(shape: Shape, place: Int) {
 
 fn go_on() {
   dialogs.close()
-  current.go_to(if current.number < catalog.course.size { current.number + 1 } else { shelf.surprise() })
+  current.go_to(
+    if current.number < catalog.course.size { current.number + 1 } else { shelf.surprise() }
+  )
 }

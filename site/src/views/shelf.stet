@@ -5,10 +5,10 @@ import locale
 import widgets/dialog
 
 import ../dialogs
-import ../game
 import ../paint/drawing
 import ../paint/texture
 import ../play/current
+import ../play/scores
 import ../progress
 import ../rules/catalog { SlabNumber }
 import ../rules/grid
@@ -56,8 +56,8 @@ view Tile(number: SlabNumber, on.pick) {
   live is_open = number == current.number
 
   // The open slab may have pieces that haven't been served.
-  live best = if @is_open { game.best_stars } else { progress.best_stars(number) }
-  live first_try = if @is_open { game.first_try_stars } else { progress.first_try_stars(number) }
+  live best = if @is_open { scores.best_stars } else { progress.best_stars(number) }
+  live first_try = if @is_open { scores.first_try_stars } else { progress.first_try_stars(number) }
 
   <button class="plain tile" aria-current={@is_open} autofocus={@is_open} on.click={on.pick()}>
     <canvas

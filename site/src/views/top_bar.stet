@@ -4,6 +4,7 @@ import icons { Icon }
 import ../dialogs
 import ../game
 import ../play/current
+import ../play/scores
 import ../rules/catalog
 import ../sounds
 import ../wording
@@ -19,12 +20,14 @@ pub view TopBar() {
         {current.level.title}
       </h2>
       <p class="scores">
-        if game.best_stars > 0 {
-          <span class="best">"Best ★ {game.best_stars} of {catalog.most_stars(current.number)}"</span>
+        if scores.best_stars > 0 {
+          <span class="best">
+            "Best ★ {scores.best_stars} of {catalog.most_stars(current.number)}"
+          </span>
         }
-        if game.first_try_stars is some(stars) {
+        if scores.first_try_stars is some(stars) {
           <span class="first-try">{wording.first_try(stars, current.number)}</span>
-        } else if game.first_try_so_far is some(stars) {
+        } else if scores.first_try_so_far is some(stars) {
           <span class="first-try">"First try ★ {stars} so far"</span>
         }
       </p>
@@ -63,7 +66,7 @@ pub view TopBar() {
 
 fn start_over() {
   detail = "Every piece goes back into the slab, and the cutters are cleared. Hints are hidden again, but they stay counted. Your best score is kept."
-  ends_first_try = game.is_on_first_try and not current.puzzle.board.pieces.is_empty()
+  ends_first_try = scores.is_on_first_try and not current.puzzle.board.pieces.is_empty()
   warning = if ends_first_try { " This ends your first try." } else { "" }
   if await dialogs.confirm("Start this slab over?", detail + warning, "Put them all back") {
     game.start_over()
