@@ -13,6 +13,7 @@ pub fn Puzzle.grade_of(self, piece: Piece) -> Grade { judging.grade(@match_of(pi
 
 // How near an order's piece is to its swatch, or none if it hasn't been cut.
 pub fn Puzzle.match_percent(self, shape: Shape) -> Percent? {
+  claim never panics
   claim (result is not none) == @board.pieces.has(shape)
   claim if result is some(percent) {
     percent == judging.match_percent(@board.pieces[shape].color(), @model.pieces[shape].color())
@@ -21,7 +22,11 @@ pub fn Puzzle.match_percent(self, shape: Shape) -> Percent? {
   @match_of(try @board.pieces.get(shape))
 }
 
-pub fn Puzzle.grade(self, shape: Shape) -> Grade? { @grade_of(try @board.pieces.get(shape)) }
+pub fn Puzzle.grade(self, shape: Shape) -> Grade? {
+  claim never panics
+
+  @grade_of(try @board.pieces.get(shape))
+}
 
 // Whether an order has been cut, and matches its swatch at least this well.
 spec fn Puzzle.reaches(self, shape: Shape, least: Int) -> Bool {
