@@ -8,7 +8,7 @@ import ./cutter { Cutter }
 import ./puzzle { Puzzle, its_cuts_restore_a_puzzle, its_cuts_restore_its_stars }
 import ./shapes { Shape }
 
-part saves/reading, saves/moves
+part saves/reading, saves/moves, saves/move_specs
 
 // An order's first hint is its recipe, and its second is the place that it came from.
 pub type Hint = recipe | place

@@ -18,31 +18,11 @@ pub fn Progress.play(edit self, number: SlabNumber, dealt: Puzzle, move: Move) -
   require dealt.most_stars() <= catalog.most_stars(number)
   spec was = (old self).attempt_at(number)
   spec before = dealt.with_cuts(was.cuts)
-  claim result == match move {
-    :press(cut) => dealt.model.pieces.has(cut.shape) and before.board.has_room_for(cut)
-    :press_all(cuts) => before.has_room_for_all(cuts)
-    :put_back(cut) => before.board.has_cut(cut)
-    :go_back(best, replaced, round) => round == was.round
-      and before.board.pieces.size + (if replaced is none { 1 } else { 0 }) <= was.presses
-      and before.board.pieces.get(best.shape)?.cutter == replaced
-      and before.can_go_back_to(best)
-    :hint(_, _) | :start_over => true
-  }
-
+  claim result == (move.fits(before) and move.is_backed_by(was, before))
   claim if not result { identical(self, old self) }
-
-  // A piece is lost only to a move that names it or to starting over, and only pressing or going
-  // back adds one.
   claim if result {
     every cut: Cutter {
-      @attempt_at(number).cuts.has(cut)
-        == (move == :press(cut)
-          or (move is :press_all(cuts) and cuts.has(cut))
-          or (move is :go_back(best, _, _) and best == cut)
-          or (before.board.has_cut(cut)
-            and move != :put_back(cut)
-            and not (move is :go_back(_, replaced, _) and replaced == cut)
-            and move != :start_over))
+      @attempt_at(number).cuts.has(cut) == move.leaves(cut, before)
     }
   }
 
@@ -60,34 +40,16 @@ pub fn Progress.play(edit self, number: SlabNumber, dealt: Puzzle, move: Move) -
       == max((old self).best_stars(number), if after.is_finished() { after.stars() } else { 0 })
   }
 
-  // A first try ends with the stars of the pieces that are on the slab together: those that a press
-  // leaves there, or those that any other move finds there. Going back is like a Put back if it
-  // replaces a piece, and otherwise like a press.
   claim if result
       and (old self).first_try(number) == FirstTry.under_way
       and dealt.with_cuts(@attempt_at(number).cuts) returns after {
-    match move {
-      :press(_) | :press_all(_) | :go_back(_, none, _) =>
-        @first_try_is(number, after.is_all_cut(), after.stars())
-      :put_back(_) | :go_back(_, some(_), _) | :hint(_, _) =>
-        @first_try_is(number, true, before.stars())
-      :start_over => @first_try_is(number, not before.board.pieces.is_empty(), before.stars())
-    }
+    @first_try_follows(number, move, before, after)
   }
 
   // Start over begins a new round, and nothing else does.
   claim @attempt_at(number).round == if move == :start_over { was.round +% 1 } else { was.round }
-
-  // Each piece that's pressed counts as one press, and one that's brought back doesn't.
-  spec counted = max(Int(was.presses), before.board.pieces.size)
   claim if result {
-    @attempt_at(number).presses == match move {
-      :press(_) => min(counted + 1, 65_535)
-      :press_all(cuts) => min(counted + cuts.size, 65_535)
-      :put_back(_) | :hint(_, _) => counted
-      :go_back(_, _, _) => was.presses
-      :start_over => 0
-    }
+    @attempt_at(number).presses == move.presses_after(was, before)
   }
 
   // Whatever was saved before, no move leaves a slab with more pieces than presses.
@@ -108,73 +70,106 @@ pub fn Progress.play(edit self, number: SlabNumber, dealt: Puzzle, move: Move) -
 
   var attempt = @attempt_at(number)
   var puzzle = dealt.with_cuts(attempt.cuts)
-  (stars_before, had_pieces) = (puzzle.stars(), not puzzle.board.pieces.is_empty())
+  found = Found { pieces: puzzle.board.pieces.size, stars: puzzle.stars() }
+  if not attempt.allows(move, puzzle) { return false }
+  if not move.make_on(edit puzzle) { return false }
+  attempt.count_a_press_for_each(found.pieces)
+  attempt.record(move, puzzle)
 
-  // An older or a damaged save may have too few presses, though each of its pieces took one.
-  attempt.presses = max(attempt.presses, u16(puzzle.board.pieces.size))
+  proof counting_cuts(puzzle.board)
+  prove puzzle.board.pieces.size <= attempt.presses
+  prove attempt.presses == move.presses_after(was, before)
+  prove every cut: Cutter { attempt.cuts.has(cut) == puzzle.board.has_cut(cut) }
+  proof its_cuts_restore_a_puzzle(puzzle, dealt)
+  proof its_cuts_restore_its_stars(puzzle, dealt)
+  @save(number, attempt, puzzle, move.first_try_after(@first_try(number), found, puzzle))
+  true
+}
 
-  match move {
-    :press(cut) => {
-      if not puzzle.press(cut) { return false }
-      attempt.presses = attempt.presses.saturating_add(1)
-    }
-    :press_all(cuts) => {
-      if not puzzle.press_all(cuts) { return false }
-      attempt.presses = attempt.presses.saturating_add(u16(cuts.size))
-    }
+// What a move found on the slab.
+data Found { pieces: Int, stars: Int }
+
+// Only going back depends on more than the pieces. It counts no press, so it's judged by the count
+// as it was saved, before any that are missing have been made up.
+fn Attempt.allows(self, move: Move, puzzle: Puzzle) -> Bool {
+  :go_back(best, _, round) = move else return true
+  round == @round and @has_a_press_for(best.shape, puzzle)
+}
+
+// Cuts or puts back the move's pieces, or else returns false.
+fn Move.make_on(self, edit puzzle: Puzzle) -> Bool {
+  claim result == @fits(old puzzle)
+  claim identical(puzzle.model, old puzzle.model)
+  claim if result and self is :go_back(_, _, _) { puzzle.matches_as_well_as(old puzzle) }
+  claim if result {
+    every cut: Cutter { puzzle.board.has_cut(cut) == @leaves(cut, old puzzle) }
+  }
+
+  match self {
+    :press(cut) => return puzzle.press(cut)
+    :press_all(cuts) => return puzzle.press_all(cuts)
     :put_back(cut) => {
       if not puzzle.board.has_cut(cut) { return false }
       puzzle.put_back(cut.shape)
     }
-    :go_back(best, replaced, round) => {
-      if round != attempt.round { return false }
-      if not @attempt_at(number).has_a_press_for(best.shape, puzzle) { return false }
+    :go_back(best, replaced, _) => {
       if puzzle.board.pieces.get(best.shape)?.cutter != replaced { return false }
-      if not puzzle.go_back(best) { return false }
+      return puzzle.go_back(best)
     }
-    :hint(shape, hint) => if not attempt.hints.has((shape, hint)) {
-      attempt.hints.push((shape, hint))
-    }
-    :start_over => (attempt, puzzle) = (Attempt { round: attempt.round +% 1 }, Puzzle(dealt.model))
+    :hint(_, _) => {}
+    :start_over => puzzle = Puzzle(puzzle.model)
   }
 
-  (is_the_end, stars) = match move {
-    :press(_) | :press_all(_) | :go_back(_, none, _) => (puzzle.is_all_cut(), puzzle.stars())
-    :put_back(_) | :go_back(_, some(_), _) | :hint(_, _) => (true, stars_before)
-    :start_over => (had_pieces, stars_before)
-  }
-
-  var first_try = @first_try(number)
-  if is_the_end and first_try == FirstTry.under_way { first_try = :over(u8(stars)) }
-
-  proof counting_cuts(puzzle.board)
-  prove puzzle.board.pieces.size <= attempt.presses
-  proof its_cuts_restore_a_puzzle(puzzle, dealt)
-  proof its_cuts_restore_its_stars(puzzle, dealt)
-  @save(number, puzzle, attempt.presses, attempt.hints, attempt.round, first_try)
   true
 }
 
-spec fn Progress.first_try_is(self, number: SlabNumber, is_over: Bool, stars: Int) -> Bool {
-  match @first_try(number) {
-    some(:over(score)) => is_over and score == stars
-    some(:under_way) => not is_over
-    none => false
+// An older or a damaged save may have too few presses, though each of its pieces took one.
+fn Attempt.count_a_press_for_each(edit self, pieces: Int) { @presses = max(@presses, u16(pieces)) }
+
+// `puzzle` is as the move has left it.
+fn Attempt.record(edit self, move: Move, puzzle: Puzzle) {
+  claim every shape: Shape {
+    every hint: Hint {
+      @hints.has((shape, hint))
+        == (move == :hint(shape, hint) or (move != :start_over and (old @hints).has((shape, hint))))
+    }
   }
+
+  match move {
+    :press(_) => @presses = @presses.saturating_add(1)
+    :press_all(cuts) => @presses = @presses.saturating_add(u16(cuts.size))
+    :put_back(_) | :go_back(_, _, _) => {}
+    :hint(shape, hint) => if not @hints.has((shape, hint)) { @hints.push((shape, hint)) }
+    :start_over => self = Attempt { round: @round +% 1 }
+  }
+
+  @cuts = puzzle.board.cuts()
 }
 
+// Ends a first try that's under way, if this is a move that does.
+fn Move.first_try_after(self, first_try: FirstTry?, found: Found, after: Puzzle) -> FirstTry? {
+  if first_try != FirstTry.under_way { return first_try }
+  (is_the_end, stars) = match self {
+    :press(_) | :press_all(_) | :go_back(_, none, _) => (after.is_all_cut(), after.stars())
+    :put_back(_) | :go_back(_, some(_), _) | :hint(_, _) => (true, found.stars)
+    :start_over => (found.pieces > 0, found.stars)
+  }
+
+  if is_the_end { FirstTry.over(u8(stars)) } else { first_try }
+}
+
+// `puzzle` has the attempt's pieces.
 fn Progress.save(
   edit self,
   number: SlabNumber,
+  attempt: Attempt,
   puzzle: Puzzle,
-  presses: u16,
-  hints: [(Shape, Hint)],
-  round: Round,
   first_try: FirstTry?,
 ) {
+  proved require identical(attempt.cuts, puzzle.board.cuts())
   proved require puzzle.most_stars() <= catalog.most_stars(number)
   proved require match first_try {
-    some(:under_way) => @first_try(number) == first_try and hints.is_empty()
+    some(:under_way) => @first_try(number) == first_try and attempt.hints.is_empty()
     some(:over(stars)) => stars <= catalog.most_stars(number)
     none => true
   }
@@ -183,11 +178,11 @@ fn Progress.save(
   claim @first_try(number) == first_try
   claim @best_stars(number)
     == max((old self).best_stars(number), if puzzle.is_finished() { puzzle.stars() } else { 0 })
-  claim identical(@attempt_at(number), Attempt { cuts: puzzle.board.cuts(), presses, hints, round })
+  claim identical(@attempt_at(number), attempt)
   claim every shape: Shape {
     every hint: Hint {
       @has_taken(number, shape, hint)
-        == (hints.has((shape, hint)) or (old self).has_taken(number, shape, hint))
+        == (attempt.hints.has((shape, hint)) or (old self).has_taken(number, shape, hint))
     }
   }
 
@@ -197,46 +192,18 @@ fn Progress.save(
 
   stars = if puzzle.is_finished() { u8(puzzle.stars()) } else { 0 }
   edit entry = @slabs.get_or_insert(number, Entry {})
-  hidden =
-    entry.attempt.hints.filter(hint => not (hints.has(hint) or entry.earlier_hints.has(hint)))
+  hidden = entry.attempt.hints.filter(
+    hint => not (attempt.hints.has(hint) or entry.earlier_hints.has(hint))
+  )
   prove if first_try == FirstTry.under_way {
     entry.attempt.hints.is_empty() and entry.earlier_hints.is_empty()
   }
 
   entry.earlier_hints += hidden
-  entry.attempt = Attempt { cuts: puzzle.board.cuts(), presses, hints, round }
+  entry.attempt = attempt
   entry.best_stars = max(entry.best_stars, stars)
   entry.first_try = first_try
   prove every other: SlabNumber { @hint_count(other) >= (old self).hint_count(other) } by {
     more_hints_count_for_more(old self, self, other)
   }
-}
-
-proof fn more_hints_count_for_more(before: Progress, after: Progress, number: SlabNumber) {
-  require every shape: Shape {
-    every hint: Hint {
-      if before.has_taken(number, shape, hint) { after.has_taken(number, shape, hint) }
-    }
-  }
-
-  claim after.hint_count(number) >= before.hint_count(number)
-
-  count_grows(
-    Shape.all,
-    it => before.has_taken(number, it, :recipe),
-    it => after.has_taken(number, it, :recipe),
-  )
-  count_grows(
-    Shape.all,
-    it => before.has_taken(number, it, :place),
-    it => after.has_taken(number, it, :place),
-  )
-}
-
-proof fn count_grows(shapes: [Shape], before: fn(Shape) -> Bool, after: fn(Shape) -> Bool) {
-  require every shape in shapes {
-    if before(shape) { after(shape) }
-  }
-
-  claim shapes.count(after) >= shapes.count(before)
 }
