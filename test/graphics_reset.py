@@ -12,12 +12,12 @@ BLUE, WHITE = (36, 116, 214), (247, 243, 234)
 # Presses, and gives every seventh pixel of the kneading as it begins.
 PRESS_AND_LOOK = """(async () => {
     document.querySelector('.tools .primary').click();
-    while (!document.querySelector('#lump')) await new Promise(requestAnimationFrame);
+    while (!document.querySelector('#kneaded-piece')) await new Promise(requestAnimationFrame);
     await new Promise(requestAnimationFrame);
-    const lump = document.querySelector('#lump');
-    const levels = lump.getContext('2d').getImageData(0, 0, lump.width, lump.height).data;
+    const canvas = document.querySelector('#kneaded-piece');
+    const levels = canvas.getContext('2d').getImageData(0, 0, canvas.width, canvas.height).data;
     const pixel = index => [...levels.slice(4 * index, 4 * index + 3)];
-    return Array.from({ length: lump.width * lump.height / 7 }, (_, i) => pixel(7 * i));
+    return Array.from({ length: canvas.width * canvas.height / 7 }, (_, i) => pixel(7 * i));
 })()"""
 
 
@@ -42,7 +42,7 @@ def canvases(tab):
 
 def at_rest(tab):
     """The canvases, once they've stopped changing."""
-    tab.wait_for("document.querySelector('#lump') === null")
+    tab.wait_for("document.querySelector('#kneaded-piece') === null")
     earlier, later = None, canvases(tab)
     while later != earlier:
         time.sleep(0.5)

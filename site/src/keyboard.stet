@@ -4,7 +4,7 @@ import widgets/shortcuts { Command }
 import ./game
 import ./play/cutters
 
-pub type Move =
+pub type Shortcut =
   | slide(x: Int, y: Int)
   | turn(degrees: Int)
   | press
@@ -14,7 +14,7 @@ pub type Move =
   | next_card
   | hint
 
-pub const commands: List<Command<Move>> = [
+pub const commands: List<Command<Shortcut>> = [
   Command { id: :slide(-1, 0), label: "Slide left", keys: "left" },
   Command { id: :slide(1, 0), label: "Slide right", keys: "right" },
   Command { id: :slide(0, -1), label: "Slide up", keys: "up" },
@@ -35,9 +35,9 @@ const stride = 8
 var listener = shortcuts.Listener()
 
 pub fn key_down(event: KeyEvent) {
-  move = @listener.press(KeyEvent { ..event, shift: false }, commands) else return
+  shortcut = @listener.press(KeyEvent { ..event, shift: false }, commands) else return
   steps = if event.shift { stride } else { 1 }
-  match move {
+  match shortcut {
     :slide(x, y) => cutters.move_by(x * steps, y * steps)
     :turn(degrees) => cutters.turn_by(degrees * steps)
 

@@ -34,7 +34,7 @@ test "going back brings the best try to its card at once, and it's saved like an
   expect tab.texts(css("#mix .portion")) == ["27% blue", "73% white"]
   expect tab.name_of(css("#guide")) == "Last try"
   expect guide(tab) == ["1% yellow", "20% blue", "79% white"]
-  expect way_back(tab) == "" and tab.count(css("#lump")) == 0
+  expect way_back(tab) == "" and tab.count(css("#kneaded-piece")) == 0
 
   tab.reload()
   expect scores(tab) == ["94%"]

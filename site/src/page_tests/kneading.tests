@@ -17,11 +17,11 @@ test "a piece is kneaded to one shade before its card shows the result" {
   tab.click("Press")
   wait(2100ms)
   expect status(tab) == "Kneading the star…" and tab.count(css(".order .score")) == 0
-  middle = tab.bounding_box(css("#lump")).width / 2.0
-  expect to_color(tab.color_at(css("#lump"), middle, middle)) == wanted.color()
+  middle = tab.bounding_box(css("#kneaded-piece")).width / 2.0
+  expect to_color(tab.color_at(css("#kneaded-piece"), middle, middle)) == wanted.color()
 
   wait(1s)
-  expect tab.count(css("#lump")) == 0 and scores(tab) == ["100%"]
+  expect tab.count(css("#kneaded-piece")) == 0 and scores(tab) == ["100%"]
 }
 
 test "a second piece can be pressed while the first is still being kneaded" {
@@ -41,7 +41,7 @@ test "someone who asks for less motion gets the result at once" {
   tab = open_game()
   tab.set_reduced_motion(true)
   tab.click("Press")
-  expect tab.count(css(".order .score")) == 1 and tab.count(css("#lump")) == 0
+  expect tab.count(css(".order .score")) == 1 and tab.count(css("#kneaded-piece")) == 0
 }
 
 test "leaving a slab while a piece is being kneaded keeps that piece on its own slab" {
@@ -50,7 +50,7 @@ test "leaving a slab while a piece is being kneaded keeps that piece on its own 
   tab.click("Slabs")
   tab.click(css(".tile", showing: "Sunset"))
   wait(3s)
-  expect scores(tab) == [] and tab.count(css("#lump")) == 0 and held(tab) is not none
+  expect scores(tab) == [] and tab.count(css("#kneaded-piece")) == 0 and held(tab) is not none
   tab.back()
   expect scores(tab).size == 1
 }
@@ -62,7 +62,7 @@ test "a piece that's put back in another tab stops being kneaded" {
   expect status(first) == "Kneading the star…"
   second.click("Put back")
   wait(200ms)
-  expect first.count(css("#lump")) == 0 and held(first)?.shape == Shape.star
+  expect first.count(css("#kneaded-piece")) == 0 and held(first)?.shape == Shape.star
 }
 
 test "six pieces are served in the cards' order within ten seconds, and none shows sooner" {
@@ -127,7 +127,7 @@ test "with less motion, Press all serves every piece at once" {
   tab.set_reduced_motion(true)
   for shape in [Shape.moon, :turtle] { lay(tab, dealt(5).order(shape).cutter) }
   tab.double_click("Press all")
-  expect scores(tab) == ["100%", "100%"] and tab.count(css("#lump")) == 0
+  expect scores(tab) == ["100%", "100%"] and tab.count(css("#kneaded-piece")) == 0
   expect picked(tab).ends_with("fish") and held(tab)?.shape == Shape.fish
 }
 
@@ -140,7 +140,7 @@ test "Press all goes on past a waiting piece that another tab puts back" {
   second.click("Put back")
   wait(4s)
   expect scores(first) == ["100%", "100%"] and held(first)?.shape == Shape.fish
-  expect first.count(css("#lump, .results")) == 0
+  expect first.count(css("#kneaded-piece, .results")) == 0
 }
 
 // The ways that a kneading can be under way on the eighth slab. The star's card is the first, and
@@ -176,14 +176,14 @@ test "however a kneading ends, the cutter in hand stays there, and follows its d
   lay(tab, at(:elephant, 120, 120, 0))
   point_to(tab, 120.0, 120.0)
   tab.pointer_down()
-  expect tab.count(css("#lump")) == 1
+  expect tab.count(css("#kneaded-piece")) == 1
   for x in 121..=132 {
     wait(500ms)
     point_to(tab, F64(x), 120.0)
     expect held(tab) == at(:elephant, x, 120, 0)
   }
 
-  expect tab.count(css("#lump")) == 0
+  expect tab.count(css("#kneaded-piece")) == 0
 }
 
 test "a drag goes on past the last of Press all's pieces, and P presses that cutter" {

@@ -41,7 +41,7 @@ fn Pose.path(self) -> Path2D {
 }
 
 pub fn paint(pen: Pen, scene: Scene, held: Pose?) {
-  drawing.start_over(pen)
+  drawing.wipe(pen)
   for lying in scene.resting { paint_cutter(pen, lying, Pose.of(lying.cutter), 1.2) }
   if scene.held is some(lying) and held is some(pose) {
     if scene.hint is some(place) { paint_hint(pen, Pose.of(place).path()) }

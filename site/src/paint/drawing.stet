@@ -17,8 +17,8 @@ pub fn pen_of(canvas: HTMLCanvasElement) -> Pen {
   canvas.get_context("2d") else panic("a canvas has a 2D context")
 }
 
-// Wipes the canvas. `origin` is how many cells in from its top left corner the drawing starts.
-pub fn start_over(pen: Pen, origin: Int = margin) {
+// `origin` is how many cells in from the canvas's top left corner the next drawing starts.
+pub fn wipe(pen: Pen, origin: Int = margin) {
   pen.reset()
   pen.scale(pixels_per_cell, pixels_per_cell)
   pen.translate(origin, origin)

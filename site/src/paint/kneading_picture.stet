@@ -8,7 +8,7 @@ import ../rules/cutter { Cutter }
 import ../rules/grid
 import ../rules/shapes { Point }
 import ./cutter_picture
-import ./dough { Dough }
+import ./dough { Dough, pixels_across, reach }
 import ./drawing { Pen, path_of }
 
 // The picture is a square of this many cells, with the piece in the middle.
@@ -39,11 +39,11 @@ pub fn paint(
   pen: Pen,
   cutter: Cutter,
   swatch: Color,
-  lump: Dough,
+  dough: Dough,
   clay: OffscreenCanvas,
   seconds: F64,
 ) {
-  drawing.start_over(pen, origin: cells_across / 2)
+  drawing.wipe(pen, origin: cells_across / 2)
   outline = path_of(outline_at(cutter, seconds))
   lift = Stage.lifting.eased(seconds)
   height = lift * (1.0 - Stage.serving.eased(seconds))
@@ -51,13 +51,13 @@ pub fn paint(
 
   pen.save()
   pen.clip(outline)
-  image = drawing.image_of(lump.pixels(Stage.kneading.progress(seconds)), dough.pixels_across)
+  image = drawing.image_of(dough.pixels(Stage.kneading.progress(seconds)), pixels_across)
   pen.draw_image(
     drawing.canvas_of(image),
-    -dough.reach,
-    -dough.reach,
-    2 * dough.reach,
-    2 * dough.reach,
+    -reach,
+    -reach,
+    2 * reach,
+    2 * reach,
   )
 
   // At first the piece is part of the slab's own picture, so that nothing seems to jump.
@@ -89,7 +89,7 @@ fn paint_roundness(pen: Pen) {
   light.add_color_stop(0.51, "rgb(0 0 0 / 0)")
   light.add_color_stop(1, "rgb(0 0 0 / 0.42)")
   pen.fill_style = light
-  pen.fill_rect(-dough.reach, -dough.reach, 2 * dough.reach, 2 * dough.reach)
+  pen.fill_rect(-reach, -reach, 2 * reach, 2 * reach)
 }
 
 fn paint_dimples(pen: Pen, dimples: [Point]) {
@@ -135,8 +135,8 @@ fn rolled_up(outline: [Point], part: F64, seconds: F64) -> List<Point> {
 // The ball is squeezed one way and then the other.
 fn on_ball(angle: F64, seconds: F64) -> Point {
   squeeze = 0.15 * (seconds * 15.0).sin() * (2.0 * angle + seconds * 2.0).cos()
-  lumps = 0.04 * (3.0 * angle - seconds * 9.0).sin()
-  direction(angle) * ball_radius * (1.0 + squeeze + lumps)
+  bumps = 0.04 * (3.0 * angle - seconds * 9.0).sin()
+  direction(angle) * ball_radius * (1.0 + squeeze + bumps)
 }
 
 fn direction(angle: F64) -> Point { vec2(angle.cos(), angle.sin()) }

@@ -21,7 +21,7 @@ pub fn clay_image(slab: Slab) -> ImageData {
 }
 
 pub fn paint(pen: Pen, image: ImageData, cuts: [Cutter]) {
-  drawing.start_over(pen)
+  drawing.wipe(pen)
   clay = drawing.canvas_of(image)
   surface = path_of(slab_edge())
   for cut in cuts { surface.add_path(path_of(cut.outline())) }

@@ -34,12 +34,12 @@ test "putting a piece back frees its clay" {
   expect board.press(Cutter { shape: :cat, x: 120, y: 80 })
 }
 
-type Move = press(Cutter) | put_back(Shape)
+type Step = press(Cutter) | put_back(Shape)
 
-test "whatever is pressed and put back, no cell is in two pieces" (moves: List<Move>) {
+test "whatever is pressed and put back, no cell is in two pieces" (steps: List<Step>) {
   var board = Board(half_yellow_slab())
-  for move in moves {
-    match move {
+  for step in steps {
+    match step {
       :press(cutter) => _ = board.press(cutter.moved_to(cutter.x, cutter.y))
       :put_back(shape) => board.put_back(shape)
     }

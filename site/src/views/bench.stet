@@ -1,4 +1,5 @@
-// The strip below the mat, which shows the mix in the cutter and has the buttons to work it.
+// The bench shows the mix in the cutter, and has the buttons to work it. It's below the mat, or
+// beside it in a low window.
 import icons { Icon }
 
 import ../dialogs

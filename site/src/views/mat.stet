@@ -12,7 +12,7 @@ import ../play/current
 import ../play/cutters
 import ../play/kneading
 import ../rules/plan { Spot }
-import ./lump { Lump }
+import ./kneaded_piece { KneadedPiece }
 
 var clay: ImageData? = none
 
@@ -82,7 +82,7 @@ pub view Mat() {
       on.wheel={dragging.wheel(event)}
     ></canvas>
     if kneading.shape is some(shape) and @clay is some(image) {
-      <Lump key={shape.name} shape={shape} clay={image}/>
+      <KneadedPiece key={shape.name} shape={shape} clay={image}/>
     }
   </div>
 }

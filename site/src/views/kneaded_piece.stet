@@ -18,7 +18,7 @@ import ./figures
 // The middle of the piece in the window, and the size of a cell there, both in CSS pixels.
 data Place { center: Point = vec2(0.0, 0.0), cell_size: F64 = 0.0 }
 
-pub view Lump(shape: Shape, clay: ImageData) {
+pub view KneadedPiece(shape: Shape, clay: ImageData) {
   var place = Place {}
 
   // Six pieces from Press all have to be served within ten seconds.
@@ -34,13 +34,13 @@ pub view Lump(shape: Shape, clay: ImageData) {
 
   fn play(canvas: HTMLCanvasElement) {
     piece = copy (current.puzzle.board.pieces.get(shape) else return)
-    lump = Dough(piece, current.puzzle.board.slab)
+    dough = Dough(piece, current.puzzle.board.slab)
     swatch = current.puzzle.order(shape).color()
     (pen, slab) = (drawing.pen_of(canvas), drawing.canvas_of(clay))
     var seconds = 0.0, last_frame: F64? = none
     while seconds < Stage.serving.end {
       @place = place_at(piece.cutter, seconds) else break
-      kneading_picture.paint(pen, piece.cutter, swatch, lump, slab, seconds)
+      kneading_picture.paint(pen, piece.cutter, swatch, dough, slab, seconds)
       now = await Window.next_frame()
       seconds += (now - (last_frame else now)) * F64(@pace) / 1000.0
       last_frame = now
@@ -50,7 +50,7 @@ pub view Lump(shape: Shape, clay: ImageData) {
   }
 
   <canvas
-    id="lump"
+    id="kneaded-piece"
     aria-hidden="true"
     width={cells_across * drawing.pixels_per_cell}
     height={cells_across * drawing.pixels_per_cell}
