@@ -26,6 +26,12 @@ pub fn wipe(pen: Pen, origin: Int = margin) {
   pen.line_cap = :round
 }
 
+// Waits until a canvas needs painting again. That's when what it shows has changed, or when it has
+// come back blank from a reset of the browser's graphics.
+pub fn wait_to_repaint(canvas: HTMLCanvasElement, has_changed: later live fn() -> Bool) {
+  await race(() => { await until has_changed() }, () => { _ = await canvas.next_contextrestored() })
+}
+
 pub fn path_of(outline: [Point]) -> Path2D {
   path = Path2D()
   for point in outline { path.line_to(point.x, point.y) }

@@ -52,13 +52,7 @@ pub fn paint(
   pen.save()
   pen.clip(outline)
   image = drawing.image_of(dough.pixels(Stage.kneading.progress(seconds)), pixels_across)
-  pen.draw_image(
-    drawing.canvas_of(image),
-    -reach,
-    -reach,
-    2 * reach,
-    2 * reach,
-  )
+  pen.draw_image(drawing.canvas_of(image), -reach, -reach, 2 * reach, 2 * reach)
 
   // At first the piece is part of the slab's own picture, so that nothing seems to jump.
   pen.global_alpha = 1.0 - lift

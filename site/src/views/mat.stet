@@ -16,9 +16,6 @@ import ./kneaded_piece { KneadedPiece }
 
 var clay: ImageData? = none
 
-// How many times either canvas has come back blank from a reset of the browser's graphics.
-var wipes = 0
-
 // A piece that's waiting to be kneaded is still drawn in the slab, with its cutter around it.
 live waiting = current.puzzle.board.cuts()
   .filter(cut => kneading.is_unserved(cut.shape) and kneading.shape != cut.shape)
@@ -97,30 +94,28 @@ fn lying_at(spot: Spot) -> Lying {
 }
 
 fn paint_slab(canvas: HTMLCanvasElement) {
-  canvas.on_contextrestored(_ => @wipes += 1)
   image = slab_picture.clay_image(current.puzzle.board.slab)
   @clay = image
   loop {
-    (cuts, wipes_before) = (@openings, @wipes)
+    cuts = @openings
     slab_picture.paint(drawing.pen_of(canvas), image, cuts)
-    await until @openings != cuts or @wipes != wipes_before
+    await drawing.wait_to_repaint(canvas, () => @openings != cuts)
   }
 }
 
 // This asks for frames only while something is moving.
 fn paint_cutters(canvas: HTMLCanvasElement) {
-  canvas.on_contextrestored(_ => @wipes += 1)
   pen = drawing.pen_of(canvas)
   var pose: Pose? = none, last_frame: F64? = none
   loop {
     now = await Window.next_frame()
-    (painted, wipes_before) = (@scene, @wipes)
+    painted = @scene
     goal = painted.held.map(it => Pose.of(it.cutter))
     pose = goal.map(it => (pose else it).toward(it, now - (last_frame else now - 16.0)))
     cutter_picture.paint(pen, painted, pose)
     last_frame = now
     if pose == goal {
-      await until @scene != painted or @wipes != wipes_before
+      await drawing.wait_to_repaint(canvas, () => @scene != painted)
       last_frame = none
     }
   }

@@ -78,11 +78,12 @@ view Tile(number: SlabNumber, on.pick) {
   </button>
 }
 
+// A thumbnail never changes, so only a reset has it painted again.
 fn show_thumbnail(canvas: HTMLCanvasElement, number: SlabNumber) {
   await until @thumbnails.has(number)
   loop {
     drawing.pen_of(canvas).put_image_data(@thumbnails[number], 0, 0)
-    _ = await canvas.next_contextrestored()
+    await drawing.wait_to_repaint(canvas, () => false)
   }
 }
 
