@@ -74,6 +74,15 @@ html, body { background: var(--table) }
   }
 
   .at-mat { position: sticky; top: 10px; z-index: 1; align-self: start }
+
+  /* The header is one low row, with room for two lines of the blurb. */
+  .game > header { flex-wrap: nowrap; gap: 12px; min-height: 52px }
+  .game > header h1 { padding: 0; border: 0 }
+  .game > header h1 img { width: 40px; height: 40px }
+  .game > header h1 span { position: absolute; clip-path: inset(50%) }
+  .game > header hgroup { flex: 1; order: 0 }
+  .game > header h2 { font-size: 1.1em }
+  .game > header p { font-size: 0.86em }
 }
 
 /* Here the scores may have a line of their own. */

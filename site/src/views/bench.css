@@ -70,28 +70,32 @@
   .pigment { position: absolute; clip-path: inset(50%) }
 }
 
+/* A button is quiet unless it's the primary one. Its row gives it a size. */
+button { font-weight: 700; white-space: nowrap }
+button:where(:not(.primary)) { background: rgb(150 135 115 / 0.2) }
+button:where(:not(.primary):enabled):hover { background: rgb(150 135 115 / 0.32) }
+
+/* The small notes. */
+small, .stakes { color: var(--muted-foreground); font-size: 0.86em; line-height: 1.2 }
+
 .tools { grid-area: tools; display: flex; align-items: center; justify-content: end; gap: 8px; width: clamp(290px, 38cqw, 340px) }
-.tools button { height: 50px; font-weight: 700; white-space: nowrap }
-.tools button:not(.primary) { background: rgb(150 135 115 / 0.2) }
-.tools button:not(.primary):enabled:hover { background: rgb(150 135 115 / 0.32) }
+.tools button { height: 50px }
 .tools button.icon { flex: none; width: 44px }
 .tools button.primary { flex: 1; font-size: 1.1em }
 
 /* This row has a size of its own, so that a change in its note moves no button. */
 .press-all { grid-area: all; display: flex; align-items: center; gap: 10px; height: 36px; contain: inline-size }
-.press-all small { flex: 1; color: var(--muted-foreground); font-size: 0.86em; line-height: 1.2; text-align: end }
-.press-all button { flex: none; height: 100%; min-height: 0; background: rgb(150 135 115 / 0.2); font-weight: 700; white-space: nowrap }
+.press-all small { flex: 1; text-align: end }
+.press-all button { flex: none; height: 100%; min-height: 0 }
 .press-all button:enabled { background: var(--foreground); color: var(--paper) }
 .press-all button:enabled:hover { opacity: 0.85 }
 
 /* This keeps its room once the first try is over. */
-.stakes { grid-area: stakes; display: flex; align-items: center; height: 36px; margin: 0; color: var(--muted-foreground); font-size: 0.86em; line-height: 1.2 }
+.stakes { grid-area: stakes; display: flex; align-items: center; height: 36px; margin: 0 }
 
 /* This comes and goes in that room. It has no size of its own, so it moves nothing. */
 .go-back { grid-area: stakes; display: flex; align-items: center; gap: 8px; contain: size }
-.go-back small { color: var(--muted-foreground); font-size: 0.86em; line-height: 1.2 }
-.go-back button { flex: none; height: 36px; min-height: 0; background: rgb(150 135 115 / 0.2); font-weight: 700 }
-.go-back button:enabled:hover { background: rgb(150 135 115 / 0.32) }
+.go-back button { flex: none; height: 36px; min-height: 0 }
 
 @container (width < 700px) {
   .stakes, .go-back small { font-size: 0.79em }

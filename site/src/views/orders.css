@@ -69,6 +69,9 @@ small:not(.danger) { color: var(--muted-foreground) }
 
 .note { margin: 0; padding: 10px 14px; color: var(--muted-foreground); font-size: 1.07em; line-height: 1.5 }
 
+/* The cards are small whenever they have no column of their own. So this covers two of style.css's
+   layouts: the narrow one, where everything is stacked, and the low one, where they're below the
+   bench. Between them, those two take in every window that's this narrow or this low. */
 @media (width < 900px) or (height < 640px) {
   .orders {
     grid-template-columns: repeat(auto-fit, minmax(max(96px, 30%), 1fr));

@@ -1,3 +1,4 @@
+/* In a low window, style.css makes this one low row, along with the rest of that layout. */
 header { display: flex; align-items: center; gap: 20px; min-height: 58px }
 
 h1 {
@@ -38,15 +39,4 @@ nav button:not(.ghost) { margin-right: 4px; background: var(--paper); box-shadow
   h2 { font-size: 1.1em }
   p { font-size: 0.93em }
   nav { gap: 0 }
-}
-
-/* When the bench is beside the mat, this is one low row, with room for two lines of the blurb. */
-@media (width >= 560px) and ((height < 640px) or ((width < 900px) and (orientation: landscape))) {
-  header { flex-wrap: nowrap; gap: 12px; min-height: 52px }
-  h1 { padding: 0; border: 0 }
-  h1 img { width: 40px; height: 40px }
-  h1 span { position: absolute; clip-path: inset(50%) }
-  hgroup { flex: 1; order: 0 }
-  h2 { font-size: 1.1em }
-  p { font-size: 0.86em }
 }
