@@ -5,7 +5,7 @@ import ../rules/shapes { Shape }
 import ./current
 
 // How the scores stood just before a press. The page tells no more until its pieces are served.
-pub data Standing { best_stars: Int = 0, is_on_first_try: Bool = false }
+pub data Standing { best_stars: Int, is_on_first_try: Bool }
 
 data Pressed { shape: Shape, is_in_first_try: Bool }
 
@@ -18,6 +18,7 @@ data Line {
 
 var line = Line {}
 
+// The piece that's being kneaded.
 pub live shape: Shape? = @line.unserved.first()?.shape
 pub live is_under_way = @shape is not none
 pub live began_with_press_all = @line.began_with_press_all
@@ -44,6 +45,7 @@ pub fn line_up(shapes: [Shape], is_press_all: Bool, before: Standing) {
 // The other pieces leave the line, with no kneading and no chime.
 pub fn keep_only(shapes: [Shape]) { @line.unserved.retain(it => shapes.has(it.shape)) }
 
+// With reduced motion, only the last piece is left to serve.
 pub fn skip_to_last() { @line.unserved.remove_range(0, @line.unserved.size - 1) }
 
 // Takes the piece that was being kneaded out of the line.
