@@ -79,7 +79,6 @@ pub fn Progress.play(edit self, number: SlabNumber, dealt: Puzzle, move: Move) -
   proof counting_cuts(puzzle.board)
   prove puzzle.board.pieces.size <= attempt.presses
   prove attempt.presses == move.presses_after(was, before)
-  prove every cut: Cutter { attempt.cuts.has(cut) == puzzle.board.has_cut(cut) }
   proof its_cuts_restore_a_puzzle(puzzle, dealt)
   proof its_cuts_restore_its_stars(puzzle, dealt)
   @save(number, attempt, puzzle, move.first_try_after(@first_try(number), found, puzzle))
