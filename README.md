@@ -234,7 +234,7 @@ progress.stet and the rules.
 
 | In site/src | What it holds |
 |-|-|
-| app.stet | The page's frame, whose layout is in site/style.css |
+| app.stet | The page's frame, whose layout is in site/style.css. Its test clicks at random |
 | game.stet | The player's moves, and what follows from each |
 | play/ | The open slab, its cutters, the kneading line, the scores that may be told, and this tab's tries |
 | dragging.stet, keyboard.stet | The pointer and the keys |

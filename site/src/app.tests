@@ -1,7 +1,7 @@
-// A player who clicks anywhere.
+// A test of the whole page. Those of each rule are in page_tests/.
 import test_tabs
 
-import ./helpers { open_game }
+import ./page_tests/helpers { open_game }
 
 with test_tabs
 
